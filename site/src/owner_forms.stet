@@ -1,0 +1,44 @@
+// The forms for a card in the contact book.
+import editing { Draft }
+import ../../src/owners { Card }
+import ./parts { Field, FormButtons, FormDialog }
+
+pub view NewOwner(on.close) {
+  var draft = Draft<Card>.blank()
+
+  <FormDialog title="New owner" on.close={on.close()}>
+    <form
+      edits={edit @draft}
+      key={1}
+      on.submit={
+        _ = await Server.owners.add(form)
+        on.close()
+      }
+    >
+      <CardFields card={edit @draft} may_rename={true}/>
+      <FormButtons label="Add owner" on.cancel={on.close()}/>
+    </form>
+  </FormDialog>
+}
+
+view CardFields(edit card: Draft<Card>, may_rename: Bool) {
+  <Field
+    label="Name"
+    value={edit @card.name}
+    required
+    readonly={not may_rename}
+    autocomplete="off"
+  />
+  <div class="fields">
+    <Field label="Phone" type="tel" value={edit @card.contact.phone} autocomplete="off"/>
+    <Field label="Email" type="email" value={edit @card.contact.email} autocomplete="off"/>
+  </div>
+  <Field label="Mailing address" value={edit @card.contact.address} autocomplete="off"/>
+  <label>
+    "How best to reach them"
+    <textarea
+      value={edit @card.contact.notes}
+      placeholder="Good times, a preferred language, a relative who can help"
+    ></textarea>
+  </label>
+}
