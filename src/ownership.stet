@@ -1,0 +1,100 @@
+// Who owns how much of one tract. As on a title report, the shares are kept over their least common
+// denominator, so adding them up is adding whole numbers.
+import big { Nat }
+import ../share/fraction { divide_exactly, Fraction, Positive, Share }
+
+// Each owner, by id, holds `parts` out of `whole`. No value of this type is over the whole.
+pub data Ownership { whole: Positive, parts: Map<Text, Nat> } where total(parts).compare(whole) <= 0
+
+pub fn nobody() -> Ownership { Ownership { whole: Nat.from_u64(1), parts: Map() } }
+
+fn total(parts: Map<Text, Nat>) -> Nat {
+  claim result.value() == parts.values().sum(held => held.value())
+
+  var sum = Nat.zero()
+  for _, held in parts { sum = sum.add(held) }
+  sum
+}
+
+pub fn Ownership.share_of(self, owner_id: Str) -> Fraction? {
+  Fraction(try @parts.get(owner_id), @whole)
+}
+
+pub fn Ownership.listed(self) -> Fraction { Fraction(total(@parts), @whole) }
+
+// What belongs to owners who haven't been entered.
+pub fn Ownership.unlisted(self) -> Fraction {
+  Fraction(@whole.checked_sub(total(@parts)) else never, @whole)
+}
+
+// Gives an owner this share in place of any that they had, or returns none if it doesn't fit.
+pub fn Ownership.with_share(self, owner_id: Str, share: Share) -> Ownership? {
+  // They get exactly what was asked for, and nobody else's share changes.
+  claim if result is some(after) {
+    after.parts.get(owner_id) is some(given)
+      and given.value() * share.denominator.value() == share.numerator.value() * after.whole.value()
+  }
+
+  claim if result is some(after) {
+    every id: Text { id == owner_id or holds_the_same(self, after, id) }
+  }
+
+  finer = @split_parts(share.denominator)
+  var parts = copy finer.parts
+  parts[owner_id] = share.numerator.mul(@whole)
+  if total(parts).compare(finer.whole) > 0 { return none }
+  Ownership { whole: finer.whole, parts }.in_lowest_terms()
+}
+
+pub fn Ownership.without(self, owner_id: Str) -> Ownership {
+  claim not result.parts.has(owner_id)
+  claim every id: Text { id == owner_id or holds_the_same(self, result, id) }
+
+  var parts = copy @parts
+  _ = parts.swap_remove(owner_id)
+  Ownership { whole: @whole, parts }.in_lowest_terms()
+}
+
+// The same shares, with each part cut into this many pieces.
+fn Ownership.split_parts(self, pieces: Positive) -> Ownership {
+  claim result.whole.value() == @whole.value() * pieces.value()
+  claim every id: Text { is_multiple(result.parts.get(id), @parts.get(id), pieces) }
+
+  var parts = Map<Text, Nat>()
+  for id, held in @parts { parts[id] = held.mul(pieces) }
+  Ownership { whole: @whole.mul(pieces), parts }
+}
+
+fn Ownership.in_lowest_terms(self) -> Ownership {
+  claim every id: Text { holds_the_same(self, result, id) }
+
+  var common: Nat = @whole
+  for _, held in @parts { common = common.gcd(held) }
+  @join_parts(common)
+}
+
+fn Ownership.join_parts(self, pieces: Nat) -> Ownership {
+  claim @whole.value() == result.whole.value() * pieces.value()
+  claim every id: Text { is_multiple(@parts.get(id), result.parts.get(id), pieces) }
+
+  var parts = Map<Text, Nat>()
+  for id, held in @parts { parts[id] = divide_exactly(held, pieces) }
+  Ownership { whole: divide_exactly(@whole, pieces), parts }
+}
+
+spec fn holds_the_same(before: Ownership, after: Ownership, id: Str) -> Bool {
+  match (before.parts.get(id), after.parts.get(id)) {
+    (some(was), some(now)) =>
+      was.value() * after.whole.value() == now.value() * before.whole.value()
+    (none, none) => true
+    else => false
+  }
+}
+
+spec fn is_multiple(product: Nat?, number: Nat?, factor: Nat) -> Bool {
+  match (product, number) {
+    (some(larger), some(smaller)) => larger.value() == smaller.value() * factor.value()
+    (none, none) => true
+    else => false
+  }
+}
