@@ -37,6 +37,10 @@ pub fn divide_exactly(number: Nat, divisor: Nat) -> Nat {
 
 pub fn Fraction.is_zero(self) -> Bool { @numerator.is_zero() }
 
+pub fn Fraction.is_more_than(self, other: Fraction) -> Bool {
+  @numerator.mul(other.denominator).compare(other.numerator.mul(@denominator)) > 0
+}
+
 pub Fraction is Shown {
   fn text(self) -> Text {
     if @denominator == Nat.from_u64(1) { "{@numerator}" } else { "{@numerator}/{@denominator}" }

@@ -3,8 +3,9 @@
 import calls
 import server/backend { Tx, User }
 import server/private_rows
+import ./ownership { Ownership }
 import ./roles { Role }
-import ./state { Contact, Owner, State }
+import ./state { Contact, Owner, State, Tract }
 
 pub fn is_officer(user: User) -> Bool { user.role >= Role.officer.rank() }
 
@@ -21,4 +22,15 @@ pub fn owner(db: State, _user: User, id: Str) -> Owner {
 
 pub fn contact(_user: User, saved: Owner) -> Contact {
   saved.contact.read(private_rows.read_as(state.office)) else panic("every contact is the office's")
+}
+
+pub fn tracts(db: State, _user: User) -> List<(Text, Tract)> { db.tracts.all().to_list() }
+
+pub fn tract(db: State, _user: User, id: Str) -> Tract {
+  db.tracts.get(id) else fail calls.not_found("There's no such tract. It may have been deleted.")
+}
+
+pub fn ownership_to_change(db: State, user: User, tx: Tx, tract_id: Str) -> Ownership {
+  check_officer(tx, "change who owns a tract")
+  tract(db, user, tract_id).ownership
 }

@@ -28,6 +28,14 @@ pub fn id_of(db: State, name: Str) -> Text? {
   id
 }
 
+// An owner who is already in the book keeps the card that they have.
+pub fn find_or_add(edit db: State, edit tx: Tx, card: Card) -> Text {
+  if id_of(db, card.name) is some(known_id) { return known_id }
+  id = tx.new_id()
+  save(edit db, id, card)
+  id
+}
+
 fn save(edit db: State, id: Str, card: Card) {
   if id_of(db, card.name) is some(other_id) and other_id != id {
     fail calls.invalid(

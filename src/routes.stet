@@ -6,7 +6,9 @@ import ./account_mail
 import ./owners
 import ./people
 import ./reset
+import ./shares
 import ./state { database }
+import ./tracts
 
 // To keep one user from filling the server, add `calls_per_tenant` (`stet doc OVERLOAD`).
 pub fn config() -> http.Config {
@@ -21,6 +23,8 @@ pub fn add(edit router: backend.Router) {
   owners.add_routes(edit router)
   people.add_routes(edit router)
   reset.add_routes(edit router)
+  shares.add_routes(edit router)
+  tracts.add_routes(edit router)
   backend.add_sign_out(edit router, database)
   router.background(() => account_mail.send_links(database))
 }

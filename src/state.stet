@@ -5,6 +5,7 @@ import server/members
 import server/private_rows { Private }
 import server/saved_state
 import server/store
+import ./ownership { Ownership }
 import ./roles { Role }
 
 // A form shows the message that follows each `where`.
@@ -34,9 +35,24 @@ pub OwnerIndexes is store.Indexes<Text, Owner> {
   fn add_keys(edit self, _id: Text, owner: Owner) { @name.add_unique(unicode.name_key(owner.name)) }
 }
 
+pub type Acres = Decimal(3) where it > 0, "Enter more than 0 acres."
+
+pub data Parcel { name: Name, location: Line = "", acres: Acres? = none }
+pub data Tract { parcel: Parcel, ownership: Ownership }
+
+pub data TractIndexes { name: store.Index<Text>, owner: store.Index<Text> }
+
+pub TractIndexes is store.Indexes<Text, Tract> {
+  fn add_keys(edit self, _id: Text, tract: Tract) {
+    @name.add_unique(unicode.name_key(tract.parcel.name))
+    for owner_id, _ in tract.ownership.parts { @owner.add(owner_id) }
+  }
+}
+
 pub type State {
   pub names: store.Table<Text, Name> = store.Table(),  // the staff's, by user id
   pub owners: store.Table<Text, Owner, store.InMemory, OwnerIndexes> = store.Table(),
+  pub tracts: store.Table<Text, Tract, store.InMemory, TractIndexes> = store.Table(),
 }
 
 pub State is store.Tables
@@ -59,7 +75,7 @@ pub State is saved_state.Stored {
 
   // This runs after every change, and is proved for every mutation.
   fn rules(before: State, after: State, edit tx: saved_state.Tx) {
-    State { names, owners } = after
+    State { names, owners, tracts } = after
     is_officer = tx.role >= Role.officer.rank()
 
     only_own_name = names.all_changes(before.names, (member_id, _, _) => member_id == tx.user_id)
@@ -69,5 +85,10 @@ pub State is saved_state.Stored {
     kept_owners =
       tx.keeps_rule("only an officer adds, renames or removes an owner", is_officer or same_owners)
     proved require kept_owners
+
+    same_tracts = tracts.all_changes(before.tracts, (_, _, _) => false)
+    kept_tracts =
+      tx.keeps_rule("only an officer changes a tract or its shares", is_officer or same_tracts)
+    proved require kept_tracts
   }
 }

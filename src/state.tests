@@ -1,9 +1,15 @@
 // These tests break each rule in `State.rules` on purpose. The mutations never do, so nothing else
 // would notice if a rule were weakened or removed.
+import ./ownership { owned_by }
+
+fn tract_of(shares: [(Str, Str)]) -> Tract {
+  Tract { parcel: Parcel { name: "Creek" }, ownership: owned_by(shares) }
+}
 
 fn sample_state() -> State {
   var sample = State {}
   sample.owners.insert("ada", Owner("Ada", Contact {}))
+  sample.tracts.insert("creek", tract_of([("ada", "1/2")]))
   sample
 }
 
@@ -30,4 +36,8 @@ test "only an officer adds, renames or removes an owner" {
   expect is_only_for_officers(db => db.owners.put("ben", Owner("Ben", Contact {})))
   expect is_only_for_officers(db => db.owners.put("ada", Owner("Ben", Contact {})))
   expect is_only_for_officers(db => db.owners.remove("ada"))
+}
+
+test "only an officer changes a tract or its shares" {
+  expect is_only_for_officers(db => db.tracts.put("creek", tract_of([("ada", "2/3")])))
 }

@@ -1,0 +1,80 @@
+// An officer's changes to who owns a tract.
+import calls { Edit, Seen }
+import server/backend { Tx, User }
+import ../share/fraction { max_digits, Share }
+import ./access
+import ./owners { Card }
+import ./ownership { Ownership }
+import ./state { Name, State }
+import ./tracts { Holding }
+
+// A name that's new to the contact book gets a card there.
+export mutation add(
+  user: User,
+  edit db: State,
+  edit tx: Tx,
+  tract_id: Text,
+  name: Name,
+  share: Share,
+) {
+  owned = access.ownership_to_change(db, user, tx, tract_id)
+  owner_id = owners.find_or_add(edit db, edit tx, Card { name })
+  if owned.share_of(owner_id) is some(held) {
+    fail calls.invalid("{name} already holds {held} of this tract.", field: "name")
+  }
+
+  save(edit db, tract_id, with_share(owned, owner_id, share))
+}
+
+export mutation change(
+  user: User,
+  edit db: State,
+  edit tx: Tx,
+  tract_id: Text,
+  owner_id: Text,
+  share: Edit<Share>,
+) -> Share {
+  owned = access.ownership_to_change(db, user, tx, tract_id)
+  new_share = share.over(share_of(owned, owner_id))
+  save(edit db, tract_id, with_share(owned, owner_id, new_share))
+  new_share
+}
+
+export mutation remove(
+  user: User,
+  edit db: State,
+  edit tx: Tx,
+  tract_id: Text,
+  seen: Seen<Holding>,
+) {
+  owned = access.ownership_to_change(db, user, tx, tract_id)
+  check_unchanged(owned, seen)
+  save(edit db, tract_id, owned.without(seen.value.owner_id))
+}
+
+fn share_of(owned: Ownership, owner_id: Str) -> Share {
+  owned.share_of(owner_id)
+    else fail calls.invalid("That owner no longer has a share of this tract.")
+}
+
+fn check_unchanged(owned: Ownership, seen: Seen<Holding>) {
+  seen.check_unchanged(Holding { ..seen.value, share: share_of(owned, seen.value.owner_id) })
+}
+
+fn with_share(owned: Ownership, owner_id: Str, share: Share) -> Ownership {
+  owned.with_share(owner_id, share) else {
+    room = owned.without(owner_id).unlisted()
+    left = if room.is_zero() { "nothing" } else { "only {room}" }
+    fail calls.invalid("The shares would total more than the whole. The other owners leave {left}.")
+  }
+}
+
+pub fn save(edit db: State, tract_id: Str, owned: Ownership) {
+  if owned.whole.decimal().size > max_digits {
+    fail calls.invalid(
+      "These shares need a common denominator of over {max_digits} digits. Check them for a typing mistake."
+    )
+  }
+
+  _ = db.tracts.update(tract_id, tract => { tract.ownership = owned })
+}

@@ -1,0 +1,37 @@
+import server/scenarios { TestClient }
+import ../share/fraction { fraction }
+import ./account { signed_in }
+import ./main { play }
+import ./shares
+
+with scenarios
+
+// Takes pairs of an owner's name and their share, and returns the tract's id.
+pub fn add_tract(officer: TestClient, name: Str, held: [(Str, Str)]) -> Text {
+  id = officer.send(Server.tracts.add(Parcel { name }))
+  for (owner, share) in held { officer.send(Server.shares.add(id, owner, fraction(share))) }
+  id
+}
+
+pub fn holding_of(client: TestClient, tract_id: Str, name: Str) -> Holding {
+  client.send(Server.tracts.one(tract_id)).holdings.first_where(it => it.name == name)
+    else panic("they have a share")
+}
+
+pub fn roster(client: TestClient, tract_id: Str) -> List<Text> {
+  client.send(Server.tracts.one(tract_id)).holdings.map(it => "{it.name} {it.share}")
+}
+
+test "two tracts can't have one name, and one with owners can't be deleted" {
+  play(() => {
+    officer = signed_in("admin")
+    (creek, butte) =
+      (add_tract(officer, "Creek", [("Ada", "1/2")]), add_tract(officer, "Butte", []))
+    renaming = Edit.of(Parcel { name: "Butte" }, Parcel { name: "creek" })
+    expect officer.send(Server.tracts.update(butte, renaming)) fails e
+      and e.message == "Another tract has that name."
+    expect officer.send(Server.tracts.remove(creek)) fails e and e.message.contains("has owners")
+    officer.send(Server.tracts.remove(butte))
+    expect officer.send(Server.tracts.list()).map(it => it.id) == [creek]
+  })
+}
