@@ -4,10 +4,19 @@
 
 :root { --font-heading: "Iowan Old Style", Charter, "Bitstream Charter", Georgia, serif }
 
+/* Each of these colors a piece of a share bar, and the swatch that explains it. */
+.tone-held { --tone: var(--primary) }
+.tone-unlisted { --tone: repeating-linear-gradient(135deg, light-dark(#c9c1b6, #5b544c) 0 2px, transparent 2px 6px) }
+.swatch { display: inline-block; width: .75em; height: .75em; margin-inline-end: .45em; border-radius: 3px; background: var(--tone); print-color-adjust: exact }
+
 .doorway { padding-block-start: 12vh }
 .short-form { max-width: 32rem }
 .form-dialog { width: 36rem }
 .fields { display: grid; gap: 1rem; grid-template-columns: repeat(auto-fit, minmax(9rem, 1fr)); align-items: start }
+
+.share, .exact { font-variant-numeric: tabular-nums; overflow-wrap: anywhere }
+.share b { font-weight: 600 }
+td .share .muted { display: inline-block; min-width: 3.8rem }
 
 .sign-in hgroup svg { width: 2.5rem; height: 2.5rem; color: var(--primary-text) }
 .sign-in { width: 100%; max-width: 24rem; margin-inline: auto }

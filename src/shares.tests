@@ -1,8 +1,10 @@
 import tasks
+import test_tabs { css }
 import server/scenarios
 import ../share/fraction { fraction }
 import ./account { signed_in }
 import ./main { play }
+import ./people { invited }
 import ./tracts { add_tract, holding_of, roster }
 
 with scenarios
@@ -57,5 +59,56 @@ test "a common denominator can't grow without limit" {
     creek = add_tract(officer, "Creek", [("Ada", "1/1{"0".repeat(60)}")])
     expect officer.send(Server.shares.add(creek, "Ben", fraction("1/{"9".repeat(60)}"))) fails e
       and e.message.contains("over 100 digits")
+  })
+}
+
+test "an officer adds, corrects and removes shares, and the figures follow" with test_tabs {
+  play(() => {
+    officer = signed_in("admin")
+    tab = officer.open_tab(
+      "/tracts/{add_tract(officer, "Creek", [("Ada", "1/8"), ("Ben", "1/2")])}"
+    )
+    tab.click("Add an owner")
+    tab.type("Name", "Cal")
+    for (typed, refusal) in [
+      ("0.25", "Enter a fraction such as"),
+      ("3/2", "no more than the whole"),
+      ("1/2", "leave only 3/8"),
+    ] {
+      tab.type("Their share", typed)
+      tab.click("Add owner")
+      expect tab.has_text(css("dialog"), refusal)
+    }
+
+    tab.type("Their share", "2/8")
+    tab.click("Add owner")
+    expect tab.texts(css(".owner-name")) == ["Ben", "Cal", "Ada"]
+    expect tab.texts(css(".share")) == ["1/2 50%", "1/4 25%", "1/8 12.50%"]
+    expect tab.texts(css(".stats dd")) == ["3", "87.50%", "exactly 7/8", "12.50%", "exactly 1/8"]
+
+    tab.click("Change Ben")
+    tab.click("Correct the share")
+    tab.type("Their share", "5/8")
+    tab.click("Save")
+    tab.click("Change Cal")
+    tab.click("Take off this tract")
+    tab.click("Take off")
+    expect tab.texts(css(".stats dd")) == ["2", "75%", "exactly 3/4", "25%", "exactly 1/4"]
+  })
+}
+
+test "outreach staff see the shares, but can't change them" with test_tabs {
+  play(() => {
+    (creek, (ray, _)) = (add_tract(signed_in("admin"), "Creek", [("Ada", "1/2")]), invited("ray"))
+    tab = ray.open_tab("/tracts/{creek}")
+    expect tab.texts(css(".share")) == ["1/2 50%"]
+    for button in ["Add an owner", "Change Ada", "Edit tract"] { expect not tab.is_visible(button) }
+    for call in [
+      Server.shares.add(creek, "Ray", fraction("1/2")),
+      Server.shares.remove(creek, Seen.of(holding_of(ray, creek, "Ada"))),
+    ] {
+      expect ray.send(call) fails e
+        and e.message == "Only a land officer can change who owns a tract."
+    }
   })
 }

@@ -3,13 +3,13 @@ import calls { Edit }
 import unicode
 import extra/text_order
 import server/backend { Tx, User }
-import ../share/fraction { Fraction }
+import ../share/fraction { Fraction, Share }
 import ./access
 import ./ownership
 import ./state { Parcel, State, Tract }
 
 pub data ListedTract { key id: Text, parcel: Parcel, owner_count: Int, listed: Fraction }
-pub data Holding { key owner_id: Text, name: Text, share: Fraction }
+pub data Holding { key owner_id: Text, name: Text, share: Share }
 
 // The largest holding comes first.
 pub data TractPage {

@@ -8,6 +8,8 @@ import ./owners_screen
 import ./people_screen
 import ./reset_screens
 import ./sign_in { SignInForm }
+import ./tract_screen
+import ./tracts_screen
 
 // The page's settings, which an ordinary app leaves as they are.
 const config = site.Config {}

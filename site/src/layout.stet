@@ -31,6 +31,9 @@ pub view Office(children: view()) in Layout {
     <header>
       <a class="brand" href="/"><Icon name={icons.land_plot}/>"Consent by Shares"</a>
       <nav>
+        <a href="/tracts" aria-current={if is_in("tracts") { "page" }}>
+          <Icon name={icons.map}/>"Tracts"
+        </a>
         <a href="/owners" aria-current={if is_in("owners") { "page" }}>
           <Icon name={icons.book_user}/>"Owners"
         </a>

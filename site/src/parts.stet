@@ -1,5 +1,6 @@
 // Small pieces that many screens use.
 import widgets/dialog
+import ../../share/fraction { Fraction }
 
 // An input and its label. If what's typed is refused, the reason goes after the label, in the div.
 pub view Field(label: Str, hint: Str = "", ...input) {
@@ -26,4 +27,17 @@ pub view FormButtons(label: Str, on.cancel) {
     <button class="primary">{label}</button>
     <button type="button" on.click={on.cancel()}>"Cancel"</button>
   </footer>
+}
+
+// A percentage is never shown without the exact fraction, since it may be rounded.
+pub view ShareText(share: Fraction) {
+  <span class="share"><b>"{share}"</b>" "<span class="muted">{share.percent()}</span></span>
+}
+
+pub view ShareStat(label: Str, share: Fraction, children: view()) {
+  <div>
+    <dt>children() {label}</dt>
+    <dd>{share.percent()}</dd>
+    <dd class="exact">"exactly {share}"</dd>
+  </div>
 }
