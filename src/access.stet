@@ -3,6 +3,7 @@
 import calls
 import server/backend { Tx, User }
 import server/private_rows
+import ./lease { Lease }
 import ./ownership { Ownership }
 import ./roles { Role }
 import ./state { Contact, Owner, State, Tract }
@@ -33,4 +34,17 @@ pub fn tract(db: State, _user: User, id: Str) -> Tract {
 pub fn ownership_to_change(db: State, user: User, tx: Tx, tract_id: Str) -> Ownership {
   check_officer(tx, "change who owns a tract")
   tract(db, user, tract_id).ownership
+}
+
+pub fn lease(db: State, _user: User, id: Str) -> Lease {
+  db.leases.get(id) else fail calls.not_found("There's no such lease.")
+}
+
+pub fn open_lease(db: State, user: User, id: Str) -> Lease {
+  saved = lease(db, user, id)
+  if saved.closing is not none {
+    fail calls.invalid("This lease has been closed. A land officer can reopen it.")
+  }
+
+  saved
 }

@@ -3,7 +3,8 @@ import calls
 import unicode
 import server/backend { Tx, User }
 import ./access
-import ./state { Contact, Name, Owner, State }
+import ./state { Contact, Owner, State }
+import ./texts { Name }
 
 pub data Card { name: Name, contact: Contact = Contact {} }
 pub data ListedOwner { key id: Text, card: Card }

@@ -10,7 +10,8 @@ import ./account
 import ./account_mail
 import ./roles
 import ./roles { Role }
-import ./state { database, Name, State }
+import ./state { database, State }
+import ./texts { Name }
 
 // If the role went to whoever joined first, a stranger could take over a new server. If no officer
 // can sign in, a new ADMIN_EMAIL adds another, who can then disable the old ones.

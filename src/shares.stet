@@ -5,7 +5,8 @@ import ../share/fraction { max_digits, Share }
 import ./access
 import ./owners { Card }
 import ./ownership { Ownership }
-import ./state { Name, State }
+import ./state { State }
+import ./texts { Name }
 import ./tracts { Holding }
 
 // A name that's new to the contact book gets a card there.

@@ -5,16 +5,10 @@ import server/members
 import server/private_rows { Private }
 import server/saved_state
 import server/store
+import ./lease { Lease }
 import ./ownership { Ownership }
 import ./roles { Role }
-
-// A form shows the message that follows each `where`.
-pub type Name = Text
-  where not unicode.trim(it).is_empty() and it.char_count() <= 100,
-    "Enter a name of up to 100 characters."
-
-pub type Line = Text where it.char_count() <= 200, "Keep this to 200 characters."
-pub type Note = Text where it.char_count() <= 2_000, "Keep this to 2,000 characters."
+import ./texts { Line, Name, Note }
 
 pub data Contact { phone: Line = "", email: Line = "", address: Line = "", notes: Note = "" }
 
@@ -49,10 +43,17 @@ pub TractIndexes is store.Indexes<Text, Tract> {
   }
 }
 
+pub data LeaseIndexes { tract: store.Index<Text> }
+
+pub LeaseIndexes is store.Indexes<Text, Lease> {
+  fn add_keys(edit self, _id: Text, saved: Lease) { @tract.add(saved.tract_id) }
+}
+
 pub type State {
   pub names: store.Table<Text, Name> = store.Table(),  // the staff's, by user id
   pub owners: store.Table<Text, Owner, store.InMemory, OwnerIndexes> = store.Table(),
   pub tracts: store.Table<Text, Tract, store.InMemory, TractIndexes> = store.Table(),
+  pub leases: store.Table<Text, Lease, store.InMemory, LeaseIndexes> = store.Table(),
 }
 
 pub State is store.Tables
@@ -75,7 +76,7 @@ pub State is saved_state.Stored {
 
   // This runs after every change, and is proved for every mutation.
   fn rules(before: State, after: State, edit tx: saved_state.Tx) {
-    State { names, owners, tracts } = after
+    State { names, owners, tracts, leases } = after
     is_officer = tx.role >= Role.officer.rank()
 
     only_own_name = names.all_changes(before.names, (member_id, _, _) => member_id == tx.user_id)
@@ -90,5 +91,17 @@ pub State is saved_state.Stored {
     kept_tracts =
       tx.keeps_rule("only an officer changes a tract or its shares", is_officer or same_tracts)
     proved require kept_tracts
+
+    same_leases = leases.all_changes(before.leases, (_, _, _) => false)
+    kept_leases = tx.keeps_rule("only an officer changes a lease", is_officer or same_leases)
+    proved require kept_leases
+
+    is_versioned = leases.all_changes(before.leases, (_, was, now) => {
+      earlier = was else return true
+      now is some(later) and earlier.may_become(later)
+    })
+
+    kept_versions = tx.keeps_rule("new terms get a new number, and the old are kept", is_versioned)
+    proved require kept_versions
   }
 }

@@ -1,15 +1,25 @@
 // These tests break each rule in `State.rules` on purpose. The mutations never do, so nothing else
 // would notice if a rule were weakened or removed.
+import ./lease { Version }
+import ./leases { day, grazing }
 import ./ownership { owned_by }
 
 fn tract_of(shares: [(Str, Str)]) -> Tract {
   Tract { parcel: Parcel { name: "Creek" }, ownership: owned_by(shares) }
 }
 
+// A lease that has had a version for each of these rents.
+fn lease_at(rents: [Str]) -> Lease {
+  var earlier = rents.map(rent => Version { terms: grazing(rent), issued_on: day("02-01") })
+  current = earlier.pop() else panic("there's a rent")
+  Lease { tract_id: "creek", current, earlier }
+}
+
 fn sample_state() -> State {
   var sample = State {}
   sample.owners.insert("ada", Owner("Ada", Contact {}))
   sample.tracts.insert("creek", tract_of([("ada", "1/2")]))
+  sample.leases.insert("grazing", lease_at(["$1", "$2"]))
   sample
 }
 
@@ -40,4 +50,15 @@ test "only an officer adds, renames or removes an owner" {
 
 test "only an officer changes a tract or its shares" {
   expect is_only_for_officers(db => db.tracts.put("creek", tract_of([("ada", "2/3")])))
+}
+
+test "only an officer changes a lease" {
+  expect is_only_for_officers(db => db.leases.put("grazing", lease_at(["$1", "$2", "$3"])))
+}
+
+test "new terms get a new number, and the old are kept" {
+  expect not is_allowed(:officer, db => db.leases.put("grazing", lease_at(["$1", "$3"])))
+  expect not is_allowed(:officer, db => db.leases.put("grazing", lease_at(["$1"])))
+  expect not is_allowed(:officer, db => db.leases.put("grazing", lease_at(["$9", "$2", "$3"])))
+  expect not is_allowed(:officer, db => db.leases.remove("grazing"))
 }

@@ -83,6 +83,10 @@ export mutation remove(user: User, edit db: State, edit tx: Tx, id: Text) {
     fail calls.invalid("This tract has owners, so it can't be deleted.")
   }
 
+  if db.leases.count_by(it => it.tract, id) > 0 {
+    fail calls.invalid("This tract has a lease, so it can't be deleted.")
+  }
+
   db.tracts.remove(id)
 }
 

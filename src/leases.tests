@@ -1,0 +1,88 @@
+import server/scenarios { TestClient, wait }
+import ../share/fraction { fraction }
+import ./account { signed_in }
+import ./main { play }
+import ./people { invited }
+import ./poll { Threshold }
+import ./tracts { add_tract }
+
+with scenarios
+
+// A scene starts on 2027-03-01.
+pub fn day(month_and_day: Str) -> Date {
+  Date.parse("2027-{month_and_day}") else panic("that's a date")
+}
+
+pub fn grazing(rent: Str = "$18 an acre") -> Terms {
+  threshold = Threshold { comparison: :more_than, share: fraction("1/2") }
+  Terms { title: "Grazing", lessee: "Bar K Ranch", rent, wording: "Up to 40 head.", threshold }
+}
+
+pub data Proposal { officer: TestClient, tract_id: Text, id: Text }
+
+// In 24ths, Ada has 8, Dee 6, Ben 4, Cal and Eve 2 each, and 2 have no listed owner. The lease
+// needs more than 12.
+pub fn propose_grazing() -> Proposal {
+  officer = signed_in("admin")
+  held: [(Str, Str)] = [
+    ("Eve", "1/12"), ("Ben", "1/6"), ("Ada", "1/3"), ("Cal", "1/12"), ("Dee", "1/4"),
+  ]
+  tract_id = add_tract(officer, "Creek", held)
+  id = officer.send(Server.leases.propose(tract_id, grazing(), day("02-01")))
+  Proposal { officer, tract_id, id }
+}
+
+pub fn Proposal.revise(self, terms: Terms) {
+  current = @officer.send(Server.leases.versions(@id)).last() else panic("it has a version")
+  _ = @officer.send(
+    Server.leases.revise(@id, time.date(Clock.now()), Edit.of(current.terms, terms))
+  )
+}
+
+fn Proposal.rents(self) -> List<Text> {
+  @officer.send(Server.leases.versions(@id)).map(it => "{it.terms.rent} from {it.issued_on}")
+}
+
+test "each change of terms is a new version, but saving them unchanged isn't" {
+  play(() => {
+    proposal = propose_grazing()
+    proposal.revise(grazing())
+    wait(48h)
+    proposal.revise(grazing("$20"))
+    expect proposal.rents() == ["$18 an acre from 2027-02-01", "$20 from 2027-03-03"]
+  })
+}
+
+test "only an officer proposes a lease or changes its terms" {
+  play(() => {
+    (proposal, (ray, _)) = (propose_grazing(), invited("ray"))
+    revising = Server.leases.revise(proposal.id, day("03-01"), Edit.of(grazing(), grazing("$1")))
+    expect ray.send(revising) fails e
+      and e.message == "Only a land officer can change a lease's terms."
+    expect ray.send(Server.leases.propose(proposal.tract_id, grazing(), day("03-01"))) fails e
+      and e.kind is :forbidden
+  })
+}
+
+test "terms can't be dated ahead, and a change can't be backdated or overwrite another" {
+  play(() => {
+    Proposal { officer, tract_id, id } = propose_grazing()
+    expect officer.send(Server.leases.propose(tract_id, grazing(), day("03-02"))) fails e
+      and e.message == "That day hasn't come yet."
+    raise = Edit.of(grazing(), grazing("$20"))
+    expect officer.send(Server.leases.revise(id, day("02-27"), raise)) fails e
+      and e.message.contains("wrong date")
+    _ = officer.send(Server.leases.revise(id, day("03-01"), Edit.of(grazing(), grazing("$19"))))
+    expect officer.send(Server.leases.revise(id, day("03-01"), raise)) fails e
+      and e.code == "changed_elsewhere"
+  })
+}
+
+test "a tract with a lease can't be deleted" {
+  play(() => {
+    officer = signed_in("admin")
+    butte = add_tract(officer, "Butte", [])
+    _ = officer.send(Server.leases.propose(butte, grazing(), day("03-01")))
+    expect officer.send(Server.tracts.remove(butte)) fails e and e.message.contains("has a lease")
+  })
+}
