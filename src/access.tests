@@ -1,10 +1,15 @@
+import calls { Seen }
 import server/access_test { Customer }
-import server/scenarios { anonymous }
+import server/scenarios { anonymous, TestClient }
 import server/two_worlds
 import ./account { signed_in }
+import ./history { report }
+import ./leases { day, grazing, Proposal }
 import ./main { play }
+import ./outreach { Question }
 import ./owners { Card }
 import ./people { invited }
+import ./tracts { add_tract, holding_of }
 
 // This finds each export by itself. The whole office works on the same records, so it only keeps
 // apart officers, outreach staff and those who have signed out or left.
@@ -51,19 +56,31 @@ test "only officers can tell what a colleague's email address is" with scenarios
 const only_for_officers = """
   /_calls/* except /_calls/account/* /_calls/reset/* /_calls/session /_calls/sign_out
   /_calls/owners/list /_calls/tracts/list /_calls/tracts/one /_calls/leases/versions
+  /_calls/outreach/record
   """
 
 // This is called for each of two users, on one server.
 fn set_up_users(name: Str) -> Customer {
-  ((outreach, _), (signed_out, _), officer) =
+  ((caller, _), (signed_out, _), officer) =
     (invited(name), invited("old-{name}"), signed_in("admin"))
   expect signed_out.post("/_calls/sign_out", "").status() == 204
   (leaver, leaver_id) = invited("left-{name}", :officer)
+  work_on_a_lease(officer, caller, name)
   Customer {
-    people: [copy outreach],
+    people: [copy caller],
     staff: [copy officer],
     staff_only: ["/_calls/people/*"],
-    refused: [(signed_out, "/_calls/account/me"), (outreach, only_for_officers)],
+    refused: [(signed_out, "/_calls/account/me"), (caller, only_for_officers)],
     leavers: [(leaver, officer.new_call(Server.people.set_disabled(leaver_id, true)))],
   }
+}
+
+// These are the test's examples of the calls whose arguments it can't make up.
+fn work_on_a_lease(officer: TestClient, caller: TestClient, name: Str) {
+  tract_id = add_tract(officer, name, [(name, "1/2")])
+  id = officer.send(Server.leases.propose(tract_id, grazing(), day("02-01")))
+  Proposal { officer, tract_id, id }.revise(grazing("$20"))
+  holding = holding_of(officer, tract_id, name)
+  question = Question(id, 2, holding.owner_id, [])
+  caller.send(Server.outreach.record(Seen.of(question), report(:spoke)))
 }

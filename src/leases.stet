@@ -21,6 +21,7 @@ export mutation propose(
   dates.check_has_come(issued_on, tx.now, "issued_on")
   id = tx.new_id()
   db.leases.insert(id, Lease { tract_id, current: Version { terms, issued_on } })
+  db.add_entry(edit tx, id, 1, :terms_issued)
   id
 }
 
@@ -41,6 +42,7 @@ export mutation revise(
   dates.check_is_today(today, tx.now)
   current = Version { terms, issued_on: max(today, saved.current.issued_on) }
   db.leases.put(id, Lease { ..saved, current, earlier: saved.earlier + [saved.current] })
+  db.add_entry(edit tx, id, saved.version() + 1, :terms_issued)
   terms
 }
 

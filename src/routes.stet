@@ -4,6 +4,7 @@ import server/http
 import ./account
 import ./account_mail
 import ./leases
+import ./outreach
 import ./owners
 import ./people
 import ./reset
@@ -22,6 +23,7 @@ pub fn config() -> http.Config {
 pub fn add(edit router: backend.Router) {
   account.add_routes(edit router)
   leases.add_routes(edit router)
+  outreach.add_routes(edit router)
   owners.add_routes(edit router)
   people.add_routes(edit router)
   reset.add_routes(edit router)

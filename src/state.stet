@@ -5,6 +5,7 @@ import server/members
 import server/private_rows { Private }
 import server/saved_state
 import server/store
+import ./history { Entry, Event }
 import ./lease { Lease }
 import ./ownership { Ownership }
 import ./roles { Role }
@@ -49,11 +50,25 @@ pub LeaseIndexes is store.Indexes<Text, Lease> {
   fn add_keys(edit self, _id: Text, saved: Lease) { @tract.add(saved.tract_id) }
 }
 
+// An entry's key is its lease's id and then its own, so a lease's entries are in order of time.
+pub type EntryKey = (Text, Text)
+
+pub data EntryIndexes { owner: store.Index<Text>, lease_and_owner: store.Index<(Text, Text)> }
+
+pub EntryIndexes is store.Indexes<EntryKey, Entry> {
+  fn add_keys(edit self, key: EntryKey, entry: Entry) {
+    :reported(owner_id, _) = entry.event else return
+    @owner.add(owner_id)
+    @lease_and_owner.add((key.0, owner_id))
+  }
+}
+
 pub type State {
   pub names: store.Table<Text, Name> = store.Table(),  // the staff's, by user id
   pub owners: store.Table<Text, Owner, store.InMemory, OwnerIndexes> = store.Table(),
   pub tracts: store.Table<Text, Tract, store.InMemory, TractIndexes> = store.Table(),
   pub leases: store.Table<Text, Lease, store.InMemory, LeaseIndexes> = store.Table(),
+  pub entries: store.Table<EntryKey, Entry, store.InMemory, EntryIndexes> = store.Table(),
 }
 
 pub State is store.Tables
@@ -76,7 +91,7 @@ pub State is saved_state.Stored {
 
   // This runs after every change, and is proved for every mutation.
   fn rules(before: State, after: State, edit tx: saved_state.Tx) {
-    State { names, owners, tracts, leases } = after
+    State { names, owners, tracts, leases, entries } = after
     is_officer = tx.role >= Role.officer.rank()
 
     only_own_name = names.all_changes(before.names, (member_id, _, _) => member_id == tx.user_id)
@@ -103,5 +118,52 @@ pub State is saved_state.Stored {
 
     kept_versions = tx.keeps_rule("new terms get a new number, and the old are kept", is_versioned)
     proved require kept_versions
+
+    only_added = entries.all_old_rows(before.entries, _ => false)
+    kept_history = tx.keeps_rule("the history is never edited or erased", only_added)
+    proved require kept_history
+
+    is_signed = entries.all_new_values(before.entries, it => it.author_id, id => id == tx.user_id)
+    kept_authors = tx.keeps_rule("an entry names who recorded it", is_signed)
+    proved require kept_authors
+
+    is_current = entries.all_changes(before.entries, (key, _, now) => {
+      entry = now else return true
+      :reported(owner_id, _) = entry.event else return true
+      after.is_asking(key.0, entry.version, owner_id)
+    })
+
+    kept_current =
+      tx.keeps_rule("only an owner answers, and only to an open lease's current terms", is_current)
+    proved require kept_current
   }
+}
+
+fn State.is_asking(self, lease_id: Str, version: Int, owner_id: Str) -> Bool {
+  saved = @leases.get(lease_id) else return false
+  saved.closing is none and saved.version() == version and @has_share(saved.tract_id, owner_id)
+}
+
+pub fn State.has_share(self, tract_id: Str, owner_id: Str) -> Bool {
+  @tracts.get(tract_id) is some(tract) and tract.ownership.parts.has(owner_id)
+}
+
+// The oldest comes first.
+pub fn State.entries_about(self, lease_id: Str, owner_id: Str) -> List<Entry> {
+  @entries.all_with_key(it => it.lease_and_owner, (lease_id, owner_id)).values()
+}
+
+pub fn State.add_entry(
+  edit self,
+  edit tx: saved_state.Tx,
+  lease_id: Str,
+  version: Int,
+  event: Event,
+) {
+  @entries.insert((lease_id, tx.new_id()), Entry {
+    version,
+    author_id: tx.user_id,
+    at: tx.now,
+    event,
+  })
 }

@@ -1,6 +1,7 @@
 // These tests break each rule in `State.rules` on purpose. The mutations never do, so nothing else
 // would notice if a rule were weakened or removed.
-import ./lease { Version }
+import ./history { report }
+import ./lease { Closing, Version }
 import ./leases { day, grazing }
 import ./ownership { owned_by }
 
@@ -15,11 +16,23 @@ fn lease_at(rents: [Str]) -> Lease {
   Lease { tract_id: "creek", current, earlier }
 }
 
+fn consent(owner_id: Str, version: Int, author_id: Str = "ann") -> Entry {
+  Entry { version, author_id, at: Moment.epoch(), event: :reported(owner_id, report(:agrees)) }
+}
+
+fn record(edit db: State, entry: Entry) { db.entries.put(("grazing", "2"), entry) }
+
+fn close(edit db: State, ending: lease.Ending, share: Str = "1/2") {
+  closing = Closing { ending, ownership: owned_by([("ada", share)]) }
+  db.leases.put("grazing", Lease { ..lease_at(["$1", "$2"]), closing })
+}
+
 fn sample_state() -> State {
   var sample = State {}
   sample.owners.insert("ada", Owner("Ada", Contact {}))
   sample.tracts.insert("creek", tract_of([("ada", "1/2")]))
   sample.leases.insert("grazing", lease_at(["$1", "$2"]))
+  sample.entries.insert(("grazing", "1"), consent("ada", 1))
   sample
 }
 
@@ -61,4 +74,23 @@ test "new terms get a new number, and the old are kept" {
   expect not is_allowed(:officer, db => db.leases.put("grazing", lease_at(["$1"])))
   expect not is_allowed(:officer, db => db.leases.put("grazing", lease_at(["$9", "$2", "$3"])))
   expect not is_allowed(:officer, db => db.leases.remove("grazing"))
+}
+
+test "the history is never edited or erased" {
+  expect not is_allowed(:officer, db => db.entries.remove(("grazing", "1")))
+  expect not is_allowed(:officer, db => db.entries.put(("grazing", "1"), consent("ada", 2)))
+}
+
+test "an entry names who recorded it" {
+  expect not is_allowed(:officer, db => record(edit db, consent("ada", 2, author_id: "bo")))
+}
+
+test "only an owner answers, and only to an open lease's current terms" {
+  expect is_allowed(:outreach, db => record(edit db, consent("ada", 2)))
+  expect not is_allowed(:officer, db => record(edit db, consent("ada", each(1, 3))))
+  expect not is_allowed(:officer, db => record(edit db, consent("ben", 2)))
+  expect not is_allowed(:officer, db => {
+    close(edit db, :dropped)
+    record(edit db, consent("ada", 2))
+  })
 }

@@ -1,0 +1,78 @@
+// A lease's history. Where an owner stands is never saved, but is always read from this.
+import time { Date }
+import ./lease { Ending }
+import ./poll { Stance }
+import ./texts { Note }
+
+// `mistake` voids what has been recorded for an owner under the current terms.
+pub type Outcome = no_reply | spoke | agrees | declines | withdraws | mistake
+
+pub type Method = phone | visit | office | mail | email
+
+// What someone on the staff says happened with an owner.
+pub data Report {
+  outcome: Outcome,
+  method: Method,
+  day: Date,
+  note: Note = "",
+  follow_up: Date? = none,
+}
+
+pub type Event = terms_issued | reported(owner_id: Text, report: Report) | closed(Ending) | reopened
+
+// `version` is the number of the terms that were current.
+pub data Entry { version: Int, author_id: Text, at: Moment, event: Event }
+
+// An owner keeps their stance through any contact that isn't one of these.
+pub fn Outcome.is_decisive(self) -> Bool { self is not :no_reply | :spoke }
+
+// The reports about one owner that were made under one version of the terms, oldest first.
+pub fn reports_under(entries: [Entry], owner_id: Str, version: Int) -> List<Report> {
+  claim every report in result {
+    any entry in entries {
+      entry.version == version and entry.event == :reported(owner_id, report)
+    }
+  }
+
+  entries.filter_map(entry => match entry.event {
+    :reported(about, report) if about == owner_id and entry.version == version => some(report)
+    else => none
+  })
+}
+
+// Where an owner stands after these reports, which are oldest first.
+pub fn stance(reports: [Report]) -> Stance {
+  // They consent if they've said so and nothing since has taken it back, and in no other case.
+  claim (result is :agrees) == (any i in 0..reports.size {
+    reports[i].outcome is :agrees
+      and every later in i + 1..reports.size { reports[later].outcome is :no_reply | :spoke }
+  })
+
+  decided_at =
+    reports.find_last_where(report => report.outcome.is_decisive()) else return progress(reports)
+  match reports[decided_at].outcome {
+    :agrees => :agrees
+    :declines => :declines
+    :withdraws => :withdrew
+    else => progress(reports[decided_at..])
+  }
+}
+
+fn progress(reports: [Report]) -> Stance {
+  if reports.any(report => report.outcome is :spoke) { :reached } else { :not_reached }
+}
+
+// The report that an owner's stance rests on, or none if they're undecided.
+pub fn standing_answer(reports: [Report]) -> Report? {
+  latest = try reports.last_where(report => report.outcome.is_decisive())
+  if latest.outcome is :mistake { none } else { latest }
+}
+
+// Why this can't be recorded for an owner who has this stance, or none if it can.
+pub table objection(current: Stance, outcome: Outcome) -> Str? {
+  :agrees      | :withdraws => none
+  _            | :withdraws => "They have no consent to withdraw."
+  :agrees      | :declines  => "They had agreed, so record that they withdraw their consent."
+  :not_reached | :mistake   => "There's nothing recorded for them to void."
+  _            | _          => none
+}

@@ -1,0 +1,81 @@
+// Recording contacts with owners, and their answers.
+import calls { Seen }
+import server/backend { Tx, User }
+import ./access
+import ./dates
+import ./history { Report }
+import ./lease { Lease }
+import ./state { State }
+
+// Who is being asked about which wording. `answer_count` shows whether a colleague has recorded an
+// answer of theirs since a screen was drawn.
+pub data Question { lease_id: Text, version: Int, owner_id: Text, answer_count: Int }
+
+pub fn Question.new(lease_id: Str, version: Int, owner_id: Str, reports: [Report]) -> Question {
+  Question {
+    lease_id,
+    version,
+    owner_id,
+    answer_count: reports.count(it => it.outcome.is_decisive()),
+  }
+}
+
+export mutation record(
+  user: User,
+  edit db: State,
+  edit tx: Tx,
+  asked: Seen<Question>,
+  report: Report,
+) {
+  Question { lease_id, version, owner_id, .. } = asked.value
+  saved = access.open_lease(db, user, lease_id)
+  if version != saved.version() {
+    fail calls.invalid(
+      "The terms have changed, so nothing can be recorded against version {version}. Ask the owner about version {saved.version()}."
+    )
+  }
+
+  if not db.has_share(saved.tract_id, owner_id) {
+    fail calls.invalid("That owner has no share of this tract now.")
+  }
+
+  earlier = history.reports_under(db.entries_about(lease_id, owner_id), owner_id, version)
+  asked.check_unchanged(
+    Question(lease_id, version, owner_id, earlier),
+    message: "A colleague has just recorded an answer for this owner. Read it before you add yours.",
+  )
+  check_outcome(report, earlier)
+  check_dates(report, earlier, saved, tx.now)
+  db.add_entry(edit tx, lease_id, version, :reported(owner_id, report))
+}
+
+fn check_outcome(report: Report, earlier: [Report]) {
+  if history.objection(history.stance(earlier), report.outcome) is some(reason) {
+    fail calls.invalid(reason)
+  }
+
+  if report.outcome is :mistake and report.note.is_blank() {
+    fail calls.invalid("Say what the mistake was.", field: "note")
+  }
+}
+
+fn check_dates(report: Report, earlier: [Report], saved: Lease, now: Moment) {
+  dates.check_has_come(report.day, now, "day")
+  if report.day < saved.current.issued_on {
+    fail calls.invalid(
+      "These terms were issued on {saved.current.issued_on}. Anything before that was about other wording.",
+      field: "day",
+    )
+  }
+
+  // Otherwise a consent form that was slow in the mail could undo a later withdrawal.
+  if report.outcome is :agrees | :declines | :withdraws
+      and history.standing_answer(earlier) is some(answer)
+      and report.day < answer.day {
+    fail calls.invalid("They gave a later answer on {answer.day}, which stands.", field: "day")
+  }
+
+  if report.follow_up is some(next) and next < report.day {
+    fail calls.invalid("A follow-up can't be before the contact.", field: "follow_up")
+  }
+}
