@@ -36,6 +36,12 @@ pub fn ownership_to_change(db: State, user: User, tx: Tx, tract_id: Str) -> Owne
   tract(db, user, tract_id).ownership
 }
 
+// Those on one tract, or else all of them.
+pub fn leases(db: State, _user: User, tract_id: Text?) -> List<(Text, Lease)> {
+  wanted = tract_id else return db.leases.all().to_list()
+  db.leases.all_with_key(it => it.tract, wanted).to_list()
+}
+
 pub fn lease(db: State, _user: User, id: Str) -> Lease {
   db.leases.get(id) else fail calls.not_found("There's no such lease.")
 }

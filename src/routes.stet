@@ -9,6 +9,7 @@ import ./owners
 import ./people
 import ./reset
 import ./shares
+import ./standings
 import ./state { database }
 import ./tracts
 
@@ -28,6 +29,7 @@ pub fn add(edit router: backend.Router) {
   people.add_routes(edit router)
   reset.add_routes(edit router)
   shares.add_routes(edit router)
+  standings.add_routes(edit router)
   tracts.add_routes(edit router)
   backend.add_sign_out(edit router, database)
   router.background(() => account_mail.send_links(database))

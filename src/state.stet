@@ -8,6 +8,7 @@ import server/store
 import ./history { Entry, Event }
 import ./lease { Lease }
 import ./ownership { Ownership }
+import ./poll { Poll, Stake }
 import ./roles { Role }
 import ./texts { Line, Name, Note }
 
@@ -166,4 +167,20 @@ pub fn State.add_entry(
     at: tx.now,
     event,
   })
+}
+
+pub fn State.ownership_under(self, saved: Lease) -> Ownership {
+  if saved.closing is some(closing) { return closing.ownership }
+  @tracts.get(saved.tract_id)?.ownership else panic("a tract with a lease isn't deleted")
+}
+
+// Each owner's stake in a lease, and where they stand on its current terms.
+pub fn State.poll_of(self, lease_id: Str, saved: Lease) -> Poll {
+  owned = @ownership_under(saved)
+  stakes = owned.parts.map((owner_id, parts) => {
+    reports = history.reports_under(@entries_about(lease_id, owner_id), owner_id, saved.version())
+    Stake { owner_id, parts, stance: history.stance(reports) }
+  })
+
+  Poll { threshold: saved.current.terms.threshold, whole: owned.whole, stakes }
 }

@@ -16,6 +16,7 @@ pub view NewShare(tract: TractPage, on.close) {
   live is_known = @names.any(known => unicode.name_key(known) == unicode.name_key(@name))
 
   <FormDialog title="Add an owner of {tract.parcel.name}" on.close={on.close()}>
+    // allow(unchecked-edit): The form only adds. It suggests saved names, but replaces nothing.
     <form
       on.submit={
         await Server.shares.add(tract.id, form)

@@ -1,0 +1,133 @@
+// How each lease stands, and where each of its owners does.
+import time { Date }
+import server/backend { User }
+import ../share/fraction { Fraction }
+import ./access
+import ./fewest { fewest_needed }
+import ./history { Entry, Report }
+import ./lease { Ending, Lease }
+import ./outreach { Question }
+import ./poll { Stance, Threshold, Verdict }
+import ./state { Contact, Parcel, State }
+import ./tracts { Holding }
+
+// The first four shares add up to the whole tract.
+pub data Tally {
+  consenting: Fraction,
+  undecided: Fraction,
+  opposed: Fraction,
+  unlisted: Fraction,
+  shortfall: Fraction,
+  verdict: Verdict,
+  owners_needed: Int,
+}
+
+pub data Summary {
+  key id: Text,
+  title: Text,
+  lessee: Text,
+  tract_id: Text,
+  parcel: Parcel,
+  version: Int,
+  issued_on: Date,
+  threshold: Threshold,
+  ending: Ending?,
+  tally: Tally,
+}
+
+// `answer` and `latest` are under the current terms, and `set_aside` is an answer to earlier ones.
+pub data Standing {
+  holding: Holding,
+  contact: Contact,
+  question: Question,
+  stance: Stance,
+  answer: Report?,
+  latest: Report?,
+  set_aside: Report?,
+  outcomes: List<history.Outcome>,  // those that can be recorded next
+  is_needed: Bool = false,          // whether they're among the fewest who could meet the threshold
+}
+
+// The largest share comes first.
+pub data LeasePage { summary: Summary, owners: List<Standing> }
+
+// The newest comes first.
+export query list(user: User, db: State, tract_id: Text?) -> List<Summary> {
+  access.leases(db, user, tract_id).reversed().map(((id, saved)) => summary_of(db, user, id, saved))
+}
+
+export query one(user: User, db: State, id: Text) -> LeasePage {
+  saved = access.lease(db, user, id)
+  holdings = tracts.holdings(db, user, db.ownership_under(saved))
+  var owners = holdings.map(holding => standing_of(db, user, id, saved, holding))
+  summary = summary_of(db, user, id, saved)
+  mark_needed(edit owners, summary.tally.owners_needed)
+  LeasePage { summary, owners }
+}
+
+// The fewest are those with the largest undecided shares. Marking them here, where equal shares are
+// in order of name, settles a tie in the order that people see.
+fn mark_needed(edit owners: List<Standing>, count: Int) {
+  var left = count
+  for edit owner in owners {
+    if left > 0 and owner.stance.is_undecided() {
+      owner.is_needed = true
+      left -= 1
+    }
+  }
+}
+
+fn summary_of(db: State, user: User, id: Str, saved: Lease) -> Summary {
+  terms = saved.current.terms
+  Summary {
+    id,
+    title: terms.title,
+    lessee: terms.lessee,
+    tract_id: saved.tract_id,
+    parcel: access.tract(db, user, saved.tract_id).parcel,
+    version: saved.version(),
+    issued_on: saved.current.issued_on,
+    threshold: terms.threshold,
+    ending: saved.closing?.ending,
+    tally: tally_of(db, id, saved),
+  }
+}
+
+fn tally_of(db: State, id: Str, saved: Lease) -> Tally {
+  votes = db.poll_of(id, saved)
+  Tally {
+    consenting: Fraction(votes.consenting(), votes.whole),
+    undecided: Fraction(votes.undecided(), votes.whole),
+    opposed: Fraction(votes.opposed(), votes.whole),
+    unlisted: db.ownership_under(saved).unlisted(),
+    shortfall: votes.shortfall(),
+    verdict: votes.verdict(),
+    owners_needed: if saved.closing is none { fewest_needed(votes)?.size else 0 } else { 0 },
+  }
+}
+
+fn standing_of(db: State, user: User, id: Str, saved: Lease, holding: Holding) -> Standing {
+  (owner_id, version) = (holding.owner_id, saved.version())
+  entries = db.entries_about(id, owner_id)
+  reports = history.reports_under(entries, owner_id, version)
+  stance = history.stance(reports)
+  Standing {
+    holding,
+    contact: access.contact(user, access.owner(db, user, owner_id)),
+    question: Question(id, version, owner_id, reports),
+    stance,
+    answer: history.standing_answer(reports),
+    latest: reports.last(),
+    set_aside: answer_before(entries, owner_id, version),
+    outcomes: history.Outcome.all.filter(outcome => history.objection(stance, outcome) is none),
+  }
+}
+
+fn answer_before(entries: [Entry], owner_id: Str, version: Int) -> Report? {
+  for earlier in reverse 1..version {
+    answer = history.standing_answer(history.reports_under(entries, owner_id, earlier))
+    if answer is not none { return answer }
+  }
+
+  none
+}

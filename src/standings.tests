@@ -1,0 +1,104 @@
+import calls { Seen }
+import tasks
+import server/scenarios { kill, start }
+import ./history { Outcome, report }
+import ./leases { grazing, Proposal, propose_grazing }
+import ./main { play }
+import ./people { invited }
+
+with scenarios
+
+pub fn page_of(proposal: Proposal) -> LeasePage {
+  proposal.officer.send(Server.standings.one(proposal.id))
+}
+
+pub fn standing(proposal: Proposal, name: Str) -> Standing {
+  page_of(proposal).owners.first_where(it => it.holding.name == name) else panic("they're an owner")
+}
+
+pub fn record(proposal: Proposal, name: Str, made: Report) {
+  proposal.officer.send(Server.outreach.record(Seen.of(standing(proposal, name).question), made))
+}
+
+pub fn answer(proposal: Proposal, outcome: Outcome, names: [Str]) {
+  for name in names { record(proposal, name, report(outcome)) }
+}
+
+// Gives the consenting share, the verdict and the fewest owners needed.
+pub fn outlook(proposal: Proposal) -> Text {
+  page = page_of(proposal)
+  needed = page.owners.filter(it => it.is_needed).map(it => it.holding.name)
+  "{page.summary.tally.consenting} {page.summary.tally.verdict.name} {needed.join(" ")}".trim()
+}
+
+test "the outlook follows each answer" {
+  play(() => {
+    lease = propose_grazing()
+    expect outlook(lease) == "0 within_reach Ada Dee"
+    answer(lease, :declines, ["Dee"])
+    expect outlook(lease) == "0 within_reach Ada Ben Cal"
+    answer(lease, :agrees, ["Ada", "Ben"])
+    expect outlook(lease) == "1/2 within_reach Cal"
+    answer(lease, :agrees, ["Eve"])
+    expect outlook(lease) == "7/12 met"
+    answer(lease, :withdraws, ["Ben"])
+    expect outlook(lease) == "5/12 needs_unlisted"
+    answer(lease, :declines, ["Cal"])
+    expect outlook(lease) == "5/12 out_of_reach"
+  })
+}
+
+test "a change of terms sets every answer aside, and changing them back restores none" {
+  play(() => {
+    lease = propose_grazing()
+    answer(lease, :agrees, ["Ada", "Dee"])
+    answer(lease, :declines, ["Ben"])
+    var easier = grazing()
+    easier.threshold.comparison = :at_least
+    lease.revise(each(easier, grazing("$20")))
+    lease.revise(grazing())
+    expect outlook(lease) == "0 within_reach Ada Dee"
+    expect page_of(lease).owners.all(it => it.stance is :not_reached)
+    expect standing(lease, "Ben").set_aside?.outcome == :declines
+  })
+}
+
+test "an answer to one lease says nothing about another on the same tract" {
+  play(() => {
+    first = propose_grazing()
+    id = first.officer.send(Server.leases.propose(first.tract_id, grazing(), leases.day("02-01")))
+    answer(first, :agrees, ["Ada", "Dee"])
+    expect outlook(Proposal { ..first, id }) == "0 within_reach Ada Dee"
+  })
+}
+
+test "of two answers that are recorded for one owner at once, only one is saved" {
+  play(() => {
+    (lease, (ray, _)) = (propose_grazing(), invited("ray"))
+    asked = Seen.of(standing(lease, "Ada").question)
+    senders = [(copy lease.officer, Outcome.agrees), (ray, Outcome.declines)]
+    replies = simulate(only: [], () => {
+      tasks.map_index(
+        2,
+        i => senders[i].0.post_call(Server.outreach.record(asked, report(senders[i].1))),
+      )
+    })
+
+    expect replies.count(reply => reply.status() == 200) == 1
+    expect (standing(lease, "Ada").stance is :agrees) == (replies[0].status() == 200)
+  })
+}
+
+test "an answer is saved once, even if the server crashes and it's sent again" {
+  play(() => {
+    lease = propose_grazing()
+    call = Server.outreach.record(Seen.of(standing(lease, "Ada").question), report(:agrees))
+    sender = lease.officer.with_header("idempotency-key", "ada-agrees")
+    _ = simulate(() => sender.post_call(call))
+    sender.send(call)
+    kill()
+    start([])
+    expect standing(lease, "Ada").question.answer_count == 1
+    expect outlook(lease) == "1/3 within_reach Dee"
+  })
+}
