@@ -1,5 +1,6 @@
 // How each lease stands, and where each of its owners does.
 import time { Date }
+import extra/text_order
 import server/backend { User }
 import ../share/fraction { Fraction }
 import ./access
@@ -58,23 +59,19 @@ export query list(user: User, db: State, tract_id: Text?) -> List<Summary> {
 
 export query one(user: User, db: State, id: Text) -> LeasePage {
   saved = access.lease(db, user, id)
-  holdings = tracts.holdings(db, user, db.ownership_under(saved))
+  holdings = tracts.holdings(db, db.ownership_under(saved))
   var owners = holdings.map(holding => standing_of(db, user, id, saved, holding))
-  summary = summary_of(db, user, id, saved)
-  mark_needed(edit owners, summary.tally.owners_needed)
-  LeasePage { summary, owners }
+  needed = needed_ids(db, id, saved)
+  for edit owner in owners { owner.is_needed = needed.has(owner.holding.owner_id) }
+  LeasePage { summary: summary_of(db, user, id, saved), owners }
 }
 
-// The fewest are those with the largest undecided shares. Marking them here, where equal shares are
-// in order of name, settles a tie in the order that people see.
-fn mark_needed(edit owners: List<Standing>, count: Int) {
-  var left = count
-  for edit owner in owners {
-    if left > 0 and owner.stance.is_undecided() {
-      owner.is_needed = true
-      left -= 1
-    }
-  }
+// A tie between equal shares is settled by name, which is the order that people see them in.
+fn needed_ids(db: State, id: Str, saved: Lease) -> Set<Text> {
+  if saved.closing is not none { return Set() }
+  var votes = db.poll_of(id, saved)
+  text_order.sort_by(edit votes.stakes, stake => db.owner_name(stake.owner_id))
+  Set.of((fewest_needed(votes) else []).map(stake => stake.owner_id))
 }
 
 fn summary_of(db: State, user: User, id: Str, saved: Lease) -> Summary {

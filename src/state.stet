@@ -145,6 +145,10 @@ fn State.is_asking(self, lease_id: Str, version: Int, owner_id: Str) -> Bool {
   saved.closing is none and saved.version() == version and @has_share(saved.tract_id, owner_id)
 }
 
+pub fn State.owner_name(self, id: Str) -> Text {
+  @owners.get(id)?.name else panic("an owner who is on record isn't deleted")
+}
+
 pub fn State.has_share(self, tract_id: Str, owner_id: Str) -> Bool {
   @tracts.get(tract_id) is some(tract) and tract.ownership.parts.has(owner_id)
 }

@@ -35,17 +35,17 @@ export query one(user: User, db: State, id: Text) -> TractPage {
   TractPage {
     id,
     parcel: tract.parcel,
-    holdings: holdings(db, user, owned),
+    holdings: holdings(db, owned),
     listed: owned.listed(),
     unlisted: owned.unlisted(),
   }
 }
 
 // The largest share comes first, and equal shares are in order of name.
-pub fn holdings(db: State, user: User, owned: ownership.Ownership) -> List<Holding> {
+pub fn holdings(db: State, owned: ownership.Ownership) -> List<Holding> {
   var found = owned.parts.map((owner_id, parts) => Holding {
     owner_id,
-    name: access.owner(db, user, owner_id).name,
+    name: db.owner_name(owner_id),
     share: Fraction(parts, owned.whole),
   })
 
