@@ -6,6 +6,10 @@
 
 /* Each of these colors a piece of a share bar, and the swatch that explains it. */
 .tone-held { --tone: var(--primary) }
+.tone-consenting { --tone: light-dark(#1f7a6b, #3fb09d) }
+.tone-needed { --tone: light-dark(#e5b04c, #d9a441) }
+.tone-undecided { --tone: light-dark(#ddd3c4, #6b6156) }
+.tone-opposed { --tone: light-dark(#8f3326, #c9604f) }
 .tone-unlisted { --tone: repeating-linear-gradient(135deg, light-dark(#c9c1b6, #5b544c) 0 2px, transparent 2px 6px) }
 .swatch { display: inline-block; width: .75em; height: .75em; margin-inline-end: .45em; border-radius: 3px; background: var(--tone); print-color-adjust: exact }
 
@@ -13,6 +17,9 @@
 .short-form { max-width: 32rem }
 .form-dialog { width: 36rem }
 .fields { display: grid; gap: 1rem; grid-template-columns: repeat(auto-fit, minmax(9rem, 1fr)); align-items: start }
+
+.terms-form { max-width: 46rem }
+.terms-form textarea { min-height: 12rem }
 
 .share, .exact { font-variant-numeric: tabular-nums; overflow-wrap: anywhere }
 .share b { font-weight: 600 }

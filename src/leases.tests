@@ -1,3 +1,4 @@
+import test_tabs { css }
 import server/scenarios { TestClient, wait }
 import ../share/fraction { fraction }
 import ./account { signed_in }
@@ -84,5 +85,27 @@ test "a tract with a lease can't be deleted" {
     butte = add_tract(officer, "Butte", [])
     _ = officer.send(Server.leases.propose(butte, grazing(), day("03-01")))
     expect officer.send(Server.tracts.remove(butte)) fails e and e.message.contains("has a lease")
+  })
+}
+
+test "an officer proposes a lease, but not one that could never pass" with test_tabs {
+  play(() => {
+    officer = signed_in("admin")
+    tab = officer.open_tab("/")
+    expect tab.is_visible("No lease is waiting for consent")
+    tab.visit("/tracts/{add_tract(officer, "Creek", [("Ada", "1/2"), ("Ben", "1/2")])}")
+    tab.click("Propose a lease")
+    tab.type("Title", "Hay")
+    tab.type("Lessee", "Bar K Ranch")
+    tab.type("Wording", "Two cuttings a year.")
+    tab.type("Share of the whole tract", "100%")
+    tab.click("Propose this lease")
+    expect tab.has_text(css("form"), "No lease can get more than the whole.")
+
+    tab.type("Consent must be", "at least")
+    tab.type("Share of the whole tract", "2/3")
+    tab.click("Propose this lease")
+    expect tab.has_text(css(".outlook"), "Needs at least 2/3 of the whole tract")
+    expect tab.texts(css(".verdict")) == ["Within reach"]
   })
 }

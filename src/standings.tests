@@ -1,6 +1,7 @@
 import calls { Seen }
 import tasks
-import server/scenarios { kill, start }
+import test_tabs { BrowserTab, css }
+import server/scenarios { becomes_true, kill, start }
 import ./history { Outcome, report }
 import ./leases { grazing, Proposal, propose_grazing }
 import ./main { play }
@@ -100,5 +101,69 @@ test "an answer is saved once, even if the server crashes and it's sent again" {
     start([])
     expect standing(lease, "Ada").question.answer_count == 1
     expect outlook(lease) == "1/3 within_reach Dee"
+  })
+}
+
+// ## Through the page
+
+pub fn open_lease(proposal: Proposal) -> BrowserTab {
+  proposal.officer.open_tab("/leases/{proposal.id}")
+}
+
+test "a lease's screen and its card show the shares on each side" with test_tabs {
+  play(() => {
+    lease = propose_grazing()
+    answer(lease, :agrees, ["Ben", "Dee"])
+    answer(lease, :withdraws, ["Dee"])
+    tab = open_lease(lease)
+    expect tab.texts(css(".stats dt"))
+      == ["Consenting", "Undecided", "No owner listed", "Declined or withdrew"]
+    expect tab.texts(css(".stats dd")) == [
+      "16.66%", "exactly 1/6", "50%", "exactly 1/2", "8.33%", "exactly 1/12", "25%", "exactly 1/4",
+    ]
+    expect tab.is_visible(
+      "It needs over 1/3 more of the tract. As few as 2 undecided owners could meet it."
+    )
+
+    tab.click("Leases")
+    expect tab.texts(css(".lease-card .figures *")) == ["16.66% consenting", "needs more than 50%"]
+    expect tab.is_visible("As few as 2 more owners could meet it.")
+  })
+}
+
+test "the screen explains each verdict, as colleagues record answers" with test_tabs {
+  play(() => {
+    lease = propose_grazing()
+    tab = open_lease(lease)
+    steps: [(Outcome, List<Str>, Str)] = [
+      (:agrees, ["Ada", "Dee"], "Owners holding 7/12 of the tract consent."),
+      (:withdraws, ["Ada"], "It needs over 1/4 more of the tract. As few as 3 undecided"),
+      (:declines, ["Cal"], "It depends on finding the owners of the other 1/12."),
+      (:declines, ["Eve"], "Owners holding 1/2 of the tract have declined or withdrawn."),
+    ]
+    for (outcome, names, sentence) in steps {
+      answer(lease, outcome, names)
+      expect becomes_true(15s, () => tab.has_text(css(".outlook"), sentence))
+    }
+  })
+}
+
+test "the bar draws each share to scale, and the threshold where it falls" with test_tabs {
+  play(() => {
+    lease = propose_grazing()
+    answer(lease, :agrees, ["Ben"])
+    answer(lease, :declines, ["Dee"])
+    tab = open_lease(lease)
+    bar = tab.bounding_box(css(".pieces"))
+
+    // These are the left edges, in 24ths.
+    edges: [(Str, List<F64>)] = [
+      (".tone-consenting", [0.0]), (".tone-needed", [4.0, 12.0]), (".tone-undecided", [14.0]),
+      (".tone-unlisted", [16.0]), (".tone-opposed", [18.0]), (".threshold", [12.0]),
+    ]
+    for (selector, expected) in edges {
+      boxes = tab.bounding_boxes(css(".bar {selector}"))
+      expect boxes.map(box => (24.0 * (box.x - bar.x) / bar.width).round()) == expected
+    }
   })
 }

@@ -4,10 +4,13 @@ import calls { CallError }
 import site
 import ./layout { Doorway }
 import ./account_screen
+import ./lease_screen
+import ./leases_screen
 import ./owners_screen
 import ./people_screen
 import ./reset_screens
 import ./sign_in { SignInForm }
+import ./terms_screens
 import ./tract_screen
 import ./tracts_screen
 

@@ -31,6 +31,9 @@ pub view Office(children: view()) in Layout {
     <header>
       <a class="brand" href="/"><Icon name={icons.land_plot}/>"Consent by Shares"</a>
       <nav>
+        <a href="/" aria-current={if is_in("leases") { "page" }}>
+          <Icon name={icons.file_pen_line}/>"Leases"
+        </a>
         <a href="/tracts" aria-current={if is_in("tracts") { "page" }}>
           <Icon name={icons.map}/>"Tracts"
         </a>

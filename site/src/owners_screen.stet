@@ -56,5 +56,3 @@ view OwnersScreen() at "/owners" in Office {
   </data_table.DataTable>
   if @is_adding { <NewOwner on.close={@is_adding = false}/> }
 }
-
-view Home() at "/" in Office { <a href="/owners">"Open the contact book"</a> }

@@ -1,4 +1,6 @@
 // Small pieces that many screens use.
+import locale
+import time { Date }
 import widgets/dialog
 import ../../share/fraction { Fraction }
 
@@ -41,3 +43,6 @@ pub view ShareStat(label: Str, share: Fraction, children: view()) {
     <dd class="exact">"exactly {share}"</dd>
   </div>
 }
+
+// The date where this device is.
+pub fn today() -> Date { locale.local_date(Clock.now()) else time.date(Clock.now()) }

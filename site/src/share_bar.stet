@@ -1,7 +1,7 @@
 // Draws a whole tract as a bar, with a piece for each share.
 import ../../share/fraction { Fraction }
 
-pub type Tone = held | unlisted
+pub type Tone = held | consenting | needed | undecided | unlisted | opposed
 
 pub data Piece { label: Text, share: Fraction, tone: Tone }
 
@@ -9,8 +9,8 @@ pub fn unlisted_piece(share: Fraction) -> Piece {
   Piece { label: "No owner listed", share, tone: :unlisted }
 }
 
-// `label` says what the bar shows, for someone who can't see it.
-pub view ShareBar(label: Str, pieces: [Piece]) {
+// `label` says what the bar shows, for someone who can't see it. A `threshold` is marked by a line.
+pub view ShareBar(label: Str, pieces: [Piece], threshold: Fraction? = none) {
   <div class="bar" role="img" aria-label={label}>
     <div class="pieces">
       for i, piece in pieces if not piece.share.is_zero() key i {
@@ -21,6 +21,9 @@ pub view ShareBar(label: Str, pieces: [Piece]) {
         ></span>
       }
     </div>
+    if threshold is some(share) {
+      <span class="threshold" style.left="{100.0 * share.roughly()}%"></span>
+    }
   </div>
 }
 

@@ -3,9 +3,11 @@ import icons { Icon }
 import router
 import widgets/dialog
 import ../../src/account
+import ../../src/standings
 import ../../src/tracts { TractPage }
 import ./holdings_table { HoldingsTable }
 import ./layout { Office }
+import ./lease_cards { LeaseCards }
 import ./parts { ShareStat }
 import ./share_bar { Piece, ShareBar, Swatch, unlisted_piece }
 import ./share_forms { NewShare }
@@ -17,6 +19,7 @@ type Form = parcel | share
 view TractScreen(id: Text) at "/tracts/{id}" in Office {
   live me = await Server.account.me()
   live tract = await Server.tracts.one(id)
+  live leases = await Server.standings.list(id)
   var open_form: Form? = none
 
   <title>{@tract.parcel.name}</title>
@@ -25,9 +28,13 @@ view TractScreen(id: Text) at "/tracts/{id}" in Office {
     if @me.is_officer {
       if @tract.holdings.is_empty() { <DeleteButton tract={@tract}/> }
       <button on.click={@open_form = :parcel}>"Edit tract"</button>
+      <a class="button primary" href="/tracts/{id}/propose">"Propose a lease"</a>
     }
   </header>
   <Division tract={@tract}/>
+  if not @leases.is_empty() {
+    <section><h2>"Leases on this tract"</h2><LeaseCards leases={@leases}/></section>
+  }
   <section>
     <header>
       <h2>"Owners and their shares"</h2>

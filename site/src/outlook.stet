@@ -1,0 +1,80 @@
+// How far a lease is from its threshold.
+import ../../src/standings { LeasePage, Standing, Summary }
+import ./lease_cards { VerdictBadge }
+import ./parts { ShareStat }
+import ./share_bar { Piece, ShareBar, Swatch, Tone, unlisted_piece }
+import ./words
+
+pub view Outlook(page: LeasePage) {
+  live summary = page.summary
+  live tally = page.summary.tally
+
+  <div class="card stack outlook">
+    <div class="row">
+      <h2>"Needs {words.threshold(@summary.threshold)} of the whole tract"</h2>
+      <span class="end"><VerdictBadge summary={@summary}/></span>
+    </div>
+    <ShareBar
+      label="{@tally.consenting} of the tract consents."
+      pieces={pieces(page)}
+      threshold={@summary.threshold.share}
+    />
+    <dl class="stats">
+      <ShareStat label="Consenting" share={@tally.consenting}>
+        <Swatch tone={:consenting}/>
+      </ShareStat>
+      <ShareStat label="Undecided" share={@tally.undecided}><Swatch tone={:undecided}/></ShareStat>
+      if not @tally.unlisted.is_zero() {
+        <ShareStat label="No owner listed" share={@tally.unlisted}>
+          <Swatch tone={:unlisted}/>
+        </ShareStat>
+      }
+      <ShareStat label="Declined or withdrew" share={@tally.opposed}>
+        <Swatch tone={:opposed}/>
+      </ShareStat>
+    </dl>
+    <p role="status">{explanation(@summary)}</p>
+  </div>
+}
+
+// Consent grows from the left and refusal from the right, so whichever crosses the line decides.
+fn pieces(page: LeasePage) -> List<Piece> {
+  held = page.owners.map(owner => Piece {
+    label: owner.holding.name,
+    share: owner.holding.share,
+    tone: tone_of(owner),
+  })
+
+  (held + [unlisted_piece(page.summary.tally.unlisted)]).sorted_by(piece => Int(piece.tone))
+}
+
+fn tone_of(owner: Standing) -> Tone {
+  match owner.stance {
+    :agrees => :consenting
+    :declines | :withdrew => :opposed
+    :not_reached | :reached => if owner.is_needed { :needed } else { :undecided }
+  }
+}
+
+fn explanation(summary: Summary) -> Text {
+  tally = summary.tally
+  if summary.ending is not none {
+    return "These are the shares and the answers as they stood when it was closed."
+  }
+
+  match tally.verdict {
+    :met => "Owners holding {tally.consenting} of the tract consent. Any of them may withdraw until the lease is closed."
+    :within_reach => "{gap(summary)} As few as {tally.owners_needed.with_noun("undecided owner", "undecided owners")} could meet it."
+    :needs_unlisted => "It would fall short even if every undecided owner agreed. It depends on finding the owners of the other {tally.unlisted}."
+    :out_of_reach => "Owners holding {tally.opposed} of the tract have declined or withdrawn. It can't be met unless some of them change their answer."
+  }
+}
+
+fn gap(summary: Summary) -> Text {
+  shortfall = summary.tally.shortfall
+  match summary.threshold.comparison {
+    :at_least => "It needs {shortfall} more of the tract."
+    :more_than if shortfall.is_zero() => "Consent is exactly on the line, and has to pass it."
+    :more_than => "It needs over {shortfall} more of the tract."
+  }
+}
