@@ -18,8 +18,17 @@
 .form-dialog { width: 36rem }
 .fields { display: grid; gap: 1rem; grid-template-columns: repeat(auto-fit, minmax(9rem, 1fr)); align-items: start }
 
+.overview { display: flex; flex-wrap: wrap; gap: 1rem }
+.outlook { flex: 2 1 34rem; min-width: 0 }
+.ask-next { flex: 1 1 19rem; min-width: 0; --gap: .5rem }
+.ask-next ol { max-height: 14rem; overflow-y: auto }
+
 .terms-form { max-width: 46rem }
 .terms-form textarea { min-height: 12rem }
+
+.owner-name { font-weight: 500 }
+.two-lines { display: grid; justify-items: start; gap: .1rem }
+.two-lines small, .ask-next small a, .two-lines small a { color: var(--muted-foreground) }
 
 .share, .exact { font-variant-numeric: tabular-nums; overflow-wrap: anywhere }
 .share b { font-weight: 600 }

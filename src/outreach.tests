@@ -1,8 +1,11 @@
-import server/scenarios { anonymous }
+import test_tabs { css }
+import server/scenarios { anonymous, becomes_true, wait }
 import ./history { Outcome, report }
 import ./leases { grazing, Proposal, propose_grazing }
 import ./main { play }
+import ./people { invited }
 import ./shares
+import ./standings { answer, open_lease, outlook, standing }
 import ./tracts { holding_of }
 
 with scenarios
@@ -77,5 +80,100 @@ test "nothing is recorded by a visitor, or for someone who is off the tract" {
     ada = holding_of(lease.officer, lease.tract_id, "Ada")
     lease.officer.send(Server.shares.remove(lease.tract_id, Seen.of(ada)))
     expect attempt(lease, question, report(:agrees)) == "That owner has no share of this tract now."
+  })
+}
+
+// ## Through the page
+
+test "outreach staff record contacts and answers, and see who to ask next" with test_tabs {
+  play(() => {
+    lease = propose_grazing()
+    tab = invited("ray").0.open_tab("/leases/{lease.id}")
+    expect tab.texts(css(".ask-next .owner-name")) == ["Ada", "Dee"]
+    calls_made = [
+      ("Ada", "Agrees"),
+      ("Dee", "Agrees"),
+      ("Ben", "Reached, no new answer"),
+      ("Cal", "Tried, no reply"),
+      ("Eve", "Declines"),
+      ("Dee", "Withdraws consent"),
+    ]
+    for (name, outcome) in calls_made {
+      tab.click("Record for {name}")
+      tab.click(outcome)
+      tab.click("Save")
+    }
+
+    expect tab.texts(css("td .owner-name")) == ["Ada", "Dee", "Ben", "Cal", "Eve"]
+    expect tab.texts(css("td .share b")) == ["1/3", "1/4", "1/6", "1/12", "1/12"]
+    expect tab.texts(css("td .stance"))
+      == ["Consents", "Withdrew", "Still deciding", "Not reached", "Declined"]
+    expect tab.texts(css(".ask-next .owner-name")) == ["Ben", "Cal"]
+    expect tab.is_visible("4 of 5 owners reached")
+  })
+}
+
+test "no outcome is chosen for the person who records it" with test_tabs {
+  play(() => {
+    lease = propose_grazing()
+    tab = open_lease(lease)
+    tab.click("Record what Ada said")
+    tab.click("Save")
+    expect tab.count(css("dialog .field-error")) == 1 and standing(lease, "Ada").latest is none
+  })
+}
+
+test "a form that was opened before the terms changed can't be saved" with test_tabs {
+  play(() => {
+    lease = propose_grazing()
+    tab = open_lease(lease)
+    tab.click("Record for Ada")
+    tab.click("Agrees")
+    lease.revise(grazing("$20"))
+    expect becomes_true(
+      15s,
+      () => tab.has_text(css("dialog"), "The terms changed while this was open."),
+    )
+    for _ in 0..2 {
+      tab.click("Save")
+      expect tab.has_text(css("dialog"), "nothing can be recorded against version 1")
+    }
+
+    tab.click("Cancel")
+    tab.click("Record for Ada")
+    tab.click("Agrees")
+    tab.click("Save")
+    expect outlook(lease) == "0 within_reach Ada Dee"
+    tab.click("They were answering version 2, issued Mar 1, 2027")
+    tab.click("Save")
+    expect outlook(lease) == "1/3 within_reach Dee"
+  })
+}
+
+test "a colleague's answer has to be seen before another is saved over it" with test_tabs {
+  play(() => {
+    lease = propose_grazing()
+    tab = open_lease(lease)
+    tab.click("Record for Ada")
+    tab.click("Agrees")
+    answer(lease, :declines, ["Ada"])
+    expect becomes_true(15s, () => tab.texts(css("dialog .stance")) == ["Declined"])
+    tab.click("Save")
+    expect standing(lease, "Ada").stance is :declines
+    tab.click("Save")
+    expect standing(lease, "Ada").stance is :agrees
+  })
+}
+
+test "an answer is recorded once, whatever the network does" with test_tabs {
+  play(() => {
+    lease = propose_grazing()
+    tab = open_lease(lease)
+    tab.click("Record for Ada")
+    tab.click("Agrees")
+    tab.set_network(each(:lost_request(1), :lost_reply(1), :repeat(5s)))
+    tab.click("Save")
+    wait(45s)
+    expect standing(lease, "Ada").question.answer_count == 1 and not tab.is_visible("Save")
   })
 }

@@ -1,6 +1,7 @@
 // How the page words what the server sends.
 import locale
-import ../../src/poll { Threshold }
+import ../../src/history { Method, Outcome }
+import ../../src/poll { Stance, Threshold }
 import ../../src/state { Parcel }
 
 // Joins whichever of these aren't blank.
@@ -18,4 +19,29 @@ pub fn threshold(needed: Threshold) -> Text {
     :more_than => "more than {amount}"
     :at_least => "at least {amount}"
   }
+}
+
+pub table stance(current: Stance) -> Str {
+  :not_reached => "Not reached"
+  :reached     => "Still deciding"
+  :agrees      => "Consents"
+  :declines    => "Declined"
+  :withdrew    => "Withdrew"
+}
+
+pub table outcome(what: Outcome) -> Str {
+  :no_reply  => "No reply"
+  :spoke     => "Reached, no new answer"
+  :agrees    => "Agreed"
+  :declines  => "Declined"
+  :withdraws => "Withdrew consent"
+  :mistake   => "Voided as a mistake"
+}
+
+pub table method(how: Method) -> Str {
+  :phone  => "By phone"
+  :visit  => "On a visit"
+  :office => "At the office"
+  :mail   => "By mail"
+  :email  => "By email"
 }

@@ -1,0 +1,116 @@
+// The form that records a contact with an owner, or their answer.
+import calls
+import locale
+import widgets/toasts
+import ../../src/history { Method, Outcome }
+import ../../src/outreach { Question }
+import ../../src/standings { Standing, Summary }
+import ./parts { Field, FormButtons, FormDialog, today }
+import ./roster { Reach, StanceBadge }
+import ./words
+
+pub view ReportForm(summary: Summary, owner: Standing, on.close) {
+  // The form stays with the wording that it was opened on, so the server refuses it after a change.
+  var version = summary.version
+  live decision = calls.deciding_on(Question { ..owner.question, version: @version })
+  var chosen: Outcome? = none
+
+  <FormDialog title={owner.holding.name} on.close={on.close()}>
+    <Briefing owner={owner}/>
+    if @version != summary.version {
+      <p class="alert danger" role="alert">
+        "The terms changed while this was open. Cancel, and go over the new wording with them."
+      </p>
+    }
+    // It isn't kept on the device, since an old "Agrees" mustn't come back in a later form.
+    <form
+      data-never-store=""
+      on.submit={
+        await Server.outreach.record(@decision.seen, form)
+        toasts.show("Recorded for {owner.holding.name}.", kind: :success)
+        on.close()
+      }
+    >
+      <fieldset name="outcome" class="outcomes">
+        <legend>"What happened?"</legend>
+        for outcome in owner.outcomes {
+          <label>
+            <input
+              type="radio"
+              name="outcome"
+              value={outcome.name}
+              required
+              on.change={@chosen = outcome}
+            />
+            {choice(outcome)}
+          </label>
+        }
+      </fieldset>
+      if @chosen is some(:mistake) {
+        <p class="muted">
+          "They'll go back to “Not reached”. The history keeps both the mistake and this correction."
+        </p>
+      }
+      if @chosen is some(:agrees | :declines) and @version > 1 and @version == summary.version {
+        <label>
+          <input type="checkbox" required/>
+          "They were answering version {@version}, issued {locale.date(summary.issued_on)}"
+        </label>
+      }
+      <Circumstances/>
+      <FormButtons label="Save" on.cancel={on.close()}/>
+    </form>
+  </FormDialog>
+}
+
+// What someone would want to know before they call.
+view Briefing(owner: Standing) {
+  <div class="briefing">
+    <p class="row">
+      <StanceBadge stance={owner.stance}/>
+      <span class="share">"Holds {owner.holding.share}"</span>
+      <span class="end"><Reach contact={owner.contact}/></span>
+    </p>
+    if not owner.contact.notes.is_blank() { <p>{owner.contact.notes}</p> }
+    if owner.latest is some(last) {
+      <p class="muted">
+        {words.dotted([locale.date(last.day), words.outcome(last.outcome), last.note])}
+      </p>
+    }
+  </div>
+}
+
+view Circumstances() {
+  var opened_on = today()
+
+  <div class="fields">
+    <label>
+      "How"
+      <select name="method">
+        for method in Method.all {
+          <option value={method.name}>{words.method(method)}</option>
+        }
+      </select>
+    </label>
+    <Field label="When" name="day" type="date" value={@opened_on} max="{@opened_on}" required/>
+    <Field label="Follow up on" name="follow_up" type="date"/>
+  </div>
+  <div>
+    <label>
+      "Note"
+      <textarea
+        name="note"
+        placeholder="Their questions, or where the signed form is filed"
+      ></textarea>
+    </label>
+  </div>
+}
+
+table choice(outcome: Outcome) -> Str {
+  :no_reply  => "Tried, no reply"
+  :spoke     => "Reached, no new answer"
+  :agrees    => "Agrees"
+  :declines  => "Declines"
+  :withdraws => "Withdraws consent"
+  :mistake   => "Void a mistaken record"
+}
