@@ -23,6 +23,10 @@
 .ask-next { flex: 1 1 19rem; min-width: 0; --gap: .5rem }
 .ask-next ol { max-height: 14rem; overflow-y: auto }
 
+.facts { display: grid; gap: .5rem 1.5rem; grid-template-columns: auto 1fr; overflow-wrap: anywhere }
+.facts dt { color: var(--muted-foreground); font-weight: normal; overflow-wrap: normal }
+.facts > * { margin: 0 }
+.wording { font-family: var(--font-heading); font-size: 1.05rem; line-height: 1.6; white-space: pre-wrap; overflow-wrap: anywhere }
 .terms-form { max-width: 46rem }
 .terms-form textarea { min-height: 12rem }
 

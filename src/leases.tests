@@ -5,6 +5,7 @@ import ./account { signed_in }
 import ./main { play }
 import ./people { invited }
 import ./poll { Threshold }
+import ./standings { answer, open_lease, outlook }
 import ./tracts { add_tract }
 
 with scenarios
@@ -107,5 +108,38 @@ test "an officer proposes a lease, but not one that could never pass" with test_
     tab.click("Propose this lease")
     expect tab.has_text(css(".outlook"), "Needs at least 2/3 of the whole tract")
     expect tab.texts(css(".verdict")) == ["Within reach"]
+  })
+}
+
+test "an officer is warned before changing the terms, and everyone sees what changed"
+    with test_tabs {
+  play(() => {
+    proposal = propose_grazing()
+    answer(proposal, :agrees, ["Ada", "Dee"])
+    answer(proposal, :spoke, ["Ben"])
+    tab = open_lease(proposal)
+    tab.click("Change the terms")
+    expect tab.has_text(css(".alert"), "So far 2 owners have answered.")
+    tab.type("Wording", "Up to 55 head.")
+    tab.click("Issue new terms and set answers aside")
+    expect tab.texts(css(".wording")) == ["Up to 55 head."]
+    expect tab.texts(css("del")) == ["40"] and tab.texts(css("ins")) == ["55"]
+
+    tab.click("Answers")
+    expect tab.texts(css(".set-aside"))
+      == ["Agreed under earlier terms", "Agreed under earlier terms"]
+    expect outlook(proposal) == "0 within_reach Ada Dee"
+  })
+}
+
+test "outreach staff read the terms, but get no form for them" with test_tabs {
+  play(() => {
+    proposal = propose_grazing()
+    tab = invited("ray").0.open_tab("/leases/{proposal.id}?tab=terms")
+    expect tab.texts(css(".facts dd"))
+      == ["Bar K Ranch", "$18 an acre", "more than 50% of the whole tract"]
+    expect not tab.is_visible("Change the terms")
+    tab.visit("/leases/{proposal.id}/revise")
+    expect tab.is_visible("Only a land officer can change a lease's terms.")
   })
 }

@@ -6,7 +6,7 @@ import ../share/fraction { Fraction }
 import ./access
 import ./fewest { fewest_needed }
 import ./history { Entry, Report }
-import ./lease { Ending, Lease }
+import ./lease { Ending, Lease, Terms }
 import ./outreach { Question }
 import ./poll { Stance, Threshold, Verdict }
 import ./state { Contact, Parcel, State }
@@ -50,7 +50,7 @@ pub data Standing {
 }
 
 // The largest share comes first.
-pub data LeasePage { summary: Summary, owners: List<Standing> }
+pub data LeasePage { summary: Summary, terms: Terms, owners: List<Standing> }
 
 // The newest comes first.
 export query list(user: User, db: State, tract_id: Text?) -> List<Summary> {
@@ -63,7 +63,7 @@ export query one(user: User, db: State, id: Text) -> LeasePage {
   var owners = holdings.map(holding => standing_of(db, user, id, saved, holding))
   needed = needed_ids(db, id, saved)
   for edit owner in owners { owner.is_needed = needed.has(owner.holding.owner_id) }
-  LeasePage { summary: summary_of(db, user, id, saved), owners }
+  LeasePage { summary: summary_of(db, user, id, saved), terms: saved.current.terms, owners }
 }
 
 // A tie between equal shares is settled by name, which is the order that people see them in.

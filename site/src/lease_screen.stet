@@ -1,12 +1,21 @@
 // One lease, and the work of getting consent for it.
+import widgets/tabs
+import ../../src/account
 import ../../src/standings
 import ./ask_next { AskNext }
 import ./layout { Office }
 import ./outlook { Outlook }
 import ./report_form { ReportForm }
 import ./roster { Roster }
+import ./terms_panel { TermsPanel }
 
-view LeaseScreen(id: Text) at "/leases/{id}" in Office {
+table Tab | label: Str {
+  answers | "Answers"
+  terms | "Terms"
+}
+
+view LeaseScreen(id: Text, edit tab: Tab = :answers) at "/leases/{id}" in Office {
+  live me = await Server.account.me()
   live page = await Server.standings.one(id)
   live summary = @page.summary
   var reporting_on: Text? = none  // an owner's id
@@ -20,6 +29,7 @@ view LeaseScreen(id: Text) at "/leases/{id}" in Office {
         " · {@summary.lessee} · Terms version {@summary.version}"
       </p>
     </hgroup>
+    if @me.is_officer and @summary.ending is none { <a class="button" href="/leases/{id}/revise">"Change the terms"</a> }
   </header>
   <div class="overview">
     <Outlook page={@page}/>
@@ -27,7 +37,15 @@ view LeaseScreen(id: Text) at "/leases/{id}" in Office {
       <AskNext page={@page} on.report={@reporting_on = value}/>
     }
   </div>
-  <Roster page={@page} on.report={@reporting_on = value}/>
+  <tabs.Tabs id="lease" aria-label="About this lease" items={Tab.all} selected={@tab} on.select={@tab = value}>
+    view label(item) { {item.label} }
+  </tabs.Tabs>
+  <tabs.Panel id="lease">
+    match @tab {
+      :answers => <Roster page={@page} on.report={@reporting_on = value}/>
+      :terms => <TermsPanel lease_id={id}/>
+    }
+  </tabs.Panel>
   if @page.owners.first_where(it => it.holding.owner_id == @reporting_on) is some(owner) {
     <ReportForm
       key={owner.holding.owner_id}

@@ -4,6 +4,7 @@ import router
 import ../../src/account
 import ../../src/lease { Terms }
 import ../../src/leases
+import ../../src/standings { LeasePage }
 import ../../src/tracts
 import ./layout { Office }
 import ./parts { Field, FormButtons, today }
@@ -40,6 +41,32 @@ view ProposeScreen(id: Text) at "/tracts/{id}/propose" in Office {
   } else {
     <p>"Only a land officer can propose a lease."</p>
   }
+}
+
+view ReviseScreen(id: Text) at "/leases/{id}/revise" in Office {
+  live me = await Server.account.me()
+  live page = await Server.standings.one(id)
+
+  <title>"Change the terms"</title>
+  <hgroup><h1>"Change the terms"</h1><p>"{@page.summary.title} · {@page.summary.parcel.name}"</p></hgroup>
+  if @me.is_officer { <RevisionForm page={@page}/> } else { <p>"Only a land officer can change a lease's terms."</p> }
+}
+
+view RevisionForm(page: LeasePage) {
+  live id = page.summary.id
+  live answer_count = page.owners.count(owner => owner.answer is not none)
+  var draft = Draft.of(page.terms)
+
+  <form class="terms-form" edits={edit @draft} key={@id} on.submit={
+    await Server.leases.revise(@id, today(), form)
+    router.replace("/leases/{@id}?tab=terms")
+  }>
+    <TermsFields terms={edit @draft}/>
+    <p class="alert warning">
+      "Any change, however small, sets aside every earlier answer, and each owner has to be asked again. So far {@answer_count.with_noun("owner has", "owners have")} answered."
+    </p>
+    <FormButtons label="Issue new terms and set answers aside" on.cancel={router.push("/leases/{@id}")}/>
+  </form>
 }
 
 view TermsFields(edit terms: Draft<Terms>) {
