@@ -30,7 +30,8 @@
 .terms-form { max-width: 46rem }
 .terms-form textarea { min-height: 12rem }
 
-.owner-name { font-weight: 500 }
+.note { margin-block-start: .25rem; white-space: pre-wrap; overflow-wrap: anywhere }
+.owner-name, .timeline b { font-weight: 500 }
 .two-lines { display: grid; justify-items: start; gap: .1rem }
 .two-lines small, .ask-next small a, .two-lines small a { color: var(--muted-foreground) }
 

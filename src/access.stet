@@ -3,10 +3,11 @@
 import calls
 import server/backend { Tx, User }
 import server/private_rows
+import ./history { Entry }
 import ./lease { Lease }
 import ./ownership { Ownership }
 import ./roles { Role }
-import ./state { Contact, Owner, State, Tract }
+import ./state { Contact, EntryKey, Owner, State, Tract }
 
 pub fn is_officer(user: User) -> Bool { user.role >= Role.officer.rank() }
 
@@ -53,4 +54,9 @@ pub fn open_lease(db: State, user: User, id: Str) -> Lease {
   }
 
   saved
+}
+
+// The newest comes first.
+pub fn lease_history(db: State, _user: User, id: Str) -> List<(EntryKey, Entry)> {
+  db.entries.all().under(id).reversed().to_list()
 }

@@ -56,7 +56,7 @@ test "only officers can tell what a colleague's email address is" with scenarios
 const only_for_officers = """
   /_calls/* except /_calls/account/* /_calls/reset/* /_calls/session /_calls/sign_out
   /_calls/owners/list /_calls/tracts/list /_calls/tracts/one /_calls/leases/versions
-  /_calls/outreach/record /_calls/standings/*
+  /_calls/outreach/record /_calls/standings/* /_calls/timeline/*
   """
 
 // This is called for each of two users, on one server.

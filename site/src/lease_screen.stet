@@ -8,10 +8,12 @@ import ./outlook { Outlook }
 import ./report_form { ReportForm }
 import ./roster { Roster }
 import ./terms_panel { TermsPanel }
+import ./timeline_list { LeaseHistory }
 
 table Tab | label: Str {
   answers | "Answers"
   terms | "Terms"
+  history | "History"
 }
 
 view LeaseScreen(id: Text, edit tab: Tab = :answers) at "/leases/{id}" in Office {
@@ -44,6 +46,7 @@ view LeaseScreen(id: Text, edit tab: Tab = :answers) at "/leases/{id}" in Office
     match @tab {
       :answers => <Roster page={@page} on.report={@reporting_on = value}/>
       :terms => <TermsPanel lease_id={id}/>
+      :history => <LeaseHistory lease_id={id}/>
     }
   </tabs.Panel>
   if @page.owners.first_where(it => it.holding.owner_id == @reporting_on) is some(owner) {
