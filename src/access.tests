@@ -3,12 +3,14 @@ import server/access_test { Customer }
 import server/scenarios { anonymous, TestClient }
 import server/two_worlds
 import ./account { signed_in }
+import ./closing { close_as }
 import ./history { report }
 import ./leases { day, grazing, Proposal }
 import ./main { play }
 import ./outreach { Question }
 import ./owners { Card }
 import ./people { invited }
+import ./standings { page_of }
 import ./tracts { add_tract, holding_of }
 
 // This finds each export by itself. The whole office works on the same records, so it only keeps
@@ -79,8 +81,11 @@ fn set_up_users(name: Str) -> Customer {
 fn work_on_a_lease(officer: TestClient, caller: TestClient, name: Str) {
   tract_id = add_tract(officer, name, [(name, "1/2")])
   id = officer.send(Server.leases.propose(tract_id, grazing(), day("02-01")))
-  Proposal { officer, tract_id, id }.revise(grazing("$20"))
+  proposal = Proposal { officer, tract_id, id }
+  proposal.revise(grazing("$20"))
   holding = holding_of(officer, tract_id, name)
   question = Question(id, 2, holding.owner_id, [])
   caller.send(Server.outreach.record(Seen.of(question), report(:spoke)))
+  close_as(proposal, :dropped)
+  officer.send(Server.closing.reopen(Seen.of(page_of(proposal).revision)))
 }

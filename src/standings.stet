@@ -4,6 +4,7 @@ import extra/text_order
 import server/backend { User }
 import ../share/fraction { Fraction }
 import ./access
+import ./closing { Revision }
 import ./fewest { fewest_needed }
 import ./history { Entry, Report }
 import ./lease { Ending, Lease, Terms }
@@ -50,7 +51,7 @@ pub data Standing {
 }
 
 // The largest share comes first.
-pub data LeasePage { summary: Summary, terms: Terms, owners: List<Standing> }
+pub data LeasePage { summary: Summary, terms: Terms, owners: List<Standing>, revision: Revision }
 
 // The newest comes first.
 export query list(user: User, db: State, tract_id: Text?) -> List<Summary> {
@@ -63,7 +64,12 @@ export query one(user: User, db: State, id: Text) -> LeasePage {
   var owners = holdings.map(holding => standing_of(db, user, id, saved, holding))
   needed = needed_ids(db, id, saved)
   for edit owner in owners { owner.is_needed = needed.has(owner.holding.owner_id) }
-  LeasePage { summary: summary_of(db, user, id, saved), terms: saved.current.terms, owners }
+  LeasePage {
+    summary: summary_of(db, user, id, saved),
+    terms: saved.current.terms,
+    owners,
+    revision: Revision(db, id),
+  }
 }
 
 // A tie between equal shares is settled by name, which is the order that people see them in.

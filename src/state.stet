@@ -90,7 +90,8 @@ pub State is saved_state.Stored {
   keeps_jobs = true
   staff_role = Role.officer.rank()  // An export that takes `Staff` is only for officers.
 
-  // This runs after every change, and is proved for every mutation.
+  // This runs after every change, and nothing is saved if a rule is broken. Each `keeps_rule` is
+  // also proved for every mutation.
   fn rules(before: State, after: State, edit tx: saved_state.Tx) {
     State { names, owners, tracts, leases, entries } = after
     is_officer = tx.role >= Role.officer.rank()
@@ -137,12 +138,24 @@ pub State is saved_state.Stored {
     kept_current =
       tx.keeps_rule("only an owner answers, and only to an open lease's current terms", is_current)
     proved require kept_current
+
+    is_earned = leases.all_changes(before.leases, (id, _, now) => {
+      saved = now else return true
+      saved.closing?.ending != :approved or after.has_consent(id, saved)
+    })
+
+    tx.guard_rule("a lease is approved only if its threshold is met", is_earned)
   }
 }
 
 fn State.is_asking(self, lease_id: Str, version: Int, owner_id: Str) -> Bool {
   saved = @leases.get(lease_id) else return false
   saved.closing is none and saved.version() == version and @has_share(saved.tract_id, owner_id)
+}
+
+fn State.has_consent(self, lease_id: Str, saved: Lease) -> Bool {
+  @tracts.get(saved.tract_id)?.ownership == @ownership_under(saved)
+    and @poll_of(lease_id, saved).verdict() is :met
 }
 
 pub fn State.owner_name(self, id: Str) -> Text {

@@ -94,3 +94,18 @@ test "only an owner answers, and only to an open lease's current terms" {
     record(edit db, consent("ada", 2))
   })
 }
+
+test "a lease is approved only if its threshold is met" {
+  expect is_allowed(:officer, db => close(edit db, :dropped))
+  expect not is_allowed(:officer, db => close(edit db, :approved))
+}
+
+test "consent is judged by the tract's real shares" {
+  var db = sample_state()
+  record(edit db, consent("ada", 2))
+  close(edit db, :approved, share: "2/3")
+  approved = db.leases.get("grazing") else panic("it was just closed")
+  expect not db.has_consent("grazing", approved)
+  db.tracts.put("creek", tract_of([("ada", "2/3")]))
+  expect db.has_consent("grazing", approved)
+}

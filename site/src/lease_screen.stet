@@ -4,6 +4,7 @@ import ../../src/account
 import ../../src/standings
 import ./ask_next { AskNext }
 import ./layout { Office }
+import ./lease_buttons { LeaseButtons }
 import ./outlook { Outlook }
 import ./report_form { ReportForm }
 import ./roster { Roster }
@@ -12,7 +13,7 @@ import ./timeline_list { LeaseHistory }
 
 table Tab | label: Str {
   answers | "Answers"
-  terms | "Terms"
+  terms   | "Terms"
   history | "History"
 }
 
@@ -31,7 +32,7 @@ view LeaseScreen(id: Text, edit tab: Tab = :answers) at "/leases/{id}" in Office
         " · {@summary.lessee} · Terms version {@summary.version}"
       </p>
     </hgroup>
-    if @me.is_officer and @summary.ending is none { <a class="button" href="/leases/{id}/revise">"Change the terms"</a> }
+    if @me.is_officer { <LeaseButtons page={@page}/> }
   </header>
   <div class="overview">
     <Outlook page={@page}/>
@@ -39,7 +40,13 @@ view LeaseScreen(id: Text, edit tab: Tab = :answers) at "/leases/{id}" in Office
       <AskNext page={@page} on.report={@reporting_on = value}/>
     }
   </div>
-  <tabs.Tabs id="lease" aria-label="About this lease" items={Tab.all} selected={@tab} on.select={@tab = value}>
+  <tabs.Tabs
+    id="lease"
+    aria-label="About this lease"
+    items={Tab.all}
+    selected={@tab}
+    on.select={@tab = value}
+  >
     view label(item) { {item.label} }
   </tabs.Tabs>
   <tabs.Panel id="lease">

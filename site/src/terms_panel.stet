@@ -11,6 +11,7 @@ pub view TermsPanel(lease_id: Str) {
 
   versions = @loaded else return
   current = versions.last() else return
+
   <div class="columns">
     <div class="stack">
       <h2>"Version {versions.size}, issued {locale.date(current.issued_on)}"</h2>
@@ -19,7 +20,10 @@ pub view TermsPanel(lease_id: Str) {
     <div class="stack">
       for i in reverse 1..versions.size {
         <h2>"What version {i + 1} changed, on {locale.date(versions[i].issued_on)}"</h2>
-        <diff_view.Prose before={paragraphs(versions[i - 1].terms)} after={paragraphs(versions[i].terms)}/>
+        <diff_view.Prose
+          before={paragraphs(versions[i - 1].terms)}
+          after={paragraphs(versions[i].terms)}
+        />
       }
     </div>
   </div>

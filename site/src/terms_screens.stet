@@ -48,8 +48,14 @@ view ReviseScreen(id: Text) at "/leases/{id}/revise" in Office {
   live page = await Server.standings.one(id)
 
   <title>"Change the terms"</title>
-  <hgroup><h1>"Change the terms"</h1><p>"{@page.summary.title} · {@page.summary.parcel.name}"</p></hgroup>
-  if @me.is_officer { <RevisionForm page={@page}/> } else { <p>"Only a land officer can change a lease's terms."</p> }
+  <hgroup>
+    <h1>"Change the terms"</h1><p>"{@page.summary.title} · {@page.summary.parcel.name}"</p>
+  </hgroup>
+  if @me.is_officer {
+    <RevisionForm page={@page}/>
+  } else {
+    <p>"Only a land officer can change a lease's terms."</p>
+  }
 }
 
 view RevisionForm(page: LeasePage) {
@@ -57,15 +63,23 @@ view RevisionForm(page: LeasePage) {
   live answer_count = page.owners.count(owner => owner.answer is not none)
   var draft = Draft.of(page.terms)
 
-  <form class="terms-form" edits={edit @draft} key={@id} on.submit={
-    await Server.leases.revise(@id, today(), form)
-    router.replace("/leases/{@id}?tab=terms")
-  }>
+  <form
+    class="terms-form"
+    edits={edit @draft}
+    key={@id}
+    on.submit={
+      await Server.leases.revise(@id, today(), form)
+      router.replace("/leases/{@id}?tab=terms")
+    }
+  >
     <TermsFields terms={edit @draft}/>
     <p class="alert warning">
       "Any change, however small, sets aside every earlier answer, and each owner has to be asked again. So far {@answer_count.with_noun("owner has", "owners have")} answered."
     </p>
-    <FormButtons label="Issue new terms and set answers aside" on.cancel={router.push("/leases/{@id}")}/>
+    <FormButtons
+      label="Issue new terms and set answers aside"
+      on.cancel={router.push("/leases/{@id}")}
+    />
   </form>
 }
 

@@ -7,7 +7,9 @@ import ./words
 pub view LeaseHistory(lease_id: Str) {
   live items = Server.timeline.of_lease(lease_id)
 
-  <Timeline items={@items else []}>view subject(item) { {item.owner_name} }</Timeline>
+  <Timeline items={@items else []}>
+    view subject(item) { {item.owner_name} }
+  </Timeline>
 }
 
 // `subject` draws who or what a report was about.
@@ -21,7 +23,9 @@ pub view Timeline(items: [Item], subject: view(Item)) {
             :closed(:approved) => <b>"Closed as approved"</b>
             :closed(:dropped) => <b>"Dropped"</b>
             :reopened => <b>"Reopened"</b>
-            :reported(_, report) => <ReportText item={item} report={report}>subject(item)</ReportText>
+            :reported(_, report) => <ReportText item={item} report={report}>
+              subject(item)
+            </ReportText>
           }
         </div>
         <small class="muted byline">"{item.author} · {locale.date_time(item.at)}"</small>
@@ -32,7 +36,9 @@ pub view Timeline(items: [Item], subject: view(Item)) {
 
 view ReportText(item: Item, report: Report, children: view()) {
   <b>children() ": {words.outcome(report.outcome)}"</b>
-  if not item.is_current { " " <span class="badge">"Set aside with version {item.version}"</span> }
+  if not item.is_current {
+    " " <span class="badge">"Set aside with version {item.version}"</span>
+  }
   <small>
     "{words.method(report.method)} on {locale.date(report.day)}"
     if report.follow_up is some(day) { ", to follow up on {locale.date(day)}" }

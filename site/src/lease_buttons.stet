@@ -1,0 +1,57 @@
+// What an officer can do to a lease.
+import calls
+import widgets/dialog
+import ../../src/closing
+import ../../src/standings { LeasePage }
+
+const closing_detail = "Its figures will be kept as they are, and no more answers or withdrawals can be recorded unless it's reopened."
+
+pub view LeaseButtons(page: LeasePage) {
+  live decision = calls.deciding_on(page.revision)
+
+  if page.summary.ending is none {
+    <button
+      class="ghost"
+      on.click={
+        if await dialog.confirm(
+          "Drop this lease?",
+          closing_detail,
+          accept: "Drop it",
+          is_destructive: true,
+        ) {
+          await Server.closing.close(@decision.seen, :dropped)
+        }
+      }
+    >
+      "Drop"
+    </button>
+    <a class="button" href="/leases/{page.summary.id}/revise">"Change the terms"</a>
+    if page.summary.tally.verdict is :met {
+      <button
+        class="primary"
+        on.click={
+          if await dialog.confirm(
+            "Close this lease as approved?",
+            closing_detail,
+            accept: "Close it",
+          ) {
+            await Server.closing.close(@decision.seen, :approved)
+          }
+        }
+      >
+        "Close as approved"
+      </button>
+    }
+  } else {
+    <button
+      on.click={
+        detail = "The answers will stand, and will weigh what each owner holds today."
+        if await dialog.confirm("Reopen this lease?", detail, accept: "Reopen it") {
+          await Server.closing.reopen(@decision.seen)
+        }
+      }
+    >
+      "Reopen"
+    </button>
+  }
+}

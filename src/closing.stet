@@ -1,0 +1,48 @@
+// Closing a lease, and reopening it.
+import calls { Seen }
+import server/backend { Tx, User }
+import ./access
+import ./lease { Closing, Ending, Lease }
+import ./state { State }
+
+// Whatever happens to a lease adds to its history, so this shows whether a screen is out of date.
+pub data Revision { lease_id: Text, entry_count: Int }
+
+pub fn Revision.new(db: State, lease_id: Str) -> Revision {
+  Revision { lease_id, entry_count: db.entries.count_under(lease_id) }
+}
+
+export mutation close(
+  user: User,
+  edit db: State,
+  edit tx: Tx,
+  seen: Seen<Revision>,
+  ending: Ending,
+) {
+  access.check_officer(tx, "close a lease")
+  id = seen.value.lease_id
+  saved = access.open_lease(db, user, id)
+  if ending is :approved and db.poll_of(id, saved).verdict() is not :met {
+    fail calls.invalid("The threshold isn't met, so this lease can't be closed as approved.")
+  }
+
+  seen.check_unchanged(Revision(db, id))
+  db.leases.put(id, Lease {
+    ..saved,
+    closing: Closing { ending, ownership: db.ownership_under(saved) },
+  })
+
+  db.add_entry(edit tx, id, saved.version(), :closed(ending))
+}
+
+// The answers stand, and weigh what each owner holds now.
+export mutation reopen(user: User, edit db: State, edit tx: Tx, seen: Seen<Revision>) {
+  access.check_officer(tx, "reopen a lease")
+  id = seen.value.lease_id
+  saved = access.lease(db, user, id)
+  if saved.closing is none { fail calls.invalid("This lease is already open.") }
+
+  seen.check_unchanged(Revision(db, id))
+  db.leases.put(id, Lease { ..saved, closing: none })
+  db.add_entry(edit tx, id, saved.version(), :reopened)
+}
