@@ -32,6 +32,8 @@
 
 .note { margin-block-start: .25rem; white-space: pre-wrap; overflow-wrap: anywhere }
 .owner-name, .timeline b { font-weight: 500 }
+.owner-name { color: inherit }
+.owner-name:not(:hover) { text-decoration: none }
 .two-lines { display: grid; justify-items: start; gap: .1rem }
 .two-lines small, .ask-next small a, .two-lines small a { color: var(--muted-foreground) }
 

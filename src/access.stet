@@ -28,6 +28,10 @@ pub fn contact(_user: User, saved: Owner) -> Contact {
 
 pub fn tracts(db: State, _user: User) -> List<(Text, Tract)> { db.tracts.all().to_list() }
 
+pub fn tracts_of(db: State, _user: User, owner_id: Str) -> List<(Text, Tract)> {
+  db.tracts.all_with_key(it => it.owner, owner_id).to_list()
+}
+
 pub fn tract(db: State, _user: User, id: Str) -> Tract {
   db.tracts.get(id) else fail calls.not_found("There's no such tract. It may have been deleted.")
 }
@@ -59,4 +63,9 @@ pub fn open_lease(db: State, user: User, id: Str) -> Lease {
 // The newest comes first.
 pub fn lease_history(db: State, _user: User, id: Str) -> List<(EntryKey, Entry)> {
   db.entries.all().under(id).reversed().to_list()
+}
+
+// The newest comes first, whichever lease it's about.
+pub fn owner_history(db: State, _user: User, id: Str) -> List<(EntryKey, Entry)> {
+  db.entries.all_with_key(it => it.owner, id).to_list().sorted_by(((key, _)) => key.1).reversed()
 }

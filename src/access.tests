@@ -57,7 +57,8 @@ test "only officers can tell what a colleague's email address is" with scenarios
 // What outreach staff may use follows `except`, so that a route that's added later is refused too.
 const only_for_officers = """
   /_calls/* except /_calls/account/* /_calls/reset/* /_calls/session /_calls/sign_out
-  /_calls/owners/list /_calls/tracts/list /_calls/tracts/one /_calls/leases/versions
+  /_calls/owners/list /_calls/owners/one /_calls/owners/update /_calls/interests/*
+  /_calls/tracts/list /_calls/tracts/one /_calls/leases/versions
   /_calls/outreach/record /_calls/standings/* /_calls/timeline/*
   """
 

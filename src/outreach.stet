@@ -39,7 +39,7 @@ export mutation record(
     fail calls.invalid("That owner has no share of this tract now.")
   }
 
-  earlier = history.reports_under(db.entries_about(lease_id, owner_id), owner_id, version)
+  earlier = db.current_reports(lease_id, saved, owner_id)
   asked.check_unchanged(
     Question(lease_id, version, owner_id, earlier),
     message: "A colleague has just recorded an answer for this owner. Read it before you add yours.",

@@ -1,5 +1,5 @@
 // The contact book.
-import calls
+import calls { Edit }
 import unicode
 import server/backend { Tx, User }
 import ./access
@@ -17,11 +17,46 @@ export query list(user: User, db: State) -> List<ListedOwner> {
   access.owners(db, user).map(((id, owner)) => ListedOwner { id, card: card_of(user, owner) })
 }
 
+export query one(user: User, db: State, id: Text) -> Card {
+  card_of(user, access.owner(db, user, id))
+}
+
 export mutation add(edit db: State, edit tx: Tx, card: Card) -> Text {
   access.check_officer(tx, "add an owner")
   id = tx.new_id()
   save(edit db, id, card)
   id
+}
+
+export mutation update(
+  user: User,
+  edit db: State,
+  edit tx: Tx,
+  id: Text,
+  change: Edit<Card>,
+) -> Card {
+  saved = access.owner(db, user, id)
+  card = change.over(card_of(user, saved))
+  if card.name != saved.name { access.check_officer(tx, "change an owner's name") }
+  save(edit db, id, card)
+  card
+}
+
+export mutation remove(edit db: State, edit tx: Tx, id: Text) {
+  access.check_officer(tx, "delete an owner's card")
+  if is_on_record(db, id) {
+    fail calls.invalid(
+      "This owner has a share or is in a lease's record, so their card has to stay."
+    )
+  }
+
+  db.owners.remove(id)
+}
+
+fn is_on_record(db: State, id: Str) -> Bool {
+  db.tracts.count_by(it => it.owner, id) > 0
+    or db.entries.count_by(it => it.owner, id) > 0
+    or db.leases.all().values().any(saved => db.ownership_under(saved).parts.has(id))
 }
 
 pub fn id_of(db: State, name: Str) -> Text? {

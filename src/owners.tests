@@ -1,8 +1,15 @@
+import calls { Seen }
 import test_tabs { css }
 import server/scenarios
 import ./account { signed_in }
+import ./closing { close_as }
+import ./lease { Terms }
+import ./leases { day, grazing, Proposal, propose_grazing }
 import ./main { play }
 import ./people { invited }
+import ./shares
+import ./standings { answer }
+import ./tracts { add_tract, holding_of }
 
 with scenarios
 
@@ -29,5 +36,56 @@ test "outreach staff can't add an owner" with test_tabs {
     expect not ray.open_tab("/owners").is_visible("Add an owner")
     expect ray.send(Server.owners.add(Card { name: "Ada" })) fails e
       and e.message == "Only a land officer can add an owner."
+  })
+}
+
+test "an owner's card has their shares and their answers on every tract" with test_tabs {
+  play(() => {
+    creek = propose_grazing()
+    officer = creek.officer
+    tract_id = add_tract(officer, "Butte", [("Ada", "1/5"), ("Ben", "1/2")])
+    id = officer.send(
+      Server.leases.propose(tract_id, Terms { ..grazing(), title: "Hay" }, day("02-01"))
+    )
+    answer(Proposal { officer, tract_id, id }, :declines, ["Ada"])
+    answer(creek, :agrees, ["Ada", "Ben"])
+
+    tab = officer.open_tab("/owners")
+    tab.click("Ada")
+    expect tab.texts(css(".interests a")) == ["Butte", "Hay", "Creek", "Grazing"]
+    expect tab.texts(css(".interests .share b")) == ["1/5", "1/3"]
+    expect tab.texts(css(".stance")) == ["Declined", "Consents"]
+    expect tab.texts(css(".timeline b")) == ["Grazing: Agreed", "Hay: Declined"]
+  })
+}
+
+test "outreach staff correct contact details, but not a name" with test_tabs {
+  play(() => {
+    (id, (ray, _)) =
+      (signed_in("admin").send(Server.owners.add(Card { name: "Ada" })), invited("ray"))
+    expect ray.send(
+      Server.owners.update(id, Edit.of(Card { name: "Ada" }, Card { name: "Ray" }))
+    ) fails e and e.kind is :forbidden
+    tab = ray.open_tab("/owners/{id}")
+    tab.click("Edit card")
+    tab.type("Phone", "555-0199")
+    tab.click("Save")
+    expect tab.texts(css(".facts dd")) == ["555-0199", "Not known", "Not known"]
+  })
+}
+
+test "a card stays while a tract, a history or a closed lease has its owner" {
+  play(() => {
+    lease = propose_grazing()
+    officer = lease.officer
+    answer(lease, :spoke, ["Ada"])
+    for name in ["Ada", "Ben", "Cal", "Dee"] {
+      holding = holding_of(officer, lease.tract_id, name)
+      if name == "Cal" { close_as(lease, :dropped) }
+      expect officer.send(Server.owners.remove(holding.owner_id)) fails e
+        and e.message.contains("has to stay")
+      officer.send(Server.shares.remove(lease.tract_id, Seen.of(holding)))
+      expect (officer.send(Server.owners.remove(holding.owner_id)) fails _) == (name != "Ben")
+    }
   })
 }

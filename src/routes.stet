@@ -4,6 +4,7 @@ import server/http
 import ./account
 import ./account_mail
 import ./closing
+import ./interests
 import ./leases
 import ./outreach
 import ./owners
@@ -26,6 +27,7 @@ pub fn config() -> http.Config {
 pub fn add(edit router: backend.Router) {
   account.add_routes(edit router)
   closing.add_routes(edit router)
+  interests.add_routes(edit router)
   leases.add_routes(edit router)
   outreach.add_routes(edit router)
   owners.add_routes(edit router)

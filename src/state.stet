@@ -5,7 +5,7 @@ import server/members
 import server/private_rows { Private }
 import server/saved_state
 import server/store
-import ./history { Entry, Event }
+import ./history { Entry, Event, Report }
 import ./lease { Lease }
 import ./ownership { Ownership }
 import ./poll { Poll, Stake }
@@ -171,6 +171,11 @@ pub fn State.entries_about(self, lease_id: Str, owner_id: Str) -> List<Entry> {
   @entries.all_with_key(it => it.lease_and_owner, (lease_id, owner_id)).values()
 }
 
+// Only these count toward where an owner stands.
+pub fn State.current_reports(self, lease_id: Str, saved: Lease, owner_id: Str) -> List<Report> {
+  history.reports_under(@entries_about(lease_id, owner_id), owner_id, saved.version())
+}
+
 pub fn State.add_entry(
   edit self,
   edit tx: saved_state.Tx,
@@ -195,7 +200,7 @@ pub fn State.ownership_under(self, saved: Lease) -> Ownership {
 pub fn State.poll_of(self, lease_id: Str, saved: Lease) -> Poll {
   owned = @ownership_under(saved)
   stakes = owned.parts.map((owner_id, parts) => {
-    reports = history.reports_under(@entries_about(lease_id, owner_id), owner_id, saved.version())
+    reports = @current_reports(lease_id, saved, owner_id)
     Stake { owner_id, parts, stance: history.stance(reports) }
   })
 

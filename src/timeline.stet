@@ -22,6 +22,10 @@ export query of_lease(user: User, db: State, id: Text) -> List<Item> {
   access.lease_history(db, user, id).map(((key, entry)) => item_of(db, key, entry))
 }
 
+export query of_owner(user: User, db: State, id: Text) -> List<Item> {
+  access.owner_history(db, user, id).map(((key, entry)) => item_of(db, key, entry))
+}
+
 fn item_of(db: State, key: EntryKey, entry: Entry) -> Item {
   (lease_id, id) = key
   (lease_title, version) = db.leases.read(

@@ -6,6 +6,7 @@ import ./layout { Doorway }
 import ./account_screen
 import ./lease_screen
 import ./leases_screen
+import ./owner_screen
 import ./owners_screen
 import ./people_screen
 import ./reset_screens

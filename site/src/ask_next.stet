@@ -12,7 +12,7 @@ pub view AskNext(page: LeasePage, on.report: Text) {
         holding = owner.holding
         <li>
           <div>
-            <span class="owner-name">{holding.name}</span>
+            <a class="owner-name" href="/owners/{holding.owner_id}">{holding.name}</a>
             <small><Reach contact={owner.contact}/></small>
           </div>
           <b class="share">"{holding.share}"</b>

@@ -32,7 +32,7 @@ pub view HoldingsTable(tract: TractPage, is_officer: Bool) {
     view cell(row, field) {
       holding = row.holding
       match field {
-        "holding.name" => <span class="owner-name">{holding.name}</span>
+        "holding.name" => <a class="owner-name" href="/owners/{holding.owner_id}">{holding.name}</a>
         "weight" => <ShareText share={holding.share}/>
         else => <HoldingMenu
           tract_id={tract.id}

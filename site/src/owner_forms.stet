@@ -21,6 +21,24 @@ pub view NewOwner(on.close) {
   </FormDialog>
 }
 
+pub view OwnerEditor(id: Str, card: Card, may_rename: Bool, on.close) {
+  var draft = Draft.of(card)
+
+  <FormDialog title="Edit this card" on.close={on.close()}>
+    <form
+      edits={edit @draft}
+      key={id}
+      on.submit={
+        await Server.owners.update(id, form)
+        on.close()
+      }
+    >
+      <CardFields card={edit @draft} may_rename={may_rename}/>
+      <FormButtons label="Save" on.cancel={on.close()}/>
+    </form>
+  </FormDialog>
+}
+
 view CardFields(edit card: Draft<Card>, may_rename: Bool) {
   <Field
     label="Name"

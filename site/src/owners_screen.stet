@@ -49,7 +49,7 @@ view OwnersScreen() at "/owners" in Office {
   <data_table.DataTable table={@table} label="Contact book" empty="The contact book is empty.">
     view cell(row, field) {
       match field {
-        "name" => <span class="owner-name">{row.name}</span>
+        "name" => <a class="owner-name row-link" href="/owners/{row.id}">{row.name}</a>
         else => "{@table.cell_text(row, field)}"
       }
     }

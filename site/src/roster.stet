@@ -47,7 +47,7 @@ pub view Roster(page: LeasePage, on.report: Text) {
       holding = row.owner.holding
       match field {
         "owner.holding.name" => <div class="two-lines">
-          <span class="owner-name">{holding.name}</span>
+          <a class="owner-name" href="/owners/{holding.owner_id}">{holding.name}</a>
           <small><Reach contact={row.owner.contact}/></small>
         </div>
         "weight" => <ShareText share={holding.share}/>
