@@ -16,6 +16,8 @@
 .doorway { padding-block-start: 12vh }
 .short-form { max-width: 32rem }
 .form-dialog { width: 36rem }
+.pasted { min-height: 6rem; max-height: 10rem; white-space: pre }
+.preview { max-height: 12rem; overflow-y: auto }
 .fields { display: grid; gap: 1rem; grid-template-columns: repeat(auto-fit, minmax(9rem, 1fr)); align-items: start }
 
 .overview { display: flex; flex-wrap: wrap; gap: 1rem }

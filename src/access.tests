@@ -59,7 +59,7 @@ const only_for_officers = """
   /_calls/* except /_calls/account/* /_calls/reset/* /_calls/session /_calls/sign_out
   /_calls/owners/list /_calls/owners/one /_calls/owners/update /_calls/interests/*
   /_calls/tracts/list /_calls/tracts/one /_calls/leases/versions
-  /_calls/outreach/record /_calls/standings/* /_calls/timeline/*
+  /_calls/outreach/record /_calls/standings/* /_calls/timeline/* /_calls/pasting/preview
   """
 
 // This is called for each of two users, on one server.

@@ -8,6 +8,7 @@ import ./interests
 import ./leases
 import ./outreach
 import ./owners
+import ./pasting
 import ./people
 import ./reset
 import ./shares
@@ -31,6 +32,7 @@ pub fn add(edit router: backend.Router) {
   leases.add_routes(edit router)
   outreach.add_routes(edit router)
   owners.add_routes(edit router)
+  pasting.add_routes(edit router)
   people.add_routes(edit router)
   reset.add_routes(edit router)
   shares.add_routes(edit router)

@@ -71,11 +71,15 @@ fn with_share(owned: Ownership, owner_id: Str, share: Share) -> Ownership {
 }
 
 pub fn save(edit db: State, tract_id: Str, owned: Ownership) {
+  check_denominator(owned)
+  _ = db.tracts.update(tract_id, tract => { tract.ownership = owned })
+}
+
+// This keeps every share short enough to be typed in again.
+pub fn check_denominator(owned: Ownership) {
   if owned.whole.decimal().size > max_digits {
     fail calls.invalid(
       "These shares need a common denominator of over {max_digits} digits. Check them for a typing mistake."
     )
   }
-
-  _ = db.tracts.update(tract_id, tract => { tract.ownership = owned })
 }

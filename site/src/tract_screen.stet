@@ -9,12 +9,13 @@ import ./holdings_table { HoldingsTable }
 import ./layout { Office }
 import ./lease_cards { LeaseCards }
 import ./parts { ShareStat }
+import ./paste_form { PasteForm }
 import ./share_bar { Piece, ShareBar, Swatch, unlisted_piece }
 import ./share_forms { NewShare }
 import ./tract_forms { TractEditor }
 import ./words
 
-type Form = parcel | share
+type Form = parcel | share | paste
 
 view TractScreen(id: Text) at "/tracts/{id}" in Office {
   live me = await Server.account.me()
@@ -39,6 +40,7 @@ view TractScreen(id: Text) at "/tracts/{id}" in Office {
     <header>
       <h2>"Owners and their shares"</h2>
       if @me.is_officer {
+        <button on.click={@open_form = :paste}><Icon name={icons.clipboard_paste}/>"Paste a list"</button>
         <button on.click={@open_form = :share}><Icon name={icons.plus}/>"Add an owner"</button>
       }
     </header>
@@ -47,6 +49,7 @@ view TractScreen(id: Text) at "/tracts/{id}" in Office {
   match @open_form {
     some(:parcel) => <TractEditor tract={@tract} on.close={@open_form = none}/>
     some(:share) => <NewShare tract={@tract} on.close={@open_form = none}/>
+    some(:paste) => <PasteForm tract_id={id} on.close={@open_form = none}/>
     none => {}
   }
 }

@@ -1,0 +1,114 @@
+// Adds many owners to a tract at once, from rows that were copied out of a spreadsheet. The columns
+// are name, share, phone, email and address, of which the last three may be left out.
+import calls
+import csv
+import unicode
+import server/backend { Tx, User }
+import ../share/fraction { Fraction, Share }
+import ./access
+import ./owners { Card }
+import ./ownership { Ownership }
+import ./shares
+import ./state { Contact, State }
+import ./texts { Line, Name }
+
+const max_rows = 500
+
+data Row { number: Int, card: Card, share: Share }
+
+pub data PreviewRow { name: Text, share: Fraction, is_known: Bool }
+pub type Preview = ready(rows: List<PreviewRow>, unlisted: Fraction) | refused(reason: Text)
+
+// Says what `add_all` would do.
+export query preview(user: User, db: State, tract_id: Text, pasted: Text) -> Preview {
+  owned = access.tract(db, user, tract_id).ownership
+  try_out(db, owned, pasted) catch refusal { :refused(refusal.message) }
+}
+
+fn try_out(db: State, take owned: Ownership, pasted: Str) -> Preview {
+  var shown = List<PreviewRow>()
+  for row in read_rows(pasted) {
+    known_id = owners.id_of(db, row.card.name)
+
+    // Someone who is new has no id yet, so their name stands in for one.
+    owned = with_row(owned, known_id else unicode.name_key(row.card.name), row)
+    shown.push(PreviewRow { name: row.card.name, share: row.share, is_known: known_id is not none })
+  }
+
+  :ready(shown, owned.unlisted())
+}
+
+// If any row is refused, none is saved.
+export mutation add_all(user: User, edit db: State, edit tx: Tx, tract_id: Text, pasted: Text) {
+  var owned = access.ownership_to_change(db, user, tx, tract_id)
+  for row in read_rows(pasted) {
+    owned = with_row(owned, owners.find_or_add(edit db, edit tx, row.card), row)
+  }
+
+  shares.save(edit db, tract_id, owned)
+}
+
+fn with_row(owned: Ownership, owner_id: Str, row: Row) -> Ownership {
+  if owned.parts.has(owner_id) {
+    fail problem(row.number, "{row.card.name} already has a share of this tract.")
+  }
+
+  grown = owned.with_share(owner_id, row.share) else fail problem(
+    row.number,
+    "The shares would total more than the whole. What's left for this row is {owned.unlisted()}.",
+  )
+  shares.check_denominator(grown)
+  grown
+}
+
+fn read_rows(pasted: Str) -> List<Row> {
+  separator: csv.Separator = if pasted.has('\t') { '\t' } else { ',' }
+
+  // A name may have a nickname in quotation marks.
+  leniency = csv.Leniency { quotes: :allow_stray, trim_around_quotes: true }
+  repaired = csv.repair(pasted, separator, leniency)
+  var reader = csv.reader_with_blank_lines(repaired, separator)
+  lines = reader.read_all() catch e { fail problem(e.line, "Check its quotation marks.") }
+
+  if lines.size > max_rows { fail calls.invalid("Paste up to {max_rows} rows at a time.") }
+
+  var rows = List<Row>()
+  for i, cells in lines {
+    is_heading = i == 0 and cell(cells, 1).equals_no_case_ascii("share")
+    if not is_heading and not cells.all(it => it.is_blank()) { rows.push(read_row(i + 1, cells)) }
+  }
+
+  rows
+}
+
+fn read_row(number: Int, cells: [Text]) -> Row {
+  name =
+    Name.of(cell(cells, 0)) else fail problem(number, "Begin with a name of up to 100 characters.")
+  share = read_share(cell(cells, 1))
+    else fail problem(number, "“{cell(cells, 1)}” isn't a share. Write a fraction such as 3/16.")
+  if cells.size > 5 and not cells[5..].all(it => it.is_blank()) {
+    fail problem(
+      number,
+      "It has over five columns. Put quotation marks around an address that has commas.",
+    )
+  }
+
+  contact = read_contact(cells) else fail problem(number, "Keep each column to 200 characters.")
+  Row { number, card: Card { name, contact }, share }
+}
+
+fn read_share(text: Str) -> Share? { Share.of(try Fraction.read(text)) }
+
+fn read_contact(cells: [Text]) -> Contact? {
+  Contact {
+    phone: try Line.of(cell(cells, 2)),
+    email: try Line.of(cell(cells, 3)),
+    address: try Line.of(cell(cells, 4)),
+  }
+}
+
+fn cell(cells: [Text], column: Size) -> Text { unicode.trim(cells.get(column) else "") }
+
+fn problem(row_number: Int, reason: Str) -> calls.CallError {
+  calls.invalid("Row {row_number}: {reason}")
+}
