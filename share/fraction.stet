@@ -41,6 +41,12 @@ pub fn Fraction.is_more_than(self, other: Fraction) -> Bool {
   @numerator.mul(other.denominator).compare(other.numerator.mul(@denominator)) > 0
 }
 
+pub fn Fraction.divided_by(self, count: Size) -> Fraction {
+  require count > 0
+
+  Fraction(@numerator, @denominator.mul(Nat.from_u64(u64(count))))
+}
+
 pub Fraction is Shown {
   fn text(self) -> Text {
     if @denominator == Nat.from_u64(1) { "{@numerator}" } else { "{@numerator}/{@denominator}" }

@@ -9,7 +9,7 @@ pub data Ownership { whole: Positive, parts: Map<Text, Nat> } where total(parts)
 pub fn nobody() -> Ownership { Ownership { whole: Nat.from_u64(1), parts: Map() } }
 
 fn total(parts: Map<Text, Nat>) -> Nat {
-  claim result.value() == parts.values().sum(held => held.value())
+  claim result.value() == sum_of(parts)
 
   var sum = Nat.zero()
   for _, held in parts { sum = sum.add(held) }
@@ -29,6 +29,12 @@ pub fn Ownership.unlisted(self) -> Fraction {
 
 // Gives an owner this share in place of any that they had, or returns none if it doesn't fit.
 pub fn Ownership.with_share(self, owner_id: Str, share: Share) -> Ownership? {
+  // It's refused just when it and the others' shares would total more than the whole.
+  spec others = sum_of(@parts) - (@parts.get(owner_id)?.value() else 0)
+  spec above = share.numerator.value()
+  spec below = share.denominator.value()
+  claim (result is none) == (others * below + above * @whole.value() > @whole.value() * below)
+
   // They get exactly what was asked for, and nobody else's share changes.
   claim if result is some(after) {
     after.parts.get(owner_id) is some(given)
@@ -55,9 +61,25 @@ pub fn Ownership.without(self, owner_id: Str) -> Ownership {
   Ownership { whole: @whole, parts }.in_lowest_terms()
 }
 
+// Divides an owner's share equally among these heirs, adding to whatever they hold already.
+pub fn Ownership.passed_on(self, owner_id: Str, heir_ids: [Text]) -> Ownership {
+  require @parts.has(owner_id) and heir_ids.size > 0
+
+  // None of the tract is lost or made up.
+  claim sum_of(result.parts) * @whole.value() == sum_of(@parts) * result.whole.value()
+
+  portion = @parts.get(owner_id) else never
+  finer = @split_parts(Nat.from_u64(u64(heir_ids.size)))
+  var parts = copy finer.parts
+  _ = parts.swap_remove(owner_id)
+  for id in heir_ids { parts[id] = (parts.get(id) else Nat.zero()).add(portion) }
+  Ownership { whole: finer.whole, parts }.in_lowest_terms()
+}
+
 // The same shares, with each part cut into this many pieces.
 fn Ownership.split_parts(self, pieces: Positive) -> Ownership {
   claim result.whole.value() == @whole.value() * pieces.value()
+  claim sum_of(result.parts) == sum_of(@parts) * pieces.value()
   claim every id: Text { is_multiple(result.parts.get(id), @parts.get(id), pieces) }
 
   var parts = Map<Text, Nat>()
@@ -67,6 +89,7 @@ fn Ownership.split_parts(self, pieces: Positive) -> Ownership {
 
 fn Ownership.in_lowest_terms(self) -> Ownership {
   claim every id: Text { holds_the_same(self, result, id) }
+  claim sum_of(result.parts) * @whole.value() == sum_of(@parts) * result.whole.value()
 
   var common: Nat = @whole
   for _, held in @parts { common = common.gcd(held) }
@@ -75,12 +98,15 @@ fn Ownership.in_lowest_terms(self) -> Ownership {
 
 fn Ownership.join_parts(self, pieces: Nat) -> Ownership {
   claim @whole.value() == result.whole.value() * pieces.value()
+  claim sum_of(@parts) == sum_of(result.parts) * pieces.value()
   claim every id: Text { is_multiple(@parts.get(id), result.parts.get(id), pieces) }
 
   var parts = Map<Text, Nat>()
   for id, held in @parts { parts[id] = divide_exactly(held, pieces) }
   Ownership { whole: divide_exactly(@whole, pieces), parts }
 }
+
+spec fn sum_of(parts: Map<Text, Nat>) -> Int { parts.values().sum(held => held.value()) }
 
 spec fn holds_the_same(before: Ownership, after: Ownership, id: Str) -> Bool {
   match (before.parts.get(id), after.parts.get(id)) {

@@ -27,6 +27,11 @@ test "the common denominator may outgrow a machine integer" {
   expect "{owned.listed()}" == "3000000074000000399/1000000037000000399000001323"
 }
 
+test "heirs get equal parts, on top of what they had" {
+  owned = owned_by([("ada", "1/2"), ("ben", "1/4")]).passed_on("ada", ["ben", "cal", "dee"])
+  expect owned == owned_by([("ben", "5/12"), ("cal", "1/6"), ("dee", "1/6")])
+}
+
 type Slot = Int where 0 <= it < 5
 type Small = Int where 1 <= it <= 12
 

@@ -53,6 +53,30 @@ export mutation remove(
   save(edit db, tract_id, owned.without(seen.value.owner_id))
 }
 
+// The heirs answer for themselves, since an answer belongs to a person and not to a share.
+export mutation pass_on(
+  user: User,
+  edit db: State,
+  edit tx: Tx,
+  tract_id: Text,
+  seen: Seen<Holding>,
+  heirs: List<Name>,
+) {
+  owned = access.ownership_to_change(db, user, tx, tract_id)
+  check_unchanged(owned, seen)
+  if heirs.is_empty() { fail calls.invalid("Name at least one heir.") }
+
+  var heir_ids = List<Text>()
+  for name in heirs {
+    id = owners.find_or_add(edit db, edit tx, Card { name })
+    if id == seen.value.owner_id { fail calls.invalid("{name} can't be their own heir.") }
+    if heir_ids.has(id) { fail calls.invalid("{name} is named twice.") }
+    heir_ids.push(id)
+  }
+
+  save(edit db, tract_id, owned.passed_on(seen.value.owner_id, heir_ids))
+}
+
 fn share_of(owned: Ownership, owner_id: Str) -> Share {
   owned.share_of(owner_id)
     else fail calls.invalid("That owner no longer has a share of this tract.")

@@ -3,8 +3,10 @@ import test_tabs { css }
 import server/scenarios
 import ../share/fraction { fraction }
 import ./account { signed_in }
+import ./leases { propose_grazing }
 import ./main { play }
 import ./people { invited }
+import ./standings { answer, outlook }
 import ./tracts { add_tract, holding_of, roster }
 
 with scenarios
@@ -109,6 +111,43 @@ test "outreach staff see the shares, but can't change them" with test_tabs {
     ] {
       expect ray.send(call) fails e
         and e.message == "Only a land officer can change who owns a tract."
+    }
+  })
+}
+
+test "a share passes to heirs, but its owner's consent doesn't" with test_tabs {
+  play(() => {
+    lease = propose_grazing()
+    answer(lease, :agrees, ["Ada", "Dee"])
+    tab = lease.officer.open_tab("/tracts/{lease.tract_id}")
+    tab.click("Change Ada")
+    tab.click("Pass to heirs")
+    for name in ["Fay", "Gus", "Dee"] {
+      tab.type("Heirs", name)
+      tab.press_in("Heirs", "enter")
+    }
+
+    expect tab.has_text(css("dialog"), "Each heir gets 1/9 of the tract.")
+    tab.click("Divide equally")
+    expect roster(lease.officer, lease.tract_id)
+      == ["Dee 13/36", "Ben 1/6", "Fay 1/9", "Gus 1/9", "Cal 1/12", "Eve 1/12"]
+    expect outlook(lease) == "13/36 within_reach Ben"
+  })
+}
+
+test "a share needs heirs who are other people, each named once" {
+  play(() => {
+    officer = signed_in("admin")
+    creek = add_tract(officer, "Creek", [("Ada", "1/2")])
+    seen = Seen.of(holding_of(officer, creek, "Ada"))
+    mistakes: [(List<Name>, Str)] = [
+      ([], "at least one heir"),
+      (["Ben", "ada"], "their own heir"),
+      (["Ben", "ben"], "named twice"),
+    ]
+    for (heirs, reason) in mistakes {
+      expect officer.send(Server.shares.pass_on(creek, seen, heirs)) fails e
+        and e.message.contains(reason)
     }
   })
 }

@@ -8,13 +8,13 @@ import widgets/menus
 import ../../src/shares
 import ../../src/tracts { Holding, TractPage }
 import ./parts { ShareText }
-import ./share_forms { ShareEditor }
+import ./share_forms { HeirsForm, ShareEditor }
 
 data Row { holding: Holding, weight: F64 }
 
 Row is fields.Fields
 
-type Form = share
+type Form = share | heirs
 
 pub view HoldingsTable(tract: TractPage, is_officer: Bool) {
   live rows = tract.holdings.map(holding => Row { holding, weight: holding.share.roughly() })
@@ -45,6 +45,7 @@ pub view HoldingsTable(tract: TractPage, is_officer: Bool) {
   if @open_form is some((kind, owner_id))
       and tract.holdings.first_where(it => it.owner_id == owner_id) is some(holding) {
     match kind {
+      :heirs => <HeirsForm tract_id={tract.id} holding={holding} on.close={@open_form = none}/>
       :share => <ShareEditor tract_id={tract.id} holding={holding} on.close={@open_form = none}/>
     }
   }
@@ -76,6 +77,7 @@ view HoldingMenu(tract_id: Str, holding: Holding, on.open: Form) {
   <menus.Menu class="ghost icon small" aria-label="Change {holding.name}">
     view label() { <Icon name={icons.ellipsis}/> }
     <menus.MenuItem on.click={on.open(:share)}>"Correct the share"</menus.MenuItem>
+    <menus.MenuItem on.click={on.open(:heirs)}>"Pass to heirs"</menus.MenuItem>
     <menus.MenuItem on.click={remove()}>"Take off this tract"</menus.MenuItem>
   </menus.Menu>
 }

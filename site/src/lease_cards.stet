@@ -29,7 +29,7 @@ view LeaseCard(summary: Summary) {
     <ShareBar
       label="{@tally.consenting} of the tract consents."
       pieces={@pieces}
-      threshold={summary.threshold.share}
+      threshold={copy summary.threshold.share}
     />
     <p class="figures">
       <b>"{@tally.consenting.percent()} consenting"</b>

@@ -1,8 +1,9 @@
-// The forms that give one owner a share of a tract.
+// The forms that add, correct or pass on one share of a tract.
+import calls
 import editing { Draft }
 import text_search
 import unicode
-import widgets/combobox
+import widgets/combobox { Option }
 import ../../src/owners
 import ../../src/shares
 import ../../src/tracts { Holding, TractPage }
@@ -78,6 +79,31 @@ pub view ShareEditor(tract_id: Str, holding: Holding, on.close) {
         hint="Their answer to any open lease will weigh this much."
       />
       <FormButtons label="Save" on.cancel={on.close()}/>
+    </form>
+  </FormDialog>
+}
+
+pub view HeirsForm(tract_id: Str, holding: Holding, on.close) {
+  live decision = calls.deciding_on(holding)
+  var typed = ""
+  var heirs = List<Option>()
+  live book = Server.owners.list()
+  live names = (@book else []).map(owner => Text(owner.card.name))
+  live matches = @names.filter(known => known != holding.name and text_search.contains(known, @typed))
+
+  <FormDialog title="Pass {holding.name}'s {holding.share} to heirs" on.close={on.close()}>
+    // allow(unchecked-edit): The heirs start empty, and the share is checked as it was seen.
+    <form on.submit={
+      await Server.shares.pass_on(tract_id, @decision.seen, form)
+      on.close()
+    }>
+      <p>"Pick each heir from the contact book, or type a new name and press Enter. A comma starts another name."</p>
+      <combobox.MultiSelect name="heirs" aria-label="Heirs" chosen={@heirs} options={@matches.map(name => Option { value: name, label: name })} allows_custom={true} on.search={@typed = value} on.change={@heirs = value}/>
+      <p role="status">
+        if not @heirs.is_empty() { <b>"Each heir gets {holding.share.divided_by(@heirs.size)} of the tract. "</b> }
+        "Consent isn't inherited, so each heir answers for themselves."
+      </p>
+      <FormButtons label="Divide equally" on.cancel={on.close()}/>
     </form>
   </FormDialog>
 }
