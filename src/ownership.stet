@@ -72,7 +72,12 @@ pub fn Ownership.passed_on(self, owner_id: Str, heir_ids: [Text]) -> Ownership {
   finer = @split_parts(Nat.from_u64(u64(heir_ids.size)))
   var parts = copy finer.parts
   _ = parts.swap_remove(owner_id)
-  for id in heir_ids { parts[id] = (parts.get(id) else Nat.zero()).add(portion) }
+  for done, id in heir_ids {
+    invariant sum_of(parts) == sum_of(finer.parts) - (heir_ids.size - done) * portion.value()
+
+    parts[id] = (parts.get(id) else Nat.zero()).add(portion)
+  }
+
   Ownership { whole: finer.whole, parts }.in_lowest_terms()
 }
 
@@ -83,7 +88,19 @@ fn Ownership.split_parts(self, pieces: Positive) -> Ownership {
   claim every id: Text { is_multiple(result.parts.get(id), @parts.get(id), pieces) }
 
   var parts = Map<Text, Nat>()
-  for id, held in @parts { parts[id] = held.mul(pieces) }
+  for id, held in @parts {
+    invariant sum_of(parts) == (sum_of(@parts) - sum_left(_rest)) * pieces.value()
+    invariant every other: Text {
+      if _rest.has(other) {
+        not parts.has(other)
+      } else {
+        is_multiple(parts.get(other), @parts.get(other), pieces)
+      }
+    }
+
+    parts[id] = held.mul(pieces)
+  }
+
   Ownership { whole: @whole.mul(pieces), parts }
 }
 
@@ -102,11 +119,27 @@ fn Ownership.join_parts(self, pieces: Nat) -> Ownership {
   claim every id: Text { is_multiple(@parts.get(id), result.parts.get(id), pieces) }
 
   var parts = Map<Text, Nat>()
-  for id, held in @parts { parts[id] = divide_exactly(held, pieces) }
+  for id, held in @parts {
+    invariant sum_of(parts) * pieces.value() == sum_of(@parts) - sum_left(_rest)
+    invariant every other: Text {
+      if _rest.has(other) {
+        not parts.has(other)
+      } else {
+        is_multiple(@parts.get(other), parts.get(other), pieces)
+      }
+    }
+
+    parts[id] = divide_exactly(held, pieces)
+  }
+
   Ownership { whole: divide_exactly(@whole, pieces), parts }
 }
 
 spec fn sum_of(parts: Map<Text, Nat>) -> Int { parts.values().sum(held => held.value()) }
+
+spec fn sum_left(parts: SpecMap<Text, Nat>) -> Int {
+  parts.entry_list().sum(entry => entry.value.value())
+}
 
 spec fn holds_the_same(before: Ownership, after: Ownership, id: Str) -> Bool {
   match (before.parts.get(id), after.parts.get(id)) {
