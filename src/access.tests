@@ -58,7 +58,7 @@ test "only officers can tell what a colleague's email address is" with scenarios
 const only_for_officers = """
   /_calls/* except /_calls/account/* /_calls/reset/* /_calls/session /_calls/sign_out
   /_calls/owners/list /_calls/owners/one /_calls/owners/update /_calls/interests/*
-  /_calls/tracts/list /_calls/tracts/one /_calls/leases/versions
+  /_calls/tracts/list /_calls/tracts/one /_calls/leases/versions /_calls/follow_ups/list
   /_calls/outreach/record /_calls/standings/* /_calls/timeline/* /_calls/pasting/preview
   """
 

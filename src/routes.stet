@@ -4,6 +4,7 @@ import server/http
 import ./account
 import ./account_mail
 import ./closing
+import ./follow_ups
 import ./interests
 import ./leases
 import ./outreach
@@ -28,6 +29,7 @@ pub fn config() -> http.Config {
 pub fn add(edit router: backend.Router) {
   account.add_routes(edit router)
   closing.add_routes(edit router)
+  follow_ups.add_routes(edit router)
   interests.add_routes(edit router)
   leases.add_routes(edit router)
   outreach.add_routes(edit router)

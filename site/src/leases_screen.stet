@@ -1,10 +1,13 @@
 // The first screen, which has every lease.
+import ../../src/follow_ups
 import ../../src/standings
+import ./follow_up_list { FollowUpList }
 import ./layout { Office }
 import ./lease_cards { LeaseCards }
 
 view LeasesScreen() at "/" in Office {
   live leases = await Server.standings.list(none)
+  live planned = await Server.follow_ups.list()
   live open = @leases.filter(lease => lease.ending is none)
   live closed = @leases.filter(lease => lease.ending is not none)
 
@@ -23,6 +26,7 @@ view LeasesScreen() at "/" in Office {
     </div>
   } else {
     <LeaseCards leases={@open}/>
+    <section><h2>"Follow-ups"</h2><FollowUpList planned={@planned}/></section>
   }
   if not @closed.is_empty() {
     <section><h2>"Closed"</h2><LeaseCards leases={@closed}/></section>

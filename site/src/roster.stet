@@ -57,6 +57,7 @@ pub view Roster(page: LeasePage, on.report: Text) {
             {locale.date(report.day)}<small>{words.outcome(report.outcome)}</small>
           </div>
         }
+        "follow_up" => if row.follow_up is some(day) { {locale.date(day)} }
         "actions" => <button
           class="small"
           aria-label="Record for {holding.name}"

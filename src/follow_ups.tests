@@ -1,0 +1,37 @@
+import test_tabs { css }
+import server/scenarios
+import ./closing { close_as }
+import ./history { Report, report }
+import ./leases { grazing, Proposal, propose_grazing }
+import ./main { play }
+import ./standings { answer, record }
+
+with scenarios
+
+fn plan(lease: Proposal, name: Str, due: Str) {
+  record(lease, name, Report { ..report(:spoke, "02-10"), follow_up: leases.day(due) })
+}
+
+test "follow-ups are listed soonest first, until the owner is contacted again" with test_tabs {
+  play(() => {
+    lease = propose_grazing()
+    for (name, due) in [("Ada", "03-05"), ("Ben", "03-01"), ("Cal", "02-20"), ("Dee", "02-25")] {
+      plan(lease, name, due)
+    }
+
+    answer(lease, :agrees, ["Cal"])
+    tab = lease.officer.open_tab("/")
+    expect tab.texts(css(".follow-ups .owner-name")) == ["Dee", "Ben", "Ada"]
+    expect tab.texts(css(".follow-ups .badge"))
+      == ["Overdue since Feb 25, 2027", "Today", "Mar 5, 2027"]
+  })
+}
+
+test "a follow-up ends when its lease is closed or its terms change" {
+  play(() => {
+    lease = propose_grazing()
+    plan(lease, "Ada", "03-05")
+    if each(true, false) { close_as(lease, :dropped) } else { lease.revise(grazing("$20")) }
+    expect lease.officer.send(Server.follow_ups.list()).is_empty()
+  })
+}
