@@ -8,6 +8,7 @@ import ./lease_screen
 import ./leases_screen
 import ./owner_screen
 import ./owners_screen
+import ./paper_forms_screen
 import ./people_screen
 import ./reset_screens
 import ./sign_in { SignInForm }

@@ -1,7 +1,10 @@
 // One lease, and the work of getting consent for it.
+import icons { Icon }
+import widgets/menus
 import widgets/tabs
 import ../../src/account
 import ../../src/standings
+import ./answer_sheet
 import ./ask_next { AskNext }
 import ./layout { Office }
 import ./lease_buttons { LeaseButtons }
@@ -32,6 +35,11 @@ view LeaseScreen(id: Text, edit tab: Tab = :answers) at "/leases/{id}" in Office
         " · {@summary.lessee} · Terms version {@summary.version}"
       </p>
     </hgroup>
+    <menus.Menu class="ghost">
+      view label() { <Icon name={icons.printer}/>"Paperwork" }
+      if @summary.ending is none { <menus.MenuLink href="/leases/{id}/forms">"Print consent forms"</menus.MenuLink> }
+      <menus.MenuItem on.click={answer_sheet.download(@page)}>"Download the answers"</menus.MenuItem>
+    </menus.Menu>
     if @me.is_officer { <LeaseButtons page={@page}/> }
   </header>
   <div class="overview">
