@@ -2,36 +2,43 @@
 
 @palette { color: #9a4a22; gray: warm }
 
-:root { --font-heading: "Iowan Old Style", Charter, "Bitstream Charter", Georgia, serif }
+:root { --font-heading: "Iowan Old Style", Charter, "Bitstream Charter", Georgia, serif; --needed: light-dark(#e5b04c, #d9a441) }
 
 /* Each of these colors a piece of a share bar, and the swatch that explains it. */
-.tone-held { --tone: var(--primary) }
+.tone-held { --tone: light-dark(#4f6d8c, #7c9cbd) }
 .tone-consenting { --tone: light-dark(#1f7a6b, #3fb09d) }
-.tone-needed { --tone: light-dark(#e5b04c, #d9a441) }
+.tone-needed { --tone: var(--needed) }
 .tone-undecided { --tone: light-dark(#ddd3c4, #6b6156) }
 .tone-opposed { --tone: light-dark(#8f3326, #c9604f) }
 .tone-unlisted { --tone: repeating-linear-gradient(135deg, light-dark(#c9c1b6, #5b544c) 0 2px, transparent 2px 6px) }
 .swatch { display: inline-block; width: .75em; height: .75em; margin-inline-end: .45em; border-radius: 3px; background: var(--tone); print-color-adjust: exact }
 
-.doorway { padding-block-start: 12vh }
+.doorway { max-width: 28rem; margin-inline: auto; padding: 12vh 1rem 2rem }
 .short-form { max-width: 32rem }
 .form-dialog { width: 36rem }
 .pasted { min-height: 6rem; max-height: 10rem; white-space: pre }
 .preview { max-height: 12rem; overflow-y: auto }
+.form-dialog p, .lease-card p { margin-block: 0 }
 .fields { display: grid; gap: 1rem; grid-template-columns: repeat(auto-fit, minmax(9rem, 1fr)); align-items: start }
 
 .overview { display: flex; flex-wrap: wrap; gap: 1rem }
 .outlook { flex: 2 1 34rem; min-width: 0 }
+.outlook .stats { display: grid; gap: 1rem; grid-template-columns: repeat(auto-fit, minmax(9.25rem, 1fr)) }
 .ask-next { flex: 1 1 19rem; min-width: 0; --gap: .5rem }
-.ask-next ol { max-height: 14rem; overflow-y: auto }
+.ask-next ol { max-height: 14.5rem; overflow-y: auto }
 
-.facts { display: grid; gap: .5rem 1.5rem; grid-template-columns: auto 1fr; overflow-wrap: anywhere }
+/* The bar picks out the fewest who could meet the threshold, but they're undecided too. */
+.overview:has(.ask-next) .swatch.tone-undecided { background: linear-gradient(90deg, var(--needed) 50%, var(--tone) 50%) }
+
+.facts { display: grid; gap: .5rem 1.5rem; grid-template-columns: auto 1fr; align-items: baseline; overflow-wrap: anywhere }
 .facts dt { color: var(--muted-foreground); font-weight: normal; overflow-wrap: normal }
 .facts > * { margin: 0 }
 .wording { font-family: var(--font-heading); font-size: 1.05rem; line-height: 1.6; white-space: pre-wrap; overflow-wrap: anywhere }
 .terms-form { max-width: 46rem }
 .terms-form textarea { min-height: 12rem }
 
+.interests small { margin-block-start: .4rem }
+.interests small a { color: inherit }
 .note { margin-block-start: .25rem; white-space: pre-wrap; overflow-wrap: anywhere }
 .owner-name, .timeline b { font-weight: 500 }
 .owner-name { color: inherit }
@@ -50,3 +57,5 @@ td .share .muted { display: inline-block; min-width: 3.8rem }
 .sign-in-again[open] { display: grid; gap: 1rem }
 .sign-in-again > .row { order: -1 }
 .sign-in-again::backdrop { background: var(--background) }
+
+@media print { .shell > header { display: none } }

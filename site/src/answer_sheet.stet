@@ -6,7 +6,12 @@ import ./words
 
 pub fn download(page: LeasePage) {
   summary = page.summary
-  Files.download(File([sheet_text(page)], "{summary.parcel.name} - {summary.title} - version {summary.version}.csv"))
+  Files.download(
+    File(
+      [sheet_text(page)],
+      "{summary.parcel.name} - {summary.title} - version {summary.version}.csv",
+    )
+  )
 }
 
 // A share is written as "1 in 4", since a spreadsheet would turn 1/4 into a date.

@@ -8,7 +8,9 @@ pub view FollowUpList(planned: [FollowUp]) {
   var opened_on = today()
 
   if planned.is_empty() {
-    <p class="muted">"None are planned. Give a follow-up date when you record a contact, and it will be listed here."</p>
+    <p class="muted">
+      "None are planned. Give a follow-up date when you record a contact, and it will be listed here."
+    </p>
   }
   <ul class="list follow-ups">
     for item in planned key (item.lease_id, item.owner_id) {
@@ -17,9 +19,15 @@ pub view FollowUpList(planned: [FollowUp]) {
           <a class="owner-name" href="/owners/{item.owner_id}">{item.name}</a>
           <span class="muted">" about "</span>
           <a href="/leases/{item.lease_id}">{item.lease_title}</a>
-          <small><Reach contact={item.contact}/> if not item.note.is_blank() { " · {item.note}" }</small>
+          <small>
+            <Reach contact={item.contact}/> if not item.note.is_blank() { " · {item.note}" }
+          </small>
         </div>
-        <span class="badge" class.danger={item.day < @opened_on} class.warning={item.day == @opened_on}>
+        <span
+          class="badge"
+          class.danger={item.day < @opened_on}
+          class.warning={item.day == @opened_on}
+        >
           if item.day < @opened_on { "Overdue since " }
           if item.day == @opened_on { "Today" } else { {locale.date(item.day)} }
         </span>

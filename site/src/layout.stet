@@ -7,7 +7,7 @@ import widgets/tooltips
 import ../../src/account
 import ./sign_in { SignInAgain }
 
-view Layout(children: view()) {
+pub view Layout(children: view()) {
   <title>"Consent by Shares"</title>
   if Server.session_ended { <SignInAgain/> }
 
@@ -19,7 +19,7 @@ view Layout(children: view()) {
 }
 
 // For the screens that need no account.
-pub view Doorway(children: view()) in Layout { <main class="flow narrow doorway">children()</main> }
+pub view Doorway(children: view()) in Layout { <main class="stack doorway">children()</main> }
 
 pub view Office(children: view()) in Layout {
   live me = await Server.account.me()
@@ -29,7 +29,7 @@ pub view Office(children: view()) in Layout {
 
   <div class="shell">
     <header>
-      <a class="brand" href="/"><Icon name={icons.land_plot}/>"Consent by Shares"</a>
+      <a class="brand" href="/"><Icon name={icons.chart_pie}/>"Consent by Shares"</a>
       <nav>
         <a href="/" aria-current={if is_in("leases") { "page" }}>
           <Icon name={icons.file_pen_line}/>"Leases"

@@ -2,7 +2,7 @@
 .lease-card { --bar-height: 1rem; position: relative; display: grid; gap: .6rem; grid-template-rows: 1fr; overflow-wrap: anywhere }
 .lease-card:hover { border-color: var(--primary) }
 .lease-card > div:first-child { margin-block-end: .6rem }
-h3 { margin-block: .6rem .15rem; font-size: 1.25rem }
+h3 { margin-block: .6rem .15rem; font-family: var(--font-heading); font-size: 1.35rem }
 h3 a { color: inherit; text-decoration: none }
 
 /* The whole card is the link. */

@@ -45,7 +45,7 @@ fn next_step(summary: Summary) -> Text {
     :met => "It's ready for a land officer to close."
     :within_reach => "As few as {owners} could meet it."
     :needs_unlisted => "The listed owners can't meet it alone."
-    :out_of_reach => "Too much has declined or withdrawn."
+    :out_of_reach => "Those who declined or withdrew hold too much."
   }
 }
 

@@ -37,8 +37,12 @@ view LeaseScreen(id: Text, edit tab: Tab = :answers) at "/leases/{id}" in Office
     </hgroup>
     <menus.Menu class="ghost">
       view label() { <Icon name={icons.printer}/>"Paperwork" }
-      if @summary.ending is none { <menus.MenuLink href="/leases/{id}/forms">"Print consent forms"</menus.MenuLink> }
-      <menus.MenuItem on.click={answer_sheet.download(@page)}>"Download the answers"</menus.MenuItem>
+      if @summary.ending is none {
+        <menus.MenuLink href="/leases/{id}/forms">"Print consent forms"</menus.MenuLink>
+      }
+      <menus.MenuItem on.click={answer_sheet.download(@page)}>
+        "Download the answers"
+      </menus.MenuItem>
     </menus.Menu>
     if @me.is_officer { <LeaseButtons page={@page}/> }
   </header>

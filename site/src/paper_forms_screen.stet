@@ -9,15 +9,21 @@ import ./words
 
 view PaperFormsScreen(id: Text) at "/leases/{id}/forms" in Office {
   live page = await Server.standings.one(id)
-  live undecided = @page.owners.filter(owner => owner.answer is none and @page.summary.ending is none)
+  live undecided =
+    @page.owners.filter(owner => owner.answer is none and @page.summary.ending is none)
 
   <title>"Consent forms for {@page.summary.title}"</title>
   <header class="screen-only">
     <hgroup>
       <h1>"Consent forms"</h1>
-      <p><a href="/leases/{id}">{@page.summary.title}</a>" is waiting on {@undecided.size.with_noun("owner", "owners")}."</p>
+      <p>
+        <a href="/leases/{id}">{@page.summary.title}</a>
+        " is waiting on {@undecided.size.with_noun("owner", "owners")}."
+      </p>
     </hgroup>
-    <button class="primary" disabled={@undecided.is_empty()} on.click={Window.print()}><Icon name={icons.printer}/>"Print"</button>
+    <button class="primary" disabled={@undecided.is_empty()} on.click={Window.print()}>
+      <Icon name={icons.printer}/>"Print"
+    </button>
   </header>
   <div>
     for owner in @undecided key owner.holding.owner_id { <PaperForm page={@page} owner={owner}/> }
@@ -33,8 +39,10 @@ view PaperForm(page: LeasePage, owner: Standing) {
       <p>"Terms version {@summary.version}, issued {locale.date(@summary.issued_on)}"</p>
     </hgroup>
     <dl class="facts">
-      <dt>"Owner"</dt><dd class="addressee">{words.dotted([owner.holding.name, owner.contact.address])}</dd>
-      <dt>"Tract"</dt><dd>{words.dotted([@summary.parcel.name, words.whereabouts(@summary.parcel)])}</dd>
+      <dt>"Owner"</dt>
+      <dd class="addressee">{words.dotted([owner.holding.name, owner.contact.address])}</dd>
+      <dt>"Tract"</dt>
+      <dd>{words.dotted([@summary.parcel.name, words.whereabouts(@summary.parcel)])}</dd>
       <dt>"Your share"</dt><dd class="share">"{owner.holding.share}"</dd>
     </dl>
     <TermsText terms={page.terms}/>

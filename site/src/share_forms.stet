@@ -89,18 +89,33 @@ pub view HeirsForm(tract_id: Str, holding: Holding, on.close) {
   var heirs = List<Option>()
   live book = Server.owners.list()
   live names = (@book else []).map(owner => Text(owner.card.name))
-  live matches = @names.filter(known => known != holding.name and text_search.contains(known, @typed))
+  live matches =
+    @names.filter(known => known != holding.name and text_search.contains(known, @typed))
 
   <FormDialog title="Pass {holding.name}'s {holding.share} to heirs" on.close={on.close()}>
     // allow(unchecked-edit): The heirs start empty, and the share is checked as it was seen.
-    <form on.submit={
-      await Server.shares.pass_on(tract_id, @decision.seen, form)
-      on.close()
-    }>
-      <p>"Pick each heir from the contact book, or type a new name and press Enter. A comma starts another name."</p>
-      <combobox.MultiSelect name="heirs" aria-label="Heirs" chosen={@heirs} options={@matches.map(name => Option { value: name, label: name })} allows_custom={true} on.search={@typed = value} on.change={@heirs = value}/>
+    <form
+      on.submit={
+        await Server.shares.pass_on(tract_id, @decision.seen, form)
+        on.close()
+      }
+    >
+      <p>
+        "Pick each heir from the contact book, or type a new name and press Enter. A comma starts another name."
+      </p>
+      <combobox.MultiSelect
+        name="heirs"
+        aria-label="Heirs"
+        chosen={@heirs}
+        options={@matches.map(name => Option { value: name, label: name })}
+        allows_custom={true}
+        on.search={@typed = value}
+        on.change={@heirs = value}
+      />
       <p role="status">
-        if not @heirs.is_empty() { <b>"Each heir gets {holding.share.divided_by(@heirs.size)} of the tract. "</b> }
+        if not @heirs.is_empty() {
+          <b>"Each heir gets {holding.share.divided_by(@heirs.size)} of the tract. "</b>
+        }
         "Consent isn't inherited, so each heir answers for themselves."
       </p>
       <FormButtons label="Divide equally" on.cancel={on.close()}/>

@@ -6,7 +6,7 @@ import ./parts { Field }
 pub view SignInForm() {
   <div class="card stack sign-in">
     <hgroup>
-      <Icon name={icons.land_plot}/>
+      <Icon name={icons.chart_pie}/>
       <h1>"Consent by Shares"</h1>
       <p>"The land office's book of owners, their shares and their answers."</p>
     </hgroup>

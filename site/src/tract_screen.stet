@@ -33,19 +33,25 @@ view TractScreen(id: Text) at "/tracts/{id}" in Office {
     }
   </header>
   <Division tract={@tract}/>
-  if not @leases.is_empty() {
-    <section><h2>"Leases on this tract"</h2><LeaseCards leases={@leases}/></section>
-  }
-  <section>
-    <header>
-      <h2>"Owners and their shares"</h2>
-      if @me.is_officer {
-        <button on.click={@open_form = :paste}><Icon name={icons.clipboard_paste}/>"Paste a list"</button>
-        <button on.click={@open_form = :share}><Icon name={icons.plus}/>"Add an owner"</button>
-      }
-    </header>
-    <HoldingsTable tract={@tract} is_officer={@me.is_officer}/>
-  </section>
+  <div class="columns">
+    <section class="wide">
+      <header>
+        <h2>"Owners and their shares"</h2>
+        if @me.is_officer {
+          <button on.click={@open_form = :paste}>
+            <Icon name={icons.clipboard_paste}/>"Paste a list"
+          </button>
+          <button on.click={@open_form = :share}><Icon name={icons.plus}/>"Add an owner"</button>
+        }
+      </header>
+      <HoldingsTable tract={@tract} is_officer={@me.is_officer}/>
+    </section>
+    <section>
+      <h2>"Leases on this tract"</h2>
+      if @leases.is_empty() { <p class="muted">"None has been proposed."</p> }
+      <LeaseCards leases={@leases}/>
+    </section>
+  </div>
   match @open_form {
     some(:parcel) => <TractEditor tract={@tract} on.close={@open_form = none}/>
     some(:share) => <NewShare tract={@tract} on.close={@open_form = none}/>
