@@ -121,7 +121,12 @@ test "an officer is warned before changing the terms, and everyone sees what cha
     tab.click("Change the terms")
     expect tab.has_text(css(".alert"), "So far 2 owners have answered.")
     tab.type("Wording", "Up to 55 head.")
-    tab.click("Issue new terms and set answers aside")
+    tab.press_in("Rent", "enter")
+    expect tab.is_visible("Set aside 2 answers?")
+    tab.click("Keep editing")
+    expect outlook(proposal) == "7/12 met"
+    tab.click("Issue the new terms")
+    tab.click("Set aside")
     expect tab.texts(css(".wording")) == ["Up to 55 head."]
     expect tab.texts(css("del")) == ["40"] and tab.texts(css("ins")) == ["55"]
 

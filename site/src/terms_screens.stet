@@ -1,6 +1,7 @@
 // The screens where an officer writes a lease's terms.
 import editing { Draft }
 import router
+import widgets/dialog
 import ../../src/account
 import ../../src/lease { Terms }
 import ../../src/leases
@@ -68,6 +69,7 @@ view RevisionForm(page: LeasePage) {
     edits={edit @draft}
     key={@id}
     on.submit={
+      if @answer_count > 0 and not await confirm_setting_aside(@answer_count) { return }
       await Server.leases.revise(@id, today(), form)
       router.replace("/leases/{@id}?tab=terms")
     }
@@ -77,10 +79,17 @@ view RevisionForm(page: LeasePage) {
       "Any change, however small, sets aside every earlier answer, and each owner has to be asked again. So far {@answer_count.with_noun("owner has", "owners have")} answered."
     </p>
     <FormButtons
-      label="Issue new terms and set answers aside"
+      label="Issue the new terms"
       on.cancel={router.push("/leases/{@id}")}
     />
   </form>
+}
+
+// Enter in any field sends the form, and what that sets aside can't be brought back.
+fn confirm_setting_aside(count: Int) -> Bool {
+  question = "Set aside {count.with_noun("answer", "answers")}?"
+  detail = "They won't count again, even if you put the old wording back."
+  await dialog.confirm(question, detail, accept: "Set aside", decline: "Keep editing", is_destructive: true)
 }
 
 view TermsFields(edit terms: Draft<Terms>) {
