@@ -24,6 +24,13 @@ test "follow-ups are listed soonest first, until the owner is contacted again" w
     expect tab.texts(css(".follow-ups .owner-name")) == ["Dee", "Ben", "Ada"]
     expect tab.texts(css(".follow-ups .badge"))
       == ["Overdue since Feb 25, 2027", "Today", "Mar 5, 2027"]
+
+    tab.click("Follow up with Ben about Grazing")
+    tab.click("Tried, no reply")
+    tab.type("Follow up on", "2027-03-09")
+    tab.click("Save")
+    tab.click("Leases")
+    expect tab.texts(css(".follow-ups .owner-name")) == ["Dee", "Ada", "Ben"]
   })
 }
 

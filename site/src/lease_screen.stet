@@ -20,11 +20,11 @@ table Tab | label: Str {
   history | "History"
 }
 
-view LeaseScreen(id: Text, edit tab: Tab = :answers) at "/leases/{id}" in Office {
+// `reporting_on` is the id of the owner whose form is open, so that a follow-up can link to it.
+view LeaseScreen(id: Text, edit tab: Tab = :answers, edit reporting_on: Text? = none) at "/leases/{id}" in Office {
   live me = await Server.account.me()
   live page = await Server.standings.one(id)
   live summary = @page.summary
-  var reporting_on: Text? = none  // an owner's id
 
   <title>"{@summary.title}, {@summary.parcel.name}"</title>
   <header>
