@@ -1,0 +1,100 @@
+#!/usr/bin/env python3
+"""Takes a tract of 1,000 owners through the built server, and checks its figures against Python's
+own fractions. The owners come in the longest lists allowed, and the wording is the longest too."""
+import json
+import os
+import random
+import subprocess
+import tempfile
+import time
+import urllib.error
+import urllib.request
+from fractions import Fraction
+
+URL = os.environ["URL"].rstrip("/")
+LOGIN = {"email": "officer@example.com", "password": "a-long-password"}
+DAY = "2020-01-01"
+THRESHOLD = Fraction(1, 2)
+browser = urllib.request.build_opener(
+    urllib.request.ProxyHandler({}), urllib.request.HTTPCookieProcessor()
+)
+
+
+def call(export, **arguments):
+    body = json.dumps(arguments).encode()
+    headers = {"content-type": "application/json", "origin": URL}
+    try:
+        reply = browser.open(urllib.request.Request(f"{URL}/_calls/{export}", body, headers), timeout=60)
+    except urllib.error.HTTPError as refusal:
+        raise SystemExit(f"{export}: {refusal.code} {refusal.read().decode()}")
+    return json.loads(reply.read() or "null")
+
+
+def wait_for_server():
+    for _ in range(300):
+        try:
+            return browser.open(f"{URL}/healthz")
+        except OSError:
+            time.sleep(0.1)
+    raise SystemExit("The server didn't start.")
+
+
+def draw_shares():
+    """Returns shares whose common denominator has over 60 digits."""
+    draw = random.Random(1)
+    return {f"Heir {i}": Fraction(draw.randint(1, 9), 48 * draw.randint(100, 170)) for i in range(1000)}
+
+
+def propose(shares):
+    tract_id = call("tracts/add", parcel={"name": "Large"})
+    rows = [f"{name}\t{share}\t555-0100\their@example.com\t{'Road ' * 40}" for name, share in shares.items()]
+    for start in range(0, len(rows), 500):
+        call("pasting/add_all", tract_id=tract_id, pasted="\n".join(rows[start : start + 500]))
+    threshold = {"comparison": "more_than", "share": str(THRESHOLD)}
+    terms = {"title": "Hay", "lessee": "Ranch", "wording": "word " * 10_000, "threshold": threshold}
+    return call("leases/propose", tract_id=tract_id, terms=terms, issued_on=DAY)
+
+
+def record_answers(lease_id):
+    """Has every fifth owner agree and the next one decline, and returns the answers by name."""
+    answers = {}
+    for i, owner in enumerate(call("standings/one", id=lease_id)["owners"]):
+        if i % 5 < 2:
+            outcome = answers[owner["holding"]["name"]] = ["agrees", "declines"][i % 5]
+            report = {"outcome": outcome, "method": "mail", "day": DAY}
+            call("outreach/record", asked=owner["question"], report=report)
+    return answers
+
+
+def check_figures(page, shares, answers):
+    def held(answer):
+        return [share for name, share in shares.items() if answers.get(name) == answer]
+
+    tally = page["summary"]["tally"]
+    consenting = sum(held("agrees"))
+    assert Fraction(tally["consenting"]) == consenting
+    assert Fraction(tally["opposed"]) == sum(held("declines"))
+    assert Fraction(tally["undecided"]) == sum(held(None))
+    assert Fraction(tally["unlisted"]) == 1 - sum(shares.values())
+    assert Fraction(tally["shortfall"]) == THRESHOLD - consenting
+    assert sum(shares.values()).denominator > 10**60
+
+    needed = [shares[owner["holding"]["name"]] for owner in page["owners"] if owner["is_needed"]]
+    best_of_fewer = sorted(held(None), reverse=True)[: len(needed) - 1]
+    assert tally["verdict"] == "within_reach" and tally["owners_needed"] == len(needed)
+    assert consenting + sum(best_of_fewer) <= THRESHOLD < consenting + sum(needed)
+
+
+with tempfile.TemporaryDirectory() as folder:
+    settings = {"DATA": f"{folder}/data", "ADMIN_EMAIL": LOGIN["email"], "ADMIN_PASSWORD": LOGIN["password"]}
+    server = subprocess.Popen([os.environ["PROGRAM"]], env=os.environ | settings)
+    try:
+        wait_for_server()
+        call("account/sign_in", **LOGIN)
+        shares = draw_shares()
+        lease_id = propose(shares)
+        answers = record_answers(lease_id)
+        check_figures(call("standings/one", id=lease_id), shares, answers)
+    finally:
+        server.terminate()
+        server.wait()
