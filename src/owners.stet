@@ -44,19 +44,13 @@ export mutation update(
 
 export mutation remove(edit db: State, edit tx: Tx, id: Text) {
   access.check_officer(tx, "delete an owner's card")
-  if is_on_record(db, id) {
+  if db.is_on_record(id) {
     fail calls.invalid(
       "This owner has a share or is in a lease's record, so their card has to stay."
     )
   }
 
   db.owners.remove(id)
-}
-
-fn is_on_record(db: State, id: Str) -> Bool {
-  db.tracts.count_by(it => it.owner, id) > 0
-    or db.entries.count_by(it => it.owner, id) > 0
-    or db.leases.all().values().any(saved => db.ownership_under(saved).parts.has(id))
 }
 
 pub fn id_of(db: State, name: Str) -> Text? {

@@ -145,6 +145,16 @@ pub State is saved_state.Stored {
     })
 
     tx.guard_rule("a lease is approved only if its threshold is met", is_earned)
+
+    owners_stay = owners.all_changes(
+      before.owners,
+      (id, _, now) => now is not none or not after.is_on_record(id),
+    )
+    tracts_stay = tracts.all_changes(
+      before.tracts,
+      (id, _, now) => now is not none or leases.count_by(it => it.tract, id) == 0,
+    )
+    tx.guard_rule("nothing that a record refers to is deleted", owners_stay and tracts_stay)
   }
 }
 
@@ -156,6 +166,12 @@ fn State.is_asking(self, lease_id: Str, version: Int, owner_id: Str) -> Bool {
 fn State.has_consent(self, lease_id: Str, saved: Lease) -> Bool {
   @tracts.get(saved.tract_id)?.ownership == @ownership_under(saved)
     and @poll_of(lease_id, saved).verdict() is :met
+}
+
+pub fn State.is_on_record(self, owner_id: Str) -> Bool {
+  @tracts.count_by(it => it.owner, owner_id) > 0
+    or @entries.count_by(it => it.owner, owner_id) > 0
+    or @leases.all().values().any(saved => saved.closing?.ownership.parts.has(owner_id) == true)
 }
 
 pub fn State.owner_name(self, id: Str) -> Text {

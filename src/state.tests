@@ -30,6 +30,7 @@ fn close(edit db: State, ending: lease.Ending, share: Str = "1/2") {
 fn sample_state() -> State {
   var sample = State {}
   sample.owners.insert("ada", Owner("Ada", Contact {}))
+  sample.owners.insert("zoe", Owner("Zoe", Contact {}))
   sample.tracts.insert("creek", tract_of([("ada", "1/2")]))
   sample.leases.insert("grazing", lease_at(["$1", "$2"]))
   sample.entries.insert(("grazing", "1"), consent("ada", 1))
@@ -58,7 +59,7 @@ test "only an officer adds, renames or removes an owner" {
   expect is_allowed(:outreach, db => db.owners.put("ada", Owner("Ada", Contact { phone: "1" })))
   expect is_only_for_officers(db => db.owners.put("ben", Owner("Ben", Contact {})))
   expect is_only_for_officers(db => db.owners.put("ada", Owner("Ben", Contact {})))
-  expect is_only_for_officers(db => db.owners.remove("ada"))
+  expect is_only_for_officers(db => db.owners.remove("zoe"))
 }
 
 test "only an officer changes a tract or its shares" {
@@ -108,4 +109,9 @@ test "consent is judged by the tract's real shares" {
   expect not db.has_consent("grazing", approved)
   db.tracts.put("creek", tract_of([("ada", "2/3")]))
   expect db.has_consent("grazing", approved)
+}
+
+test "nothing that a record refers to is deleted" {
+  expect not is_allowed(:officer, db => db.owners.remove("ada"))
+  expect not is_allowed(:officer, db => db.tracts.remove("creek"))
 }

@@ -31,7 +31,13 @@ pub view FollowUpList(planned: [FollowUp]) {
           if item.day < @opened_on { "Overdue since " }
           if item.day == @opened_on { "Today" } else { {locale.date(item.day)} }
         </span>
-        <a class="button small" href="/leases/{item.lease_id}?reporting_on={item.owner_id}" aria-label="Follow up with {item.name} about {item.lease_title}">"Record"</a>
+        <a
+          class="button small"
+          href="/leases/{item.lease_id}?reporting_on={item.owner_id}"
+          aria-label="Follow up with {item.name} about {item.lease_title}"
+        >
+          "Record"
+        </a>
       </li>
     }
   </ul>

@@ -21,7 +21,11 @@ table Tab | label: Str {
 }
 
 // `reporting_on` is the id of the owner whose form is open, so that a follow-up can link to it.
-view LeaseScreen(id: Text, edit tab: Tab = :answers, edit reporting_on: Text? = none) at "/leases/{id}" in Office {
+view LeaseScreen(
+  id: Text,
+  edit tab: Tab = :answers,
+  edit reporting_on: Text? = none,
+) at "/leases/{id}" in Office {
   live me = await Server.account.me()
   live page = await Server.standings.one(id)
   live summary = @page.summary

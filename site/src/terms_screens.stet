@@ -78,10 +78,7 @@ view RevisionForm(page: LeasePage) {
     <p class="alert warning">
       "Any change, however small, sets aside every earlier answer, and each owner has to be asked again. So far {@answer_count.with_noun("owner has", "owners have")} answered."
     </p>
-    <FormButtons
-      label="Issue the new terms"
-      on.cancel={router.push("/leases/{@id}")}
-    />
+    <FormButtons label="Issue the new terms" on.cancel={router.push("/leases/{@id}")}/>
   </form>
 }
 
@@ -89,7 +86,13 @@ view RevisionForm(page: LeasePage) {
 fn confirm_setting_aside(count: Int) -> Bool {
   question = "Set aside {count.with_noun("answer", "answers")}?"
   detail = "They won't count again, even if you put the old wording back."
-  await dialog.confirm(question, detail, accept: "Set aside", decline: "Keep editing", is_destructive: true)
+  await dialog.confirm(
+    question,
+    detail,
+    accept: "Set aside",
+    decline: "Keep editing",
+    is_destructive: true,
+  )
 }
 
 view TermsFields(edit terms: Draft<Terms>) {
