@@ -29,6 +29,9 @@ test "follow-ups are listed soonest first, until the owner is contacted again" w
     tab.click("Tried, no reply")
     tab.type("Follow up on", "2027-03-09")
     tab.click("Save")
+    expect tab.texts(css("tbody tr"))[0].contains("Feb 10, 2027")
+    expect tab.texts(css("tbody td:nth-child(5)"))[..3]
+      == ["Mar 5, 2027", "Feb 25, 2027", "Mar 9, 2027"]
     tab.click("Leases")
     expect tab.texts(css(".follow-ups .owner-name")) == ["Dee", "Ada", "Ben"]
   })

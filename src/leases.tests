@@ -107,6 +107,7 @@ test "an officer proposes a lease, but not one that could never pass" with test_
     tab.type("Share of the whole tract", "2/3")
     tab.click("Propose this lease")
     expect tab.has_text(css(".outlook"), "Needs at least 2/3 of the whole tract")
+    expect tab.has_text(css(".outlook"), "It needs 2/3 more of the tract.")
     expect tab.texts(css(".verdict")) == ["Within reach"]
   })
 }

@@ -109,6 +109,7 @@ test "outreach staff record contacts and answers, and see who to ask next" with 
     expect tab.texts(css("td .stance"))
       == ["Consents", "Withdrew", "Still deciding", "Not reached", "Declined"]
     expect tab.texts(css(".ask-next .owner-name")) == ["Ben", "Cal"]
+    expect tab.texts(css(".ask-next .share")) == ["1/6", "1/12"]
     expect tab.is_visible("4 of 5 owners reached")
   })
 }

@@ -6,7 +6,7 @@ import ./account { signed_in }
 import ./leases { propose_grazing }
 import ./main { play }
 import ./people { invited }
-import ./standings { answer, outlook }
+import ./standings { answer, bar_pieces, outlook }
 import ./tracts { add_tract, holding_of, roster }
 
 with scenarios
@@ -96,6 +96,7 @@ test "an officer adds, corrects and removes shares, and the figures follow" with
     tab.click("Take off this tract")
     tab.click("Take off")
     expect tab.texts(css(".stats dd")) == ["2", "75%", "exactly 3/4", "25%", "exactly 1/4"]
+    expect bar_pieces(tab) == ["Ben: 5/8", "Ada: 1/8", "No owner listed: 1/4"]
   })
 }
 

@@ -110,6 +110,14 @@ pub fn open_lease(proposal: Proposal) -> BrowserTab {
   proposal.officer.open_tab("/leases/{proposal.id}")
 }
 
+// What each piece of the screen's one bar stands for, from left to right.
+pub fn bar_pieces(tab: BrowserTab) -> List<Text> {
+  List.filled_by(
+    tab.count(css(".piece")),
+    i => tab.attribute(css(".piece:nth-child({i + 1})"), "data-tip") else "",
+  )
+}
+
 test "a lease's screen and its card show the shares on each side" with test_tabs {
   play(() => {
     lease = propose_grazing()
@@ -128,6 +136,8 @@ test "a lease's screen and its card show the shares on each side" with test_tabs
     tab.click("Leases")
     expect tab.texts(css(".lease-card .figures *")) == ["16.66% consenting", "needs more than 50%"]
     expect tab.is_visible("As few as 2 more owners could meet it.")
+    expect bar_pieces(tab)
+      == ["Consenting: 1/6", "Undecided: 1/2", "No owner listed: 1/12", "Declined or withdrew: 1/4"]
   })
 }
 
@@ -135,15 +145,31 @@ test "the screen explains each verdict, as colleagues record answers" with test_
   play(() => {
     lease = propose_grazing()
     tab = open_lease(lease)
-    steps: [(Outcome, List<Str>, Str)] = [
-      (:agrees, ["Ada", "Dee"], "Owners holding 7/12 of the tract consent."),
-      (:withdraws, ["Ada"], "It needs over 1/4 more of the tract. As few as 3 undecided"),
-      (:declines, ["Cal"], "It depends on finding the owners of the other 1/12."),
-      (:declines, ["Eve"], "Owners holding 1/2 of the tract have declined or withdrawn."),
+    steps: [(Outcome, List<Str>, Str, Str)] = [
+      (:agrees, ["Ada", "Dee"], "Threshold met", "Owners holding 7/12 of the tract consent."),
+      (
+        :withdraws,
+        ["Ada"],
+        "Within reach",
+        "It needs over 1/4 more of the tract. As few as 3 undecided",
+      ),
+      (
+        :declines,
+        ["Cal"],
+        "Needs unlisted owners",
+        "It depends on finding the owners of the other 1/12.",
+      ),
+      (
+        :declines,
+        ["Eve"],
+        "Out of reach",
+        "Owners holding 1/2 of the tract have declined or withdrawn.",
+      ),
     ]
-    for (outcome, names, sentence) in steps {
+    for (outcome, names, verdict, sentence) in steps {
       answer(lease, outcome, names)
       expect becomes_true(15s, () => tab.has_text(css(".outlook"), sentence))
+      expect tab.texts(css(".verdict")) == [verdict]
     }
   })
 }
