@@ -2,7 +2,8 @@
 // machine integer, so these are built on numbers of any size.
 import big { Nat }
 
-// A typed number can't be longer than this, so that no caller can keep the server busy.
+// The longest denominator of a share, or of a whole tract. The limit stops a caller from keeping
+// the server busy.
 pub const max_digits = 100
 
 pub type Positive = Nat where not it.is_zero()
@@ -10,8 +11,11 @@ pub type Positive = Nat where not it.is_zero()
 // It's always in lowest terms, so `==` compares values.
 pub type Fraction { pub readonly numerator: Nat, pub readonly denominator: Positive }
 
+pub type ShortFraction = Fraction
+  where it.denominator.decimal().size <= max_digits, "Keep the denominator to 100 digits."
+
 // Some of a tract, or all of it.
-pub type Share = Fraction
+pub type Share = ShortFraction
   where not it.numerator.is_zero() and it.numerator.compare(it.denominator) <= 0,
     "Enter more than 0, and no more than the whole."
 
@@ -67,7 +71,8 @@ pub Fraction is FromText {
   }
 }
 
-fn read_number(text: Str) -> Nat? { Nat.parse_decimal(text.trim(), max_digits) }
+// The page also reads the gap between two shares, which may be as long as both together.
+fn read_number(text: Str) -> Nat? { Nat.parse_decimal(text.trim(), 2 * max_digits) }
 
 // Gives "25%" if that's exact, and otherwise two places. It rounds down, so that a share never
 // looks larger than it is.

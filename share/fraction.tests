@@ -10,7 +10,8 @@ test "a fraction is read exactly, and written in lowest terms" {
 test "anything that isn't an exact fraction is refused" {
   expect Fraction.read(each("", "half", "1/0", "-1/2", "1/2/3", "1/", "0.333", "33.33%", "1 1/2"))
     is none
-  expect Fraction.read("1/1{"0".repeat(100)}") is none
+  expect Fraction.read("1/1{"0".repeat(200)}") is none
+  expect Share.of(fraction("1/1{"0".repeat(100)}")) is none
 }
 
 test "a share is more than nothing, and no more than the whole" {

@@ -2,10 +2,12 @@ import calls { Seen }
 import tasks
 import test_tabs { BrowserTab, css }
 import server/scenarios { becomes_true, kill, start }
+import ./account { signed_in }
 import ./history { Outcome, report }
 import ./leases { grazing, Proposal, propose_grazing }
 import ./main { play }
 import ./people { invited }
+import ./tracts { add_tract }
 
 with scenarios
 
@@ -101,6 +103,17 @@ test "an answer is saved once, even if the server crashes and it's sent again" {
     start([])
     expect standing(lease, "Ada").question.answer_count == 1
     expect outlook(lease) == "1/3 within_reach Dee"
+  })
+}
+
+test "the figures can be read when the tract's denominator is as long as it may be" {
+  play(() => {
+    officer = signed_in("admin")
+    tract_id = add_tract(officer, "Creek", [("Ada", "1/{"9".repeat(100)}")])
+    id = officer.send(Server.leases.propose(tract_id, grazing(), leases.day("02-01")))
+    lease = Proposal { officer, tract_id, id }
+    answer(lease, :agrees, ["Ada"])
+    expect "{page_of(lease).summary.tally.shortfall}" == "{"9".repeat(99)}7/1{"9".repeat(99)}8"
   })
 }
 
