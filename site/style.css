@@ -37,6 +37,7 @@
 .terms-form { max-width: 46rem }
 .terms-form textarea { min-height: 12rem }
 
+.list small { white-space: normal; overflow-wrap: anywhere }
 .interests small { margin-block-start: .4rem }
 .interests small a { color: inherit }
 .note { margin-block-start: .25rem; white-space: pre-wrap; overflow-wrap: anywhere }

@@ -31,7 +31,7 @@ pub view FormButtons(label: Str, on.cancel) {
   </footer>
 }
 
-// A percentage is never shown without the exact fraction, since it may be rounded.
+// The exact fraction comes first, since the percentage may be rounded.
 pub view ShareText(share: Fraction) {
   <span class="share"><b>"{share}"</b>" "<span class="muted">{share.percent()}</span></span>
 }
