@@ -7,6 +7,8 @@ The brief doesn't settle these. Each says what the app does today.
 - **Is someone who withdraws undecided again?** No. They count with those who decline, and aren't among the fewest who could meet the threshold. Either may agree later.
 - **Does landing exactly on the threshold meet it?** The officer chooses "at least" or "more than" for each lease. The app doesn't know which threshold the law requires.
 - **What if shares change while a lease is open?** Answers stand, and weigh what each owner holds now. Consent isn't inherited, but an heir who had already answered as a co-owner keeps that answer for their larger share.
+- **Does correcting a tract's name, description or acreage change a lease's terms?** No, so answers stand. Put whatever owners are agreeing to in the wording.
+- **Does a spoken yes count?** Yes. Staff record how an answer came, but the app doesn't require a signature.
 - **Can there be several officers?** Yes, and any of them can change any lease.
 
 ## Who may do what
@@ -24,3 +26,26 @@ The brief doesn't settle these. Each says what the app does today.
 7. Earlier wording and a lease's history are never edited or erased, and each entry names who recorded it.
 8. A lease is closed as approved only if its threshold is met.
 9. Nobody outside the office sees an owner's contact details or answers.
+
+## Other rules that a user would notice
+- A share is typed as a fraction or a whole percentage. Decimals are refused, since 0.333 is usually a rounded 1/3.
+- A share's denominator, and a tract's common one, can have up to 100 digits.
+- Percentages are rounded down to two places, so those on a screen may not add up to 100.
+- No two owners, and no two tracts, have the same name, whatever its capitals. A name that's already in the contact book means that person, and pasting it doesn't change their card.
+- A pasted list has up to 500 rows. If one is wrong, none is saved.
+- Passing a share to heirs divides it equally. For unequal parts, correct the shares afterward.
+- An owner who is taken off a tract stops counting. If they're put back, so is their answer.
+- Only the current shares are kept, and not a record of who changed them. A closed lease keeps the shares that it closed with, until it's reopened.
+- A tract can be deleted only while it has no owners or leases, and a card only while its owner has no share and is in no lease's record.
+- A lease that its listed owners can't carry, but the unlisted share could, says "Needs unlisted owners" and not "Out of reach".
+- The fewest owners are those with the largest undecided shares, and a tie goes by name.
+- "Tried, no reply" doesn't make an owner reached. After a change of terms, everyone is "Not reached" again.
+- Only a consent can be withdrawn, and an owner who has agreed withdraws and doesn't decline.
+- Anyone on the staff can void a mistaken record, with a reason. The owner goes back to "Not reached", and no earlier consent returns.
+- A report can't be dated before the current terms or in the future, which the server takes to mean a day that hasn't begun anywhere.
+- An answer can't be dated before the one that stands. Of two on one day, the one recorded last stands.
+- A lease's first terms may be dated in the past. Later ones take the day that they're issued.
+- Once the terms have changed, the form has staff confirm which version an owner agreed to or declined.
+- A follow-up ends when anything newer is recorded for that owner and lease, or the terms change, and isn't listed while the lease is closed.
+- Consent forms are printed only for undecided owners. The spreadsheet writes 1/4 as "1 in 4", so that it isn't taken for a date.
+- The first officer's name is "Land officer". To have a real name in the history, invite that person as an officer.
