@@ -5,6 +5,7 @@ The brief doesn't settle these. Each says what the app does today.
 
 - **Is the threshold a part of the whole tract, or of the shares that have been entered?** Of the whole tract. A share with no listed owner never counts as consent.
 - **Is someone who withdraws undecided again?** No. They count with those who decline, and aren't among the fewest who could meet the threshold. Either may agree later.
+- **Can a consent be dated before a "no" that has been voided?** No. A void doesn't say which record was the mistake, so the "no" may be real. If it wasn't, staff have to ask the owner again, unless the consent is from the same day or later.
 - **Does landing exactly on the threshold meet it?** The officer chooses "at least" or "more than" for each lease. The app doesn't know which threshold the law requires.
 - **What if shares change while a lease is open?** Answers stand, and weigh what each owner holds now. Consent isn't inherited, but an heir who had already answered as a co-owner keeps that answer for their larger share.
 - **Does correcting a tract's name, description or acreage change a lease's terms?** No, so answers stand. Put whatever owners are agreeing to in the wording.
@@ -26,6 +27,7 @@ The brief doesn't settle these. Each says what the app does today.
 7. Earlier wording and a lease's history are never edited or erased, and each entry names who recorded it.
 8. A lease is closed as approved only if its threshold is met.
 9. Nobody outside the office sees an owner's contact details or answers.
+10. A consent that arrives late never undoes a "no". It's refused if the owner declined or withdrew on a later day under the same terms, even if their record has been voided since.
 
 ## Other rules that a user would notice
 - A share is typed as a fraction or a whole percentage. Decimals are refused, since 0.333 is usually a rounded 1/3.

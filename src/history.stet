@@ -68,6 +68,12 @@ pub fn standing_answer(reports: [Report]) -> Report? {
   if latest.outcome is :mistake { none } else { latest }
 }
 
+// The last day on which they're reported to have declined or withdrawn. Reports from before a void
+// count too, since it doesn't say which of them was the mistake.
+pub fn last_refusal(reports: [Report]) -> Date? {
+  reports.filter(it => it.outcome is :declines | :withdraws).map(it => it.day).max()
+}
+
 // Why this can't be recorded for an owner who has this stance, or none if it can.
 pub table objection(current: Stance, outcome: Outcome) -> Str? {
   :agrees      | :withdraws => none

@@ -75,6 +75,16 @@ fn check_dates(report: Report, earlier: [Report], saved: Lease, now: Moment) {
     fail calls.invalid("They gave a later answer on {answer.day}, which stands.", field: "day")
   }
 
+  // After a void no answer stands, but the withdrawal may still have been real.
+  if report.outcome is :agrees
+      and history.last_refusal(earlier) is some(refused_on)
+      and report.day < refused_on {
+    fail calls.invalid(
+      "They're on record as saying no on {refused_on}, so an earlier consent can't count. If that record was the mistake, ask them again.",
+      field: "day",
+    )
+  }
+
   if report.follow_up is some(next) and next < report.day {
     fail calls.invalid("A follow-up can't be before the contact.", field: "follow_up")
   }

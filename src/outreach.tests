@@ -22,6 +22,10 @@ fn attempt(proposal: Proposal, question: Seen<Question>, made: Report) -> Text {
   "saved"
 }
 
+fn voiding(month_and_day: Str) -> Report {
+  Report { ..report(:mistake, month_and_day), note: "That was someone else." }
+}
+
 test "nothing is recorded against old wording, even once that wording is put back" {
   play(() => {
     lease = propose_grazing()
@@ -58,6 +62,39 @@ test "a consent that arrives late, by mail or from a stale screen, doesn't undo 
     expect attempt(lease, asked(lease, "Ada", 2), report(:agrees, "02-19"))
       == "They gave a later answer on 2027-02-20, which stands."
     expect attempt(lease, asked(lease, "Ada"), report(:agrees)).starts_with("A colleague has just")
+  })
+}
+
+test "a consent that arrives late doesn't undo a withdrawal, even after a void" {
+  play(() => {
+    lease = propose_grazing()
+    answer(lease, :agrees, ["Dee"])
+    (withdrawal, call) = (report(:withdraws, "02-10"), report(:spoke, "02-11"))
+    (first, second) = each((withdrawal, call), (call, withdrawal))
+    for made in [report(:agrees, "02-01"), first, second, voiding("02-11")] {
+      standings.record(lease, "Ada", made)
+    }
+
+    expect attempt(lease, asked(lease, "Ada", 3), report(:agrees, "02-02"))
+      .starts_with("They're on record as saying no on 2027-02-10")
+    expect outlook(lease) == "1/4 within_reach Ada"
+    expect attempt(lease, asked(lease, "Ada", 3), report(:agrees, "02-12")) == "saved"
+    expect outlook(lease) == "7/12 met"
+  })
+}
+
+test "the wrong answer can be voided, and the right one entered in its place" {
+  play(() => {
+    lease = propose_grazing()
+    for made in [report(:declines, "02-10"), voiding("02-20"), report(:agrees, "02-10")] {
+      standings.record(lease, "Ada", made)
+    }
+
+    for made in [report(:agrees, "02-10"), voiding("02-20"), report(:declines, "02-05")] {
+      standings.record(lease, "Dee", made)
+    }
+
+    expect outlook(lease) == "1/3 within_reach Ben Cal"
   })
 }
 
