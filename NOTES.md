@@ -28,6 +28,7 @@ The brief doesn't settle these. Each says what the app does today.
 8. A lease is closed as approved only if its threshold is met.
 9. Nobody outside the office sees an owner's contact details or answers.
 10. A consent that arrives late never undoes a "no". It's refused if the owner declined or withdrew on a later day under the same terms, even if their record has been voided since.
+11. A lease isn't closed from a screen that lacks part of its history, or that shows old shares.
 
 ## Other rules that a user would notice
 - A share is typed as a fraction or a whole percentage. Decimals are refused, since 0.333 is usually a rounded 1/3.

@@ -5,11 +5,20 @@ import ./access
 import ./lease { Closing, Ending, Lease }
 import ./state { State }
 
-// Whatever happens to a lease adds to its history, so this shows whether a screen is out of date.
-pub data Revision { lease_id: Text, entry_count: Int }
+// Shows whether a screen is out of date. Whatever happens to a lease adds to its history, but its
+// figures also follow the tract's shares. A closed lease's don't, so it has no `share_changes`.
+pub data Revision { lease_id: Text, entry_count: Int, share_changes: Int? }
 
-pub fn Revision.new(db: State, lease_id: Str) -> Revision {
-  Revision { lease_id, entry_count: db.entries.count_under(lease_id) }
+pub fn Revision.new(db: State, lease_id: Str, saved: Lease) -> Revision {
+  Revision {
+    lease_id,
+    entry_count: db.entries.count_under(lease_id),
+    share_changes: if saved.closing is none {
+      db.tracts.get(saved.tract_id)?.share_changes
+    } else {
+      none
+    },
+  }
 }
 
 export mutation close(
@@ -19,6 +28,14 @@ export mutation close(
   seen: Seen<Revision>,
   ending: Ending,
 ) {
+  // The officer has seen the whole history, and the shares as they are.
+  claim if succeeds {
+    seen.value.entry_count == (old db).entries.count_in(:under(seen.value.lease_id))
+      and (old db).leases.row(seen.value.lease_id) is some(open)
+      and db.tracts.row(open.tract_id) is some(tract)
+      and seen.value.share_changes == tract.share_changes
+  }
+
   access.check_officer(tx, "close a lease")
   id = seen.value.lease_id
   saved = access.open_lease(db, user, id)
@@ -26,7 +43,7 @@ export mutation close(
     fail calls.invalid("The threshold isn't met, so this lease can't be closed as approved.")
   }
 
-  seen.check_unchanged(Revision(db, id))
+  seen.check_unchanged(Revision(db, id, saved))
   db.leases.put(id, Lease {
     ..saved,
     closing: Closing { ending, ownership: db.ownership_under(saved) },
@@ -42,7 +59,7 @@ export mutation reopen(user: User, edit db: State, edit tx: Tx, seen: Seen<Revis
   saved = access.lease(db, user, id)
   if saved.closing is none { fail calls.invalid("This lease is already open.") }
 
-  seen.check_unchanged(Revision(db, id))
+  seen.check_unchanged(Revision(db, id, saved))
   db.leases.put(id, Lease { ..saved, closing: none })
   db.add_entry(edit tx, id, saved.version(), :reopened)
 }

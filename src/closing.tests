@@ -1,11 +1,15 @@
+import calls { Edit }
 import test_tabs { css }
 import server/scenarios { becomes_true }
+import ../share/fraction { fraction }
+import ./account { signed_in }
 import ./leases { grazing, Proposal, propose_grazing }
 import ./main { play }
+import ./pasting
 import ./people { invited }
 import ./shares
 import ./standings { answer, open_lease, outlook, page_of }
-import ./tracts { holding_of }
+import ./tracts { add_tract, holding_of }
 
 with scenarios
 
@@ -54,6 +58,71 @@ test "a lease isn't dropped from a screen that hasn't shown the latest answer" {
     dropping = Server.closing.close(Seen.of(page_of(proposal).revision), :dropped)
     answer(proposal, :agrees, ["Ada"])
     expect proposal.officer.send(dropping) fails e and e.code == "changed_elsewhere"
+  })
+}
+
+// Ada holds 2/3, and has agreed.
+fn carried_by_ada() -> Proposal {
+  officer = signed_in("admin")
+  tract_id = add_tract(officer, "Creek", [("Ada", "2/3")])
+  id = officer.send(Server.leases.propose(tract_id, grazing(), leases.day("02-01")))
+  proposal = Proposal { officer, tract_id, id }
+  answer(proposal, :agrees, ["Ada"])
+  proposal
+}
+
+fn correct_share(proposal: Proposal, name: Str, share: Str) {
+  held = holding_of(proposal.officer, proposal.tract_id, name)
+  _ = proposal.officer.send(
+    Server.shares.change(proposal.tract_id, held.owner_id, Edit.of(held.share, fraction(share)))
+  )
+}
+
+test "a lease isn't closed from a screen that shows old shares" {
+  play(() => {
+    proposal = carried_by_ada()
+    Proposal { officer, tract_id, .. } = proposal
+    (seen, ending) = (Seen.of(page_of(proposal).revision), each(Ending.approved, Ending.dropped))
+    match each(0..3) {
+      0 => correct_share(proposal, "Ada", "3/5")
+      1 => officer.send(Server.shares.add(tract_id, "Ben", fraction("1/3")))
+      else => officer.send(Server.pasting.add_all(tract_id, "Ben,1/3"))
+    }
+
+    expect officer.send(Server.closing.close(seen, ending)) fails e
+      and e.code == "changed_elsewhere"
+    close_as(proposal, ending)
+    expect page_of(proposal).summary.ending == ending
+  })
+}
+
+test "a share that's corrected while the officer confirms has to be seen first" with test_tabs {
+  play(() => {
+    proposal = carried_by_ada()
+    tab = open_lease(proposal)
+    tab.click("Close as approved")
+    correct_share(proposal, "Ada", "3/5")
+    expect becomes_true(15s, () => tab.has_text(css(".outlook"), "Owners holding 3/5"))
+    tab.click("Close it")
+    expect page_of(proposal).summary.ending is none
+    tab.click("Close as approved")
+    tab.click("Close it")
+    expect page_of(proposal).summary.ending == :approved
+  })
+}
+
+test "a change that leaves a lease's figures alone doesn't stop a decision" {
+  play(() => {
+    proposal = carried_by_ada()
+    approving = Server.closing.close(Seen.of(page_of(proposal).revision), :approved)
+    correct_share(proposal, "Ada", "4/6")
+    _ = add_tract(proposal.officer, "Butte", [("Ada", "1/2")])
+    proposal.officer.send(approving)
+
+    reopening = Server.closing.reopen(Seen.of(page_of(proposal).revision))
+    correct_share(proposal, "Ada", "3/5")
+    proposal.officer.send(reopening)
+    expect outlook(proposal) == "3/5 met"
   })
 }
 

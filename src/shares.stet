@@ -96,7 +96,12 @@ fn with_share(owned: Ownership, owner_id: Str, share: Share) -> Ownership {
 
 pub fn save(edit db: State, tract_id: Str, owned: Ownership) {
   check_denominator(owned)
-  _ = db.tracts.update(tract_id, tract => { tract.ownership = owned })
+  _ = db.tracts.update(tract_id, tract => {
+    if owned != tract.ownership {
+      tract.ownership = owned
+      tract.share_changes += 1
+    }
+  })
 }
 
 // This keeps every share short enough to be typed in again.

@@ -68,7 +68,7 @@ export query one(user: User, db: State, id: Text) -> LeasePage {
     summary: summary_of(db, user, id, saved),
     terms: saved.current.terms,
     owners,
-    revision: Revision(db, id),
+    revision: Revision(db, id, saved),
   }
 }
 

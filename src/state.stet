@@ -34,7 +34,9 @@ pub OwnerIndexes is store.Indexes<Text, Owner> {
 pub type Acres = Decimal(3) where it > 0, "Enter more than 0 acres."
 
 pub data Parcel { name: Name, location: Line = "", acres: Acres? = none }
-pub data Tract { parcel: Parcel, ownership: Ownership }
+
+// `share_changes` counts the changes to `ownership`, and so shows whether a screen has old shares.
+pub data Tract { parcel: Parcel, ownership: Ownership, share_changes: Int = 0 }
 
 pub data TractIndexes { name: store.Index<Text>, owner: store.Index<Text> }
 
@@ -108,6 +110,15 @@ pub State is saved_state.Stored {
     kept_tracts =
       tx.keeps_rule("only an officer changes a tract or its shares", is_officer or same_tracts)
     proved require kept_tracts
+
+    is_counted = tracts.all_changes(before.tracts, (_, was, now) => {
+      (some(earlier), some(later)) = (was, now) else return true
+      later.share_changes > earlier.share_changes
+        or (later.share_changes == earlier.share_changes and later.ownership == earlier.ownership)
+    })
+
+    kept_count = tx.keeps_rule("each change of a tract's shares is counted", is_counted)
+    proved require kept_count
 
     same_leases = leases.all_changes(before.leases, (_, _, _) => false)
     kept_leases = tx.keeps_rule("only an officer changes a lease", is_officer or same_leases)

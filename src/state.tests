@@ -27,6 +27,10 @@ fn close(edit db: State, ending: lease.Ending, share: Str = "1/2") {
   db.leases.put("grazing", Lease { ..lease_at(["$1", "$2"]), closing })
 }
 
+fn set_share(edit db: State, share: Str, share_changes: Int) {
+  db.tracts.put("creek", Tract { ..tract_of([("ada", share)]), share_changes })
+}
+
 fn sample_state() -> State {
   var sample = State {}
   sample.owners.insert("ada", Owner("Ada", Contact {}))
@@ -63,7 +67,12 @@ test "only an officer adds, renames or removes an owner" {
 }
 
 test "only an officer changes a tract or its shares" {
-  expect is_only_for_officers(db => db.tracts.put("creek", tract_of([("ada", "2/3")])))
+  expect is_only_for_officers(db => set_share(edit db, "2/3", share_changes: 1))
+}
+
+test "each change of a tract's shares is counted" {
+  expect not is_allowed(:officer, db => set_share(edit db, "2/3", share_changes: 0))
+  expect not is_allowed(:officer, db => set_share(edit db, "1/2", share_changes: -1))
 }
 
 test "only an officer changes a lease" {
