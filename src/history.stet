@@ -34,6 +34,9 @@ pub fn reports_under(entries: [Entry], owner_id: Str, version: Int) -> List<Repo
     }
   }
 
+  // None is left out or moved, since losing a withdrawal would turn a no into a yes.
+  claim result == entries.filter_map(entry => entry.report_on(owner_id, version))
+
   entries.filter_map(entry => match entry.event {
     :reported(about, report) if about == owner_id and entry.version == version => some(report)
     else => none
@@ -81,4 +84,12 @@ pub table objection(current: Stance, outcome: Outcome) -> Str? {
   :agrees      | :declines  => "They had agreed, so record that they withdraw their consent."
   :not_reached | :mistake   => "There's nothing recorded for them to void."
   _            | _          => none
+}
+
+// ## What the claims mean
+
+// What an entry reports about this owner and this version of the terms, if anything.
+pub spec fn Entry.report_on(self, owner_id: Str, version: Int) -> Report? {
+  :reported(about, report) = @event else return none
+  if about == owner_id and @version == version { some(report) } else { none }
 }
