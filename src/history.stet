@@ -46,10 +46,7 @@ pub fn reports_under(entries: [Entry], owner_id: Str, version: Int) -> List<Repo
 // Where an owner stands after these reports, which are oldest first.
 pub fn stance(reports: [Report]) -> Stance {
   // They consent if they've said so and nothing since has taken it back, and in no other case.
-  claim (result is :agrees) == (any i in 0..reports.size {
-    reports[i].outcome is :agrees
-      and every later in i + 1..reports.size { reports[later].outcome is :no_reply | :spoke }
-  })
+  claim (result is :agrees) == ends_in_consent(reports)
 
   decided_at =
     reports.find_last_where(report => report.outcome.is_decisive()) else return progress(reports)
@@ -92,4 +89,31 @@ pub table objection(current: Stance, outcome: Outcome) -> Str? {
 pub spec fn Entry.report_on(self, owner_id: Str, version: Int) -> Report? {
   :reported(about, report) = @event else return none
   if about == owner_id and @version == version { some(report) } else { none }
+}
+
+pub spec fn shows_consent(entries: [Entry], owner_id: Str, version: Int) -> Bool {
+  any i in 0..entries.size {
+    entries[i].report_on(owner_id, version)?.outcome == :agrees
+      and every later in i + 1..entries.size {
+        if entries[later].report_on(owner_id, version) is some(report) {
+          report.outcome is :no_reply | :spoke
+        }
+      }
+  }
+}
+
+pub spec fn ends_in_consent(reports: [Report]) -> Bool {
+  any i in 0..reports.size {
+    reports[i].outcome is :agrees
+      and every later in i + 1..reports.size { reports[later].outcome is :no_reply | :spoke }
+  }
+}
+
+pub proof fn picking_keeps_consent(entries: [Entry], owner_id: Str, version: Int) {
+  claim shows_consent(entries, owner_id, version)
+    == ends_in_consent(entries.filter_map(entry => entry.report_on(owner_id, version)))
+
+  if entries.size > 0 {
+    picking_keeps_consent(entries[..entries.size - 1], owner_id, version)
+  }
 }

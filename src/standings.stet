@@ -5,6 +5,7 @@ import server/backend { User }
 import ../share/fraction { Fraction }
 import ./access
 import ./closing { Revision }
+import ./consent
 import ./fewest { fewest_needed }
 import ./history { Entry, Report }
 import ./lease { Ending, Lease, Terms }
@@ -59,6 +60,16 @@ export query list(user: User, db: State, tract_id: Text?) -> List<Summary> {
 }
 
 export query one(user: User, db: State, id: Text) -> LeasePage {
+  // The page is told of a consent, or that the threshold is met, just when the history says so.
+  claim if succeeds {
+    db.leases.row(id) is some(shown)
+      and (result.summary.tally.verdict is :met) == consent.meets_threshold(db, id, shown)
+      and every owner in result.owners {
+        (owner.stance is :agrees)
+          == consent.is_given(db, id, shown.version(), owner.holding.owner_id)
+      }
+  }
+
   saved = access.lease(db, user, id)
   holdings = tracts.holdings(db, db.ownership_under(saved))
   var owners = holdings.map(holding => standing_of(db, user, id, saved, holding))
@@ -97,6 +108,11 @@ fn summary_of(db: State, user: User, id: Str, saved: Lease) -> Summary {
 }
 
 fn tally_of(db: State, id: Str, saved: Lease) -> Tally {
+  claim (result.verdict is :met) == consent.meets_threshold(db, id, saved)
+  claim consent.shares_under(db, saved) is some(owned)
+    and result.consenting.numerator.value() * owned.whole.value()
+      == consent.parts_given(db, id, saved, owned) * result.consenting.denominator.value()
+
   votes = db.poll_of(id, saved)
   Tally {
     consenting: Fraction(votes.consenting(), votes.whole),
@@ -110,9 +126,15 @@ fn tally_of(db: State, id: Str, saved: Lease) -> Tally {
 }
 
 fn standing_of(db: State, user: User, id: Str, saved: Lease, holding: Holding) -> Standing {
+  claim if succeeds {
+    result.holding == holding
+      and (result.stance is :agrees) == consent.is_given(db, id, saved.version(), holding.owner_id)
+  }
+
   (owner_id, version) = (holding.owner_id, saved.version())
   entries = db.entries_about(id, owner_id)
   reports = history.reports_under(entries, owner_id, version)
+  proof history.picking_keeps_consent(entries, owner_id, version)
   stance = history.stance(reports)
   Standing {
     holding,

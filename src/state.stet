@@ -5,6 +5,7 @@ import server/members
 import server/private_rows { Private }
 import server/saved_state
 import server/store
+import ./consent
 import ./history { Entry, Event, Report }
 import ./lease { Lease }
 import ./ownership { Ownership }
@@ -195,12 +196,37 @@ pub fn State.has_share(self, tract_id: Str, owner_id: Str) -> Bool {
 
 // The oldest comes first.
 pub fn State.entries_about(self, lease_id: Str, owner_id: Str) -> List<Entry> {
-  @entries.all_with_key(it => it.lease_and_owner, (lease_id, owner_id)).values()
+  claim every version: Int {
+    history.shows_consent(result, owner_id, version)
+      == consent.is_given(self, lease_id, version, owner_id)
+  }
+
+  rows = @entries.all_with_key(it => it.lease_and_owner, (lease_id, owner_id)).to_list()
+  prove every j in 0..rows.size {
+    every i in 0..j { rows[i].0.1 < rows[j].0.1 }
+  }
+
+  prove every row in rows { row.0.0 == lease_id and @entries.row(row.0) == row.1 }
+  prove every key: EntryKey {
+    if key.0 == lease_id
+        and @entries.row(key) is some(entry)
+        and entry.event is :reported(about, _)
+        and about == owner_id {
+      any row in rows { row.0 == key }
+    }
+  }
+
+  rows.map(row => row.1)
 }
 
 // Only these count toward where an owner stands.
 pub fn State.current_reports(self, lease_id: Str, saved: Lease, owner_id: Str) -> List<Report> {
-  history.reports_under(@entries_about(lease_id, owner_id), owner_id, saved.version())
+  claim history.ends_in_consent(result)
+    == consent.is_given(self, lease_id, saved.version(), owner_id)
+
+  entries = @entries_about(lease_id, owner_id)
+  proof history.picking_keeps_consent(entries, owner_id, saved.version())
+  history.reports_under(entries, owner_id, saved.version())
 }
 
 pub fn State.add_entry(
@@ -225,6 +251,23 @@ pub fn State.ownership_under(self, saved: Lease) -> Ownership {
 
 // Each owner's stake in a lease, and where they stand on its current terms.
 pub fn State.poll_of(self, lease_id: Str, saved: Lease) -> Poll {
+  claim every stake in result.stakes {
+    (stake.stance is :agrees) == consent.is_given(self, lease_id, saved.version(), stake.owner_id)
+  }
+
+  // Every owner is counted once, for just what they hold.
+  claim consent.shares_under(self, saved) is some(shares)
+    and result.whole == shares.whole
+    and result.stakes.size == shares.parts.size
+    and every i, held in shares.parts.entry_list() {
+      result.stakes[i].owner_id == held.key and result.stakes[i].parts == held.value
+    }
+
+  claim consent.shares_under(self, saved) is some(shares)
+    and result.agreed() == consent.parts_given(self, lease_id, saved, shares)
+  claim result.threshold == saved.current.terms.threshold
+  claim result.meets(result.agreed()) == consent.meets_threshold(self, lease_id, saved)
+
   owned = @ownership_under(saved)
   stakes = owned.parts.map((owner_id, parts) => {
     reports = @current_reports(lease_id, saved, owner_id)

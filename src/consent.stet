@@ -1,0 +1,48 @@
+// What consent means, for claims. It's read straight from the saved rows, with no index and none of
+// the code that counts answers, so a slip in that code can't change this too.
+import ./history { Report }
+import ./lease { Lease }
+import ./ownership { Ownership }
+import ./state { EntryKey, State }
+
+// The report that's saved under this key, if it's about this owner and this version of the terms.
+pub spec fn report_at(db: State, key: EntryKey, version: Int, owner_id: Str) -> Report? {
+  entry = db.entries.row(key) else return none
+  entry.report_on(owner_id, version)
+}
+
+// They've agreed to this version, and nothing that was recorded later takes that back.
+pub spec fn is_given(db: State, lease_id: Str, version: Int, owner_id: Str) -> Bool {
+  any key: EntryKey {
+    key.0 == lease_id
+      and report_at(db, key, version, owner_id)?.outcome == :agrees
+      and every later: EntryKey {
+        if later.0 == lease_id
+            and later.1 > key.1
+            and report_at(db, later, version, owner_id) is some(report) {
+          report.outcome is :no_reply | :spoke
+        }
+      }
+  }
+}
+
+// A lease goes by the shares that it closed with, or else by its tract's.
+pub spec fn shares_under(db: State, saved: Lease) -> Ownership? {
+  if saved.closing is some(closing) { return closing.ownership }
+  db.tracts.row(saved.tract_id)?.ownership
+}
+
+// How many parts are held by owners who consent to the current terms.
+pub spec fn parts_given(db: State, lease_id: Str, saved: Lease, owned: Ownership) -> Int {
+  owned.parts.entry_list().sum(held => {
+    if is_given(db, lease_id, saved.version(), held.key) { held.value.value() } else { 0 }
+  })
+}
+
+pub spec fn meets_threshold(db: State, lease_id: Str, saved: Lease) -> Bool {
+  owned = shares_under(db, saved) else return false
+  threshold = saved.current.terms.threshold
+  held = parts_given(db, lease_id, saved, owned) * threshold.share.denominator.value()
+  wanted = threshold.share.numerator.value() * owned.whole.value()
+  held > wanted or (held == wanted and threshold.comparison is :at_least)
+}
