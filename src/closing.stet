@@ -2,6 +2,7 @@
 import calls { Seen }
 import server/backend { Tx, User }
 import ./access
+import ./consent
 import ./lease { Closing, Ending, Lease }
 import ./state { State }
 
@@ -36,6 +37,12 @@ export mutation close(
       and seen.value.share_changes == tract.share_changes
   }
 
+  claim if succeeds {
+    db.leases.row(seen.value.lease_id) is some(closed)
+      and closed.closing?.ending == ending
+      and (ending is :dropped or consent.meets_threshold(db, seen.value.lease_id, closed))
+  }
+
   access.check_officer(tx, "close a lease")
   id = seen.value.lease_id
   saved = access.open_lease(db, user, id)
@@ -50,6 +57,7 @@ export mutation close(
   })
 
   db.add_entry(edit tx, id, saved.version(), :closed(ending))
+  proof consent.only_reports_count(old db, db, id, saved.version())
 }
 
 // The answers stand, and weigh what each owner holds now.

@@ -33,16 +33,32 @@ pub spec fn shares_under(db: State, saved: Lease) -> Ownership? {
 }
 
 // How many parts are held by owners who consent to the current terms.
-pub spec fn parts_given(db: State, lease_id: Str, saved: Lease, owned: Ownership) -> Int {
+pub spec fn parts_given(db: State, lease_id: Str, version: Int, owned: Ownership) -> Int {
   owned.parts.entry_list().sum(held => {
-    if is_given(db, lease_id, saved.version(), held.key) { held.value.value() } else { 0 }
+    if is_given(db, lease_id, version, held.key) { held.value.value() } else { 0 }
   })
 }
 
 pub spec fn meets_threshold(db: State, lease_id: Str, saved: Lease) -> Bool {
   owned = shares_under(db, saved) else return false
   threshold = saved.current.terms.threshold
-  held = parts_given(db, lease_id, saved, owned) * threshold.share.denominator.value()
+  held = parts_given(db, lease_id, saved.version(), owned) * threshold.share.denominator.value()
   wanted = threshold.share.numerator.value() * owned.whole.value()
   held > wanted or (held == wanted and threshold.comparison is :at_least)
+}
+
+pub proof fn only_reports_count(before: State, after: State, lease_id: Str, version: Int) {
+  require every key: EntryKey {
+    every owner_id: Text {
+      report_at(before, key, version, owner_id) == report_at(after, key, version, owner_id)
+    }
+  }
+
+  claim every owned: Ownership {
+    parts_given(before, lease_id, version, owned) == parts_given(after, lease_id, version, owned)
+  }
+
+  prove every owner_id: Text {
+    is_given(before, lease_id, version, owner_id) == is_given(after, lease_id, version, owner_id)
+  }
 }

@@ -111,7 +111,7 @@ fn tally_of(db: State, id: Str, saved: Lease) -> Tally {
   claim (result.verdict is :met) == consent.meets_threshold(db, id, saved)
   claim consent.shares_under(db, saved) is some(owned)
     and result.consenting.numerator.value() * owned.whole.value()
-      == consent.parts_given(db, id, saved, owned) * result.consenting.denominator.value()
+      == consent.parts_given(db, id, saved.version(), owned) * result.consenting.denominator.value()
 
   votes = db.poll_of(id, saved)
   Tally {

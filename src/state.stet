@@ -156,7 +156,8 @@ pub State is saved_state.Stored {
       saved.closing?.ending != :approved or after.has_consent(id, saved)
     })
 
-    tx.guard_rule("a lease is approved only if its threshold is met", is_earned)
+    kept_earned = tx.keeps_rule("a lease is approved only if its threshold is met", is_earned)
+    proved require kept_earned
 
     owners_stay = owners.all_changes(
       before.owners,
@@ -176,6 +177,10 @@ fn State.is_asking(self, lease_id: Str, version: Int, owner_id: Str) -> Bool {
 }
 
 fn State.has_consent(self, lease_id: Str, saved: Lease) -> Bool {
+  claim result
+    == (@tracts.row(saved.tract_id)?.ownership == consent.shares_under(self, saved)
+      and consent.meets_threshold(self, lease_id, saved))
+
   @tracts.get(saved.tract_id)?.ownership == @ownership_under(saved)
     and @poll_of(lease_id, saved).verdict() is :met
 }
@@ -264,7 +269,7 @@ pub fn State.poll_of(self, lease_id: Str, saved: Lease) -> Poll {
     }
 
   claim consent.shares_under(self, saved) is some(shares)
-    and result.agreed() == consent.parts_given(self, lease_id, saved, shares)
+    and result.agreed() == consent.parts_given(self, lease_id, saved.version(), shares)
   claim result.threshold == saved.current.terms.threshold
   claim result.meets(result.agreed()) == consent.meets_threshold(self, lease_id, saved)
 
