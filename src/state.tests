@@ -41,13 +41,22 @@ fn sample_state() -> State {
   sample
 }
 
-// Whether the rules let Ann make this edit if she has this role.
-fn is_allowed(role: Role, make_edit: fn(edit State)) -> Bool {
+// The first rule that Ann would break by making this edit, if she has this role.
+fn broken_rule(role: Role, make_edit: fn(edit State)) -> Text? {
   before = sample_state()
   var after = copy before, tx = saved_state.fake_tx("ann", Moment.epoch(), role.rank())
   make_edit(edit after)
   saved_state.run_rules(before, after, edit tx)
-  tx.broken_rule is none
+  "{try tx.broken_rule}"
+}
+
+fn is_allowed(role: Role, make_edit: fn(edit State)) -> Bool {
+  broken_rule(role, make_edit) is none
+}
+
+// This takes some words of the rule's name, so that another rule's refusal doesn't pass for it.
+fn breaks(rule: Str, make_edit: fn(edit State)) -> Bool {
+  broken_rule(:officer, make_edit)?.contains(rule) == true
 }
 
 fn is_only_for_officers(make_edit: fn(edit State)) -> Bool {
@@ -71,8 +80,8 @@ test "only an officer changes a tract or its shares" {
 }
 
 test "each change of a tract's shares is counted" {
-  expect not is_allowed(:officer, db => set_share(edit db, "2/3", share_changes: 0))
-  expect not is_allowed(:officer, db => set_share(edit db, "1/2", share_changes: -1))
+  expect breaks("is counted", db => set_share(edit db, "2/3", share_changes: 0))
+  expect breaks("is counted", db => set_share(edit db, "1/2", share_changes: -1))
 }
 
 test "only an officer changes a lease" {
@@ -80,26 +89,26 @@ test "only an officer changes a lease" {
 }
 
 test "new terms get a new number, and the old are kept" {
-  expect not is_allowed(:officer, db => db.leases.put("grazing", lease_at(["$1", "$3"])))
-  expect not is_allowed(:officer, db => db.leases.put("grazing", lease_at(["$1"])))
-  expect not is_allowed(:officer, db => db.leases.put("grazing", lease_at(["$9", "$2", "$3"])))
-  expect not is_allowed(:officer, db => db.leases.remove("grazing"))
+  expect breaks("new number", db => db.leases.put("grazing", lease_at(["$1", "$3"])))
+  expect breaks("new number", db => db.leases.put("grazing", lease_at(["$1"])))
+  expect breaks("new number", db => db.leases.put("grazing", lease_at(["$9", "$2", "$3"])))
+  expect breaks("new number", db => db.leases.remove("grazing"))
 }
 
 test "the history is never edited or erased" {
-  expect not is_allowed(:officer, db => db.entries.remove(("grazing", "1")))
-  expect not is_allowed(:officer, db => db.entries.put(("grazing", "1"), consent("ada", 2)))
+  expect breaks("never edited", db => db.entries.remove(("grazing", "1")))
+  expect breaks("never edited", db => db.entries.put(("grazing", "1"), consent("ada", 2)))
 }
 
 test "an entry names who recorded it" {
-  expect not is_allowed(:officer, db => record(edit db, consent("ada", 2, author_id: "bo")))
+  expect breaks("who recorded", db => record(edit db, consent("ada", 2, author_id: "bo")))
 }
 
 test "only an owner answers, and only to an open lease's current terms" {
   expect is_allowed(:outreach, db => record(edit db, consent("ada", 2)))
-  expect not is_allowed(:officer, db => record(edit db, consent("ada", each(1, 3))))
-  expect not is_allowed(:officer, db => record(edit db, consent("ben", 2)))
-  expect not is_allowed(:officer, db => {
+  expect breaks("only an owner", db => record(edit db, consent("ada", each(1, 3))))
+  expect breaks("only an owner", db => record(edit db, consent("ben", 2)))
+  expect breaks("only an owner", db => {
     close(edit db, :dropped)
     record(edit db, consent("ada", 2))
   })
@@ -107,7 +116,7 @@ test "only an owner answers, and only to an open lease's current terms" {
 
 test "a lease is approved only if its threshold is met" {
   expect is_allowed(:officer, db => close(edit db, :dropped))
-  expect not is_allowed(:officer, db => close(edit db, :approved))
+  expect breaks("threshold", db => close(edit db, :approved))
 }
 
 test "consent is judged by the tract's real shares" {
@@ -121,6 +130,6 @@ test "consent is judged by the tract's real shares" {
 }
 
 test "nothing that a record refers to is deleted" {
-  expect not is_allowed(:officer, db => db.owners.remove("ada"))
-  expect not is_allowed(:officer, db => db.tracts.remove("creek"))
+  expect breaks("is deleted", db => db.owners.remove("ada"))
+  expect breaks("is deleted", db => db.tracts.remove("creek"))
 }
