@@ -29,6 +29,7 @@ The brief doesn't settle these. Each says what the app does today.
 9. Nobody outside the office sees an owner's contact details or answers.
 10. A consent that arrives late never undoes a "no". It's refused if the owner declined or withdrew on a later day under the same terms, even if their record has been voided since.
 11. A lease isn't closed from a screen that lacks part of its history, or that shows old shares.
+12. A lease closes with its tract's shares. Those, its terms and its ending are fixed until it's reopened.
 
 ## Other rules that a user would notice
 - A share is typed as a fraction or a whole percentage. Decimals are refused, since 0.333 is usually a rounded 1/3.
@@ -38,7 +39,7 @@ The brief doesn't settle these. Each says what the app does today.
 - A pasted list has up to 500 rows. If one is wrong, none is saved.
 - Passing a share to heirs divides it equally. For unequal parts, correct the shares afterward.
 - An owner who is taken off a tract stops counting. If they're put back, so is their answer.
-- Only the current shares are kept, and not a record of who changed them. A closed lease keeps the shares that it closed with, until it's reopened.
+- Only the current shares are kept, and not a record of who changed them.
 - A tract can be deleted only while it has no owners or leases, and a card only while its owner has no share and is in no lease's record.
 - A lease that its listed owners can't carry, but the unlisted share could, says "Needs unlisted owners" and not "Out of reach".
 - The fewest owners are those with the largest undecided shares, and a tie goes by name.

@@ -133,6 +133,23 @@ pub State is saved_state.Stored {
     kept_versions = tx.keeps_rule("new terms get a new number, and the old are kept", is_versioned)
     proved require kept_versions
 
+    stays_closed = leases.all_changes(before.leases, (_, was, now) => {
+      earlier = was else return true
+      earlier.closing is none or now == Lease { ..earlier, closing: none }
+    })
+
+    kept_closed = tx.keeps_rule("a closed lease can only be reopened", stays_closed)
+    proved require kept_closed
+
+    has_real_shares = leases.all_changes(before.leases, (_, _, now) => {
+      saved = now else return true
+      closing = saved.closing else return true
+      tracts.get(saved.tract_id)?.ownership == closing.ownership
+    })
+
+    kept_shares = tx.keeps_rule("a lease closes with its tract's shares", has_real_shares)
+    proved require kept_shares
+
     only_added = entries.all_old_rows(before.entries, _ => false)
     kept_history = tx.keeps_rule("the history is never edited or erased", only_added)
     proved require kept_history

@@ -27,6 +27,13 @@ fn close(edit db: State, ending: lease.Ending, share: Str = "1/2") {
   db.leases.put("grazing", Lease { ..lease_at(["$1", "$2"]), closing })
 }
 
+fn dropped_lease() -> Lease {
+  Lease {
+    ..lease_at(["$1"]),
+    closing: Closing { ending: :dropped, ownership: owned_by([("ada", "1/4")]) },
+  }
+}
+
 fn set_share(edit db: State, share: Str, share_changes: Int) {
   db.tracts.put("creek", Tract { ..tract_of([("ada", share)]), share_changes })
 }
@@ -37,6 +44,7 @@ fn sample_state() -> State {
   sample.owners.insert("zoe", Owner("Zoe", Contact {}))
   sample.tracts.insert("creek", tract_of([("ada", "1/2")]))
   sample.leases.insert("grazing", lease_at(["$1", "$2"]))
+  sample.leases.insert("hay", dropped_lease())
   sample.entries.insert(("grazing", "1"), consent("ada", 1))
   sample
 }
@@ -93,6 +101,26 @@ test "new terms get a new number, and the old are kept" {
   expect breaks("new number", db => db.leases.put("grazing", lease_at(["$1"])))
   expect breaks("new number", db => db.leases.put("grazing", lease_at(["$9", "$2", "$3"])))
   expect breaks("new number", db => db.leases.remove("grazing"))
+}
+
+test "a closed lease can only be reopened" {
+  closed = dropped_lease()
+  altered = each(
+    Lease {
+      ..closed,
+      closing: Closing { ending: :approved, ownership: owned_by([("ada", "1/4")]) },
+    },
+    Lease {
+      ..closed,
+      closing: Closing { ending: :dropped, ownership: owned_by([("ada", "1/2")]) },
+    },
+  )
+  expect breaks("only be reopened", db => db.leases.put("hay", altered))
+  expect is_allowed(:officer, db => db.leases.put("hay", lease_at(["$1"])))
+}
+
+test "a lease closes with its tract's shares" {
+  expect breaks("closes with", db => close(edit db, :dropped, share: "2/3"))
 }
 
 test "the history is never edited or erased" {
