@@ -30,6 +30,7 @@ The brief doesn't settle these. Each says what the app does today.
 10. A consent that arrives late never undoes a "no". It's refused if the owner declined or withdrew on a later day under the same terms, even if their record has been voided since.
 11. A lease isn't closed from a screen that lacks part of its history, or that shows old shares.
 12. A lease closes with its tract's shares. Those, its terms and its ending are fixed until it's reopened.
+13. Each change to a lease adds an entry to its history that says what happened, and no entry tells of a change that wasn't made.
 
 ## Other rules that a user would notice
 - A share is typed as a fraction or a whole percentage. Decimals are refused, since 0.333 is usually a rounded 1/3.

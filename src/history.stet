@@ -1,6 +1,6 @@
 // A lease's history. Where an owner stands is never saved, but is always read from this.
 import time { Date }
-import ./lease { Ending }
+import ./lease { Ending, Lease }
 import ./poll { Stance }
 import ./texts { Note }
 
@@ -22,6 +22,16 @@ pub type Event = terms_issued | reported(owner_id: Text, report: Report) | close
 
 // `version` is the number of the terms that were current.
 pub data Entry { version: Int, author_id: Text, at: Moment, event: Event }
+
+// What the history has to say of a change to a lease. A new lease has no `was`.
+pub fn events_between(was: Lease?, now: Lease) -> List<Event> {
+  was_closed = was is some(earlier) and earlier.closing is not none
+  var events = List<Event>()
+  if was?.version() != now.version() { events.push(:terms_issued) }
+  if not was_closed and now.closing is some(closing) { events.push(:closed(closing.ending)) }
+  if was_closed and now.closing is none { events.push(:reopened) }
+  events
+}
 
 // An owner keeps their stance through any contact that isn't one of these.
 pub fn Outcome.is_decisive(self) -> Bool { self is not :no_reply | :spoke }

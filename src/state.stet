@@ -176,6 +176,26 @@ pub State is saved_state.Stored {
     kept_earned = tx.keeps_rule("a lease is approved only if its threshold is met", is_earned)
     proved require kept_earned
 
+    is_told = leases.all_changes(before.leases, (id, was, now) => {
+      saved = now else return true
+      entries.count_under(id) > before.entries.count_under(id)
+        and history.events_between(was, saved).all(event => after.has_added(before, id, event))
+    })
+
+    kept_told = tx.keeps_rule("each change to a lease is added to its history", is_told)
+    proved require kept_told
+
+    has_happened = entries.all_changes(before.entries, (key, _, now) => {
+      entry = now else return true
+      if entry.event is :reported(_, _) { return true }
+      leases.get(key.0) is some(saved)
+        and entry.version == saved.version()
+        and history.events_between(before.leases.get(key.0), saved).has(entry.event)
+    })
+
+    kept_truth = tx.keeps_rule("the history tells of no change that wasn't made", has_happened)
+    proved require kept_truth
+
     owners_stay = owners.all_changes(
       before.owners,
       (id, _, now) => now is not none or not after.is_on_record(id),
@@ -191,6 +211,14 @@ pub State is saved_state.Stored {
 fn State.is_asking(self, lease_id: Str, version: Int, owner_id: Str) -> Bool {
   saved = @leases.get(lease_id) else return false
   saved.closing is none and saved.version() == version and @has_share(saved.tract_id, owner_id)
+}
+
+// This looks only at the entries that are new since `before`.
+fn State.has_added(self, before: State, lease_id: Str, event: Event) -> Bool {
+  not @entries.all_changes(
+    before.entries,
+    (key, _, now) => key.0 != lease_id or now?.event != event,
+  )
 }
 
 fn State.has_consent(self, lease_id: Str, saved: Lease) -> Bool {

@@ -22,6 +22,12 @@ fn consent(owner_id: Str, version: Int, author_id: Str = "ann") -> Entry {
 
 fn record(edit db: State, entry: Entry) { db.entries.put(("grazing", "2"), entry) }
 
+fn log(edit db: State, event: Event, version: Int, lease_id: Str = "grazing") {
+  db.entries.put((lease_id, "3"), Entry { version, author_id: "ann", at: Moment.epoch(), event })
+}
+
+fn revise(edit db: State) { db.leases.put("grazing", lease_at(["$1", "$2", "$3"])) }
+
 fn close(edit db: State, ending: lease.Ending, share: Str = "1/2") {
   closing = Closing { ending, ownership: owned_by([("ada", share)]) }
   db.leases.put("grazing", Lease { ..lease_at(["$1", "$2"]), closing })
@@ -93,7 +99,10 @@ test "each change of a tract's shares is counted" {
 }
 
 test "only an officer changes a lease" {
-  expect is_only_for_officers(db => db.leases.put("grazing", lease_at(["$1", "$2", "$3"])))
+  expect is_only_for_officers(db => {
+    revise(edit db)
+    log(edit db, :terms_issued, 3)
+  })
 }
 
 test "new terms get a new number, and the old are kept" {
@@ -116,7 +125,10 @@ test "a closed lease can only be reopened" {
     },
   )
   expect breaks("only be reopened", db => db.leases.put("hay", altered))
-  expect is_allowed(:officer, db => db.leases.put("hay", lease_at(["$1"])))
+  expect is_allowed(:officer, db => {
+    db.leases.put("hay", lease_at(["$1"]))
+    log(edit db, :reopened, 1, "hay")
+  })
 }
 
 test "a lease closes with its tract's shares" {
@@ -143,7 +155,11 @@ test "only an owner answers, and only to an open lease's current terms" {
 }
 
 test "a lease is approved only if its threshold is met" {
-  expect is_allowed(:officer, db => close(edit db, :dropped))
+  expect is_allowed(:officer, db => {
+    close(edit db, :dropped)
+    log(edit db, :closed(:dropped), 2)
+  })
+
   expect breaks("threshold", db => close(edit db, :approved))
 }
 
@@ -155,6 +171,27 @@ test "consent is judged by the tract's real shares" {
   expect not db.has_consent("grazing", approved)
   db.tracts.put("creek", tract_of([("ada", "2/3")]))
   expect db.has_consent("grazing", approved)
+}
+
+test "each change to a lease is added to its history" {
+  rule = "added to its history"
+  expect breaks(rule, db => revise(edit db))
+  expect breaks(rule, db => close(edit db, :dropped))
+  expect breaks(rule, db => db.leases.put("hay", lease_at(["$1"])))
+  expect breaks(rule, db => db.leases.put("timber", lease_at(["$1"])))
+  expect breaks(rule, db => {
+    close(edit db, :dropped)
+    log(edit db, :closed(:approved), 2)
+  })
+}
+
+test "the history tells of no change that wasn't made" {
+  event = each(Event.terms_issued, Event.closed(:approved), Event.reopened)
+  expect breaks("wasn't made", db => log(edit db, event, 2))
+  expect breaks("wasn't made", db => {
+    revise(edit db)
+    log(edit db, :terms_issued, 2)
+  })
 }
 
 test "nothing that a record refers to is deleted" {
