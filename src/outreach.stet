@@ -1,11 +1,13 @@
 // Recording contacts with owners, and their answers.
 import calls { Seen }
+import time
 import server/backend { Tx, User }
 import ./access
+import ./consent
 import ./dates
 import ./history { Report }
 import ./lease { Lease }
-import ./state { State }
+import ./state { EntryKey, State }
 
 // Who is being asked about which wording. `answer_count` shows whether a colleague has recorded an
 // answer of theirs since a screen was drawn.
@@ -27,6 +29,40 @@ export mutation record(
   asked: Seen<Question>,
   report: Report,
 ) {
+  spec question = asked.value
+  spec asked_about = (old db).leases.row(question.lease_id)
+
+  // An answer to any wording but the current one is refused.
+  claim if succeeds {
+    asked_about is some(open) and open.version() == question.version
+  }
+
+  // It saves just what was sent, once, for the lease, the version and the owner that were asked.
+  claim if succeeds {
+    any key: EntryKey {
+      key.0 == question.lease_id
+        and (old db).entries.row(key) is none
+        and consent.report_at(db, key, question.version, question.owner_id) == report
+        and db.entries.differs_only_at((old db).entries, key)
+    }
+  }
+
+  // An owner's first answer is accepted, on any day from the terms' own up to today.
+  claim if asked_about is some(open)
+      and open.closing is none
+      and open.version() == question.version
+      and consent.shares_under(old db, open)?.parts.has(question.owner_id) == true
+      and question.answer_count == 0
+      and (every key: EntryKey {
+        key.0 != question.lease_id
+          or consent.report_at(old db, key, question.version, question.owner_id) is none
+      })
+      and report.outcome is :agrees | :declines
+      and open.current.issued_on <= report.day <= time.date((old tx).now + 14h)
+      and report.follow_up is none {
+    succeeds
+  }
+
   Question { lease_id, version, owner_id, .. } = asked.value
   saved = access.open_lease(db, user, lease_id)
   if version != saved.version() {

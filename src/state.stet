@@ -246,6 +246,19 @@ pub fn State.has_share(self, tract_id: Str, owner_id: Str) -> Bool {
 
 // The oldest comes first.
 pub fn State.entries_about(self, lease_id: Str, owner_id: Str) -> List<Entry> {
+  claim every entry in result {
+    any key: EntryKey { key.0 == lease_id and @entries.row(key) == entry }
+  }
+
+  claim every key: EntryKey {
+    if key.0 == lease_id
+        and @entries.row(key) is some(entry)
+        and entry.event is :reported(about, _)
+        and about == owner_id {
+      result.has(entry)
+    }
+  }
+
   claim every version: Int {
     history.shows_consent(result, owner_id, version)
       == consent.is_given(self, lease_id, version, owner_id)
@@ -273,6 +286,11 @@ pub fn State.entries_about(self, lease_id: Str, owner_id: Str) -> List<Entry> {
 pub fn State.current_reports(self, lease_id: Str, saved: Lease, owner_id: Str) -> List<Report> {
   claim history.ends_in_consent(result)
     == consent.is_given(self, lease_id, saved.version(), owner_id)
+  claim every report: Report {
+    result.has(report) == any key: EntryKey {
+      key.0 == lease_id and consent.report_at(self, key, saved.version(), owner_id) == report
+    }
+  }
 
   entries = @entries_about(lease_id, owner_id)
   proof history.picking_keeps_consent(entries, owner_id, saved.version())
