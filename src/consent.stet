@@ -1,5 +1,6 @@
 // What consent means, for claims. It's read straight from the saved rows, with no index and none of
 // the code that counts answers, so a slip in that code can't change this too.
+import time { Date }
 import ./history { Report }
 import ./lease { Lease }
 import ./ownership { Ownership }
@@ -23,6 +24,22 @@ pub spec fn is_given(db: State, lease_id: Str, version: Int, owner_id: Str) -> B
           report.outcome is :no_reply | :spoke
         }
       }
+  }
+}
+
+// They're on record as declining this version, or withdrawing, on a later day than this one.
+pub spec fn is_refused_after(
+  db: State,
+  lease_id: Str,
+  version: Int,
+  owner_id: Str,
+  day: Date,
+) -> Bool {
+  any key: EntryKey {
+    key.0 == lease_id
+      and report_at(db, key, version, owner_id) is some(report)
+      and report.outcome is :declines | :withdraws
+      and report.day > day
   }
 }
 

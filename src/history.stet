@@ -81,6 +81,16 @@ pub fn standing_answer(reports: [Report]) -> Report? {
 // The last day on which they're reported to have declined or withdrawn. Reports from before a void
 // count too, since it doesn't say which of them was the mistake.
 pub fn last_refusal(reports: [Report]) -> Date? {
+  claim every report in reports {
+    if report.outcome is :declines | :withdraws { result is some(last) and report.day <= last }
+  }
+
+  claim if result is some(last) {
+    any report in reports {
+      report.outcome is :declines | :withdraws and report.day == last
+    }
+  }
+
   reports.filter(it => it.outcome is :declines | :withdraws).map(it => it.day).max()
 }
 

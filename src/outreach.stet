@@ -47,6 +47,16 @@ export mutation record(
     }
   }
 
+  // Only a consent can turn anything else into a yes, and not one that's older than a no.
+  spec had_agreed = consent.is_given(old db, question.lease_id, question.version, question.owner_id)
+  claim if not had_agreed
+      and consent.is_given(db, question.lease_id, question.version, question.owner_id) {
+    report.outcome is :agrees
+      and not consent.is_refused_after(
+        db, question.lease_id, question.version, question.owner_id, report.day,
+      )
+  }
+
   // An owner's first answer is accepted, on any day from the terms' own up to today.
   claim if asked_about is some(open)
       and open.closing is none

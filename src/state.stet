@@ -1,5 +1,6 @@
 // What the server saves, and the rules that it follows. Rows are held in memory, and each change is
 // synced to a log on disk before the reply is sent.
+import time { Date }
 import unicode
 import server/members
 import server/private_rows { Private }
@@ -168,6 +169,16 @@ pub State is saved_state.Stored {
       tx.keeps_rule("only an owner answers, and only to an open lease's current terms", is_current)
     proved require kept_current
 
+    is_timely = entries.all_changes(before.entries, (key, _, now) => {
+      entry = now else return true
+      :reported(owner_id, report) = entry.event else return true
+      report.outcome is not :agrees
+        or not before.has_refusal_after(key.0, entry.version, owner_id, report.day)
+    })
+
+    kept_refusals = tx.keeps_rule("a consent that arrives late doesn't undo a no", is_timely)
+    proved require kept_refusals
+
     is_earned = leases.all_changes(before.leases, (id, _, now) => {
       saved = now else return true
       saved.closing?.ending != :approved or after.has_consent(id, saved)
@@ -211,6 +222,13 @@ pub State is saved_state.Stored {
 fn State.is_asking(self, lease_id: Str, version: Int, owner_id: Str) -> Bool {
   saved = @leases.get(lease_id) else return false
   saved.closing is none and saved.version() == version and @has_share(saved.tract_id, owner_id)
+}
+
+fn State.has_refusal_after(self, lease_id: Str, version: Int, owner_id: Str, day: Date) -> Bool {
+  claim result == consent.is_refused_after(self, lease_id, version, owner_id, day)
+
+  reports = history.reports_under(@entries_about(lease_id, owner_id), owner_id, version)
+  reports.any(report => report.outcome is :declines | :withdraws and report.day > day)
 }
 
 // This looks only at the entries that are new since `before`.

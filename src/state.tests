@@ -20,10 +20,14 @@ fn consent(owner_id: Str, version: Int, author_id: Str = "ann") -> Entry {
   Entry { version, author_id, at: Moment.epoch(), event: :reported(owner_id, report(:agrees)) }
 }
 
-fn record(edit db: State, entry: Entry) { db.entries.put(("grazing", "2"), entry) }
+fn from_ada(outcome: history.Outcome, month_and_day: Str) -> Entry {
+  Entry { ..consent("ada", 2), event: :reported("ada", report(outcome, month_and_day)) }
+}
+
+fn record(edit db: State, entry: Entry) { db.entries.put(("grazing", "4"), entry) }
 
 fn log(edit db: State, event: Event, version: Int, lease_id: Str = "grazing") {
-  db.entries.put((lease_id, "3"), Entry { version, author_id: "ann", at: Moment.epoch(), event })
+  db.entries.put((lease_id, "5"), Entry { version, author_id: "ann", at: Moment.epoch(), event })
 }
 
 fn revise(edit db: State) { db.leases.put("grazing", lease_at(["$1", "$2", "$3"])) }
@@ -52,6 +56,8 @@ fn sample_state() -> State {
   sample.leases.insert("grazing", lease_at(["$1", "$2"]))
   sample.leases.insert("hay", dropped_lease())
   sample.entries.insert(("grazing", "1"), consent("ada", 1))
+  sample.entries.insert(("grazing", "2"), from_ada(:declines, "02-10"))
+  sample.entries.insert(("grazing", "3"), from_ada(:mistake, "02-11"))
   sample
 }
 
@@ -152,6 +158,12 @@ test "only an owner answers, and only to an open lease's current terms" {
     close(edit db, :dropped)
     record(edit db, consent("ada", 2))
   })
+}
+
+test "a consent that arrives late doesn't undo a no" {
+  expect breaks("arrives late", db => record(edit db, from_ada(:agrees, "02-09")))
+  expect is_allowed(:outreach, db => record(edit db, from_ada(:agrees, "02-10")))
+  expect is_allowed(:outreach, db => record(edit db, from_ada(:spoke, "02-09")))
 }
 
 test "a lease is approved only if its threshold is met" {
