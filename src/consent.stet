@@ -64,6 +64,32 @@ pub spec fn meets_threshold(db: State, lease_id: Str, saved: Lease) -> Bool {
   held > wanted or (held == wanted and threshold.comparison is :at_least)
 }
 
+// No entry is waiting under a number that a lease hasn't reached, to count once it does.
+pub spec fn has_only_issued_versions(db: State) -> Bool {
+  every key: EntryKey {
+    if db.entries.row(key) is some(entry) {
+      db.leases.row(key.0) is some(saved) and entry.version <= saved.version()
+    }
+  }
+}
+
+// No report counts toward a lease that's new since `before`, or whose terms have changed.
+pub spec fn new_terms_start_afresh(before: State, after: State) -> Bool {
+  every id: Text {
+    if after.leases.row(id) is some(saved) and before.leases.row(id)?.current != saved.current {
+      every key: EntryKey {
+        every owner_id: Text {
+          key.0 != id or report_at(after, key, saved.version(), owner_id) is none
+        }
+      }
+    }
+  }
+}
+
+// ## Lemmas
+
+pub proof fn a_new_store_has_only_issued_versions() { claim has_only_issued_versions(State {}) }
+
 pub proof fn only_reports_count(before: State, after: State, lease_id: Str, version: Int) {
   require every key: EntryKey {
     every owner_id: Text {

@@ -216,6 +216,31 @@ pub State is saved_state.Stored {
       (id, _, now) => now is not none or leases.count_by(it => it.tract, id) == 0,
     )
     tx.guard_rule("nothing that a record refers to is deleted", owners_stay and tracts_stay)
+
+    // A change of terms sets aside every earlier answer. This follows from the invariants.
+    if not tx.skips_proof {
+      proved require if consent.has_only_issued_versions(before) {
+        consent.new_terms_start_afresh(before, after)
+      }
+    }
+  }
+
+  // These run after every change too, and a start runs them on rows that another release saved.
+  fn invariants(before: State, after: State, edit checks: saved_state.Checks) {
+    is_issued = after.entries.all_changes(before.entries, (key, _, now) => {
+      entry = now else return true
+      after.leases.get(key.0) is some(saved) and entry.version <= saved.version()
+    })
+
+    stays_issued = after.leases.all_changes(before.leases, (_, was, now) => {
+      earlier = was else return true
+      now is some(later) and later.version() >= earlier.version()
+    })
+
+    checks.guard_rule("each entry is about terms that have been issued", is_issued and stays_issued)
+    proved require if consent.has_only_issued_versions(before) and checks.have_passed() {
+      consent.has_only_issued_versions(after)
+    }
   }
 }
 
