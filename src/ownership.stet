@@ -68,12 +68,32 @@ pub fn Ownership.passed_on(self, owner_id: Str, heir_ids: [Text]) -> Ownership {
   // None of the tract is lost or made up.
   claim sum_of(result.parts) * @whole.value() == sum_of(@parts) * result.whole.value()
 
+  // The owner comes off the tract, unless they're named as an heir, and only the heirs come on.
+  claim every id: Text {
+    result.parts.has(id) == (heir_ids.has(id) or (id != owner_id and @parts.has(id)))
+  }
+
+  // Each heir gains an equal portion, and everyone but the owner keeps what they had.
+  claim every id: Text {
+    parts_of(result.parts, id) * @whole.value() * heir_ids.size
+      == inherited(self, owner_id, heir_ids, id) * result.whole.value()
+  }
+
   portion = @parts.get(owner_id) else never
   finer = @split_parts(Nat.from_u64(u64(heir_ids.size)))
   var parts = copy finer.parts
   _ = parts.swap_remove(owner_id)
   for done, id in heir_ids {
     invariant sum_of(parts) == sum_of(finer.parts) - (heir_ids.size - done) * portion.value()
+    invariant every other: Text {
+      parts.has(other) == (heir_ids[..done].has(other) or (other != owner_id and @parts.has(other)))
+    }
+
+    invariant every other: Text {
+      kept = if other == owner_id { 0 } else { parts_of(@parts, other) }
+      parts_of(parts, other)
+        == kept * heir_ids.size + heir_ids[..done].count(it => it == other) * portion.value()
+    }
 
     parts[id] = (parts.get(id) else Nat.zero()).add(portion)
   }
@@ -136,6 +156,14 @@ fn Ownership.join_parts(self, pieces: Nat) -> Ownership {
 }
 
 spec fn sum_of(parts: Map<Text, Nat>) -> Int { parts.values().sum(held => held.value()) }
+
+spec fn parts_of(parts: Map<Text, Nat>, id: Str) -> Int { parts.get(id)?.value() else 0 }
+
+// What someone should hold once a share has passed on, with each part cut into a piece per heir.
+spec fn inherited(before: Ownership, owner_id: Str, heir_ids: [Text], id: Str) -> Int {
+  kept = if id == owner_id { 0 } else { parts_of(before.parts, id) }
+  kept * heir_ids.size + heir_ids.count(it => it == id) * parts_of(before.parts, owner_id)
+}
 
 spec fn sum_left(parts: SpecMap<Text, Nat>) -> Int {
   parts.entry_list().sum(entry => entry.value.value())

@@ -62,6 +62,11 @@ export mutation pass_on(
   seen: Seen<Holding>,
   heirs: List<Name>,
 ) {
+  // The share never stays with its owner, whose answer would go on counting.
+  claim if succeeds {
+    db.tracts.row(tract_id)?.ownership.parts.has(seen.value.owner_id) == false
+  }
+
   owned = access.ownership_to_change(db, user, tx, tract_id)
   check_unchanged(owned, seen)
   if heirs.is_empty() { fail calls.invalid("Name at least one heir.") }
@@ -95,6 +100,8 @@ fn with_share(owned: Ownership, owner_id: Str, share: Share) -> Ownership {
 }
 
 pub fn save(edit db: State, tract_id: Str, owned: Ownership) {
+  claim if succeeds and db.tracts.row(tract_id) is some(saved) { saved.ownership == owned }
+
   check_denominator(owned)
   _ = db.tracts.update(tract_id, tract => {
     if owned != tract.ownership {
