@@ -1,0 +1,233 @@
+// Takes a lease through generated steps, on the real server and in a plain model of NOTES.md. Both
+// have to accept the same steps, and show the same figures. The model calls none of the app's code.
+import calls { Edit, Seen }
+import time
+import server/scenarios { kill, start, wait }
+import ../share/fraction { Fraction, fraction }
+import ./account { signed_in }
+import ./closing { close_as }
+import ./history { Outcome, Report }
+import ./lease { Ending }
+import ./leases { grazing, Proposal }
+import ./main { play }
+import ./outreach { Question }
+import ./poll { Stance, Verdict }
+import ./shares
+import ./standings { page_of }
+import ./texts { Name }
+import ./tracts { add_tract, holding_of }
+
+const names: [Str] = ["Ada", "Ben", "Cal"]
+const max_steps = 24
+const twelfth: Int = 1 << max_steps  // so that a share can be halved at every step
+const whole = 12 * twelfth
+
+type Person = Int where 0 <= it < 3
+type Twelfths = Int where 1 <= it <= 8
+type Day = Int where 0 <= it <= 2  // The current terms were issued on day 0, and today is day 2.
+
+data Said { outcome: Outcome, day: Day }
+type Conversation = List<Said> where it.size <= 6
+
+type Step =
+  | record(Person, Conversation)
+  | set_share(Person, Twelfths)
+  | take_off(Person)
+  | pass_to_the_others(Person)
+  | revise
+  | close(Ending)
+  | reopen
+  | crash
+
+type Steps = List<Step> where it.size <= max_steps
+
+// ## The model
+
+data Position { stance: Stance = :not_reached, answered_on: Day = 0, refused_on: Day = 0 }
+
+data Model {
+  held: List<Int> = [6 * twelfth, 3 * twelfth, 2 * twelfth],
+  positions: List<Position> = List.filled(3, Position {}),
+  version: Int = 1,
+  closed: (Ending, List<Int>)? = none,
+}
+
+// Returns none if the report has to be refused.
+fn Position.after(self, said: Said) -> Position? {
+  Said { outcome, day } = said
+  if outcome is :agrees | :declines | :withdraws and day < @answered_on { return none }
+
+  has_agreed = @stance is :agrees
+  refusal = Position { stance: :declines, answered_on: day, refused_on: max(day, @refused_on) }
+  match outcome {
+    :spoke if @stance is :not_reached => Position { ..self, stance: :reached }
+    :no_reply | :spoke => self
+    :agrees if day >= @refused_on => Position { ..self, stance: :agrees, answered_on: day }
+    :declines if not has_agreed => refusal
+    :withdraws if has_agreed => Position { ..refusal, stance: :withdrew }
+    :mistake if @stance is not :not_reached => Position { refused_on: @refused_on }
+    else => none
+  }
+}
+
+fn Model.weights(self) -> List<Int> {
+  if @closed is some((_, kept)) { kept } else { @held }
+}
+
+fn Model.weights_of(self, stances: [Stance]) -> List<Int> {
+  var found = List<Int>()
+  for person, weight in @weights() {
+    if stances.has(@positions[person].stance) { found.push(weight) }
+  }
+
+  found
+}
+
+fn share(parts: Int) -> Fraction { fraction("{parts}/{whole}") }
+
+// ## Taking a step in both
+
+data Office { lease: Proposal, ids: List<Text> }
+
+fn is_accepted(call: fn() fails calls.CallError) -> Bool {
+  call() catch e {
+    expect e.kind is :invalid
+    return false
+  }
+
+  true
+}
+
+fn record(office: Office, edit model: Model, person: Person, said: Said) {
+  (lease, owner_id) = (office.lease, office.ids[person])
+  question = page_of(lease).owners.first_where(it => it.holding.owner_id == owner_id)?.question
+    else Question { lease_id: lease.id, version: model.version, owner_id, answer_count: 0 }
+  day = time.date(Clock.now() - 24h * (2 - said.day))
+  report = Report { outcome: said.outcome, method: :mail, day, note: "A note" }
+  is_asked = model.closed is none and model.held[person] > 0
+  next = if is_asked { model.positions[person].after(said) } else { none }
+  expect is_accepted(() => lease.officer.send(Server.outreach.record(Seen.of(question), report)))
+    == (next is not none)
+  if next is some(position) { model.positions[person] = position }
+}
+
+fn set_share(office: Office, edit model: Model, person: Person, parts: Int) {
+  Proposal { officer, tract_id, .. } = office.lease
+  had = model.held[person]
+  fits = model.held.sum() - had + parts <= whole
+  expect fits == is_accepted(() => if had == 0 {
+    officer.send(Server.shares.add(tract_id, names[person], share(parts)))
+  } else {
+    _ = officer.send(
+      Server.shares.change(tract_id, office.ids[person], Edit.of(share(had), share(parts)))
+    )
+  })
+
+  if fits { model.held[person] = parts }
+}
+
+fn take_step(office: Office, edit model: Model, step: Step) {
+  lease = office.lease
+  Proposal { officer, tract_id, .. } = lease
+  is_open = model.closed is none
+  match step {
+    :record(person, conversation) => for said in conversation {
+      record(office, edit model, person, said)
+    }
+    :set_share(person, twelfths) => set_share(office, edit model, person, twelfths * twelfth)
+    :take_off(person) => if model.held[person] > 0 {
+      officer.send(
+        Server.shares.remove(tract_id, Seen.of(holding_of(officer, tract_id, names[person])))
+      )
+      model.held[person] = 0
+    }
+    :pass_to_the_others(person) => if model.held[person] > 0 {
+      heirs = [(person + 1) % 3, (person + 2) % 3]
+      seen = Seen.of(holding_of(officer, tract_id, names[person]))
+      officer.send(Server.shares.pass_on(tract_id, seen, heirs.map(heir => Name(names[heir]))))
+      for heir in heirs { model.held[heir] += model.held[person] / 2 }
+      model.held[person] = 0
+    }
+    :revise => {
+      expect is_accepted(() => lease.revise(grazing("${model.version}"))) == is_open
+      if not is_open { return }
+      model = Model { held: model.held, version: model.version + 1 }
+      wait(48h)
+    }
+    :close(ending) => {
+      may_close = is_open and (ending is :dropped or model.weights_of([:agrees]).sum() > whole / 2)
+      expect is_accepted(() => close_as(lease, ending)) == may_close
+      if may_close { model.closed = (ending, model.held) }
+    }
+    :reopen => {
+      seen = Seen.of(page_of(lease).revision)
+      expect is_accepted(() => officer.send(Server.closing.reopen(seen))) != is_open
+      model.closed = none
+    }
+    :crash => {
+      kill()
+      start([])
+    }
+  }
+}
+
+fn compare(office: Office, model: Model) {
+  page = page_of(office.lease)
+  expect page.summary.version == model.version and page.summary.ending == model.closed?.0
+  for person, weight in model.weights() {
+    shown = page.owners.filter(it => it.holding.name == names[person])
+    expect shown.size == min(weight, 1)
+    expect shown.all(
+      it => it.holding.share == share(weight) and it.stance == model.positions[person].stance
+    )
+  }
+
+  tally = page.summary.tally
+  agreed = model.weights_of([:agrees]).sum()
+  opposed = model.weights_of([:declines, :withdrew]).sum()
+  undecided = model.weights_of([:not_reached, :reached]).sorted().reversed()
+  expect tally.consenting == share(agreed) and tally.opposed == share(opposed)
+  expect tally.undecided == share(undecided.sum())
+  expect tally.unlisted == share(whole - model.weights().sum())
+  expect tally.shortfall == share(max(whole / 2 - agreed, 0))
+
+  verdict: Verdict = if agreed > whole / 2 {
+    :met
+  } else if agreed + undecided.sum() > whole / 2 {
+    :within_reach
+  } else if opposed < whole / 2 {
+    :needs_unlisted
+  } else {
+    :out_of_reach
+  }
+
+  expect tally.verdict == verdict
+
+  var needed = 0
+  if verdict is :within_reach and model.closed is none {
+    while agreed + undecided[..needed].sum() <= whole / 2 { needed += 1 }
+  }
+
+  expect tally.owners_needed == needed
+  expect page.owners.filter(it => it.is_needed).map(it => "{it.holding.share}")
+    == undecided[..needed].map(parts => "{share(parts)}")
+}
+
+test "the server agrees with a plain model of a lease" (steps: Steps) with scenarios {
+  set_time_limit(5m)
+  play(() => {
+    var model = Model {}
+    officer = signed_in("admin")
+    tract_id = add_tract(officer, "Creek", [("Ada", "6/12"), ("Ben", "3/12"), ("Cal", "2/12")])
+    id = officer.send(Server.leases.propose(tract_id, grazing(), time.date(Clock.now() - 48h)))
+    office = Office {
+      lease: Proposal { officer, tract_id, id },
+      ids: names.map(name => holding_of(officer, tract_id, name).owner_id),
+    }
+
+    for step in steps {
+      take_step(office, edit model, step)
+      compare(office, model)
+    }
+  })
+}
