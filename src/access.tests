@@ -1,16 +1,21 @@
-import calls { Seen }
+import calls { Edit, Seen }
+import test_tabs
 import server/access_test { Customer }
-import server/scenarios { anonymous, TestClient }
+import server/scenarios { anonymous, becomes_true, checkpoint, TestClient }
 import server/two_worlds
-import ./account { signed_in }
-import ./closing { close_as }
-import ./history { report }
+import ../share/fraction { fraction, Share }
+import ./account { mailed_code, signed_in }
+import ./closing { close_as, Revision }
+import ./history { Outcome, Report, report }
 import ./leases { day, grazing, Proposal }
 import ./main { play }
-import ./outreach { Question }
+import ./outreach
 import ./owners { Card }
+import ./pasting
 import ./people { invited }
-import ./standings { page_of }
+import ./reset
+import ./shares
+import ./standings { answer, page_of, standing }
 import ./tracts { add_tract, holding_of }
 
 // This finds each export by itself. The whole office works on the same records, so it only keeps
@@ -20,24 +25,60 @@ test "each route refuses those who may not use it" with scenarios {
   access_test.run(play, set_up_users, [:shared("/*")])
 }
 
-// This plays a scene twice, changing only the secret, and fails if any route then sends an outsider
+test "a screen that was open when its account was disabled shows no later answer"
+    with scenarios, test_tabs {
+  play(() => {
+    (proposal, (lee, lee_id)) = (propose_to(signed_in("admin"), "Ada"), invited("lee", :officer))
+    tab = lee.open_tab("/leases/{proposal.id}")
+    expect tab.is_visible("Within reach")
+    proposal.officer.send(Server.people.set_disabled(lee_id, true))
+    answer(proposal, :agrees, ["Ada"])
+    expect not becomes_true(2m, () => tab.is_visible("Threshold met"))
+  })
+}
+
+// These play a scene twice, changing only the secret, and fail if any route then sends an outsider
 // something different.
-test "a visitor can't tell what an owner's phone number is" with scenarios {
+test "nobody outside the office can tell what an owner's contact details are" with scenarios {
   set_time_limit(5m)
   two_worlds.run(play, worlds => {
-    officer = signed_in("admin")
+    (officer, outsiders) = (signed_in("admin"), [anonymous(), former_officer("lee")])
     _ = worlds.secretly_either(
       owner: officer,
-      outsiders: [anonymous()],
-      () => officer.post_call(Server.owners.add(Card {
-        name: "Ada",
-        contact: Contact { phone: "555-0101" },
-      })),
-      () => officer.post_call(Server.owners.add(Card {
-        name: "Ada",
-        contact: Contact { phone: "555-0102" },
-      })),
+      outsiders: outsiders,
+      () => officer.post_call(Server.owners.add(card_for_ada(1))),
+      () => officer.post_call(Server.owners.add(card_for_ada(2))),
     )
+    proposal = propose_to(officer, "Ada")
+    for outsider in outsiders { try_officers_calls(outsider, proposal, refused_with: 401) }
+    accept_an_invitation(officer)
+  })
+}
+
+test "nobody outside the office can tell how an owner answered, or whether they did"
+    with scenarios {
+  set_time_limit(5m)
+  is_silence_the_other = each(false, true)
+  two_worlds.run(play, worlds => {
+    (officer, outsiders) = (signed_in("admin"), [anonymous(), former_officer("lee")])
+    proposal = propose_to(officer, "Ada")
+    asked = Seen.of(standing(proposal, "Ada").question)
+    consent = Report { ..report(:agrees, "02-20"), note: "Form on file", follow_up: day("03-09") }
+    agreeing = Server.outreach.record(asked, consent)
+    declining = Server.outreach.record(asked, report(:declines))
+    _ = if is_silence_the_other {
+      worlds.secretly(owner: officer, outsiders: outsiders, () => officer.post_call(agreeing))
+    } else {
+      worlds.secretly_either(
+        owner: officer,
+        outsiders: outsiders,
+        () => officer.post_call(agreeing),
+        () => officer.post_call(declining),
+      )
+    }
+
+    for outsider in outsiders { try_officers_calls(outsider, proposal, refused_with: 401) }
+    accept_an_invitation(officer)
   })
 }
 
@@ -45,14 +86,67 @@ test "only officers can tell what a colleague's email address is" with scenarios
   set_time_limit(5m)
   two_worlds.run(play, worlds => {
     (officer, (bo, _)) = (signed_in("admin"), invited("bo"))
+    proposal = propose_to(officer, "Ada")
     _ = worlds.secretly_either(
       owner: officer,
       outsiders: [bo, anonymous()],
       () => officer.post_call(Server.people.invite("Ann", "ann@example.com", :outreach)),
       () => officer.post_call(Server.people.invite("Ann", "amy@example.com", :outreach)),
     )
+    try_officers_calls(bo, proposal, refused_with: 403)
   })
 }
+
+fn card_for_ada(number: Int) -> Card {
+  contact = Contact {
+    phone: "555-010{number}",
+    email: "ada{number}@example.com",
+    address: "{number} Creek Road",
+    notes: "Call after {number}.",
+  }
+
+  Card { name: "Ada", contact }
+}
+
+// They still have the cookie from before their account was disabled.
+fn former_officer(name: Str) -> TestClient {
+  (client, id) = invited(name, :officer)
+  signed_in("admin").send(Server.people.set_disabled(id, true))
+  client
+}
+
+// This owner's answer alone decides whether the threshold is met.
+fn propose_to(officer: TestClient, name: Str) -> Proposal {
+  tract_id = add_tract(officer, name, [(name, "2/3")])
+  id = officer.send(Server.leases.propose(tract_id, grazing(), day("02-01")))
+  Proposal { officer, tract_id, id }
+}
+
+// This and the next send the calls whose arguments two_worlds can't make up.
+fn accept_an_invitation(officer: TestClient) {
+  since = checkpoint()
+  officer.send(Server.people.invite("Cy", "cy@example.com", :outreach))
+  anonymous().send(Server.reset.set_password(mailed_code("cy", since), "a-password"))
+}
+
+fn try_officers_calls(outsider: TestClient, proposal: Proposal, refused_with: Int) {
+  Proposal { officer, tract_id, id } = proposal
+  ada = holding_of(officer, tract_id, "Ada")
+  unanswered = Revision { lease_id: id, entry_count: 1, share_changes: 1 }
+  replies = [
+    outsider.post_call(Server.closing.close(Seen.of(unanswered), :approved)),
+    outsider.post_call(Server.leases.propose(tract_id, grazing(), day("02-01"))),
+    outsider.post_call(Server.leases.revise(id, day("03-01"), Edit.of(grazing(), grazing("$20")))),
+    outsider.post_call(Server.pasting.add_all(tract_id, "Ben,1/4")),
+    outsider.post_call(
+      Server.shares.change(tract_id, ada.owner_id, Edit.of(ada.share, fraction("1/2")))
+    ),
+  ]
+  expect replies.all(reply => reply.status() == refused_with)
+}
+
+const only_for_the_office =
+  "/_calls/* except /_calls/account/sign_in /_calls/reset/* /_calls/session /_calls/sign_out"
 
 // What outreach staff may use follows `except`, so that a route that's added later is refused too.
 const only_for_officers = """
@@ -62,31 +156,40 @@ const only_for_officers = """
   /_calls/outreach/record /_calls/standings/* /_calls/timeline/* /_calls/pasting/preview
   """
 
-// This is called for each of two users, on one server.
+// This is called for each of two users, on one server. Someone who has left is listed as `refused`,
+// since `leavers` may go on using whatever is shared.
 fn set_up_users(name: Str) -> Customer {
   ((caller, _), (signed_out, _), officer) =
     (invited(name), invited("old-{name}"), signed_in("admin"))
   expect signed_out.post("/_calls/sign_out", "").status() == 204
-  (leaver, leaver_id) = invited("left-{name}", :officer)
   work_on_a_lease(officer, caller, name)
   Customer {
     people: [copy caller],
     staff: [copy officer],
     staff_only: ["/_calls/people/*"],
-    refused: [(signed_out, "/_calls/account/me"), (caller, only_for_officers)],
-    leavers: [(leaver, officer.new_call(Server.people.set_disabled(leaver_id, true)))],
+    refused: [
+      (signed_out, only_for_the_office),
+      (former_officer("left-{name}"), only_for_the_office),
+      (anonymous(), only_for_the_office),
+      (caller, only_for_officers),
+    ],
   }
 }
 
 // These are the test's examples of the calls whose arguments it can't make up.
 fn work_on_a_lease(officer: TestClient, caller: TestClient, name: Str) {
-  tract_id = add_tract(officer, name, [(name, "1/2")])
-  id = officer.send(Server.leases.propose(tract_id, grazing(), day("02-01")))
-  proposal = Proposal { officer, tract_id, id }
-  proposal.revise(grazing("$20"))
-  holding = holding_of(officer, tract_id, name)
-  question = Question(id, 2, holding.owner_id, [])
-  caller.send(Server.outreach.record(Seen.of(question), report(:spoke)))
+  proposal = propose_to(officer, name)
+  var easier = grazing("$20")
+  easier.threshold.comparison = :at_least
+  for terms in [easier, grazing("$22")] { proposal.revise(terms) }
+  holding = holding_of(officer, proposal.tract_id, name)
+  correction: Edit<Share> = Edit.of(holding.share, fraction("1/2"))
+  _ = officer.send(Server.shares.change(proposal.tract_id, holding.owner_id, correction))
+  for outcome in [Outcome.spoke, :agrees, :withdraws, :mistake] {
+    asked = Seen.of(standing(proposal, name).question)
+    caller.send(Server.outreach.record(asked, Report { ..report(outcome), note: name }))
+  }
+
   close_as(proposal, :dropped)
   officer.send(Server.closing.reopen(Seen.of(page_of(proposal).revision)))
 }
