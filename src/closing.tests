@@ -1,4 +1,5 @@
 import calls { Edit }
+import tasks
 import test_tabs { css }
 import server/scenarios { becomes_true }
 import ../share/fraction { fraction }
@@ -93,6 +94,29 @@ test "a lease isn't closed from a screen that shows old shares" {
       and e.code == "changed_elsewhere"
     close_as(proposal, ending)
     expect page_of(proposal).summary.ending == ending
+  })
+}
+
+test "an approval that races with a correction is saved only with the shares that it saw" {
+  play(() => {
+    proposal = carried_by_ada()
+    Proposal { officer, tract_id, .. } = proposal
+    page = page_of(proposal)
+    ada = page.owners[0].holding
+    approving = Server.closing.close(Seen.of(page.revision), :approved)
+    correcting = Server.shares.change(tract_id, ada.owner_id, Edit.of(ada.share, fraction("3/5")))
+    replies = simulate(only: [], () => {
+      tasks.map_index(2, i => if i == 0 {
+        officer.post_call(approving)
+      } else {
+        officer.post_call(correcting)
+      })
+    })
+
+    is_approved = replies[0].status() == 200
+    expect replies[1].status() == 200
+    expect (page_of(proposal).summary.ending == :approved) == is_approved
+    expect outlook(proposal) == if is_approved { "2/3 met" } else { "3/5 met" }
   })
 }
 

@@ -1,6 +1,7 @@
 // Takes a lease through generated steps, on the real server and in a plain model of NOTES.md. Both
 // have to accept the same steps, and show the same figures. The model calls none of the app's code.
 import calls { Edit, Seen }
+import random
 import time
 import server/scenarios { kill, start, wait }
 import ../share/fraction { Fraction, fraction }
@@ -126,7 +127,7 @@ fn set_share(office: Office, edit model: Model, person: Person, parts: Int) {
   if fits { model.held[person] = parts }
 }
 
-fn take_step(office: Office, edit model: Model, step: Step) {
+fn take_step(edit office: Office, edit model: Model, step: Step) {
   lease = office.lease
   Proposal { officer, tract_id, .. } = lease
   is_open = model.closed is none
@@ -153,6 +154,7 @@ fn take_step(office: Office, edit model: Model, step: Step) {
       if not is_open { return }
       model = Model { held: model.held, version: model.version + 1 }
       wait(48h)
+      office.lease.officer = signed_in("admin")  // A long run would outlast one session.
     }
     :close(ending) => {
       may_close = is_open and (ending is :dropped or model.weights_of([:agrees]).sum() > whole / 2)
@@ -213,21 +215,54 @@ fn compare(office: Office, model: Model) {
     == undecided[..needed].map(parts => "{share(parts)}")
 }
 
-test "the server agrees with a plain model of a lease" (steps: Steps) with scenarios {
-  set_time_limit(5m)
+fn play_both(steps: [Step]) {
   play(() => {
     var model = Model {}
     officer = signed_in("admin")
     tract_id = add_tract(officer, "Creek", [("Ada", "6/12"), ("Ben", "3/12"), ("Cal", "2/12")])
     id = officer.send(Server.leases.propose(tract_id, grazing(), time.date(Clock.now() - 48h)))
-    office = Office {
+    var office = Office {
       lease: Proposal { officer, tract_id, id },
       ids: names.map(name => holding_of(officer, tract_id, name).owner_id),
     }
 
     for step in steps {
-      take_step(office, edit model, step)
+      take_step(edit office, edit model, step)
       compare(office, model)
     }
   })
+}
+
+test "the server agrees with a plain model of a lease" (steps: Steps) with scenarios {
+  set_time_limit(5m)
+  play_both(steps)
+}
+
+// Generated lists shrink well, but seldom get as far as an approval, or an answer after a void.
+test "it agrees through a long run of answers too" with scenarios {
+  set_time_limit(5m)
+  var rng = random.new(u64(each(0..8)))
+  var steps = List<Step>()
+  for _ in 0..12 {
+    for _ in 0..4 {
+      steps.push(:record(rng.below(3), draw_conversation(edit rng)))
+    }
+
+    (person, twelfths) = (rng.below(3), 1 + rng.below(8))
+    steps += [:close(:approved), :pass_to_the_others(person), :take_off(rng.below(3)), :reopen]
+    steps += [:set_share(person, twelfths), :close(:approved), :revise, :reopen, :revise]
+    for anyone in 0..3 { steps.push(:set_share(anyone, 4)) }
+  }
+
+  play_both(steps)
+}
+
+fn draw_conversation(edit rng: random.Rng) -> Conversation {
+  outcomes: [Outcome] = [:agrees, :agrees, :agrees, :declines, :withdraws, :mistake, :spoke]
+  var conversation = List<Said>()
+  for _ in 0..5 {
+    conversation.push(Said { outcome: outcomes[rng.below(outcomes.size)], day: rng.below(3) })
+  }
+
+  conversation
 }
