@@ -12,6 +12,7 @@ import server/earlier_pages
 import server/http
 import server/private_rows
 import server/saved_state
+import ../share/fraction { Fraction }
 import ./access
 import ./people
 import ./routes
@@ -19,6 +20,10 @@ import ./state { database }
 
 // An owner's contact details can only be read for someone who is signed in.
 claim never uses private_rows.read_as except [access.contact]
+
+// The server decides nothing by a rounded share.
+claim never uses Fraction.roughly
+claim never uses Fraction.percent
 
 fn main() {
   system.private_file_modes()  // so that this machine's other users can't read what it saves

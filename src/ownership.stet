@@ -6,6 +6,11 @@ import ../share/fraction { divide_exactly, Fraction, Positive, Share }
 // Each owner, by id, holds `parts` out of `whole`. No value of this type is over the whole.
 pub data Ownership { whole: Positive, parts: Map<Text, Nat> } where total(parts).compare(whole) <= 0
 
+// This fails if that `where` is ever dropped or loosened.
+pub proof fn never_over_the_whole(owned: Ownership) {
+  claim sum_of(owned.parts) <= owned.whole.value()
+}
+
 pub fn nobody() -> Ownership { Ownership { whole: Nat.from_u64(1), parts: Map() } }
 
 fn total(parts: Map<Text, Nat>) -> Nat {

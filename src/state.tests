@@ -40,7 +40,7 @@ fn close(edit db: State, ending: lease.Ending, share: Str = "1/2") {
 fn dropped_lease() -> Lease {
   Lease {
     ..lease_at(["$1"]),
-    closing: Closing { ending: :dropped, ownership: owned_by([("ada", "1/4")]) },
+    closing: Closing { ending: :dropped, ownership: owned_by([("hal", "1/4")]) },
   }
 }
 
@@ -52,12 +52,15 @@ fn sample_state() -> State {
   var sample = State {}
   sample.owners.insert("ada", Owner("Ada", Contact {}))
   sample.owners.insert("zoe", Owner("Zoe", Contact {}))
+  sample.owners.insert("hal", Owner("Hal", Contact {}))  // He's only in the closed lease.
+  sample.owners.insert("ivy", Owner("Ivy", Contact {}))  // She's only in a history.
   sample.tracts.insert("creek", tract_of([("ada", "1/2")]))
   sample.leases.insert("grazing", lease_at(["$1", "$2"]))
   sample.leases.insert("hay", dropped_lease())
   sample.entries.insert(("grazing", "1"), consent("ada", 1))
   sample.entries.insert(("grazing", "2"), from_ada(:declines, "02-10"))
   sample.entries.insert(("grazing", "3"), from_ada(:mistake, "02-11"))
+  sample.entries.insert(("hay", "1"), consent("ivy", 1))
   sample
 }
 
@@ -123,7 +126,7 @@ test "a closed lease can only be reopened" {
   altered = each(
     Lease {
       ..closed,
-      closing: Closing { ending: :approved, ownership: owned_by([("ada", "1/4")]) },
+      closing: Closing { ending: :approved, ownership: owned_by([("hal", "1/4")]) },
     },
     Lease {
       ..closed,
@@ -207,6 +210,6 @@ test "the history tells of no change that wasn't made" {
 }
 
 test "nothing that a record refers to is deleted" {
-  expect breaks("is deleted", db => db.owners.remove("ada"))
+  expect breaks("is deleted", db => db.owners.remove(each("ada", "hal", "ivy")))
   expect breaks("is deleted", db => db.tracts.remove("creek"))
 }
