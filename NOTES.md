@@ -6,6 +6,7 @@ The brief doesn't settle these. Each says what the app does today.
 - **Is the threshold a part of the whole tract, or of the shares that have been entered?** Of the whole tract. A share with no listed owner never counts as consent.
 - **Is someone who withdraws undecided again?** No. They count with those who decline, and aren't among the fewest who could meet the threshold. Either may agree later.
 - **Can a consent be dated before a "no" that has been voided?** No. A void doesn't say which record was the mistake, so the "no" may be real. If it wasn't, staff have to ask the owner again, unless the consent is from the same day or later.
+- **What if a consent and a "no" have the same date?** The one recorded last stands, since a report has no time of day. So a form that was signed in the morning, and arrives late, can still replace that afternoon's withdrawal.
 - **Does landing exactly on the threshold meet it?** The officer chooses "at least" or "more than" for each lease. The app doesn't know which threshold the law requires.
 - **What if shares change while a lease is open?** Answers stand, and weigh what each owner holds now. Consent isn't inherited, but an heir who had already answered as a co-owner keeps that answer for their larger share.
 - **Does correcting a tract's name, description or acreage change a lease's terms?** No, so answers stand. Put whatever owners are agreeing to in the wording.
@@ -27,7 +28,7 @@ The brief doesn't settle these. Each says what the app does today.
 7. Earlier wording and a lease's history are never edited or erased, and each entry names who recorded it.
 8. A lease is closed as approved only if its threshold is met.
 9. Nobody outside the office sees an owner's contact details or answers.
-10. A consent that arrives late never undoes a "no". It's refused if the owner declined or withdrew on a later day under the same terms, even if their record has been voided since.
+10. A consent that arrives late never undoes a later day's "no". It's refused if the owner has since declined or withdrawn under the same terms, even if their record has been voided.
 11. A lease isn't closed from a screen that lacks part of its history, or that shows old shares.
 12. A lease closes with its tract's shares. Those, its terms and its ending are fixed until it's reopened.
 13. Each change to a lease adds an entry to its history that says what happened, and no entry tells of a change that wasn't made.
@@ -48,7 +49,7 @@ The brief doesn't settle these. Each says what the app does today.
 - Only a consent can be withdrawn, and an owner who has agreed withdraws and doesn't decline.
 - Anyone on the staff can void a mistaken record, with a reason. The owner goes back to "Not reached", and no earlier consent returns.
 - A report can't be dated before the current terms or in the future, which the server takes to mean a day that hasn't begun anywhere.
-- An answer can't be dated before the one that stands. Of two on one day, the one recorded last stands.
+- An answer can't be dated before the one that stands.
 - A lease's first terms may be dated in the past. Later ones take the day that they're issued.
 - Once the terms have changed, the form has staff confirm which version an owner agreed to or declined.
 - A follow-up ends when anything newer is recorded for that owner and lease, or the terms change, and isn't listed while the lease is closed.

@@ -19,24 +19,33 @@ Open http://127.0.0.1:8081 and sign in with those, as the first land officer. Ad
 
 ## What's proved, and what's tested
 
-| Proved | Only tested |
+| Proved | Where that stops, and is only tested |
 |-|-|
 | No mutation lets anyone but an officer change a lease, a tract, a share or an owner's name. | Signing in, and giving out roles. |
-| In every mutation, changed terms get the next version number and the old ones are kept. | That the page's form sends the version that it was opened on. |
-| No mutation saves a report under an old version, on a closed lease, or for someone with no share. | That a report sent for an old version is refused, and not saved under the new one. The rules about dates. |
-| No mutation edits or erases the history, or signs an entry as someone else. | That it saves what was typed. |
-| Setting a share gives exactly that fraction and changes nobody else's. The arithmetic refuses it just when the total would pass the whole. | Reading a typed or pasted fraction, and saving the result. |
-| Passing a share to heirs leaves the tract's total as it was. | That the heirs get equal parts. |
-| Given an owner's reports, they consent just when they've agreed and no later report takes that back. Picking one version's reports never lets in another's. | That the current version is the one picked, with all of its reports in order. |
-| Given each owner's share and stance, the consenting total and the verdict are exact, and silence alone never meets a threshold. | Gathering those from the saved rows, and the other figures. |
-| The fewest owners are undecided, would meet the threshold, and are found whenever the undecided could meet it. No smaller group would do. | Settling ties by name. |
+| A lease's page is told that an owner consents just when the saved history has them agreeing to the current terms, and nothing later takes that back. | Telling the other four stances apart, that the page lists every owner, and the stances on an owner's card. |
+| The consenting share is exactly what those owners hold. The page is told that the threshold is met just when that's enough, so silence alone never meets it. | The undecided, opposed and unlisted shares, and the shortfall. The other three verdicts are proved only given each owner's stance. |
+| Given each owner's share and stance, the fewest owners are undecided, would meet the threshold, and are found whenever the undecided could meet it. No smaller group would do. | Settling ties by name, and marking those owners on the page. |
+| In every mutation, changed terms get the next version number, the old ones are kept, and no earlier report counts toward the new ones. | That the terms saved are those that were typed. |
+| A report that's sent for an old version is refused. No mutation saves one under an old version, on a closed lease, or for someone with no share. | That the page's form sends the version that it was opened on. |
+| A report is saved just as it was sent. An owner's first yes or no is accepted, if nothing else is recorded for them under those terms, its date is in range and it plans no follow-up. | Which other reports are accepted, and that a request which is sent twice is saved once. |
+| No mutation saves a consent if the owner is already on record as declining or withdrawing on a later day, under the same terms. A void doesn't change that. | The other rules about dates. |
+| No mutation approves a lease whose threshold isn't met. | That one which meets it can be approved. |
+| In every mutation, a lease closes with its tract's shares, and then nothing about it changes until it's reopened. | That it can be reopened. |
+| Every change of shares is counted. Closing a lease is refused unless the request has the current count of those, and of the lease's history. | That the page sends the counts for what it showed, and the same check on reopening. |
+| No mutation edits or erases the history, or signs an entry as someone else. Each change to a lease adds an entry that says what happened, and no entry tells of a change that wasn't made. | How the history is shown. |
+| No set of shares totals more than the whole. Setting a share gives exactly that fraction and changes nobody else's, and the arithmetic refuses it just when it wouldn't fit. | Reading a typed or pasted fraction, and giving it to the owner who was named. |
+| Passing on a share takes its owner off the tract, gives each heir an equal part, and changes nobody else's. | Finding the heirs by their names. |
 
-Three rules are checked on every change, and aren't proved: a saved tract's shares total no more than the whole, a lease is approved only if its threshold is met, and no owner or tract that's on record is deleted. Reducing a fraction also checks, on every call, that nothing was left over.
+The proofs cover calls that don't panic. They take Stet's store at its word, including that a later entry gets a later id. Those about mutations say nothing of what an earlier release saved.
 
-Everything on the page is only tested, and so is keeping records from visitors. The tests include stale screens, simultaneous saves, lost replies and crashes, and a tract of 1,000 owners on the built server.
+**Checked at run time.** Two rules are checked on every change, and aren't proved: only an officer sets a colleague's name, and no owner or tract that's on record is deleted. Shares are checked against the whole wherever they're built or read from the disk, which is what that proof rests on. A start checks that no entry from another release is about terms that haven't been issued. Reducing a fraction checks, on every call, that nothing was left over.
+
+**Checked by the compiler.** The server never calls the two functions that round a share, and reads contact details only through one that takes a signed-in user.
+
+**Only tested.** That goes for everything on the page, and for keeping records from outsiders. Visitors and former staff have to be refused by every route but those for signing in, and to get the same replies whatever an owner's contact details and answer are. src/model.tests compares the server with a plain model of a lease. Other tests cover stale screens, simultaneous saves, lost replies and crashes, and a tract of 1,000 owners on the built server.
 
 ## Reading the code
-Start at src/state.stet, which has the tables and their rules, and src/access.stet. The arithmetic is in share/fraction.stet and in src/ownership, history, poll and fewest.stet, none of which touches the store. src/routes.stet lists the files that the page calls, and the page starts in site/src/app.stet.
+Start at src/state.stet, which has the tables and their rules, and src/access.stet. The arithmetic is in share/fraction.stet and in src/ownership, history, poll and fewest.stet, none of which touches the store. src/consent.stet says what the claims mean by consent. src/routes.stet lists the files that the page calls, and the page starts in site/src/app.stet.
 
 The page uses Stet's look, data tables, prose diff, dialogs, tabs, menus, toasts, tooltips and comboboxes. The share bar is written by hand, since there's no part for charts. Three parts that might fit were left out:
 - The data table's grid saves edits to existing rows, where a pasted list adds rows and has to be accepted whole.

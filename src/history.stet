@@ -111,6 +111,7 @@ pub spec fn Entry.report_on(self, owner_id: Str, version: Int) -> Report? {
   if about == owner_id and @version == version { some(report) } else { none }
 }
 
+// This and the next say that an agreement stands, before and after the reports are picked out.
 pub spec fn shows_consent(entries: [Entry], owner_id: Str, version: Int) -> Bool {
   any i in 0..entries.size {
     entries[i].report_on(owner_id, version)?.outcome == :agrees
