@@ -188,6 +188,21 @@ test "a form that was opened before the terms changed can't be saved" with test_
   })
 }
 
+test "a form that arrives after a withdrawal doesn't count just because today's date was filled in"
+    with test_tabs {
+  play(() => {
+    lease = propose_grazing()
+    standings.record(lease, "Ada", report(:agrees, "02-10"))
+    standings.record(lease, "Ada", report(:withdraws, "02-20"))
+    tab = open_lease(lease)
+    tab.click("Record for Ada")
+    tab.click("Agrees")
+    tab.type("How", "mail")
+    tab.click("Save")
+    expect standing(lease, "Ada").stance is :withdrew
+  })
+}
+
 test "a colleague's answer has to be seen before another is saved over it" with test_tabs {
   play(() => {
     lease = propose_grazing()
