@@ -203,6 +203,43 @@ test "a form that arrives after a withdrawal doesn't count just because today's 
   })
 }
 
+// No date can show which came first: it may be the form's default, or the day of the no.
+test "whatever is on record, staff have to confirm a consent just when there's a no before it"
+    with test_tabs {
+  set_time_limit(5m)
+  outcomes = [
+    each(Outcome.agrees, Outcome.declines),
+    each(Outcome.all),
+    each(Outcome.spoke, Outcome.mistake),
+  ]
+  (day, shown) = each(("02-20", "Feb 20, 2027"), ("03-01", "Mar 1, 2027"))
+  play(() => {
+    lease = propose_grazing()
+    var has_said_no = false
+    for outcome in outcomes {
+      question = Seen.of(standing(lease, "Ada").question)
+      is_saved = attempt(lease, question, Report { ..voiding(day), outcome }) == "saved"
+      if is_saved and outcome is :declines | :withdraws { has_said_no = true }
+    }
+
+    before = standing(lease, "Ada").question.answer_count
+    tab = open_lease(lease)
+    tab.click("Record for Ada")
+    tab.click("Agrees")
+    tab.click("Save")
+    if has_said_no {
+      expect standing(lease, "Ada").question.answer_count == before
+      tab.click(
+        "They agreed after the no that's recorded for {shown}, or that record was a mistake"
+      )
+      tab.click("Save")
+    }
+
+    ada = standing(lease, "Ada")
+    expect ada.stance is :agrees and ada.question.answer_count == before + 1
+  })
+}
+
 test "a colleague's answer has to be seen before another is saved over it" with test_tabs {
   play(() => {
     lease = propose_grazing()
