@@ -6,7 +6,7 @@ The brief doesn't settle these. Each says what the app does today.
 - **Is the threshold a part of the whole tract, or of the shares that have been entered?** Of the whole tract. A share with no listed owner never counts as consent.
 - **Is someone who withdraws undecided again?** No. They count with those who decline, and aren't among the fewest who could meet the threshold. Either may agree later.
 - **Can a consent be dated before a "no" that has been voided?** No. A void doesn't say which record was the mistake, so the "no" may be real. If it wasn't, staff have to ask the owner again, unless the consent is from the same day or later.
-- **What if a consent and a "no" have the same date?** The one recorded last stands, since a report has no time of day. So a form that was signed in the morning, and arrives late, can still replace that afternoon's withdrawal.
+- **What if a consent and a "no" have the same date?** The one recorded last stands, since a report has no time of day. The form has staff confirm that the consent came later, and the server takes their word. Refusing it would be safer, but an owner who changed their mind that day would have to be asked again.
 - **Does landing exactly on the threshold meet it?** The officer chooses "at least" or "more than" for each lease. The app doesn't know which threshold the law requires.
 - **What if shares change while a lease is open?** Answers stand, and weigh what each owner holds now. Consent isn't inherited, but an heir who had already answered as a co-owner keeps that answer for their larger share.
 - **Does correcting a tract's name, description or acreage change a lease's terms?** No, so answers stand. Put whatever owners are agreeing to in the wording.
@@ -52,6 +52,7 @@ The brief doesn't settle these. Each says what the app does today.
 - An answer can't be dated before the one that stands.
 - A lease's first terms may be dated in the past. Later ones take the day that they're issued.
 - Once the terms have changed, the form has staff confirm which version an owner agreed to or declined.
+- If an owner has ever said no to the current terms, the form has staff confirm that a consent came after that, or that the no was recorded by mistake.
 - A follow-up ends when anything newer is recorded for that owner and lease, or the terms change, and isn't listed while the lease is closed.
 - Consent forms are printed only for undecided owners. The spreadsheet writes 1/4 as "1 in 4", so that it isn't taken for a date.
 - The first officer's name is "Land officer". To have a real name in the history, invite that person as an officer.

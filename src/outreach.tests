@@ -248,6 +248,9 @@ test "a colleague's answer has to be seen before another is saved over it" with 
     tab.click("Agrees")
     answer(lease, :declines, ["Ada"])
     expect becomes_true(15s, () => tab.texts(css("dialog .stance")) == ["Declined"])
+    tab.click(
+      "They agreed after the no that's recorded for Mar 1, 2027, or that record was a mistake"
+    )
     tab.click("Save")
     expect standing(lease, "Ada").stance is :declines
     tab.click("Save")

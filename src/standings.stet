@@ -38,7 +38,7 @@ pub data Summary {
   tally: Tally,
 }
 
-// `answer` and `latest` are under the current terms, and `set_aside` is an answer to earlier ones.
+// `set_aside` is an answer to earlier terms, and the rest is about the current ones.
 pub data Standing {
   holding: Holding,
   contact: Contact,
@@ -47,6 +47,7 @@ pub data Standing {
   answer: Report?,
   latest: Report?,
   set_aside: Report?,
+  refused_on: Date?,  // the day of their last no, even if it has been voided
   outcomes: List<history.Outcome>,  // those that can be recorded next
   is_needed: Bool = false,          // whether they're among the fewest who could meet the threshold
 }
@@ -144,6 +145,7 @@ fn standing_of(db: State, user: User, id: Str, saved: Lease, holding: Holding) -
     answer: history.standing_answer(reports),
     latest: reports.last(),
     set_aside: answer_before(entries, owner_id, version),
+    refused_on: history.last_refusal(reports),
     outcomes: history.Outcome.all.filter(outcome => history.objection(stance, outcome) is none),
   }
 }

@@ -57,6 +57,13 @@ pub view ReportForm(summary: Summary, owner: Standing, on.close) {
           "They were answering version {@version}, issued {locale.date(summary.issued_on)}"
         </label>
       }
+      // The date can't settle which came first, since it starts as today's and has no time of day.
+      if @chosen is some(:agrees) and owner.refused_on is some(day) {
+        <label>
+          <input key={owner.question.answer_count} type="checkbox" required/>
+          "They agreed after the no that's recorded for {locale.date(day)}, or that record was a mistake"
+        </label>
+      }
       <Circumstances/>
       <FormButtons label="Save" on.cancel={on.close()}/>
     </form>
