@@ -53,3 +53,13 @@ test "one bad row is named, and stops the whole list" {
     expect roster(officer, creek) == ["Ada 1/2"] and officer.send(Server.owners.list()).size == 1
   })
 }
+
+test "a share that's written with a comma isn't cut short at it" {
+  play(() => {
+    officer = signed_in("admin")
+    creek = add_tract(officer, "Creek", [])
+    expect officer.send(Server.pasting.add_all(creek, "Ada, 1/2,592")) fails e
+      and e.message.starts_with("Row 1: Write the share without commas")
+    expect roster(officer, creek).is_empty()
+  })
+}
