@@ -1,5 +1,6 @@
 import test_tabs { css }
 import server/scenarios { wait }
+import ../share/fraction { fraction }
 import ./account { signed_in }
 import ./main { play }
 import ./tracts { add_tract, roster }
@@ -62,4 +63,25 @@ test "a share that's written with a comma isn't cut short at it" {
       and e.message.starts_with("Row 1: Write the share without commas")
     expect roster(officer, creek).is_empty()
   })
+}
+
+type Count = Int where 1 <= it <= 10_000_000
+
+test "a pasted share is read as it's written, or else refused" (above: Count, rest: Count) {
+  below = above + rest
+  written = each(
+    "{above}/{below}",
+    "{above}/{below.with_commas()}",
+    "{above.with_commas()}/{below.with_commas()}",
+    "1,{rest}%",
+  )
+  (gap, phone) = (each(",", ", ", "\t"), each("", "6055550101", "605 555 0101", "605/555-0101"))
+  pasted = "Ada{gap}{written}{gap}{phone}"
+  if written.has(',') {
+    expect read_rows(pasted) fails _
+  } else {
+    expect read_rows(pasted) is [row]
+      and row.share == fraction(written)
+      and row.card.contact.phone == phone
+  }
 }
