@@ -34,7 +34,7 @@ The brief doesn't settle these. Each says what the app does today.
 13. Each change to a lease adds an entry to its history that says what happened, and no entry tells of a change that wasn't made.
 
 ## Other rules that a user would notice
-- A share is typed as a fraction or a whole percentage. Decimals are refused, since 0.333 is usually a rounded 1/3.
+- A share is typed as a fraction or a whole percentage. Decimals are refused, since 0.333 is usually a rounded 1/3. So are commas, as in 1/2,592.
 - A share's denominator, and a tract's common one, can have up to 100 digits.
 - Percentages are rounded down to two places, so those on a screen may not add up to 100.
 - No two owners, and no two tracts, have the same name, whatever its capitals. A name that's already in the contact book means that person, and pasting it doesn't change their card.

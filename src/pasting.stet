@@ -75,7 +75,15 @@ fn read_rows(pasted: Str) -> List<Row> {
   var rows = List<Row>()
   for i, cells in lines {
     is_heading = i == 0 and cell(cells, 1).equals_no_case_ascii("share")
-    if not is_heading and not cells.all(it => it.is_blank()) { rows.push(read_row(i + 1, cells)) }
+    if is_heading or cells.all(it => it.is_blank()) { continue }
+    if separator == ',' and is_rest_of_number(cell(cells, 2)) {
+      fail problem(
+        i + 1,
+        "Write the share without commas, as in 1/2592. Put quotation marks around a name that has one.",
+      )
+    }
+
+    rows.push(read_row(i + 1, cells))
   }
 
   rows
@@ -98,6 +106,12 @@ fn read_row(number: Int, cells: [Text]) -> Row {
 }
 
 fn read_share(text: Str) -> Share? { Share.of(try Fraction.read(text)) }
+
+// A comma in a share, as in 1/2,592 or 1,5%, leaves the rest of it where the phone number should
+// be.
+fn is_rest_of_number(text: Str) -> Bool {
+  Fraction.read(text) is not none and (text.size <= 3 or text.has('/') or text.has('%'))
+}
 
 fn read_contact(cells: [Text]) -> Contact? {
   Contact {
