@@ -85,3 +85,20 @@ test "a pasted share is read as it's written, or else refused" (above: Count, re
       and row.card.contact.phone == phone
   }
 }
+
+test "ditto marks don't swallow the owner between them" {
+  expect read_rows("Ada\t1/4\t555-0101\nBen\t1/4\t\"\nCal\t1/4\t\"\nDee\t1/8") fails e
+    and e.message == "Row 2: Check its quotation marks."
+}
+
+test "a heading and blank lines don't count toward the 500 rows" {
+  rows = List.filled_by(501, i => "Heir {i}, 1/1000")
+  expect read_rows("Name, Share\n{rows[..500].join("\n")}\n\n").size == 500
+  expect read_rows(rows.join("\n")) fails e and e.message == "Paste up to 500 rows at a time."
+}
+
+// A card's fields have one line, and a browser would show this as "Box 412 Main St".
+test "the lines of a pasted address don't run together" {
+  expect read_rows("Ada\t1/4\t\t\t\"Box 4\n12 Main St\"")[0].card.contact.address
+    == "Box 4 12 Main St"
+}
