@@ -102,3 +102,28 @@ test "the lines of a pasted address don't run together" {
   expect read_rows("Ada\t1/4\t\t\t\"Box 4\n12 Main St\"")[0].card.contact.address
     == "Box 4 12 Main St"
 }
+
+type Address = blank | plain | two_lines | ditto
+
+test "a list that's accepted has every owner who was pasted" (addresses: List<Address>) {
+  gap = each(",", ", ", "\t")
+  var pasted = each("", "Name{gap}Share\n")
+  for i, address in addresses {
+    written = match address {
+      :blank => ""
+      :plain => "Box 4"
+      :two_lines => "\"Box 4\nKyle, SD, 57752\""
+      :ditto => "\""
+    }
+
+    pasted.add("Heir {i}{gap}1/1000{gap}{gap}{gap}{written}\n")
+  }
+
+  rows = read_rows(pasted) catch _ {
+    expect addresses.has(:ditto) or addresses.size > 500
+    return
+  }
+
+  expect rows.map(it => Text(it.card.name)) == List.filled_by(addresses.size, i => "Heir {i}")
+  expect not rows.any(it => it.card.contact.address.has('\n'))
+}
