@@ -38,7 +38,7 @@ The brief doesn't settle these. Each says what the app does today.
 - A share's denominator, and a tract's common one, can have up to 100 digits.
 - Percentages are rounded down to two places, so those on a screen may not add up to 100.
 - No two owners, and no two tracts, have the same name, whatever its capitals. A name that's already in the contact book means that person, and pasting it doesn't change their card.
-- A pasted list has up to 500 rows. If one is wrong, none is saved.
+- A pasted list has up to 500 owners. If one is wrong, none is saved.
 - Passing a share to heirs divides it equally. For unequal parts, correct the shares afterward.
 - An owner who is taken off a tract stops counting. If they're put back, so is their answer.
 - Only the current shares are kept, and not a record of who changed them.

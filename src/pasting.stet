@@ -70,12 +70,15 @@ fn read_rows(pasted: Str) -> List<Row> {
   var reader = csv.reader_with_blank_lines(repaired, separator)
   lines = reader.read_all() catch e { fail problem(e.line, "Check its quotation marks.") }
 
-  if lines.size > max_rows { fail calls.invalid("Paste up to {max_rows} rows at a time.") }
-
   var rows = List<Row>()
   for i, cells in lines {
     is_heading = i == 0 and cell(cells, 1).equals_no_case_ascii("share")
     if is_heading or cells.all(it => it.is_blank()) { continue }
+    if rows.size == max_rows { fail calls.invalid("Paste up to {max_rows} rows at a time.") }
+    if cells.any(it => holds_a_row(it, separator)) {
+      fail problem(i + 1, "Check its quotation marks.")
+    }
+
     if separator == ',' and is_rest_of_number(cell(cells, 2)) {
       fail problem(
         i + 1,
@@ -113,6 +116,13 @@ fn is_rest_of_number(text: Str) -> Bool {
   Fraction.read(text) is not none and (text.size <= 3 or text.has('/') or text.has('%'))
 }
 
+// Two stray quotation marks, such as ditto marks, make one cell of the rows between them.
+fn holds_a_row(text: Str, separator: csv.Separator) -> Bool {
+  later_lines = text.cut('\n').1 else return false
+  later_lines.lines()
+    .any(line => read_share(line.split(separator).list().get(1) else "") is not none)
+}
+
 fn read_contact(cells: [Text]) -> Contact? {
   Contact {
     phone: try Line.of(cell(cells, 2)),
@@ -121,7 +131,10 @@ fn read_contact(cells: [Text]) -> Contact? {
   }
 }
 
-fn cell(cells: [Text], column: Size) -> Text { unicode.trim(cells.get(column) else "") }
+// It's put on one line, as a card's fields are.
+fn cell(cells: [Text], column: Size) -> Text {
+  unicode.words(unicode.trim(cells.get(column) else "")).join(" ")
+}
 
 fn problem(row_number: Int, reason: Str) -> calls.CallError {
   calls.invalid("Row {row_number}: {reason}")
