@@ -152,3 +152,25 @@ test "a share needs heirs who are other people, each named once" {
     }
   })
 }
+
+// Passes Ada's share on through the page, typing each heir's name and pressing Enter.
+fn type_heirs(officer: scenarios.TestClient, tract_id: Str, names: [Str]) {
+  tab = officer.open_tab("/tracts/{tract_id}")
+  tab.click("Change Ada")
+  tab.click("Pass to heirs")
+  for name in names {
+    tab.type("Heirs", name)
+    tab.press_in("Heirs", "enter")
+  }
+
+  tab.click("Divide equally")
+}
+
+test "a new heir isn't swapped for someone with a longer name" with test_tabs {
+  play(() => {
+    officer = signed_in("admin")
+    creek = add_tract(officer, "Creek", [("Ada", "1/2"), ("Rosemary Elk", "1/8")])
+    type_heirs(officer, creek, ["Mary Elk"])
+    expect roster(officer, creek) == ["Mary Elk 1/2", "Rosemary Elk 1/8"]
+  })
+}
