@@ -177,12 +177,14 @@ test "a new heir isn't swapped for someone with a longer name" with test_tabs {
 
 test "an heir is whoever was typed, whatever else is in the contact book" with test_tabs {
   set_time_limit(2m)
-  name = each("Ann", "Elk", "Ann Elk", "Joann Elk", "Ann Elkhorn", "Gus", "Ann Elk, Jr.")
+  name =
+    each("Ann", "Elk", "Ann Elk", "Joann Elk", "Ann Elkhorn", "Gus", "Ann Elk, Jr.", `Ann "Jo" Elk`)
   play(() => {
     officer = signed_in("admin")
     _ = add_tract(officer, "Butte", [
       ("Joann Elk", "1/4"), ("Ann Elkhorn", "1/4"), ("Ann Elk", "1/4"),
     ])
+    _ = add_tract(officer, "Ridge", [("Joann Elk, Jr.", "1/4"), (`Joann "Jo" Elk`, "1/4")])
     creek = add_tract(officer, "Creek", [("Ada", "1/2")])
     type_heirs(officer, creek, [if name.has(',') { "\"{name}\"" } else { "{name}" }])
     expect roster(officer, creek) == ["{name} 1/2"]

@@ -89,8 +89,7 @@ pub view HeirsForm(tract_id: Str, holding: Holding, on.close) {
   var heirs = List<Option>()
   live book = Server.owners.list()
   live names = (@book else []).map(owner => Text(owner.card.name))
-  live matches =
-    @names.filter(known => known != holding.name and text_search.contains(known, @typed))
+  live matches = heirs_to_offer(@typed, @names.filter(known => known != holding.name), @heirs)
 
   <FormDialog title="Pass {holding.name}'s {holding.share} to heirs" on.close={on.close()}>
     // allow(unchecked-edit): The heirs start empty, and the share is checked as it was seen.
@@ -101,7 +100,7 @@ pub view HeirsForm(tract_id: Str, holding: Holding, on.close) {
       }
     >
       <p>
-        "Pick each heir from the contact book, or type a new name and press Enter. A comma starts another name."
+        "Pick each heir from the contact book, or type a new name and press Enter. A comma starts another name, so put quotation marks around one like \"Sam Elk, Jr.\""
       </p>
       <combobox.MultiSelect
         name="heirs"
@@ -121,4 +120,17 @@ pub view HeirsForm(tract_id: Str, holding: Holding, on.close) {
       <FormButtons label="Divide equally" on.cancel={on.close()}/>
     </form>
   </FormDialog>
+}
+
+// Enter picks the first that isn't chosen yet, so that has to be the name that was typed, and not a
+// longer one that has it inside.
+fn heirs_to_offer(typed: Str, names: [Text], chosen: [Option]) -> List<Text> {
+  name = Text(typed.trim().strip_prefix("\"")?.strip_suffix("\"") else typed.trim())
+  matches = names.filter(known => text_search.contains(known, name))
+  if name.is_empty() { return matches }
+  if matches.is_empty() or chosen.any(heir => heir.value == name) { return [] }
+
+  var offered = matches.filter(known => known != name)
+  offered.insert(0, name)
+  offered
 }
