@@ -45,3 +45,12 @@ test "a follow-up ends when its lease is closed or its terms change" {
     expect lease.officer.send(Server.follow_ups.list()).is_empty()
   })
 }
+
+test "writing up an older call doesn't cancel a follow-up" {
+  play(() => {
+    lease = propose_grazing()
+    plan(lease, "Ada", "03-05")
+    record(lease, "Ada", report(:no_reply, "02-03"))
+    expect lease.officer.send(Server.follow_ups.list()).map(it => it.day) == [leases.day("03-05")]
+  })
+}
