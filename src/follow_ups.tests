@@ -4,7 +4,7 @@ import ./closing { close_as }
 import ./history { Report, report }
 import ./leases { grazing, Proposal, propose_grazing }
 import ./main { play }
-import ./standings { answer, record }
+import ./standings { answer, record, standing }
 
 with scenarios
 
@@ -52,5 +52,25 @@ test "writing up an older call doesn't cancel a follow-up" {
     plan(lease, "Ada", "03-05")
     record(lease, "Ada", report(:no_reply, "02-03"))
     expect lease.officer.send(Server.follow_ups.list()).map(it => it.day) == [leases.day("03-05")]
+  })
+}
+
+data Call { day: Int, is_reached: Bool } where 5 <= day <= 12
+type Calls = List<Call> where it.size <= 4
+
+test "the last contact and the follow-up go by the calls' dates, in any order" (made: Calls) {
+  set_time_limit(2m)
+  play(() => {
+    lease = propose_grazing()
+    plan(lease, "Ada", "03-05")
+    var last_day = 10
+    for call in made {
+      outcome: history.Outcome = if call.is_reached { :spoke } else { :no_reply }
+      record(lease, "Ada", report(outcome, "02-{call.day.zero_pad(2)}"))
+      last_day = max(last_day, call.day)
+    }
+
+    expect standing(lease, "Ada").latest?.day == leases.day("02-{last_day}")
+    expect lease.officer.send(Server.follow_ups.list()).is_empty() == made.any(it => it.day >= 10)
   })
 }
