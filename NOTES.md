@@ -53,6 +53,6 @@ The brief doesn't settle these. Each says what the app does today.
 - A lease's first terms may be dated in the past. Later ones take the day that they're issued.
 - Once the terms have changed, the form has staff confirm which version an owner agreed to or declined.
 - If an owner has ever said no to the current terms, the form has staff confirm that a consent came after that, or that the no was recorded by mistake.
-- A follow-up ends when anything newer is recorded for that owner and lease, or the terms change, and isn't listed while the lease is closed.
+- A follow-up ends when anything newer is recorded for that owner and lease, or the terms change, and isn't listed while the lease is closed. A contact with an earlier date doesn't end it, or become the last contact, unless it's an answer or a void, or plans a follow-up of its own.
 - Consent forms are printed only for undecided owners. The spreadsheet writes 1/4 as "1 in 4", so that it isn't taken for a date.
 - The first officer's name is "Land officer". To have a real name in the history, invite that person as an officer.

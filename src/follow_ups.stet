@@ -2,6 +2,7 @@
 import time { Date }
 import server/backend { User }
 import ./access
+import ./history
 import ./state { Contact, State }
 
 pub data FollowUp {
@@ -20,7 +21,7 @@ export query list(user: User, db: State) -> List<FollowUp> {
   for (lease_id, saved) in access.leases(db, user, none) {
     if saved.closing is not none { continue }
     for owner_id, _ in db.ownership_under(saved).parts {
-      latest = db.current_reports(lease_id, saved, owner_id).last() else continue
+      latest = history.latest(db.current_reports(lease_id, saved, owner_id)) else continue
       day = latest.follow_up else continue
       owner = access.owner(db, user, owner_id)
       found.push(FollowUp {

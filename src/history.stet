@@ -78,6 +78,19 @@ pub fn standing_answer(reports: [Report]) -> Report? {
   if latest.outcome is :mistake { none } else { latest }
 }
 
+// The report that staff go on from. An older contact that's written up late doesn't take its place,
+// unless it changes the owner's answer or plans a follow-up.
+pub fn latest(reports: [Report]) -> Report? {
+  var found = try reports.first()
+  for report in reports {
+    if report.day >= found.day or report.outcome.is_decisive() or report.follow_up is not none {
+      found = report
+    }
+  }
+
+  found
+}
+
 // The last day on which they're reported to have declined or withdrawn. Reports from before a void
 // count too, since it doesn't say which of them was the mistake.
 pub fn last_refusal(reports: [Report]) -> Date? {

@@ -143,7 +143,7 @@ fn standing_of(db: State, user: User, id: Str, saved: Lease, holding: Holding) -
     question: Question(id, version, owner_id, reports),
     stance,
     answer: history.standing_answer(reports),
-    latest: reports.last(),
+    latest: history.latest(reports),
     set_aside: answer_before(entries, owner_id, version),
     refused_on: history.last_refusal(reports),
     outcomes: history.Outcome.all.filter(outcome => history.objection(stance, outcome) is none),
