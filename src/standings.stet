@@ -47,7 +47,7 @@ pub data Standing {
   answer: Report?,
   latest: Report?,
   set_aside: Report?,
-  refused_on: Date?,  // the day of their last no, even if it has been voided
+  refused_on: Date?,                // the day of their last no, even if it has been voided
   outcomes: List<history.Outcome>,  // those that can be recorded next
   is_needed: Bool = false,          // whether they're among the fewest who could meet the threshold
 }

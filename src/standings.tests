@@ -6,6 +6,7 @@ import ./account { signed_in }
 import ./history { Outcome, report }
 import ./leases { grazing, Proposal, propose_grazing }
 import ./main { play }
+import ./pasting
 import ./people { invited }
 import ./tracts { add_tract }
 
@@ -234,5 +235,17 @@ test "the spreadsheet has every owner, and the paper forms only the undecided" w
       and tab.texts(css(".share")) == ["1/4", "1/6"]
     expect tab.texts(css("article"))
       .all(sheet => sheet.contains("I agree to version 2") and sheet.contains("$20"))
+  })
+}
+
+test "the spreadsheet has the mark by which Excel reads accented names" with test_tabs {
+  play(() => {
+    lease = propose_grazing()
+    lease.officer.send(Server.pasting.add_all(lease.tract_id, "Tȟašúŋke, 1/24"))
+    tab = open_lease(lease)
+    tab.click("Paperwork")
+    tab.click("Download the answers")
+    sheet = tab.downloads()[0].body
+    expect sheet.starts_with("\u{feff}Owner,") and sheet.contains("Tȟašúŋke,1 in 24")
   })
 }
