@@ -32,5 +32,5 @@ fn sheet_text(page: LeasePage) -> Text {
     ])
   }
 
-  sheet.take_text()
+  "\u{feff}{sheet.take_text()}"  // Without this mark, Excel garbles accented letters.
 }
