@@ -1,6 +1,7 @@
 import calls { Seen }
 import test_tabs { css }
 import server/scenarios
+import ../share/fraction { fraction }
 import ./account { signed_in }
 import ./closing { close_as }
 import ./lease { Terms }
@@ -87,5 +88,14 @@ test "a card stays while a tract, a history or a closed lease has its owner" {
       officer.send(Server.shares.remove(lease.tract_id, Seen.of(holding)))
       expect (officer.send(Server.owners.remove(holding.owner_id)) fails _) == (name != "Ben")
     }
+  })
+}
+
+test "a stray space doesn't put an owner on a tract twice" {
+  play(() => {
+    officer = signed_in("admin")
+    creek = add_tract(officer, "Creek", [("Ada Elk", "1/3")])
+    expect officer.send(Server.shares.add(creek, "Ada  Elk", fraction("1/3"))) fails e
+      and e.message.contains("already holds 1/3")
   })
 }
