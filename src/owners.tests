@@ -7,6 +7,7 @@ import ./closing { close_as }
 import ./lease { Terms }
 import ./leases { day, grazing, Proposal, propose_grazing }
 import ./main { play }
+import ./pasting
 import ./people { invited }
 import ./shares
 import ./standings { answer }
@@ -97,5 +98,33 @@ test "a stray space doesn't put an owner on a tract twice" {
     creek = add_tract(officer, "Creek", [("Ada Elk", "1/3")])
     expect officer.send(Server.shares.add(creek, "Ada  Elk", fraction("1/3"))) fails e
       and e.message.contains("already holds 1/3")
+  })
+}
+
+test "names that look alike mean one owner or one tract, wherever they're entered" {
+  set_time_limit(2m)
+  spellings: List<Name> = [
+    "Ada O'Neil",
+    "ada  o'neil",
+    "Ada\u{a0}O'Neil",
+    "Ada O’Neil",
+    "Ada OʼNeil",
+    "Ada O'Ne\u{200b}il",
+  ]
+  first = each(spellings)
+  play(() => {
+    officer = signed_in("admin")
+    _ = add_tract(officer, first, [(first, "1/2")])
+    for i, again in spellings {
+      other = add_tract(officer, "Tract {i}", [(again, "1/4"), ("Ada ONeil", "1/4")])
+      cousin = holding_of(officer, other, "Ada ONeil")
+      renaming = Edit.of(Card { name: "Ada ONeil" }, Card { name: again })
+      expect officer.send(Server.owners.add(Card { name: again })) fails _
+      expect officer.send(Server.owners.update(cousin.owner_id, renaming)) fails _
+      expect officer.send(Server.pasting.add_all(other, "{again}, 1/4")) fails _
+      expect officer.send(Server.tracts.add(state.Parcel { name: again })) fails _
+      officer.send(Server.shares.pass_on(other, Seen.of(cousin), [again]))
+      expect tracts.roster(officer, other) == ["{first} 1/2"]
+    }
   })
 }
