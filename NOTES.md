@@ -37,7 +37,7 @@ The brief doesn't settle these. Each says what the app does today.
 - A share is typed as a fraction or a whole percentage. Decimals are refused, since 0.333 is usually a rounded 1/3. So are commas, as in 1/2,592.
 - A share's denominator, and a tract's common one, can have up to 100 digits.
 - Percentages are rounded down to two places, so those on a screen may not add up to 100.
-- No two owners, and no two tracts, have the same name, whatever its capitals. A name that's already in the contact book means that person, and pasting it doesn't change their card.
+- No two owners, and no two tracts, have the same name, whatever its capitals, spacing or style of apostrophe. Two that an earlier release let in stay as they are. A name that's already in the contact book means that person, and pasting it doesn't change their card.
 - A pasted list has up to 500 owners. If one is wrong, none is saved.
 - Passing a share to heirs divides it equally. For unequal parts, correct the shares afterward.
 - An owner who is taken off a tract stops counting. If they're put back, so is their answer.

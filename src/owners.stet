@@ -2,6 +2,7 @@
 import calls { Edit }
 import unicode
 import server/backend { Tx, User }
+import ../share/spelling { look_of }
 import ./access
 import ./state { Contact, Owner, State }
 import ./texts { Name }
@@ -53,9 +54,10 @@ export mutation remove(edit db: State, edit tx: Tx, id: Text) {
   db.owners.remove(id)
 }
 
+// The owner who has this name, or else one whose name looks the same.
 pub fn id_of(db: State, name: Str) -> Text? {
-  (id, _) = try db.owners.find(it => it.name, unicode.name_key(name))
-  id
+  if db.owners.find(it => it.name, unicode.name_key(name)) is some((id, _)) { return id }
+  db.owners.all_with_key(it => it.look, look_of(name)).keys().first()
 }
 
 // An owner who is already in the book keeps the card that they have.

@@ -5,6 +5,7 @@ import csv
 import unicode
 import server/backend { Tx, User }
 import ../share/fraction { Fraction, Share }
+import ../share/spelling { look_of }
 import ./access
 import ./owners { Card }
 import ./ownership { Ownership }
@@ -31,7 +32,7 @@ fn try_out(db: State, take owned: Ownership, pasted: Str) -> Preview {
     known_id = owners.id_of(db, row.card.name)
 
     // Someone who is new has no id yet, so their name stands in for one.
-    owned = with_row(owned, known_id else unicode.name_key(row.card.name), row)
+    owned = with_row(owned, known_id else look_of(row.card.name), row)
     shown.push(PreviewRow { name: row.card.name, share: row.share, is_known: known_id is not none })
   }
 

@@ -6,6 +6,7 @@ import server/members
 import server/private_rows { Private }
 import server/saved_state
 import server/store
+import ../share/spelling { look_of }
 import ./consent
 import ./history { Entry, Event, Report }
 import ./lease { Lease }
@@ -26,11 +27,15 @@ pub fn Owner.new(name: Name, contact: Contact) -> Owner {
   Owner { name, contact: Private(office, contact) }
 }
 
-pub data OwnerIndexes { name: store.Index<Text> }
+pub data OwnerIndexes { name: store.Index<Text>, look: store.Index<Text> }
 
-// Names are unique, so that nobody records an answer for the wrong one of two namesakes.
+// Names are unique, so that nobody records an answer for the wrong one of two namesakes. A new
+// name has to have a look of its own too, but an earlier release may have saved two that share one.
 pub OwnerIndexes is store.Indexes<Text, Owner> {
-  fn add_keys(edit self, _id: Text, owner: Owner) { @name.add_unique(unicode.name_key(owner.name)) }
+  fn add_keys(edit self, _id: Text, owner: Owner) {
+    @name.add_unique(unicode.name_key(owner.name))
+    @look.add(look_of(owner.name))
+  }
 }
 
 pub type Acres = Decimal(3) where it > 0, "Enter more than 0 acres."
@@ -40,11 +45,12 @@ pub data Parcel { name: Name, location: Line = "", acres: Acres? = none }
 // `share_changes` counts the changes to `ownership`, and so shows whether a screen has old shares.
 pub data Tract { parcel: Parcel, ownership: Ownership, share_changes: Int = 0 }
 
-pub data TractIndexes { name: store.Index<Text>, owner: store.Index<Text> }
+pub data TractIndexes { name: store.Index<Text>, look: store.Index<Text>, owner: store.Index<Text> }
 
 pub TractIndexes is store.Indexes<Text, Tract> {
   fn add_keys(edit self, _id: Text, tract: Tract) {
     @name.add_unique(unicode.name_key(tract.parcel.name))
+    @look.add(look_of(tract.parcel.name))
     for owner_id, _ in tract.ownership.parts { @owner.add(owner_id) }
   }
 }

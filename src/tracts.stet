@@ -4,6 +4,7 @@ import unicode
 import extra/text_order
 import server/backend { Tx, User }
 import ../share/fraction { Fraction, Share }
+import ../share/spelling { look_of }
 import ./access
 import ./ownership
 import ./state { Parcel, State, Tract }
@@ -90,9 +91,14 @@ export mutation remove(user: User, edit db: State, edit tx: Tx, id: Text) {
   db.tracts.remove(id)
 }
 
+// The tract that has this name, or else one whose name looks the same.
+fn id_of(db: State, name: Str) -> Text? {
+  if db.tracts.find(it => it.name, unicode.name_key(name)) is some((id, _)) { return id }
+  db.tracts.all_with_key(it => it.look, look_of(name)).keys().first()
+}
+
 fn check_name_is_free(db: State, id: Str, name: Str) {
-  if db.tracts.find(it => it.name, unicode.name_key(name)) is some((other_id, _))
-      and other_id != id {
+  if id_of(db, name) is some(other_id) and other_id != id {
     fail calls.invalid("Another tract has that name.", field: "name")
   }
 }

@@ -2,8 +2,8 @@
 import calls
 import editing { Draft }
 import text_search
-import unicode
 import widgets/combobox { Option }
+import ../../share/spelling { look_of }
 import ../../src/owners
 import ../../src/shares
 import ../../src/tracts { Holding, TractPage }
@@ -14,7 +14,7 @@ pub view NewShare(tract: TractPage, on.close) {
   live book = Server.owners.list()
   live names = (@book else []).map(owner => Text(owner.card.name))
   live matches = @names.filter(known => text_search.contains(known, @name))
-  live is_known = @names.any(known => unicode.name_key(known) == unicode.name_key(@name))
+  live is_known = @names.any(known => look_of(known) == look_of(@name))
 
   <FormDialog title="Add an owner of {tract.parcel.name}" on.close={on.close()}>
     // allow(unchecked-edit): The form only adds. It suggests saved names, but replaces nothing.
