@@ -85,6 +85,20 @@ def check_figures(page, shares, answers):
     assert consenting + sum(best_of_fewer) <= THRESHOLD < consenting + sum(needed)
 
 
+def check_longest_list_of_heirs():
+    """Every other save waits for this one, so it has to be read well within the CPU limit."""
+    tract_id = call("tracts/add", parcel={"name": "Estate"})
+    call("shares/add", tract_id=tract_id, name="Elder", share="1/2")
+    [elder] = call("tracts/one", id=tract_id)["holdings"]
+    heirs = [f"h{i}" for i in range(180_000)] + ["h0"]
+    try:
+        call("shares/pass_on", tract_id=tract_id, seen=elder, heirs=heirs)
+    except SystemExit as refusal:
+        assert "h0 is named twice" in str(refusal), refusal
+    else:
+        raise SystemExit("An heir was accepted twice.")
+
+
 with tempfile.TemporaryDirectory() as folder:
     settings = {"DATA": f"{folder}/data", "ADMIN_EMAIL": LOGIN["email"], "ADMIN_PASSWORD": LOGIN["password"]}
     server = subprocess.Popen([os.environ["PROGRAM"]], env=os.environ | settings)
@@ -95,6 +109,7 @@ with tempfile.TemporaryDirectory() as folder:
         lease_id = propose(shares)
         answers = record_answers(lease_id)
         check_figures(call("standings/one", id=lease_id), shares, answers)
+        check_longest_list_of_heirs()
     finally:
         server.terminate()
         server.wait()
