@@ -71,11 +71,11 @@ export mutation pass_on(
   check_unchanged(owned, seen)
   if heirs.is_empty() { fail calls.invalid("Name at least one heir.") }
 
-  var heir_ids = List<Text>()
+  var heir_ids = List<Text>(), named = Set<Text>()
   for name in heirs {
     id = owners.find_or_add(edit db, edit tx, Card { name })
     if id == seen.value.owner_id { fail calls.invalid("{name} can't be their own heir.") }
-    if heir_ids.has(id) { fail calls.invalid("{name} is named twice.") }
+    if not named.add(id) { fail calls.invalid("{name} is named twice.") }
     heir_ids.push(id)
   }
 
