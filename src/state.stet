@@ -290,6 +290,9 @@ pub fn State.owner_name(self, id: Str) -> Text {
 }
 
 pub fn State.has_share(self, tract_id: Str, owner_id: Str) -> Bool {
+  // Both `record` and the rule that judges it call this, so a slip here would get past the rule.
+  claim result == (@tracts.row(tract_id)?.ownership.parts.has(owner_id) == true)
+
   @tracts.get(tract_id) is some(tract) and tract.ownership.parts.has(owner_id)
 }
 
