@@ -16,6 +16,12 @@ export mutation propose(
   terms: Terms,
   issued_on: Date,
 ) -> Text {
+  claim if succeeds {
+    db.leases.row(result) is some(saved)
+      and saved.tract_id == tract_id
+      and saved.current.terms == terms
+  }
+
   access.check_officer(tx, "propose a lease")
   _ = access.tract(db, user, tract_id)
   dates.check_has_come(issued_on, tx.now, "issued_on")
@@ -34,6 +40,9 @@ export mutation revise(
   today: Date,
   change: Edit<Terms>,
 ) -> Terms {
+  // The terms that the officer is told were saved are the current ones, whichever part has changed.
+  claim if succeeds { db.leases.row(id)?.current.terms == result }
+
   access.check_officer(tx, "change a lease's terms")
   saved = access.open_lease(db, user, id)
   terms = change.over(saved.current.terms)
