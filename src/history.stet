@@ -58,6 +58,10 @@ pub fn stance(reports: [Report]) -> Stance {
   // They consent if they've said so and nothing since has taken it back, and in no other case.
   claim (result is :agrees) == ends_in_consent(reports)
 
+  // Likewise for a no, so someone who has refused is never counted on as undecided.
+  claim (result is :declines) == ends_in(reports, :declines)
+  claim (result is :withdrew) == ends_in(reports, :withdraws)
+
   decided_at =
     reports.find_last_where(report => report.outcome.is_decisive()) else return progress(reports)
   match reports[decided_at].outcome {
@@ -139,6 +143,13 @@ pub spec fn shows_consent(entries: [Entry], owner_id: Str, version: Int) -> Bool
 pub spec fn ends_in_consent(reports: [Report]) -> Bool {
   any i in 0..reports.size {
     reports[i].outcome is :agrees
+      and every later in i + 1..reports.size { reports[later].outcome is :no_reply | :spoke }
+  }
+}
+
+spec fn ends_in(reports: [Report], answer: Outcome) -> Bool {
+  any i in 0..reports.size {
+    reports[i].outcome == answer
       and every later in i + 1..reports.size { reports[later].outcome is :no_reply | :spoke }
   }
 }
