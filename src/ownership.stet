@@ -160,7 +160,7 @@ fn Ownership.join_parts(self, pieces: Nat) -> Ownership {
   Ownership { whole: divide_exactly(@whole, pieces), parts }
 }
 
-spec fn sum_of(parts: Map<Text, Nat>) -> Int { parts.values().sum(held => held.value()) }
+pub spec fn sum_of(parts: Map<Text, Nat>) -> Int { parts.values().sum(held => held.value()) }
 
 spec fn parts_of(parts: Map<Text, Nat>, id: Str) -> Int { parts.get(id)?.value() else 0 }
 

@@ -67,6 +67,14 @@ export mutation pass_on(
     db.tracts.row(tract_id)?.ownership.parts.has(seen.value.owner_id) == false
   }
 
+  // None of the tract is lost or made up.
+  claim if succeeds {
+    (old db).tracts.row(tract_id) is some(was)
+      and db.tracts.row(tract_id) is some(now)
+      and ownership.sum_of(now.ownership.parts) * was.ownership.whole.value()
+        == ownership.sum_of(was.ownership.parts) * now.ownership.whole.value()
+  }
+
   owned = access.ownership_to_change(db, user, tx, tract_id)
   check_unchanged(owned, seen)
   if heirs.is_empty() { fail calls.invalid("Name at least one heir.") }
