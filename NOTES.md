@@ -8,8 +8,12 @@ The brief doesn't settle these. Each says what the app does today.
 - **Can a consent be dated before a "no" that has been voided?** No. A void doesn't say which record was the mistake, so the "no" may be real. If it wasn't, staff have to ask the owner again, unless the consent is from the same day or later.
 - **What if a consent and a "no" have the same date?** The one recorded last stands, since a report has no time of day. The form has staff confirm that the consent came later, and the server takes their word. Refusing it would be safer, but an owner who changed their mind that day would have to be asked again.
 - **Does landing exactly on the threshold meet it?** The officer chooses "at least" or "more than" for each lease. The app doesn't know which threshold the law requires.
-- **What if shares change while a lease is open?** Answers stand, and weigh what each owner holds now. Consent isn't inherited, but an heir who had already answered as a co-owner keeps that answer for their larger share.
-- **Does correcting a tract's name, description or acreage change a lease's terms?** No, so answers stand. Put whatever owners are agreeing to in the wording.
+- **What if shares change while a lease is open?** Answers stand, and weigh what each owner holds now. Consent isn't inherited, but an heir who had already answered as a co-owner keeps that answer for their larger share. So a lease can meet its threshold with no new answer, even through the share of someone who had declined.
+- **Does correcting a tract's name, description or acreage change a lease's terms?** No, so answers stand. The consent form prints all three, so put whatever owners are agreeing to in the wording.
+- **Does a consent outlast a time when it couldn't be withdrawn?** Yes. No withdrawal can be recorded while a lease is closed or an owner is off the tract, and their consent counts again as soon as it's reopened or they're put back.
+- **May an officer rename an owner who has answered?** Yes, to correct a name. The card keeps its answers, even on a closed lease, and the history doesn't show the old name. So renaming a card for an heir gives them a consent that they never gave.
+- **What's the office's time zone?** The server doesn't know, so for part of each day it accepts tomorrow's date, though the form doesn't offer it. A consent with that date has to be voided before a no can be recorded today.
+- **Do an officer's invitations end when their account is disabled?** No. They stay on the Staff screen, where another officer can delete them.
 - **Does a spoken yes count?** Yes. Staff record how an answer came, but the app doesn't require a signature.
 - **Can there be several officers?** Yes, and any of them can change any lease.
 

@@ -22,19 +22,19 @@ Open http://127.0.0.1:8081 and sign in with those, as the first land officer. Ad
 | Proved | Where that stops, and is only tested |
 |-|-|
 | No mutation lets anyone but an officer change a lease, a tract, a share or an owner's name. | Signing in, and giving out roles. |
-| A lease's page is told that an owner consents just when the saved history has them agreeing to the current terms, and nothing later takes that back. | Telling the other four stances apart, that the page lists every owner, and the stances on an owner's card. |
+| A lease's page is told that an owner consents just when the saved history has them agreeing to the current terms, and nothing later takes that back. Given an owner's reports, the same goes for declining and withdrawing. | That a refusal is read from the right reports, telling “Not reached” from “Still deciding”, that the page lists every owner, and the stances on an owner's card. |
 | The consenting share is exactly what those owners hold. The page is told that the threshold is met just when that's enough, so silence alone never meets it. | The undecided, opposed and unlisted shares, and the shortfall. The other three verdicts are proved only given each owner's stance. |
 | Given each owner's share and stance, the fewest owners are undecided, would meet the threshold, and are found whenever the undecided could meet it. No smaller group would do. | Settling ties by name, and marking those owners on the page. |
-| In every mutation, changed terms get the next version number, the old ones are kept, and no earlier report counts toward the new ones. | That the terms saved are those that were typed. |
+| In every mutation, changed terms get the next version number, the old ones are kept, and no earlier report counts toward the new ones. A proposal saves the terms that were sent, and a revision saves those that it replies with. | That a revision's reply has the terms that were typed. |
 | A report that's sent for an old version is refused. No mutation saves one under an old version, on a closed lease, or for someone with no share. | That the page's form sends the version that it was opened on. |
 | A report is saved just as it was sent. An owner's first yes or no is accepted, if nothing else is recorded for them under those terms, its date is in range and it plans no follow-up. | Which other reports are accepted, and that a request which is sent twice is saved once. |
-| No mutation saves a consent if the owner is already on record as declining or withdrawing on a later day, under the same terms. A void doesn't change that. | The other rules about dates. |
+| No mutation saves a consent if the owner is already on record as declining or withdrawing on a later day, under the same terms. A void doesn't change that. | The other rules about dates. The date is whatever staff enter, so the form also has them confirm that a consent came after a no. |
 | No mutation approves a lease whose threshold isn't met. | That one which meets it can be approved. |
-| In every mutation, a lease closes with its tract's shares, and then nothing about it changes until it's reopened. | That it can be reopened. |
+| In every mutation, a lease closes with its tract's shares, and then those, its terms and its ending don't change until it's reopened. | That it can be reopened. Its tract's description and its owners' names aren't fixed. |
 | Every change of shares is counted. Closing a lease is refused unless the request has the current count of those, and of the lease's history. | That the page sends the counts for what it showed, and the same check on reopening. |
 | No mutation edits or erases the history, or signs an entry as someone else. Each change to a lease adds an entry that says what happened, and no entry tells of a change that wasn't made. | How the history is shown. |
-| No set of shares totals more than the whole. Setting a share gives exactly that fraction and changes nobody else's, and the arithmetic refuses it just when it wouldn't fit. | Reading a typed or pasted fraction, and giving it to the owner who was named. |
-| Passing on a share takes its owner off the tract, gives each heir an equal part, and changes nobody else's. | Finding the heirs by their names. |
+| No set of shares totals more than the whole. Setting a share gives exactly that fraction and changes nobody else's, and the arithmetic refuses it just when it wouldn't fit. | Reading a typed or pasted fraction, giving it to the owner who was named, and saving the result. |
+| Passing on a share takes its owner off the tract, and leaves the shares' total as it was. The arithmetic gives each heir an equal part, and changes nobody else's. | Finding the heirs by their names, and saving just what the arithmetic gave. |
 
 The proofs cover calls that don't panic. They take Stet's store at its word, including that a later entry gets a later id. Those about mutations say nothing of what an earlier release saved.
 
@@ -58,6 +58,6 @@ Stet's pages are experimental, and `stet doc KNOWN.pages` lists their known bugs
 For a hosting service, run `stet release --verify --target x86_64-linux-gnu` and then `stet deploy docker`, which adds a Dockerfile and out/backup. Ship everything in out/, and give it these settings. `stet doc DEPLOY BACKUPS` has the rest.
 - HOST=0.0.0.0 serves other machines, and PORT is 8080 by default. HOSTS lists the names that people call it by, separated by commas, such as notes.example.com or a router's nas.lan or nas.fritz.box. The server refuses any other, apart from an address or a local name such as localhost.
 - STET_BEHIND_PROXY=https says that a proxy in front of it handles TLS. With no proxy, as on a local network, set it to `none`. Passwords and cookies then travel unencrypted.
-- DATA is the folder that it saves in, which has to be on a disk that lasts. After the first start, set DATA_THERE=1, so that it won't start empty if that disk is missing. Back it up with `out/backup --from FOLDER --to NEW_FOLDER`, and never with cp.
+- DATA is the folder that it saves in, which has to be on a disk that lasts. After the first start, set DATA_THERE=1, so that it won't start empty if that disk is missing. Back it up with `out/backup --from FOLDER --to NEW_FOLDER`, and never with cp. Do that before an upgrade too, since an earlier release may refuse what a later one has saved.
 - ADMIN_EMAIL and ADMIN_PASSWORD add a land officer. Use an address that's yours, since its mail can reset the password. If no officer can sign in, a new address adds another. Any officer can demote or disable the others.
 - SMTP is the mail relay's HOST:PORT, and SMTP_LOGIN is user:password@HOST if it needs a login. MAIL_FROM is the sender's address, and SITE_URL is where a mail's links lead.
