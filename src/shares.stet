@@ -87,7 +87,9 @@ export mutation pass_on(
     heir_ids.push(id)
   }
 
-  save(edit db, tract_id, owned.passed_on(seen.value.owner_id, heir_ids))
+  divided = owned.passed_on(seen.value.owner_id, heir_ids)
+  save(edit db, tract_id, divided)
+  prove db.tracts.row(tract_id) is some(now) and now.ownership == divided
 }
 
 fn share_of(owned: Ownership, owner_id: Str) -> Share {
