@@ -6,6 +6,7 @@ The brief doesn't settle these. Each says what the app does today.
 - **Is the threshold a part of the whole tract, or of the shares that have been entered?** Of the whole tract. A share with no listed owner never counts as consent.
 - **Is someone who withdraws undecided again?** No. They count with those who decline, and aren't among the fewest who could meet the threshold. Either may agree later.
 - **Can a consent be dated before a "no" that has been voided?** No. A void doesn't say which record was the mistake, so the "no" may be real. If it wasn't, staff have to ask the owner again, unless the consent is from the same day or later.
+- **Does a late consent that an earlier release saved still count?** Yes, and its lease can be approved, since rule 10 is checked only as a report is saved. Its history shows a no, a void, and then a consent with an earlier date. Voiding that consent puts it right.
 - **What if a consent and a "no" have the same date?** The one recorded last stands, since a report has no time of day. The form has staff confirm that the consent came later, and the server takes their word. Refusing it would be safer, but an owner who changed their mind that day would have to be asked again.
 - **Does landing exactly on the threshold meet it?** The officer chooses "at least" or "more than" for each lease. The app doesn't know which threshold the law requires.
 - **What if shares change while a lease is open?** Answers stand, and weigh what each owner holds now. Consent isn't inherited, but an heir who had already answered as a co-owner keeps that answer for their larger share. So a lease can meet its threshold with no new answer, even through the share of someone who had declined.
