@@ -3,25 +3,15 @@
 ## Open questions
 The brief doesn't settle these. Each says what the app does today.
 
-- **Is the threshold a part of the whole tract, or of the shares that have been entered?** Of the whole tract. A share with no listed owner never counts as consent.
-- **Is someone who withdraws undecided again?** No. They count with those who decline, and aren't among the fewest who could meet the threshold. Either may agree later.
-- **Can a consent be dated before a "no" that has been voided?** No. A void doesn't say which record was the mistake, so the "no" may be real. If it wasn't, staff have to ask the owner again, unless the consent is from the same day or later.
-- **Does a late consent that an earlier release saved still count?** Yes, and its lease can be approved, since rule 10 is checked only as a report is saved. Its history shows a no, a void, and then a consent with an earlier date. Voiding that consent puts it right.
-- **What if a consent and a "no" have the same date?** The one recorded last stands, since a report has no time of day. The form has staff confirm that the consent came later, and the server takes their word. Refusing it would be safer, but an owner who changed their mind that day would have to be asked again.
-- **Does landing exactly on the threshold meet it?** The officer chooses "at least" or "more than" for each lease. The app doesn't know which threshold the law requires.
-- **What if shares change while a lease is open?** Answers stand, and weigh what each owner holds now. Consent isn't inherited, but an heir who had already answered as a co-owner keeps that answer for their larger share. So a lease can meet its threshold with no new answer, even through the share of someone who had declined.
 - **Does correcting a tract's name, description or acreage change a lease's terms?** No, so answers stand. The consent form prints all three, so put whatever owners are agreeing to in the wording.
 - **Does a consent outlast a time when it couldn't be withdrawn?** Yes. No withdrawal can be recorded while a lease is closed or an owner is off the tract, and their consent counts again as soon as it's reopened or they're put back.
 - **May an officer rename an owner who has answered?** Yes, to correct a name. The card keeps its answers, even on a closed lease, and the history doesn't show the old name. So renaming a card for an heir gives them a consent that they never gave.
-- **What's the office's time zone?** The server doesn't know, so for part of each day it accepts tomorrow's date, though the form doesn't offer it. A consent with that date has to be voided before a no can be recorded today.
 - **Do an officer's invitations end when their account is disabled?** No. They stay on the Staff screen, where another officer can delete them.
-- **Does a spoken yes count?** Yes. Staff record how an answer came, but the app doesn't require a signature.
-- **Can there be several officers?** Yes, and any of them can change any lease.
 
 ## Who may do what
 - **A visitor** sees only the sign-in form. Nobody joins without an officer's invitation, and owners have no accounts.
 - **Outreach staff** see every tract, owner and lease. They record contacts and answers, and correct an owner's contact details.
-- **A land officer** can do all that. Only an officer enters owners, tracts and shares, proposes a lease, changes its terms, closes or reopens it, and manages accounts.
+- **A land officer** can do all that. Only an officer enters owners, tracts and shares, proposes a lease, changes its terms, closes or reopens it, and manages accounts. There can be several officers, and any of them can change any lease.
 
 ## Rules that always hold
 1. Shares are added as exact fractions. No decision rests on a rounded number.
@@ -45,19 +35,26 @@ The brief doesn't settle these. Each says what the app does today.
 - No two owners, and no two tracts, have the same name, whatever its capitals, spacing or style of apostrophe. Two that an earlier release let in stay as they are. A name that's already in the contact book means that person, and pasting it doesn't change their card.
 - A pasted list has up to 500 owners. If one is wrong, none is saved.
 - Passing a share to heirs divides it equally. For unequal parts, correct the shares afterward.
+- If shares change while a lease is open, answers stand, and weigh what each owner holds now. Consent isn't inherited, but an heir's own earlier answer covers what they inherit. So a lease can meet its threshold with no new answer, even through the share of someone who had declined.
 - An owner who is taken off a tract stops counting. If they're put back, so is their answer.
 - Only the current shares are kept, and not a record of who changed them.
 - A tract can be deleted only while it has no owners or leases, and a card only while its owner has no share and is in no lease's record.
+- The officer enters each lease's threshold, as "at least" or "more than" a part of the whole tract. The app doesn't know which the law requires. A share with no listed owner never counts as consent.
 - A lease that its listed owners can't carry, but the unlisted share could, says "Needs unlisted owners" and not "Out of reach".
 - The fewest owners are those with the largest undecided shares, and a tie goes by name.
 - "Tried, no reply" doesn't make an owner reached. After a change of terms, everyone is "Not reached" again.
+- A spoken yes counts. Staff record how an answer came, and no signature is required.
 - Only a consent can be withdrawn, and an owner who has agreed withdraws and doesn't decline.
+- Someone who withdraws counts with those who decline, and isn't among the fewest who could meet the threshold. Either may agree later.
 - Anyone on the staff can void a mistaken record, with a reason. The owner goes back to "Not reached", and no earlier consent returns.
 - A report can't be dated before the current terms or in the future, which the server takes to mean a day that hasn't begun anywhere.
+- The server has no time zone, so for part of each day it accepts tomorrow's date, though the form doesn't offer it. A consent with that date has to be voided before a no can be recorded today.
 - An answer can't be dated before the one that stands.
+- A consent can't be dated before a "no" that has been voided, since a void doesn't say which record was the mistake. Staff ask the owner again.
+- Of a consent and a "no" with the same date, the one recorded last stands.
 - A lease's first terms may be dated in the past. Later ones take the day that they're issued.
 - Once the terms have changed, the form has staff confirm which version an owner agreed to or declined.
-- If an owner has ever said no to the current terms, the form has staff confirm that a consent came after that, or that the no was recorded by mistake.
+- If an owner has ever said no to the current terms, the form has staff confirm that a consent came after that, or that the no was recorded by mistake. The server takes their word.
 - A follow-up ends when anything newer is recorded for that owner and lease, or the terms change, and isn't listed while the lease is closed. A contact with an earlier date doesn't end it, or become the last contact, unless it's an answer or a void, or plans a follow-up of its own.
 - Consent forms are printed only for undecided owners. The spreadsheet writes 1/4 as "1 in 4", so that it isn't taken for a date.
 - The first officer's name is "Land officer". To have a real name in the history, invite that person as an officer.
