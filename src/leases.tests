@@ -2,10 +2,11 @@ import test_tabs { css }
 import server/scenarios { TestClient, wait }
 import ../share/fraction { fraction }
 import ./account { signed_in }
+import ./history { Report }
 import ./main { play }
 import ./people { invited }
 import ./poll { Threshold }
-import ./standings { answer, open_lease, outlook }
+import ./standings { answer, open_lease, outlook, record }
 import ./tracts { add_tract }
 
 with scenarios
@@ -31,6 +32,24 @@ pub fn propose_grazing() -> Proposal {
   ]
   tract_id = add_tract(officer, "Creek", held)
   id = officer.send(Server.leases.propose(tract_id, grazing(), day("02-01")))
+  Proposal { officer, tract_id, id }
+}
+
+// This is in the year before the scene's.
+pub fn last_year(month_and_day: Str) -> Date {
+  Date.parse("2026-{month_and_day}") else panic("that's a date")
+}
+
+// On a new tract, where this owner has 2/3 and Ben 1/3. They agreed on 1 December.
+pub fn carried_by(name: Str, tract_name: Str = "Creek") -> Proposal {
+  officer = signed_in("admin")
+  proposal = propose_on(officer, add_tract(officer, tract_name, [(name, "2/3"), ("Ben", "1/3")]))
+  record(proposal, name, Report { outcome: :agrees, method: :phone, day: last_year("12-01") })
+  proposal
+}
+
+pub fn propose_on(officer: TestClient, tract_id: Str) -> Proposal {
+  id = officer.send(Server.leases.propose(tract_id, grazing(), last_year("11-01")))
   Proposal { officer, tract_id, id }
 }
 

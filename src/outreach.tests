@@ -1,11 +1,13 @@
 import test_tabs { css }
 import server/scenarios { anonymous, becomes_true, wait }
+import ../share/fraction { fraction }
+import ./closing { close_as }
 import ./history { Outcome, report }
-import ./leases { grazing, Proposal, propose_grazing }
+import ./leases { carried_by, grazing, last_year, Proposal, propose_grazing }
 import ./main { play }
 import ./people { invited }
 import ./shares
-import ./standings { answer, open_lease, outlook, standing }
+import ./standings { answer, open_lease, outlook, page_of, standing }
 import ./tracts { holding_of }
 
 with scenarios
@@ -117,6 +119,75 @@ test "nothing is recorded by a visitor, or for someone who is off the tract" {
     ada = holding_of(lease.officer, lease.tract_id, "Ada")
     lease.officer.send(Server.shares.remove(lease.tract_id, Seen.of(ada)))
     expect attempt(lease, question, report(:agrees)) == "That owner has no share of this tract now."
+  })
+}
+
+// ## Withdrawing when nothing else can be recorded
+
+fn last_years(outcome: Outcome, month_and_day: Str) -> Report {
+  Report { outcome, method: :phone, day: last_year(month_and_day), note: "A note" }
+}
+
+fn take_off(lease: Proposal, name: Str) {
+  held = holding_of(lease.officer, lease.tract_id, name)
+  lease.officer.send(Server.shares.remove(lease.tract_id, Seen.of(held)))
+}
+
+// The shares that consent, are undecided, have said no, and have no listed owner.
+fn figures(lease: Proposal) -> Text {
+  tally = page_of(lease).summary.tally
+  "{tally.consenting} {tally.undecided} {tally.opposed} {tally.unlisted}"
+}
+
+test "a dropped lease takes a withdrawal and nothing else, and reopening doesn't undo it" {
+  play(() => {
+    lease = carried_by("Dee")
+    close_as(lease, :dropped)
+    (as_ray, dee) = (Proposal { ..lease, officer: invited("ray").0 }, asked(lease, "Dee", 1))
+    expect attempt(as_ray, asked(lease, "Ben"), last_years(:agrees, "12-10")).contains("closed")
+    expect attempt(as_ray, dee, last_years(:mistake, "12-10")).contains("closed")
+    expect attempt(as_ray, dee, last_years(:withdraws, "11-20"))
+      == "They gave a later answer on 2026-12-01, which stands."
+    expect attempt(as_ray, dee, last_years(:withdraws, "12-10")) == "saved"
+    expect page_of(lease).summary.ending == :dropped and figures(lease) == "0 1/3 2/3 0"
+
+    lease.officer.send(Server.closing.reopen(Seen.of(page_of(lease).revision)))
+    expect outlook(lease) == "0 out_of_reach"
+    expect close_as(lease, :approved) fails e and e.message.contains("threshold isn't met")
+  })
+}
+
+test "someone who is off the tract can withdraw, and putting them back doesn't undo it" {
+  play(() => {
+    lease = carried_by("Dee")
+    (agreed, withdrew) = (asked(lease, "Dee", 1), asked(lease, "Dee", 2))
+    take_off(lease, "Dee")
+    expect attempt(lease, agreed, last_years(:withdraws, "12-10")) == "saved"
+    expect figures(lease) == "0 1/3 0 2/3"
+    expect attempt(lease, withdrew, last_years(:agrees, "12-12")).contains("has no share")
+
+    lease.officer.send(Server.shares.add(lease.tract_id, "Dee", fraction("2/3")))
+    expect standing(lease, "Dee").stance is :withdrew and outlook(lease) == "0 out_of_reach"
+    expect attempt(lease, withdrew, last_years(:agrees, "12-05")).contains("a later answer")
+    expect attempt(lease, withdrew, last_years(:agrees, "12-12")) == "saved"
+    expect outlook(lease) == "2/3 met"
+  })
+}
+
+test "there's no withdrawing from an approved lease, or of a consent that was set aside" {
+  play(() => {
+    approved = carried_by("Dee")
+    close_as(approved, :approved)
+    expect attempt(approved, asked(approved, "Dee", 1), report(:withdraws)).contains("closed")
+    expect outlook(approved) == "2/3 met"
+
+    revised = carried_by("Dee", "Butte")
+    revised.revise(grazing("$20"))
+    close_as(revised, :dropped)
+    expect attempt(revised, asked(revised, "Dee", 1), report(:withdraws))
+      .starts_with("The terms have changed")
+    expect attempt(revised, asked(revised, "Dee", version: 2), report(:withdraws))
+      == "They have no consent to withdraw."
   })
 }
 
