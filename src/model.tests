@@ -49,6 +49,7 @@ data Position { stance: Stance = :not_reached, answered_on: Day = 0, refused_on:
 data Model {
   held: List<Int> = [6 * twelfth, 3 * twelfth, 2 * twelfth],
   positions: List<Position> = List.filled(3, Position {}),
+  answer_counts: List<Int> = [0, 0, 0],
   version: Int = 1,
   closed: (Ending, List<Int>)? = none,
 }
@@ -101,15 +102,18 @@ fn is_accepted(call: fn() fails calls.CallError) -> Bool {
 
 fn record(office: Office, edit model: Model, person: Person, said: Said) {
   (lease, owner_id) = (office.lease, office.ids[person])
+  answer_count = model.answer_counts[person]
   question = page_of(lease).owners.first_where(it => it.holding.owner_id == owner_id)?.question
-    else Question { lease_id: lease.id, version: model.version, owner_id, answer_count: 0 }
+    else Question { lease_id: lease.id, version: model.version, owner_id, answer_count }
   day = time.date(Clock.now() - 24h * (2 - said.day))
   report = Report { outcome: said.outcome, method: :mail, day, note: "A note" }
   is_asked = model.closed is none and model.held[person] > 0
-  next = if is_asked { model.positions[person].after(said) } else { none }
+  may_withdraw = said.outcome is :withdraws and model.closed?.0 != :approved
+  next = if is_asked or may_withdraw { model.positions[person].after(said) } else { none }
   expect is_accepted(() => lease.officer.send(Server.outreach.record(Seen.of(question), report)))
     == (next is not none)
-  if next is some(position) { model.positions[person] = position }
+  model.positions[person] = next else return
+  if said.outcome is not :no_reply | :spoke { model.answer_counts[person] += 1 }
 }
 
 fn set_share(office: Office, edit model: Model, person: Person, parts: Int) {
@@ -255,6 +259,31 @@ test "it agrees through a long run of answers too" with scenarios {
   }
 
   play_both(steps)
+}
+
+test "it agrees on what's recorded while a lease is closed or an owner is off the tract"
+    with scenarios {
+  set_time_limit(5m)
+  interruptions: [List<Step>] = [
+    [:close(:dropped)],
+    [:close(:approved)],
+    [:take_off(0)],
+    [:pass_to_the_others(0)],
+    [:close(:dropped), :take_off(0)],
+    [:take_off(0), :close(:dropped)],
+    [:close(:approved), :take_off(0), :reopen],
+  ]
+  var steps = List<Step>()
+  for person in 0..3 {
+    steps.push(:record(person, [Said { outcome: :agrees, day: 1 }]))
+  }
+
+  steps += interruptions[each(0..interruptions.size)]
+  for day in 0..3 {
+    for outcome in Outcome.all { steps.push(:record(0, [Said { outcome, day }])) }
+  }
+
+  play_both(steps + [:crash, :reopen, :set_share(0, 1), :close(:approved)])
 }
 
 fn draw_conversation(edit rng: random.Rng) -> Conversation {

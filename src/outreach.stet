@@ -73,6 +73,27 @@ export mutation record(
     succeeds
   }
 
+  // Nobody is held to a consent. Short of an approval, it can be withdrawn from the day that it was
+  // given, whatever has become of the lease or of their share.
+  claim if had_agreed
+      and asked_about is some(agreed_to)
+      and agreed_to.closing?.ending != :approved
+      and agreed_to.version() == question.version
+      and question.answer_count == (old db)
+        .current_reports(question.lease_id, agreed_to, question.owner_id)
+        .count(it => it.outcome.is_decisive())
+      and report.outcome is :withdraws
+      and agreed_to.current.issued_on <= report.day <= time.date((old tx).now + 14h)
+      and (every key: EntryKey {
+        if key.0 == question.lease_id
+            and consent.report_at(old db, key, question.version, question.owner_id) is some(given) {
+          given.outcome is not :agrees or given.day <= report.day
+        }
+      })
+      and report.follow_up is none {
+    succeeds and not consent.is_given(db, question.lease_id, question.version, question.owner_id)
+  }
+
   Question { lease_id, version, owner_id, .. } = asked.value
   saved = access.open_lease(db, user, lease_id)
   if version != saved.version() {
