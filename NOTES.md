@@ -4,7 +4,6 @@
 The brief doesn't settle these. Each says what the app does today.
 
 - **Does correcting a tract's name, description or acreage change a lease's terms?** No, so answers stand. The consent form prints all three, so put whatever owners are agreeing to in the wording.
-- **Does a consent outlast a time when it couldn't be withdrawn?** Yes. No withdrawal can be recorded while a lease is closed or an owner is off the tract, and their consent counts again as soon as it's reopened or they're put back.
 - **May an officer rename an owner who has answered?** Yes, to correct a name. The card keeps its answers, even on a closed lease, and the history doesn't show the old name. So renaming a card for an heir gives them a consent that they never gave.
 - **Do an officer's invitations end when their account is disabled?** No. They stay on the Staff screen, where another officer can delete them.
 
@@ -19,7 +18,7 @@ The brief doesn't settle these. Each says what the app does today.
 3. Silence never counts as consent. An owner consents only if their latest answer to the current terms is that they agree.
 4. Only an officer can change a lease or who owns what.
 5. Changing any of the terms, including the threshold, sets aside all earlier answers, even if the old wording is later put back.
-6. Nothing is recorded against old wording, on a closed lease, or for someone with no share in the tract.
+6. Nothing is recorded against old wording, or on a lease that's closed as approved. On a dropped lease, or for someone with no share in the tract, only the withdrawal of a standing consent is recorded.
 7. Earlier wording and a lease's history are never edited or erased, and each entry names who recorded it.
 8. A lease is closed as approved only if its threshold is met.
 9. Nobody outside the office sees an owner's contact details or answers.
@@ -27,6 +26,7 @@ The brief doesn't settle these. Each says what the app does today.
 11. A lease isn't closed from a screen that lacks part of its history, or that shows old shares.
 12. A lease closes with its tract's shares. Those, its terms and its ending are fixed until it's reopened.
 13. Each change to a lease adds an entry to its history that says what happened, and no entry tells of a change that wasn't made.
+14. An owner whose consent stands can withdraw it, unless the lease is closed as approved, and reopening it or putting them back never undoes that.
 
 ## Other rules that a user would notice
 - A share is typed as a fraction or a whole percentage. Decimals are refused, since 0.333 is usually a rounded 1/3. So are commas, as in 1/2,592.
@@ -37,6 +37,7 @@ The brief doesn't settle these. Each says what the app does today.
 - Passing a share to heirs divides it equally. For unequal parts, correct the shares afterward.
 - If shares change while a lease is open, answers stand, and weigh what each owner holds now. Consent isn't inherited, but an heir's own earlier answer covers what they inherit. So a lease can meet its threshold with no new answer, even through the share of someone who had declined.
 - An owner who is taken off a tract stops counting. If they're put back, so is their answer.
+- A withdrawal counts at once, in a dropped lease's figures too, and the rules for dates apply to it.
 - Only the current shares are kept, and not a record of who changed them.
 - A tract can be deleted only while it has no owners or leases, and a card only while its owner has no share and is in no lease's record.
 - The officer enters each lease's threshold, as "at least" or "more than" a part of the whole tract. The app doesn't know which the law requires. A share with no listed owner never counts as consent.
@@ -48,7 +49,7 @@ The brief doesn't settle these. Each says what the app does today.
 - Someone who withdraws counts with those who decline, and isn't among the fewest who could meet the threshold. Either may agree later.
 - Anyone on the staff can void a mistaken record, with a reason. The owner goes back to "Not reached", and no earlier consent returns.
 - A report can't be dated before the current terms or in the future, which the server takes to mean a day that hasn't begun anywhere.
-- The server has no time zone, so for part of each day it accepts tomorrow's date, though the form doesn't offer it. A consent with that date has to be voided before a no can be recorded today.
+- The server has no time zone, so for part of each day it accepts tomorrow's date, though the form doesn't offer it. A consent with that date has to be voided before a no can be recorded today, or else the no waits a day.
 - An answer can't be dated before the one that stands.
 - A consent can't be dated before a "no" that has been voided, since a void doesn't say which record was the mistake. Staff ask the owner again.
 - Of a consent and a "no" with the same date, the one recorded last stands.

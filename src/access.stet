@@ -60,6 +60,16 @@ pub fn open_lease(db: State, user: User, id: Str) -> Lease {
   saved
 }
 
+// One that's open or dropped. A dropped lease may be reopened, so it still takes withdrawals.
+pub fn unapproved_lease(db: State, user: User, id: Str) -> Lease {
+  saved = lease(db, user, id)
+  if saved.closing?.ending == :approved {
+    fail calls.invalid("This lease has been closed as approved. A land officer can reopen it.")
+  }
+
+  saved
+}
+
 // The newest comes first.
 pub fn lease_history(db: State, _user: User, id: Str) -> List<(EntryKey, Entry)> {
   db.entries.all().under(id).reversed().to_list()

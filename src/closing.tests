@@ -4,8 +4,10 @@ import test_tabs { css }
 import server/scenarios { becomes_true }
 import ../share/fraction { fraction }
 import ./account { signed_in }
+import ./history { report }
 import ./leases { grazing, Proposal, propose_grazing }
 import ./main { play }
+import ./outreach
 import ./pasting
 import ./people { invited }
 import ./shares
@@ -50,6 +52,26 @@ test "a withdrawal that overtakes the officer's approval stops it" with test_tab
     answer(proposal, :withdraws, ["Dee"])
     expect becomes_true(15s, () => tab.has_text(css("body"), "The threshold isn't met"))
     expect page_of(proposal).summary.ending is none
+  })
+}
+
+test "a withdrawal that races with a reopening is saved, whichever comes first" {
+  play(() => {
+    (proposal, (ray, _)) = (carried_by_ada(), invited("ray"))
+    close_as(proposal, :dropped)
+    page = page_of(proposal)
+    withdrawing = Server.outreach.record(Seen.of(page.owners[0].question), report(:withdraws))
+    reopening = Server.closing.reopen(Seen.of(page.revision))
+    replies = simulate(only: [], () => {
+      tasks.map_index(2, i => if i == 0 {
+        ray.post_call(withdrawing)
+      } else {
+        proposal.officer.post_call(reopening)
+      })
+    })
+
+    expect replies[0].status() == 200 and outlook(proposal) == "0 out_of_reach"
+    expect (page_of(proposal).summary.ending is none) == (replies[1].status() == 200)
   })
 }
 

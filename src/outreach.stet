@@ -79,9 +79,9 @@ export mutation record(
       and asked_about is some(agreed_to)
       and agreed_to.closing?.ending != :approved
       and agreed_to.version() == question.version
-      and question.answer_count == (old db)
-        .current_reports(question.lease_id, agreed_to, question.owner_id)
-        .count(it => it.outcome.is_decisive())
+      and question.answer_count
+        == (old db).current_reports(question.lease_id, agreed_to, question.owner_id)
+          .count(it => it.outcome.is_decisive())
       and report.outcome is :withdraws
       and agreed_to.current.issued_on <= report.day <= time.date((old tx).now + 14h)
       and (every key: EntryKey {
@@ -91,18 +91,24 @@ export mutation record(
         }
       })
       and report.follow_up is none {
-    succeeds and not consent.is_given(db, question.lease_id, question.version, question.owner_id)
+    succeeds
   }
 
   Question { lease_id, version, owner_id, .. } = asked.value
-  saved = access.open_lease(db, user, lease_id)
+  is_withdrawal = report.outcome is :withdraws
+  saved = if is_withdrawal {
+    access.unapproved_lease(db, user, lease_id)
+  } else {
+    access.open_lease(db, user, lease_id)
+  }
+
   if version != saved.version() {
     fail calls.invalid(
       "The terms have changed, so nothing can be recorded against version {version}. Ask the owner about version {saved.version()}."
     )
   }
 
-  if not db.has_share(saved.tract_id, owner_id) {
+  if not is_withdrawal and not db.has_share(saved.tract_id, owner_id) {
     fail calls.invalid("That owner has no share of this tract now.")
   }
 

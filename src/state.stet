@@ -167,12 +167,15 @@ pub State is saved_state.Stored {
 
     is_current = entries.all_changes(before.entries, (key, _, now) => {
       entry = now else return true
-      :reported(owner_id, _) = entry.event else return true
+      :reported(owner_id, report) = entry.event else return true
       after.is_asking(key.0, entry.version, owner_id)
+        or (report.outcome is :withdraws and before.may_withdraw(key.0, entry.version, owner_id))
     })
 
-    kept_current =
-      tx.keeps_rule("only an owner answers, and only to an open lease's current terms", is_current)
+    kept_current = tx.keeps_rule(
+      "only an owner answers, and only to an open lease's current terms, unless it's to withdraw",
+      is_current,
+    )
     proved require kept_current
 
     is_timely = entries.all_changes(before.entries, (key, _, now) => {
@@ -253,6 +256,13 @@ pub State is saved_state.Stored {
 fn State.is_asking(self, lease_id: Str, version: Int, owner_id: Str) -> Bool {
   saved = @leases.get(lease_id) else return false
   saved.closing is none and saved.version() == version and @has_share(saved.tract_id, owner_id)
+}
+
+fn State.may_withdraw(self, lease_id: Str, version: Int, owner_id: Str) -> Bool {
+  saved = @leases.get(lease_id) else return false
+  saved.closing?.ending != :approved
+    and saved.version() == version
+    and history.stance(@current_reports(lease_id, saved, owner_id)) is :agrees
 }
 
 fn State.has_refusal_after(self, lease_id: Str, version: Int, owner_id: Str, day: Date) -> Bool {

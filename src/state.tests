@@ -1,6 +1,6 @@
 // These tests break each rule in `State.rules` on purpose. The mutations never do, so nothing else
 // would notice if a rule were weakened or removed.
-import ./history { report }
+import ./history { Outcome, report }
 import ./lease { Closing, Version }
 import ./leases { day, grazing }
 import ./ownership { owned_by }
@@ -20,7 +20,7 @@ fn consent(owner_id: Str, version: Int, author_id: Str = "ann") -> Entry {
   Entry { version, author_id, at: Moment.epoch(), event: :reported(owner_id, report(:agrees)) }
 }
 
-fn from_ada(outcome: history.Outcome, month_and_day: Str) -> Entry {
+fn from_ada(outcome: Outcome, month_and_day: Str) -> Entry {
   Entry { ..consent("ada", 2), event: :reported("ada", report(outcome, month_and_day)) }
 }
 
@@ -161,6 +161,25 @@ test "only an owner answers, and only to an open lease's current terms" {
     close(edit db, :dropped)
     record(edit db, consent("ada", 2))
   })
+}
+
+test "a dropped lease, or someone with no share, gets only the withdrawal of a standing consent" {
+  from_ivy = Entry { ..consent("ivy", 1), event: :reported("ivy", report(each(Outcome.all))) }
+  is_withdrawal = from_ivy.event == :reported("ivy", report(:withdraws))
+  expect is_allowed(:outreach, db => db.entries.put(("hay", "2"), from_ivy)) == is_withdrawal
+
+  from_hal = Entry { ..from_ivy, event: :reported("hal", report(:withdraws)) }
+  expect breaks("only an owner", db => db.entries.put(("hay", "2"), from_hal))
+  expect breaks("only an owner", db => record(edit db, Entry { ..from_ivy, version: 2 }))
+}
+
+test "a consent can't be withdrawn once its lease is approved, or its terms have changed" {
+  var db = sample_state()
+  expect not db.may_withdraw("grazing", 1, "ada")
+  record(edit db, consent("ada", 2))
+  expect db.may_withdraw("grazing", 2, "ada") and not db.may_withdraw("grazing", 1, "ada")
+  close(edit db, :approved)
+  expect not db.may_withdraw("grazing", 2, "ada")
 }
 
 test "a consent that arrives late doesn't undo a no" {
