@@ -3,7 +3,7 @@
 A tribal land office's contact book. It follows a tract's co-owners toward consent for a lease, and weighs each answer by the share owned.
 
 - **A land officer** enters tracts, owners and exact shares, by hand or pasted from a spreadsheet, and passes shares on to heirs. They propose a lease, change its terms and close it.
-- **Outreach staff** record each call, visit and letter, and who agrees, declines or withdraws. They plan follow-ups, print consent forms and download the answers.
+- **Outreach staff** record each call, visit and letter, and who agrees, declines or withdraws. A consent can be withdrawn from its owner's card until the lease is approved, even if the lease was dropped or they're off the tract. Staff also plan follow-ups, print consent forms and download the answers.
 - **Each lease** shows the share consenting, whether its threshold is still reachable, and the fewest undecided owners who could meet it.
 
 NOTES.md has the rules, and the questions that the brief left open.
@@ -26,8 +26,9 @@ Open http://127.0.0.1:8081 and sign in with those, as the first land officer. Ad
 | The consenting share is exactly what those owners hold. The page is told that the threshold is met just when that's enough, so silence alone never meets it. | The undecided, opposed and unlisted shares, and the shortfall. The other three verdicts are proved only given each owner's stance. |
 | Given each owner's share and stance, the fewest owners are undecided, would meet the threshold, and are found whenever the undecided could meet it. No smaller group would do. | Settling ties by name, and marking those owners on the page. |
 | In every mutation, changed terms get the next version number, the old ones are kept, and no earlier report counts toward the new ones. A proposal saves the terms that were sent, and a revision saves those that it replies with. | That a revision's reply has the terms that were typed. |
-| A report that's sent for an old version is refused. No mutation saves one under an old version, on a closed lease, or for someone with no share. | That the page's form sends the version that it was opened on. |
+| A report that's sent for an old version is refused. No mutation saves one under an old version or on an approved lease. On a dropped lease, or for someone with no share, it can save only the withdrawal of a standing consent. | That the page's form sends the version that it was opened on. |
 | A report is saved just as it was sent. An owner's first yes or no is accepted, if nothing else is recorded for them under those terms, its date is in range and it plans no follow-up. | Which other reports are accepted, and that a request which is sent twice is saved once. |
+| Unless the lease is approved, the withdrawal of a standing consent is accepted, whatever has become of the lease or the share. That's if its date is in range and not before any consent of theirs to those terms, it comes from an up-to-date screen, and it plans no follow-up. | That the card offers it, and that it then counts and outlasts a reopening or a new share. |
 | No mutation saves a consent if the owner is already on record as declining or withdrawing on a later day, under the same terms. A void doesn't change that. | The other rules about dates. The date is whatever staff enter, so the form also has them confirm that a consent came after a no. |
 | No mutation approves a lease whose threshold isn't met. | That one which meets it can be approved. |
 | In every mutation, a lease closes with its tract's shares, and then those, its terms and its ending don't change until it's reopened. | That it can be reopened. Its tract's description and its owners' names aren't fixed. |

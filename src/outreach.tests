@@ -128,13 +128,13 @@ fn last_years(outcome: Outcome, month_and_day: Str) -> Report {
   Report { outcome, method: :phone, day: last_year(month_and_day), note: "A note" }
 }
 
-fn take_off(lease: Proposal, name: Str) {
+pub fn take_off(lease: Proposal, name: Str) {
   held = holding_of(lease.officer, lease.tract_id, name)
   lease.officer.send(Server.shares.remove(lease.tract_id, Seen.of(held)))
 }
 
 // The shares that consent, are undecided, have said no, and have no listed owner.
-fn figures(lease: Proposal) -> Text {
+pub fn figures(lease: Proposal) -> Text {
   tally = page_of(lease).summary.tally
   "{tally.consenting} {tally.undecided} {tally.opposed} {tally.unlisted}"
 }

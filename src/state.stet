@@ -258,7 +258,7 @@ fn State.is_asking(self, lease_id: Str, version: Int, owner_id: Str) -> Bool {
   saved.closing is none and saved.version() == version and @has_share(saved.tract_id, owner_id)
 }
 
-fn State.may_withdraw(self, lease_id: Str, version: Int, owner_id: Str) -> Bool {
+pub fn State.may_withdraw(self, lease_id: Str, version: Int, owner_id: Str) -> Bool {
   saved = @leases.get(lease_id) else return false
   saved.closing?.ending != :approved
     and saved.version() == version
@@ -304,6 +304,16 @@ pub fn State.has_share(self, tract_id: Str, owner_id: Str) -> Bool {
   claim result == (@tracts.row(tract_id)?.ownership.parts.has(owner_id) == true)
 
   @tracts.get(tract_id) is some(tract) and tract.ownership.parts.has(owner_id)
+}
+
+// The ids of the leases that have a report about this owner, oldest first.
+pub fn State.leases_about(self, owner_id: Str) -> List<Text> {
+  var found = List<Text>()
+  for (lease_id, _) in @entries.all_with_key(it => it.owner, owner_id).keys() {
+    if found.last() != lease_id { found.push(lease_id) }
+  }
+
+  found
 }
 
 // The oldest comes first.

@@ -4,7 +4,8 @@ import widgets/dialog
 import ../../src/closing
 import ../../src/standings { LeasePage }
 
-const closing_detail = "Its figures will be kept as they are, and no more answers or withdrawals can be recorded unless it's reopened."
+const approval_detail = "Its figures will be kept as they are, and no more answers or withdrawals can be recorded unless it's reopened."
+const dropping_detail = "Unless it's reopened, nothing more can be recorded but the withdrawal of a consent, from that owner's card."
 
 pub view LeaseButtons(page: LeasePage) {
   live decision = calls.deciding_on(page.revision)
@@ -15,7 +16,7 @@ pub view LeaseButtons(page: LeasePage) {
       on.click={
         if await dialog.confirm(
           "Drop this lease?",
-          closing_detail,
+          dropping_detail,
           accept: "Drop it",
           is_destructive: true,
         ) {
@@ -32,7 +33,7 @@ pub view LeaseButtons(page: LeasePage) {
         on.click={
           if await dialog.confirm(
             "Close this lease as approved?",
-            closing_detail,
+            approval_detail,
             accept: "Close it",
           ) {
             await Server.closing.close(@decision.seen, :approved)

@@ -58,12 +58,16 @@ fn tone_of(owner: Standing) -> Tone {
 
 fn explanation(summary: Summary) -> Text {
   tally = summary.tally
-  if summary.ending is not none {
+  if summary.ending is some(:approved) {
     return "These are the shares and the answers as they stood when it was closed."
   }
 
+  if summary.ending is some(:dropped) {
+    return "These are the shares as they stood when it was dropped. An owner can still withdraw their consent, which is recorded from their card."
+  }
+
   match tally.verdict {
-    :met => "Owners holding {tally.consenting} of the tract consent. Any of them may withdraw until the lease is closed."
+    :met => "Owners holding {tally.consenting} of the tract consent. Any of them may withdraw until the lease is approved."
     :within_reach => "{gap(summary)} As few as {tally.owners_needed.with_noun("undecided owner", "undecided owners")} could meet it."
     :needs_unlisted => "It would fall short even if every undecided owner agreed. It depends on finding the owners of the other {tally.unlisted}."
     :out_of_reach => "Owners holding {tally.opposed} of the tract have declined or withdrawn. It can't be met unless some of them change their answer."

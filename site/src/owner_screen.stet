@@ -7,6 +7,7 @@ import ../../src/interests { Interest }
 import ../../src/owners
 import ../../src/state { Contact }
 import ../../src/timeline
+import ./consent_list { ConsentList }
 import ./layout { Office }
 import ./owner_forms { OwnerEditor }
 import ./parts { ShareText }
@@ -17,6 +18,7 @@ view OwnerScreen(id: Text) at "/owners/{id}" in Office {
   live me = await Server.account.me()
   live card = await Server.owners.one(id)
   live held = await Server.interests.of_owner(id)
+  live consents = await Server.interests.consents_of(id)
   live items = await Server.timeline.of_owner(id)
   var is_editing = false
 
@@ -32,6 +34,7 @@ view OwnerScreen(id: Text) at "/owners/{id}" in Office {
     <div class="card stack"><h2>"Contact"</h2><ContactDetails contact={@card.contact}/></div>
     <div class="card stack"><h2>"Shares held"</h2><Interests held={@held}/></div>
   </div>
+  <ConsentList name={@card.name} consents={@consents}/>
   <section>
     <h2>"Contacts and answers"</h2>
     if @items.is_empty() { <p class="muted">"Nothing has been recorded yet."</p> }

@@ -87,7 +87,7 @@ view Briefing(owner: Standing) {
   </div>
 }
 
-view Circumstances() {
+pub view Circumstances(may_follow_up: Bool = true) {
   var opened_on = today()
 
   <div class="fields">
@@ -100,7 +100,7 @@ view Circumstances() {
       </select>
     </label>
     <Field label="When" name="day" type="date" value={@opened_on} max="{@opened_on}" required/>
-    <Field label="Follow up on" name="follow_up" type="date"/>
+    if may_follow_up { <Field label="Follow up on" name="follow_up" type="date"/> }
   </div>
   <div>
     <label>
