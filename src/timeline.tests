@@ -1,12 +1,15 @@
-import calls { Seen }
-import test_tabs { css }
-import server/scenarios
+import calls { Edit, Seen }
+import test_tabs { BrowserTab, css }
+import server/scenarios { kill, start, TestClient }
+import ./closing { close_as }
 import ./history { Report, report }
-import ./leases { grazing, propose_grazing }
+import ./leases { carried_by, grazing, Proposal, propose_grazing, propose_on }
 import ./main { play }
 import ./outreach
+import ./owners { Card }
 import ./people { invited }
-import ./standings { answer, open_lease, standing }
+import ./standings { answer, open_lease, outlook, page_of, standing }
+import ./tracts { holding_of }
 
 test "a lease's history says who recorded what, and what has been set aside"
     with scenarios, test_tabs {
@@ -28,5 +31,49 @@ test "a lease's history says who recorded what, and what has been set aside"
     expect tab.texts(css(".timeline .badge")) == ["Set aside with version 1"]
     expect tab.texts(css(".byline"))[2].starts_with("ray · Mar 1, 2027")
     expect tab.is_visible("By phone on Feb 20, 2027") and tab.is_visible("Signed form is on file.")
+  })
+}
+
+const issued = "Version 1 of the terms was issued"
+
+fn open_history(lease: Proposal) -> BrowserTab {
+  lease.officer.open_tab("/leases/{lease.id}?tab=history")
+}
+
+fn edit_card(client: TestClient, id: Str, make_edit: fn(edit Card)) {
+  was = client.send(Server.owners.one(id))
+  var now = copy was
+  make_edit(edit now)
+  _ = client.send(Server.owners.update(id, Edit.of(was, now)))
+}
+
+test "a consent keeps the name that it was given under, and the rename is shown"
+    with scenarios, test_tabs {
+  play(() => {
+    (first, (pat, _)) = (carried_by("Ada Elk"), invited("pat", :officer))
+    close_as(first, :approved)
+    second = propose_on(first.officer, first.tract_id)
+    id = holding_of(pat, first.tract_id, "Ada Elk").owner_id
+    edit_card(pat, id, card => { card.name = "Ada Martin" })
+    edit_card(pat, id, card => { card.contact.phone = "555-0199" })
+    kill()
+    start([])
+
+    expect page_of(first).summary.ending == :approved and outlook(first) == "2/3 met"
+    tab = open_history(first)
+    expect tab.texts(css(".timeline b")) == [
+      "Ada Elk was renamed Ada Martin",
+      "Closed as approved",
+      "Ada Elk (now Ada Martin): Agreed",
+      issued,
+    ]
+    byline = tab.texts(css(".byline"))[0]
+    expect byline.starts_with("pat · Mar 1, 2027") and byline.contains("9:00")
+    expect open_history(second).texts(css(".timeline b")) == [issued]
+
+    tab.visit("/owners/{id}")
+    expect tab.texts(css(".timeline b")) == ["Grazing: Agreed", "Ada Elk was renamed Ada Martin"]
+    expect tab.texts(css(".byline"))[1] == byline
+    expect tab.is_visible("Recorded for Ada Elk (now Ada Martin)")
   })
 }
