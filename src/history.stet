@@ -2,7 +2,7 @@
 import time { Date }
 import ./lease { Ending, Lease }
 import ./poll { Stance }
-import ./texts { Note }
+import ./texts { Name, Note }
 
 // `mistake` voids what has been recorded for an owner under the current terms.
 pub type Outcome = no_reply | spoke | agrees | declines | withdraws | mistake
@@ -18,7 +18,12 @@ pub data Report {
   follow_up: Date? = none,
 }
 
-pub type Event = terms_issued | reported(owner_id: Text, report: Report) | closed(Ending) | reopened
+pub type Event =
+  | terms_issued
+  | reported(owner_id: Text, report: Report)
+  | closed(Ending)
+  | reopened
+  | renamed(owner_id: Text, was: Name, now: Name)
 
 // `version` is the number of the terms that were current.
 pub data Entry { version: Int, author_id: Text, at: Moment, event: Event }

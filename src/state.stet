@@ -17,8 +17,11 @@ import ./texts { Line, Name, Note }
 
 pub data Contact { phone: Line = "", email: Line = "", address: Line = "", notes: Note = "" }
 
-// One person in the contact book, who may have shares in several tracts.
-pub data Owner { name: Name, contact: Private<Contact> }
+pub data Rename { was: Name, now: Name, author_id: Text, at: Moment }
+
+// One person in the contact book, who may have shares in several tracts. Their oldest rename comes
+// first.
+pub data Owner { name: Name, contact: Private<Contact>, renames: List<Rename> = [] }
 
 // Contact details belong to the whole office, and not to whoever entered them.
 pub const office = "office"
@@ -205,12 +208,34 @@ pub State is saved_state.Stored {
     kept_told = tx.keeps_rule("each change to a lease is added to its history", is_told)
     proved require kept_told
 
+    is_rename_told = owners.all_changes(before.owners, (id, was, now) => {
+      (some(earlier), some(later)) = (was, now) else return true
+      event = Event.renamed(id, earlier.name, later.name)
+      later.name == earlier.name
+        or before.leases_about(id).all(lease_id => after.has_added(before, lease_id, event))
+    })
+
+    kept_names =
+      tx.keeps_rule("each lease with a report about an owner tells of their rename", is_rename_told)
+    proved require kept_names
+
+    is_on_card = owners.all_changes(before.owners, (_, was, now) => {
+      later = now else return true
+      earlier = was else return later.renames.is_empty()
+      if later.name == earlier.name { return later.renames == earlier.renames }
+      made = Rename { was: earlier.name, now: later.name, author_id: tx.user_id, at: tx.now }
+      later.renames == earlier.renames + [made]
+    })
+
+    kept_renames = tx.keeps_rule("a card keeps each of its renames, and no others", is_on_card)
+    proved require kept_renames
+
     has_happened = entries.all_changes(before.entries, (key, _, now) => {
       entry = now else return true
       if entry.event is :reported(_, _) { return true }
       leases.get(key.0) is some(saved)
         and entry.version == saved.version()
-        and history.events_between(before.leases.get(key.0), saved).has(entry.event)
+        and after.has_changed(before, key.0, saved, entry.event)
     })
 
     kept_truth = tx.keeps_rule("the history tells of no change that wasn't made", has_happened)
@@ -280,6 +305,15 @@ fn State.has_added(self, before: State, lease_id: Str, event: Event) -> Bool {
   )
 }
 
+// Whether what this event tells of a lease has happened since `before`.
+fn State.has_changed(self, before: State, lease_id: Str, saved: Lease, event: Event) -> Bool {
+  match event {
+    :renamed(id, was, now) =>
+      was != now and before.owners.get(id)?.name == was and @owners.get(id)?.name == now
+    else => history.events_between(before.leases.get(lease_id), saved).has(event)
+  }
+}
+
 fn State.has_consent(self, lease_id: Str, saved: Lease) -> Bool {
   claim result
     == (@tracts.row(saved.tract_id)?.ownership == consent.shares_under(self, saved)
@@ -308,6 +342,13 @@ pub fn State.has_share(self, tract_id: Str, owner_id: Str) -> Bool {
 
 // The ids of the leases that have a report about this owner, oldest first.
 pub fn State.leases_about(self, owner_id: Str) -> List<Text> {
+  // Both a rename and the rule that judges it call this, so a slip here would get past the rule.
+  claim every key: EntryKey {
+    if @entries.row(key)?.event is some(:reported(about, _)) and about == owner_id {
+      result.has(key.0)
+    }
+  }
+
   var found = List<Text>()
   for (lease_id, _) in @entries.all_with_key(it => it.owner, owner_id).keys() {
     if found.last() != lease_id { found.push(lease_id) }

@@ -48,6 +48,11 @@ fn set_share(edit db: State, share: Str, share_changes: Int) {
   db.tracts.put("creek", Tract { ..tract_of([("ada", share)]), share_changes })
 }
 
+fn rename(edit db: State, id: Str, was: Name, now: Name, author_id: Str = "ann") {
+  renames: List<Rename> = [Rename { was, now, author_id, at: Moment.epoch() }]
+  db.owners.put(id, Owner { ..Owner(now, Contact {}), renames })
+}
+
 fn sample_state() -> State {
   var sample = State {}
   sample.owners.insert("ada", Owner("Ada", Contact {}))
@@ -94,7 +99,7 @@ test "only an officer can set someone else's name" {
 test "only an officer adds, renames or removes an owner" {
   expect is_allowed(:outreach, db => db.owners.put("ada", Owner("Ada", Contact { phone: "1" })))
   expect is_only_for_officers(db => db.owners.put("ben", Owner("Ben", Contact {})))
-  expect is_only_for_officers(db => db.owners.put("ada", Owner("Ben", Contact {})))
+  expect is_only_for_officers(db => rename(edit db, "zoe", "Zoe", "Ben"))
   expect is_only_for_officers(db => db.owners.remove("zoe"))
 }
 
@@ -219,8 +224,37 @@ test "each change to a lease is added to its history" {
   })
 }
 
+test "each lease with a report about an owner tells of their rename, even a closed one" {
+  expect breaks("their rename", db => rename(edit db, "ada", "Ada", "Cal"))
+  expect breaks("their rename", db => {
+    rename(edit db, "ivy", "Ivy", "Cal")
+    log(edit db, :renamed("ivy", "Ivy", "Cal"), 2)
+  })
+
+  expect is_allowed(:officer, db => {
+    rename(edit db, "ivy", "Ivy", "Cal")
+    log(edit db, :renamed("ivy", "Ivy", "Cal"), 1, "hay")
+  })
+}
+
+test "a card keeps each of its renames, and no others" {
+  rule = "each of its renames"
+  expect breaks(rule, db => db.owners.put("zoe", Owner("Cal", Contact {})))
+  expect breaks(rule, db => rename(edit db, "zoe", "Zoe", "Cal", author_id: "bo"))
+  expect breaks(rule, db => rename(edit db, "zoe", "Zed", "Cal"))
+  expect breaks(rule, db => rename(edit db, "zoe", "Cal", "Zoe"))
+  expect breaks(rule, db => rename(edit db, "ben", "Cal", "Ben"))
+}
+
 test "the history tells of no change that wasn't made" {
-  event = each(Event.terms_issued, Event.closed(:approved), Event.reopened)
+  event = each(
+    Event.terms_issued,
+    Event.closed(:approved),
+    Event.reopened,
+    Event.renamed("ada", "Ada", "Cal"),
+    Event.renamed("ada", "Cal", "Ada"),
+    Event.renamed("ada", "Ada", "Ada"),
+  )
   expect breaks("wasn't made", db => log(edit db, event, 2))
   expect breaks("wasn't made", db => {
     revise(edit db)

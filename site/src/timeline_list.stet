@@ -23,6 +23,7 @@ pub view Timeline(items: [Item], subject: view(Item)) {
             :closed(:approved) => <b>"Closed as approved"</b>
             :closed(:dropped) => <b>"Dropped"</b>
             :reopened => <b>"Reopened"</b>
+            :renamed(_, was, now) => <b>"{was} was renamed {now}"</b>
             :reported(_, report) => <ReportText item={item} report={report}>
               subject(item)
             </ReportText>
