@@ -4,7 +4,6 @@
 The brief doesn't settle these. Each says what the app does today.
 
 - **Does correcting a tract's name, description or acreage change a lease's terms?** No, so answers stand. The consent form prints all three, so put whatever owners are agreeing to in the wording.
-- **May an officer rename an owner who has answered?** Yes, to correct a name. The card keeps its answers, even on a closed lease, and the history doesn't show the old name. So renaming a card for an heir gives them a consent that they never gave.
 - **Do an officer's invitations end when their account is disabled?** No. They stay on the Staff screen, where another officer can delete them.
 
 ## Who may do what
@@ -27,12 +26,15 @@ The brief doesn't settle these. Each says what the app does today.
 12. A lease closes with its tract's shares. Those, its terms and its ending are fixed until it's reopened.
 13. Each change to a lease adds an entry to its history that says what happened, and no entry tells of a change that wasn't made.
 14. An owner whose consent stands can withdraw it, unless the lease is closed as approved, and reopening it or putting them back never undoes that.
+15. No owner's name changes behind a recorded answer without that lease's history saying so.
 
 ## Other rules that a user would notice
 - A share is typed as a fraction or a whole percentage. Decimals are refused, since 0.333 is usually a rounded 1/3. So are commas, as in 1/2,592.
 - A share's denominator, and a tract's common one, can have up to 100 digits.
 - Percentages are rounded down to two places, so those on a screen may not add up to 100.
 - No two owners, and no two tracts, have the same name, whatever its capitals, spacing or style of apostrophe. Two that an earlier release let in stay as they are. A name that's already in the contact book means that person, and pasting it doesn't change their card.
+- Renaming an owner is for the same person, so their answers stand. Each report keeps the name that it was recorded under, and shows today's beside it if they differ. One that an earlier release saved keeps the name that it showed at the upgrade.
+- Each rename shows on the card, with both names, who made it and when. So it does in the history of every lease, open or closed, that has a report about that owner at the time. Deleting a card deletes its renames.
 - A pasted list has up to 500 owners. If one is wrong, none is saved.
 - Passing a share to heirs divides it equally. For unequal parts, correct the shares afterward.
 - If shares change while a lease is open, answers stand, and weigh what each owner holds now. Consent isn't inherited, but an heir's own earlier answer covers what they inherit. So a lease can meet its threshold with no new answer, even through the share of someone who had declined.

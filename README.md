@@ -34,6 +34,7 @@ Open http://127.0.0.1:8081 and sign in with those, as the first land officer. Ad
 | In every mutation, a lease closes with its tract's shares, and then those, its terms and its ending don't change until it's reopened. | That it can be reopened. Its tract's description and its owners' names aren't fixed. |
 | Every change of shares is counted. Closing a lease is refused unless the request has the current count of those, and of the lease's history. | That the page sends the counts for what it showed, and the same check on reopening. |
 | No mutation edits or erases the history, or signs an entry as someone else. Each change to a lease adds an entry that says what happened, and no entry tells of a change that wasn't made. | How the history is shown. |
+| In every mutation, a change to an owner's name is kept on their card, with both names, who made it and when, and is added to the history of every lease that has a report about them. | Working out from those entries which name each report was recorded under, and that no other lease gains one. |
 | No set of shares totals more than the whole. Setting a share gives exactly that fraction and changes nobody else's, and the arithmetic refuses it just when it wouldn't fit. | Reading a typed or pasted fraction, giving it to the owner who was named, and saving the result. |
 | Passing on a share takes its owner off the tract, and leaves the shares' total as it was. The arithmetic gives each heir an equal part, and changes nobody else's. | Finding the heirs by their names, and saving just what the arithmetic gave. |
 

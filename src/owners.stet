@@ -4,7 +4,8 @@ import unicode
 import server/backend { Tx, User }
 import ../share/spelling { look_of }
 import ./access
-import ./state { Contact, Owner, State }
+import ./history { Event }
+import ./state { Contact, Owner, Rename, State }
 import ./texts { Name }
 
 pub data Card { name: Name, contact: Contact = Contact {} }
@@ -24,9 +25,7 @@ export query one(user: User, db: State, id: Text) -> Card {
 
 export mutation add(edit db: State, edit tx: Tx, card: Card) -> Text {
   access.check_officer(tx, "add an owner")
-  id = tx.new_id()
-  save(edit db, id, card)
-  id
+  add_card(edit db, edit tx, card)
 }
 
 export mutation update(
@@ -39,7 +38,15 @@ export mutation update(
   saved = access.owner(db, user, id)
   card = change.over(card_of(user, saved))
   if card.name != saved.name { access.check_officer(tx, "change an owner's name") }
-  save(edit db, id, card)
+  check_name_is_free(db, id, card.name)
+  var renames = copy saved.renames
+  if card.name != saved.name {
+    renames.push(Rename { was: saved.name, now: card.name, author_id: tx.user_id, at: tx.now })
+    event = Event.renamed(id, saved.name, card.name)
+    db.add_to_histories(edit tx, db.leases_about(id), event)
+  }
+
+  db.owners.put(id, Owner { ..Owner(card.name, card.contact), renames })
   card
 }
 
@@ -63,18 +70,21 @@ pub fn id_of(db: State, name: Str) -> Text? {
 // An owner who is already in the book keeps the card that they have.
 pub fn find_or_add(edit db: State, edit tx: Tx, card: Card) -> Text {
   if id_of(db, card.name) is some(known_id) { return known_id }
+  add_card(edit db, edit tx, card)
+}
+
+fn add_card(edit db: State, edit tx: Tx, card: Card) -> Text {
   id = tx.new_id()
-  save(edit db, id, card)
+  check_name_is_free(db, id, card.name)
+  db.owners.insert(id, Owner(card.name, card.contact))
   id
 }
 
-fn save(edit db: State, id: Str, card: Card) {
-  if id_of(db, card.name) is some(other_id) and other_id != id {
+fn check_name_is_free(db: State, id: Str, name: Str) {
+  if id_of(db, name) is some(other_id) and other_id != id {
     fail calls.invalid(
-      "{card.name} is already in the contact book. If this is someone else, add a middle name or a year of birth.",
+      "{name} is already in the contact book. If this is someone else, add a middle name or a year of birth.",
       field: "name",
     )
   }
-
-  db.owners.put(id, Owner(card.name, card.contact))
 }

@@ -76,6 +76,22 @@ test "outreach staff correct contact details, but not a name" with test_tabs {
   })
 }
 
+test "the form says what renaming is for, and a renamed card can still be deleted" with test_tabs {
+  play(() => {
+    officer = signed_in("admin")
+    tab = officer.open_tab("/owners/{officer.send(Server.owners.add(Card { name: "Aad" }))}")
+    tab.click("Edit card")
+    expect tab.has_text(css("dialog"), "Renaming is for the same person")
+      and tab.has_text(css("dialog"), "An heir needs “Pass to heirs”")
+    tab.type("Name", "Ada")
+    tab.click("Save")
+    expect tab.texts(css(".timeline b")) == ["Aad was renamed Ada"]
+    tab.click("Delete card")
+    tab.click("Delete")
+    expect officer.send(Server.owners.list()).is_empty()
+  })
+}
+
 test "a card stays while a tract, a history or a closed lease has its owner" {
   play(() => {
     lease = propose_grazing()

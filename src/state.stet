@@ -71,6 +71,7 @@ pub data EntryIndexes { owner: store.Index<Text>, lease_and_owner: store.Index<(
 
 pub EntryIndexes is store.Indexes<EntryKey, Entry> {
   fn add_keys(edit self, key: EntryKey, entry: Entry) {
+    if entry.event is :renamed(renamed_id, _, _) { @owner.add(renamed_id) }
     :reported(owner_id, _) = entry.event else return
     @owner.add(owner_id)
     @lease_and_owner.add((key.0, owner_id))
@@ -297,12 +298,14 @@ fn State.has_refusal_after(self, lease_id: Str, version: Int, owner_id: Str, day
   reports.any(report => report.outcome is :declines | :withdraws and report.day > day)
 }
 
-// This looks only at the entries that are new since `before`.
+// Whether this lease has an entry for the event that's new since `before`.
 fn State.has_added(self, before: State, lease_id: Str, event: Event) -> Bool {
-  not @entries.all_changes(
-    before.entries,
-    (key, _, now) => key.0 != lease_id or now?.event != event,
-  )
+  claim result == any key: EntryKey {
+    key.0 == lease_id and before.entries.row(key) is none and @entries.row(key)?.event == event
+  }
+
+  @entries.keys_in(:under(lease_id))
+    .any(key => not before.entries.has(key) and @entries.get(key)?.event == event)
 }
 
 // Whether what this event tells of a lease has happened since `before`.
@@ -343,9 +346,11 @@ pub fn State.has_share(self, tract_id: Str, owner_id: Str) -> Bool {
 // The ids of the leases that have a report about this owner, oldest first.
 pub fn State.leases_about(self, owner_id: Str) -> List<Text> {
   // Both a rename and the rule that judges it call this, so a slip here would get past the rule.
-  claim every key: EntryKey {
-    if @entries.row(key)?.event is some(:reported(about, _)) and about == owner_id {
-      result.has(key.0)
+  claim every lease_id: Text {
+    result.has(lease_id) == any key: EntryKey {
+      key.0 == lease_id
+        and @entries.row(key)?.event is some(:reported(about, _) | :renamed(about, _, _))
+        and about == owner_id
     }
   }
 
@@ -423,6 +428,42 @@ pub fn State.add_entry(
     at: tx.now,
     event,
   })
+}
+
+// For a change that's made elsewhere, but alters what these leases show, whether open or closed.
+pub fn State.add_to_histories(edit self, edit tx: saved_state.Tx, lease_ids: [Text], event: Event) {
+  claim identical(self, State { ..old self, entries: @entries })
+  claim tx.user_id == (old tx).user_id and tx.role == (old tx).role and tx.now == (old tx).now
+  claim @adds_only(old self, event, tx.user_id)
+  claim every lease_id in lease_ids { @has_new_entry(old self, lease_id) }
+
+  for done, lease_id in lease_ids {
+    invariant @adds_only(old self, event, tx.user_id)
+    invariant every i in 0..done { @has_new_entry(old self, lease_ids[i]) }
+
+    version = @leases.get(lease_id)?.version() else panic("a lease is never deleted")
+    @add_entry(edit tx, lease_id, version, event)
+  }
+}
+
+// The earlier entries are as they were, and each new one tells of this event.
+spec fn State.adds_only(self, before: State, event: Event, author_id: Str) -> Bool {
+  every key: EntryKey {
+    if before.entries.row(key) is some(earlier) {
+      @entries.row(key) is some(entry) and identical(entry, earlier)
+    } else if @entries.row(key) is some(entry) {
+      entry.event == event
+        and entry.author_id == author_id
+        and @leases.row(key.0) is some(saved)
+        and entry.version == saved.version()
+    }
+  }
+}
+
+spec fn State.has_new_entry(self, before: State, lease_id: Str) -> Bool {
+  any key: EntryKey {
+    key.0 == lease_id and before.entries.row(key) is none and @entries.row(key) is not none
+  }
 }
 
 pub fn State.ownership_under(self, saved: Lease) -> Ownership {

@@ -77,3 +77,80 @@ test "a consent keeps the name that it was given under, and the rename is shown"
     expect tab.is_visible("Recorded for Ada Elk (now Ada Martin)")
   })
 }
+
+type Which = Int where 0 <= it < 2
+type Step = contact(owner: Which, lease: Which) | rename(owner: Which, spelling: Which) | revise
+type Steps = List<Step> where it.size <= 12
+
+// Gives the reports and the renames, oldest first.
+fn names_in(items: [Item]) -> List<Text> {
+  items.reversed().filter_map(item => match item.event {
+    :reported(_, _) => some("{item.owner_name}, now {item.name_today}")
+    :renamed(_, was, now) => some("{was} to {now}")
+    else => none
+  })
+}
+
+// A line of a history. A rename's `text` is complete, and a report's is the name at the time.
+data Told { owner: Which, lease: Which, text: Text, is_report: Bool }
+
+test "each report keeps its name, however reports and renames follow each other" (steps: Steps)
+    with scenarios {
+  set_time_limit(2m)
+  check_names(steps)
+}
+
+test "an owner is renamed and renamed back, with reports on two leases in between" with scenarios {
+  check_names([
+    :contact(0, 0), :contact(1, 0), :rename(0, 1), :contact(0, 1), :revise, :contact(0, 0),
+    :rename(1, 1), :rename(0, 0), :rename(0, 0), :contact(0, 1), :contact(1, 1), :rename(0, 1),
+  ])
+}
+
+fn check_names(steps: [Step]) {
+  play(() => {
+    first = propose_grazing()
+    (officer, spellings) = (first.officer, [["Ada", "Ada Elk"], ["Ben", "ben"]])
+    both = [copy first, propose_on(officer, first.tract_id)]
+    var names: List<Text> = ["Ada", "Ben"], told = List<Told>(), renames = List<(Which, Text)>()
+    ids = names.map(name => holding_of(officer, first.tract_id, name).owner_id)
+    for i, step in steps {
+      match step {
+        :contact(owner, lease) => {
+          answer(both[lease], :spoke, [names[owner]])
+          told.push(Told { owner, lease, text: names[owner], is_report: true })
+        }
+        :rename(owner, spelling) => {
+          name = spellings[owner][spelling]
+          edit_card(officer, ids[owner], card => { card.name = name })
+          if name == names[owner] { continue }
+          text = "{names[owner]} to {name}"
+          renames.push((owner, text))
+          for lease in 0..2 {
+            if told.any(it => it.owner == owner and it.lease == lease) {
+              told.push(Told { owner, lease, text, is_report: false })
+            }
+          }
+
+          names[owner] = name
+        }
+        :revise => first.revise(grazing("${i}"))
+      }
+    }
+
+    for which in 0..2 {
+      expect names_in(officer.send(Server.timeline.of_lease(both[which].id)))
+        == told.filter(it => it.lease == which).map(it => it.line(names))
+      expect names_in(officer.send(Server.timeline.of_owner(ids[which])))
+        == told.filter(it => it.owner == which and it.is_report).map(it => it.line(names))
+      expect officer.send(Server.timeline.renames_of(ids[which]))
+          .reversed()
+          .map(it => "{it.was} to {it.now}")
+        == renames.filter(it => it.0 == which).map(it => it.1)
+    }
+  })
+}
+
+fn Told.line(self, names: [Text]) -> Text {
+  if @is_report { "{@text}, now {names[@owner]}" } else { @text }
+}

@@ -3,6 +3,8 @@ import editing { Draft }
 import ../../src/owners { Card }
 import ./parts { Field, FormButtons, FormDialog }
 
+const renaming_hint = "Renaming is for the same person, whose answers stand, and the history shows both names. An heir needs “Pass to heirs”, on the tract's screen."
+
 pub view NewOwner(on.close) {
   var draft = Draft<Card>.blank()
 
@@ -33,18 +35,23 @@ pub view OwnerEditor(id: Str, card: Card, may_rename: Bool, on.close) {
         on.close()
       }
     >
-      <CardFields card={edit @draft} may_rename={may_rename}/>
+      <CardFields
+        card={edit @draft}
+        may_rename={may_rename}
+        name_hint={if may_rename { renaming_hint } else { "" }}
+      />
       <FormButtons label="Save" on.cancel={on.close()}/>
     </form>
   </FormDialog>
 }
 
-view CardFields(edit card: Draft<Card>, may_rename: Bool) {
+view CardFields(edit card: Draft<Card>, may_rename: Bool, name_hint: Str = "") {
   <Field
     label="Name"
     value={edit @card.name}
     required
     readonly={not may_rename}
+    hint={name_hint}
     autocomplete="off"
   />
   <div class="fields">

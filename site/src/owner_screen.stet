@@ -12,7 +12,7 @@ import ./layout { Office }
 import ./owner_forms { OwnerEditor }
 import ./parts { ShareText }
 import ./roster { StanceBadge }
-import ./timeline_list { Timeline }
+import ./timeline_list { OwnerHistory, Renames }
 
 view OwnerScreen(id: Text) at "/owners/{id}" in Office {
   live me = await Server.account.me()
@@ -20,6 +20,7 @@ view OwnerScreen(id: Text) at "/owners/{id}" in Office {
   live held = await Server.interests.of_owner(id)
   live consents = await Server.interests.consents_of(id)
   live items = await Server.timeline.of_owner(id)
+  live renames = await Server.timeline.renames_of(id)
   var is_editing = false
 
   <title>{@card.name}</title>
@@ -38,10 +39,11 @@ view OwnerScreen(id: Text) at "/owners/{id}" in Office {
   <section>
     <h2>"Contacts and answers"</h2>
     if @items.is_empty() { <p class="muted">"Nothing has been recorded yet."</p> }
-    <Timeline items={@items}>
-      view subject(item) { <a href="/leases/{item.lease_id}">{item.lease_title}</a> }
-    </Timeline>
+    <OwnerHistory items={@items}/>
   </section>
+  if not @renames.is_empty() {
+    <section><h2>"Changes of name"</h2><Renames renames={@renames}/></section>
+  }
   if @is_editing {
     <OwnerEditor id={id} card={@card} may_rename={@me.is_officer} on.close={@is_editing = false}/>
   }

@@ -1,19 +1,44 @@
 // Draws the history of a lease or of an owner.
 import locale
 import ../../src/history { Report }
-import ../../src/timeline { Item }
+import ../../src/timeline { Item, ShownRename }
 import ./words
 
 pub view LeaseHistory(lease_id: Str) {
   live items = Server.timeline.of_lease(lease_id)
 
   <Timeline items={@items else []}>
-    view subject(item) { {item.owner_name} }
+    view subject(item) { {names_of(item)} }
   </Timeline>
 }
 
-// `subject` draws who or what a report was about.
-pub view Timeline(items: [Item], subject: view(Item)) {
+pub view OwnerHistory(items: [Item]) {
+  <Timeline items={items}>
+    view subject(item) { <a href="/leases/{item.lease_id}">{item.lease_title}</a> }
+    view aside(item) {
+      if item.owner_name != item.name_today { <small>"Recorded for {names_of(item)}"</small> }
+    }
+  </Timeline>
+}
+
+pub view Renames(renames: [ShownRename]) {
+  <ol class="list timeline">
+    for i, rename in renames key i {
+      <li>
+        <div><RenameText was={rename.was} now={rename.now}/></div>
+        <Byline author={rename.author} at={rename.at}/>
+      </li>
+    }
+  </ol>
+}
+
+fn names_of(item: Item) -> Text {
+  if item.owner_name == item.name_today { return item.owner_name }
+  "{item.owner_name} (now {item.name_today})"
+}
+
+// `subject` draws who or what a report was about, and `aside` anything that goes under it.
+view Timeline(items: [Item], subject: view(Item), aside: view(Item)) {
   <ol class="list timeline">
     for item in items row_height 72 {
       <li>
@@ -23,13 +48,14 @@ pub view Timeline(items: [Item], subject: view(Item)) {
             :closed(:approved) => <b>"Closed as approved"</b>
             :closed(:dropped) => <b>"Dropped"</b>
             :reopened => <b>"Reopened"</b>
-            :renamed(_, was, now) => <b>"{was} was renamed {now}"</b>
-            :reported(_, report) => <ReportText item={item} report={report}>
-              subject(item)
-            </ReportText>
+            :renamed(_, was, now) => <RenameText was={was} now={now}/>
+            :reported(_, report) => {
+              <ReportText item={item} report={report}>subject(item)</ReportText>
+              aside(item)
+            }
           }
         </div>
-        <small class="muted byline">"{item.author} · {locale.date_time(item.at)}"</small>
+        <Byline author={item.author} at={item.at}/>
       </li>
     }
   </ol>
@@ -45,4 +71,10 @@ view ReportText(item: Item, report: Report, children: view()) {
     if report.follow_up is some(day) { ", to follow up on {locale.date(day)}" }
   </small>
   if not report.note.is_blank() { <p class="note">{report.note}</p> }
+}
+
+view RenameText(was: Str, now: Str) { <b>"{was} was renamed {now}"</b> }
+
+view Byline(author: Str, at: Moment) {
+  <small class="muted byline">"{author} · {locale.date_time(at)}"</small>
 }
