@@ -1,6 +1,7 @@
 import calls { Edit, Seen }
 import test_tabs { BrowserTab, css }
 import server/scenarios { kill, start, TestClient }
+import ./account { signed_in }
 import ./closing { close_as }
 import ./history { Report, report }
 import ./leases { carried_by, grazing, Proposal, propose_grazing, propose_on }
@@ -9,7 +10,8 @@ import ./outreach
 import ./owners { Card }
 import ./people { invited }
 import ./standings { answer, open_lease, outlook, page_of, standing }
-import ./tracts { holding_of }
+import ./state { Parcel }
+import ./tracts { add_tract, holding_of }
 
 test "a lease's history says who recorded what, and what has been set aside"
     with scenarios, test_tabs {
@@ -153,4 +155,42 @@ fn check_names(steps: [Step]) {
 
 fn Told.line(self, names: [Text]) -> Text {
   if @is_report { "{@text}, now {names[@owner]}" } else { @text }
+}
+
+fn edit_tract(client: TestClient, id: Str, make_edit: fn(edit Parcel)) {
+  was = client.send(Server.tracts.one(id)).parcel
+  var now = copy was
+  make_edit(edit now)
+  _ = client.send(Server.tracts.update(id, Edit.of(was, now)))
+}
+
+test "a change to a tract's description shows in the history of each of its leases"
+    with scenarios, test_tabs {
+  play(() => {
+    (officer, (pat, _)) = (signed_in("admin"), invited("pat", :officer))
+    creek = add_tract(officer, "Creek", [("Dee", "2/3"), ("Ben", "1/3")])
+    edit_tract(officer, creek, parcel => { parcel.location = "NE 1/4 Sec 14" })
+    (approved, open) = (propose_on(officer, creek), propose_on(officer, creek))
+    for lease in [copy approved, copy open] { answer(lease, :agrees, ["Dee"]) }
+    close_as(approved, :approved)
+    elsewhere = carried_by("Dee", "Butte")
+    approving = Server.closing.close(Seen.of(page_of(open).revision), :approved)
+
+    for _ in 0..2 {
+      edit_tract(pat, creek, parcel => { parcel.location = "NW 1/4 Sec 14" })
+    }
+
+    for lease in [copy approved, copy open] {
+      tab = open_history(lease)
+      expect tab.texts(css(".timeline .change"))
+        == ["Legal description: from “NE 1/4 Sec 14” to “NW 1/4 Sec 14”"]
+      expect tab.texts(css(".timeline b")).count(it => it == "The tract's details were changed")
+        == 1
+      expect tab.texts(css(".byline"))[0].starts_with("pat · Mar 1, 2027")
+      expect page_of(lease).summary.version == 1 and outlook(lease) == "2/3 met"
+    }
+
+    expect open_history(elsewhere).texts(css(".timeline b")) == ["Dee: Agreed", issued]
+    expect officer.send(approving) fails e and e.code == "changed_elsewhere"
+  })
 }
