@@ -2,6 +2,7 @@
 import time { Date }
 import ./lease { Ending, Lease }
 import ./poll { Stance }
+import ./state { Parcel }
 import ./texts { Name, Note }
 
 // `mistake` voids what has been recorded for an owner under the current terms.
@@ -24,6 +25,7 @@ pub type Event =
   | closed(Ending)
   | reopened
   | renamed(owner_id: Text, was: Name, now: Name)
+  | tract_changed(was: Parcel, now: Parcel)
 
 // `version` is the number of the terms that were current.
 pub data Entry { version: Int, author_id: Text, at: Moment, event: Event }

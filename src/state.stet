@@ -231,6 +231,17 @@ pub State is saved_state.Stored {
     kept_renames = tx.keeps_rule("a card keeps each of its renames, and no others", is_on_card)
     proved require kept_renames
 
+    is_parcel_told = tracts.all_changes(before.tracts, (id, was, now) => {
+      (some(earlier), some(later)) = (was, now) else return true
+      if later.parcel == earlier.parcel { return true }
+      event = Event.tract_changed(earlier.parcel, later.parcel)
+      before.leases_on(id).all(lease_id => after.has_added(before, lease_id, event))
+    })
+
+    kept_parcels =
+      tx.keeps_rule("each lease on a tract tells of a change to its details", is_parcel_told)
+    proved require kept_parcels
+
     has_happened = entries.all_changes(before.entries, (key, _, now) => {
       entry = now else return true
       if entry.event is :reported(_, _) { return true }
@@ -313,6 +324,9 @@ fn State.has_changed(self, before: State, lease_id: Str, saved: Lease, event: Ev
   match event {
     :renamed(id, was, now) =>
       was != now and before.owners.get(id)?.name == was and @owners.get(id)?.name == now
+    :tract_changed(was, now) => was != now
+      and before.tracts.get(saved.tract_id)?.parcel == was
+      and @tracts.get(saved.tract_id)?.parcel == now
     else => history.events_between(before.leases.get(lease_id), saved).has(event)
   }
 }
@@ -341,6 +355,13 @@ pub fn State.has_share(self, tract_id: Str, owner_id: Str) -> Bool {
   claim result == (@tracts.row(tract_id)?.ownership.parts.has(owner_id) == true)
 
   @tracts.get(tract_id) is some(tract) and tract.ownership.parts.has(owner_id)
+}
+
+// The ids of a tract's leases, open or closed.
+pub fn State.leases_on(self, tract_id: Str) -> List<Text> {
+  claim every id: Text { result.has(id) == (@leases.row(id)?.tract_id == tract_id) }
+
+  @leases.all_with_key(it => it.tract, tract_id).keys()
 }
 
 // The ids of the leases that have a report about this owner, oldest first.

@@ -246,6 +246,27 @@ test "a card keeps each of its renames, and no others" {
   expect breaks(rule, db => rename(edit db, "ben", "Cal", "Ben"))
 }
 
+test "each lease on a tract tells of a change to its details, even a closed one" {
+  was = Parcel { name: "Creek" }
+  now = each(
+    Parcel { name: "Butte" },
+    Parcel { ..was, location: "Sec 22" },
+    Parcel { ..was, acres: 40 },
+  )
+  (is_told_if_open, is_told_if_closed) = (each(false, true), each(false, true))
+  broken = broken_rule(:officer, db => {
+    db.tracts.put("creek", Tract { ..tract_of([("ada", "1/2")]), parcel: now })
+    if is_told_if_open { log(edit db, :tract_changed(was, now), 2) }
+    if is_told_if_closed { log(edit db, :tract_changed(was, now), 1, "hay") }
+  })
+
+  if is_told_if_open and is_told_if_closed {
+    expect broken is none
+  } else {
+    expect broken?.contains("its details") == true
+  }
+}
+
 test "the history tells of no change that wasn't made" {
   event = each(
     Event.terms_issued,
@@ -254,6 +275,9 @@ test "the history tells of no change that wasn't made" {
     Event.renamed("ada", "Ada", "Cal"),
     Event.renamed("ada", "Cal", "Ada"),
     Event.renamed("ada", "Ada", "Ada"),
+    Event.tract_changed(Parcel { name: "Creek" }, Parcel { name: "Butte" }),
+    Event.tract_changed(Parcel { name: "Butte" }, Parcel { name: "Creek" }),
+    Event.tract_changed(Parcel { name: "Creek" }, Parcel { name: "Creek" }),
   )
   expect breaks("wasn't made", db => log(edit db, event, 2))
   expect breaks("wasn't made", db => {

@@ -49,6 +49,7 @@ view Timeline(items: [Item], subject: view(Item), aside: view(Item)) {
             :closed(:dropped) => <b>"Dropped"</b>
             :reopened => <b>"Reopened"</b>
             :renamed(_, was, now) => <RenameText was={was} now={now}/>
+            :tract_changed(_, _) => <b>"The tract's details were changed"</b>
             :reported(_, report) => {
               <ReportText item={item} report={report}>subject(item)</ReportText>
               aside(item)
