@@ -3,7 +3,6 @@
 ## Open questions
 The brief doesn't settle these. Each says what the app does today.
 
-- **Does correcting a tract's name, description or acreage change a lease's terms?** No, so answers stand. The consent form prints all three, so put whatever owners are agreeing to in the wording.
 - **Do an officer's invitations end when their account is disabled?** No. They stay on the Staff screen, where another officer can delete them.
 
 ## Who may do what
@@ -26,7 +25,7 @@ The brief doesn't settle these. Each says what the app does today.
 12. A lease closes with its tract's shares. Those, its terms and its ending are fixed until it's reopened.
 13. Each change to a lease adds an entry to its history that says what happened, and no entry tells of a change that wasn't made.
 14. An owner whose consent stands can withdraw it, unless the lease is closed as approved, and reopening it or putting them back never undoes that.
-15. No owner's name changes behind a recorded answer without that lease's history saying so.
+15. No owner's name or tract's description changes behind a recorded answer without that lease's history saying so.
 
 ## Other rules that a user would notice
 - A share is typed as a fraction or a whole percentage. Decimals are refused, since 0.333 is usually a rounded 1/3. So are commas, as in 1/2,592.
@@ -41,6 +40,7 @@ The brief doesn't settle these. Each says what the app does today.
 - An owner who is taken off a tract stops counting. If they're put back, so is their answer.
 - A withdrawal counts at once, in a dropped lease's figures too, and the rules for dates apply to it.
 - Only the current shares are kept, and not a record of who changed them.
+- Answers stand when a tract's name, description or acreage is changed. Each change shows in the history of all the leases that it has then, open or closed, with the old and new values, who made it and when. If the land itself is different, the officer has to change the terms.
 - A tract can be deleted only while it has no owners or leases, and a card only while its owner has no share and is in no lease's record.
 - The officer enters each lease's threshold, as "at least" or "more than" a part of the whole tract. The app doesn't know which the law requires. A share with no listed owner never counts as consent.
 - A lease that its listed owners can't carry, but the unlisted share could, says "Needs unlisted owners" and not "Out of reach".

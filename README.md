@@ -31,10 +31,11 @@ Open http://127.0.0.1:8081 and sign in with those, as the first land officer. Ad
 | Unless the lease is approved, the withdrawal of a standing consent is accepted, whatever has become of the lease or the share. That's if its date is in range and not before any consent of theirs to those terms, it comes from an up-to-date screen, and it plans no follow-up. | That the card offers it, and that it then counts and outlasts a reopening or a new share. |
 | No mutation saves a consent if the owner is already on record as declining or withdrawing on a later day, under the same terms. A void doesn't change that. | The other rules about dates. The date is whatever staff enter, so the form also has them confirm that a consent came after a no. |
 | No mutation approves a lease whose threshold isn't met. | That one which meets it can be approved. |
-| In every mutation, a lease closes with its tract's shares, and then those, its terms and its ending don't change until it's reopened. | That it can be reopened. Its tract's description and its owners' names aren't fixed. |
+| In every mutation, a lease closes with its tract's shares, and then those, its terms and its ending don't change until it's reopened. | That it can be reopened. Its tract's description and its owners' names aren't fixed, and a dropped lease still takes withdrawals. |
 | Every change of shares is counted. Closing a lease is refused unless the request has the current count of those, and of the lease's history. | That the page sends the counts for what it showed, and the same check on reopening. |
 | No mutation edits or erases the history, or signs an entry as someone else. Each change to a lease adds an entry that says what happened, and no entry tells of a change that wasn't made. | How the history is shown. |
 | In every mutation, a change to an owner's name is kept on their card, with both names, who made it and when, and is added to the history of every lease that has a report about them. | Working out from those entries which name each report was recorded under, and that no other lease gains one. |
+| In every mutation, a change to a tract's name, description or acreage is added to the history of each of its leases, with the old and new values. | That the page shows each value that changed. |
 | No set of shares totals more than the whole. Setting a share gives exactly that fraction and changes nobody else's, and the arithmetic refuses it just when it wouldn't fit. | Reading a typed or pasted fraction, giving it to the owner who was named, and saving the result. |
 | Passing on a share takes its owner off the tract, and leaves the shares' total as it was. The arithmetic gives each heir an equal part, and changes nobody else's. | Finding the heirs by their names, and saving just what the arithmetic gave. |
 

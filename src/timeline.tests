@@ -194,3 +194,25 @@ test "a change to a tract's description shows in the history of each of its leas
     expect officer.send(approving) fails e and e.code == "changed_elsewhere"
   })
 }
+
+test "the tract's form says when to ask again, and the history has each detail that changed"
+    with scenarios, test_tabs {
+  play(() => {
+    lease = carried_by("Dee")
+    tab = lease.officer.open_tab("/tracts/{lease.tract_id}")
+    tab.click("Edit tract")
+    expect tab.has_text(css("dialog"), "its owners must be asked again, by a change of terms")
+    tab.type("Name or number", "Butte")
+    tab.type("Size in acres", "79.501")
+    tab.click("Save")
+    edit_tract(lease.officer, lease.tract_id, parcel => { parcel.acres = 79.502 })
+    later = propose_on(lease.officer, lease.tract_id)
+
+    expect open_history(lease).texts(css(".timeline .change")) == [
+      "Size: from “79.501 acres” to “79.502 acres”",
+      "Name or number: from “Creek” to “Butte”",
+      "Size: from blank to “79.501 acres”",
+    ]
+    expect open_history(later).texts(css(".timeline b")) == [issued]
+  })
+}

@@ -71,11 +71,15 @@ export mutation update(
   change: Edit<Parcel>,
 ) -> Parcel {
   access.check_officer(tx, "change a tract")
-  var tract = access.tract(db, user, id)
-  tract.parcel = change.over(tract.parcel)
-  check_name_is_free(db, id, tract.parcel.name)
-  db.tracts.put(id, tract)
-  tract.parcel
+  saved = access.tract(db, user, id)
+  parcel = change.over(saved.parcel)
+  check_name_is_free(db, id, parcel.name)
+  if parcel != saved.parcel {
+    db.add_to_histories(edit tx, db.leases_on(id), :tract_changed(saved.parcel, parcel))
+  }
+
+  db.tracts.put(id, Tract { ..saved, parcel })
+  parcel
 }
 
 export mutation remove(user: User, edit db: State, edit tx: Tx, id: Text) {

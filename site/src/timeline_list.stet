@@ -1,6 +1,7 @@
 // Draws the history of a lease or of an owner.
 import locale
 import ../../src/history { Report }
+import ../../src/state { Parcel }
 import ../../src/timeline { Item, ShownRename }
 import ./words
 
@@ -49,7 +50,7 @@ view Timeline(items: [Item], subject: view(Item), aside: view(Item)) {
             :closed(:dropped) => <b>"Dropped"</b>
             :reopened => <b>"Reopened"</b>
             :renamed(_, was, now) => <RenameText was={was} now={now}/>
-            :tract_changed(_, _) => <b>"The tract's details were changed"</b>
+            :tract_changed(was, now) => <TractChange was={was} now={now}/>
             :reported(_, report) => {
               <ReportText item={item} report={report}>subject(item)</ReportText>
               aside(item)
@@ -75,6 +76,21 @@ view ReportText(item: Item, report: Report, children: view()) {
 }
 
 view RenameText(was: Str, now: Str) { <b>"{was} was renamed {now}"</b> }
+
+view TractChange(was: Parcel, now: Parcel) {
+  <b>"The tract's details were changed"</b>
+  <ChangedDetail label="Name or number" was={was.name} now={now.name}/>
+  <ChangedDetail label="Legal description" was={was.location} now={now.location}/>
+  <ChangedDetail label="Size" was={words.acreage(was)} now={words.acreage(now)}/>
+}
+
+view ChangedDetail(label: Str, was: Str, now: Str) {
+  if was != now { <small class="change">"{label}: from {quoted(was)} to {quoted(now)}"</small> }
+}
+
+fn quoted(detail: Str) -> Text {
+  if detail.is_empty() { "blank" } else { "“{detail}”" }
+}
 
 view Byline(author: Str, at: Moment) {
   <small class="muted byline">"{author} · {locale.date_time(at)}"</small>

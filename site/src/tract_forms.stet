@@ -36,6 +36,9 @@ pub view TractEditor(tract: TractPage, on.close) {
       }
     >
       <ParcelFields parcel={edit @draft}/>
+      <p class="muted">
+        "Answers stand, and each lease's history shows the change. If the land itself is different, its owners must be asked again, by a change of terms."
+      </p>
       <FormButtons label="Save" on.cancel={on.close()}/>
     </form>
   </FormDialog>

@@ -7,8 +7,10 @@ import ../../src/state { Parcel }
 // Joins whichever of these aren't blank.
 pub fn dotted(facts: [Text]) -> Text { facts.filter(fact => not fact.is_blank()).join(" · ") }
 
-pub fn whereabouts(parcel: Parcel) -> Text {
-  dotted([parcel.location, parcel.acres.map(acres => "{locale.number(acres)} acres") else ""])
+pub fn whereabouts(parcel: Parcel) -> Text { dotted([parcel.location, acreage(parcel)]) }
+
+pub fn acreage(parcel: Parcel) -> Text {
+  parcel.acres.map(acres => "{locale.number(acres)} acres") else ""
 }
 
 // A threshold such as two thirds is given as a fraction, since no percentage is exactly that.
