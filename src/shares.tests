@@ -3,7 +3,7 @@ import test_tabs { css }
 import server/scenarios
 import ../share/fraction { fraction }
 import ./account { signed_in }
-import ./leases { propose_grazing }
+import ./leases { propose_grazing, propose_on }
 import ./main { play }
 import ./people { invited }
 import ./standings { answer, bar_pieces, outlook }
@@ -188,5 +188,19 @@ test "an heir is whoever was typed, whatever else is in the contact book" with t
     creek = add_tract(officer, "Creek", [("Ada", "1/2")])
     type_heirs(officer, creek, [if name.has(',') { "\"{name}\"" } else { "{name}" }])
     expect roster(officer, creek) == ["{name} 1/2"]
+  })
+}
+
+test "a comma is part of an heir's name" with test_tabs {
+  play(() => {
+    officer = signed_in("admin")
+    creek = add_tract(officer, "Creek", [("Ada", "1/2"), ("Sam Elk", "1/4"), ("Ben", "1/4")])
+    lease = propose_on(officer, creek)
+    answer(lease, :agrees, ["Sam Elk"])
+    type_heirs(officer, creek, ["Sam Elk, Jr.", "Elk, Mary"])
+    expect roster(officer, creek) == ["Ben 1/4", "Elk, Mary 1/4", "Sam Elk 1/4", "Sam Elk, Jr. 1/4"]
+    expect outlook(lease).starts_with("1/4 ")
+    expect officer.send(Server.owners.list()).map(it => Text(it.card.name))
+      == ["Ada", "Sam Elk", "Ben", "Sam Elk, Jr.", "Elk, Mary"]
   })
 }
