@@ -1,5 +1,5 @@
 import tasks
-import test_tabs { css }
+import test_tabs { BrowserTab, css }
 import server/scenarios
 import ../share/fraction { fraction }
 import ./account { signed_in }
@@ -153,11 +153,16 @@ test "a share needs heirs who are other people, each named once" {
   })
 }
 
-// Passes Ada's share on through the page, typing each heir's name and pressing Enter.
-fn type_heirs(officer: scenarios.TestClient, tract_id: Str, names: [Str]) {
+fn open_heirs_form(officer: scenarios.TestClient, tract_id: Str) -> BrowserTab {
   tab = officer.open_tab("/tracts/{tract_id}")
   tab.click("Change Ada")
   tab.click("Pass to heirs")
+  tab
+}
+
+// Passes Ada's share on through the page, typing each heir's name and pressing Enter.
+fn type_heirs(officer: scenarios.TestClient, tract_id: Str, names: [Str]) {
+  tab = open_heirs_form(officer, tract_id)
   for name in names {
     tab.type("Heirs", name)
     tab.press_in("Heirs", "enter")
@@ -186,7 +191,8 @@ test "an heir is whoever was typed, whatever else is in the contact book" with t
     ])
     _ = add_tract(officer, "Ridge", [("Joann Elk, Jr.", "1/4"), (`Joann "Jo" Elk`, "1/4")])
     creek = add_tract(officer, "Creek", [("Ada", "1/2")])
-    type_heirs(officer, creek, [if name.has(',') { "\"{name}\"" } else { "{name}" }])
+    is_quoted = name.has(',') and each(false, true)
+    type_heirs(officer, creek, [if is_quoted { "\"{name}\"" } else { "{name}" }])
     expect roster(officer, creek) == ["{name} 1/2"]
   })
 }
@@ -203,4 +209,42 @@ test "a comma is part of an heir's name" with test_tabs {
     expect officer.send(Server.owners.list()).map(it => Text(it.card.name))
       == ["Ada", "Sam Elk", "Ben", "Sam Elk, Jr.", "Elk, Mary"]
   })
+}
+
+type Way = typed | key_by_key | pasted | left_in_the_field | pasted_together(separator: Str)
+
+test "each name is one heir, however it's punctuated and however it's entered" with test_tabs {
+  set_time_limit(5m)
+  ways: [Way] = [
+    :typed, :key_by_key, :pasted, :left_in_the_field,
+    :pasted_together("\n"), :pasted_together("\r\n"), :pasted_together("\t"),
+    :pasted_together("; "),
+  ]
+  way = ways[each(0..ways.size)]
+  names = ["Elk, Mary", "Elk,Ann, III", "Sam Elk, Jr.", `Wi "Jo" O'Neil-Day, Sr.`]
+  play(() => {
+    officer = signed_in("admin")
+    _ = add_tract(officer, "Butte", [("Sam Elk", "1/4"), ("Elk, Mary Ann", "1/4")])
+    creek = add_tract(officer, "Creek", [("Ada", "1/2")])
+    tab = open_heirs_form(officer, creek)
+    if way is :pasted_together(separator) {
+      tab.paste("Heirs", names.join(separator))
+    } else {
+      for name in names { enter_heir(tab, name, way) }
+    }
+
+    tab.click("Divide equally")
+    expect roster(officer, creek) == names.map(name => "{name} 1/8")
+    expect officer.send(Server.owners.list()).size == 3 + names.size
+  })
+}
+
+fn enter_heir(tab: BrowserTab, name: Str, way: Way) {
+  match way {
+    :key_by_key => for key in name.chars { tab.press_in("Heirs", "{key}") }
+    :pasted => tab.paste("Heirs", name)
+    else => tab.type("Heirs", name)
+  }
+
+  if way is :left_in_the_field { tab.focus("Cancel") } else { tab.press_in("Heirs", "enter") }
 }
