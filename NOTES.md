@@ -36,6 +36,7 @@ The brief doesn't settle these. Each says what the app does today.
 - Each rename shows on the card, with both names, who made it and when. So it does in the history of every lease, open or closed, that has a report about that owner at the time. Deleting a card deletes its renames.
 - A pasted list has up to 500 owners. If one is wrong, none is saved.
 - Passing a share to heirs divides it equally. For unequal parts, correct the shares afterward.
+- A comma is part of an heir's name, typed or pasted. Enter, a line break, a tab, a semicolon or leaving the field ends the name, and quotation marks around the whole of it are dropped.
 - If shares change while a lease is open, answers stand, and weigh what each owner holds now. Consent isn't inherited, but an heir's own earlier answer covers what they inherit. So a lease can meet its threshold with no new answer, even through the share of someone who had declined.
 - An owner who is taken off a tract stops counting. If they're put back, so is their answer.
 - A withdrawal counts at once, in a dropped lease's figures too, and the rules for dates apply to it.

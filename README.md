@@ -50,7 +50,8 @@ The proofs cover calls that don't panic. They take Stet's store at its word, inc
 ## Reading the code
 Start at src/state.stet, which has the tables and their rules, and src/access.stet. The arithmetic is in share/fraction.stet and in src/ownership, history, poll and fewest.stet, none of which touches the store. src/consent.stet says what the claims mean by consent. src/routes.stet lists the files that the page calls, and the page starts in site/src/app.stet.
 
-The page uses Stet's look, data tables, prose diff, dialogs, tabs, menus, toasts, tooltips and comboboxes. The share bar is written by hand, since there's no part for charts. Three parts that might fit were left out:
+The page uses Stet's look, data tables, prose diff, dialogs, tabs, menus, toasts, tooltips and comboboxes. The share bar is written by hand, since there's no part for charts. Four parts that might fit were left out:
+- MultiSelect ends a typed name at a comma, and can't be told not to, so the heirs are entered in a plain combobox.
 - The data table's grid saves edits to existing rows, where a pasted list adds rows and has to be accepted whole.
 - Uploads aren't used, since signed forms stay in the office's files and a list is pasted as text.
 - Shortcuts aren't used, since a screen has only a few commands.

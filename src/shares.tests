@@ -1,5 +1,5 @@
 import tasks
-import test_tabs { BrowserTab, css }
+import test_tabs { BrowserTab, css, role }
 import server/scenarios
 import ../share/fraction { fraction }
 import ./account { signed_in }
@@ -247,4 +247,36 @@ fn enter_heir(tab: BrowserTab, name: Str, way: Way) {
   }
 
   if way is :left_in_the_field { tab.focus("Cancel") } else { tab.press_in("Heirs", "enter") }
+}
+
+test "heirs are picked, corrected and removed, and the form says whose answers count"
+    with test_tabs {
+  play(() => {
+    officer = signed_in("admin")
+    creek = add_tract(officer, "Creek", [("Ada", "1/2"), ("Sam Elk, Sr.", "1/4")])
+    tab = open_heirs_form(officer, creek)
+    expect tab.has_text(css("dialog"), "has already answered keeps that answer for their larger")
+    tab.click("Divide equally")
+    expect tab.has_text(css("dialog"), "Name at least one heir.")
+
+    tab.type("Heirs", "Tȟa")
+    tab.paste("Heirs", "šúŋke\nFay\n\nFay\nGsu\n{"x".repeat(101)}")
+    tab.click("Divide equally")
+    expect tab.has_text(css("dialog"), "Enter a name of up to 100 characters.")
+    tab.press_in("Heirs", "backspace")
+    tab.type("Heirs", "sam")
+    if each(false, true) {
+      tab.click(role(:option, "Sam Elk, Sr."))
+    } else {
+      for key in ["down", "enter"] { tab.press_in("Heirs", key) }
+    }
+
+    tab.click("Remove Fay")
+    tab.click("Correct Gsu")
+    expect tab.value("Heirs") == "Gsu"
+    tab.type("Heirs", "Gus")
+    expect tab.has_text(css("dialog"), "Each heir gets 1/6 of the tract.")
+    tab.click("Divide equally")
+    expect roster(officer, creek) == ["Sam Elk, Sr. 5/12", "Gus 1/6", "Tȟašúŋke 1/6"]
+  })
 }

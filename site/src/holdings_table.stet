@@ -7,8 +7,9 @@ import widgets/dialog
 import widgets/menus
 import ../../src/shares
 import ../../src/tracts { Holding, TractPage }
+import ./heirs_form { HeirsForm }
 import ./parts { ShareText }
-import ./share_forms { HeirsForm, ShareEditor }
+import ./share_forms { ShareEditor }
 
 data Row { holding: Holding, weight: F64 }
 

@@ -1,8 +1,7 @@
-// The forms that add, correct or pass on one share of a tract.
-import calls
+// The forms that add or correct one share of a tract.
 import editing { Draft }
 import text_search
-import widgets/combobox { Option }
+import widgets/combobox
 import ../../share/spelling { look_of }
 import ../../src/owners
 import ../../src/shares
@@ -81,56 +80,4 @@ pub view ShareEditor(tract_id: Str, holding: Holding, on.close) {
       <FormButtons label="Save" on.cancel={on.close()}/>
     </form>
   </FormDialog>
-}
-
-pub view HeirsForm(tract_id: Str, holding: Holding, on.close) {
-  live decision = calls.deciding_on(holding)
-  var typed = ""
-  var heirs = List<Option>()
-  live book = Server.owners.list()
-  live names = (@book else []).map(owner => Text(owner.card.name))
-  live matches = heirs_to_offer(@typed, @names.filter(known => known != holding.name), @heirs)
-
-  <FormDialog title="Pass {holding.name}'s {holding.share} to heirs" on.close={on.close()}>
-    // allow(unchecked-edit): The heirs start empty, and the share is checked as it was seen.
-    <form
-      on.submit={
-        await Server.shares.pass_on(tract_id, @decision.seen, form)
-        on.close()
-      }
-    >
-      <p>
-        "Pick each heir from the contact book, or type a new name and press Enter. A comma starts another name, so put quotation marks around one like \"Sam Elk, Jr.\""
-      </p>
-      <combobox.MultiSelect
-        name="heirs"
-        aria-label="Heirs"
-        chosen={@heirs}
-        options={@matches.map(name => Option { value: name, label: name })}
-        allows_custom={true}
-        on.search={@typed = value}
-        on.change={@heirs = value}
-      />
-      <p role="status">
-        if not @heirs.is_empty() {
-          <b>"Each heir gets {holding.share.divided_by(@heirs.size)} of the tract. "</b>
-        }
-        "Consent isn't inherited, so each heir answers for themselves."
-      </p>
-      <FormButtons label="Divide equally" on.cancel={on.close()}/>
-    </form>
-  </FormDialog>
-}
-
-// Enter picks the first that isn't chosen yet, so that has to be the name that was typed, and not a
-// longer one that has it inside.
-fn heirs_to_offer(typed: Str, names: [Text], chosen: [Option]) -> List<Text> {
-  name = Text(typed.trim().strip_prefix("\"")?.strip_suffix("\"") else typed.trim())
-  matches = names.filter(known => text_search.contains(known, name))
-  if name.is_empty() { return matches }
-  if matches.is_empty() or chosen.any(heir => heir.value == name) { return [] }
-
-  var offered = matches.filter(known => known != name)
-  offered.insert(0, name)
-  offered
 }

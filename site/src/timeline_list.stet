@@ -85,7 +85,9 @@ view TractChange(was: Parcel, now: Parcel) {
 }
 
 view ChangedDetail(label: Str, was: Str, now: Str) {
-  if was != now { <small class="change">"{label}: from {quoted(was)} to {quoted(now)}"</small> }
+  if was != now {
+    <small class="change">"{label}: from {quoted(was)} to {quoted(now)}"</small>
+  }
 }
 
 fn quoted(detail: Str) -> Text {
