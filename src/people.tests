@@ -1,5 +1,6 @@
+import random
 import test_tabs { css, open_tab }
-import server/scenarios { TestClient, anonymous, checkpoint, wait }
+import server/scenarios { TestClient, anonymous, checkpoint, kill, start, wait }
 import ./account { mailed_code, signed_in }
 import ./main { play }
 import ./people
@@ -110,4 +111,103 @@ test "disabling or demoting an officer deletes the invitations that they sent la
     expect staff_names(admin) == ["Land officer", "pat", "kim", "max"]
     expect joins(send_invitation(admin, "lee", role)) and not joins(lees)
   })
+}
+
+const senders: [Str] = ["pat", "sky"]
+const guests: [Str] = ["kim", "lee", "max"]
+
+type Sender = Int where 0 <= it < 2
+type Guest = Int where 0 <= it < 3
+
+type Step =
+  | invite(Sender, Guest, Role)
+  | accept(Guest)
+  | delete(Guest)
+  | set_role(Sender, Role)
+  | set_disabled(Sender, Bool)
+  | crash
+
+type Steps = List<Step> where it.size <= 16
+type Place = outside | invited_by(Sender) | joined
+
+// Takes the steps on the server and in a plain model. Then every link that's left is tried.
+fn check_invitations(steps: [Step]) {
+  play(() => {
+    admin = signed_in("admin")
+    ids = senders.map(name => invited(name, :officer).1)
+    var is_officer = [true, true], is_enabled = [true, true]
+    var places = List.filled(3, Place.outside), codes = List<Text?>.filled(3, none)
+    for step in steps + [:accept(0), :accept(1), :accept(2)] {
+      match step {
+        :invite(sender, guest, role) => {
+          if not is_officer[sender] or not is_enabled[sender] or places[guest] is :joined {
+            continue
+          }
+
+          codes[guest] = send_invitation(signed_in(senders[sender]), guests[guest], role)
+          places[guest] = :invited_by(sender)
+        }
+        :accept(guest) => if codes[guest].take() is some(code) {
+          expect joins(code) == (places[guest] is :invited_by(_))
+          if places[guest] is :invited_by(_) { places[guest] = :joined }
+        }
+        :delete(guest) => if places[guest] is :invited_by(_) {
+          admin.send(Server.people.withdraw(id_of(admin, guests[guest])))
+          places[guest] = :outside
+        }
+        :set_role(sender, role) => {
+          admin.send(Server.people.set_role(ids[sender], role))
+          is_officer[sender] = role is :officer
+        }
+        :set_disabled(sender, is_disabled) => {
+          admin.send(Server.people.set_disabled(ids[sender], is_disabled))
+          is_enabled[sender] = not is_disabled
+        }
+        :crash => {
+          kill()
+          start([])
+        }
+      }
+
+      listed = staff_names(admin)
+      for guest, name in guests {
+        if places[guest] is :invited_by(by) and not (is_officer[by] and is_enabled[by]) {
+          places[guest] = :outside
+        }
+
+        expect listed.has(name) == (places[guest] is not :outside)
+      }
+    }
+  })
+}
+
+test "an invitation works just while its last sender has stayed an active officer" (steps: Steps)
+    with scenarios {
+  set_time_limit(2m)
+  check_invitations(steps)
+}
+
+// Generated lists seldom send an invitation twice before they dismiss one of its senders.
+test "that holds through a long run of invitations too" with scenarios {
+  set_time_limit(2m)
+  var rng = random.new(u64(each(0..4)))
+  var steps = List<Step>()
+  for _ in 0..6 {
+    for _ in 0..4 {
+      steps.push(:invite(rng.below(2), rng.below(3), Role.all[rng.below(2)]))
+    }
+
+    sender = rng.below(2)
+    steps.push(
+      if rng.below(2) == 0 { :set_role(sender, :outreach) } else { :set_disabled(sender, true) }
+    )
+    for either in 0..2 {
+      steps += [:set_role(either, :officer), :set_disabled(either, false)]
+    }
+
+    others: [Step] = [:accept(rng.below(3)), :delete(rng.below(3)), :crash]
+    steps.push(others[rng.below(3)])
+  }
+
+  check_invitations(steps)
 }
