@@ -3,7 +3,6 @@
 ## Open questions
 The brief doesn't settle these. Each says what the app does today.
 
-- **Do an officer's invitations end when their account is disabled?** No. They stay on the Staff screen, where another officer can delete them.
 
 ## Who may do what
 - **A visitor** sees only the sign-in form. Nobody joins without an officer's invitation, and owners have no accounts.
@@ -26,6 +25,7 @@ The brief doesn't settle these. Each says what the app does today.
 13. Each change to a lease adds an entry to its history that says what happened, and no entry tells of a change that wasn't made.
 14. An owner whose consent stands can withdraw it, unless the lease is closed as approved, and reopening it or putting them back never undoes that.
 15. No owner's name or tract's description changes behind a recorded answer without that lease's history saying so.
+16. Nobody joins on the invitation of someone who is no longer an active officer, apart from invitations that an earlier release sent.
 
 ## Other rules that a user would notice
 - A share is typed as a fraction or a whole percentage. Decimals are refused, since 0.333 is usually a rounded 1/3. So are commas, as in 1/2,592.
@@ -61,4 +61,5 @@ The brief doesn't settle these. Each says what the app does today.
 - If an owner has ever said no to the current terms, the form has staff confirm that a consent came after that, or that the no was recorded by mistake. The server takes their word.
 - A follow-up ends when anything newer is recorded for that owner and lease, or the terms change, and isn't listed while the lease is closed. A contact with an earlier date doesn't end it, or become the last contact, unless it's an answer or a void, or plans a follow-up of its own.
 - Consent forms are printed only for undecided owners. The spreadsheet writes 1/4 as "1 in 4", so that it isn't taken for a date.
+- Disabling or demoting an officer deletes their unaccepted invitations, for good. An invitation belongs to whoever sent it last. Accepted ones stay, and so do those that an earlier release sent, unless they've been sent again.
 - The first officer's name is "Land officer". To have a real name in the history, invite that person as an officer.

@@ -41,11 +41,11 @@ Open http://127.0.0.1:8081 and sign in with those, as the first land officer. Ad
 
 The proofs cover calls that don't panic. They take Stet's store at its word, including that a later entry gets a later id. Those about mutations say nothing of what an earlier release saved.
 
-**Checked at run time.** Two rules are checked on every change, and aren't proved: only an officer sets a colleague's name, and no owner or tract that's on record is deleted. Shares are checked against the whole wherever they're built or read from the disk, which is what that proof rests on. A start checks that no entry from another release is about terms that haven't been issued. Reducing a fraction checks, on every call, that nothing was left over.
+**Checked at run time.** Four rules are checked on every change, and aren't proved: only an officer sets a colleague's name, an invitation isn't put down to anyone but the officer who sent it, nobody joins if that sender is no longer an active officer, and no owner or tract that's on record is deleted. Shares are checked against the whole wherever they're built or read from the disk, which is what that proof rests on. A start checks that no entry from another release is about terms that haven't been issued. Reducing a fraction checks, on every call, that nothing was left over.
 
 **Checked by the compiler.** The server never calls the two functions that round a share, and reads contact details only through one that takes a signed-in user.
 
-**Only tested.** That goes for everything on the page, and for keeping records from outsiders. Visitors and former staff have to be refused by every route but those for signing in, and to get the same replies whatever an owner's contact details and answer are. src/model.tests compares the server with a plain model of a lease. Other tests cover stale screens, simultaneous saves, lost replies and crashes, and a tract of 1,000 owners on the built server.
+**Only tested.** That goes for everything on the page, and for keeping records from outsiders. Visitors and former staff have to be refused by every route but those for signing in, and to get the same replies whatever an owner's contact details and answer are. src/model.tests compares the server with a plain model of a lease, and src/people.tests with one of whose invitations are deleted. Other tests cover stale screens, simultaneous saves, lost replies and crashes, and a tract of 1,000 owners on the built server.
 
 ## Reading the code
 Start at src/state.stet, which has the tables and their rules, and src/access.stet. The arithmetic is in share/fraction.stet and in src/ownership, history, poll and fewest.stet, none of which touches the store. src/consent.stet says what the claims mean by consent. src/routes.stet lists the files that the page calls, and the page starts in site/src/app.stet.
@@ -63,5 +63,5 @@ For a hosting service, run `stet release --verify --target x86_64-linux-gnu` and
 - HOST=0.0.0.0 serves other machines, and PORT is 8080 by default. HOSTS lists the names that people call it by, separated by commas, such as notes.example.com or a router's nas.lan or nas.fritz.box. The server refuses any other, apart from an address or a local name such as localhost.
 - STET_BEHIND_PROXY=https says that a proxy in front of it handles TLS. With no proxy, as on a local network, set it to `none`. Passwords and cookies then travel unencrypted.
 - DATA is the folder that it saves in, which has to be on a disk that lasts. After the first start, set DATA_THERE=1, so that it won't start empty if that disk is missing. Back it up with `out/backup --from FOLDER --to NEW_FOLDER`, and never with cp. Do that before an upgrade too, since an earlier release may refuse what a later one has saved.
-- ADMIN_EMAIL and ADMIN_PASSWORD add a land officer. Use an address that's yours, since its mail can reset the password. If no officer can sign in, a new address adds another. Any officer can demote or disable the others.
+- ADMIN_EMAIL and ADMIN_PASSWORD add a land officer. Use an address that's yours, since its mail can reset the password. If no officer can sign in, a new address adds another. Any officer can demote or disable the others, which deletes their unaccepted invitations.
 - SMTP is the mail relay's HOST:PORT, and SMTP_LOGIN is user:password@HOST if it needs a login. MAIL_FROM is the sender's address, and SITE_URL is where a mail's links lead.

@@ -1,4 +1,5 @@
 import random
+import tasks
 import test_tabs { css, open_tab }
 import server/scenarios { TestClient, anonymous, checkpoint, kill, start, wait }
 import ./account { mailed_code, signed_in }
@@ -110,6 +111,38 @@ test "disabling or demoting an officer deletes the invitations that they sent la
     expect since.outgoing_calls("MAIL").is_empty() and not joins(lees)
     expect staff_names(admin) == ["Land officer", "pat", "kim", "max"]
     expect joins(send_invitation(admin, "lee", role)) and not joins(lees)
+  })
+}
+
+test "an invitee who was disabled or given another role is deleted too" with scenarios {
+  play(() => {
+    (admin, (pat, pat_id)) = (signed_in("admin"), invited("pat", :officer))
+    for name in ["lee", "max"] { _ = send_invitation(pat, name, :outreach) }
+    admin.send(Server.people.set_disabled(id_of(admin, "lee"), true))
+    admin.send(Server.people.set_role(id_of(admin, "max"), :officer))
+    admin.send(Server.people.set_disabled(pat_id, true))
+    expect staff_names(admin) == ["Land officer", "pat"]
+  })
+}
+
+test "no invitation outlives a dismissal that races with its sending or acceptance" with scenarios {
+  set_time_limit(2m)
+  play(() => {
+    (admin, (pat, pat_id)) = (signed_in("admin"), invited("pat", :officer))
+    accepting = Server.reset.set_password(send_invitation(pat, "kim", :officer), "a-password")
+    dismissing =
+      each(Server.people.set_disabled(pat_id, true), Server.people.set_role(pat_id, :outreach))
+    replies = simulate(only: [], () => {
+      tasks.map_index(3, i => match i {
+        0 => pat.post_call(Server.people.invite("lee", "lee@example.com", :officer))
+        1 => anonymous().post_call(accepting)
+        else => admin.post_call(dismissing)
+      })
+    })
+
+    expect replies[2].status() == 200
+    expect not admin.send(Server.people.list()).any(it => it.is_invited)
+    expect staff_names(admin).has("kim") == (replies[1].status() == 200)
   })
 }
 

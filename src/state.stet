@@ -78,12 +78,22 @@ pub EntryIndexes is store.Indexes<EntryKey, Entry> {
   }
 }
 
+pub data InviterIndexes { officer: store.Index<Text> }
+
+pub InviterIndexes is store.Indexes<Text, Text> {
+  fn add_keys(edit self, _invitee_id: Text, officer_id: Text) { @officer.add(officer_id) }
+}
+
 pub type State {
   pub names: store.Table<Text, Name> = store.Table(),  // the staff's, by user id
   pub owners: store.Table<Text, Owner, store.InMemory, OwnerIndexes> = store.Table(),
   pub tracts: store.Table<Text, Tract, store.InMemory, TractIndexes> = store.Table(),
   pub leases: store.Table<Text, Lease, store.InMemory, LeaseIndexes> = store.Table(),
   pub entries: store.Table<EntryKey, Entry, store.InMemory, EntryIndexes> = store.Table(),
+
+  // Who last sent each unaccepted invitation, by the invitee's id. An earlier release's have no
+  // row.
+  pub inviters: store.Table<Text, Text, store.InMemory, InviterIndexes> = store.Table(),
 }
 
 pub State is store.Tables
@@ -107,11 +117,23 @@ pub State is saved_state.Stored {
   // This runs after every change, and nothing is saved if a rule is broken. Each `keeps_rule` is
   // also proved for every mutation.
   fn rules(before: State, after: State, edit tx: saved_state.Tx) {
-    State { names, owners, tracts, leases, entries } = after
+    State { names, owners, tracts, leases, entries, inviters } = after
     is_officer = tx.role >= Role.officer.rank()
 
     only_own_name = names.all_changes(before.names, (member_id, _, _) => member_id == tx.user_id)
     tx.guard_rule("only an officer can set someone else's name", only_own_name or is_officer)
+
+    is_own_invitation = inviters.all_new_values(
+      before.inviters,
+      officer_id => officer_id,
+      officer_id => is_officer and officer_id == tx.user_id,
+    )
+    tx.guard_rule("an invitation belongs to the officer who sent it", is_own_invitation)
+
+    // An invitee's first change is the one in which they accept.
+    is_vouched_for = before.inviters.get(tx.user_id)
+      .map(officer_id => is_active_officer(tx.members.get(officer_id)))
+    tx.guard_rule("nobody joins on a former officer's invitation", is_vouched_for else true)
 
     same_owners = owners.all_changes(before.owners, (_, was, now) => was?.name == now?.name)
     kept_owners =
@@ -288,6 +310,10 @@ pub State is saved_state.Stored {
       consent.has_only_issued_versions(after)
     }
   }
+}
+
+fn is_active_officer(member: members.Member?) -> Bool {
+  member is some(found) and not found.disabled and found.role >= Role.officer.rank()
 }
 
 fn State.is_asking(self, lease_id: Str, version: Int, owner_id: Str) -> Bool {

@@ -96,6 +96,24 @@ test "only an officer can set someone else's name" {
   expect is_only_for_officers(db => db.names.put("bo", "Bo"))
 }
 
+test "an invitation belongs to the officer who sent it" {
+  expect is_only_for_officers(db => db.inviters.put("cy", "ann"))
+  expect breaks("who sent it", db => db.inviters.put("cy", "bo"))
+}
+
+test "nobody joins on a former officer's invitation" {
+  var before = sample_state(), tx = saved_state.fake_tx("ann", Moment.epoch(), 0)
+  before.inviters.put("ann", "bo")
+  var after = copy before
+  after.inviters.remove("ann")
+  saved_state.run_rules(before, after, edit tx)
+  expect tx.broken_rule is some(rule) and "{rule}".contains("former officer")
+
+  bo = members.Member { id: "bo", name: "bo@example.com", role: Role.officer.rank() }
+  expect is_active_officer(bo) and not is_active_officer(members.Member { ..bo, disabled: true })
+  expect not is_active_officer(members.Member { ..bo, role: Role.outreach.rank() })
+}
+
 test "only an officer adds, renames or removes an owner" {
   expect is_allowed(:outreach, db => db.owners.put("ada", Owner("Ada", Contact { phone: "1" })))
   expect is_only_for_officers(db => db.owners.put("ben", Owner("Ben", Contact {})))

@@ -37,7 +37,7 @@ view PeopleScreen() at "/staff" in Office {
       </select>
     </label>
     <p class="muted">
-      "A land officer can change any lease, and can demote or disable any other officer, including you."
+      "A land officer can change any lease, and can demote or disable any other officer, including you. That deletes any invitations of theirs that haven't been accepted."
     </p>
     <button class="primary">"Invite"</button>
   </form>
