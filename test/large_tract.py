@@ -99,6 +99,28 @@ def check_longest_list_of_heirs():
         raise SystemExit("An heir was accepted twice.")
 
 
+def check_changes_behind_many_leases(count=500):
+    """A rename and a change to the tract each add an entry to every one of these leases."""
+    parcel = {"name": "Busy", "location": "a" * 200}
+    tract_id = call("tracts/add", parcel=parcel)
+    call("shares/add", tract_id=tract_id, name="Dee", share="2/3")
+    [dee] = call("tracts/one", id=tract_id)["holdings"]
+    threshold = {"comparison": "more_than", "share": str(THRESHOLD)}
+    terms = {"title": "Hay", "lessee": "Ranch", "wording": "word " * 10_000, "threshold": threshold}
+    for _ in range(count):
+        lease_id = call("leases/propose", tract_id=tract_id, terms=terms, issued_on=DAY)
+        asked = {"lease_id": lease_id, "version": 1, "owner_id": dee["owner_id"], "answer_count": 0}
+        call("outreach/record", asked=asked, report={"outcome": "agrees", "method": "mail", "day": DAY})
+
+    card = call("owners/one", id=dee["owner_id"])
+    call("owners/update", id=dee["owner_id"], change={"was": card, "now": card | {"name": "D" * 100}})
+    call("tracts/update", id=tract_id, change={"was": parcel, "now": parcel | {"location": "b" * 200}})
+    consents = call("interests/consents_of", id=dee["owner_id"])
+    reports = call("timeline/of_owner", id=dee["owner_id"])
+    assert len(consents) == count and [report["owner_name"] for report in reports] == ["Dee"] * count
+    assert all(len(call("timeline/of_lease", id=consent["lease_id"])) == 4 for consent in consents)
+
+
 with tempfile.TemporaryDirectory() as folder:
     settings = {"DATA": f"{folder}/data", "ADMIN_EMAIL": LOGIN["email"], "ADMIN_PASSWORD": LOGIN["password"]}
     server = subprocess.Popen([os.environ["PROGRAM"]], env=os.environ | settings)
@@ -110,6 +132,7 @@ with tempfile.TemporaryDirectory() as folder:
         answers = record_answers(lease_id)
         check_figures(call("standings/one", id=lease_id), shares, answers)
         check_longest_list_of_heirs()
+        check_changes_behind_many_leases()
     finally:
         server.terminate()
         server.wait()
