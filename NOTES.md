@@ -1,8 +1,7 @@
 # Notes
 
 ## Open questions
-The brief doesn't settle these. Each says what the app does today.
-
+- **Should a lease's history show a rename from before its first report about that owner?** Today it doesn't, since no recorded answer had the old name. The card shows it. That could matter if a consent form was printed before the rename and comes back after it.
 
 ## Who may do what
 - **A visitor** sees only the sign-in form. Nobody joins without an officer's invitation, and owners have no accounts.
@@ -33,7 +32,7 @@ The brief doesn't settle these. Each says what the app does today.
 - Percentages are rounded down to two places, so those on a screen may not add up to 100.
 - No two owners, and no two tracts, have the same name, whatever its capitals, spacing or style of apostrophe. Two that an earlier release let in stay as they are. A name that's already in the contact book means that person, and pasting it doesn't change their card.
 - Renaming an owner is for the same person, so their answers stand. Each report keeps the name that it was recorded under, and shows today's beside it if they differ. One that an earlier release saved keeps the name that it showed at the upgrade.
-- Each rename shows on the card, with both names, who made it and when. So it does in the history of every lease, open or closed, that has a report about that owner at the time. Deleting a card deletes its renames.
+- Each rename shows on the card, with both names, who made it and when. It's also in the history of every lease, open or closed, that has a report about that owner at the time. Deleting a card deletes its renames.
 - A pasted list has up to 500 owners. If one is wrong, none is saved.
 - Passing a share to heirs divides it equally. For unequal parts, correct the shares afterward.
 - A comma is part of an heir's name, typed or pasted. Enter, a line break, a tab, a semicolon or leaving the field ends the name, and quotation marks around the whole of it are dropped.

@@ -45,7 +45,7 @@ The proofs cover calls that don't panic. They take Stet's store at its word, inc
 
 **Checked by the compiler.** The server never calls the two functions that round a share, and reads contact details only through one that takes a signed-in user.
 
-**Only tested.** That goes for everything on the page, and for keeping records from outsiders. Visitors and former staff have to be refused by every route but those for signing in, and to get the same replies whatever an owner's contact details and answer are. src/model.tests compares the server with a plain model of a lease, and src/people.tests with one of whose invitations are deleted. Other tests cover stale screens, simultaneous saves, lost replies and crashes, and a tract of 1,000 owners on the built server.
+**Only tested.** That goes for everything on the page, and for keeping records from outsiders. Visitors and former staff have to be refused by every route but those for signing in, and to get the same replies whatever an owner's contact details and answer are. src/model.tests compares the server with a plain model of a lease, and src/people.tests does the same for which invitations are deleted. Other tests cover stale screens, simultaneous saves, lost replies and crashes, and on the built server a tract of 1,000 owners and one of 500 leases.
 
 ## Reading the code
 Start at src/state.stet, which has the tables and their rules, and src/access.stet. The arithmetic is in share/fraction.stet and in src/ownership, history, poll and fewest.stet, none of which touches the store. src/consent.stet says what the claims mean by consent. src/routes.stet lists the files that the page calls, and the page starts in site/src/app.stet.
