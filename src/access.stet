@@ -75,7 +75,7 @@ pub fn lease_history(db: State, _user: User, id: Str) -> List<(EntryKey, Entry)>
   db.entries.all().under(id).reversed().to_list()
 }
 
-// The newest comes first, whichever lease it's about.
+// Their reports and renames. The newest comes first, whichever lease it's in.
 pub fn owner_history(db: State, _user: User, id: Str) -> List<(EntryKey, Entry)> {
   db.entries.all_with_key(it => it.owner, id).to_list().sorted_by(((key, _)) => key.1).reversed()
 }

@@ -4,7 +4,6 @@ import unicode
 import server/backend { Tx, User }
 import ../share/spelling { look_of }
 import ./access
-import ./history { Event }
 import ./state { Contact, Owner, Rename, State }
 import ./texts { Name }
 
@@ -42,8 +41,7 @@ export mutation update(
   var renames = copy saved.renames
   if card.name != saved.name {
     renames.push(Rename { was: saved.name, now: card.name, author_id: tx.user_id, at: tx.now })
-    event = Event.renamed(id, saved.name, card.name)
-    db.add_to_histories(edit tx, db.leases_about(id), event)
+    db.add_to_histories(edit tx, db.leases_about(id), :renamed(id, saved.name, card.name))
   }
 
   db.owners.put(id, Owner { ..Owner(card.name, card.contact), renames })

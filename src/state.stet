@@ -91,8 +91,7 @@ pub type State {
   pub leases: store.Table<Text, Lease, store.InMemory, LeaseIndexes> = store.Table(),
   pub entries: store.Table<EntryKey, Entry, store.InMemory, EntryIndexes> = store.Table(),
 
-  // Who last sent each unaccepted invitation, by the invitee's id. An earlier release's have no
-  // row.
+  // Who last sent each unaccepted invitation, by the invitee's id. An earlier release didn't say.
   pub inviters: store.Table<Text, Text, store.InMemory, InviterIndexes> = store.Table(),
 }
 
@@ -131,9 +130,12 @@ pub State is saved_state.Stored {
     tx.guard_rule("an invitation belongs to the officer who sent it", is_own_invitation)
 
     // An invitee's first change is the one in which they accept.
-    is_vouched_for = before.inviters.get(tx.user_id)
-      .map(officer_id => is_active_officer(tx.members.get(officer_id)))
-    tx.guard_rule("nobody joins on a former officer's invitation", is_vouched_for else true)
+    is_vouched_for = match before.inviters.get(tx.user_id) {
+      some(officer_id) => is_active_officer(tx.members.get(officer_id))
+      none => true
+    }
+
+    tx.guard_rule("nobody joins on a former officer's invitation", is_vouched_for)
 
     same_owners = owners.all_changes(before.owners, (_, was, now) => was?.name == now?.name)
     kept_owners =
