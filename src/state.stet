@@ -308,6 +308,16 @@ pub State is saved_state.Stored {
     })
 
     checks.guard_rule("each entry is about terms that have been issued", is_issued and stays_issued)
+
+    // This step is for a start, when every entry is new.
+    proved require every key: EntryKey {
+      if checks.have_passed()
+          and before.entries.row(key) is none
+          and after.entries.row(key) is some(entry) {
+        after.leases.row(key.0) is some(saved) and entry.version <= saved.version()
+      }
+    }
+
     proved require if consent.has_only_issued_versions(before) and checks.have_passed() {
       consent.has_only_issued_versions(after)
     }
