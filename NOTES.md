@@ -1,12 +1,13 @@
 # Notes
 
 ## Open questions
-- **Should a lease's history show a rename from before its first report about that owner?** Today it doesn't, since no recorded answer had the old name. The card shows it. That could matter if a consent form was printed before the rename and comes back after it.
+- **Should a form that's signed on the very day of a withdrawal count?** Today it does if it's recorded afterward, and staff confirm that it came after the no. That's the existing rule for a consent and a "no" with one date. The server can't tell such a form from the one that was withdrawn.
+- **Should reopening keep the approved record of consent?** Today it's discarded, and the next approval makes a new one. The history still has every signature, so print the record before reopening if the office needs that copy.
 
 ## Who may do what
 - **A visitor** sees only the sign-in form. Nobody joins without an officer's invitation, and owners have no accounts.
-- **Outreach staff** see every tract, owner and lease. They record contacts and answers, and correct an owner's contact details.
-- **A land officer** can do all that. Only an officer enters owners, tracts and shares, proposes a lease, changes its terms, closes or reopens it, and manages accounts. There can be several officers, and any of them can change any lease.
+- **Outreach staff** see every tract, owner and lease. They record contacts, answers and signatures, print a record of consent, and correct an owner's contact details.
+- **A land officer** can do all that. Only an officer enters owners, tracts and shares, names or ends a representative, proposes a lease, changes its terms, closes or reopens it, and manages accounts. There can be several officers, and any of them can change any lease.
 
 ## Rules that always hold
 1. Shares are added as exact fractions. No decision rests on a rounded number.
@@ -16,7 +17,7 @@
 5. Changing any of the terms, including the threshold, sets aside all earlier answers, even if the old wording is later put back.
 6. Nothing is recorded against old wording, or on a lease that's closed as approved. On a dropped lease, or for someone with no share in the tract, only the withdrawal of a standing consent is recorded.
 7. Earlier wording and a lease's history are never edited or erased, and each entry names who recorded it.
-8. A lease is closed as approved only if its threshold is met.
+8. No lease becomes approved unless owners whose signatures stand, on its current terms, hold enough to meet its threshold.
 9. Nobody outside the office sees an owner's contact details or answers.
 10. A consent that arrives late never undoes a later day's "no". It's refused if the owner has since declined or withdrawn under the same terms, even if their record has been voided.
 11. A lease isn't closed from a screen that lacks part of its history, or that shows old shares.
@@ -25,6 +26,8 @@
 14. An owner whose consent stands can withdraw it, unless the lease is closed as approved, and reopening it or putting them back never undoes that.
 15. No owner's name or tract's description changes behind a recorded answer without that lease's history saying so.
 16. Nobody joins on the invitation of someone who is no longer an active officer, apart from invitations that an earlier release sent.
+17. A signature is recorded only for the person entitled to sign, and never outlives its owner's withdrawal.
+18. An approved lease's record of consent reads the same until it's reopened, whatever else changes.
 
 ## Other rules that a user would notice
 - A share is typed as a fraction or a whole percentage. Decimals are refused, since 0.333 is usually a rounded 1/3. So are commas, as in 1/2,592.
@@ -32,33 +35,40 @@
 - Percentages are rounded down to two places, so those on a screen may not add up to 100.
 - No two owners, and no two tracts, have the same name, whatever its capitals, spacing or style of apostrophe. Two that an earlier release let in stay as they are. A name that's already in the contact book means that person, and pasting it doesn't change their card.
 - Renaming an owner is for the same person, so their answers stand. Each report keeps the name that it was recorded under, and shows today's beside it if they differ. One that an earlier release saved keeps the name that it showed at the upgrade.
-- Each rename shows on the card, with both names, who made it and when. It's also in the history of every lease, open or closed, that has a report about that owner at the time. Deleting a card deletes its renames.
+- Each rename shows on the card, with both names, who made it and when. It's also in the history of every lease, open or closed, that has a report about that owner at the time. One from before a lease's first report about them stays on the card alone. Deleting a card deletes its renames, and its changes of representative.
 - A pasted list has up to 500 owners. If one is wrong, none is saved.
 - Passing a share to heirs divides it equally. For unequal parts, correct the shares afterward.
 - A comma is part of an heir's name, typed or pasted. Enter, a line break, a tab, a semicolon or leaving the field ends the name, and quotation marks around the whole of it are dropped.
-- If shares change while a lease is open, answers stand, and weigh what each owner holds now. Consent isn't inherited, but an heir's own earlier answer covers what they inherit. So a lease can meet its threshold with no new answer, even through the share of someone who had declined.
-- An owner who is taken off a tract stops counting. If they're put back, so is their answer.
+- If shares change while a lease is open, answers and signatures stand, and weigh what each owner holds now. Consent isn't inherited, but an heir's own earlier answer covers what they inherit. So a lease can meet its threshold with no new answer, even through the share of someone who had declined.
+- An owner who is taken off a tract stops counting. If they're put back, so is their answer, with its signature.
 - A withdrawal counts at once, in a dropped lease's figures too, and the rules for dates apply to it.
-- Only the current shares are kept, and not a record of who changed them.
+- Only the current shares are kept, and not a record of who changed them. A signature keeps the share that its owner held when it was recorded.
 - Answers stand when a tract's name, description or acreage is changed. Each change shows in the history of all the leases that it has then, open or closed, with the old and new values, who made it and when. If the land itself is different, the officer has to change the terms.
 - A tract can be deleted only while it has no owners or leases, and a card only while its owner has no share and is in no lease's record.
 - The officer enters each lease's threshold, as "at least" or "more than" a part of the whole tract. The app doesn't know which the law requires. A share with no listed owner never counts as consent.
 - A lease that its listed owners can't carry, but the unlisted share could, says "Needs unlisted owners" and not "Out of reach".
-- The fewest owners are those with the largest undecided shares, and a tie goes by name.
+- Every yes counts as consenting, but only the signed share makes a lease "met". If the consenting share is enough and the signed share isn't, it reads "Awaiting signatures".
+- The fewest owners are those with the largest undecided shares or, on a lease that's awaiting signatures, the largest that are awaiting signature. A tie goes by name. A long list shows its first five, and says how many more there are.
 - "Tried, no reply" doesn't make an owner reached. After a change of terms, everyone is "Not reached" again.
-- A spoken yes counts. Staff record how an answer came, and no signature is required.
+- On "Agrees", staff have to choose whether they hold a signed form. A signed consent has the day it was signed, its signer, and where it's filed, which is a line that can't be blank. Any other yes is "Awaiting signature". A no needs no paper.
+- A later spoken yes leaves a signature standing, and of two signatures the last recorded stands. A withdrawal, a void or new terms end it, and a spoken yes doesn't revive it.
+- An owner has at most one representative, a guardian or an executor, who alone can sign for them. Each change has a date that isn't in the future, though it may be before an earlier change's. It stays on the card, with who made it and when.
+- A signature is refused if it's dated before the date of the last change of representative that was made, or if one was made after staff opened "Record". Signatures already recorded stand, and keep their signer's name.
+- A record of consent has no contact details or notes, and is a draft unless the lease is approved. It gives the time of approval in UTC, so that it reads the same on any device.
+- Consents that an earlier release saved are unsigned. A lease that it approved stays approved, but has no record of consent unless it's reopened.
 - Only a consent can be withdrawn, and an owner who has agreed withdraws and doesn't decline.
 - Someone who withdraws counts with those who decline, and isn't among the fewest who could meet the threshold. Either may agree later.
 - Anyone on the staff can void a mistaken record, with a reason. The owner goes back to "Not reached", and no earlier consent returns.
 - A report can't be dated before the current terms or in the future, which the server takes to mean a day that hasn't begun anywhere.
 - The server has no time zone, so for part of each day it accepts tomorrow's date, though the form doesn't offer it. A consent with that date has to be voided before a no can be recorded today, or else the no waits a day.
-- An answer can't be dated before the one that stands.
+- An answer can't be dated before the one that stands, except that a signed form may be dated before a yes. The yes with the latest date still stands, so a withdrawal can't be dated before that. A yes that has been voided doesn't count.
 - A consent can't be dated before a "no" that has been voided, since a void doesn't say which record was the mistake. Staff ask the owner again.
 - Of a consent and a "no" with the same date, the one recorded last stands.
 - A lease's first terms may be dated in the past. Later ones take the day that they're issued.
 - Once the terms have changed, the form has staff confirm which version an owner agreed to or declined.
 - If an owner has ever said no to the current terms, the form has staff confirm that a consent came after that, or that the no was recorded by mistake. The server takes their word.
 - A follow-up ends when anything newer is recorded for that owner and lease, or the terms change, and isn't listed while the lease is closed. A contact with an earlier date doesn't end it, or become the last contact, unless it's an answer or a void, or plans a follow-up of its own.
-- Consent forms are printed only for undecided owners. The spreadsheet writes 1/4 as "1 in 4", so that it isn't taken for a date.
+- Consent forms are printed for owners who are undecided or awaiting signature. Each is addressed to the signer, at the address on the owner's card.
+- The spreadsheet has the signature that stands, and the history has them all. The spreadsheet writes 1/4 as "1 in 4", so that it isn't taken for a date.
 - Disabling or demoting an officer deletes their unaccepted invitations, for good. An invitation belongs to whoever sent it last. Accepted ones stay, and so do those that an earlier release sent, unless they've been sent again.
 - The first officer's name is "Land officer". To have a real name in the history, invite that person as an officer.
