@@ -9,7 +9,7 @@ import ./closing { close_as, Revision }
 import ./history { Outcome, Report, report }
 import ./leases { day, grazing, Proposal }
 import ./main { play }
-import ./outreach
+import ./outreach { Paper, SignedForm }
 import ./owners { Card }
 import ./pasting
 import ./people { invited }
@@ -51,6 +51,7 @@ test "nobody outside the office can tell what an owner's contact details are" wi
     )
     proposal = propose_to(officer, "Ada")
     for outsider in outsiders { try_officers_calls(outsider, proposal, refused_with: 401) }
+    expect outsiders.all(outsider => try_recording(outsider, proposal) == 401)
     accept_an_invitation(officer)
   })
 }
@@ -64,7 +65,7 @@ test "nobody outside the office can tell how an owner answered, or whether they 
     proposal = propose_to(officer, "Ada")
     asked = Seen.of(standing(proposal, "Ada").question)
     consent = Report { ..report(:agrees, "02-20"), note: "Form on file", follow_up: day("03-09") }
-    agreeing = Server.outreach.record(asked, consent)
+    agreeing = Server.outreach.record(asked, consent, :signed(SignedForm { filed_in: "Drawer 4" }))
     declining = Server.outreach.record(asked, report(:declines))
     _ = if is_silence_the_other {
       worlds.secretly(owner: officer, outsiders: outsiders, () => officer.post_call(agreeing))
@@ -94,6 +95,7 @@ test "only officers can tell what a colleague's email address is" with scenarios
       () => officer.post_call(Server.people.invite("Ann", "amy@example.com", :outreach)),
     )
     try_officers_calls(bo, proposal, refused_with: 403)
+    expect try_recording(bo, proposal) == 200
   })
 }
 
@@ -122,11 +124,17 @@ fn propose_to(officer: TestClient, name: Str) -> Proposal {
   Proposal { officer, tract_id, id }
 }
 
-// This and the next send the calls whose arguments two_worlds can't make up.
+// This and the next two send the calls whose arguments two_worlds can't make up.
 fn accept_an_invitation(officer: TestClient) {
   since = checkpoint()
   officer.send(Server.people.invite("Cy", "cy@example.com", :outreach))
   anonymous().send(Server.reset.set_password(mailed_code("cy", since), "a-password"))
+}
+
+fn try_recording(client: TestClient, proposal: Proposal) -> Int {
+  asked = Seen.of(standing(proposal, "Ada").question)
+  paper = Paper.signed(SignedForm { filed_in: "Drawer 4" })
+  client.post_call(Server.outreach.record(asked, report(:agrees), paper)).status()
 }
 
 fn try_officers_calls(outsider: TestClient, proposal: Proposal, refused_with: Int) {
@@ -187,7 +195,7 @@ fn work_on_a_lease(officer: TestClient, caller: TestClient, name: Str) {
   _ = officer.send(Server.shares.change(proposal.tract_id, holding.owner_id, correction))
   for outcome in [Outcome.spoke, :agrees, :withdraws, :mistake] {
     asked = Seen.of(standing(proposal, name).question)
-    caller.send(Server.outreach.record(asked, Report { ..report(outcome), note: name }))
+    caller.send(Server.outreach.record(asked, Report { ..report(outcome), note: name }, :unsigned))
   }
 
   close_as(proposal, :dropped)

@@ -6,7 +6,7 @@ fn ids_needed(votes: Poll) -> Text? {
 
 test "the largest undecided shares are chosen, and the earlier of two that tie" {
   held: List<(u64, Stance)> = [
-    (1, :reached), (4, :withdrew), (1, :not_reached), (3, :reached), (3, :agrees),
+    (1, :reached), (4, :withdrew), (1, :not_reached), (3, :reached), (3, :awaiting_signature),
   ]
   expect ids_needed(poll_of(:at_least, "1/4", held)) == ""
   expect ids_needed(poll_of(:at_least, "1/2", held)) == "3"
@@ -30,7 +30,7 @@ test "it matches trying every group" (
     for i, (parts, stance) in held {
       is_asked = stance is :reached | :not_reached and (group >> i) % 2 == 1
       if is_asked { size += 1 }
-      if is_asked or stance is :agrees { sum += parts }
+      if is_asked or stance is :awaiting_signature | :signed { sum += parts }
     }
 
     if sum > target or (sum == target and comparison is :at_least) { sizes.push(size) }

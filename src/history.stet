@@ -2,6 +2,7 @@
 import time { Date }
 import ./lease { Ending, Lease }
 import ./poll { Stance }
+import ./signing { Signature }
 import ./state { Parcel }
 import ./texts { Name, Note }
 
@@ -10,13 +11,14 @@ pub type Outcome = no_reply | spoke | agrees | declines | withdraws | mistake
 
 pub type Method = phone | visit | office | mail | email
 
-// What someone on the staff says happened with an owner.
+// What someone on the staff says happened with an owner. Only a consent can have a `signature`.
 pub data Report {
   outcome: Outcome,
   method: Method,
   day: Date,
   note: Note = "",
   follow_up: Date? = none,
+  signature: Signature? = none,
 }
 
 pub type Event =
@@ -63,7 +65,8 @@ pub fn reports_under(entries: [Entry], owner_id: Str, version: Int) -> List<Repo
 // Where an owner stands after these reports, which are oldest first.
 pub fn stance(reports: [Report]) -> Stance {
   // They consent if they've said so and nothing since has taken it back, and in no other case.
-  claim (result is :agrees) == ends_in_consent(reports)
+  claim (result is :awaiting_signature | :signed) == ends_in_consent(reports)
+  claim (result is :signed) == ends_in_signature(reports)
 
   // Likewise for a no, so someone who has refused is never counted on as undecided.
   claim (result is :declines) == ends_in(reports, :declines)
@@ -72,7 +75,7 @@ pub fn stance(reports: [Report]) -> Stance {
   decided_at =
     reports.find_last_where(report => report.outcome.is_decisive()) else return progress(reports)
   match reports[decided_at].outcome {
-    :agrees => :agrees
+    :agrees => if signed_consent(reports) is none { :awaiting_signature } else { :signed }
     :declines => :declines
     :withdraws => :withdrew
     else => progress(reports[decided_at..])
@@ -83,10 +86,30 @@ fn progress(reports: [Report]) -> Stance {
   if reports.any(report => report.outcome is :spoke) { :reached } else { :not_reached }
 }
 
-// The report that an owner's stance rests on, or none if they're undecided.
+// The consent whose signature stands, which is the last that was recorded with one.
+pub fn signed_consent(reports: [Report]) -> Report? {
+  last = try reports.last_where(report => match report.outcome {
+    :agrees => report.signature is not none
+    else => report.outcome.is_decisive()
+  })
+
+  if last.outcome is :agrees { last } else { none }
+}
+
+// The report that an owner's stance rests on, or none if they're undecided. A signed form may be
+// older than the yes before it, so of several yeses in a row, that's the one with the latest date.
 pub fn standing_answer(reports: [Report]) -> Report? {
-  latest = try reports.last_where(report => report.outcome.is_decisive())
-  if latest.outcome is :mistake { none } else { latest }
+  var found: Report? = none
+  for report in reports {
+    match report.outcome {
+      :no_reply | :spoke => {}
+      :mistake => found = none
+      :agrees if found is some(yes) and yes.outcome is :agrees and report.day < yes.day => {}
+      else => found = report
+    }
+  }
+
+  found
 }
 
 // The report that staff go on from. An older contact that's written up late doesn't take its place,
@@ -120,11 +143,11 @@ pub fn last_refusal(reports: [Report]) -> Date? {
 
 // Why this can't be recorded for an owner who has this stance, or none if it can.
 pub table objection(current: Stance, outcome: Outcome) -> Str? {
-  :agrees      | :withdraws => none
-  _            | :withdraws => "They have no consent to withdraw."
-  :agrees      | :declines  => "They had agreed, so record that they withdraw their consent."
-  :not_reached | :mistake   => "There's nothing recorded for them to void."
-  _            | _          => none
+  :awaiting_signature or :signed | :withdraws => none
+  _                              | :withdraws => "They have no consent to withdraw."
+  :awaiting_signature or :signed | :declines  => "They had agreed, so record that they withdraw their consent."
+  :not_reached                   | :mistake   => "There's nothing recorded for them to void."
+  _                              | _          => none
 }
 
 // ## What the claims mean
@@ -151,6 +174,17 @@ pub spec fn ends_in_consent(reports: [Report]) -> Bool {
   any i in 0..reports.size {
     reports[i].outcome is :agrees
       and every later in i + 1..reports.size { reports[later].outcome is :no_reply | :spoke }
+  }
+}
+
+// They've signed, and nothing since has been a no or a void.
+pub spec fn ends_in_signature(reports: [Report]) -> Bool {
+  any i in 0..reports.size {
+    reports[i].outcome is :agrees
+      and reports[i].signature is not none
+      and every later in i + 1..reports.size {
+        reports[later].outcome is :no_reply | :spoke | :agrees
+      }
   }
 }
 

@@ -13,7 +13,7 @@ test "an owner is only reached once someone has spoken with them" {
 }
 
 test "the latest answer stands through later contacts" {
-  expect stance_after([:declines, :agrees, :no_reply, :spoke]) is :agrees
+  expect stance_after([:declines, :agrees, :no_reply, :spoke]) is :awaiting_signature
   expect stance_after([:declines, :spoke]) is :declines
   expect stance_after([:agrees, :withdraws, :no_reply]) is :withdrew
 }

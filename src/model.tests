@@ -11,7 +11,7 @@ import ./history { Outcome, Report }
 import ./lease { Ending }
 import ./leases { grazing, Proposal }
 import ./main { play }
-import ./outreach { Question }
+import ./outreach { Paper, Question, SignedForm }
 import ./poll { Stance, Verdict }
 import ./shares
 import ./standings { page_of }
@@ -27,7 +27,7 @@ type Person = Int where 0 <= it < 3
 type Twelfths = Int where 1 <= it <= 8
 type Day = Int where 0 <= it <= 2  // The current terms were issued on day 0, and today is day 2.
 
-data Said { outcome: Outcome, day: Day }
+data Said { outcome: Outcome, day: Day, is_signed: Bool = false }
 type Conversation = List<Said> where it.size <= 6
 
 type Step =
@@ -56,15 +56,22 @@ data Model {
 
 // Returns none if the report has to be refused.
 fn Position.after(self, said: Said) -> Position? {
-  Said { outcome, day } = said
-  if outcome is :agrees | :declines | :withdraws and day < @answered_on { return none }
+  Said { outcome, day, is_signed } = said
+  has_agreed = @stance is :awaiting_signature | :signed
+  if is_signed and outcome is not :agrees { return none }
+  if outcome is :agrees | :declines | :withdraws and day < @answered_on {
+    if not (is_signed and has_agreed) { return none }
+  }
 
-  has_agreed = @stance is :agrees
   refusal = Position { stance: :declines, answered_on: day, refused_on: max(day, @refused_on) }
   match outcome {
     :spoke if @stance is :not_reached => Position { ..self, stance: :reached }
     :no_reply | :spoke => self
-    :agrees if day >= @refused_on => Position { ..self, stance: :agrees, answered_on: day }
+    :agrees if day >= @refused_on => Position {
+      ..self,
+      stance: if is_signed or @stance is :signed { :signed } else { :awaiting_signature },
+      answered_on: max(day, @answered_on),
+    }
     :declines if not has_agreed => refusal
     :withdraws if has_agreed => Position { ..refusal, stance: :withdrew }
     :mistake if @stance is not :not_reached => Position { refused_on: @refused_on }
@@ -107,11 +114,18 @@ fn record(office: Office, edit model: Model, person: Person, said: Said) {
     else Question { lease_id: lease.id, version: model.version, owner_id, answer_count }
   day = time.date(Clock.now() - 24h * (2 - said.day))
   report = Report { outcome: said.outcome, method: :mail, day, note: "A note" }
+  paper: Paper = if said.is_signed {
+    :signed(SignedForm { filed_in: "Drawer 4" })
+  } else {
+    :unsigned
+  }
+
   is_asked = model.closed is none and model.held[person] > 0
   may_withdraw = said.outcome is :withdraws and model.closed?.0 != :approved
   next = if is_asked or may_withdraw { model.positions[person].after(said) } else { none }
-  expect is_accepted(() => lease.officer.send(Server.outreach.record(Seen.of(question), report)))
-    == (next is not none)
+  expect is_accepted(
+    () => lease.officer.send(Server.outreach.record(Seen.of(question), report, paper))
+  ) == (next is not none)
   model.positions[person] = next else return
   if said.outcome is not :no_reply | :spoke { model.answer_counts[person] += 1 }
 }
@@ -161,7 +175,9 @@ fn take_step(edit office: Office, edit model: Model, step: Step) {
       office.lease.officer = signed_in("admin")  // A long run would outlast one session.
     }
     :close(ending) => {
-      may_close = is_open and (ending is :dropped or model.weights_of([:agrees]).sum() > whole / 2)
+      may_close = is_open
+        and (ending is :dropped
+          or model.weights_of([:awaiting_signature, :signed]).sum() > whole / 2)
       expect is_accepted(() => close_as(lease, ending)) == may_close
       if may_close { model.closed = (ending, model.held) }
     }
@@ -189,7 +205,7 @@ fn compare(office: Office, model: Model) {
   }
 
   tally = page.summary.tally
-  agreed = model.weights_of([:agrees]).sum()
+  agreed = model.weights_of([:awaiting_signature, :signed]).sum()
   opposed = model.weights_of([:declines, :withdrew]).sum()
   undecided = model.weights_of([:not_reached, :reached]).sorted().reversed()
   expect tally.consenting == share(agreed) and tally.opposed == share(opposed)
@@ -275,11 +291,12 @@ test "it agrees on what's recorded while a lease is closed or an owner is off th
   ]
   var steps = List<Step>()
   for person in 0..3 {
-    steps.push(:record(person, [Said { outcome: :agrees, day: 1 }]))
+    steps.push(:record(person, [Said { outcome: :agrees, day: 1, is_signed: true }]))
   }
 
   steps += interruptions[each(0..interruptions.size)]
   for day in 0..3 {
+    steps.push(:record(0, [Said { outcome: :agrees, day, is_signed: true }]))
     for outcome in Outcome.all { steps.push(:record(0, [Said { outcome, day }])) }
   }
 
@@ -290,7 +307,9 @@ fn draw_conversation(edit rng: random.Rng) -> Conversation {
   outcomes: [Outcome] = [:agrees, :agrees, :agrees, :declines, :withdraws, :mistake, :spoke]
   var conversation = List<Said>()
   for _ in 0..5 {
-    conversation.push(Said { outcome: outcomes[rng.below(outcomes.size)], day: rng.below(3) })
+    outcome = outcomes[rng.below(outcomes.size)]
+    is_signed = outcome is :agrees and rng.below(2) == 0
+    conversation.push(Said { outcome, day: rng.below(3), is_signed })
   }
 
   conversation

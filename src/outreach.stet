@@ -7,7 +7,9 @@ import ./consent
 import ./dates
 import ./history { Report }
 import ./lease { Lease }
+import ./signing { Signature }
 import ./state { EntryKey, State }
+import ./texts { Place }
 
 // Who is being asked about which wording. `answer_count` shows whether a colleague has recorded an
 // answer of theirs since a screen was drawn.
@@ -22,12 +24,19 @@ pub fn Question.new(lease_id: Str, version: Int, owner_id: Str, reports: [Report
   }
 }
 
+pub data SignedForm { filed_in: Place }
+
+// Whether staff hold a signed form, which they have to say of a consent.
+pub type Paper = unsigned | signed(SignedForm)
+
+// A signature is only ever made here, from `paper`, so any that `report` comes with is dropped.
 export mutation record(
   user: User,
   edit db: State,
   edit tx: Tx,
   asked: Seen<Question>,
   report: Report,
+  paper: Paper? = none,
 ) {
   spec question = asked.value
   spec asked_about = (old db).leases.row(question.lease_id)
@@ -42,7 +51,12 @@ export mutation record(
     any key: EntryKey {
       key.0 == question.lease_id
         and (old db).entries.row(key) is none
-        and consent.report_at(db, key, question.version, question.owner_id) == report
+        and consent.report_at(db, key, question.version, question.owner_id) is some(kept)
+        and kept == Report { ..report, signature: kept.signature }
+        and match paper {
+          some(:signed(form)) => kept.signature?.filed_in == form.filed_in
+          else => kept.signature is none
+        }
         and db.entries.differs_only_at((old db).entries, key)
     }
   }
@@ -69,7 +83,8 @@ export mutation record(
       })
       and report.outcome is :agrees | :declines
       and open.current.issued_on <= report.day <= time.date((old tx).now + 14h)
-      and report.follow_up is none {
+      and report.follow_up is none
+      and paper is some(:unsigned) {
     succeeds
   }
 
@@ -90,7 +105,8 @@ export mutation record(
           given.outcome is not :agrees or given.day <= report.day
         }
       })
-      and report.follow_up is none {
+      and report.follow_up is none
+      and paper is not some(:signed(_)) {
     succeeds
   }
 
@@ -117,14 +133,38 @@ export mutation record(
     Question(lease_id, version, owner_id, earlier),
     message: "A colleague has just recorded an answer for this owner. Read it before you add yours.",
   )
-  check_outcome(report, earlier)
-  check_dates(report, earlier, saved, tx.now)
-  db.add_entry(edit tx, lease_id, version, :reported(owner_id, report))
+  var made = Report { ..report, signature: none }
+  if paper is some(:signed(form)) {
+    made.signature = signature_on(db, saved, owner_id, report, form)
+  }
+
+  check_outcome(made, paper, earlier)
+  check_dates(made, earlier, saved, tx.now)
+  db.add_entry(edit tx, lease_id, version, :reported(owner_id, made))
 }
 
-fn check_outcome(report: Report, earlier: [Report]) {
+fn signature_on(
+  db: State,
+  saved: Lease,
+  owner_id: Str,
+  report: Report,
+  form: SignedForm,
+) -> Signature {
+  if report.outcome is not :agrees {
+    fail calls.invalid("Only a consent is recorded with a signed form.")
+  }
+
+  share = db.ownership_under(saved).share_of(owner_id) else panic("only an owner consents")
+  Signature { signer: db.owner_name(owner_id), filed_in: form.filed_in, share }
+}
+
+fn check_outcome(report: Report, paper: Paper?, earlier: [Report]) {
   if history.objection(history.stance(earlier), report.outcome) is some(reason) {
     fail calls.invalid(reason)
+  }
+
+  if report.outcome is :agrees and paper is none {
+    fail calls.invalid("Say whether you hold a signed form.", field: "paper")
   }
 
   if report.outcome is :mistake and report.note.is_blank() {
@@ -141,10 +181,12 @@ fn check_dates(report: Report, earlier: [Report], saved: Lease, now: Moment) {
     )
   }
 
-  // Otherwise a consent form that was slow in the mail could undo a later withdrawal.
+  // Otherwise a consent form that was slow in the mail could undo a later withdrawal. One that
+  // only confirms a later yes does no harm.
   if report.outcome is :agrees | :declines | :withdraws
       and history.standing_answer(earlier) is some(answer)
-      and report.day < answer.day {
+      and report.day < answer.day
+      and not (report.signature is not none and answer.outcome is :agrees) {
     fail calls.invalid("They gave a later answer on {answer.day}, which stands.", field: "day")
   }
 

@@ -1,4 +1,4 @@
-import test_tabs { css }
+import test_tabs { BrowserTab, css }
 import server/scenarios { anonymous, becomes_true, wait }
 import ../share/fraction { fraction }
 import ./closing { close_as }
@@ -20,7 +20,10 @@ fn asked(proposal: Proposal, name: Str, answer_count: Int = 0, version: Int = 1)
 
 // Returns "saved", or else the refusal.
 fn attempt(proposal: Proposal, question: Seen<Question>, made: Report) -> Text {
-  proposal.officer.send(Server.outreach.record(question, made)) catch e { return e.message }
+  proposal.officer.send(Server.outreach.record(question, made, :unsigned)) catch e {
+    return e.message
+  }
+
   "saved"
 }
 
@@ -193,6 +196,11 @@ test "there's no withdrawing from an approved lease, or of a consent that was se
 
 // ## Through the page
 
+fn choose_spoken_yes(tab: BrowserTab) {
+  tab.click("Agrees")
+  tab.click("No, not signed")
+}
+
 test "outreach staff record contacts and answers, and see who to ask next" with test_tabs {
   play(() => {
     lease = propose_grazing()
@@ -208,14 +216,14 @@ test "outreach staff record contacts and answers, and see who to ask next" with 
     ]
     for (name, outcome) in calls_made {
       tab.click("Record for {name}")
-      tab.click(outcome)
+      if outcome == "Agrees" { choose_spoken_yes(tab) } else { tab.click(outcome) }
       tab.click("Save")
     }
 
     expect tab.texts(css("td .owner-name")) == ["Ada", "Dee", "Ben", "Cal", "Eve"]
     expect tab.texts(css("td .share b")) == ["1/3", "1/4", "1/6", "1/12", "1/12"]
     expect tab.texts(css("td .stance"))
-      == ["Consents", "Withdrew", "Still deciding", "Not reached", "Declined"]
+      == ["Awaiting signature", "Withdrew", "Still deciding", "Not reached", "Declined"]
     expect tab.texts(css(".ask-next .owner-name")) == ["Ben", "Cal"]
     expect tab.texts(css(".ask-next .share")) == ["1/6", "1/12"]
     expect tab.is_visible("4 of 5 owners reached")
@@ -237,7 +245,7 @@ test "a form that was opened before the terms changed can't be saved" with test_
     lease = propose_grazing()
     tab = open_lease(lease)
     tab.click("Record for Ada")
-    tab.click("Agrees")
+    choose_spoken_yes(tab)
     lease.revise(grazing("$20"))
     expect becomes_true(
       15s,
@@ -250,7 +258,7 @@ test "a form that was opened before the terms changed can't be saved" with test_
 
     tab.click("Cancel")
     tab.click("Record for Ada")
-    tab.click("Agrees")
+    choose_spoken_yes(tab)
     tab.click("Save")
     expect outlook(lease) == "0 within_reach Ada Dee"
     tab.click("They were answering version 2, issued Mar 1, 2027")
@@ -267,7 +275,7 @@ test "a form that arrives after a withdrawal doesn't count just because today's 
     standings.record(lease, "Ada", report(:withdraws, "02-20"))
     tab = open_lease(lease)
     tab.click("Record for Ada")
-    tab.click("Agrees")
+    choose_spoken_yes(tab)
     tab.type("How", "mail")
     tab.click("Save")
     expect standing(lease, "Ada").stance is :withdrew
@@ -296,7 +304,7 @@ test "whatever is on record, staff have to confirm a consent just when there's a
     before = standing(lease, "Ada").question.answer_count
     tab = open_lease(lease)
     tab.click("Record for Ada")
-    tab.click("Agrees")
+    choose_spoken_yes(tab)
     tab.click("Save")
     if has_said_no {
       expect standing(lease, "Ada").question.answer_count == before
@@ -307,7 +315,7 @@ test "whatever is on record, staff have to confirm a consent just when there's a
     }
 
     ada = standing(lease, "Ada")
-    expect ada.stance is :agrees and ada.question.answer_count == before + 1
+    expect ada.stance is :awaiting_signature and ada.question.answer_count == before + 1
   })
 }
 
@@ -316,7 +324,7 @@ test "a colleague's answer has to be seen before another is saved over it" with 
     lease = propose_grazing()
     tab = open_lease(lease)
     tab.click("Record for Ada")
-    tab.click("Agrees")
+    choose_spoken_yes(tab)
     answer(lease, :declines, ["Ada"])
     expect becomes_true(15s, () => tab.texts(css("dialog .stance")) == ["Declined"])
     tab.click(
@@ -325,7 +333,7 @@ test "a colleague's answer has to be seen before another is saved over it" with 
     tab.click("Save")
     expect standing(lease, "Ada").stance is :declines
     tab.click("Save")
-    expect standing(lease, "Ada").stance is :agrees
+    expect standing(lease, "Ada").stance is :awaiting_signature
   })
 }
 
@@ -334,7 +342,7 @@ test "an answer is recorded once, whatever the network does" with test_tabs {
     lease = propose_grazing()
     tab = open_lease(lease)
     tab.click("Record for Ada")
-    tab.click("Agrees")
+    choose_spoken_yes(tab)
     tab.set_network(each(:lost_request(1), :lost_reply(1), :repeat(5s)))
     tab.click("Save")
     wait(45s)

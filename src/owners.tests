@@ -56,7 +56,7 @@ test "an owner's card has their shares and their answers on every tract" with te
     tab.click("Ada")
     expect tab.texts(css(".interests a")) == ["Butte", "Hay", "Creek", "Grazing"]
     expect tab.texts(css(".interests .share b")) == ["1/5", "1/3"]
-    expect tab.texts(css(".stance")) == ["Declined", "Consents"]
+    expect tab.texts(css(".stance")) == ["Declined", "Awaiting signature"]
     expect tab.texts(css(".timeline b")) == ["Grazing: Agreed", "Hay: Declined"]
   })
 }

@@ -9,9 +9,11 @@ pub data Threshold { comparison: Comparison, share: Share }
   where comparison is :at_least or share.numerator != share.denominator,
     "No lease can get more than the whole. Choose “at least”."
 
-pub type Stance = not_reached | reached | agrees | declines | withdrew
+pub type Stance = not_reached | reached | awaiting_signature | signed | declines | withdrew
 
 pub fn Stance.is_undecided(self) -> Bool { self is :not_reached | :reached }
+
+pub fn Stance.is_consenting(self) -> Bool { self is :awaiting_signature | :signed }
 
 pub data Stake { owner_id: Text, parts: Nat, stance: Stance }
 
@@ -30,7 +32,7 @@ pub fn Poll.verdict(self) -> Verdict {
 
   // However low the threshold, silence alone never meets it.
   claim if result is :met {
-    any stake in @stakes { stake.stance is :agrees }
+    any stake in @stakes { stake.stance is :awaiting_signature | :signed }
   }
 
   if @is_enough(@consenting()) { return :met }
@@ -43,7 +45,7 @@ pub fn Poll.verdict(self) -> Verdict {
 pub fn Poll.consenting(self) -> Nat {
   claim result.value() == @agreed()
 
-  total(@stakes.filter(stake => stake.stance is :agrees))
+  total(@stakes.filter(stake => stake.stance.is_consenting()))
 }
 
 pub fn Poll.undecided(self) -> Nat { total(@stakes.filter(stake => stake.stance.is_undecided())) }
@@ -78,7 +80,9 @@ pub fn total(stakes: [Stake]) -> Nat {
 
 pub spec fn weight(stakes: [Stake]) -> Int { stakes.sum(stake => stake.parts.value()) }
 
-pub spec fn Poll.agreed(self) -> Int { weight(@stakes.filter(stake => stake.stance is :agrees)) }
+pub spec fn Poll.agreed(self) -> Int {
+  weight(@stakes.filter(stake => stake.stance is :awaiting_signature | :signed))
+}
 
 pub spec fn Poll.refused(self) -> Int {
   weight(@stakes.filter(stake => stake.stance is :declines | :withdrew))

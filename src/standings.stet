@@ -45,6 +45,7 @@ pub data Standing {
   question: Question,
   stance: Stance,
   answer: Report?,
+  signed: Report?,  // the consent whose signature stands
   latest: Report?,
   set_aside: Report?,
   refused_on: Date?,                // the day of their last no, even if it has been voided
@@ -66,7 +67,7 @@ export query one(user: User, db: State, id: Text) -> LeasePage {
     db.leases.row(id) is some(shown)
       and (result.summary.tally.verdict is :met) == consent.meets_threshold(db, id, shown)
       and every owner in result.owners {
-        (owner.stance is :agrees)
+        (owner.stance is :awaiting_signature | :signed)
           == consent.is_given(db, id, shown.version(), owner.holding.owner_id)
       }
   }
@@ -129,7 +130,8 @@ fn tally_of(db: State, id: Str, saved: Lease) -> Tally {
 fn standing_of(db: State, user: User, id: Str, saved: Lease, holding: Holding) -> Standing {
   claim if succeeds {
     result.holding == holding
-      and (result.stance is :agrees) == consent.is_given(db, id, saved.version(), holding.owner_id)
+      and (result.stance is :awaiting_signature | :signed)
+        == consent.is_given(db, id, saved.version(), holding.owner_id)
   }
 
   (owner_id, version) = (holding.owner_id, saved.version())
@@ -143,6 +145,7 @@ fn standing_of(db: State, user: User, id: Str, saved: Lease, holding: Holding) -
     question: Question(id, version, owner_id, reports),
     stance,
     answer: history.standing_answer(reports),
+    signed: history.signed_consent(reports),
     latest: history.latest(reports),
     set_aside: answer_before(entries, owner_id, version),
     refused_on: history.last_refusal(reports),

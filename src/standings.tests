@@ -21,7 +21,9 @@ pub fn standing(proposal: Proposal, name: Str) -> Standing {
 }
 
 pub fn record(proposal: Proposal, name: Str, made: Report) {
-  proposal.officer.send(Server.outreach.record(Seen.of(standing(proposal, name).question), made))
+  proposal.officer.send(
+    Server.outreach.record(Seen.of(standing(proposal, name).question), made, :unsigned)
+  )
 }
 
 pub fn answer(proposal: Proposal, outcome: Outcome, names: [Str]) {
@@ -84,19 +86,20 @@ test "of two answers that are recorded for one owner at once, only one is saved"
     replies = simulate(only: [], () => {
       tasks.map_index(
         2,
-        i => senders[i].0.post_call(Server.outreach.record(asked, report(senders[i].1))),
+        i => senders[i].0.post_call(Server.outreach.record(asked, report(senders[i].1), :unsigned)),
       )
     })
 
     expect replies.count(reply => reply.status() == 200) == 1
-    expect (standing(lease, "Ada").stance is :agrees) == (replies[0].status() == 200)
+    expect (standing(lease, "Ada").stance is :awaiting_signature) == (replies[0].status() == 200)
   })
 }
 
 test "an answer is saved once, even if the server crashes and it's sent again" {
   play(() => {
     lease = propose_grazing()
-    call = Server.outreach.record(Seen.of(standing(lease, "Ada").question), report(:agrees))
+    call =
+      Server.outreach.record(Seen.of(standing(lease, "Ada").question), report(:agrees), :unsigned)
     sender = lease.officer.with_header("idempotency-key", "ada-agrees")
     _ = simulate(() => sender.post_call(call))
     sender.send(call)
@@ -222,7 +225,7 @@ test "the spreadsheet has every owner, and the paper forms only the undecided" w
     file = tab.downloads()[0]
     expect file.name == "Creek - Grazing - version 2.csv"
     expect file.text().lines()[1..] == [
-      "Ada,1 in 3,Consents,2027-03-01,By phone,,,",
+      "Ada,1 in 3,Awaiting signature,2027-03-01,By phone,,,",
       "Dee,1 in 4,Still deciding,,,,,",
       "Ben,1 in 6,Not reached,,,,,",
       "Cal,1 in 12,Declined,2027-03-01,By phone,,,",

@@ -337,7 +337,7 @@ pub fn State.may_withdraw(self, lease_id: Str, version: Int, owner_id: Str) -> B
   saved = @leases.get(lease_id) else return false
   saved.closing?.ending != :approved
     and saved.version() == version
-    and history.stance(@current_reports(lease_id, saved, owner_id)) is :agrees
+    and history.stance(@current_reports(lease_id, saved, owner_id)).is_consenting()
 }
 
 fn State.has_refusal_after(self, lease_id: Str, version: Int, owner_id: Str, day: Date) -> Bool {
@@ -533,7 +533,8 @@ pub fn State.ownership_under(self, saved: Lease) -> Ownership {
 // Each owner's stake in a lease, and where they stand on its current terms.
 pub fn State.poll_of(self, lease_id: Str, saved: Lease) -> Poll {
   claim every stake in result.stakes {
-    (stake.stance is :agrees) == consent.is_given(self, lease_id, saved.version(), stake.owner_id)
+    (stake.stance is :awaiting_signature | :signed)
+      == consent.is_given(self, lease_id, saved.version(), stake.owner_id)
   }
 
   // Every owner is counted once, for just what they hold.

@@ -18,7 +18,7 @@ test "a lease's history says who recorded what, and what has been set aside"
   play(() => {
     (lease, (ray, _)) = (propose_grazing(), invited("ray"))
     consent = Report { ..report(:agrees, "02-20"), note: "Signed form is on file." }
-    ray.send(Server.outreach.record(Seen.of(standing(lease, "Ada").question), consent))
+    ray.send(Server.outreach.record(Seen.of(standing(lease, "Ada").question), consent, :unsigned))
     lease.revise(grazing("$20"))
     answer(lease, :declines, ["Ben"])
 

@@ -62,7 +62,7 @@ def record_answers(lease_id):
         if i % 5 < 2:
             outcome = answers[owner["holding"]["name"]] = ["agrees", "declines"][i % 5]
             report = {"outcome": outcome, "method": "mail", "day": DAY}
-            call("outreach/record", asked=owner["question"], report=report)
+            call("outreach/record", asked=owner["question"], report=report, paper="unsigned")
     return answers
 
 
@@ -110,7 +110,8 @@ def check_changes_behind_many_leases(count=500):
     for _ in range(count):
         lease_id = call("leases/propose", tract_id=tract_id, terms=terms, issued_on=DAY)
         asked = {"lease_id": lease_id, "version": 1, "owner_id": dee["owner_id"], "answer_count": 0}
-        call("outreach/record", asked=asked, report={"outcome": "agrees", "method": "mail", "day": DAY})
+        report = {"outcome": "agrees", "method": "mail", "day": DAY}
+        call("outreach/record", asked=asked, report=report, paper="unsigned")
 
     card = call("owners/one", id=dee["owner_id"])
     call("owners/update", id=dee["owner_id"], change={"was": card, "now": card | {"name": "D" * 100}})

@@ -50,7 +50,7 @@ fn pieces(page: LeasePage) -> List<Piece> {
 
 fn tone_of(owner: Standing) -> Tone {
   match owner.stance {
-    :agrees => :consenting
+    :awaiting_signature | :signed => :consenting
     :declines | :withdrew => :opposed
     :not_reached | :reached => if owner.is_needed { :needed } else { :undecided }
   }

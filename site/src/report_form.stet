@@ -14,6 +14,7 @@ pub view ReportForm(summary: Summary, owner: Standing, on.close) {
   var version = summary.version
   live decision = calls.deciding_on(Question { ..owner.question, version: @version })
   var chosen: Outcome? = none
+  var is_signed = false
 
   <FormDialog title={owner.holding.name} on.close={on.close()}>
     <Briefing owner={owner}/>
@@ -40,12 +41,18 @@ pub view ReportForm(summary: Summary, owner: Standing, on.close) {
               name="outcome"
               value={outcome.name}
               required
-              on.change={@chosen = outcome}
+              on.change={
+                @chosen = outcome
+                @is_signed = false
+              }
             />
             {choice(outcome)}
           </label>
         }
       </fieldset>
+      if @chosen is some(:agrees) {
+        <PaperChoice signer={owner.holding.name} is_signed={edit @is_signed}/>
+      }
       if @chosen is some(:mistake) {
         <p class="muted">
           "They'll go back to “Not reached”. The history keeps both the mistake and this correction."
@@ -64,10 +71,34 @@ pub view ReportForm(summary: Summary, owner: Standing, on.close) {
           "They agreed after the no that's recorded for {locale.date(day)}, or that record was a mistake"
         </label>
       }
-      <Circumstances/>
+      <Circumstances is_signed={@is_signed}/>
       <FormButtons label="Save" on.cancel={on.close()}/>
     </form>
   </FormDialog>
+}
+
+// Neither answer is chosen for them, so that a phone call isn't taken for a signature.
+view PaperChoice(signer: Str, edit is_signed: Bool) {
+  <fieldset name="paper" class="outcomes">
+    <legend>"Do you hold a signed form?"</legend>
+    <label>
+      <input type="radio" name="paper" value="signed" required on.change={@is_signed = true}/>
+      "Yes, signed by {signer}"
+    </label>
+    <label>
+      <input type="radio" name="paper" value="unsigned" required on.change={@is_signed = false}/>
+      "No, not signed"
+    </label>
+  </fieldset>
+  if @is_signed {
+    <Field
+      label="Filed in"
+      name="paper.signed.filed_in"
+      required
+      placeholder="Drawer 4"
+      autocomplete="off"
+    />
+  }
 }
 
 // What someone would want to know before they call.
@@ -80,26 +111,29 @@ view Briefing(owner: Standing) {
     </p>
     if not owner.contact.notes.is_blank() { <p>{owner.contact.notes}</p> }
     if owner.latest is some(last) {
-      <p class="muted">
-        {words.dotted([locale.date(last.day), words.outcome(last.outcome), last.note])}
-      </p>
+      <p class="muted">{words.dotted([locale.date(last.day), words.report(last), last.note])}</p>
     }
   </div>
 }
 
-pub view Circumstances(may_follow_up: Bool = true) {
+pub view Circumstances(may_follow_up: Bool = true, is_signed: Bool = false) {
   var opened_on = today()
 
   <div class="fields">
     <label>
       "How"
-      <select name="method">
+      <select name="method" value={if is_signed { "mail" } else { "phone" }}>
         for method in Method.all {
           <option value={method.name}>{words.method(method)}</option>
         }
       </select>
     </label>
-    <Field label="When" name="day" type="date" value={@opened_on} max="{@opened_on}" required/>
+    // The day of a signature has to be read from the form, so it doesn't start as today.
+    if is_signed {
+      <Field label="Signed on" name="day" type="date" max="{@opened_on}" required/>
+    } else {
+      <Field label="When" name="day" type="date" value={@opened_on} max="{@opened_on}" required/>
+    }
     if may_follow_up { <Field label="Follow up on" name="follow_up" type="date"/> }
   </div>
   <div>
@@ -107,7 +141,7 @@ pub view Circumstances(may_follow_up: Bool = true) {
       "Note"
       <textarea
         name="note"
-        placeholder="Their questions, or where the signed form is filed"
+        placeholder="Their questions, or anything that a colleague should know"
       ></textarea>
     </label>
   </div>

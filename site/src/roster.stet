@@ -54,7 +54,7 @@ pub view Roster(page: LeasePage, on.report: Text) {
         "owner.stance" => <Answer owner={row.owner}/>
         "last_contact" => if row.owner.latest is some(report) {
           <div class="two-lines">
-            {locale.date(report.day)}<small>{words.outcome(report.outcome)}</small>
+            {locale.date(report.day)}<small>{words.report(report)}</small>
           </div>
         }
         "follow_up" => if row.follow_up is some(day) { {locale.date(day)} }
@@ -89,7 +89,7 @@ view Answer(owner: Standing) {
   <div class="two-lines">
     <StanceBadge stance={owner.stance}/>
     if owner.answer is none and owner.set_aside is some(earlier) {
-      <small class="set-aside">"{words.outcome(earlier.outcome)} under earlier terms"</small>
+      <small class="set-aside">"{words.report(earlier)} under earlier terms"</small>
     }
   </div>
 }
@@ -101,7 +101,8 @@ pub view StanceBadge(stance: Stance) {
 table tone(stance: Stance) -> Literal {
   :not_reached           => ""
   :reached               => "warning"
-  :agrees                => "success"
+  :awaiting_signature    => "hue-1"
+  :signed                => "success"
   :declines or :withdrew => "danger"
 }
 

@@ -64,7 +64,7 @@ view Timeline(items: [Item], subject: view(Item), aside: view(Item)) {
 }
 
 view ReportText(item: Item, report: Report, children: view()) {
-  <b>children() ": {words.outcome(report.outcome)}"</b>
+  <b>children() ": {words.report(report)}"</b>
   if not item.is_current {
     " " <span class="badge">"Set aside with version {item.version}"</span>
   }
@@ -72,6 +72,11 @@ view ReportText(item: Item, report: Report, children: view()) {
     "{words.method(report.method)} on {locale.date(report.day)}"
     if report.follow_up is some(day) { ", to follow up on {locale.date(day)}" }
   </small>
+  if report.signature is some(signature) {
+    <small class="signature">
+      "Signed by {signature.signer} on {locale.date(report.day)} · Filed in {signature.filed_in}"
+    </small>
+  }
   if not report.note.is_blank() { <p class="note">{report.note}</p> }
 }
 

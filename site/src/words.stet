@@ -1,6 +1,6 @@
 // How the page words what the server sends.
 import locale
-import ../../src/history { Method, Outcome }
+import ../../src/history { Method, Outcome, Report }
 import ../../src/poll { Stance, Threshold }
 import ../../src/state { Parcel }
 
@@ -24,14 +24,19 @@ pub fn threshold(needed: Threshold) -> Text {
 }
 
 pub table stance(current: Stance) -> Str {
-  :not_reached => "Not reached"
-  :reached     => "Still deciding"
-  :agrees      => "Consents"
-  :declines    => "Declined"
-  :withdrew    => "Withdrew"
+  :not_reached        => "Not reached"
+  :reached            => "Still deciding"
+  :awaiting_signature => "Awaiting signature"
+  :signed             => "Signed"
+  :declines           => "Declined"
+  :withdrew           => "Withdrew"
 }
 
-pub table outcome(what: Outcome) -> Str {
+pub fn report(made: Report) -> Str {
+  if made.signature is none { outcome(made.outcome) } else { "Agreed in writing" }
+}
+
+table outcome(what: Outcome) -> Str {
   :no_reply  => "No reply"
   :spoke     => "Reached, no new answer"
   :agrees    => "Agreed"

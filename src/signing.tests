@@ -1,0 +1,142 @@
+import calls { Seen }
+import test_tabs { css }
+import server/scenarios
+import ../share/fraction { fraction }
+import ./account { signed_in }
+import ./history { Outcome, Report }
+import ./leases { grazing, last_year, Proposal, propose_on }
+import ./main { play }
+import ./outreach { SignedForm }
+import ./people { invited }
+import ./standings { open_lease, standing }
+import ./tracts { add_tract }
+
+with scenarios
+
+// It needs more than 1/2, and was issued on 1 November.
+pub fn lease_among(held: [(Str, Str)]) -> Proposal {
+  officer = signed_in("admin")
+  propose_on(officer, add_tract(officer, "Creek", held))
+}
+
+pub fn by_phone(lease: Proposal, name: Str, outcome: Outcome, month_and_day: Str = "12-01") {
+  report = Report { outcome, method: :phone, day: last_year(month_and_day), note: "A note" }
+  standings.record(lease, name, report)
+}
+
+pub fn on_paper(
+  lease: Proposal,
+  name: Str,
+  month_and_day: Str = "12-01",
+  filed_in: Place = "Drawer 4",
+) {
+  asked = Seen.of(standing(lease, name).question)
+  lease.officer.send(
+    Server.outreach.record(asked, mailed(month_and_day), :signed(SignedForm { filed_in }))
+  )
+}
+
+pub fn mailed(month_and_day: Str) -> Report {
+  Report { outcome: :agrees, method: :mail, day: last_year(month_and_day) }
+}
+
+fn dee_and_ben() -> Proposal { lease_among([("Dee", "2/3"), ("Ben", "1/3")]) }
+
+test "staff have to say whether a yes is signed, and where the form is filed" with test_tabs {
+  play(() => {
+    lease = lease_among([("Ada", "1/2"), ("Ben", "1/2")])
+    tab = invited("ray").0.open_tab("/leases/{lease.id}")
+    tab.click("Record for Ada")
+    tab.click("Agrees")
+    tab.click("Save")
+    expect tab.count(css("dialog .field-error")) == 1
+
+    tab.click("Yes, signed by Ada")
+    tab.type("Signed on", "2026-12-01")
+    for blank in ["", " \u{a0}"] {
+      tab.type("Filed in", blank)
+      tab.click("Save")
+      expect tab.count(css("dialog .field-error")) == 1 and standing(lease, "Ada").latest is none
+    }
+
+    tab.type("Filed in", "Drawer 4")
+    tab.click("Save")
+    tab.click("Record for Ben")
+    tab.click("Agrees")
+    tab.click("No, not signed")
+    tab.click("Save")
+    expect tab.texts(css("td .stance")) == ["Signed", "Awaiting signature"]
+
+    tab.click("History")
+    expect tab.texts(css(".timeline b"))[..2] == ["Ben: Agreed", "Ada: Agreed in writing"]
+    expect tab.is_visible("By mail on Dec 1, 2026")
+    expect tab.texts(css(".signature")) == ["Signed by Ada on Dec 1, 2026 · Filed in Drawer 4"]
+  })
+}
+
+test "a form that was filled in for a yes doesn't go with another outcome" with test_tabs {
+  play(() => {
+    lease = dee_and_ben()
+    tab = open_lease(lease)
+    tab.click("Record for Dee")
+    tab.click("Agrees")
+    tab.click("Yes, signed by Dee")
+    tab.type("Filed in", "Drawer 4")
+    tab.click("Declines")
+    tab.click("Save")
+    expect standing(lease, "Dee").stance is :declines
+  })
+}
+
+test "a yes says whether it's signed, nothing else can be, and a caller can't make up a signature" {
+  play(() => {
+    lease = dee_and_ben()
+    (asked, form) = (Seen.of(standing(lease, "Dee").question), SignedForm { filed_in: "Drawer 4" })
+    expect lease.officer.send(Server.outreach.record(asked, mailed("12-01"))) fails e
+      and e.message == "Say whether you hold a signed form."
+    declined = Report { ..mailed("12-01"), outcome: :declines }
+    expect lease.officer.send(Server.outreach.record(asked, declined, :signed(form))) fails e
+      and e.message == "Only a consent is recorded with a signed form."
+
+    signature = Signature { signer: "Ben", filed_in: "Nowhere", share: fraction("1") }
+    lease.officer.send(
+      Server.outreach.record(asked, Report { ..mailed("12-01"), signature }, :unsigned)
+    )
+    expect standing(lease, "Dee").stance is :awaiting_signature
+  })
+}
+
+test "a form may be older than a spoken yes, but not than a withdrawal" {
+  play(() => {
+    lease = dee_and_ben()
+    by_phone(lease, "Dee", :agrees, "12-10")
+    on_paper(lease, "Dee", "12-05")
+    expect standing(lease, "Dee").stance is :signed
+    for outcome in [Outcome.withdraws, :agrees] {
+      expect by_phone(lease, "Dee", outcome, "12-07") fails e
+        and e.message == "They gave a later answer on 2026-12-10, which stands."
+    }
+
+    by_phone(lease, "Dee", :agrees, "12-12")
+    expect standing(lease, "Dee").stance is :signed
+    by_phone(lease, "Dee", :withdraws, "12-15")
+    expect standing(lease, "Dee").stance is :withdrew
+    by_phone(lease, "Dee", :agrees, "12-20")
+    expect standing(lease, "Dee").stance is :awaiting_signature
+    expect on_paper(lease, "Dee", "12-05") fails e and e.message.contains("saying no on 2026-12-15")
+    on_paper(lease, "Dee", "12-21")
+    expect standing(lease, "Dee").stance is :signed
+  })
+}
+
+test "of two signatures the last recorded stands, though the later date limits a withdrawal" {
+  play(() => {
+    lease = dee_and_ben()
+    on_paper(lease, "Dee", "12-10", filed_in: "Drawer 1")
+    on_paper(lease, "Dee", "12-05", filed_in: "Drawer 2")
+    signed = standing(lease, "Dee").signed else panic("she has signed")
+    expect signed.day == last_year("12-05") and signed.signature?.filed_in == "Drawer 2"
+    expect by_phone(lease, "Dee", :withdraws, "12-09") fails e and e.message.contains("2026-12-10")
+    expect on_paper(lease, "Dee", "10-31") fails e and e.message.contains("other wording")
+  })
+}
