@@ -2,11 +2,13 @@
 
 @palette { color: #9a4a22; gray: warm }
 
-:root { --font-heading: "Iowan Old Style", Charter, "Bitstream Charter", Georgia, serif; --needed: light-dark(#e5b04c, #d9a441) }
+:root { --font-heading: "Iowan Old Style", Charter, "Bitstream Charter", Georgia, serif; --signed: light-dark(#1f7a6b, #3fb09d); --awaiting: light-dark(#93cfc2, #2a6a60); --needed: light-dark(#e5b04c, #d9a441) }
 
 /* Each of these colors a piece of a share bar, and the swatch that explains it. */
 .tone-held { --tone: light-dark(#4f6d8c, #7c9cbd) }
-.tone-consenting { --tone: light-dark(#1f7a6b, #3fb09d) }
+.tone-signed { --tone: var(--signed) }
+.tone-awaiting { --tone: var(--awaiting) }
+.tone-consenting { --tone: linear-gradient(90deg, var(--signed) 50%, var(--awaiting) 50%) }
 .tone-needed { --tone: var(--needed) }
 .tone-undecided { --tone: light-dark(#ddd3c4, #6b6156) }
 .tone-opposed { --tone: light-dark(#8f3326, #c9604f) }

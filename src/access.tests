@@ -15,7 +15,7 @@ import ./pasting
 import ./people { invited }
 import ./reset
 import ./shares
-import ./standings { answer, page_of, standing }
+import ./standings { page_of, sign, standing }
 import ./tracts { add_tract, holding_of }
 
 // This finds each export by itself. The whole office works on the same records, so it only keeps
@@ -32,7 +32,7 @@ test "a screen that was open when its account was disabled shows no later answer
     tab = lee.open_tab("/leases/{proposal.id}")
     expect tab.is_visible("Within reach")
     proposal.officer.send(Server.people.set_disabled(lee_id, true))
-    answer(proposal, :agrees, ["Ada"])
+    sign(proposal, ["Ada"])
     expect not becomes_true(2m, () => tab.is_visible("Threshold met"))
   })
 }

@@ -47,7 +47,9 @@ export mutation close(
   id = seen.value.lease_id
   saved = access.open_lease(db, user, id)
   if ending is :approved and db.poll_of(id, saved).verdict() is not :met {
-    fail calls.invalid("The threshold isn't met, so this lease can't be closed as approved.")
+    fail calls.invalid(
+      "The threshold isn't met by signed consents, so this lease can't be closed as approved."
+    )
   }
 
   seen.check_unchanged(Revision(db, id, saved))

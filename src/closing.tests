@@ -11,7 +11,7 @@ import ./outreach
 import ./pasting
 import ./people { invited }
 import ./shares
-import ./standings { answer, open_lease, outlook, page_of }
+import ./standings { answer, open_lease, outlook, page_of, sign }
 import ./tracts { add_tract, holding_of }
 
 with scenarios
@@ -23,7 +23,7 @@ pub fn close_as(proposal: Proposal, ending: Ending) {
 test "a closed lease keeps its figures and takes no changes, until it's reopened" with test_tabs {
   play(() => {
     proposal = propose_grazing()
-    answer(proposal, :agrees, ["Ada", "Dee"])
+    sign(proposal, ["Ada", "Dee"])
     tab = open_lease(proposal)
     tab.click("Close as approved")
     tab.click("Close it")
@@ -44,7 +44,7 @@ test "a closed lease keeps its figures and takes no changes, until it's reopened
 test "a withdrawal that overtakes the officer's approval stops it" with test_tabs {
   play(() => {
     proposal = propose_grazing()
-    answer(proposal, :agrees, ["Ada", "Dee"])
+    sign(proposal, ["Ada", "Dee"])
     tab = open_lease(proposal)
     tab.click("Close as approved")
     tab.set_network(:late_request(2s))
@@ -84,13 +84,13 @@ test "a lease isn't dropped from a screen that hasn't shown the latest answer" {
   })
 }
 
-// Ada holds 2/3, and has agreed.
+// Ada holds 2/3, and has signed.
 fn carried_by_ada() -> Proposal {
   officer = signed_in("admin")
   tract_id = add_tract(officer, "Creek", [("Ada", "2/3")])
   id = officer.send(Server.leases.propose(tract_id, grazing(), leases.day("02-01")))
   proposal = Proposal { officer, tract_id, id }
-  answer(proposal, :agrees, ["Ada"])
+  sign(proposal, ["Ada"])
   proposal
 }
 

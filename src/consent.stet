@@ -4,6 +4,7 @@ import time { Date }
 import ./history { Report }
 import ./lease { Lease }
 import ./ownership { Ownership }
+import ./poll { Threshold }
 import ./state { EntryKey, State }
 
 // The report that's saved under this key, if it's about this owner and this version of the terms.
@@ -22,6 +23,23 @@ pub spec fn is_given(db: State, lease_id: Str, version: Int, owner_id: Str) -> B
             and later.1 > key.1
             and report_at(db, later, version, owner_id) is some(report) {
           report.outcome is :no_reply | :spoke
+        }
+      }
+  }
+}
+
+// They've signed this version, and nothing that was recorded later is a no or a void.
+pub spec fn is_signed(db: State, lease_id: Str, version: Int, owner_id: Str) -> Bool {
+  any key: EntryKey {
+    key.0 == lease_id
+      and report_at(db, key, version, owner_id) is some(given)
+      and given.outcome is :agrees
+      and given.signature is not none
+      and every later: EntryKey {
+        if later.0 == lease_id
+            and later.1 > key.1
+            and report_at(db, later, version, owner_id) is some(report) {
+          report.outcome is :no_reply | :spoke | :agrees
         }
       }
   }
@@ -56,10 +74,31 @@ pub spec fn parts_given(db: State, lease_id: Str, version: Int, owned: Ownership
   })
 }
 
+// How many parts are held by owners whose signatures stand.
+pub spec fn parts_signed(db: State, lease_id: Str, version: Int, owned: Ownership) -> Int {
+  owned.parts.entry_list().sum(held => {
+    if is_signed(db, lease_id, version, held.key) { held.value.value() } else { 0 }
+  })
+}
+
+// Only signatures meet a threshold.
 pub spec fn meets_threshold(db: State, lease_id: Str, saved: Lease) -> Bool {
   owned = shares_under(db, saved) else return false
-  threshold = saved.current.terms.threshold
-  held = parts_given(db, lease_id, saved.version(), owned) * threshold.share.denominator.value()
+  is_enough(
+    parts_signed(db, lease_id, saved.version(), owned),
+    owned,
+    saved.current.terms.threshold,
+  )
+}
+
+// It would be met if everyone who consents had signed.
+pub spec fn has_enough_consent(db: State, lease_id: Str, saved: Lease) -> Bool {
+  owned = shares_under(db, saved) else return false
+  is_enough(parts_given(db, lease_id, saved.version(), owned), owned, saved.current.terms.threshold)
+}
+
+spec fn is_enough(parts: Int, owned: Ownership, threshold: Threshold) -> Bool {
+  held = parts * threshold.share.denominator.value()
   wanted = threshold.share.numerator.value() * owned.whole.value()
   held > wanted or (held == wanted and threshold.comparison is :at_least)
 }
@@ -98,10 +137,10 @@ pub proof fn only_reports_count(before: State, after: State, lease_id: Str, vers
   }
 
   claim every owned: Ownership {
-    parts_given(before, lease_id, version, owned) == parts_given(after, lease_id, version, owned)
+    parts_signed(before, lease_id, version, owned) == parts_signed(after, lease_id, version, owned)
   }
 
   prove every owner_id: Text {
-    is_given(before, lease_id, version, owner_id) == is_given(after, lease_id, version, owner_id)
+    is_signed(before, lease_id, version, owner_id) == is_signed(after, lease_id, version, owner_id)
   }
 }

@@ -177,7 +177,20 @@ pub spec fn ends_in_consent(reports: [Report]) -> Bool {
   }
 }
 
-// They've signed, and nothing since has been a no or a void.
+// This and the next say the same of a signature, which only a no or a void ends.
+pub spec fn shows_signature(entries: [Entry], owner_id: Str, version: Int) -> Bool {
+  any i in 0..entries.size {
+    entries[i].report_on(owner_id, version) is some(given)
+      and given.outcome is :agrees
+      and given.signature is not none
+      and every later in i + 1..entries.size {
+        if entries[later].report_on(owner_id, version) is some(report) {
+          report.outcome is :no_reply | :spoke | :agrees
+        }
+      }
+  }
+}
+
 pub spec fn ends_in_signature(reports: [Report]) -> Bool {
   any i in 0..reports.size {
     reports[i].outcome is :agrees
@@ -201,5 +214,14 @@ pub proof fn picking_keeps_consent(entries: [Entry], owner_id: Str, version: Int
 
   if entries.size > 0 {
     picking_keeps_consent(entries[..entries.size - 1], owner_id, version)
+  }
+}
+
+pub proof fn picking_keeps_signature(entries: [Entry], owner_id: Str, version: Int) {
+  claim shows_signature(entries, owner_id, version)
+    == ends_in_signature(entries.filter_map(entry => entry.report_on(owner_id, version)))
+
+  if entries.size > 0 {
+    picking_keeps_signature(entries[..entries.size - 1], owner_id, version)
   }
 }

@@ -43,7 +43,8 @@ test "a withdrawal is recorded from the card, even on a dropped lease or off the
     tab.type("When", "2026-12-10")
     tab.click("Save the withdrawal")
     expect tab.is_visible("Recorded for Dee.") and tab.count(css(".consents, dialog")) == 0
-    expect tab.texts(css(".timeline b")) == ["Grazing: Withdrew consent", "Grazing: Agreed"]
+    expect tab.texts(css(".timeline b"))
+      == ["Grazing: Withdrew consent", "Grazing: Agreed in writing"]
     expect tab.is_visible("By phone on Dec 10, 2026")
     expect figures(lease) == if is_off and not is_dropped { "0 1/3 0 2/3" } else { "0 1/3 2/3 0" }
     expect open_lease(lease).has_text(css(".outlook"), "can still withdraw") == is_dropped

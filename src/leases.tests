@@ -6,7 +6,7 @@ import ./history { Report }
 import ./main { play }
 import ./people { invited }
 import ./poll { Threshold }
-import ./standings { answer, open_lease, outlook, record }
+import ./standings { answer, open_lease, outlook, record_signed, sign }
 import ./tracts { add_tract }
 
 with scenarios
@@ -40,11 +40,11 @@ pub fn last_year(month_and_day: Str) -> Date {
   Date.parse("2026-{month_and_day}") else panic("that's a date")
 }
 
-// On a new tract, where this owner has 2/3 and Ben 1/3. They agreed on 1 December.
+// On a new tract, where this owner has 2/3 and Ben 1/3. They signed on 1 December.
 pub fn carried_by(name: Str, tract_name: Str = "Creek") -> Proposal {
   officer = signed_in("admin")
   proposal = propose_on(officer, add_tract(officer, tract_name, [(name, "2/3"), ("Ben", "1/3")]))
-  record(proposal, name, Report { outcome: :agrees, method: :phone, day: last_year("12-01") })
+  record_signed(proposal, name, Report { outcome: :agrees, method: :mail, day: last_year("12-01") })
   proposal
 }
 
@@ -135,7 +135,7 @@ test "an officer is warned before changing the terms, and everyone sees what cha
     with test_tabs {
   play(() => {
     proposal = propose_grazing()
-    answer(proposal, :agrees, ["Ada", "Dee"])
+    sign(proposal, ["Ada", "Dee"])
     answer(proposal, :spoke, ["Ben"])
     tab = open_lease(proposal)
     tab.click("Change the terms")
@@ -152,7 +152,7 @@ test "an officer is warned before changing the terms, and everyone sees what cha
 
     tab.click("Answers")
     expect tab.texts(css(".set-aside"))
-      == ["Agreed under earlier terms", "Agreed under earlier terms"]
+      == ["Agreed in writing under earlier terms", "Agreed in writing under earlier terms"]
     expect outlook(proposal) == "0 within_reach Ada Dee"
   })
 }

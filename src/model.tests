@@ -175,9 +175,7 @@ fn take_step(edit office: Office, edit model: Model, step: Step) {
       office.lease.officer = signed_in("admin")  // A long run would outlast one session.
     }
     :close(ending) => {
-      may_close = is_open
-        and (ending is :dropped
-          or model.weights_of([:awaiting_signature, :signed]).sum() > whole / 2)
+      may_close = is_open and (ending is :dropped or model.weights_of([:signed]).sum() > whole / 2)
       expect is_accepted(() => close_as(lease, ending)) == may_close
       if may_close { model.closed = (ending, model.held) }
     }
@@ -206,15 +204,19 @@ fn compare(office: Office, model: Model) {
 
   tally = page.summary.tally
   agreed = model.weights_of([:awaiting_signature, :signed]).sum()
+  signed = model.weights_of([:signed]).sum()
   opposed = model.weights_of([:declines, :withdrew]).sum()
   undecided = model.weights_of([:not_reached, :reached]).sorted().reversed()
   expect tally.consenting == share(agreed) and tally.opposed == share(opposed)
+  expect tally.signed == share(signed) and tally.awaiting_signature == share(agreed - signed)
   expect tally.undecided == share(undecided.sum())
   expect tally.unlisted == share(whole - model.weights().sum())
   expect tally.shortfall == share(max(whole / 2 - agreed, 0))
 
-  verdict: Verdict = if agreed > whole / 2 {
+  verdict: Verdict = if signed > whole / 2 {
     :met
+  } else if agreed > whole / 2 {
+    :awaiting_signatures
   } else if agreed + undecided.sum() > whole / 2 {
     :within_reach
   } else if opposed < whole / 2 {

@@ -20,22 +20,25 @@ pub data Stake { owner_id: Text, parts: Nat, stance: Stance }
 // Each stake is so many parts out of `whole`. Any parts that are left have no listed owner.
 pub data Poll { threshold: Threshold, whole: Positive, stakes: List<Stake> }
 
+// `awaiting_signatures` means that enough owners consent, but too few of them have signed.
 // `needs_unlisted` means that the listed owners can't meet the threshold, but would with the rest.
-pub type Verdict = met | within_reach | needs_unlisted | out_of_reach
+pub type Verdict = met | awaiting_signatures | within_reach | needs_unlisted | out_of_reach
 
 pub fn Poll.verdict(self) -> Verdict {
-  claim (result is :met) == @meets(@agreed())
+  claim (result is :met) == @meets(@in_writing())
+  claim (result is :awaiting_signatures) == (not @meets(@in_writing()) and @meets(@agreed()))
   claim (result is :within_reach)
     == (not @meets(@agreed()) and @meets(@agreed() + weight(@open_stakes())))
   claim if result is :out_of_reach { not @meets(@whole.value() - @refused()) }
   claim if result is :needs_unlisted { @meets(@whole.value() - @refused()) }
 
-  // However low the threshold, silence alone never meets it.
+  // However low the threshold, neither silence nor a spoken yes ever meets it.
   claim if result is :met {
-    any stake in @stakes { stake.stance is :awaiting_signature | :signed }
+    any stake in @stakes { stake.stance is :signed }
   }
 
-  if @is_enough(@consenting()) { return :met }
+  if @is_enough(@signed()) { return :met }
+  if @is_enough(@consenting()) { return :awaiting_signatures }
   if @is_enough(@consenting().add(@undecided())) { return :within_reach }
   unopposed =
     @whole.checked_sub(@opposed()) else panic("the shares never total more than the whole")
@@ -46,6 +49,16 @@ pub fn Poll.consenting(self) -> Nat {
   claim result.value() == @agreed()
 
   total(@stakes.filter(stake => stake.stance.is_consenting()))
+}
+
+pub fn Poll.signed(self) -> Nat {
+  claim result.value() == @in_writing()
+
+  total(@stakes.filter(stake => stake.stance is :signed))
+}
+
+pub fn Poll.awaiting_signature(self) -> Nat {
+  total(@stakes.filter(stake => stake.stance is :awaiting_signature))
 }
 
 pub fn Poll.undecided(self) -> Nat { total(@stakes.filter(stake => stake.stance.is_undecided())) }
@@ -82,6 +95,10 @@ pub spec fn weight(stakes: [Stake]) -> Int { stakes.sum(stake => stake.parts.val
 
 pub spec fn Poll.agreed(self) -> Int {
   weight(@stakes.filter(stake => stake.stance is :awaiting_signature | :signed))
+}
+
+pub spec fn Poll.in_writing(self) -> Int {
+  weight(@stakes.filter(stake => stake.stance is :signed))
 }
 
 pub spec fn Poll.refused(self) -> Int {

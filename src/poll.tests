@@ -20,6 +20,13 @@ test "exactly half is at least half, but isn't a majority" {
   expect poll_of(:more_than, "1/2", held).verdict() is :out_of_reach
 }
 
+test "a spoken yes counts as consenting, but only signatures meet the threshold" {
+  held: List<(u64, Stance)> = [(6, :signed), (1, :awaiting_signature), (5, :not_reached)]
+  expect poll_of(:at_least, "1/2", held).verdict() is :met
+  expect poll_of(:more_than, "1/2", held).verdict() is :awaiting_signatures
+  expect poll_of(:more_than, "7/12", held).verdict() is :within_reach
+}
+
 test "an owner who hasn't answered doesn't consent, but still could" {
   poll = poll_of(:at_least, "60%", [(3, :signed), (9, each(Stance.not_reached, Stance.reached))])
   expect poll.verdict() is :within_reach and poll.shortfall() == fraction("7/20")

@@ -3,12 +3,13 @@ import test_tabs { css }
 import server/scenarios
 import ../share/fraction { fraction }
 import ./account { signed_in }
+import ./closing { close_as }
 import ./history { Outcome, Report }
 import ./leases { grazing, last_year, Proposal, propose_on }
 import ./main { play }
-import ./outreach { SignedForm }
+import ./outreach { Paper, SignedForm }
 import ./people { invited }
-import ./standings { open_lease, standing }
+import ./standings { answer, open_lease, outlook, page_of, sign, standing }
 import ./tracts { add_tract }
 
 with scenarios
@@ -30,14 +31,16 @@ pub fn on_paper(
   month_and_day: Str = "12-01",
   filed_in: Place = "Drawer 4",
 ) {
-  asked = Seen.of(standing(lease, name).question)
-  lease.officer.send(
-    Server.outreach.record(asked, mailed(month_and_day), :signed(SignedForm { filed_in }))
-  )
+  standings.record_signed(lease, name, mailed(month_and_day), filed_in: filed_in)
 }
 
 pub fn mailed(month_and_day: Str) -> Report {
   Report { outcome: :agrees, method: :mail, day: last_year(month_and_day) }
+}
+
+// Gives the signed share, and then the outlook.
+pub fn progress(lease: Proposal) -> Text {
+  "{page_of(lease).summary.tally.signed} signed, {outlook(lease)}"
 }
 
 fn dee_and_ben() -> Proposal { lease_among([("Dee", "2/3"), ("Ben", "1/3")]) }
@@ -61,12 +64,14 @@ test "staff have to say whether a yes is signed, and where the form is filed" wi
 
     tab.type("Filed in", "Drawer 4")
     tab.click("Save")
+    expect progress(lease) == "1/2 signed, 1/2 within_reach Ben"
     tab.click("Record for Ben")
     tab.click("Agrees")
     tab.click("No, not signed")
     tab.click("Save")
     expect tab.texts(css("td .stance")) == ["Signed", "Awaiting signature"]
 
+    expect tab.texts(css(".verdict")) == ["Awaiting signatures"]
     tab.click("History")
     expect tab.texts(css(".timeline b"))[..2] == ["Ben: Agreed", "Ada: Agreed in writing"]
     expect tab.is_visible("By mail on Dec 1, 2026")
@@ -111,21 +116,21 @@ test "a form may be older than a spoken yes, but not than a withdrawal" {
     lease = dee_and_ben()
     by_phone(lease, "Dee", :agrees, "12-10")
     on_paper(lease, "Dee", "12-05")
-    expect standing(lease, "Dee").stance is :signed
+    expect progress(lease) == "2/3 signed, 2/3 met"
     for outcome in [Outcome.withdraws, :agrees] {
       expect by_phone(lease, "Dee", outcome, "12-07") fails e
         and e.message == "They gave a later answer on 2026-12-10, which stands."
     }
 
     by_phone(lease, "Dee", :agrees, "12-12")
-    expect standing(lease, "Dee").stance is :signed
+    expect progress(lease) == "2/3 signed, 2/3 met"
     by_phone(lease, "Dee", :withdraws, "12-15")
-    expect standing(lease, "Dee").stance is :withdrew
+    expect progress(lease) == "0 signed, 0 out_of_reach"
     by_phone(lease, "Dee", :agrees, "12-20")
-    expect standing(lease, "Dee").stance is :awaiting_signature
+    expect progress(lease) == "0 signed, 2/3 awaiting_signatures"
     expect on_paper(lease, "Dee", "12-05") fails e and e.message.contains("saying no on 2026-12-15")
     on_paper(lease, "Dee", "12-21")
-    expect standing(lease, "Dee").stance is :signed
+    expect progress(lease) == "2/3 signed, 2/3 met"
   })
 }
 
@@ -138,5 +143,65 @@ test "of two signatures the last recorded stands, though the later date limits a
     expect signed.day == last_year("12-05") and signed.signature?.filed_in == "Drawer 2"
     expect by_phone(lease, "Dee", :withdraws, "12-09") fails e and e.message.contains("2026-12-10")
     expect on_paper(lease, "Dee", "10-31") fails e and e.message.contains("other wording")
+  })
+}
+
+test "a lease can't be approved on spoken yeses, until enough of them are signed" with test_tabs {
+  play(() => {
+    lease = lease_among([("Ada", "1/3"), ("Cal", "1/4"), ("Ben", "1/4"), ("Dee", "1/6")])
+    for name in ["Ada", "Ben", "Cal"] { by_phone(lease, name, :agrees) }
+    expect progress(lease) == "0 signed, 5/6 awaiting_signatures"
+    expect not open_lease(lease).is_visible("Close as approved")
+    on_paper(lease, "Ada")
+    expect progress(lease) == "1/3 signed, 5/6 awaiting_signatures"
+    expect close_as(lease, :approved) fails e and e.message.contains("isn't met by signed consents")
+    on_paper(lease, "Cal")
+    expect progress(lease) == "7/12 signed, 5/6 met"
+    close_as(lease, :approved)
+  })
+}
+
+test "one signature for half is enough for at least half, on its own lease" {
+  play(() => {
+    first = lease_among([("Ada", "1/2"), ("Ben", "1/2")])
+    var easier = grazing()
+    easier.threshold.comparison = :at_least
+    id = first.officer.send(Server.leases.propose(first.tract_id, easier, last_year("11-01")))
+    second = Proposal { ..first, id }
+    on_paper(first, "Ada")
+    expect progress(second) == "0 signed, 0 within_reach Ada"
+    on_paper(second, "Ada")
+    expect progress(second) == "1/2 signed, 1/2 met"
+  })
+}
+
+test "a void, new terms or a withdrawal ends a signature, and nothing revives it" with test_tabs {
+  play(() => {
+    lease = dee_and_ben()
+    on_paper(lease, "Dee")
+    by_phone(lease, "Dee", :mistake)
+    by_phone(lease, "Dee", :agrees)
+    expect progress(lease) == "0 signed, 2/3 awaiting_signatures"
+
+    on_paper(lease, "Dee")
+    first_version = Seen.of(standing(lease, "Dee").question)
+    lease.revise(grazing("$20"))
+    answer(lease, :agrees, ["Dee"])
+    expect progress(lease) == "0 signed, 2/3 awaiting_signatures"
+    paper = Paper.signed(SignedForm { filed_in: "Drawer 4" })
+    expect lease.officer.send(Server.outreach.record(first_version, mailed("12-01"), paper)) fails e
+      and e.message.starts_with("The terms have changed")
+    expect on_paper(lease, "Dee") fails e and e.message.contains("other wording")
+
+    sign(lease, ["Dee"])
+    close_as(lease, :dropped)
+    expect progress(lease) == "2/3 signed, 2/3 met"
+    expect sign(lease, ["Ben"]) fails e and e.message.contains("has been closed")
+    tab = lease.officer.open_tab("/owners/{standing(lease, "Dee").holding.owner_id}")
+    tab.click("Record a withdrawal from Grazing on Creek")
+    tab.click("Save the withdrawal")
+    expect progress(lease) == "0 signed, 0 out_of_reach"
+    lease.officer.send(Server.closing.reopen(Seen.of(page_of(lease).revision)))
+    expect progress(lease) == "0 signed, 0 out_of_reach"
   })
 }

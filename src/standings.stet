@@ -14,12 +14,14 @@ import ./poll { Stance, Threshold, Verdict }
 import ./state { Contact, Parcel, State }
 import ./tracts { Holding }
 
-// The first four shares add up to the whole tract.
+// The first four shares add up to the whole tract, and the next two to the consenting share.
 pub data Tally {
   consenting: Fraction,
   undecided: Fraction,
   opposed: Fraction,
   unlisted: Fraction,
+  signed: Fraction,
+  awaiting_signature: Fraction,
   shortfall: Fraction,
   verdict: Verdict,
   owners_needed: Int,
@@ -62,13 +64,16 @@ export query list(user: User, db: State, tract_id: Text?) -> List<Summary> {
 }
 
 export query one(user: User, db: State, id: Text) -> LeasePage {
-  // The page is told of a consent, or that the threshold is met, just when the history says so.
+  // The page is told of a consent, a signature or that the threshold is met, just when the history
+  // says so.
   claim if succeeds {
     db.leases.row(id) is some(shown)
       and (result.summary.tally.verdict is :met) == consent.meets_threshold(db, id, shown)
       and every owner in result.owners {
         (owner.stance is :awaiting_signature | :signed)
-          == consent.is_given(db, id, shown.version(), owner.holding.owner_id)
+            == consent.is_given(db, id, shown.version(), owner.holding.owner_id)
+          and (owner.stance is :signed)
+            == consent.is_signed(db, id, shown.version(), owner.holding.owner_id)
       }
   }
 
@@ -111,6 +116,10 @@ fn summary_of(db: State, user: User, id: Str, saved: Lease) -> Summary {
 
 fn tally_of(db: State, id: Str, saved: Lease) -> Tally {
   claim (result.verdict is :met) == consent.meets_threshold(db, id, saved)
+  claim (result.verdict is :met | :awaiting_signatures) == consent.has_enough_consent(db, id, saved)
+  claim consent.shares_under(db, saved) is some(owned)
+    and result.signed.numerator.value() * owned.whole.value()
+      == consent.parts_signed(db, id, saved.version(), owned) * result.signed.denominator.value()
   claim consent.shares_under(db, saved) is some(owned)
     and result.consenting.numerator.value() * owned.whole.value()
       == consent.parts_given(db, id, saved.version(), owned) * result.consenting.denominator.value()
@@ -121,6 +130,8 @@ fn tally_of(db: State, id: Str, saved: Lease) -> Tally {
     undecided: Fraction(votes.undecided(), votes.whole),
     opposed: Fraction(votes.opposed(), votes.whole),
     unlisted: db.ownership_under(saved).unlisted(),
+    signed: Fraction(votes.signed(), votes.whole),
+    awaiting_signature: Fraction(votes.awaiting_signature(), votes.whole),
     shortfall: votes.shortfall(),
     verdict: votes.verdict(),
     owners_needed: if saved.closing is none { fewest_needed(votes)?.size else 0 } else { 0 },
@@ -132,12 +143,14 @@ fn standing_of(db: State, user: User, id: Str, saved: Lease, holding: Holding) -
     result.holding == holding
       and (result.stance is :awaiting_signature | :signed)
         == consent.is_given(db, id, saved.version(), holding.owner_id)
+      and (result.stance is :signed) == consent.is_signed(db, id, saved.version(), holding.owner_id)
   }
 
   (owner_id, version) = (holding.owner_id, saved.version())
   entries = db.entries_about(id, owner_id)
   reports = history.reports_under(entries, owner_id, version)
   proof history.picking_keeps_consent(entries, owner_id, version)
+  proof history.picking_keeps_signature(entries, owner_id, version)
   stance = history.stance(reports)
   Standing {
     holding,

@@ -6,8 +6,10 @@ import ./account { signed_in }
 import ./history { Outcome, report }
 import ./leases { grazing, Proposal, propose_grazing }
 import ./main { play }
+import ./outreach { SignedForm }
 import ./pasting
 import ./people { invited }
+import ./texts { Place }
 import ./tracts { add_tract }
 
 with scenarios
@@ -30,6 +32,15 @@ pub fn answer(proposal: Proposal, outcome: Outcome, names: [Str]) {
   for name in names { record(proposal, name, report(outcome)) }
 }
 
+pub fn record_signed(proposal: Proposal, name: Str, made: Report, filed_in: Place = "Drawer 4") {
+  asked = Seen.of(standing(proposal, name).question)
+  proposal.officer.send(Server.outreach.record(asked, made, :signed(SignedForm { filed_in })))
+}
+
+pub fn sign(proposal: Proposal, names: [Str]) {
+  for name in names { record_signed(proposal, name, report(:agrees)) }
+}
+
 // Gives the consenting share, the verdict and the fewest owners needed.
 pub fn outlook(proposal: Proposal) -> Text {
   page = page_of(proposal)
@@ -43,9 +54,9 @@ test "the outlook follows each answer" {
     expect outlook(lease) == "0 within_reach Ada Dee"
     answer(lease, :declines, ["Dee"])
     expect outlook(lease) == "0 within_reach Ada Ben Cal"
-    answer(lease, :agrees, ["Ada", "Ben"])
+    sign(lease, ["Ada", "Ben"])
     expect outlook(lease) == "1/2 within_reach Cal"
-    answer(lease, :agrees, ["Eve"])
+    sign(lease, ["Eve"])
     expect outlook(lease) == "7/12 met"
     answer(lease, :withdraws, ["Ben"])
     expect outlook(lease) == "5/12 needs_unlisted"
@@ -138,23 +149,31 @@ pub fn bar_pieces(tab: BrowserTab) -> List<Text> {
 test "a lease's screen and its card show the shares on each side" with test_tabs {
   play(() => {
     lease = propose_grazing()
-    answer(lease, :agrees, ["Ben", "Dee"])
+    sign(lease, ["Ben", "Dee"])
+    answer(lease, :agrees, ["Eve"])
     answer(lease, :withdraws, ["Dee"])
     tab = open_lease(lease)
     expect tab.texts(css(".stats dt"))
-      == ["Consenting", "Undecided", "No owner listed", "Declined or withdrew"]
+      == ["Signed", "Consenting", "Undecided", "No owner listed", "Declined or withdrew"]
     expect tab.texts(css(".stats dd")) == [
-      "16.66%", "exactly 1/6", "50%", "exactly 1/2", "8.33%", "exactly 1/12", "25%", "exactly 1/4",
+      "16.66%", "exactly 1/6", "25%", "exactly 1/4", "41.66%", "exactly 5/12", "8.33%",
+      "exactly 1/12", "25%", "exactly 1/4",
     ]
     expect tab.is_visible(
-      "It needs over 1/3 more of the tract. As few as 2 undecided owners could meet it."
+      "It needs over 1/4 more of the tract. As few as 1 undecided owner could meet it."
     )
 
     tab.click("Leases")
-    expect tab.texts(css(".lease-card .figures *")) == ["16.66% consenting", "needs more than 50%"]
-    expect tab.is_visible("As few as 2 more owners could meet it.")
-    expect bar_pieces(tab)
-      == ["Consenting: 1/6", "Undecided: 1/2", "No owner listed: 1/12", "Declined or withdrew: 1/4"]
+    expect tab.texts(css(".lease-card .figures *"))
+      == ["25% consenting · 16.66% signed", "needs more than 50%"]
+    expect tab.is_visible("As few as 1 more owner could meet it.")
+    expect bar_pieces(tab) == [
+      "Signed: 1/6",
+      "Awaiting signature: 1/12",
+      "Undecided: 5/12",
+      "No owner listed: 1/12",
+      "Declined or withdrew: 1/4",
+    ]
   })
 }
 
@@ -162,8 +181,14 @@ test "the screen explains each verdict, as colleagues record answers" with test_
   play(() => {
     lease = propose_grazing()
     tab = open_lease(lease)
+    sign(lease, ["Ada"])
     steps: [(Outcome, List<Str>, Str, Str)] = [
-      (:agrees, ["Ada", "Dee"], "Threshold met", "Owners holding 7/12 of the tract consent."),
+      (
+        :agrees,
+        ["Dee"],
+        "Awaiting signatures",
+        "Owners holding 7/12 of the tract consent, but only",
+      ),
       (
         :withdraws,
         ["Ada"],
@@ -188,21 +213,35 @@ test "the screen explains each verdict, as colleagues record answers" with test_
       expect becomes_true(15s, () => tab.has_text(css(".outlook"), sentence))
       expect tab.texts(css(".verdict")) == [verdict]
     }
+
+    sign(lease, ["Ada", "Dee"])
+    answer(lease, :agrees, ["Ben"])
+    expect becomes_true(
+      15s,
+      () => tab.has_text(css(".outlook"), "Owners holding 7/12 of the tract have signed."),
+    )
+    expect tab.texts(css(".verdict")) == ["Threshold met"]
   })
 }
 
 test "the bar draws each share to scale, and the threshold where it falls" with test_tabs {
   play(() => {
     lease = propose_grazing()
-    answer(lease, :agrees, ["Ben"])
+    sign(lease, ["Ben"])
+    answer(lease, :agrees, ["Eve"])
     answer(lease, :declines, ["Dee"])
     tab = open_lease(lease)
     bar = tab.bounding_box(css(".pieces"))
 
     // These are the left edges, in 24ths.
     edges: [(Str, List<F64>)] = [
-      (".tone-consenting", [0.0]), (".tone-needed", [4.0, 12.0]), (".tone-undecided", [14.0]),
-      (".tone-unlisted", [16.0]), (".tone-opposed", [18.0]), (".threshold", [12.0]),
+      (".tone-signed", [0.0]),
+      (".tone-awaiting", [4.0]),
+      (".tone-needed", [6.0]),
+      (".tone-undecided", [14.0]),
+      (".tone-unlisted", [16.0]),
+      (".tone-opposed", [18.0]),
+      (".threshold", [12.0]),
     ]
     for (selector, expected) in edges {
       boxes = tab.bounding_boxes(css(".bar {selector}"))

@@ -221,7 +221,8 @@ pub State is saved_state.Stored {
       saved.closing?.ending != :approved or after.has_consent(id, saved)
     })
 
-    kept_earned = tx.keeps_rule("a lease is approved only if its threshold is met", is_earned)
+    kept_earned =
+      tx.keeps_rule("a lease is approved only if signatures meet its threshold", is_earned)
     proved require kept_earned
 
     is_told = leases.all_changes(before.leases, (id, was, now) => {
@@ -441,6 +442,11 @@ pub fn State.entries_about(self, lease_id: Str, owner_id: Str) -> List<Entry> {
       == consent.is_given(self, lease_id, version, owner_id)
   }
 
+  claim every version: Int {
+    history.shows_signature(result, owner_id, version)
+      == consent.is_signed(self, lease_id, version, owner_id)
+  }
+
   rows = @entries.all_with_key(it => it.lease_and_owner, (lease_id, owner_id)).to_list()
   prove every j in 0..rows.size {
     every i in 0..j { rows[i].0.1 < rows[j].0.1 }
@@ -463,6 +469,8 @@ pub fn State.entries_about(self, lease_id: Str, owner_id: Str) -> List<Entry> {
 pub fn State.current_reports(self, lease_id: Str, saved: Lease, owner_id: Str) -> List<Report> {
   claim history.ends_in_consent(result)
     == consent.is_given(self, lease_id, saved.version(), owner_id)
+  claim history.ends_in_signature(result)
+    == consent.is_signed(self, lease_id, saved.version(), owner_id)
   claim every report: Report {
     result.has(report) == any key: EntryKey {
       key.0 == lease_id and consent.report_at(self, key, saved.version(), owner_id) == report
@@ -471,6 +479,7 @@ pub fn State.current_reports(self, lease_id: Str, saved: Lease, owner_id: Str) -
 
   entries = @entries_about(lease_id, owner_id)
   proof history.picking_keeps_consent(entries, owner_id, saved.version())
+  proof history.picking_keeps_signature(entries, owner_id, saved.version())
   history.reports_under(entries, owner_id, saved.version())
 }
 
@@ -537,6 +546,10 @@ pub fn State.poll_of(self, lease_id: Str, saved: Lease) -> Poll {
       == consent.is_given(self, lease_id, saved.version(), stake.owner_id)
   }
 
+  claim every stake in result.stakes {
+    (stake.stance is :signed) == consent.is_signed(self, lease_id, saved.version(), stake.owner_id)
+  }
+
   // Every owner is counted once, for just what they hold.
   claim consent.shares_under(self, saved) is some(shares)
     and result.whole == shares.whole
@@ -547,8 +560,11 @@ pub fn State.poll_of(self, lease_id: Str, saved: Lease) -> Poll {
 
   claim consent.shares_under(self, saved) is some(shares)
     and result.agreed() == consent.parts_given(self, lease_id, saved.version(), shares)
+  claim consent.shares_under(self, saved) is some(shares)
+    and result.in_writing() == consent.parts_signed(self, lease_id, saved.version(), shares)
   claim result.threshold == saved.current.terms.threshold
-  claim result.meets(result.agreed()) == consent.meets_threshold(self, lease_id, saved)
+  claim result.meets(result.agreed()) == consent.has_enough_consent(self, lease_id, saved)
+  claim result.meets(result.in_writing()) == consent.meets_threshold(self, lease_id, saved)
 
   owned = @ownership_under(saved)
   stakes = owned.parts.map((owner_id, parts) => {

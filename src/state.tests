@@ -1,9 +1,11 @@
 // These tests break each rule in `State.rules` on purpose. The mutations never do, so nothing else
 // would notice if a rule were weakened or removed.
+import ../share/fraction { fraction }
 import ./history { Outcome, report }
 import ./lease { Closing, Version }
 import ./leases { day, grazing }
 import ./ownership { owned_by }
+import ./signing { Signature }
 
 fn tract_of(shares: [(Str, Str)]) -> Tract {
   Tract { parcel: Parcel { name: "Creek" }, ownership: owned_by(shares) }
@@ -22,6 +24,14 @@ fn consent(owner_id: Str, version: Int, author_id: Str = "ann") -> Entry {
 
 fn from_ada(outcome: Outcome, month_and_day: Str) -> Entry {
   Entry { ..consent("ada", 2), event: :reported("ada", report(outcome, month_and_day)) }
+}
+
+fn signed_by(signer: Name, month_and_day: Str = "03-01", share: Str = "1/2") -> Entry {
+  signature = Signature { signer, filed_in: "Drawer 4", share: fraction(share) }
+  Entry {
+    ..consent("ada", 2),
+    event: :reported("ada", Report { ..report(:agrees, month_and_day), signature }),
+  }
 }
 
 fn record(edit db: State, entry: Entry) { db.entries.put(("grazing", "4"), entry) }
@@ -211,7 +221,7 @@ test "a consent that arrives late doesn't undo a no" {
   expect is_allowed(:outreach, db => record(edit db, from_ada(:spoke, "02-09")))
 }
 
-test "a lease is approved only if its threshold is met" {
+test "a lease is approved only if signatures meet its threshold" {
   expect is_allowed(:officer, db => {
     close(edit db, :dropped)
     log(edit db, :closed(:dropped), 2)
@@ -220,14 +230,16 @@ test "a lease is approved only if its threshold is met" {
   expect breaks("threshold", db => close(edit db, :approved))
 }
 
-test "consent is judged by the tract's real shares" {
+test "consent is judged by signatures, and the tract's real shares" {
   var db = sample_state()
-  record(edit db, consent("ada", 2))
+  record(edit db, signed_by("Ada"))
   close(edit db, :approved, share: "2/3")
   approved = db.leases.get("grazing") else panic("it was just closed")
   expect not db.has_consent("grazing", approved)
   db.tracts.put("creek", tract_of([("ada", "2/3")]))
   expect db.has_consent("grazing", approved)
+  record(edit db, consent("ada", 2))  // This takes the signed entry's place.
+  expect not db.has_consent("grazing", approved)
 }
 
 test "each change to a lease is added to its history" {

@@ -9,7 +9,7 @@ import ./main { play }
 import ./outreach
 import ./owners { Card }
 import ./people { invited }
-import ./standings { answer, open_lease, outlook, page_of, standing }
+import ./standings { answer, open_lease, outlook, page_of, sign, standing }
 import ./state { Parcel }
 import ./tracts { add_tract, holding_of }
 
@@ -66,7 +66,7 @@ test "a consent keeps the name that it was given under, and the rename is shown"
     expect tab.texts(css(".timeline b")) == [
       "Ada Elk was renamed Ada Martin",
       "Closed as approved",
-      "Ada Elk (now Ada Martin): Agreed",
+      "Ada Elk (now Ada Martin): Agreed in writing",
       issued,
     ]
     byline = tab.texts(css(".byline"))[0]
@@ -74,7 +74,8 @@ test "a consent keeps the name that it was given under, and the rename is shown"
     expect open_history(second).texts(css(".timeline b")) == [issued]
 
     tab.visit("/owners/{id}")
-    expect tab.texts(css(".timeline b")) == ["Grazing: Agreed", "Ada Elk was renamed Ada Martin"]
+    expect tab.texts(css(".timeline b"))
+      == ["Grazing: Agreed in writing", "Ada Elk was renamed Ada Martin"]
     expect tab.texts(css(".byline"))[1] == byline
     expect tab.is_visible("Recorded for Ada Elk (now Ada Martin)")
   })
@@ -171,7 +172,7 @@ test "a change to a tract's description shows in the history of each of its leas
     creek = add_tract(officer, "Creek", [("Dee", "2/3"), ("Ben", "1/3")])
     edit_tract(officer, creek, parcel => { parcel.location = "NE 1/4 Sec 14" })
     (approved, open) = (propose_on(officer, creek), propose_on(officer, creek))
-    for lease in [copy approved, copy open] { answer(lease, :agrees, ["Dee"]) }
+    for lease in [copy approved, copy open] { sign(lease, ["Dee"]) }
     close_as(approved, :approved)
     elsewhere = carried_by("Dee", "Butte")
     approving = Server.closing.close(Seen.of(page_of(open).revision), :approved)
@@ -190,7 +191,7 @@ test "a change to a tract's description shows in the history of each of its leas
       expect page_of(lease).summary.version == 1 and outlook(lease) == "2/3 met"
     }
 
-    expect open_history(elsewhere).texts(css(".timeline b")) == ["Dee: Agreed", issued]
+    expect open_history(elsewhere).texts(css(".timeline b")) == ["Dee: Agreed in writing", issued]
     expect officer.send(approving) fails e and e.code == "changed_elsewhere"
   })
 }

@@ -14,7 +14,8 @@ pub view LeaseCards(leases: [Summary]) {
 view LeaseCard(summary: Summary) {
   live tally = summary.tally
   live pieces = [
-    Piece { label: "Consenting", share: @tally.consenting, tone: :consenting },
+    Piece { label: "Signed", share: @tally.signed, tone: :signed },
+    Piece { label: "Awaiting signature", share: @tally.awaiting_signature, tone: :awaiting },
     Piece { label: "Undecided", share: @tally.undecided, tone: :undecided },
     unlisted_piece(@tally.unlisted),
     Piece { label: "Declined or withdrew", share: @tally.opposed, tone: :opposed },
@@ -27,12 +28,12 @@ view LeaseCard(summary: Summary) {
       <p class="muted">"{summary.parcel.name} · {summary.lessee}"</p>
     </div>
     <ShareBar
-      label="{@tally.consenting} of the tract consents."
+      label={words.bar_label(@tally)}
       pieces={@pieces}
       threshold={copy summary.threshold.share}
     />
     <p class="figures">
-      <b>"{@tally.consenting.percent()} consenting"</b>
+      <b>"{@tally.consenting.percent()} consenting · {@tally.signed.percent()} signed"</b>
       <span class="muted">"needs {words.threshold(summary.threshold)}"</span>
     </p>
     if summary.ending is none { <small class="muted">{next_step(summary)}</small> }
@@ -43,6 +44,7 @@ fn next_step(summary: Summary) -> Text {
   owners = summary.tally.owners_needed.with_noun("more owner", "more owners")
   match summary.tally.verdict {
     :met => "It's ready for a land officer to close."
+    :awaiting_signatures => "Enough owners consent, but too few have signed."
     :within_reach => "As few as {owners} could meet it."
     :needs_unlisted => "The listed owners can't meet it alone."
     :out_of_reach => "Those who declined or withdrew hold too much."
@@ -56,10 +58,11 @@ pub view VerdictBadge(summary: Summary) {
 }
 
 table badge(ending: Ending?, verdict: Verdict) -> (Str, Literal) {
-  some(:approved) | _               => ("Closed as approved", "success")
-  some(:dropped)  | _               => ("Dropped", "")
-  none            | :met            => ("Threshold met", "success")
-  none            | :within_reach   => ("Within reach", "")
-  none            | :needs_unlisted => ("Needs unlisted owners", "warning")
-  none            | :out_of_reach   => ("Out of reach", "danger")
+  some(:approved) | _                    => ("Closed as approved", "success")
+  some(:dropped)  | _                    => ("Dropped", "")
+  none            | :met                 => ("Threshold met", "success")
+  none            | :awaiting_signatures => ("Awaiting signatures", "hue-1")
+  none            | :within_reach        => ("Within reach", "")
+  none            | :needs_unlisted      => ("Needs unlisted owners", "warning")
+  none            | :out_of_reach        => ("Out of reach", "danger")
 }

@@ -15,11 +15,12 @@ pub view Outlook(page: LeasePage) {
       <span class="end"><VerdictBadge summary={@summary}/></span>
     </div>
     <ShareBar
-      label="{@tally.consenting} of the tract consents."
+      label={words.bar_label(@tally)}
       pieces={pieces(page)}
       threshold={@summary.threshold.share}
     />
     <dl class="stats">
+      <ShareStat label="Signed" share={@tally.signed}><Swatch tone={:signed}/></ShareStat>
       <ShareStat label="Consenting" share={@tally.consenting}>
         <Swatch tone={:consenting}/>
       </ShareStat>
@@ -50,7 +51,8 @@ fn pieces(page: LeasePage) -> List<Piece> {
 
 fn tone_of(owner: Standing) -> Tone {
   match owner.stance {
-    :awaiting_signature | :signed => :consenting
+    :signed => :signed
+    :awaiting_signature => :awaiting
     :declines | :withdrew => :opposed
     :not_reached | :reached => if owner.is_needed { :needed } else { :undecided }
   }
@@ -67,7 +69,8 @@ fn explanation(summary: Summary) -> Text {
   }
 
   match tally.verdict {
-    :met => "Owners holding {tally.consenting} of the tract consent. Any of them may withdraw until the lease is approved."
+    :met => "Owners holding {tally.signed} of the tract have signed. Any of them may withdraw until the lease is approved."
+    :awaiting_signatures => "Owners holding {tally.consenting} of the tract consent, but only signatures count toward approval."
     :within_reach => "{gap(summary)} As few as {tally.owners_needed.with_noun("undecided owner", "undecided owners")} could meet it."
     :needs_unlisted => "It would fall short even if every undecided owner agreed. It depends on finding the owners of the other {tally.unlisted}."
     :out_of_reach => "Owners holding {tally.opposed} of the tract have declined or withdrawn. It can't be met unless some of them change their answer."

@@ -1,7 +1,7 @@
 // Draws a whole tract as a bar, with a piece for each share.
 import ../../share/fraction { Fraction }
 
-pub type Tone = held | consenting | needed | undecided | unlisted | opposed
+pub type Tone = held | signed | awaiting | consenting | needed | undecided | unlisted | opposed
 
 pub data Piece { label: Text, share: Fraction, tone: Tone }
 

@@ -2,6 +2,7 @@
 import locale
 import ../../src/history { Method, Outcome, Report }
 import ../../src/poll { Stance, Threshold }
+import ../../src/standings { Tally }
 import ../../src/state { Parcel }
 
 // Joins whichever of these aren't blank.
@@ -21,6 +22,11 @@ pub fn threshold(needed: Threshold) -> Text {
     :more_than => "more than {amount}"
     :at_least => "at least {amount}"
   }
+}
+
+// What a lease's bar shows, for someone who can't see it.
+pub fn bar_label(tally: Tally) -> Text {
+  "{tally.consenting} of the tract consents, and {tally.signed} has signed."
 }
 
 pub table stance(current: Stance) -> Str {
