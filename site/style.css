@@ -23,14 +23,14 @@
 .form-dialog p, .lease-card p { margin-block: 0 }
 .fields { display: grid; gap: 1rem; grid-template-columns: repeat(auto-fit, minmax(9rem, 1fr)); align-items: start }
 
-.overview { display: flex; flex-wrap: wrap; gap: 1rem }
+.overview { display: flex; flex-wrap: wrap; align-items: start; gap: 1rem }
 .outlook { flex: 2 1 34rem; min-width: 0 }
 .outlook .stats { display: grid; gap: 1rem; grid-template-columns: repeat(auto-fit, minmax(9.25rem, 1fr)) }
 .ask-next { flex: 1 1 19rem; min-width: 0; --gap: .5rem }
-.ask-next ol { max-height: 14.5rem; overflow-y: auto }
+.ask-next p { margin-block: 0 }
 
 /* The bar picks out the fewest who could meet the threshold, but they're undecided too. */
-.overview:has(.ask-next) .swatch.tone-undecided { background: linear-gradient(90deg, var(--needed) 50%, var(--tone) 50%) }
+.outlook:has(.tone-needed) .swatch.tone-undecided { background: linear-gradient(90deg, var(--needed) 50%, var(--tone) 50%) }
 
 .facts { display: grid; gap: .5rem 1.5rem; grid-template-columns: auto 1fr; align-items: baseline; overflow-wrap: anywhere }
 .facts dt { color: var(--muted-foreground); font-weight: normal; overflow-wrap: normal }

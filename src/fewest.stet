@@ -1,68 +1,85 @@
-// Finds the fewest undecided owners whose consent would meet a threshold.
+// Finds the fewest owners whose consent, or whose signatures, would be enough for a threshold.
 import ./poll { Poll, Stake, weight }
+
+// Consent is sought from those who are undecided, and a signature from those who have said yes.
+pub type Goal = consent | signatures
 
 // Returns them with the largest share first, or none if all of them together wouldn't be enough.
 // Of two equal shares, the one that comes first in the poll is chosen.
-pub fn fewest_needed(votes: Poll) -> List<Stake>? {
-  claim (result is not none) == votes.meets(votes.agreed() + weight(votes.open_stakes()))
+pub fn fewest_needed(votes: Poll, goal: Goal) -> List<Stake>? {
+  claim (result is not none) == votes.meets(secured(votes, goal) + weight(to_ask(votes, goal)))
   claim if result is some(needed) {
-    votes.meets(votes.agreed() + weight(needed))
-      and needed.size <= largest_first(votes).size
-      and needed == largest_first(votes)[..needed.size]
+    votes.meets(secured(votes, goal) + weight(needed))
+      and needed.size <= largest_first(votes, goal).size
+      and needed == largest_first(votes, goal)[..needed.size]
   }
 
-  // No smaller group of undecided owners would do.
+  // No smaller group of them would do.
   claim if result is some(needed) {
     every ids: Set<Text> {
-      group = among(votes.open_stakes(), ids)
-      group.size >= needed.size or not votes.meets(votes.agreed() + weight(group))
+      group = among(to_ask(votes, goal), ids)
+      group.size >= needed.size or not votes.meets(secured(votes, goal) + weight(group))
     }
   }
 
-  undecided = largest_first(votes)
-  count = try count_needed(votes, undecided)
+  candidates = largest_first(votes, goal)
+  count = try count_needed(votes, goal, candidates)
   prove every ids: Set<Text> {
-    group = among(votes.open_stakes(), ids)
-    group.size >= count or not votes.meets(votes.agreed() + weight(group))
+    group = among(to_ask(votes, goal), ids)
+    group.size >= count or not votes.meets(secured(votes, goal) + weight(group))
   } by {
-    no_smaller_group(votes, undecided, count, ids)
+    no_smaller_group(votes, goal, candidates, count, ids)
   }
 
-  undecided[..count]
+  candidates[..count]
 }
 
-fn largest_first(votes: Poll) -> List<Stake> {
-  claim is_permutation(result, votes.open_stakes()) and is_descending(result)
+fn largest_first(votes: Poll, goal: Goal) -> List<Stake> {
+  claim is_permutation(result, to_ask(votes, goal)) and is_descending(result)
 
-  var undecided = votes.stakes.filter(stake => stake.stance.is_undecided())
-  undecided.sort_with((a, b) => a.parts.compare(b.parts) > 0)
-  undecided
+  var candidates = votes.stakes.filter(stake => match goal {
+    :consent => stake.stance.is_undecided()
+    :signatures => stake.stance is :awaiting_signature
+  })
+
+  candidates.sort_with((a, b) => a.parts.compare(b.parts) > 0)
+  candidates
 }
 
-// How many of these have to agree, if they're asked in order.
-fn count_needed(votes: Poll, undecided: [Stake]) -> Size? {
+// How many of these are needed, if they're asked in order.
+fn count_needed(votes: Poll, goal: Goal, candidates: [Stake]) -> Size? {
   claim if result is some(count) {
-    count <= undecided.size and votes.meets(votes.agreed() + weight(undecided[..count]))
+    count <= candidates.size and votes.meets(secured(votes, goal) + weight(candidates[..count]))
   }
 
-  claim every fewer in 0..(result else undecided.size + 1) {
-    not votes.meets(votes.agreed() + weight(undecided[..fewer]))
+  claim every fewer in 0..(result else candidates.size + 1) {
+    not votes.meets(secured(votes, goal) + weight(candidates[..fewer]))
   }
 
-  var consenting = votes.consenting(), count: Size = 0
-  while not votes.is_enough(consenting) {
-    invariant count <= undecided.size
-    invariant consenting.value() == votes.agreed() + weight(undecided[..count])
+  var reached = if goal is :consent { votes.consenting() } else { votes.signed() }, count: Size = 0
+  while not votes.is_enough(reached) {
+    invariant count <= candidates.size
+    invariant reached.value() == secured(votes, goal) + weight(candidates[..count])
     invariant every fewer in 0..count {
-      not votes.meets(votes.agreed() + weight(undecided[..fewer]))
+      not votes.meets(secured(votes, goal) + weight(candidates[..fewer]))
     }
 
-    next = try undecided.get(count)
-    consenting = consenting.add(next.parts)
+    next = try candidates.get(count)
+    reached = reached.add(next.parts)
     count += 1
   }
 
   count
+}
+
+// The parts that already count toward this goal.
+spec fn secured(votes: Poll, goal: Goal) -> Int {
+  if goal is :consent { votes.agreed() } else { votes.in_writing() }
+}
+
+spec fn to_ask(votes: Poll, goal: Goal) -> [Stake] {
+  if goal is :consent { return votes.open_stakes() }
+  votes.stakes.filter(stake => stake.stance is :awaiting_signature)
 }
 
 spec fn among(stakes: [Stake], ids: Set<Text>) -> [Stake] {
@@ -83,17 +100,25 @@ proof fn largest_weigh_most(stakes: [Stake], ids: Set<Text>) {
   if stakes.size > 0 { largest_weigh_most(stakes[..stakes.size - 1], ids) }
 }
 
-proof fn no_smaller_group(votes: Poll, undecided: [Stake], count: Size, ids: Set<Text>) {
-  require is_permutation(undecided, votes.open_stakes()) and is_descending(undecided)
-  require count <= undecided.size
-  require every fewer in 0..count { not votes.meets(votes.agreed() + weight(undecided[..fewer])) }
+proof fn no_smaller_group(
+  votes: Poll,
+  goal: Goal,
+  candidates: [Stake],
+  count: Size,
+  ids: Set<Text>,
+) {
+  require is_permutation(candidates, to_ask(votes, goal)) and is_descending(candidates)
+  require count <= candidates.size
+  require every fewer in 0..count {
+    not votes.meets(secured(votes, goal) + weight(candidates[..fewer]))
+  }
 
-  spec group = among(votes.open_stakes(), ids)
-  claim group.size >= count or not votes.meets(votes.agreed() + weight(group))
+  spec group = among(to_ask(votes, goal), ids)
+  claim group.size >= count or not votes.meets(secured(votes, goal) + weight(group))
 
-  largest_weigh_most(undecided, ids)
-  permutation_filter(undecided, votes.open_stakes(), stake => ids.has(stake.owner_id))
-  permutation_sum(among(undecided, ids), group, stake => stake.parts.value())
-  prove group.size == among(undecided, ids).size
-  prove weight(group) <= weight(undecided[..group.size])
+  largest_weigh_most(candidates, ids)
+  permutation_filter(candidates, to_ask(votes, goal), stake => ids.has(stake.owner_id))
+  permutation_sum(among(candidates, ids), group, stake => stake.parts.value())
+  prove group.size == among(candidates, ids).size
+  prove weight(group) <= weight(candidates[..group.size])
 }

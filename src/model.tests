@@ -227,14 +227,20 @@ fn compare(office: Office, model: Model) {
 
   expect tally.verdict == verdict
 
+  (counted, to_ask) = if verdict is :awaiting_signatures {
+    (signed, model.weights_of([:awaiting_signature]).sorted().reversed())
+  } else {
+    (agreed, undecided)
+  }
+
   var needed = 0
-  if verdict is :within_reach and model.closed is none {
-    while agreed + undecided[..needed].sum() <= whole / 2 { needed += 1 }
+  if verdict is :within_reach | :awaiting_signatures and model.closed is none {
+    while counted + to_ask[..needed].sum() <= whole / 2 { needed += 1 }
   }
 
   expect tally.owners_needed == needed
   expect page.owners.filter(it => it.is_needed).map(it => "{it.holding.share}")
-    == undecided[..needed].map(parts => "{share(parts)}")
+    == to_ask[..needed].map(parts => "{share(parts)}")
 }
 
 fn play_both(steps: [Step]) {

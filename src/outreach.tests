@@ -84,7 +84,7 @@ test "a consent that arrives late doesn't undo a withdrawal, even after a void" 
       .starts_with("They're on record as saying no on 2027-02-10")
     expect outlook(lease) == "1/4 within_reach Ada"
     expect attempt(lease, asked(lease, "Ada", 3), report(:agrees, "02-12")) == "saved"
-    expect outlook(lease) == "7/12 awaiting_signatures"
+    expect outlook(lease) == "7/12 awaiting_signatures Ada Dee"
   })
 }
 
@@ -173,7 +173,7 @@ test "someone who is off the tract can withdraw, and putting them back doesn't u
     expect standing(lease, "Dee").stance is :withdrew and outlook(lease) == "0 out_of_reach"
     expect attempt(lease, withdrew, last_years(:agrees, "12-05")).contains("a later answer")
     expect attempt(lease, withdrew, last_years(:agrees, "12-12")) == "saved"
-    expect outlook(lease) == "2/3 awaiting_signatures"
+    expect outlook(lease) == "2/3 awaiting_signatures Dee"
   })
 }
 

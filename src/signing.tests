@@ -72,6 +72,8 @@ test "staff have to say whether a yes is signed, and where the form is filed" wi
     expect tab.texts(css("td .stance")) == ["Signed", "Awaiting signature"]
 
     expect tab.texts(css(".verdict")) == ["Awaiting signatures"]
+    expect tab.texts(css(".ask-next .owner-name")) == ["Ben"]
+    expect tab.is_visible("The fewest signatures that would meet it")
     tab.click("History")
     expect tab.texts(css(".timeline b"))[..2] == ["Ben: Agreed", "Ada: Agreed in writing"]
     expect tab.is_visible("By mail on Dec 1, 2026")
@@ -127,7 +129,7 @@ test "a form may be older than a spoken yes, but not than a withdrawal" {
     by_phone(lease, "Dee", :withdraws, "12-15")
     expect progress(lease) == "0 signed, 0 out_of_reach"
     by_phone(lease, "Dee", :agrees, "12-20")
-    expect progress(lease) == "0 signed, 2/3 awaiting_signatures"
+    expect progress(lease) == "0 signed, 2/3 awaiting_signatures Dee"
     expect on_paper(lease, "Dee", "12-05") fails e and e.message.contains("saying no on 2026-12-15")
     on_paper(lease, "Dee", "12-21")
     expect progress(lease) == "2/3 signed, 2/3 met"
@@ -150,10 +152,10 @@ test "a lease can't be approved on spoken yeses, until enough of them are signed
   play(() => {
     lease = lease_among([("Ada", "1/3"), ("Cal", "1/4"), ("Ben", "1/4"), ("Dee", "1/6")])
     for name in ["Ada", "Ben", "Cal"] { by_phone(lease, name, :agrees) }
-    expect progress(lease) == "0 signed, 5/6 awaiting_signatures"
+    expect progress(lease) == "0 signed, 5/6 awaiting_signatures Ada Ben"
     expect not open_lease(lease).is_visible("Close as approved")
     on_paper(lease, "Ada")
-    expect progress(lease) == "1/3 signed, 5/6 awaiting_signatures"
+    expect progress(lease) == "1/3 signed, 5/6 awaiting_signatures Ben"
     expect close_as(lease, :approved) fails e and e.message.contains("isn't met by signed consents")
     on_paper(lease, "Cal")
     expect progress(lease) == "7/12 signed, 5/6 met"
@@ -181,13 +183,13 @@ test "a void, new terms or a withdrawal ends a signature, and nothing revives it
     on_paper(lease, "Dee")
     by_phone(lease, "Dee", :mistake)
     by_phone(lease, "Dee", :agrees)
-    expect progress(lease) == "0 signed, 2/3 awaiting_signatures"
+    expect progress(lease) == "0 signed, 2/3 awaiting_signatures Dee"
 
     on_paper(lease, "Dee")
     first_version = Seen.of(standing(lease, "Dee").question)
     lease.revise(grazing("$20"))
     answer(lease, :agrees, ["Dee"])
-    expect progress(lease) == "0 signed, 2/3 awaiting_signatures"
+    expect progress(lease) == "0 signed, 2/3 awaiting_signatures Dee"
     paper = Paper.signed(SignedForm { filed_in: "Drawer 4" })
     expect lease.officer.send(Server.outreach.record(first_version, mailed("12-01"), paper)) fails e
       and e.message.starts_with("The terms have changed")

@@ -6,11 +6,11 @@ import ../share/fraction { Fraction }
 import ./access
 import ./closing { Revision }
 import ./consent
-import ./fewest { fewest_needed }
+import ./fewest { fewest_needed, Goal }
 import ./history { Entry, Report }
 import ./lease { Ending, Lease, Terms }
 import ./outreach { Question }
-import ./poll { Stance, Threshold, Verdict }
+import ./poll { Poll, Stake, Stance, Threshold, Verdict }
 import ./state { Contact, Parcel, State }
 import ./tracts { Holding }
 
@@ -95,7 +95,12 @@ fn needed_ids(db: State, id: Str, saved: Lease) -> Set<Text> {
   if saved.closing is not none { return Set() }
   var votes = db.poll_of(id, saved)
   text_order.sort_by(edit votes.stakes, stake => db.owner_name(stake.owner_id))
-  Set.of((fewest_needed(votes) else []).map(stake => stake.owner_id))
+  Set.of(fewest_to_ask(votes).map(stake => stake.owner_id))
+}
+
+fn fewest_to_ask(votes: Poll) -> List<Stake> {
+  goal: Goal = if votes.verdict() is :awaiting_signatures { :signatures } else { :consent }
+  fewest_needed(votes, goal) else []
 }
 
 fn summary_of(db: State, user: User, id: Str, saved: Lease) -> Summary {
@@ -134,7 +139,7 @@ fn tally_of(db: State, id: Str, saved: Lease) -> Tally {
     awaiting_signature: Fraction(votes.awaiting_signature(), votes.whole),
     shortfall: votes.shortfall(),
     verdict: votes.verdict(),
-    owners_needed: if saved.closing is none { fewest_needed(votes)?.size else 0 } else { 0 },
+    owners_needed: if saved.closing is none { fewest_to_ask(votes).size } else { 0 },
   }
 }
 

@@ -4,7 +4,7 @@ import test_tabs { BrowserTab, css }
 import server/scenarios { becomes_true, kill, start }
 import ./account { signed_in }
 import ./history { Outcome, report }
-import ./leases { grazing, Proposal, propose_grazing }
+import ./leases { grazing, Proposal, propose_grazing, propose_on }
 import ./main { play }
 import ./outreach { SignedForm }
 import ./pasting
@@ -221,6 +221,30 @@ test "the screen explains each verdict, as colleagues record answers" with test_
       () => tab.has_text(css(".outlook"), "Owners holding 7/12 of the tract have signed."),
     )
     expect tab.texts(css(".verdict")) == ["Threshold met"]
+  })
+}
+
+test "either list of the fewest says when it goes on, and none of it scrolls out of sight"
+    with test_tabs {
+  have_agreed = each(false, true)
+  play(() => {
+    officer = signed_in("admin")
+    names = List.filled_by(17, i => "Heir {i + 10}")
+    lease = propose_on(officer, add_tract(officer, "Creek", names.map(name => (name[..], "1/17"))))
+    if have_agreed { answer(lease, :agrees, names.map(name => name[..])) }
+    tab = open_lease(lease)
+    tab.resize(390, 800)
+    expect tab.texts(css(".ask-next .owner-name")) == names[..5]
+    expect tab.is_visible("Showing 5 of 9 owners")
+    tab.click("Show all 9")
+    expect tab.texts(css(".ask-next .owner-name")) == names[..9]
+    (list, last) =
+      (tab.bounding_box(css(".ask-next ol")), tab.bounding_box(css(".ask-next li:last-child")))
+    expect last.y + last.height <= list.y + list.height + 1.0
+
+    tab.visit("/")
+    how = if have_agreed { " by signing" } else { "" }
+    expect tab.is_visible("As few as 9 more owners could meet it{how}.")
   })
 }
 

@@ -44,7 +44,7 @@ fn next_step(summary: Summary) -> Text {
   owners = summary.tally.owners_needed.with_noun("more owner", "more owners")
   match summary.tally.verdict {
     :met => "It's ready for a land officer to close."
-    :awaiting_signatures => "Enough owners consent, but too few have signed."
+    :awaiting_signatures => "As few as {owners} could meet it by signing."
     :within_reach => "As few as {owners} could meet it."
     :needs_unlisted => "The listed owners can't meet it alone."
     :out_of_reach => "Those who declined or withdrew hold too much."

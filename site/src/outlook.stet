@@ -70,7 +70,7 @@ fn explanation(summary: Summary) -> Text {
 
   match tally.verdict {
     :met => "Owners holding {tally.signed} of the tract have signed. Any of them may withdraw until the lease is approved."
-    :awaiting_signatures => "Owners holding {tally.consenting} of the tract consent, but only signatures count toward approval."
+    :awaiting_signatures => "Owners holding {tally.consenting} of the tract consent, but only signatures count toward approval. As few as {tally.owners_needed} more could meet it by signing."
     :within_reach => "{gap(summary)} As few as {tally.owners_needed.with_noun("undecided owner", "undecided owners")} could meet it."
     :needs_unlisted => "It would fall short even if every undecided owner agreed. It depends on finding the owners of the other {tally.unlisted}."
     :out_of_reach => "Owners holding {tally.opposed} of the tract have declined or withdrawn. It can't be met unless some of them change their answer."
