@@ -44,7 +44,12 @@ export mutation update(
     db.add_to_histories(edit tx, db.leases_about(id), :renamed(id, saved.name, card.name))
   }
 
-  db.owners.put(id, Owner { ..Owner(card.name, card.contact), renames })
+  db.owners.put(id, Owner {
+    ..Owner(card.name, card.contact),
+    renames,
+    appointments: saved.appointments,
+  })
+
   card
 }
 

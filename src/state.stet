@@ -13,6 +13,7 @@ import ./lease { Lease }
 import ./ownership { Ownership }
 import ./poll { Poll, Stake }
 import ./roles { Role }
+import ./signing { Appointment }
 import ./texts { Line, Name, Note }
 
 pub data Contact { phone: Line = "", email: Line = "", address: Line = "", notes: Note = "" }
@@ -20,8 +21,13 @@ pub data Contact { phone: Line = "", email: Line = "", address: Line = "", notes
 pub data Rename { was: Name, now: Name, author_id: Text, at: Moment }
 
 // One person in the contact book, who may have shares in several tracts. Their oldest rename comes
-// first.
-pub data Owner { name: Name, contact: Private<Contact>, renames: List<Rename> = [] }
+// first, and so does their oldest change of representative.
+pub data Owner {
+  name: Name,
+  contact: Private<Contact>,
+  renames: List<Rename> = [],
+  appointments: List<Appointment> = [],
+}
 
 // Contact details belong to the whole office, and not to whoever entered them.
 pub const office = "office"
@@ -255,6 +261,24 @@ pub State is saved_state.Stored {
 
     kept_renames = tx.keeps_rule("a card keeps each of its renames, and no others", is_on_card)
     proved require kept_renames
+
+    is_appointed = owners.all_changes(before.owners, (_, was, now) => {
+      later = now else return true
+      earlier = was else return later.appointments.is_empty()
+      if later.appointments == earlier.appointments { return true }
+      made = later.appointments.last() else return false
+      is_officer
+        and later.appointments == earlier.appointments + [made]
+        and made.author_id == tx.user_id
+        and made.at == tx.now
+        and made.day <= time.date(tx.now + 14h)
+    })
+
+    kept_appointments = tx.keeps_rule(
+      "only an officer changes a representative, and the card keeps each change",
+      is_appointed,
+    )
+    proved require kept_appointments
 
     is_parcel_told = tracts.all_changes(before.tracts, (id, was, now) => {
       (some(earlier), some(later)) = (was, now) else return true

@@ -5,7 +5,7 @@ import ./history { Outcome, report }
 import ./lease { Closing, Version }
 import ./leases { day, grazing }
 import ./ownership { owned_by }
-import ./signing { Signature }
+import ./signing { Representative, Signature }
 
 fn tract_of(shares: [(Str, Str)]) -> Tract {
   Tract { parcel: Parcel { name: "Creek" }, ownership: owned_by(shares) }
@@ -63,12 +63,26 @@ fn rename(edit db: State, id: Str, was: Name, now: Name, author_id: Str = "ann")
   db.owners.put(id, Owner { ..Owner(now, Contact {}), renames })
 }
 
+fn guardianship(from: Str = "1969-12-01") -> Appointment {
+  Appointment {
+    representative: Representative { name: "Ruth", capacity: :guardian },
+    day: Date.parse(from) else panic("that's a date"),
+    author_id: "ann",
+    at: Moment.epoch(),
+  }
+}
+
+fn appoint(edit db: State, id: Str, appointments: List<Appointment>) {
+  _ = db.owners.update(id, owner => { owner.appointments = appointments })
+}
+
 fn sample_state() -> State {
   var sample = State {}
   sample.owners.insert("ada", Owner("Ada", Contact {}))
   sample.owners.insert("zoe", Owner("Zoe", Contact {}))
   sample.owners.insert("hal", Owner("Hal", Contact {}))  // He's only in the closed lease.
   sample.owners.insert("ivy", Owner("Ivy", Contact {}))  // She's only in a history.
+  appoint(edit sample, "hal", [guardianship()])
   sample.tracts.insert("creek", tract_of([("ada", "1/2")]))
   sample.leases.insert("grazing", lease_at(["$1", "$2"]))
   sample.leases.insert("hay", dropped_lease())
@@ -274,6 +288,18 @@ test "a card keeps each of its renames, and no others" {
   expect breaks(rule, db => rename(edit db, "zoe", "Zed", "Cal"))
   expect breaks(rule, db => rename(edit db, "zoe", "Cal", "Zoe"))
   expect breaks(rule, db => rename(edit db, "ben", "Cal", "Ben"))
+}
+
+test "only an officer changes a representative, and the card keeps each change" {
+  (rule, ending) =
+    ("changes a representative", Appointment { ..guardianship(), representative: none })
+  expect is_only_for_officers(db => appoint(edit db, "ada", [guardianship()]))
+  expect is_only_for_officers(db => appoint(edit db, "hal", [guardianship(), ending]))
+  expect breaks(rule, db => db.owners.put("hal", Owner("Hal", Contact {})))
+  expect breaks(rule, db => appoint(edit db, "hal", [ending]))
+  expect breaks(rule, db => appoint(edit db, "ada", [guardianship("1970-01-02")]))
+  expect breaks(rule, db => appoint(edit db, "ada", [Appointment { ..ending, author_id: "bo" }]))
+  expect breaks(rule, db => appoint(edit db, "ada", [Appointment { ..ending, at: ending.at + 1s }]))
 }
 
 test "each lease on a tract tells of a change to its details, even a closed one" {

@@ -1,8 +1,10 @@
 // The history of a lease or of an owner, as it's shown. The newest entry comes first.
+import time { Date }
 import server/backend { User }
 import ./access
 import ./account
 import ./history { Entry, Event }
+import ./signing { Representative }
 import ./state { EntryKey, State }
 
 // A report was recorded under `owner_name`, and `name_today` is what that owner's card says now.
@@ -22,6 +24,8 @@ pub data Item {
 
 pub data ShownRename { was: Text, now: Text, author: Text, at: Moment }
 
+pub data ShownAppointment { representative: Representative?, day: Date, author: Text, at: Moment }
+
 export query of_lease(user: User, db: State, id: Text) -> List<Item> {
   items_of(db, access.lease_history(db, user, id))
 }
@@ -37,6 +41,15 @@ export query renames_of(user: User, db: State, id: Text) -> List<ShownRename> {
     now: rename.now,
     author: account.name_of(db, rename.author_id),
     at: rename.at,
+  })
+}
+
+export query appointments_of(user: User, db: State, id: Text) -> List<ShownAppointment> {
+  access.owner(db, user, id).appointments.reversed().map(made => ShownAppointment {
+    representative: made.representative,
+    day: made.day,
+    author: account.name_of(db, made.author_id),
+    at: made.at,
   })
 }
 

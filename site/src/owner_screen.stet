@@ -11,6 +11,7 @@ import ./consent_list { ConsentList }
 import ./layout { Office }
 import ./owner_forms { OwnerEditor }
 import ./parts { ShareText }
+import ./representative_panel { RepresentativePanel }
 import ./roster { StanceBadge }
 import ./timeline_list { OwnerHistory, Renames }
 
@@ -21,6 +22,7 @@ view OwnerScreen(id: Text) at "/owners/{id}" in Office {
   live consents = await Server.interests.consents_of(id)
   live items = await Server.timeline.of_owner(id)
   live renames = await Server.timeline.renames_of(id)
+  live appointments = await Server.timeline.appointments_of(id)
   var is_editing = false
 
   <title>{@card.name}</title>
@@ -35,6 +37,12 @@ view OwnerScreen(id: Text) at "/owners/{id}" in Office {
     <div class="card stack"><h2>"Contact"</h2><ContactDetails contact={@card.contact}/></div>
     <div class="card stack"><h2>"Shares held"</h2><Interests held={@held}/></div>
   </div>
+  <RepresentativePanel
+    owner_id={id}
+    name={@card.name}
+    changes={@appointments}
+    is_officer={@me.is_officer}
+  />
   <ConsentList name={@card.name} consents={@consents}/>
   <section>
     <h2>"Contacts and answers"</h2>

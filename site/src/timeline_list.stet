@@ -99,6 +99,6 @@ fn quoted(detail: Str) -> Text {
   if detail.is_empty() { "blank" } else { "“{detail}”" }
 }
 
-view Byline(author: Str, at: Moment) {
+pub view Byline(author: Str, at: Moment) {
   <small class="muted byline">"{author} · {locale.date_time(at)}"</small>
 }
