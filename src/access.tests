@@ -65,7 +65,11 @@ test "nobody outside the office can tell how an owner answered, or whether they 
     proposal = propose_to(officer, "Ada")
     asked = Seen.of(standing(proposal, "Ada").question)
     consent = Report { ..report(:agrees, "02-20"), note: "Form on file", follow_up: day("03-09") }
-    agreeing = Server.outreach.record(asked, consent, :signed(SignedForm { filed_in: "Drawer 4" }))
+    agreeing = Server.outreach.record(asked, consent, :signed(SignedForm {
+      filed_in: "Drawer 4",
+      signer_changes: 0,
+    }))
+
     declining = Server.outreach.record(asked, report(:declines))
     _ = if is_silence_the_other {
       worlds.secretly(owner: officer, outsiders: outsiders, () => officer.post_call(agreeing))
@@ -133,7 +137,7 @@ fn accept_an_invitation(officer: TestClient) {
 
 fn try_recording(client: TestClient, proposal: Proposal) -> Int {
   asked = Seen.of(standing(proposal, "Ada").question)
-  paper = Paper.signed(SignedForm { filed_in: "Drawer 4" })
+  paper = Paper.signed(SignedForm { filed_in: "Drawer 4", signer_changes: 0 })
   client.post_call(Server.outreach.record(asked, report(:agrees), paper)).status()
 }
 

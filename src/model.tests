@@ -13,6 +13,7 @@ import ./leases { grazing, Proposal }
 import ./main { play }
 import ./outreach { Paper, Question, SignedForm }
 import ./poll { Stance, Verdict }
+import ./representatives { Representation, ruth }
 import ./shares
 import ./standings { page_of }
 import ./texts { Name }
@@ -35,6 +36,8 @@ type Step =
   | set_share(Person, Twelfths)
   | take_off(Person)
   | pass_to_the_others(Person)
+  | appoint(Person, Day)
+  | end_appointment(Person, Day)
   | revise
   | close(Ending)
   | reopen
@@ -44,12 +47,21 @@ type Steps = List<Step> where it.size <= max_steps
 
 // ## The model
 
-data Position { stance: Stance = :not_reached, answered_on: Day = 0, refused_on: Day = 0 }
+// `signed` says who signed, on what day and holding how much.
+data Position {
+  stance: Stance = :not_reached,
+  answered_on: Day = 0,
+  refused_on: Day = 0,
+  signed: (Text, Day, Int)? = none,
+}
+
+data Signing { has_guardian: Bool = false, since: Day = 0, change_count: Int = 0 }
 
 data Model {
   held: List<Int> = [6 * twelfth, 3 * twelfth, 2 * twelfth],
   positions: List<Position> = List.filled(3, Position {}),
   answer_counts: List<Int> = [0, 0, 0],
+  signing: List<Signing> = List.filled(3, Signing {}),
   version: Int = 1,
   closed: (Ending, List<Int>)? = none,
 }
@@ -92,6 +104,8 @@ fn Model.weights_of(self, stances: [Stance]) -> List<Int> {
   found
 }
 
+fn date_of(day: Day) -> time.Date { time.date(Clock.now() - 24h * (2 - day)) }
+
 fn share(parts: Int) -> Fraction { fraction("{parts}/{whole}") }
 
 // ## Taking a step in both
@@ -112,15 +126,16 @@ fn record(office: Office, edit model: Model, person: Person, said: Said) {
   answer_count = model.answer_counts[person]
   question = page_of(lease).owners.first_where(it => it.holding.owner_id == owner_id)?.question
     else Question { lease_id: lease.id, version: model.version, owner_id, answer_count }
-  day = time.date(Clock.now() - 24h * (2 - said.day))
-  report = Report { outcome: said.outcome, method: :mail, day, note: "A note" }
+  signing = model.signing[person]
+  report = Report { outcome: said.outcome, method: :mail, day: date_of(said.day), note: "A note" }
   paper: Paper = if said.is_signed {
-    :signed(SignedForm { filed_in: "Drawer 4" })
+    :signed(SignedForm { filed_in: "Drawer 4", signer_changes: signing.change_count })
   } else {
     :unsigned
   }
 
-  is_asked = model.closed is none and model.held[person] > 0
+  is_too_early = said.is_signed and said.day < signing.since
+  is_asked = model.closed is none and model.held[person] > 0 and not is_too_early
   may_withdraw = said.outcome is :withdraws and model.closed?.0 != :approved
   next = if is_asked or may_withdraw { model.positions[person].after(said) } else { none }
   expect is_accepted(
@@ -128,6 +143,26 @@ fn record(office: Office, edit model: Model, person: Person, said: Said) {
   ) == (next is not none)
   model.positions[person] = next else return
   if said.outcome is not :no_reply | :spoke { model.answer_counts[person] += 1 }
+  if said.is_signed {
+    signer = if signing.has_guardian { "Ruth Elk" } else { names[person] }
+    model.positions[person].signed = (signer, said.day, model.held[person])
+  }
+}
+
+fn set_guardian(office: Office, edit model: Model, person: Person, has_guardian: Bool, since: Day) {
+  was = model.signing[person]
+  seen = Seen.of(Representation { owner_id: office.ids[person], change_count: was.change_count })
+  call = if has_guardian {
+    Server.representatives.appoint(seen, ruth(), date_of(since))
+  } else {
+    Server.representatives.end(seen, date_of(since))
+  }
+
+  is_allowed = has_guardian or was.has_guardian
+  expect is_accepted(() => office.lease.officer.send(call)) == is_allowed
+  if is_allowed {
+    model.signing[person] = Signing { has_guardian, since, change_count: was.change_count + 1 }
+  }
 }
 
 fn set_share(office: Office, edit model: Model, person: Person, parts: Int) {
@@ -167,10 +202,13 @@ fn take_step(edit office: Office, edit model: Model, step: Step) {
       for heir in heirs { model.held[heir] += model.held[person] / 2 }
       model.held[person] = 0
     }
+    :appoint(person, day) => set_guardian(office, edit model, person, true, day)
+    :end_appointment(person, day) => set_guardian(office, edit model, person, false, day)
     :revise => {
       expect is_accepted(() => lease.revise(grazing("${model.version}"))) == is_open
       if not is_open { return }
-      model = Model { held: model.held, version: model.version + 1 }
+      signing = model.signing.map(it => Signing { ..it, since: 0 })  // The new day 0 is today.
+      model = Model { held: model.held, signing, version: model.version + 1 }
       wait(48h)
       office.lease.officer = signed_in("admin")  // A long run would outlast one session.
     }
@@ -191,6 +229,15 @@ fn take_step(edit office: Office, edit model: Model, step: Step) {
   }
 }
 
+fn is_same_signature(shown: Report?, expected: (Text, Day, Int)?) -> Bool {
+  (signer, day, held) = expected else return shown is none
+  shown?.day == date_of(day)
+    and shown?.signature is some(signature)
+    and signature.signer.name == signer
+    and (signature.signer.capacity == :guardian) == (signer == "Ruth Elk")
+    and signature.share == share(held)
+}
+
 fn compare(office: Office, model: Model) {
   page = page_of(office.lease)
   expect page.summary.version == model.version and page.summary.ending == model.closed?.0
@@ -200,6 +247,7 @@ fn compare(office: Office, model: Model) {
     expect shown.all(
       it => it.holding.share == share(weight) and it.stance == model.positions[person].stance
     )
+    expect shown.all(it => is_same_signature(it.signed, model.positions[person].signed))
   }
 
   tally = page.summary.tally
@@ -274,6 +322,10 @@ test "it agrees through a long run of answers too" with scenarios {
   for _ in 0..12 {
     for _ in 0..4 {
       steps.push(:record(rng.below(3), draw_conversation(edit rng)))
+      (whose, day) = (rng.below(3), rng.below(3))
+      steps.push(
+        if rng.below(2) == 0 { :appoint(whose, day) } else { :end_appointment(whose, day) }
+      )
     }
 
     (person, twelfths) = (rng.below(3), 1 + rng.below(8))

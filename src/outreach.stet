@@ -7,7 +7,7 @@ import ./consent
 import ./dates
 import ./history { Report }
 import ./lease { Lease }
-import ./signing { Signature }
+import ./signing { Entitlement, Signature }
 import ./state { EntryKey, State }
 import ./texts { Place }
 
@@ -24,7 +24,8 @@ pub fn Question.new(lease_id: Str, version: Int, owner_id: Str, reports: [Report
   }
 }
 
-pub data SignedForm { filed_in: Place }
+// `signer_changes` is the `change_count` of the signer whom staff were shown.
+pub data SignedForm { filed_in: Place, signer_changes: Int }
 
 // Whether staff hold a signed form, which they have to say of a consent.
 pub type Paper = unsigned | signed(SignedForm)
@@ -135,7 +136,7 @@ export mutation record(
   )
   var made = Report { ..report, signature: none }
   if paper is some(:signed(form)) {
-    made.signature = signature_on(db, saved, owner_id, report, form)
+    made.signature = signature_on(db, user, saved, owner_id, report, form)
   }
 
   check_outcome(made, paper, earlier)
@@ -145,6 +146,7 @@ export mutation record(
 
 fn signature_on(
   db: State,
+  user: User,
   saved: Lease,
   owner_id: Str,
   report: Report,
@@ -154,8 +156,23 @@ fn signature_on(
     fail calls.invalid("Only a consent is recorded with a signed form.")
   }
 
+  owner = access.owner(db, user, owner_id)
+  entitled = Entitlement(owner.name, owner.appointments)
+  if form.signer_changes != entitled.change_count {
+    fail calls.invalid(
+      "Who signs for this owner has changed. Cancel, and check that {entitled.signer.name} signed the form."
+    )
+  }
+
+  if entitled.since is some(since) and report.day < since {
+    fail calls.invalid(
+      "{entitled.signer.name} has been the one to sign since {since}, so an earlier signature can't be recorded.",
+      field: "day",
+    )
+  }
+
   share = db.ownership_under(saved).share_of(owner_id) else panic("only an owner consents")
-  Signature { signer: db.owner_name(owner_id), filed_in: form.filed_in, share }
+  Signature { signer: entitled.signer, filed_in: form.filed_in, share }
 }
 
 fn check_outcome(report: Report, paper: Paper?, earlier: [Report]) {

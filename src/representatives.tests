@@ -1,11 +1,14 @@
 import calls { Edit }
+import tasks
 import test_tabs { css }
-import server/scenarios { kill, start }
-import ./leases { day, last_year, Proposal }
+import server/scenarios { becomes_true, kill, start }
+import ./leases { day, last_year, Proposal, propose_on }
 import ./main { play }
+import ./outreach { SignedForm }
 import ./owners { Card }
 import ./people { invited }
-import ./signing { Capacity, lease_among }
+import ./signing { Capacity, lease_among, mailed, on_paper, progress, Signer }
+import ./standings { open_lease, standing }
 import ./state { Contact }
 import ./timeline
 import ./tracts { holding_of }
@@ -100,5 +103,87 @@ test "a change can't be dated ahead, end nothing, or come from an old screen" {
     represent(lease, "Cal Elk", none, "12-15")
     expect represent(lease, "Cal Elk", none, "12-16") fails e
       and e.message == "This owner has no representative."
+  })
+}
+
+test "only a guardian signs while there is one, and that signature outlasts the guardianship"
+    with test_tabs {
+  play(() => {
+    first = cal_and_ben()
+    second = propose_on(first.officer, first.tract_id)
+    represent(first, "Cal Elk", ruth(), "12-01")
+    tab = invited("ray").0.open_tab("/leases/{first.id}")
+    tab.click("Record for Cal Elk")
+    expect tab.is_visible("Signer since Dec 1, 2026: Ruth Elk, guardian")
+    tab.click("Agrees")
+    tab.click("Yes, signed by Ruth Elk, guardian")
+    tab.type("Filed in", "Drawer 4")
+    tab.type("Signed on", "2026-11-20")
+    tab.click("Save")
+    expect tab.has_text(css("dialog"), "Ruth Elk has been the one to sign since 2026-12-01")
+    tab.type("Signed on", "2026-12-03")
+    tab.click("Save")
+    expect progress(first) == "2/3 signed, 2/3 met"
+
+    represent(first, "Cal Elk", none, "12-15")
+    expect progress(first) == "2/3 signed, 2/3 met"
+    tab.click("History")
+    expect tab.texts(css(".signature"))
+      == ["Signed on Dec 3, 2026 by Ruth Elk, guardian · Filed in Drawer 4"]
+
+    expect on_paper(second, "Cal Elk", "12-10") fails e and e.message.contains("since 2026-12-15")
+    on_paper(second, "Cal Elk", "12-15")
+    expect standing(second, "Cal Elk").signed?.signature?.signer == Signer { name: "Cal Elk" }
+  })
+}
+
+test "a form that was opened before the signer changed takes anything but a signature"
+    with test_tabs {
+  is_changed_back = each(false, true)
+  play(() => {
+    lease = cal_and_ben()
+    tab = open_lease(lease)
+    tab.click("Record for Cal Elk")
+    represent(lease, "Cal Elk", ruth(), "12-01")
+    if is_changed_back { represent(lease, "Cal Elk", none, "12-02") }
+    expect becomes_true(15s, () => tab.has_text(css("dialog"), "changed while this was open"))
+    tab.click("Agrees")
+    tab.click("Yes, signed by Cal Elk")
+    tab.type("Filed in", "Drawer 4")
+    tab.type("Signed on", "2026-12-03")
+    for _ in 0..2 {
+      tab.click("Save")
+      expect tab.has_text(css("dialog"), "Who signs for this owner has changed.")
+    }
+
+    tab.click("No, not signed")
+    tab.click("Save")
+    expect progress(lease) == "0 signed, 2/3 awaiting_signatures Cal Elk"
+  })
+}
+
+test "a signature that races with a new guardian is the owner's own, or is refused" {
+  play(() => {
+    (lease, (ray, _)) = (cal_and_ben(), invited("ray"))
+    form = SignedForm { filed_in: "Drawer 4", signer_changes: 0 }
+    asked = Seen.of(standing(lease, "Cal Elk").question)
+    signing = Server.outreach.record(asked, mailed("12-03"), :signed(form))
+    naming = Server.representatives.appoint(
+      representation_of(lease, "Cal Elk"),
+      ruth(),
+      last_year("12-01"),
+    )
+    replies = simulate(only: [], () => {
+      tasks.map_index(2, i => if i == 0 {
+        ray.post_call(signing)
+      } else {
+        lease.officer.post_call(naming)
+      })
+    })
+
+    signer = standing(lease, "Cal Elk").signed?.signature?.signer
+    expect replies[1].status() == 200
+    expect signer
+      == if replies[0].status() == 200 { some(Signer { name: "Cal Elk" }) } else { none }
   })
 }

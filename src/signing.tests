@@ -77,7 +77,7 @@ test "staff have to say whether a yes is signed, and where the form is filed" wi
     tab.click("History")
     expect tab.texts(css(".timeline b"))[..2] == ["Ben: Agreed", "Ada: Agreed in writing"]
     expect tab.is_visible("By mail on Dec 1, 2026")
-    expect tab.texts(css(".signature")) == ["Signed by Ada on Dec 1, 2026 · Filed in Drawer 4"]
+    expect tab.texts(css(".signature")) == ["Signed on Dec 1, 2026 by Ada · Filed in Drawer 4"]
   })
 }
 
@@ -98,14 +98,22 @@ test "a form that was filled in for a yes doesn't go with another outcome" with 
 test "a yes says whether it's signed, nothing else can be, and a caller can't make up a signature" {
   play(() => {
     lease = dee_and_ben()
-    (asked, form) = (Seen.of(standing(lease, "Dee").question), SignedForm { filed_in: "Drawer 4" })
+    (asked, form) = (
+      Seen.of(standing(lease, "Dee").question),
+      SignedForm { filed_in: "Drawer 4", signer_changes: 0 },
+    )
     expect lease.officer.send(Server.outreach.record(asked, mailed("12-01"))) fails e
       and e.message == "Say whether you hold a signed form."
     declined = Report { ..mailed("12-01"), outcome: :declines }
     expect lease.officer.send(Server.outreach.record(asked, declined, :signed(form))) fails e
       and e.message == "Only a consent is recorded with a signed form."
 
-    signature = Signature { signer: "Ben", filed_in: "Nowhere", share: fraction("1") }
+    signature = Signature {
+      signer: Signer { name: "Ben" },
+      filed_in: "Nowhere",
+      share: fraction("1"),
+    }
+
     lease.officer.send(
       Server.outreach.record(asked, Report { ..mailed("12-01"), signature }, :unsigned)
     )
@@ -190,7 +198,7 @@ test "a void, new terms or a withdrawal ends a signature, and nothing revives it
     lease.revise(grazing("$20"))
     answer(lease, :agrees, ["Dee"])
     expect progress(lease) == "0 signed, 2/3 awaiting_signatures Dee"
-    paper = Paper.signed(SignedForm { filed_in: "Drawer 4" })
+    paper = Paper.signed(SignedForm { filed_in: "Drawer 4", signer_changes: 0 })
     expect lease.officer.send(Server.outreach.record(first_version, mailed("12-01"), paper)) fails e
       and e.message.starts_with("The terms have changed")
     expect on_paper(lease, "Dee") fails e and e.message.contains("other wording")

@@ -11,6 +11,7 @@ import ./history { Entry, Report }
 import ./lease { Ending, Lease, Terms }
 import ./outreach { Question }
 import ./poll { Poll, Stake, Stance, Threshold, Verdict }
+import ./signing { Entitlement }
 import ./state { Contact, Parcel, State }
 import ./tracts { Holding }
 
@@ -44,6 +45,7 @@ pub data Summary {
 pub data Standing {
   holding: Holding,
   contact: Contact,
+  entitled: Entitlement,
   question: Question,
   stance: Stance,
   answer: Report?,
@@ -157,9 +159,11 @@ fn standing_of(db: State, user: User, id: Str, saved: Lease, holding: Holding) -
   proof history.picking_keeps_consent(entries, owner_id, version)
   proof history.picking_keeps_signature(entries, owner_id, version)
   stance = history.stance(reports)
+  owner = access.owner(db, user, owner_id)
   Standing {
     holding,
-    contact: access.contact(user, access.owner(db, user, owner_id)),
+    contact: access.contact(user, owner),
+    entitled: Entitlement(owner.name, owner.appointments),
     question: Question(id, version, owner_id, reports),
     stance,
     answer: history.standing_answer(reports),

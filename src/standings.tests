@@ -33,8 +33,9 @@ pub fn answer(proposal: Proposal, outcome: Outcome, names: [Str]) {
 }
 
 pub fn record_signed(proposal: Proposal, name: Str, made: Report, filed_in: Place = "Drawer 4") {
-  asked = Seen.of(standing(proposal, name).question)
-  proposal.officer.send(Server.outreach.record(asked, made, :signed(SignedForm { filed_in })))
+  owner = standing(proposal, name)
+  form = SignedForm { filed_in, signer_changes: owner.entitled.change_count }
+  proposal.officer.send(Server.outreach.record(Seen.of(owner.question), made, :signed(form)))
 }
 
 pub fn sign(proposal: Proposal, names: [Str]) {

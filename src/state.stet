@@ -13,7 +13,7 @@ import ./lease { Lease }
 import ./ownership { Ownership }
 import ./poll { Poll, Stake }
 import ./roles { Role }
-import ./signing { Appointment }
+import ./signing { Appointment, Signer }
 import ./texts { Line, Name, Note }
 
 pub data Contact { phone: Line = "", email: Line = "", address: Line = "", notes: Note = "" }
@@ -222,6 +222,18 @@ pub State is saved_state.Stored {
     kept_refusals = tx.keeps_rule("a consent that arrives late doesn't undo a no", is_timely)
     proved require kept_refusals
 
+    is_entitled = entries.all_changes(before.entries, (_, _, now) => {
+      entry = now else return true
+      :reported(owner_id, report) = entry.event else return true
+      signature = report.signature else return true
+      report.outcome is :agrees
+        and owners.get(owner_id) is some(owner)
+        and may_sign(signature.signer, owner, report.day)
+    })
+
+    kept_signers = tx.keeps_rule("only the person entitled to sign a consent does", is_entitled)
+    proved require kept_signers
+
     is_earned = leases.all_changes(before.leases, (id, _, now) => {
       saved = now else return true
       saved.closing?.ending != :approved or after.has_consent(id, saved)
@@ -351,6 +363,14 @@ pub State is saved_state.Stored {
 
 fn is_active_officer(member: members.Member?) -> Bool {
   member is some(found) and not found.disabled and found.role >= Role.officer.rank()
+}
+
+// This judges what `Entitlement` works out, so it mustn't use that.
+fn may_sign(signer: Signer, owner: Owner, day: Date) -> Bool {
+  last = owner.appointments.last()
+  if last is some(change) and day < change.day { return false }
+  named = last?.representative else return signer.name == owner.name and signer.capacity is none
+  signer.name == named.name and signer.capacity == named.capacity
 }
 
 fn State.is_asking(self, lease_id: Str, version: Int, owner_id: Str) -> Bool {

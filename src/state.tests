@@ -5,7 +5,7 @@ import ./history { Outcome, report }
 import ./lease { Closing, Version }
 import ./leases { day, grazing }
 import ./ownership { owned_by }
-import ./signing { Representative, Signature }
+import ./signing { Capacity, Representative, Signature }
 
 fn tract_of(shares: [(Str, Str)]) -> Tract {
   Tract { parcel: Parcel { name: "Creek" }, ownership: owned_by(shares) }
@@ -26,12 +26,14 @@ fn from_ada(outcome: Outcome, month_and_day: Str) -> Entry {
   Entry { ..consent("ada", 2), event: :reported("ada", report(outcome, month_and_day)) }
 }
 
-fn signed_by(signer: Name, month_and_day: Str = "03-01", share: Str = "1/2") -> Entry {
-  signature = Signature { signer, filed_in: "Drawer 4", share: fraction(share) }
-  Entry {
-    ..consent("ada", 2),
-    event: :reported("ada", Report { ..report(:agrees, month_and_day), signature }),
+fn signed_by(name: Name, capacity: Capacity? = none, outcome: Outcome = :agrees) -> Entry {
+  signature = Signature {
+    signer: Signer { name, capacity },
+    filed_in: "Drawer 4",
+    share: fraction("1/2"),
   }
+
+  Entry { ..consent("ada", 2), event: :reported("ada", Report { ..report(outcome), signature }) }
 }
 
 fn record(edit db: State, entry: Entry) { db.entries.put(("grazing", "4"), entry) }
@@ -233,6 +235,24 @@ test "a consent that arrives late doesn't undo a no" {
   expect breaks("arrives late", db => record(edit db, from_ada(:agrees, "02-09")))
   expect is_allowed(:outreach, db => record(edit db, from_ada(:agrees, "02-10")))
   expect is_allowed(:outreach, db => record(edit db, from_ada(:spoke, "02-09")))
+}
+
+test "only the person entitled to sign a consent does" {
+  expect is_allowed(:outreach, db => record(edit db, signed_by("Ada")))
+  wrong = each(
+    signed_by("Ruth"),
+    signed_by("Ada", capacity: :guardian),
+    signed_by("Ada", outcome: :declines),
+  )
+  expect breaks("entitled", db => record(edit db, wrong))
+
+  (ada, ruth) = (Signer { name: "Ada" }, Signer { name: "Ruth", capacity: :guardian })
+  var owner = Owner { ..Owner("Ada", Contact {}), appointments: [guardianship("2027-02-10")] }
+  expect may_sign(ruth, owner, day("02-10")) and not may_sign(ruth, owner, day("02-09"))
+  expect not may_sign(each(ada, Signer { ..ruth, capacity: :executor }), owner, day("02-10"))
+  owner.appointments.push(Appointment { ..guardianship("2027-02-20"), representative: none })
+  expect may_sign(ada, owner, day("02-20")) and not may_sign(ada, owner, day("02-19"))
+  expect not may_sign(ruth, owner, day("02-20"))
 }
 
 test "a lease is approved only if signatures meet its threshold" {

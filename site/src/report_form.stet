@@ -4,6 +4,7 @@ import locale
 import widgets/toasts
 import ../../src/history { Method, Outcome }
 import ../../src/outreach { Question }
+import ../../src/signing { Entitlement }
 import ../../src/standings { Standing, Summary }
 import ./parts { Field, FormButtons, FormDialog, today }
 import ./roster { Reach, StanceBadge }
@@ -13,6 +14,9 @@ pub view ReportForm(summary: Summary, owner: Standing, on.close) {
   // The form stays with the wording that it was opened on, so the server refuses it after a change.
   var version = summary.version
   live decision = calls.deciding_on(Question { ..owner.question, version: @version })
+
+  // Likewise for the signer.
+  var entitled = owner.entitled
   var chosen: Outcome? = none
   var is_signed = false
 
@@ -21,6 +25,11 @@ pub view ReportForm(summary: Summary, owner: Standing, on.close) {
     if @version != summary.version {
       <p class="alert danger" role="alert">
         "The terms changed while this was open. Cancel, and go over the new wording with them."
+      </p>
+    }
+    if @entitled.change_count != owner.entitled.change_count {
+      <p class="alert danger" role="alert">
+        "Who signs for them changed while this was open. To record a signed form, cancel and start again."
       </p>
     }
     // It isn't kept on the device, since an old "Agrees" mustn't come back in a later form.
@@ -51,7 +60,7 @@ pub view ReportForm(summary: Summary, owner: Standing, on.close) {
         }
       </fieldset>
       if @chosen is some(:agrees) {
-        <PaperChoice signer={owner.holding.name} is_signed={edit @is_signed}/>
+        <PaperChoice entitled={@entitled} is_signed={edit @is_signed}/>
       }
       if @chosen is some(:mistake) {
         <p class="muted">
@@ -78,12 +87,12 @@ pub view ReportForm(summary: Summary, owner: Standing, on.close) {
 }
 
 // Neither answer is chosen for them, so that a phone call isn't taken for a signature.
-view PaperChoice(signer: Str, edit is_signed: Bool) {
+view PaperChoice(entitled: Entitlement, edit is_signed: Bool) {
   <fieldset name="paper" class="outcomes">
     <legend>"Do you hold a signed form?"</legend>
     <label>
       <input type="radio" name="paper" value="signed" required on.change={@is_signed = true}/>
-      "Yes, signed by {signer}"
+      "Yes, signed by {words.signer(entitled.signer)}"
     </label>
     <label>
       <input type="radio" name="paper" value="unsigned" required on.change={@is_signed = false}/>
@@ -91,6 +100,7 @@ view PaperChoice(signer: Str, edit is_signed: Bool) {
     </label>
   </fieldset>
   if @is_signed {
+    <input type="hidden" name="paper.signed.signer_changes" value={entitled.change_count}/>
     <Field
       label="Filed in"
       name="paper.signed.filed_in"
@@ -109,6 +119,11 @@ view Briefing(owner: Standing) {
       <span class="share">"Holds {owner.holding.share}"</span>
       <span class="end"><Reach contact={owner.contact}/></span>
     </p>
+    if owner.entitled.since is some(since) {
+      <p class="signer">
+        "Signer since {locale.date(since)}: {words.signer(owner.entitled.signer)}"
+      </p>
+    }
     if not owner.contact.notes.is_blank() { <p>{owner.contact.notes}</p> }
     if owner.latest is some(last) {
       <p class="muted">{words.dotted([locale.date(last.day), words.report(last), last.note])}</p>

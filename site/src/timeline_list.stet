@@ -74,7 +74,7 @@ view ReportText(item: Item, report: Report, children: view()) {
   </small>
   if report.signature is some(signature) {
     <small class="signature">
-      "Signed by {signature.signer} on {locale.date(report.day)} · Filed in {signature.filed_in}"
+      "Signed on {locale.date(report.day)} by {words.signer(signature.signer)} · Filed in {signature.filed_in}"
     </small>
   }
   if not report.note.is_blank() { <p class="note">{report.note}</p> }

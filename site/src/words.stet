@@ -2,6 +2,7 @@
 import locale
 import ../../src/history { Method, Outcome, Report }
 import ../../src/poll { Stance, Threshold }
+import ../../src/signing { Signer }
 import ../../src/standings { Tally }
 import ../../src/state { Parcel }
 
@@ -27,6 +28,10 @@ pub fn threshold(needed: Threshold) -> Text {
 // What a lease's bar shows, for someone who can't see it.
 pub fn bar_label(tally: Tally) -> Text {
   "{tally.consenting} of the tract consents, and {tally.signed} has signed."
+}
+
+pub fn signer(who: Signer) -> Text {
+  who.capacity.map(capacity => "{who.name}, {capacity.name}") else who.name
 }
 
 pub table stance(current: Stance) -> Str {
