@@ -7,7 +7,7 @@ import ./main { play }
 import ./outreach { SignedForm }
 import ./owners { Card }
 import ./people { invited }
-import ./signing { Capacity, lease_among, mailed, on_paper, progress, Signer }
+import ./signing { by_phone, Capacity, lease_among, mailed, on_paper, progress, Signer }
 import ./standings { open_lease, standing }
 import ./state { Contact }
 import ./timeline
@@ -134,6 +134,32 @@ test "only a guardian signs while there is one, and that signature outlasts the 
     expect on_paper(second, "Cal Elk", "12-10") fails e and e.message.contains("since 2026-12-15")
     on_paper(second, "Cal Elk", "12-15")
     expect standing(second, "Cal Elk").signed?.signature?.signer == Signer { name: "Cal Elk" }
+  })
+}
+
+test "a form is addressed to the signer, and the spreadsheet has who signed" with test_tabs {
+  play(() => {
+    lease = cal_and_ben()
+    was = Card { name: "Cal Elk" }
+    now = Card { ..was, contact: Contact { address: "12 Creek Road, Kyle" } }
+    id = standing(lease, "Cal Elk").holding.owner_id
+    _ = lease.officer.send(Server.owners.update(id, Edit.of(was, now)))
+    represent(lease, "Cal Elk", ruth(), "12-01")
+    tab = lease.officer.open_tab("/leases/{lease.id}/forms")
+    expect tab.texts(css("address div"))
+      == ["Ruth Elk", "as guardian for Cal Elk", "12 Creek Road, Kyle", "Ben"]
+    expect tab.is_visible("Signature of Ruth Elk, guardian") and tab.is_visible("Signature of Ben")
+
+    on_paper(lease, "Cal Elk", "12-03")
+    by_phone(lease, "Cal Elk", :agrees, "12-10")
+    represent(lease, "Cal Elk", none, "12-15")
+    tab.visit("/leases/{lease.id}")
+    tab.click("Paperwork")
+    tab.click("Download the answers")
+    rows = tab.downloads()[0].text().lines()
+    expect rows[0].ends_with(",Address,Signed on,Signed by,Filed in")
+    expect rows[1]
+      == `Cal Elk,2 in 3,Signed,2026-12-10,By phone,,,"12 Creek Road, Kyle",2026-12-03,"Ruth Elk, guardian",Drawer 4`
   })
 }
 

@@ -43,6 +43,10 @@ pub fn progress(lease: Proposal) -> Text {
   "{page_of(lease).summary.tally.signed} signed, {outlook(lease)}"
 }
 
+fn addressees(lease: Proposal) -> List<Text> {
+  lease.officer.open_tab("/leases/{lease.id}/forms").texts(css(".addressee"))
+}
+
 fn dee_and_ben() -> Proposal { lease_among([("Dee", "2/3"), ("Ben", "1/3")]) }
 
 test "staff have to say whether a yes is signed, and where the form is filed" with test_tabs {
@@ -162,11 +166,12 @@ test "a lease can't be approved on spoken yeses, until enough of them are signed
     for name in ["Ada", "Ben", "Cal"] { by_phone(lease, name, :agrees) }
     expect progress(lease) == "0 signed, 5/6 awaiting_signatures Ada Ben"
     expect not open_lease(lease).is_visible("Close as approved")
+    expect addressees(lease) == ["Ada", "Ben", "Cal", "Dee"]
     on_paper(lease, "Ada")
     expect progress(lease) == "1/3 signed, 5/6 awaiting_signatures Ben"
     expect close_as(lease, :approved) fails e and e.message.contains("isn't met by signed consents")
     on_paper(lease, "Cal")
-    expect progress(lease) == "7/12 signed, 5/6 met"
+    expect progress(lease) == "7/12 signed, 5/6 met" and addressees(lease) == ["Ben", "Dee"]
     close_as(lease, :approved)
   })
 }

@@ -275,13 +275,15 @@ test "the bar draws each share to scale, and the threshold where it falls" with 
   })
 }
 
-test "the spreadsheet has every owner, and the paper forms only the undecided" with test_tabs {
+test "the spreadsheet has every owner, and the paper forms only those who may yet sign"
+    with test_tabs {
   play(() => {
     lease = propose_grazing()
     answer(lease, :agrees, ["Ben"])
     lease.revise(grazing("$20"))
     answer(lease, :agrees, ["Ada"])
-    answer(lease, :declines, ["Cal", "Eve"])
+    sign(lease, ["Eve"])
+    answer(lease, :declines, ["Cal"])
     answer(lease, :spoke, ["Dee"])
     tab = open_lease(lease)
     tab.click("Paperwork")
@@ -289,17 +291,17 @@ test "the spreadsheet has every owner, and the paper forms only the undecided" w
     file = tab.downloads()[0]
     expect file.name == "Creek - Grazing - version 2.csv"
     expect file.text().lines()[1..] == [
-      "Ada,1 in 3,Awaiting signature,2027-03-01,By phone,,,",
-      "Dee,1 in 4,Still deciding,,,,,",
-      "Ben,1 in 6,Not reached,,,,,",
-      "Cal,1 in 12,Declined,2027-03-01,By phone,,,",
-      "Eve,1 in 12,Declined,2027-03-01,By phone,,,",
+      "Ada,1 in 3,Awaiting signature,2027-03-01,By phone,,,,,,",
+      "Dee,1 in 4,Still deciding,,,,,,,,",
+      "Ben,1 in 6,Not reached,,,,,,,,",
+      "Cal,1 in 12,Declined,2027-03-01,By phone,,,,,,",
+      "Eve,1 in 12,Signed,2027-03-01,By phone,,,,2027-03-01,Eve,Drawer 4",
     ]
 
     tab.click("Paperwork")
     tab.click("Print consent forms")
-    expect tab.texts(css(".addressee")) == ["Dee", "Ben"]
-      and tab.texts(css(".share")) == ["1/4", "1/6"]
+    expect tab.texts(css(".addressee")) == ["Ada", "Dee", "Ben"]
+      and tab.texts(css(".share")) == ["1/3", "1/4", "1/6"]
     expect tab.texts(css("article"))
       .all(sheet => sheet.contains("I agree to version 2") and sheet.contains("$20"))
   })

@@ -17,7 +17,10 @@ pub fn download(page: LeasePage) {
 // A share is written as "1 in 4", since a spreadsheet would turn 1/4 into a date.
 fn sheet_text(page: LeasePage) -> Text {
   var sheet = csv.Writer.for_people(',')
-  sheet.write_row(["Owner", "Share", "Answer", "Answered on", "How", "Phone", "Email", "Address"])
+  sheet.write_row([
+    "Owner", "Share", "Answer", "Answered on", "How", "Phone", "Email", "Address", "Signed on",
+    "Signed by", "Filed in",
+  ])
   for owner in page.owners {
     (share, contact) = (owner.holding.share, owner.contact)
     sheet.write_row([
@@ -29,6 +32,9 @@ fn sheet_text(page: LeasePage) -> Text {
       contact.phone,
       contact.email,
       contact.address,
+      owner.signed.map(report => "{report.day}") else "",
+      owner.signed?.signature.map(it => words.signer(it.signer)) else "",
+      owner.signed?.signature?.filed_in else "",
     ])
   }
 

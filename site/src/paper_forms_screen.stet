@@ -1,5 +1,5 @@
-// A form to print for each undecided owner. It carries its version's number, so that one which
-// comes back after a change of terms can be told from a current one.
+// A form to print for each owner who is undecided or awaiting signature. It carries its version's
+// number, so that one which comes back after a change of terms can be told from a current one.
 import icons { Icon }
 import locale
 import ../../src/standings { LeasePage, Standing }
@@ -9,8 +9,9 @@ import ./words
 
 view PaperFormsScreen(id: Text) at "/leases/{id}/forms" in Office {
   live page = await Server.standings.one(id)
-  live undecided =
-    @page.owners.filter(owner => owner.answer is none and @page.summary.ending is none)
+  live waiting = @page.owners.filter(owner => {
+    owner.stance is :not_reached | :reached | :awaiting_signature and @page.summary.ending is none
+  })
 
   <title>"Consent forms for {@page.summary.title}"</title>
   <header class="screen-only">
@@ -18,39 +19,54 @@ view PaperFormsScreen(id: Text) at "/leases/{id}/forms" in Office {
       <h1>"Consent forms"</h1>
       <p>
         <a href="/leases/{id}">{@page.summary.title}</a>
-        " is waiting on {@undecided.size.with_noun("owner", "owners")}."
+        " is waiting on {@waiting.size.with_noun("owner", "owners")}."
       </p>
     </hgroup>
-    <button class="primary" disabled={@undecided.is_empty()} on.click={Window.print()}>
+    <button class="primary" disabled={@waiting.is_empty()} on.click={Window.print()}>
       <Icon name={icons.printer}/>"Print"
     </button>
   </header>
   <div>
-    for owner in @undecided key owner.holding.owner_id { <PaperForm page={@page} owner={owner}/> }
+    for owner in @waiting key owner.holding.owner_id { <PaperForm page={@page} owner={owner}/> }
   </div>
 }
 
 view PaperForm(page: LeasePage, owner: Standing) {
   live summary = page.summary
+  live signer = owner.entitled.signer
 
   <article class="card stack sheet">
+    <address>
+      <div class="addressee">{@signer.name}</div>
+      if @signer.capacity is some(capacity) {
+        <div>"as {capacity.name} for {owner.holding.name}"</div>
+      }
+      if not owner.contact.address.is_blank() { <div>{owner.contact.address}</div> }
+    </address>
     <hgroup>
       <h2>"Owner's answer: {@summary.title}"</h2>
       <p>"Terms version {@summary.version}, issued {locale.date(@summary.issued_on)}"</p>
     </hgroup>
     <dl class="facts">
       <dt>"Owner"</dt>
-      <dd class="addressee">{words.dotted([owner.holding.name, owner.contact.address])}</dd>
+      <dd>{owner.holding.name}</dd>
       <dt>"Tract"</dt>
       <dd>{words.dotted([@summary.parcel.name, words.whereabouts(@summary.parcel)])}</dd>
-      <dt>"Your share"</dt><dd class="share">"{owner.holding.share}"</dd>
+      <dt>"Share"</dt><dd class="share">"{owner.holding.share}"</dd>
     </dl>
     <TermsText terms={page.terms}/>
     <p><span class="box"></span>"I agree to version {@summary.version} of these terms."</p>
     <p><span class="box"></span>"I decline."</p>
     <p class="muted">
-      "If you don't answer, you won't be counted as agreeing. If the terms change, you'll be asked again. To withdraw your consent, tell the land office before the lease is approved."
+      if owner.stance is :awaiting_signature {
+        "We have a yes on record, but it won't count toward approval until this is signed."
+      } else {
+        "If you don't answer, you won't be counted as agreeing."
+      }
+      " If the terms change, you'll be asked again. To withdraw your consent, tell the land office before the lease is approved."
     </p>
-    <div class="signing"><span>"Signature"</span><span>"Date"</span></div>
+    <div class="signing">
+      <span>"Signature of {words.signer(@signer)}"</span><span>"Date"</span>
+    </div>
   </article>
 }
