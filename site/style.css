@@ -61,4 +61,13 @@ td .share .muted { display: inline-block; min-width: 3.8rem }
 .sign-in-again > .row { order: -1 }
 .sign-in-again::backdrop { background: var(--background) }
 
-@media print { .shell > header { display: none } }
+.sheet { max-width: 46rem; margin-block-end: 1.5rem; padding: clamp(1rem, 5vw, 2.5rem) }
+.sheet > * { margin-block: 0 }
+.sheet h2 { font-family: var(--font-heading); font-size: 1.5rem }
+.sheet .facts { grid-template-columns: 7rem 1fr }
+
+@media print {
+  .shell > header, .screen-only { display: none }
+  .sheet { max-width: none; margin: 0; padding: 0; border: 0 }
+  .sheet + .sheet { break-before: page }
+}

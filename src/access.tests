@@ -166,6 +166,7 @@ const only_for_officers = """
   /_calls/owners/list /_calls/owners/one /_calls/owners/update /_calls/interests/*
   /_calls/tracts/list /_calls/tracts/one /_calls/leases/versions /_calls/follow_ups/list
   /_calls/outreach/record /_calls/standings/* /_calls/timeline/* /_calls/pasting/preview
+  /_calls/records/of_lease
   """
 
 // This is called for each of two users, on one server. Someone who has left is listed as `refused`,

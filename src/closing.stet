@@ -2,8 +2,10 @@
 import calls { Seen }
 import server/backend { Tx, User }
 import ./access
+import ./account
 import ./consent
-import ./lease { Closing, Ending, Lease }
+import ./lease { Approval, Closing, Ending, Lease }
+import ./records { Approver }
 import ./state { State }
 
 // Shows whether a screen is out of date. Whatever happens to a lease adds to its history, but its
@@ -43,6 +45,15 @@ export mutation close(
       and (ending is :dropped or consent.meets_threshold(db, seen.value.lease_id, closed))
   }
 
+  // An approval keeps a true record of that moment, and says who made it and when.
+  claim if succeeds and ending is :approved {
+    (old db).leases.row(seen.value.lease_id) is some(open)
+      and db.leases.row(seen.value.lease_id)?.closing?.approval is some(kept)
+      and records.is_true(kept.record, old db, seen.value.lease_id, open)
+      and kept.approver.name == ((old db).names.row((old tx).user_id) else "")
+      and kept.approver.at == (old tx).now
+  }
+
   access.check_officer(tx, "close a lease")
   id = seen.value.lease_id
   saved = access.open_lease(db, user, id)
@@ -53,9 +64,15 @@ export mutation close(
   }
 
   seen.check_unchanged(Revision(db, id, saved))
+  var approval: Approval? = none
+  if ending is :approved {
+    approver = Approver { name: account.name_of(db, tx.user_id), at: tx.now }
+    approval = Approval { approver, record: records.draft(db, user, id, saved) }
+  }
+
   db.leases.put(id, Lease {
     ..saved,
-    closing: Closing { ending, ownership: db.ownership_under(saved) },
+    closing: Closing { ending, ownership: db.ownership_under(saved), approval },
   })
 
   db.add_entry(edit tx, id, saved.version(), :closed(ending))

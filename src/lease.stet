@@ -2,6 +2,7 @@
 import time { Date }
 import ./ownership { Ownership }
 import ./poll { Threshold }
+import ./records { Approver, ConsentRecord }
 import ./texts { Line, Name, Wording }
 
 // All that an owner is asked to agree to.
@@ -18,8 +19,11 @@ pub data Version { terms: Terms, issued_on: Date }
 
 pub type Ending = approved | dropped
 
-// A closed lease keeps the shares as they were, so that later heirs don't change its figures.
-pub data Closing { ending: Ending, ownership: Ownership }
+pub data Approval { approver: Approver, record: ConsentRecord }
+
+// A closed lease keeps the shares as they were, so that later heirs don't change its figures. An
+// approved one has an `approval`, unless an earlier release approved it.
+pub data Closing { ending: Ending, ownership: Ownership, approval: Approval? = none }
 
 pub data Lease {
   tract_id: Text,

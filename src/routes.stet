@@ -11,6 +11,7 @@ import ./outreach
 import ./owners
 import ./pasting
 import ./people
+import ./records
 import ./representatives
 import ./reset
 import ./shares
@@ -37,6 +38,7 @@ pub fn add(edit router: backend.Router) {
   owners.add_routes(edit router)
   pasting.add_routes(edit router)
   people.add_routes(edit router)
+  records.add_routes(edit router)
   representatives.add_routes(edit router)
   reset.add_routes(edit router)
   shares.add_routes(edit router)

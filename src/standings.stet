@@ -57,8 +57,14 @@ pub data Standing {
   is_needed: Bool = false,          // whether they're among the fewest who could meet the threshold
 }
 
-// The largest share comes first.
-pub data LeasePage { summary: Summary, terms: Terms, owners: List<Standing>, revision: Revision }
+// The largest share comes first. A lease `lacks_record` if an earlier release approved it.
+pub data LeasePage {
+  summary: Summary,
+  terms: Terms,
+  owners: List<Standing>,
+  revision: Revision,
+  lacks_record: Bool,
+}
 
 // The newest comes first.
 export query list(user: User, db: State, tract_id: Text?) -> List<Summary> {
@@ -89,6 +95,7 @@ export query one(user: User, db: State, id: Text) -> LeasePage {
     terms: saved.current.terms,
     owners,
     revision: Revision(db, id, saved),
+    lacks_record: saved.closing?.ending == :approved and saved.closing?.approval is none,
   }
 }
 

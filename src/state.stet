@@ -243,6 +243,14 @@ pub State is saved_state.Stored {
       tx.keeps_rule("a lease is approved only if signatures meet its threshold", is_earned)
     proved require kept_earned
 
+    is_recorded = leases.all_changes(before.leases, (_, _, now) => {
+      closing = now?.closing else return true
+      (closing.approval is not none) == (closing.ending is :approved)
+    })
+
+    kept_record = tx.keeps_rule("a lease is approved with a record of consent", is_recorded)
+    proved require kept_record
+
     is_told = leases.all_changes(before.leases, (id, was, now) => {
       saved = now else return true
       entries.count_under(id) > before.entries.count_under(id)

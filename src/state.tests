@@ -276,6 +276,17 @@ test "consent is judged by signatures, and the tract's real shares" {
   expect not db.has_consent("grazing", approved)
 }
 
+test "a lease is approved with a record of consent" {
+  var before = sample_state(), tx = saved_state.fake_tx("ann", Moment.epoch(), Role.officer.rank())
+  set_share(edit before, "2/3", share_changes: 1)
+  record(edit before, signed_by("Ada"))
+  var after = copy before
+  close(edit after, :approved, share: "2/3")
+  log(edit after, :closed(:approved), 2)
+  saved_state.run_rules(before, after, edit tx)
+  expect tx.broken_rule is some(rule) and "{rule}".contains("record of consent")
+}
+
 test "each change to a lease is added to its history" {
   rule = "added to its history"
   expect breaks(rule, db => revise(edit db))

@@ -42,7 +42,7 @@ fn open_history(lease: Proposal) -> BrowserTab {
   lease.officer.open_tab("/leases/{lease.id}?tab=history")
 }
 
-fn edit_card(client: TestClient, id: Str, make_edit: fn(edit Card)) {
+pub fn edit_card(client: TestClient, id: Str, make_edit: fn(edit Card)) {
   was = client.send(Server.owners.one(id))
   var now = copy was
   make_edit(edit now)
@@ -158,7 +158,7 @@ fn Told.line(self, names: [Text]) -> Text {
   if @is_report { "{@text}, now {names[@owner]}" } else { @text }
 }
 
-fn edit_tract(client: TestClient, id: Str, make_edit: fn(edit Parcel)) {
+pub fn edit_tract(client: TestClient, id: Str, make_edit: fn(edit Parcel)) {
   was = client.send(Server.tracts.one(id)).parcel
   var now = copy was
   make_edit(edit now)

@@ -10,6 +10,7 @@ import ./owner_screen
 import ./owners_screen
 import ./paper_forms_screen
 import ./people_screen
+import ./record_screen
 import ./reset_screens
 import ./sign_in { SignInForm }
 import ./terms_screens

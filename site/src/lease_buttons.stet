@@ -4,7 +4,7 @@ import widgets/dialog
 import ../../src/closing
 import ../../src/standings { LeasePage }
 
-const approval_detail = "Its figures will be kept as they are, and no more answers or withdrawals can be recorded unless it's reopened."
+const approval_detail = "Its figures and its record of consent will be kept as they are, and no more answers or withdrawals can be recorded unless it's reopened."
 const dropping_detail = "Unless it's reopened, nothing more can be recorded but the withdrawal of a consent, from that owner's card."
 
 pub view LeaseButtons(page: LeasePage) {
@@ -46,7 +46,7 @@ pub view LeaseButtons(page: LeasePage) {
   } else {
     <button
       on.click={
-        detail = "The answers will stand, and will weigh what each owner holds today."
+        detail = "The answers will stand, and will weigh what each owner holds today. Its record of consent will be a draft."
         if await dialog.confirm("Reopen this lease?", detail, accept: "Reopen it") {
           await Server.closing.reopen(@decision.seen)
         }

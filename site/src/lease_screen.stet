@@ -44,6 +44,7 @@ view LeaseScreen(
       if @summary.ending is none {
         <menus.MenuLink href="/leases/{id}/forms">"Print consent forms"</menus.MenuLink>
       }
+      <menus.MenuLink href="/leases/{id}/record">"Print the record of consent"</menus.MenuLink>
       <menus.MenuItem on.click={answer_sheet.download(@page)}>
         "Download the answers"
       </menus.MenuItem>

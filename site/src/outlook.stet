@@ -35,6 +35,7 @@ pub view Outlook(page: LeasePage) {
       </ShareStat>
     </dl>
     <p role="status">{explanation(@summary)}</p>
+    if page.lacks_record { <p class="alert">{words.no_record}</p> }
   </div>
 }
 

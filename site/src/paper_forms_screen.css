@@ -1,14 +1,4 @@
-.sheet { max-width: 46rem; margin-block-end: 1.5rem; padding: clamp(1rem, 5vw, 2.5rem) }
-.sheet > :global(*) { margin-block: 0 }
-.sheet h2 { font-family: var(--font-heading); font-size: 1.5rem }
-.sheet :global(.facts) { grid-template-columns: 7rem 1fr }
 address { max-width: 3.75in; padding-block-end: 1.5rem; font-style: normal; white-space: pre-line; overflow-wrap: anywhere }
 .box { display: inline-block; width: 1.1em; height: 1.1em; margin-inline-end: .6em; border: 1.5px solid; vertical-align: text-bottom }
 .signing { display: grid; gap: 2rem; grid-template-columns: 2fr 1fr; padding-block-start: 2.5rem; break-inside: avoid }
 .signing span { padding-block-start: .25rem; border-top: 1px solid }
-
-@media print {
-  .screen-only { display: none }
-  .sheet { max-width: none; margin: 0; padding: 0; border: 0 }
-  .sheet + .sheet { break-before: page }
-}

@@ -73,9 +73,7 @@ view ReportText(item: Item, report: Report, children: view()) {
     if report.follow_up is some(day) { ", to follow up on {locale.date(day)}" }
   </small>
   if report.signature is some(signature) {
-    <small class="signature">
-      "Signed on {locale.date(report.day)} by {words.signer(signature.signer)} · Filed in {signature.filed_in}"
-    </small>
+    <small class="signature">{words.signature(report.day, signature)}</small>
   }
   if not report.note.is_blank() { <p class="note">{report.note}</p> }
 }

@@ -1,10 +1,13 @@
 // How the page words what the server sends.
 import locale
+import time { Date }
 import ../../src/history { Method, Outcome, Report }
 import ../../src/poll { Stance, Threshold }
-import ../../src/signing { Signer }
+import ../../src/signing { Signature, Signer }
 import ../../src/standings { Tally }
 import ../../src/state { Parcel }
+
+pub const no_record = "This lease was approved before signatures were recorded here, so it has no record of consent. If it's reopened, it will need signatures to be approved again."
 
 // Joins whichever of these aren't blank.
 pub fn dotted(facts: [Text]) -> Text { facts.filter(fact => not fact.is_blank()).join(" · ") }
@@ -32,6 +35,10 @@ pub fn bar_label(tally: Tally) -> Text {
 
 pub fn signer(who: Signer) -> Text {
   who.capacity.map(capacity => "{who.name}, {capacity.name}") else who.name
+}
+
+pub fn signature(day: Date, made: Signature) -> Text {
+  "Signed on {locale.date(day)} by {signer(made.signer)} · Filed in {made.filed_in}"
 }
 
 pub table stance(current: Stance) -> Str {
