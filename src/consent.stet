@@ -1,7 +1,7 @@
 // What consent means, for claims. It's read straight from the saved rows, with no index and none of
 // the code that counts answers, so a slip in that code can't change this too.
 import time { Date }
-import ./history { Report }
+import ./history { Entry, Report }
 import ./lease { Lease }
 import ./ownership { Ownership }
 import ./poll { Threshold }
@@ -143,4 +143,27 @@ pub proof fn only_reports_count(before: State, after: State, lease_id: Str, vers
   prove every owner_id: Text {
     is_signed(before, lease_id, version, owner_id) == is_signed(after, lease_id, version, owner_id)
   }
+}
+
+// If these are an owner's rows, in order, then they show a signature just when the store does.
+pub proof fn rows_show_signature(
+  db: State,
+  rows: [(EntryKey, Entry)],
+  lease_id: Str,
+  version: Int,
+  owner_id: Str,
+) {
+  require every j in 0..rows.size {
+    every i in 0..j { rows[i].0.1 < rows[j].0.1 }
+  }
+
+  require every row in rows { row.0.0 == lease_id and db.entries.row(row.0) == row.1 }
+  require every key: EntryKey {
+    if key.0 == lease_id and report_at(db, key, version, owner_id) is not none {
+      any row in rows { row.0 == key }
+    }
+  }
+
+  claim history.shows_signature(rows.map(row => row.1), owner_id, version)
+    == is_signed(db, lease_id, version, owner_id)
 }

@@ -88,6 +88,8 @@ fn progress(reports: [Report]) -> Stance {
 
 // The consent whose signature stands, which is the last that was recorded with one.
 pub fn signed_consent(reports: [Report]) -> Report? {
+  claim (result is not none) == ends_in_signature(reports)
+
   last = try reports.last_where(report => match report.outcome {
     :agrees => report.signature is not none
     else => report.outcome.is_decisive()
@@ -99,8 +101,28 @@ pub fn signed_consent(reports: [Report]) -> Report? {
 // The report that an owner's stance rests on, or none if they're undecided. A signed form may be
 // older than the yes before it, so of several yeses in a row, that's the one with the latest date.
 pub fn standing_answer(reports: [Report]) -> Report? {
+  claim if result is some(answer) {
+    reports.has(answer) and answer.outcome is :agrees | :declines | :withdraws
+  }
+
+  claim (result?.outcome == :agrees) == ends_in_consent(reports)
+  claim every i in 0..reports.size {
+    if is_standing_yes(reports, i) { result is some(answer) and answer.day >= reports[i].day }
+  }
+
   var found: Report? = none
-  for report in reports {
+  for done, report in reports {
+    invariant if found is some(answer) {
+      reports.has(answer) and answer.outcome is :agrees | :declines | :withdraws
+    }
+
+    invariant (found?.outcome == :agrees) == ends_in_consent(reports[..done])
+    invariant every i in 0..done {
+      if is_standing_yes(reports[..done], i) {
+        found is some(answer) and answer.outcome is :agrees and answer.day >= reports[i].day
+      }
+    }
+
     match report.outcome {
       :no_reply | :spoke => {}
       :mistake => found = none
@@ -198,6 +220,12 @@ pub spec fn ends_in_signature(reports: [Report]) -> Bool {
       and every later in i + 1..reports.size {
         reports[later].outcome is :no_reply | :spoke | :agrees
       }
+  }
+}
+
+spec fn is_standing_yes(reports: [Report], i: Int) -> Bool {
+  0 <= i < reports.size and reports[i].outcome is :agrees and every later in i + 1..reports.size {
+    reports[later].outcome is :no_reply | :spoke | :agrees
   }
 }
 

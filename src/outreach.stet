@@ -72,6 +72,17 @@ export mutation record(
       )
   }
 
+  // Only a signed form brings a signature, so a spoken yes never revives one that was withdrawn.
+  claim if not consent.is_signed(old db, question.lease_id, question.version, question.owner_id)
+      and consent.is_signed(db, question.lease_id, question.version, question.owner_id) {
+    paper is some(:signed(_))
+  }
+
+  // It's refused if the signer has changed since staff were shown who that was.
+  claim if succeeds and paper is some(:signed(form)) {
+    (old db).owners.row(question.owner_id)?.appointments.size == form.signer_changes
+  }
+
   // An owner's first answer is accepted, on any day from the terms' own up to today.
   claim if asked_about is some(open)
       and open.closing is none
@@ -85,7 +96,32 @@ export mutation record(
       and report.outcome is :agrees | :declines
       and open.current.issued_on <= report.day <= time.date((old tx).now + 14h)
       and report.follow_up is none
-      and paper is some(:unsigned) {
+      and (paper is some(:unsigned) or (paper is none and report.outcome is :declines)) {
+    succeeds
+  }
+
+  // So is the right person's signed form, whatever yeses came before it, unless a no came after it.
+  claim if asked_about is some(open)
+      and open.closing is none
+      and open.version() == question.version
+      and consent.shares_under(old db, open)?.parts.has(question.owner_id) == true
+      and question.answer_count
+        == (old db).current_reports(question.lease_id, open, question.owner_id)
+          .count(it => it.outcome.is_decisive())
+      and report.outcome is :agrees
+      and paper is some(:signed(form))
+      and (old db).owners.row(question.owner_id) is some(owner)
+      and form.signer_changes == owner.appointments.size
+      and (owner.appointments.last()?.day else report.day) <= report.day
+      and open.current.issued_on <= report.day <= time.date((old tx).now + 14h)
+      and not consent.is_refused_after(
+        old db,
+        question.lease_id,
+        question.version,
+        question.owner_id,
+        report.day,
+      )
+      and report.follow_up is none {
     succeeds
   }
 

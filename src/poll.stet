@@ -27,6 +27,7 @@ pub type Verdict = met | awaiting_signatures | within_reach | needs_unlisted | o
 pub fn Poll.verdict(self) -> Verdict {
   claim (result is :met) == @meets(@in_writing())
   claim (result is :awaiting_signatures) == (not @meets(@in_writing()) and @meets(@agreed()))
+  claim (result is :met | :awaiting_signatures) == @meets(@agreed())
   claim (result is :within_reach)
     == (not @meets(@agreed()) and @meets(@agreed() + weight(@open_stakes())))
   claim if result is :out_of_reach { not @meets(@whole.value() - @refused()) }
@@ -37,6 +38,8 @@ pub fn Poll.verdict(self) -> Verdict {
     any stake in @stakes { stake.stance is :signed }
   }
 
+  proof signing_is_agreeing(@stakes)
+  prove if @meets(@in_writing()) { @meets(@agreed()) }
   if @is_enough(@signed()) { return :met }
   if @is_enough(@consenting()) { return :awaiting_signatures }
   if @is_enough(@consenting().add(@undecided())) { return :within_reach }
@@ -116,4 +119,11 @@ pub spec fn Poll.meets(self, parts: Int) -> Bool {
     :at_least => held >= wanted
     :more_than => held > wanted
   }
+}
+
+proof fn signing_is_agreeing(stakes: [Stake]) {
+  claim weight(stakes.filter(stake => stake.stance is :signed))
+    <= weight(stakes.filter(stake => stake.stance is :awaiting_signature | :signed))
+
+  if stakes.size > 0 { signing_is_agreeing(stakes[..stakes.size - 1]) }
 }

@@ -514,6 +514,13 @@ pub fn State.entries_about(self, lease_id: Str, owner_id: Str) -> List<Entry> {
     }
   }
 
+  prove every version: Int {
+    history.shows_signature(rows.map(row => row.1), owner_id, version)
+      == consent.is_signed(self, lease_id, version, owner_id)
+  } by {
+    consent.rows_show_signature(self, rows, lease_id, version, owner_id)
+  }
+
   rows.map(row => row.1)
 }
 
