@@ -105,7 +105,7 @@ view PaperChoice(entitled: Entitlement, edit is_signed: Bool) {
       label="Filed in"
       name="paper.signed.filed_in"
       required
-      placeholder="Drawer 4"
+      hint="Such as a drawer or a folder."
       autocomplete="off"
     />
   }
