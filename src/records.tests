@@ -137,6 +137,8 @@ test "the record names a guardian who has since stepped down, and a dropped leas
     tab = open_record(lease)
     expect lines(tab, "signed-owners")[0]
       == "Cal Elk Signed on Dec 3, 2026 by Ruth Elk, guardian · Filed in Drawer 4 2/3"
+    tab.set_printing(true)
     expect tab.is_visible("Draft") == (ending is :dropped)
+    expect tab.is_visible("Total signed") and not tab.is_visible("Print")
   })
 }

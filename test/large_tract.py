@@ -85,6 +85,36 @@ def check_figures(page, shares, answers):
     assert consenting + sum(best_of_fewer) <= THRESHOLD < consenting + sum(needed)
 
 
+def check_signing_and_approval(lease_id, shares):
+    """Everyone says yes, and then just the fewest sign, each by a guardian with the longest name."""
+    for owner in call("standings/one", id=lease_id)["owners"]:
+        report = {"outcome": "agrees", "method": "phone", "day": DAY}
+        call("outreach/record", asked=owner["question"], report=report, paper="unsigned")
+
+    page = call("standings/one", id=lease_id)
+    needed = [owner for owner in page["owners"] if owner["is_needed"]]
+    signed = [shares[owner["holding"]["name"]] for owner in needed]
+    assert page["summary"]["tally"]["verdict"] == "awaiting_signatures"
+    assert signed == sorted(shares.values(), reverse=True)[: len(needed)]
+    assert sum(signed[:-1]) <= THRESHOLD < sum(signed)
+
+    guardian = {"name": "G" * 100, "capacity": "guardian"}
+    for owner in needed:
+        seen = {"owner_id": owner["holding"]["owner_id"], "change_count": 0}
+        call("representatives/appoint", seen=seen, representative=guardian, day=DAY)
+        report = {"outcome": "agrees", "method": "mail", "day": DAY}
+        paper = {"signed": {"filed_in": "f" * 200, "signer_changes": 1}}
+        call("outreach/record", asked=owner["question"], report=report, paper=paper)
+
+    draft = call("records/of_lease", id=lease_id)["record"]
+    assert Fraction(draft["signed_total"]) == sum(signed)
+    assert {owner["name"]: Fraction(owner["share"]) for owner in draft["owners"]} == shares
+    signers = [owner["signed"]["signature"]["signer"] for owner in draft["owners"] if owner.get("signed")]
+    assert signers == [guardian] * len(needed)
+    call("closing/close", seen=call("standings/one", id=lease_id)["revision"], ending="approved")
+    assert call("records/of_lease", id=lease_id)["record"] == draft
+
+
 def check_longest_list_of_heirs():
     """Every other save waits for this one, so it has to be read well within the CPU limit."""
     tract_id = call("tracts/add", parcel={"name": "Estate"})
@@ -132,6 +162,7 @@ with tempfile.TemporaryDirectory() as folder:
         lease_id = propose(shares)
         answers = record_answers(lease_id)
         check_figures(call("standings/one", id=lease_id), shares, answers)
+        check_signing_and_approval(lease_id, shares)
         check_longest_list_of_heirs()
         check_changes_behind_many_leases()
     finally:
