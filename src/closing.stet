@@ -67,7 +67,7 @@ export mutation close(
   var approval: Approval? = none
   if ending is :approved {
     approver = Approver { name: account.name_of(db, tx.user_id), at: tx.now }
-    approval = Approval { approver, record: records.draft(db, user, id, saved) }
+    approval = Approval { approver, record: Frozen.of(records.draft(db, user, id, saved)) }
   }
 
   db.leases.put(id, Lease {

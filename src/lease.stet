@@ -19,7 +19,8 @@ pub data Version { terms: Terms, issued_on: Date }
 
 pub type Ending = approved | dropped
 
-pub data Approval { approver: Approver, record: ConsentRecord }
+// The record is shared, so that reading a lease doesn't copy it.
+pub data Approval { approver: Approver, record: Frozen<ConsentRecord> }
 
 // A closed lease keeps the shares as they were, so that later heirs don't change its figures. An
 // approved one has an `approval`, unless an earlier release approved it.
