@@ -328,6 +328,12 @@ test "it agrees through a long run of answers too" with scenarios {
       )
     }
 
+    // Drawn answers seldom leave enough signatures standing for an approval.
+    signing = Said { outcome: :agrees, day: 2, is_signed: true }
+    for _ in 0..2 {
+      steps += [:close(:approved), :record(rng.below(3), [signing])]
+    }
+
     (person, twelfths) = (rng.below(3), 1 + rng.below(8))
     steps += [:close(:approved), :pass_to_the_others(person), :take_off(rng.below(3)), :reopen]
     steps += [:set_share(person, twelfths), :close(:approved), :revise, :reopen, :revise]
