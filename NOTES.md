@@ -1,12 +1,11 @@
 # Notes
 
 ## Open questions
-- **Should a form that's signed on the very day of a withdrawal count?** Today it does if it's recorded afterward, and staff confirm that it came after the no. That's the existing rule for a consent and a "no" with one date. The server can't tell such a form from the one that was withdrawn.
-- **Should reopening keep the approved record of consent?** Today it's discarded, and the next approval makes a new one. The history still has every signature, so print the record before reopening if the office needs that copy.
+- **Should what someone recorded before changing their name show just the new one?** Today it keeps the old name and shows the new one beside it, as in "Land officer (now Mary Elk)", since a history is never edited (rule 7). So a misspelling stays on those entries.
 
 ## Who may do what
 - **A visitor** sees only the sign-in form. Nobody joins without an officer's invitation, and owners have no accounts.
-- **Outreach staff** see every tract, owner and lease. They record contacts, answers and signatures, print a record of consent, and correct an owner's contact details.
+- **Outreach staff** see every tract, owner and lease. They record contacts, answers and signatures, print a record of consent, correct an owner's contact details, and change their own name.
 - **A land officer** can do all that. Only an officer enters owners, tracts and shares, names or ends a representative, proposes a lease, changes its terms, closes or reopens it, and manages accounts. There can be several officers, and any of them can change any lease.
 
 ## Rules that always hold
@@ -28,6 +27,8 @@
 16. Nobody joins on the invitation of someone who is no longer an active officer, apart from invitations that an earlier release sent.
 17. A signature is recorded only for the person entitled to sign, and never outlives its owner's withdrawal.
 18. An approved lease's record of consent reads the same until it's reopened, whatever else changes.
+19. Once someone has joined the staff, only they can change their name.
+20. Changing a name never changes anyone's email address, password or role.
 
 ## Other rules that a user would notice
 - A share is typed as a fraction or a whole percentage. Decimals are refused, since 0.333 is usually a rounded 1/3. So are commas, as in 1/2,592.
@@ -55,6 +56,7 @@
 - An owner has at most one representative, a guardian or an executor, who alone can sign for them. Each change has a date that isn't in the future, though it may be before an earlier change's. It stays on the card, with who made it and when.
 - A signature is refused if it's dated before the date of the last change of representative that was made, or if one was made after staff opened "Record". Signatures already recorded stand, and keep their signer's name.
 - A record of consent has no contact details or notes, and is a draft unless the lease is approved. It gives the time of approval in UTC, so that it reads the same on any device.
+- Reopening an approved lease discards its record of consent, and the next approval makes a new one. The officer is warned to print it first.
 - Consents that an earlier release saved are unsigned. A lease that it approved stays approved, but has no record of consent unless it's reopened.
 - Only a consent can be withdrawn, and an owner who has agreed withdraws and doesn't decline.
 - Someone who withdraws counts with those who decline, and isn't among the fewest who could meet the threshold. Either may agree later.
@@ -63,7 +65,7 @@
 - The server has no time zone, so for part of each day it accepts tomorrow's date, though the form doesn't offer it. A consent with that date has to be voided before a no can be recorded today, or else the no waits a day.
 - An answer can't be dated before the one that stands, except that a signed form may be dated before a yes. The yes with the latest date still stands, so a withdrawal can't be dated before that. A yes that has been voided doesn't count.
 - A consent can't be dated before a "no" that has been voided, since a void doesn't say which record was the mistake. Staff ask the owner again.
-- Of a consent and a "no" with the same date, the one recorded last stands.
+- Of a consent and a "no" with the same date, the one recorded last stands. So a form that's signed on the day of a withdrawal counts, if it's recorded afterward and staff confirm that it came after.
 - A lease's first terms may be dated in the past. Later ones take the day that they're issued.
 - Once the terms have changed, the form has staff confirm which version an owner agreed to or declined.
 - If an owner has ever said no to the current terms, the form has staff confirm that a consent came after that, or that the no was recorded by mistake. The server takes their word.
@@ -71,4 +73,6 @@
 - Consent forms are printed for owners who are undecided or awaiting signature. Each is addressed to the signer, at the address on the owner's card.
 - The spreadsheet has the signature that stands, and the history has them all. The spreadsheet writes 1/4 as "1 in 4", so that it isn't taken for a date.
 - Disabling or demoting an officer deletes their unaccepted invitations, for good. An invitation belongs to whoever sent it last. Accepted ones stay, and so do those that an earlier release sent, unless they've been sent again.
-- The first officer's name is "Land officer". To have a real name in the history, invite that person as an officer.
+- The first officer's name is "Land officer" until they change it.
+- Staff change their name on "Your account", with no password. It can't be blank or longer than 100 characters, and is kept just as typed. It may be the same as an owner's or a colleague's.
+- A lease's history and an owner's card keep the name that a member of staff had when they recorded something, and show today's beside it if they differ. An approved record of consent has only the name at the approval, so to put a new one on it, an officer reopens the lease and approves it again.
