@@ -1,7 +1,9 @@
 // Signing in, and a user's own account. Nobody joins by themselves: see people.stet.
-import server/backend { Password, Session, User }
+import calls { Edit }
+import server/backend { Password, Session, Tx, User }
 import ./access
 import ./state { database, State }
+import ./texts { Name }
 
 pub data Me { name: Text, is_officer: Bool }
 
@@ -9,6 +11,13 @@ pub fn name_of(db: State, user_id: Str) -> Text { db.names.get(user_id) else "" 
 
 export query me(user: User, db: State) -> Me {
   Me { name: name_of(db, user.id), is_officer: access.is_officer(user) }
+}
+
+export mutation change_name(edit db: State, edit tx: Tx, change: Edit<Name>) -> Name {
+  was = db.names.get(tx.user_id) else panic("everyone on the staff has a name")
+  name = change.over(was)
+  if name != was { db.names.put(tx.user_id, name) }
+  name
 }
 
 export mutation sign_in(edit session: Session, email: Text, password: Password) by anyone {
