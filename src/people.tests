@@ -59,6 +59,17 @@ test "an officer can disable another, even the first, but not themselves" with s
   })
 }
 
+test "an officer can still correct the name in an invitation that's unaccepted" with scenarios {
+  play(() => {
+    admin = signed_in("admin")
+    for name in ["Rya", "Ray"] {
+      admin.send(Server.people.invite(name, "ray@example.com", :outreach))
+    }
+
+    expect staff_names(admin) == ["Land officer", "Ray"]
+  })
+}
+
 // ## A former officer's invitations
 
 // Returns the code in their link.

@@ -128,6 +128,12 @@ pub State is saved_state.Stored {
     only_own_name = names.all_changes(before.names, (member_id, _, _) => member_id == tx.user_id)
     tx.guard_rule("only an officer can set someone else's name", only_own_name or is_officer)
 
+    is_own_or_invitees = names.all_changes(before.names, (member_id, _, _) => {
+      member_id == tx.user_id or not has_joined(tx.members.get(member_id))
+    })
+
+    tx.guard_rule("once someone has joined, only they change their name", is_own_or_invitees)
+
     is_own_invitation = inviters.all_new_values(
       before.inviters,
       officer_id => officer_id,
@@ -368,6 +374,8 @@ pub State is saved_state.Stored {
     }
   }
 }
+
+fn has_joined(member: members.Member?) -> Bool { member is some(found) and not found.invited }
 
 fn is_active_officer(member: members.Member?) -> Bool {
   member is some(found) and not found.disabled and found.role >= Role.officer.rank()

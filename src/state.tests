@@ -1,5 +1,6 @@
 // These tests break each rule in `State.rules` on purpose. The mutations never do, so nothing else
 // would notice if a rule were weakened or removed.
+import system
 import ../share/fraction { fraction }
 import ./history { Outcome, report }
 import ./lease { Closing, Version }
@@ -120,6 +121,28 @@ fn is_only_for_officers(make_edit: fn(edit State)) -> Bool {
 test "only an officer can set someone else's name" {
   expect is_allowed(:outreach, db => db.names.put("ann", "Ann"))
   expect is_only_for_officers(db => db.names.put("bo", "Bo"))
+}
+
+// Adding an account takes an open store, though nothing is saved in it.
+test "once someone has joined, only they change their name"
+    with Fs, Disk, FileInfo, FileControl = system.FakeDisk.new() {
+  (is_member, is_erased) = (each(false, true), each(false, true))
+  with saved_state.Store = database.open_in("data", store_options) {
+    var tx = saved_state.fake_tx("ann", Moment.epoch(), Role.officer.rank())
+    password = if is_member {
+      members.hash_password("a-password", database)
+    } else {
+      members.no_password()
+    }
+
+    bo = members.add_account(edit tx, "bo@example.com", password, database)
+    var before = sample_state()
+    before.names.put(bo.id, "Bo")
+    var after = copy before
+    if is_erased { after.names.remove(bo.id) } else { after.names.put(bo.id, "Beau") }
+    saved_state.run_rules(before, after, edit tx)
+    expect (tx.broken_rule is some(rule) and "{rule}".contains("has joined")) == is_member
+  }
 }
 
 test "an invitation belongs to the officer who sent it" {
