@@ -9,6 +9,12 @@ pub data Me { name: Text, is_officer: Bool }
 
 pub fn name_of(db: State, user_id: Str) -> Text { db.names.get(user_id) else "" }
 
+// What they were called when they had changed their name this many times.
+pub fn name_after(db: State, user_id: Str, renames: Int) -> Text {
+  if renames == db.rename_count(user_id) { return name_of(db, user_id) }
+  db.former_names.read(user_id, names => Text(names[renames])) else panic("former names are kept")
+}
+
 export query me(user: User, db: State) -> Me {
   Me { name: name_of(db, user.id), is_officer: access.is_officer(user) }
 }
@@ -16,7 +22,10 @@ export query me(user: User, db: State) -> Me {
 export mutation change_name(edit db: State, edit tx: Tx, change: Edit<Name>) -> Name {
   was = db.names.get(tx.user_id) else panic("everyone on the staff has a name")
   name = change.over(was)
-  if name != was { db.names.put(tx.user_id, name) }
+  if name == was { return name }
+
+  db.former_names.put(tx.user_id, db.former_names_of(tx.user_id) + [was])
+  db.names.put(tx.user_id, name)
   name
 }
 

@@ -52,6 +52,13 @@ fn change(
   }
 
   dates.check_has_come(day, tx.now, "day")
-  owner.appointments.push(Appointment { representative, day, author_id: tx.user_id, at: tx.now })
+  owner.appointments.push(Appointment {
+    representative,
+    day,
+    author_id: tx.user_id,
+    author_renames: db.rename_count(tx.user_id),
+    at: tx.now,
+  })
+
   db.owners.put(owner_id, owner)
 }

@@ -18,7 +18,7 @@ import ./texts { Line, Name, Note }
 
 pub data Contact { phone: Line = "", email: Line = "", address: Line = "", notes: Note = "" }
 
-pub data Rename { was: Name, now: Name, author_id: Text, at: Moment }
+pub data Rename { was: Name, now: Name, author_id: Text, author_renames: Int = 0, at: Moment }
 
 // One person in the contact book, who may have shares in several tracts. Their oldest rename comes
 // first, and so does their oldest change of representative.
@@ -99,6 +99,9 @@ pub type State {
 
   // Who last sent each unaccepted invitation, by the invitee's id. An earlier release didn't say.
   pub inviters: store.Table<Text, Text, store.InMemory, InviterIndexes> = store.Table(),
+
+  // The names that staff have given up, by user id. The oldest comes first.
+  pub former_names: store.Table<Text, List<Name>> = store.Table(),
 }
 
 pub State is store.Tables
@@ -122,8 +125,9 @@ pub State is saved_state.Stored {
   // This runs after every change, and nothing is saved if a rule is broken. Each `keeps_rule` is
   // also proved for every mutation.
   fn rules(before: State, after: State, edit tx: saved_state.Tx) {
-    State { names, owners, tracts, leases, entries, inviters } = after
+    State { names, owners, tracts, leases, entries, inviters, former_names } = after
     is_officer = tx.role >= Role.officer.rank()
+    author_renames = before.rename_count(tx.user_id)
 
     only_own_name = names.all_changes(before.names, (member_id, _, _) => member_id == tx.user_id)
     tx.guard_rule("only an officer can set someone else's name", only_own_name or is_officer)
@@ -133,6 +137,15 @@ pub State is saved_state.Stored {
     })
 
     tx.guard_rule("once someone has joined, only they change their name", is_own_or_invitees)
+
+    var own_names = before.former_names_of(tx.user_id)
+    if before.names.get(tx.user_id) is some(name) and names.get(tx.user_id) != name {
+      own_names.push(name)
+    }
+
+    are_names_kept = after.former_names_of(tx.user_id) == own_names
+      and former_names.all_changes(before.former_names, (id, _, _) => id == tx.user_id)
+    tx.guard_rule("each former name is kept, and no others", are_names_kept)
 
     is_own_invitation = inviters.all_new_values(
       before.inviters,
@@ -202,6 +215,11 @@ pub State is saved_state.Stored {
     proved require kept_history
 
     is_signed = entries.all_new_values(before.entries, it => it.author_id, id => id == tx.user_id)
+      and entries.all_new_values(
+        before.entries,
+        it => it.author_renames,
+        count => count == author_renames,
+      )
     kept_authors = tx.keeps_rule("an entry names who recorded it", is_signed)
     proved require kept_authors
 
@@ -281,7 +299,14 @@ pub State is saved_state.Stored {
       later = now else return true
       earlier = was else return later.renames.is_empty()
       if later.name == earlier.name { return later.renames == earlier.renames }
-      made = Rename { was: earlier.name, now: later.name, author_id: tx.user_id, at: tx.now }
+      made = Rename {
+        was: earlier.name,
+        now: later.name,
+        author_id: tx.user_id,
+        author_renames,
+        at: tx.now,
+      }
+
       later.renames == earlier.renames + [made]
     })
 
@@ -296,6 +321,7 @@ pub State is saved_state.Stored {
       is_officer
         and later.appointments == earlier.appointments + [made]
         and made.author_id == tx.user_id
+        and made.author_renames == author_renames
         and made.at == tx.now
         and made.day <= time.date(tx.now + 14h)
     })
@@ -445,6 +471,15 @@ pub fn State.is_on_record(self, owner_id: Str) -> Bool {
     or @leases.all().values().any(saved => saved.closing?.ownership.parts.has(owner_id) == true)
 }
 
+pub fn State.former_names_of(self, user_id: Str) -> List<Name> {
+  @former_names.get(user_id) else []
+}
+
+// How often someone on the staff has changed their own name.
+pub fn State.rename_count(self, user_id: Str) -> Int {
+  @former_names.read(user_id, names => names.size) else 0
+}
+
 pub fn State.owner_name(self, id: Str) -> Text {
   @owners.get(id)?.name else panic("an owner who is on record isn't deleted")
 }
@@ -560,6 +595,7 @@ pub fn State.add_entry(
   @entries.insert((lease_id, tx.new_id()), Entry {
     version,
     author_id: tx.user_id,
+    author_renames: @rename_count(tx.user_id),
     at: tx.now,
     event,
   })
@@ -589,6 +625,7 @@ spec fn State.adds_only(self, before: State, event: Event, author_id: Str) -> Bo
     } else if @entries.row(key) is some(entry) {
       entry.event == event
         and entry.author_id == author_id
+        and entry.author_renames == before.rename_count(author_id)
         and @leases.row(key.0) is some(saved)
         and entry.version == saved.version()
     }

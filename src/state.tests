@@ -61,8 +61,15 @@ fn set_share(edit db: State, share: Str, share_changes: Int) {
   db.tracts.put("creek", Tract { ..tract_of([("ada", share)]), share_changes })
 }
 
-fn rename(edit db: State, id: Str, was: Name, now: Name, author_id: Str = "ann") {
-  renames: List<Rename> = [Rename { was, now, author_id, at: Moment.epoch() }]
+fn rename(
+  edit db: State,
+  id: Str,
+  was: Name,
+  now: Name,
+  author_id: Str = "ann",
+  author_renames: Int = 0,
+) {
+  renames: List<Rename> = [Rename { was, now, author_id, author_renames, at: Moment.epoch() }]
   db.owners.put(id, Owner { ..Owner(now, Contact {}), renames })
 }
 
@@ -145,6 +152,21 @@ test "once someone has joined, only they change their name"
   }
 }
 
+test "each former name is kept, and no others" {
+  var before = sample_state(), tx = saved_state.fake_tx("ann", Moment.epoch(), 0)
+  before.names.put("ann", "Anne")
+  before.former_names.put("ann", ["An"])
+  name: Name = each("Anne", "Ann")
+  former: List<Name> = each(["An"], ["An", "Anne"], ["Anne"], ["Bo", "Anne"], ["An", "Ann"])
+  var after = copy before
+  after.names.put("ann", name)
+  if former != ["An"] { after.former_names.put("ann", former) }
+  saved_state.run_rules(before, after, edit tx)
+  is_true = former == if name == "Anne" { ["An"] } else { ["An", "Anne"] }
+  expect (tx.broken_rule is some(rule) and "{rule}".contains("former name")) == not is_true
+  expect breaks("former name", db => db.former_names.put("bo", ["Beau"]))
+}
+
 test "an invitation belongs to the officer who sent it" {
   expect is_only_for_officers(db => db.inviters.put("cy", "ann"))
   expect breaks("who sent it", db => db.inviters.put("cy", "bo"))
@@ -223,6 +245,10 @@ test "the history is never edited or erased" {
 
 test "an entry names who recorded it" {
   expect breaks("who recorded", db => record(edit db, consent("ada", 2, author_id: "bo")))
+  expect breaks("who recorded", db => record(edit db, Entry {
+    ..consent("ada", 2),
+    author_renames: 1,
+  }))
 }
 
 test "only an owner answers, and only to an open lease's current terms" {
@@ -339,6 +365,7 @@ test "a card keeps each of its renames, and no others" {
   rule = "each of its renames"
   expect breaks(rule, db => db.owners.put("zoe", Owner("Cal", Contact {})))
   expect breaks(rule, db => rename(edit db, "zoe", "Zoe", "Cal", author_id: "bo"))
+  expect breaks(rule, db => rename(edit db, "zoe", "Zoe", "Cal", author_renames: 1))
   expect breaks(rule, db => rename(edit db, "zoe", "Zed", "Cal"))
   expect breaks(rule, db => rename(edit db, "zoe", "Cal", "Zoe"))
   expect breaks(rule, db => rename(edit db, "ben", "Cal", "Ben"))
@@ -353,6 +380,7 @@ test "only an officer changes a representative, and the card keeps each change" 
   expect breaks(rule, db => appoint(edit db, "hal", [ending]))
   expect breaks(rule, db => appoint(edit db, "ada", [guardianship("1970-01-02")]))
   expect breaks(rule, db => appoint(edit db, "ada", [Appointment { ..ending, author_id: "bo" }]))
+  expect breaks(rule, db => appoint(edit db, "ada", [Appointment { ..ending, author_renames: 1 }]))
   expect breaks(rule, db => appoint(edit db, "ada", [Appointment { ..ending, at: ending.at + 1s }]))
 }
 

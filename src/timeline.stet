@@ -39,7 +39,7 @@ export query renames_of(user: User, db: State, id: Text) -> List<ShownRename> {
   access.owner(db, user, id).renames.reversed().map(rename => ShownRename {
     was: rename.was,
     now: rename.now,
-    author: account.name_of(db, rename.author_id),
+    author: author_of(db, rename.author_id, rename.author_renames),
     at: rename.at,
   })
 }
@@ -48,9 +48,15 @@ export query appointments_of(user: User, db: State, id: Text) -> List<ShownAppoi
   access.owner(db, user, id).appointments.reversed().map(made => ShownAppointment {
     representative: made.representative,
     day: made.day,
-    author: account.name_of(db, made.author_id),
+    author: author_of(db, made.author_id, made.author_renames),
     at: made.at,
   })
+}
+
+// The name that they had at the time, with today's beside it if that differs.
+fn author_of(db: State, id: Str, renames: Int) -> Text {
+  (then, today) = (account.name_after(db, id, renames), account.name_of(db, id))
+  if then == today { then } else { "{then} (now {today})" }
 }
 
 // Every rename since a report is in that report's lease, so undoing them on the way back through
@@ -84,7 +90,7 @@ fn item_of(db: State, key: EntryKey, entry: Entry, former_names: Map<Text, Text>
     lease_title,
     owner_name,
     name_today,
-    author: account.name_of(db, entry.author_id),
+    author: author_of(db, entry.author_id, entry.author_renames),
     at: entry.at,
     version: entry.version,
     is_current: entry.version == version,

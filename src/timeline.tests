@@ -1,7 +1,7 @@
 import calls { Edit, Seen }
 import test_tabs { BrowserTab, css }
 import server/scenarios { kill, start, TestClient }
-import ./account { signed_in }
+import ./account { authors, become, signed_in }
 import ./closing { close_as }
 import ./history { Report, report }
 import ./leases { carried_by, grazing, Proposal, propose_grazing, propose_on }
@@ -9,9 +9,11 @@ import ./main { play }
 import ./outreach
 import ./owners { Card }
 import ./people { invited }
+import ./representatives { represent, ruth }
 import ./standings { answer, open_lease, outlook, page_of, sign, standing }
 import ./state { Parcel }
 import ./tracts { add_tract, holding_of }
+import ./records
 
 test "a lease's history says who recorded what, and what has been set aside"
     with scenarios, test_tabs {
@@ -216,4 +218,81 @@ test "the tract's form says when to ask again, and the history has each detail t
     ]
     expect open_history(later).texts(css(".timeline b")) == [issued]
   })
+}
+
+// ## Staff who change their name
+
+test "what was recorded or approved keeps the name that its author had then"
+    with scenarios, test_tabs {
+  play(() => {
+    lease = carried_by("Dee")
+    (officer, dee) = (lease.officer, holding_of(lease.officer, lease.tract_id, "Dee").owner_id)
+    close_as(lease, :approved)
+    record = officer.send(Server.records.of_lease(lease.id))
+    become(officer, "Mary Elk")
+    edit_card(officer, dee, card => { card.name = "Dee Fox" })
+    represent(lease, "Dee Fox", ruth(), "12-20")
+    become(officer, "Mary Martin")
+    kill()
+    start([])
+
+    (first, second) = ("Land officer (now Mary Martin)", "Mary Elk (now Mary Martin)")
+    expect authors(open_history(lease)) == [second, first, first, first]
+    expect authors(officer.open_tab("/owners/{dee}")).sorted() == [first, second, second]
+    expect officer.send(Server.records.of_lease(lease.id)) == record
+    expect record?.approver?.name == "Land officer"
+
+    officer.send(Server.closing.reopen(Seen.of(page_of(lease).revision)))
+    close_as(lease, :approved)
+    expect officer.send(Server.records.of_lease(lease.id))?.approver?.name == "Mary Martin"
+  })
+}
+
+type Turn = call(clerk: Which) | change_name(clerk: Which, name: Which)
+type Turns = List<Turn> where it.size <= 12
+
+// Both choose from the same two names, so they take each other's, and go back to their own.
+fn check_authors(turns: [Turn]) {
+  play(() => {
+    (lease, choices) = (propose_grazing(), ["Land officer", "ray"])
+    clerks = [lease.officer, invited("ray").0]
+    var names: List<Which> = [0, 1], written: List<(Which, Which)> = [(0, 0)]
+    for turn in turns {
+      match turn {
+        :call(clerk) => {
+          answer(Proposal { ..lease, officer: clerks[clerk] }, :spoke, ["Ada"])
+          written.push((clerk, names[clerk]))
+        }
+        :change_name(clerk, name) => {
+          become(clerks[clerk], choices[name])
+          names[clerk] = name
+        }
+      }
+    }
+
+    expected = written.map(((clerk, name)) => {
+      if name == names[clerk] {
+        "{choices[name]}"
+      } else {
+        "{choices[name]} (now {choices[names[clerk]]})"
+      }
+    })
+
+    expect lease.officer.send(Server.timeline.of_lease(lease.id)).reversed().map(it => it.author)
+      == expected
+  })
+}
+
+test "each entry keeps its author's name, however they and changes of name follow each other" (
+  turns: Turns,
+) with scenarios {
+  set_time_limit(2m)
+  check_authors(turns)
+}
+
+test "taking a colleague's name and giving it back passes no entry off as theirs" with scenarios {
+  check_authors([
+    :call(1), :change_name(1, 0), :call(1), :call(0), :change_name(1, 0), :change_name(1, 1),
+    :call(1),
+  ])
 }

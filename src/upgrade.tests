@@ -2,13 +2,14 @@
 // tract and Ben 1/3. She agreed by mail to two leases, and the first was approved.
 import calls { Seen }
 import test_tabs { css }
-import server/scenarios
-import ./account { signed_in }
+import server/scenarios { anonymous, checkpoint }
+import ./account { authors, become, mailed_code, signed_in }
 import ./closing { close_as }
 import ./leases { Proposal }
 import ./main { play_on }
 import ./signing { on_paper, progress }
 import ./standings { open_lease, page_of }
+import ./reset
 
 const first_log: [u8] = embed "../test/before_signatures/state.0"
 const second_log: [u8] = embed "../test/before_signatures/state.1"
@@ -43,5 +44,13 @@ test "earlier consents are unsigned, and an earlier approval stands but has no r
     tab.reload()
     expect tab.has_text(css(".record"), "Approved by Land officer")
     expect not open_lease(first).has_text(css(".outlook"), "no record of consent")
+
+    // Those entries are by the folder's own officer, whose password the test doesn't know.
+    since = checkpoint()
+    anonymous().send(Server.reset.send_link("former@example.com"))
+    anonymous().send(Server.reset.set_password(mailed_code("former", since), "a-password"))
+    become(signed_in("former"), "Mary Elk")
+    tab.visit("/leases/{second.id}?tab=history")
+    expect authors(tab) == ["Land officer (now Mary Elk)", "Land officer (now Mary Elk)"]
   })
 }
