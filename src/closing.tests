@@ -182,3 +182,29 @@ test "outreach staff can't close or reopen a lease" {
       and e.kind is :forbidden
   })
 }
+
+test "reopening warns that an approved record will be discarded, but only if there is one"
+    with test_tabs {
+  play(() => {
+    approved = carried_by_ada()
+    dropped = leases.propose_on(approved.officer, approved.tract_id)
+    sign(dropped, ["Ada"])
+    close_as(approved, :approved)
+    close_as(dropped, :dropped)
+    record = approved.officer.send(Server.records.of_lease(approved.id))
+
+    tab = open_lease(approved)
+    tab.click("Reopen")
+    expect tab.has_text(
+      css("dialog"),
+      "approved record of consent will be discarded, so print it first",
+    )
+    tab.click("Cancel")
+    expect record?.approver is not none
+    expect approved.officer.send(Server.records.of_lease(approved.id)) == record
+
+    tab.visit("/leases/{dropped.id}")
+    tab.click("Reopen")
+    expect tab.has_text(css("dialog"), "will be a draft") and not tab.screen().contains("discarded")
+  })
+}

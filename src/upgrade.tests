@@ -30,6 +30,9 @@ test "earlier consents are unsigned, and an earlier approval stands but has no r
     tab = open_lease(first)
     expect tab.texts(css(".verdict")) == ["Closed as approved"]
     expect tab.has_text(css(".outlook"), "approved before signatures were recorded here")
+    tab.click("Reopen")
+    expect tab.has_text(css("dialog"), "will be a draft") and not tab.screen().contains("discarded")
+    tab.click("Cancel")
     tab.click("Paperwork")
     tab.click("Print the record of consent")
     expect tab.has_text(css("main"), "so it has no record of consent") and tab.is_disabled("Print")

@@ -46,8 +46,7 @@ pub view LeaseButtons(page: LeasePage) {
   } else {
     <button
       on.click={
-        detail = "The answers will stand, and will weigh what each owner holds today. Its record of consent will be a draft."
-        if await dialog.confirm("Reopen this lease?", detail, accept: "Reopen it") {
+        if await dialog.confirm("Reopen this lease?", reopening_detail(page), accept: "Reopen it") {
           await Server.closing.reopen(@decision.seen)
         }
       }
@@ -55,4 +54,14 @@ pub view LeaseButtons(page: LeasePage) {
       "Reopen"
     </button>
   }
+}
+
+fn reopening_detail(page: LeasePage) -> Text {
+  fate = if page.summary.ending == :approved and not page.lacks_record {
+    "Its approved record of consent will be discarded, so print it first if the office needs it."
+  } else {
+    "Its record of consent will be a draft."
+  }
+
+  "The answers will stand, and will weigh what each owner holds today. {fate}"
 }
