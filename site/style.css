@@ -24,10 +24,18 @@
 .fields { display: grid; gap: 1rem; grid-template-columns: repeat(auto-fit, minmax(9rem, 1fr)); align-items: start }
 
 .overview { display: flex; flex-wrap: wrap; align-items: start; gap: 1rem }
-.outlook { flex: 2 1 34rem; min-width: 0 }
+.outlook { flex: 2 1 34rem; min-width: 0; container-type: inline-size }
 .outlook .stats { display: grid; gap: 1rem; grid-template-columns: repeat(auto-fit, minmax(9.25rem, 1fr)) }
 .ask-next { flex: 1 1 19rem; min-width: 0; --gap: .5rem }
 .ask-next p { margin-block: 0 }
+
+/* Five figures share one row if they fit, and stay level when a label wraps. Otherwise they fill each row. */
+.outlook .stats.five { display: flex; flex-wrap: wrap }
+.outlook .five > div { flex: 1 1 9.25rem; min-width: 0 }
+@container (min-width: 38rem) {
+  .outlook .stats.five { display: grid; grid-template-columns: repeat(5, 1fr); row-gap: 0 }
+  .outlook .five > div { display: grid; grid-row: span 3; grid-template-rows: subgrid }
+}
 
 /* The bar picks out the fewest who could meet the threshold, but they're undecided too. */
 .outlook:has(.tone-needed) .swatch.tone-undecided { background: linear-gradient(90deg, var(--needed) 50%, var(--tone) 50%) }

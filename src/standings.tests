@@ -318,3 +318,23 @@ test "the spreadsheet has the mark by which Excel reads accented names" with tes
     expect sheet.starts_with("\u{feff}Owner,") and sheet.contains("Tȟašúŋke,1 in 24")
   })
 }
+
+test "five figures share one row evenly, and leave no gap in a narrower window" with test_tabs {
+  play(() => {
+    lease = propose_grazing()
+    if each(false, true) { sign(lease, ["Ada", "Dee"]) }  // This removes the card beside them.
+    tab = open_lease(lease)
+    for width in [1280, 1100, 1000, 640, 390] {
+      tab.resize(width, 800)
+      whole = tab.bounding_box(css(".outlook .stats"))
+      figures = tab.bounding_boxes(css(".outlook .stats > div"))
+      expect figures.size == 5 and not tab.overflows_horizontally(css(".outlook"))
+      for figure in figures {
+        row = figures.filter(it => it.y == figure.y)
+        expect row.all(it => (it.width - figure.width).abs() < 1.0)
+        expect row.any(it => (it.x + it.width - whole.x - whole.width).abs() < 1.0)
+        if width == 1280 { expect row.size == 5 }
+      }
+    }
+  })
+}

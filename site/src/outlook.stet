@@ -19,7 +19,7 @@ pub view Outlook(page: LeasePage) {
       pieces={pieces(page)}
       threshold={@summary.threshold.share}
     />
-    <dl class="stats">
+    <dl class="stats" class.five={not @tally.unlisted.is_zero()}>
       <ShareStat label="Signed" share={@tally.signed}><Swatch tone={:signed}/></ShareStat>
       <ShareStat label="Consenting" share={@tally.consenting}>
         <Swatch tone={:consenting}/>
