@@ -15,6 +15,9 @@
 .tone-unlisted { --tone: repeating-linear-gradient(135deg, light-dark(#c9c1b6, #5b544c) 0 2px, transparent 2px 6px) }
 .swatch { display: inline-block; width: .75em; height: .75em; margin-inline-end: .45em; border-radius: 3px; background: var(--tone); print-color-adjust: exact }
 
+/* A long name is cut short, to leave room for the rest of the bar. */
+.own-name { max-width: clamp(5rem, 100vw - 45rem, 26rem); overflow: hidden; text-overflow: ellipsis }
+
 .doorway { max-width: 28rem; margin-inline: auto; padding: 12vh 1rem 2rem }
 .short-form { max-width: 32rem }
 .form-dialog { width: 36rem }

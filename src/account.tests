@@ -146,6 +146,22 @@ test "a name that's blank or too long is refused, and any other is kept as typed
   })
 }
 
+test "the longest name stays on the record, and leaves room for Sign out"
+    with scenarios, test_tabs {
+  play(() => {
+    lease = carried_by("Dee")
+    become(lease.officer, "W".repeat(100))
+    close_as(lease, :approved)
+    tab = lease.officer.open_tab("/leases/{lease.id}/record")
+    for width in [1280, 1000, 800, 390] {
+      tab.resize(width, 800)
+      button = tab.bounding_box("Sign out")
+      expect button.x + button.width <= F64(width)
+        and not tab.overflows_horizontally(css(".record"))
+    }
+  })
+}
+
 test "the server refuses such a name too, whatever the page does" with scenarios {
   play(() => {
     officer = signed_in("admin")

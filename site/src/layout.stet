@@ -48,7 +48,7 @@ pub view Office(children: view()) in Layout {
       </nav>
       <div class="row">
         <a class="button ghost" href="/account" aria-label="Your account">
-          <Icon name={icons.circle_user}/><span class="wide-only">{@me.name}</span>
+          <Icon name={icons.circle_user}/><span class="wide-only own-name">{@me.name}</span>
         </a>
         <button
           class="ghost icon"

@@ -3,3 +3,4 @@
 h3 { break-after: avoid }
 li { align-items: baseline; break-inside: avoid }
 .share { max-width: 50%; text-align: end }
+.approval { overflow-wrap: anywhere }
