@@ -20,6 +20,24 @@ export query me(user: User, db: State) -> Me {
 }
 
 export mutation change_name(edit db: State, edit tx: Tx, change: Edit<Name>) -> Name {
+  // Everyone's email address, password, role and sessions are in `tx.members`.
+  claim identical(tx.members, (old tx).members)
+
+  // It changes nothing but the caller's name, and not even that if it's refused or is the same.
+  claim identical(db, State { ..old db, names: db.names, former_names: db.former_names })
+  claim db.names.differs_only_at((old db).names, tx.user_id)
+  claim if succeeds { db.names.row(tx.user_id) == result }
+  claim if fails or (old db).names.row(tx.user_id) == db.names.row(tx.user_id) {
+    identical(db, old db)
+  }
+
+  // Whatever anyone has recorded keeps the name that it was recorded under.
+  claim every id: Text {
+    every renames in 0..=(old db).rename_count(id) {
+      name_after(db, id, renames) == name_after(old db, id, renames)
+    }
+  }
+
   was = db.names.get(tx.user_id) else panic("everyone on the staff has a name")
   name = change.over(was)
   if name == was { return name }

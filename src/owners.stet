@@ -40,7 +40,14 @@ export mutation update(
   check_name_is_free(db, id, card.name)
   var renames = copy saved.renames
   if card.name != saved.name {
-    renames.push(Rename { was: saved.name, now: card.name, author_id: tx.user_id, author_renames: db.rename_count(tx.user_id), at: tx.now })
+    renames.push(Rename {
+      was: saved.name,
+      now: card.name,
+      author_id: tx.user_id,
+      author_renames: db.rename_count(tx.user_id),
+      at: tx.now,
+    })
+
     db.add_to_histories(edit tx, db.leases_about(id), :renamed(id, saved.name, card.name))
   }
 

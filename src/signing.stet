@@ -8,7 +8,13 @@ pub type Capacity = guardian | executor
 pub data Representative { name: Name, capacity: Capacity }
 
 // From `day`, this representative signs for an owner. With none, the owner signs again.
-pub data Appointment { representative: Representative?, day: Date, author_id: Text, author_renames: Int = 0, at: Moment }
+pub data Appointment {
+  representative: Representative?,
+  day: Date,
+  author_id: Text,
+  author_renames: Int = 0,
+  at: Moment,
+}
 
 // An owner who signs for themselves has no `capacity`.
 pub data Signer { name: Name, capacity: Capacity? = none }
