@@ -152,6 +152,18 @@ def check_changes_behind_many_leases(count=500):
     assert all(len(call("timeline/of_lease", id=consent["lease_id"])) == 4 for consent in consents)
 
 
+def check_changes_of_own_name(lease_id, count=1000):
+    """The officer goes through this many of the longest names, and every entry keeps the first."""
+    record = call("records/of_lease", id=lease_id)
+    name = "Land officer"
+    for i in range(count):
+        name = call("account/change_name", change={"was": name, "now": str(i).rjust(100, "𐓏")})
+    assert call("account/me")["name"] == name and name.endswith(str(count - 1))
+    authors = {item["author"] for item in call("timeline/of_lease", id=lease_id)}
+    assert authors == {f"Land officer (now {name})"}
+    assert call("records/of_lease", id=lease_id) == record
+
+
 with tempfile.TemporaryDirectory() as folder:
     settings = {"DATA": f"{folder}/data", "ADMIN_EMAIL": LOGIN["email"], "ADMIN_PASSWORD": LOGIN["password"]}
     server = subprocess.Popen([os.environ["PROGRAM"]], env=os.environ | settings)
@@ -165,6 +177,7 @@ with tempfile.TemporaryDirectory() as folder:
         check_signing_and_approval(lease_id, shares)
         check_longest_list_of_heirs()
         check_changes_behind_many_leases()
+        check_changes_of_own_name(lease_id)
     finally:
         server.terminate()
         server.wait()
