@@ -20,37 +20,71 @@ Open http://127.0.0.1:8081 and sign in with those, as the first land officer. Pu
 
 ## What's proved, and what's tested
 
-| Proved | Where that stops, and is only tested |
-|-|-|
-| No mutation lets anyone but an officer change a lease, a tract, a share or an owner's name. | Signing in, and giving out roles. |
-| A lease's page is told that an owner consents just when the saved history has them agreeing to the current terms, and nothing later takes that back. It's told that they've signed just when the history has their signature on those terms, with no withdrawal, refusal or void after it. Given an owner's reports, the same goes for declining and withdrawing. | That a refusal is read from the right reports, telling “Not reached” from “Still deciding”, that the page lists every owner, and the stances on an owner's card. |
-| The consenting and signed shares are exactly what those owners hold. The page is told that the threshold is met just when the signed share is enough, so neither silence nor a spoken yes meets it. The verdict is “Awaiting signatures” just when only the consenting share is enough. | The undecided, opposed, unlisted and unsigned shares, the shortfall, and that the lease's page is sent these shares and that last verdict as they were worked out. The other three verdicts are proved only given each owner's stance. |
-| Given each owner's share and stance, the fewest owners are undecided, would bring enough consent, and are found whenever the undecided could. No smaller group would do. The same goes for the fewest signatures, among those awaiting signature. | Choosing which of the two lists to show, settling ties by name, and marking those owners on the page. |
-| In every mutation, changed terms get the next version number, the old ones are kept, and no earlier report counts toward the new ones. A proposal saves the terms that were sent, and a revision saves those that it replies with. | That a revision's reply has the terms that were typed. |
-| A report that's sent for an old version is refused. No mutation saves one under an old version or on an approved lease. On a dropped lease, or for someone with no share, it can save only the withdrawal of a standing consent. | That the page's form sends the version that it was opened on. |
-| A report is saved just as it was sent, with a signature just when staff say that they hold a form. An owner's first spoken yes or no is accepted, if nothing else is recorded for them under those terms, its date is in range and it plans no follow-up. So is a signed form from an up-to-date screen, whatever yeses came before it, unless it's dated before a no or the last change of representative. | Which other reports are accepted, the share that a signature keeps, and that a request which is sent twice is saved once. |
-| Unless the lease is approved, the withdrawal of a standing consent is accepted, whatever has become of the lease or the share. That's if its date is in range and not before any consent of theirs to those terms, it comes from an up-to-date screen, and it plans no follow-up. | That the card offers it, and that it then counts and outlasts a reopening or a new share. |
-| No mutation saves a consent if the owner is already on record as declining or withdrawing on a later day, under the same terms. A void doesn't change that. | The other rules about dates, including that a withdrawal isn't dated before the latest yes. The date is whatever staff enter, so the form also has them confirm that a consent came after a no. A form that's signed on the very day of a withdrawal counts if it's recorded afterward and staff confirm that it came after. The server takes their word, and can't tell it from the form that was withdrawn. |
-| No mutation saves a signature for anyone but the owner's representative, or the owner if there's none, or one that's dated before the last change of representative. It's refused unless the request has the current count of those changes. Recording a spoken yes never makes an owner signed. | That the form sends the count that it was opened on. Staff vouch for who signed the paper, and when. |
-| In every mutation, only an officer changes a representative. Each change is kept on the card, with who made it and when, and isn't dated ahead. | That it's the change that was asked for, and refusing one from an old screen. |
-| No mutation approves a lease unless owners whose signatures stand on its current terms hold enough to meet its threshold. | That one which meets it can be approved. |
-| No mutation approves a lease without keeping a record of consent, and the server then sends just that copy until the lease is reopened. A draft, and the copy when it's made, have the tract's details and the exact signed total, and show an owner as signed just when their signature stands. The copy says who approved it and when. | That a record lists every owner, in order, with the right name, share, answer and details of the signature. Also the unlisted share, and that it has no contact details or notes. |
-| In every mutation, a lease closes with its tract's shares, and then those, its terms and its ending don't change until it's reopened. | That it can be reopened. Outside its record of consent, its tract's description and its owners' names aren't fixed, and a dropped lease still takes withdrawals. |
-| Every change of shares is counted. Closing a lease is refused unless the request has the current count of those, and of the lease's history. | That the page sends the counts for what it showed, and the same check on reopening. |
-| No mutation edits or erases the history, or signs an entry as someone else. Each change to a lease adds an entry that says what happened, and no entry tells of a change that wasn't made. | How the history is shown. |
-| Changing one's name changes nobody's email address, password or role, and nothing in the office's records but that person's own name and the list of their former ones. If it's refused, or the name is the same, nothing changes. Whatever anyone recorded earlier keeps the name that they had then. | Which names are accepted, that the name saved is the one that was typed, and that histories and cards show the name that was kept. |
-| In every mutation, a change to an owner's name is kept on their card, with both names, who made it and when, and is added to the history of every lease that has a report about them. | Working out from those entries which name each report was recorded under, and that no other lease gains one. |
-| In every mutation, a change to a tract's name, description or acreage is added to the history of each of its leases, with the old and new values. | That the page shows each value that changed. |
-| No set of shares totals more than the whole. Setting a share gives exactly that fraction and changes nobody else's, and the arithmetic refuses it just when it wouldn't fit. | Reading a typed or pasted fraction, giving it to the owner who was named, and saving the result. |
-| Passing on a share takes its owner off the tract, and leaves the shares' total as it was. The arithmetic gives each heir an equal part, and changes nobody else's. | Finding the heirs by their names, and saving just what the arithmetic gave. |
+The rules under the next seven headings are proved of the server. Where a part of the job has just tests, *Only tested* names it. A *report* is a contact or an answer that staff record, and a *void* cancels a mistaken one. A consent *stands* until a no or a void is recorded after it, or the terms change, and so does a signature.
 
-The proofs cover calls that don't panic. They take Stet's store at its word, including that a later entry gets a later id. Those about mutations say nothing of what an earlier release saved.
+These limits apply throughout:
+- **The page is only tested.** That includes what it shows, and that a form tells the server which terms, shares and signer were on the screen.
+- **Staff are taken at their word** on who signed a paper, and on every date. If an owner has said no, the form has staff confirm that a consent came afterward. So a form that's signed on the very day of a withdrawal counts, if it's recorded afterward and staff confirm that. The server can't tell it from the form that was withdrawn.
+- **A name doesn't prove who acted.** Staff choose their own names, and may take a colleague's. The history keeps the account behind each entry, but shows only names. A record of consent has just the name.
+- **The proofs trust Stet's store,** including that it keeps entries in order. They don't cover a request that crashes, or vouch for what an earlier release saved.
 
-**Checked at run time.** Six rules are checked on every change, and aren't proved: only an officer sets a colleague's name, not even an officer does once that colleague has joined, each name that someone gives up is kept, an invitation isn't put down to anyone but the officer who sent it, nobody joins if that sender is no longer an active officer, and no owner or tract that's on record is deleted. Shares are checked against the whole wherever they're built or read from the disk, which is what that proof rests on. A start checks that no entry from another release is about terms that haven't been issued. Reducing a fraction checks, on every call, that nothing was left over.
+### Who may change what
+- Only an officer can change a lease, a tract, a share, an owner's name or a representative. *Only tested:* signing in, and giving out roles.
+- Changing your own name changes nobody's email address, password or role, and nobody else's name. Earlier entries keep the name that they had. If the name is refused or is the same, nothing changes. *Only tested:* which names are accepted, that the one typed is saved, and finding the right name for each entry.
+
+### Shares
+- A tract's shares never total more than the whole. This rests on a check that runs whenever shares are changed or read from the disk.
+- Setting a share gives exactly that fraction, and changes nobody else's. The arithmetic refuses it only if it wouldn't fit. *Only tested:* reading a typed share or a pasted list, finding the owner by name, and saving the result.
+- Passing a share to heirs takes its owner off the tract, and keeps the total. The arithmetic gives each heir an equal part, and changes nobody else's. *Only tested:* finding the heirs by name, and that those parts are what's saved.
+
+### Counting consent
+- A lease lists an owner as consenting exactly when their consent stands, and as signed exactly when their signature does. *Only tested:* that it lists every owner, and the answers on an owner's card.
+- An owner has declined or withdrawn exactly when that's the last answer in their reports, and it hasn't been voided. *Only tested:* that the right reports are read for this, and telling “Not reached” from “Still deciding”.
+- The consenting and signed shares are exactly what those owners hold. *Only tested:* the other figures, and passing the figures on to the page.
+- A lease's threshold is met exactly when the signed share is enough, so neither silence nor a spoken yes meets it. The other verdicts, such as “Out of reach”, are right for the owners' answers. *Only tested:* passing those other verdicts on to the page.
+- If the undecided owners could bring enough consent, the fewest who could are found, and no smaller group of them would do. The same goes for the fewest signatures, counting only owners who are awaiting signature. *Only tested:* which of the two lists is used, ties, and passing it on to the page.
+
+### Changing the terms
+- Changed terms get the next version number, and the old ones are kept. No earlier report counts toward the new ones, and a report about an old version is refused.
+- A proposal saves the terms that were sent. A change of terms saves those that the server confirms. *Only tested:* that those are the ones that were typed.
+
+### Recording answers
+- A report is saved as it was sent, and has a signature exactly when staff say that they hold a form. A spoken yes never makes an owner signed. *Only tested:* the share that a signature keeps, and that a request sent twice is saved once.
+- No report is saved on an approved lease. On a dropped lease, or for someone with no share, only the withdrawal of a standing consent is.
+- A consent is refused if the owner is on record as saying no to those terms on a later day, even if that was voided. *Only tested:* the other rules about dates.
+- A signature is saved only for the owner's representative, or for the owner if there's none. It's refused if it's dated before the last change of representative, or comes from a screen that missed that change. This is judged when it's recorded, so it stands even if a representative is later named from an earlier date.
+
+The next three reports are always accepted, if they come from an up-to-date screen, plan no follow-up, and are dated between the day of the terms and today. *Only tested:* which others are.
+- A spoken yes or no, if it's the first report about one of an open lease's owners under those terms.
+- A signed form from one of an open lease's owners, unless a rule above refuses it.
+- The withdrawal of a standing consent, unless the lease is approved or the withdrawal is dated before one of that owner's yeses to those terms. *Only tested:* that it outlasts a reopening or a new share.
+
+### Closing a lease
+- A lease is approved only if owners whose signatures stand hold enough to meet its threshold. That goes by their shares at the approval, which may be more than they held when they signed. *Only tested:* that such a lease can be approved.
+- A lease can't be closed from a screen that has missed an entry in its history, or a change of shares. *Only tested:* the same for reopening.
+- A lease closes with its tract's shares. Those, its terms, and whether it was approved or dropped are then fixed until it's reopened. *Only tested:* that it can be reopened.
+- An approval keeps a record of consent, with the time and the officer's name. That record stays the same until the lease is reopened. Anywhere else, the tract's details and the owners' names can still change.
+- A record, draft or approved, is made with the tract's details and the exact signed total. It shows an owner as signed exactly when their signature stands. *Only tested:* the rest of it, including that every owner is there with the right name, share and signer, and that it has no contact details or notes.
+
+### The history
+- The history is never edited or erased, and each entry is saved under the account that made it.
+- Proposing, changing the terms, closing and reopening each add an entry that says so. No entry tells of a change that wasn't made. Changes of shares aren't in the history.
+- A change to a tract's name, description or acreage goes in the history of each of its leases, with the old and new values.
+- An owner's rename is kept on their card, with both names, who made it and when. It also goes in the history of every lease that has a report about them. *Only tested:* that no other lease gets it, and finding the name that each report was recorded under.
+- A change of representative is kept on the card, with who made it and when, and isn't dated in the future. *Only tested:* that it's the change that was asked for, and refusing one from an old screen.
+
+### Other checks
+**Checked on every change, and not proved:**
+- Only an officer sets a colleague's name, and nobody does once that colleague has joined.
+- Each name that someone gives up is kept.
+- An invitation belongs to the officer who sent it, and nobody joins on it once that officer is demoted or disabled.
+- No owner or tract that's on record is deleted.
+
+Reducing a fraction also checks, on every call, that nothing was left over. At each start, the server checks that entries from another release are about terms that were issued.
 
 **Checked by the compiler.** The server never calls the two functions that round a share, and reads contact details only through one that takes a signed-in user.
 
-**Only tested.** That goes for everything on the page, and for keeping records from outsiders. Visitors and former staff have to be refused by every route but those for signing in, and to get the same replies whatever an owner's contact details and answer are. src/model.tests compares the server with a plain model of a lease, and src/people.tests does the same for which invitations are deleted. Other tests cover stale screens, simultaneous saves, lost replies and crashes, data that the release before signatures wrote (test/before_signatures), and on the built server a tract of 1,000 owners, one of 500 leases, and 1,000 changes of an officer's name.
+**Tests.** Keeping records from outsiders is only tested. Visitors and former staff have to be refused by every route but those for signing in, and to get the same replies whatever an owner's contact details and answer are. src/model.tests compares the server with a plain model of a lease, and src/people.tests does the same for which invitations are deleted. Other tests cover stale screens, simultaneous saves, lost replies and crashes, data that the release before signatures wrote (test/before_signatures), and on the built server a tract of 1,000 owners, one of 500 leases, and 1,000 changes of an officer's name.
 
 ## Reading the code
 Start at src/state.stet, which has the tables and their rules, and src/access.stet. The arithmetic is in share/fraction.stet and in src/ownership, history, poll and fewest.stet, none of which touches the store. src/signing.stet says who may sign, and src/records.stet makes a record of consent. src/consent.stet says what the claims mean by consent and by a signature. src/routes.stet lists the files that the page calls, and the page starts in site/src/app.stet.
