@@ -5,12 +5,14 @@ import ../share/fraction { fraction }
 import ./account { signed_in }
 import ./closing { close_as }
 import ./lease { Terms }
-import ./leases { day, grazing, Proposal, propose_grazing }
+import ./leases { day, grazing, Proposal, propose_grazing, propose_on }
 import ./main { play }
 import ./pasting
 import ./people { invited }
+import ./representatives { represent, ruth }
 import ./shares
-import ./standings { answer }
+import ./signing { lease_among }
+import ./standings { answer, open_lease }
 import ./tracts { add_tract, holding_of }
 
 with scenarios
@@ -141,6 +143,59 @@ test "names that look alike mean one owner or one tract, wherever they're entere
       expect officer.send(Server.tracts.add(state.Parcel { name: again })) fails _
       officer.send(Server.shares.pass_on(other, Seen.of(cousin), [again]))
       expect tracts.roster(officer, other) == ["{first} 1/2"]
+    }
+  })
+}
+
+test "an owner who is pasted with another apostrophe or spacing keeps their card and guardian"
+    with test_tabs {
+  play(() => {
+    first = lease_among([("Pat O'Neil", "1/2"), ("J. R. Elk", "1/2")])
+    represent(first, "Pat O'Neil", ruth(), "11-01")
+    officer = first.officer
+    butte = add_tract(officer, "Butte", [])
+    tab = officer.open_tab("/tracts/{butte}")
+    tab.click("Paste a list")
+    tab.type("Rows", "Pat O´Neil, 2/3\nJ.R. Elk, 1/3")
+    scenarios.wait(1s)
+    expect tab.count(
+      css(".preview small", text: "Already in the contact book, and keeps that card")
+    ) == 2
+    tab.click("Add these owners")
+    expect officer.send(Server.owners.list()).map(it => Text(it.card.name))
+      == ["Pat O'Neil", "J. R. Elk"]
+
+    lease = propose_on(officer, butte)
+    tab.visit("/leases/{lease.id}/forms")
+    expect tab.texts(css(".addressee")) == ["Ruth Elk", "J. R. Elk"]
+    form = open_lease(lease)
+    form.click("Record for Pat O'Neil")
+    form.click("Agrees")
+    expect form.is_visible("Yes, signed by Ruth Elk, guardian")
+    again: [Name] = ["Pat OꞌNeil", "Pat O′Neil"]
+    for name in again {
+      expect officer.send(Server.shares.add(butte, name, fraction("1/8"))) fails e
+        and e.message == "{name} already holds 2/3 of this tract."
+    }
+  })
+}
+
+test "a missing space is the same name, unless it's between digits, but a missing comma isn't" {
+  play(() => {
+    officer = signed_in("admin")
+    accepted: [Name] = [
+      "Sam Elk, Jr.", "Sam Elk Jr", "Ann La Pointe", "Ma'iingan", "Lot 1 12", "Lot 11 2",
+    ]
+    refused: [Name] = ["Sam Elk,Jr.", "Ann LaPointe", "Maꞌiingan", "Lot1  12"]
+    for name in accepted {
+      _ = officer.send(Server.owners.add(Card { name }))
+      _ = add_tract(officer, name, [])
+    }
+
+    for name in refused {
+      expect officer.send(Server.owners.add(Card { name })) fails e
+        and e.message.starts_with("{name} is already in the contact book.")
+      expect add_tract(officer, name, []) fails e and e.message == "Another tract has that name."
     }
   })
 }

@@ -1,16 +1,24 @@
-// Starts on a data folder that the last release without signatures wrote. Dee holds 2/3 of its one
-// tract and Ben 1/3. She agreed by mail to two leases, and the first was approved.
-import calls { Seen }
+// These tests start on data folders that earlier releases wrote.
+import calls { Edit, Seen }
 import test_tabs { css }
 import server/scenarios { anonymous, checkpoint }
+import ../share/fraction { fraction }
 import ./account { authors, become, mailed_code, signed_in }
 import ./closing { close_as }
 import ./leases { Proposal }
 import ./main { play_on }
+import ./owners { Card }
+import ./pasting
+import ./shares
 import ./signing { on_paper, progress }
 import ./standings { open_lease, page_of }
+import ./state { Contact, Parcel }
 import ./reset
+import ./tracts { add_tract, holding_of, roster }
+import ./texts { Name }
 
+// The last release without signatures wrote this. Dee holds 2/3 of its one tract and Ben 1/3. She
+// agreed by mail to two leases, and the first was approved.
 const first_log: [u8] = embed "../test/before_signatures/state.0"
 const second_log: [u8] = embed "../test/before_signatures/state.1"
 const log_end: [u8] = embed "../test/before_signatures/state.end"
@@ -55,5 +63,92 @@ test "earlier consents are unsigned, and an earlier approval stands but has no r
     become(signed_in("former"), "Mary Elk")
     tab.visit("/leases/{second.id}?tab=history")
     expect authors(tab) == ["Land officer (now Mary Elk)", "Land officer (now Mary Elk)"]
+  })
+}
+
+// The last release in which a missing space made another name wrote this. On Creek, "J. R. Elk"
+// holds 2/3 and has agreed to its lease, and "J.R. Elk" holds 1/3 and has declined. It also has
+// cards for "Ann La  Pointe" and "Ann LaPointe", and tracts called "Ma'iingan" and "Maꞌiingan".
+const before_spacing = embed "../test/before_spacing/"
+
+fn play_among_namesakes(scene: fn()) {
+  paths = before_spacing.map(((name, _)) => "data/{name}")
+  play_on(List.filled_by(paths.size, i => (paths[i][..], before_spacing[i].1[..])), scene)
+}
+
+test "saved names that now match keep their shares and answers, and can be edited" with scenarios {
+  play_among_namesakes(() => {
+    officer = signed_in("admin")
+    [lease] = officer.send(Server.standings.list(none)) else panic("there's one lease")
+    standings = officer.send(Server.standings.one(lease.id)).owners
+    expect standings.map(it => "{it.holding.name} {it.holding.share} {it.stance.name}")
+      == ["J. R. Elk 2/3 awaiting_signature", "J.R. Elk 1/3 declines"]
+
+    for owner in officer.send(Server.owners.list()) {
+      now = Card { ..owner.card, contact: Contact { phone: "555-0101" } }
+      expect officer.send(Server.owners.update(owner.id, Edit.of(owner.card, now))) == now
+    }
+
+    for tract in officer.send(Server.tracts.list()) {
+      now = Parcel { ..tract.parcel, location: "Sec. 14" }
+      expect officer.send(Server.tracts.update(tract.id, Edit.of(tract.parcel, now))) == now
+    }
+
+    // A third spelling isn't free for either of them to take, but a different name is.
+    for owner in standings {
+      id = owner.holding.owner_id
+      was = officer.send(Server.owners.one(id))
+      expect officer.send(Server.owners.update(id, Edit.of(was, Card { name: "J.R.Elk" }))) fails e
+        and e.message.contains("already in the contact book")
+    }
+
+    for tract in officer.send(Server.tracts.list()) {
+      renaming = Edit.of(tract.parcel, Parcel { name: "Ma`iingan" })
+      expect officer.send(Server.tracts.update(tract.id, renaming)) fails e
+        and e.message == "Another tract has that name."
+    }
+
+    id = standings[1].holding.owner_id
+    renaming = Edit.of(officer.send(Server.owners.one(id)), Card { name: "J.R. Elk, Jr." })
+    _ = officer.send(Server.owners.update(id, renaming))
+    expect roster(officer, add_tract(officer, "Butte", [("J.R.Elk", "1/2")])) == ["J. R. Elk 1/2"]
+  })
+}
+
+type Entering = added | pasted | inherited
+
+// Gives this name half of a new tract, and returns the tract's id.
+fn give_half(officer: scenarios.TestClient, tract_name: Str, name: Name, way: Entering) -> Text {
+  id = add_tract(officer, tract_name, if way is :inherited { [("Ada", "1/2")] } else { [] })
+  officer.send(match way {
+    :added => Server.shares.add(id, name, fraction("1/2"))
+    :pasted => Server.pasting.add_all(id, "{name}, 1/2")
+    :inherited => Server.shares.pass_on(id, Seen.of(holding_of(officer, id, "Ada")), [name])
+  })
+
+  id
+}
+
+test "of two saved names that match, each means its own card, and a third spelling is refused"
+    with scenarios {
+  way = each(Entering.all)
+  play_among_namesakes(() => {
+    officer = signed_in("admin")
+    for i, owner in officer.send(Server.owners.list()) {
+      name = owner.card.name
+      expect roster(officer, give_half(officer, "Tract {i}", name, way)) == ["{name} 1/2"]
+    }
+
+    book = officer.send(Server.owners.list())
+    others: [Name] = ["J.R.Elk", "j.r. elk"]
+    for i, name in others {
+      reason = "{name} could be “J. R. Elk” or “J.R. Elk”. Spell it as it is on their card."
+      expect give_half(officer, "Lot {i}", name, way) fails e
+        and e.message == if way is :pasted { "Row 1: {reason}" } else { reason }
+      expect officer.send(Server.owners.add(Card { name })) fails e
+        and e.message.contains("already in the contact book")
+    }
+
+    expect officer.send(Server.owners.list()) == book
   })
 }
