@@ -2,6 +2,7 @@ import calls { Seen }
 import test_tabs { css }
 import server/scenarios
 import ../share/fraction { fraction }
+import ../share/spelling { Strokes, written }
 import ./account { signed_in }
 import ./closing { close_as }
 import ./lease { Terms }
@@ -197,5 +198,31 @@ test "a missing space is the same name, unless it's between digits, but a missin
         and e.message.starts_with("{name} is already in the contact book.")
       expect add_tract(officer, name, []) fails e and e.message == "Another tract has that name."
     }
+  })
+}
+
+test "no other way of writing a name makes a second card or tract" (strokes: Strokes) {
+  set_time_limit(2m)
+  first: Name = written(strokes.map(it => (it.mark, it.first)))
+  again: Name = written(strokes.map(it => (it.mark, it.second)))
+  play(() => {
+    officer = signed_in("admin")
+    _ = add_tract(officer, first, [(first, "1/2")])
+    expect add_tract(officer, again, []) fails _
+    expect officer.send(Server.owners.add(Card { name: again })) fails _
+
+    (added, pasted, inherited) = (
+      add_tract(officer, "Added", [(again, "1/2")]),
+      add_tract(officer, "Pasted", []),
+      add_tract(officer, "Inherited", [("Ada", "1/2")]),
+    )
+    officer.send(Server.pasting.add_all(pasted, "{again}\t1/2"))
+    ada = holding_of(officer, inherited, "Ada")
+    officer.send(Server.shares.pass_on(inherited, Seen.of(ada), [again]))
+    for id in [added, pasted, inherited] { expect tracts.roster(officer, id) == ["{first} 1/2"] }
+
+    renaming = Edit.of(Card { name: "Ada" }, Card { name: again })
+    expect officer.send(Server.owners.update(ada.owner_id, renaming)) fails _
+    expect officer.send(Server.owners.list()).size == 2
   })
 }
