@@ -29,12 +29,14 @@
 18. An approved lease's record of consent reads the same until it's reopened, whatever else changes.
 19. Once someone has joined the staff, only they can change their name.
 20. Changing a name never changes anyone's email address, password or role.
+21. Spacing or a style of apostrophe never gives an owner a second card.
 
 ## Other rules that a user would notice
 - A share is typed as a fraction or a whole percentage. Decimals are refused, since 0.333 is usually a rounded 1/3. So are commas, as in 1/2,592.
 - A share's denominator, and a tract's common one, can have up to 100 digits.
 - Percentages are rounded down to two places, so those on a screen may not add up to 100.
-- No two owners, and no two tracts, have the same name, whatever its capitals, spacing or style of apostrophe. Two that an earlier release let in stay as they are. A name that's already in the contact book means that person, and pasting it doesn't change their card.
+- No two owners, and no two tracts, have the same name. Names are the same if they differ only in capitals, spaces, characters that don't show, or which of these marks is their apostrophe: ' ‘ ’ ʻ ʼ ´ \` ′ ꞌ Ꞌ. A space between two digits still counts. A name that's already in the contact book means that person, and pasting it doesn't change their card.
+- Two matching names that an earlier release saved both stay, and can be edited. Each one's own spelling means that one, so both can be on one tract or be heirs of one share. Any other spelling that matches both is refused, even if it differs from one of them only in capitals.
 - Renaming an owner is for the same person, so their answers stand. Each report keeps the name that it was recorded under, and shows today's beside it if they differ. One that an earlier release saved keeps the name that it showed at the upgrade.
 - Each rename shows on the card, with both names, who made it and when. It's also in the history of every lease, open or closed, that has a report about that owner at the time. One from before a lease's first report about them stays on the card alone. Deleting a card deletes its renames, and its changes of representative.
 - A pasted list has up to 500 owners. If one is wrong, none is saved.

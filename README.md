@@ -86,6 +86,9 @@ Reducing a fraction also checks, on every call, that nothing was left over. At e
 
 **Tests.** Keeping records from outsiders is only tested. Visitors and former staff have to be refused by every route but those for signing in, and to get the same replies whatever an owner's contact details and answer are. src/model.tests compares the server with a plain model of a lease, and src/people.tests does the same for which invitations are deleted. Other tests cover stale screens, simultaneous saves, lost replies and crashes, data that the release before signatures wrote (test/before_signatures), and on the built server a tract of 1,000 owners, one of 500 leases, and 1,000 changes of an officer's name.
 
+## Known limits
+- **Punctuation makes a different name,** apart from the style of an apostrophe. "Sam Elk Jr" gets a card of its own beside "Sam Elk, Jr.", and so does "Pat ONeil" beside "Pat O'Neil". The new card has no guardian, so check that the form says "already in the contact book" for someone who should be.
+
 ## Reading the code
 Start at src/state.stet, which has the tables and their rules, and src/access.stet. The arithmetic is in share/fraction.stet and in src/ownership, history, poll and fewest.stet, none of which touches the store. src/signing.stet says who may sign, and src/records.stet makes a record of consent. src/consent.stet says what the claims mean by consent and by a signature. src/routes.stet lists the files that the page calls, and the page starts in site/src/app.stet.
 

@@ -1,8 +1,7 @@
 // The contact book.
 import calls { Edit }
-import unicode
 import server/backend { Tx, User }
-import ../share/spelling { look_of }
+import ../share/spelling { is_spelled_as, look_of }
 import ./access
 import ./state { Contact, Owner, Rename, State }
 import ./texts { Name }
@@ -37,9 +36,9 @@ export mutation update(
   saved = access.owner(db, user, id)
   card = change.over(card_of(user, saved))
   if card.name != saved.name { access.check_officer(tx, "change an owner's name") }
-  check_name_is_free(db, id, card.name)
   var renames = copy saved.renames
   if card.name != saved.name {
+    check_name_is_free(db, id, card.name)
     renames.push(Rename {
       was: saved.name,
       now: card.name,
@@ -71,10 +70,18 @@ export mutation remove(edit db: State, edit tx: Tx, id: Text) {
   db.owners.remove(id)
 }
 
-// The owner who has this name, or else one whose name looks the same.
+// The owner whose name looks like this one. If an earlier release saved several, only a card's own
+// spelling means it, and any other is refused.
 pub fn id_of(db: State, name: Str) -> Text? {
-  if db.owners.find(it => it.name, unicode.name_key(name)) is some((id, _)) { return id }
-  db.owners.all_with_key(it => it.look, look_of(name)).keys().first()
+  ids = ids_like(db, name)
+  if ids.size <= 1 { return ids.first() }
+  if ids.first_where(id => is_spelled_as(name, db.owner_name(id))) is some(id) { return id }
+  cards = ids.map(id => "“{db.owner_name(id)}”").join(" or ")
+  fail calls.invalid("{name} could be {cards}. Spell it as it is on their card.")
+}
+
+fn ids_like(db: State, name: Str) -> List<Text> {
+  db.owners.all_with_key(it => it.look, look_of(name)).keys()
 }
 
 // An owner who is already in the book keeps the card that they have.
@@ -83,7 +90,7 @@ pub fn find_or_add(edit db: State, edit tx: Tx, card: Card) -> Text {
   add_card(edit db, edit tx, card)
 }
 
-fn add_card(edit db: State, edit tx: Tx, card: Card) -> Text {
+pub fn add_card(edit db: State, edit tx: Tx, card: Card) -> Text {
   id = tx.new_id()
   check_name_is_free(db, id, card.name)
   db.owners.insert(id, Owner(card.name, card.contact))
@@ -91,7 +98,7 @@ fn add_card(edit db: State, edit tx: Tx, card: Card) -> Text {
 }
 
 fn check_name_is_free(db: State, id: Str, name: Str) {
-  if id_of(db, name) is some(other_id) and other_id != id {
+  if ids_like(db, name).any(other_id => other_id != id) {
     fail calls.invalid(
       "{name} is already in the contact book. If this is someone else, add a middle name or a year of birth.",
       field: "name",

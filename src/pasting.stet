@@ -15,7 +15,8 @@ import ./texts { Line, Name }
 
 const max_rows = 500
 
-data Row { number: Int, card: Card, share: Share }
+// `spelling` is the name as it was pasted, before its spaces were tidied for the card.
+data Row { number: Int, spelling: Text, card: Card, share: Share }
 
 pub data PreviewRow { name: Text, share: Fraction, is_known: Bool }
 pub type Preview = ready(rows: List<PreviewRow>, unlisted: Fraction) | refused(reason: Text)
@@ -29,7 +30,7 @@ export query preview(user: User, db: State, tract_id: Text, pasted: Text) -> Pre
 fn try_out(db: State, take owned: Ownership, pasted: Str) -> Preview {
   var shown = List<PreviewRow>()
   for row in read_rows(pasted) {
-    known_id = owners.id_of(db, row.card.name)
+    known_id = owner_of(db, row)
 
     // Someone who is new has no id yet, so their name stands in for one.
     owned = with_row(owned, known_id else look_of(row.card.name), row)
@@ -43,10 +44,15 @@ fn try_out(db: State, take owned: Ownership, pasted: Str) -> Preview {
 export mutation add_all(user: User, edit db: State, edit tx: Tx, tract_id: Text, pasted: Text) {
   var owned = access.ownership_to_change(db, user, tx, tract_id)
   for row in read_rows(pasted) {
-    owned = with_row(owned, owners.find_or_add(edit db, edit tx, row.card), row)
+    owner_id = owner_of(db, row) else owners.add_card(edit db, edit tx, row.card)
+    owned = with_row(owned, owner_id, row)
   }
 
   shares.save(edit db, tract_id, owned)
+}
+
+fn owner_of(db: State, row: Row) -> Text? {
+  owners.id_of(db, row.spelling) catch refusal { fail problem(row.number, refusal.message) }
 }
 
 fn with_row(owned: Ownership, owner_id: Str, row: Row) -> Ownership {
@@ -106,7 +112,7 @@ fn read_row(number: Int, cells: [Text]) -> Row {
   }
 
   contact = read_contact(cells) else fail problem(number, "Keep each column to 200 characters.")
-  Row { number, card: Card { name, contact }, share }
+  Row { number, spelling: unicode.trim(cells[0]), card: Card { name, contact }, share }
 }
 
 fn read_share(text: Str) -> Share? { Share.of(try Fraction.read(text)) }

@@ -1,6 +1,5 @@
 // The tracts. Who owns them is changed in shares.stet.
 import calls { Edit }
-import unicode
 import extra/text_order
 import server/backend { Tx, User }
 import ../share/fraction { Fraction, Share }
@@ -73,7 +72,7 @@ export mutation update(
   access.check_officer(tx, "change a tract")
   saved = access.tract(db, user, id)
   parcel = change.over(saved.parcel)
-  check_name_is_free(db, id, parcel.name)
+  if parcel.name != saved.parcel.name { check_name_is_free(db, id, parcel.name) }
   if parcel != saved.parcel {
     db.add_to_histories(edit tx, db.leases_on(id), :tract_changed(saved.parcel, parcel))
   }
@@ -95,14 +94,8 @@ export mutation remove(user: User, edit db: State, edit tx: Tx, id: Text) {
   db.tracts.remove(id)
 }
 
-// The tract that has this name, or else one whose name looks the same.
-fn id_of(db: State, name: Str) -> Text? {
-  if db.tracts.find(it => it.name, unicode.name_key(name)) is some((id, _)) { return id }
-  db.tracts.all_with_key(it => it.look, look_of(name)).keys().first()
-}
-
 fn check_name_is_free(db: State, id: Str, name: Str) {
-  if id_of(db, name) is some(other_id) and other_id != id {
+  if db.tracts.all_with_key(it => it.look, look_of(name)).keys().any(other_id => other_id != id) {
     fail calls.invalid("Another tract has that name.", field: "name")
   }
 }

@@ -45,7 +45,7 @@ pub view PasteForm(tract_id: Str, on.close) {
 
 view PreviewList(rows: [PreviewRow]) {
   <ul class="list preview" tabindex="0" aria-label="Owners to add">
-    for row in rows key row.name {
+    for i, row in rows key i {
       <li>
         <div>
           {row.name}
