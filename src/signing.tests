@@ -220,3 +220,39 @@ test "a void, new terms or a withdrawal ends a signature, and nothing revives it
     expect progress(lease) == "0 signed, 0 out_of_reach"
   })
 }
+
+test "a date stays when a signed yes is corrected to a spoken one" with test_tabs {
+  play(() => {
+    lease = dee_and_ben()
+    tab = open_lease(lease)
+    tab.click("Record for Dee")
+    tab.click("Agrees")
+    tab.type("When", "2026-12-01")
+    tab.click("Yes, signed by Dee")
+    expect tab.value("Signed on") == "2026-12-01"
+    tab.click("No, not signed")
+    tab.click("Save")
+    expect standing(lease, "Dee").latest?.day == last_year("12-01")
+    by_phone(lease, "Dee", :withdraws, "12-05")
+    expect standing(lease, "Dee").stance is :withdrew
+  })
+}
+
+test "the date on a form stays when the form turns out to say no" with test_tabs {
+  play(() => {
+    lease = dee_and_ben()
+    tab = open_lease(lease)
+    tab.click("Record for Ben")
+    expect tab.value("When") == "2027-03-01"
+    tab.click("Agrees")
+    tab.click("Yes, signed by Ben")
+    expect tab.value("Signed on") == ""
+    tab.type("Signed on", "2026-12-02")
+    tab.click("Declines")
+    tab.click("Save")
+    saved = standing(lease, "Ben").latest else panic("it was saved")
+    expect saved.outcome is :declines
+      and saved.day == last_year("12-02")
+      and saved.signature is none
+  })
+}
