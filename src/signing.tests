@@ -1,5 +1,5 @@
 import calls { Seen }
-import test_tabs { css }
+import test_tabs { BrowserTab, css }
 import server/scenarios
 import ../share/fraction { fraction }
 import ./account { signed_in }
@@ -11,6 +11,7 @@ import ./outreach { Paper, SignedForm }
 import ./people { invited }
 import ./standings { answer, open_lease, outlook, page_of, sign, standing }
 import ./tracts { add_tract }
+import ./timeline
 
 with scenarios
 
@@ -254,5 +255,69 @@ test "the date on a form stays when the form turns out to say no" with test_tabs
     expect saved.outcome is :declines
       and saved.day == last_year("12-02")
       and saved.signature is none
+  })
+}
+
+// Each way of answering the questions in "Record", as the buttons to press.
+fn choices(has_agreed: Bool) -> List<List<Str>> {
+  var found: List<List<Str>> = [
+    ["Tried, no reply"],
+    ["Reached, no new answer"],
+    ["Agrees", "Yes, signed by Dee"],
+    ["Agrees", "No, not signed"],
+    [if has_agreed { "Withdraws consent" } else { "Declines" }],
+  ]
+  if has_agreed { found.push(["Void a mistaken record"]) }
+  found
+}
+
+fn open_record_for_dee(lease: Proposal, has_agreed: Bool) -> BrowserTab {
+  if has_agreed { by_phone(lease, "Dee", :agrees, "11-02") }
+  tab = open_lease(lease)
+  tab.click("Record for Dee")
+  tab
+}
+
+test "until a date is entered, “When” is today and “Signed on” is blank" with test_tabs {
+  has_agreed = each(false, true)
+  play(() => {
+    tab = open_record_for_dee(dee_and_ben(), has_agreed)
+    for button in choices(has_agreed).flat_map(way => way) {
+      tab.click(button)
+      if button == "Yes, signed by Dee" {
+        expect tab.value("Signed on") == ""
+      } else if button != "Agrees" {
+        expect tab.value("When") == "2027-03-01"
+      }
+    }
+  })
+}
+
+test "whatever is chosen in “Record” before and after a date is entered, that date is saved"
+    with test_tabs {
+  set_time_limit(2m)
+  has_agreed = each(false, true)
+  ways = choices(has_agreed)
+  first = each(0..ways.size)
+  entered = each("2026-12-01", "2027-03-01")  // The second is today.
+  play(() => {
+    lease = dee_and_ben()
+    (tab, day_field) = (open_record_for_dee(lease, has_agreed), css("input[name=day]"))
+    for button in ways[first] { tab.click(button) }
+    tab.type(day_field, entered)
+    tab.type("Follow up on", "2027-04-01")
+
+    // This goes once through the other choices, so each of them is the last in some run.
+    for step in 1..ways.size {
+      for button in ways[(first + step) % ways.size] { tab.click(button) }
+      expect tab.value(day_field) == entered
+    }
+
+    if tab.is_visible("Filed in") { tab.type("Filed in", "Drawer 4") }
+    tab.type("Note", "A reason")
+    tab.click("Save")
+    expect lease.officer.send(Server.timeline.of_lease(lease.id))[0].event is :reported(_, saved)
+      and "{saved.day}" == entered
+      and saved.follow_up == leases.day("04-01")
   })
 }
