@@ -30,6 +30,7 @@
 19. Once someone has joined the staff, only they can change their name.
 20. Changing a name never changes anyone's email address, password or role.
 21. Spacing or a style of apostrophe never gives an owner a second card.
+22. A date that staff entered in "Record" is the date that's saved.
 
 ## Other rules that a user would notice
 - A share is typed as a fraction or a whole percentage. Decimals are refused, since 0.333 is usually a rounded 1/3. So are commas, as in 1/2,592.
@@ -54,6 +55,7 @@
 - The fewest owners are those with the largest undecided shares or, on a lease that's awaiting signatures, the largest that are awaiting signature. A tie goes by name. A long list shows its first five, and says how many more there are.
 - "Tried, no reply" doesn't make an owner reached. After a change of terms, everyone is "Not reached" again.
 - On "Agrees", staff have to choose whether they hold a signed form. A signed consent has the day it was signed, its signer, and where it's filed, which is a line that can't be blank. Any other yes is "Awaiting signature". A no needs no paper.
+- A date that staff have entered in "Record" stays, whatever else they choose there. Until they enter one, "When" is today and "Signed on" is blank.
 - A later spoken yes leaves a signature standing, and of two signatures the last recorded stands. A withdrawal, a void or new terms end it, and a spoken yes doesn't revive it.
 - An owner has at most one representative, a guardian or an executor, who alone can sign for them. Each change has a date that isn't in the future, though it may be before an earlier change's. It stays on the card, with who made it and when.
 - A signature is refused if it's dated before the date of the last change of representative that was made, or if one was made after staff opened "Record". Signatures already recorded stand, and keep their signer's name.

@@ -133,6 +133,7 @@ view Briefing(owner: Standing) {
 
 pub view Circumstances(may_follow_up: Bool = true, is_signed: Bool = false) {
   var opened_on = today()
+  var entered_day: Text? = none
 
   <div class="fields">
     <label>
@@ -143,12 +144,17 @@ pub view Circumstances(may_follow_up: Bool = true, is_signed: Bool = false) {
         }
       </select>
     </label>
-    // The day of a signature has to be read from the form, so it doesn't start as today.
-    if is_signed {
-      <Field label="Signed on" name="day" type="date" max="{@opened_on}" required/>
-    } else {
-      <Field label="When" name="day" type="date" value={@opened_on} max="{@opened_on}" required/>
-    }
+    // The day of a signature has to be read from the form, so it doesn't start as today. A date
+    // that has been entered stays, whichever label it's under.
+    <Field
+      label={if is_signed { "Signed on" } else { "When" }}
+      name="day"
+      type="date"
+      value={@entered_day else if is_signed { "" } else { "{@opened_on}" }}
+      on.input={@entered_day = value}
+      max="{@opened_on}"
+      required
+    />
     if may_follow_up { <Field label="Follow up on" name="follow_up" type="date"/> }
   </div>
   <div>
