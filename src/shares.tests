@@ -280,3 +280,33 @@ test "heirs are picked, corrected and removed, and the form says whose answers c
     expect roster(officer, creek) == ["Sam Elk, Sr. 5/12", "Gus 1/6", "Tȟašúŋke 1/6"]
   })
 }
+
+test "of two heirs with the same name, neither is dropped" with test_tabs {
+  is_pasted = each(true, false)
+  play(() => {
+    officer = signed_in("admin")
+    creek = add_tract(officer, "Creek", [("Ada", "1/2")])
+    tab = open_heirs_form(officer, creek)
+    names: List<Text> = ["John Bird", "Mary Bird", "John Bird"]
+    if is_pasted {
+      tab.paste("Heirs", names.join("\n"))
+    } else {
+      for name in names { enter_heir(tab, name, :typed) }
+    }
+
+    expect tab.texts(css(".heirs .badge")) == names
+    tab.click("Divide equally")
+    expect tab.has_text(css("dialog"), "John Bird is named twice.")
+    expect roster(officer, creek) == ["Ada 1/2"] and officer.send(Server.owners.list()).size == 1
+
+    tab.click(heir_button(2, "Correct"))
+    enter_heir(tab, "John Bird, Jr.", :typed)
+    tab.click("Divide equally")
+    expect roster(officer, creek) == ["John Bird 1/6", "John Bird, Jr. 1/6", "Mary Bird 1/6"]
+  })
+}
+
+// Two heirs' buttons may have the same label, so this goes by position.
+fn heir_button(position: Int, verb: Str) -> Text {
+  css(".heirs .badge:nth-child({position + 1}) [aria-label^={verb}]")
+}
