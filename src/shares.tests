@@ -310,3 +310,78 @@ test "of two heirs with the same name, neither is dropped" with test_tabs {
 fn heir_button(position: Int, verb: Str) -> Text {
   css(".heirs .badge:nth-child({position + 1}) [aria-label^={verb}]")
 }
+
+// With so few names, some are often the same. The last is another way to write the first.
+table Relative | written: Str | person: Str {
+  john         | "John Bird"  | "John Bird"
+  mary         | "Mary Bird"  | "Mary Bird"
+  john_again   | "johnbird"   | "John Bird"
+}
+
+type HeirStep =
+  | enter(Relative, ending: Ending)
+  | paste(Relative, Relative)
+  | pick(Relative)
+  | remove(position: u8)
+  | correct(position: u8, to: Relative)
+
+type Ending = by_enter | by_semicolon | by_leaving
+type HeirSteps = List<HeirStep> where it.size <= 6
+
+// Takes the step in the form, and in a plain list of who has been named.
+fn take_step(tab: BrowserTab, edit named: List<Relative>, step: HeirStep) {
+  match step {
+    :enter(heir, ending) => {
+      tab.type("Heirs", if ending is :by_semicolon { "{heir.written};" } else { heir.written })
+      if ending is :by_enter { tab.press_in("Heirs", "enter") }
+      if ending is :by_leaving { tab.focus("Cancel") }
+      named.push(heir)
+    }
+    :paste(first, second) => {
+      tab.paste("Heirs", "{first.written}\n{second.written}")
+      named.extend([first, second])
+    }
+    :pick(heir) => if heir is not :john_again and not named.has(heir) {
+      tab.type("Heirs", heir.written[..4])
+      for key in ["down", "enter"] { tab.press_in("Heirs", key) }
+      named.push(heir)
+    }
+    :remove(position) => if position < named.size {
+      tab.press_in(heir_button(position, "Remove"), "enter")
+      _ = named.remove(position)
+    }
+    :correct(position, to) => if position < named.size {
+      tab.press_in(heir_button(position, "Correct"), "enter")
+      expect tab.value("Heirs") == named.remove(position).written
+      take_step(tab, edit named, :enter(to, :by_enter))
+    }
+  }
+}
+
+test "every heir who is named shows in the form and gets an equal part, or nothing changes" (
+  steps: HeirSteps,
+) with test_tabs {
+  set_time_limit(5m)
+  is_last_left_in_field = each(false, true)
+  play(() => {
+    officer = signed_in("admin")
+    _ = add_tract(officer, "Butte", [("John Bird", "1/2"), ("Mary Bird", "1/2")])
+    creek = add_tract(officer, "Creek", [("Ada", "1/2")])
+    tab = open_heirs_form(officer, creek)
+    var named = List<Relative>()
+    for step in steps + [:enter(:john, :by_enter)] {
+      take_step(tab, edit named, step)
+      expect tab.texts(css(".heirs .badge")) == named.map(it => Text(it.written))
+    }
+
+    if is_last_left_in_field { tab.press_in("Heirs", "backspace") }
+    tab.press_in("Divide equally", "enter")
+    people = named.map(it => it.person).sorted()
+    if Set.of(people).size < people.size {
+      expect tab.has_text(css("dialog"), " is named twice.")
+        and roster(officer, creek) == ["Ada 1/2"]
+    } else {
+      expect roster(officer, creek) == people.map(name => "{name} 1/{2 * people.size}")
+    }
+  })
+}
