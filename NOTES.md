@@ -31,6 +31,7 @@
 20. Changing a name never changes anyone's email address, password or role.
 21. Spacing or a style of apostrophe never gives an owner a second card.
 22. A date that staff entered in "Record" is the date that's saved.
+23. Passing on a share gives an equal part to every heir who was named, or changes nothing.
 
 ## Other rules that a user would notice
 - A share is typed as a fraction or a whole percentage. Decimals are refused, since 0.333 is usually a rounded 1/3. So are commas, as in 1/2,592.
@@ -42,6 +43,7 @@
 - Each rename shows on the card, with both names, who made it and when. It's also in the history of every lease, open or closed, that has a report about that owner at the time. One from before a lease's first report about them stays on the card alone. Deleting a card deletes its renames, and its changes of representative.
 - A pasted list has up to 500 owners. If one is wrong, none is saved.
 - Passing a share to heirs divides it equally. For unequal parts, correct the shares afterward.
+- Every heir's name that's typed, pasted or picked shows in the form, and can be corrected or removed by itself. While two mean the same person, dividing is refused, and the refusal says who is named twice.
 - A comma is part of an heir's name, typed or pasted. Enter, a line break, a tab, a semicolon or leaving the field ends the name, and quotation marks around the whole of it are dropped.
 - If shares change while a lease is open, answers and signatures stand, and weigh what each owner holds now. Consent isn't inherited, but an heir's own earlier answer covers what they inherit. So a lease can meet its threshold with no new answer, even through the share of someone who had declined.
 - An owner who is taken off a tract stops counting. If they're put back, so is their answer, with its signature.

@@ -271,6 +271,7 @@ test "heirs are picked, corrected and removed, and the form says whose answers c
       for key in ["down", "enter"] { tab.press_in("Heirs", key) }
     }
 
+    tab.click(heir_button(2, "Remove"))
     tab.click("Remove Fay")
     tab.click("Correct Gsu")
     expect tab.value("Heirs") == "Gsu"
@@ -303,6 +304,19 @@ test "of two heirs with the same name, neither is dropped" with test_tabs {
     enter_heir(tab, "John Bird, Jr.", :typed)
     tab.click("Divide equally")
     expect roster(officer, creek) == ["John Bird 1/6", "John Bird, Jr. 1/6", "Mary Bird 1/6"]
+  })
+}
+
+test "correcting one heir doesn't lose another who is still in the field" with test_tabs {
+  play(() => {
+    officer = signed_in("admin")
+    creek = add_tract(officer, "Creek", [("Ada", "1/2")])
+    tab = open_heirs_form(officer, creek)
+    enter_heir(tab, "Fay", :typed)
+    tab.type("Heirs", "Gus")
+    tab.fire_event("Correct Fay", "click")  // This leaves the focus where it is.
+    tab.click("Divide equally")
+    expect roster(officer, creek) == ["Fay 1/4", "Gus 1/4"]
   })
 }
 
@@ -360,9 +374,9 @@ fn take_step(tab: BrowserTab, edit named: List<Relative>, step: HeirStep) {
 
 test "every heir who is named shows in the form and gets an equal part, or nothing changes" (
   steps: HeirSteps,
+  is_last_left_in_field: Bool,
 ) with test_tabs {
   set_time_limit(5m)
-  is_last_left_in_field = each(false, true)
   play(() => {
     officer = signed_in("admin")
     _ = add_tract(officer, "Butte", [("John Bird", "1/2"), ("Mary Bird", "1/2")])

@@ -8,11 +8,14 @@ import ../../src/shares
 import ../../src/tracts { Holding }
 import ./parts { FormButtons, FormDialog }
 
+// Two heirs may have the same name. Both are shown and sent, and the server refuses them.
+data Heir { key id: Int, name: Text }
+
 pub view HeirsForm(tract_id: Str, holding: Holding, on.close) {
   live decision = calls.deciding_on(holding)
-  var entered = List<Text>()
+  var entered = List<Heir>()
   var typed = ""
-  live heirs = with_names(@entered, names_in(@typed))
+  live heirs = @entered.map(heir => heir.name) + names_in(@typed)
   live book = Server.owners.list()
   live others =
     (@book else []).map(owner => Text(owner.card.name)).filter(name => name != holding.name)
@@ -29,7 +32,7 @@ pub view HeirsForm(tract_id: Str, holding: Holding, on.close) {
         "Pick each heir from the contact book, or type a new name and press Enter. A comma is part of the name. You can also paste a list, with one heir on each line."
       </p>
       <HeirsField entered={edit @entered} typed={edit @typed} known={@others}/>
-      for name in @heirs { <input type="hidden" name="heirs" value={name}/> }
+      for i, name in @heirs key i { <input type="hidden" name="heirs" value={name}/> }
       <p role="status">
         if not @heirs.is_empty() {
           <b>"Each heir gets {holding.share.divided_by(@heirs.size)} of the tract. "</b>
@@ -41,22 +44,28 @@ pub view HeirsForm(tract_id: Str, holding: Holding, on.close) {
   </FormDialog>
 }
 
-view HeirsField(edit entered: List<Text>, edit typed: Text, known: [Text]) {
-  live matches = known.filter(name => text_search.contains(name, @typed) and not @entered.has(name))
+view HeirsField(edit entered: List<Heir>, edit typed: Text, known: [Text]) {
+  var next_id = 0
+  live matches = known.filter(name => {
+    text_search.contains(name, @typed) and not @entered.any(heir => heir.name == name)
+  })
 
   fn enter(names: [Text]) {
-    @entered = with_names(@entered, names)
+    @entered += List.filled_by(names.size, i => Heir { id: @next_id + i, name: names[i] })
+    @next_id += names.size
     @typed = ""
   }
 
-  fn remove(name: Str) {
-    @entered.retain(other => other != name)
+  fn remove(heir: Heir) {
+    @entered.retain(other => other.id != heir.id)
     Window.focus("heirs")
   }
 
-  fn correct(name: Str) {
-    remove(name)
-    @typed = name
+  // A tap may not take the focus from the field, which then still has a name in it.
+  fn correct(heir: Heir) {
+    enter(names_in(@typed))
+    remove(heir)
+    @typed = heir.name
   }
 
   <div
@@ -72,12 +81,12 @@ view HeirsField(edit entered: List<Text>, edit typed: Text, known: [Text]) {
       }
     }
   >
-    for name in @entered {
+    for heir in @entered {
       <span class="badge">
-        <button type="button" class="plain" aria-label="Correct {name}" on.click={correct(name)}>
-          {name}
+        <button type="button" class="plain" aria-label="Correct {heir.name}" on.click={correct(heir)}>
+          {heir.name}
         </button>
-        <button type="button" class="plain" aria-label="Remove {name}" on.click={remove(name)}>
+        <button type="button" class="plain" aria-label="Remove {heir.name}" on.click={remove(heir)}>
           <Icon name={icons.x}/>
         </button>
       </span>
@@ -104,12 +113,6 @@ view HeirsField(edit entered: List<Text>, edit typed: Text, known: [Text]) {
       </combobox.Combobox>
     </div>
   </div>
-}
-
-fn with_names(entered: [Text], names: [Text]) -> List<Text> {
-  var found = Set.of(entered)
-  for name in names { _ = found.add(name) }
-  found.keys()
 }
 
 // A line break, a tab or a semicolon ends a name.
