@@ -65,6 +65,28 @@ test "a share that's written with a comma isn't cut short at it" {
   })
 }
 
+const digit_after_share =
+  "Write the share without commas, as in 1/2592, or put a space before the phone number."
+
+test "a row is refused if a digit comes straight after the comma that follows its share" {
+  row = each("Ada, 1/2,592nd", "Ada, 1/2,592.", "Ada, 1/2,592 555-0101", "Ada,1/2,555-0101")
+  play(() => {
+    officer = signed_in("admin")
+    creek = add_tract(officer, "Creek", [])
+    (pasted, reason) = ("Ben, 1/4\n{row}", "Row 2: {digit_after_share}")
+    expect officer.send(Server.pasting.add_all(creek, pasted)) fails e and e.message == reason
+    expect officer.send(Server.pasting.preview(creek, pasted)) == :refused(reason)
+    expect roster(officer, creek).is_empty() and officer.send(Server.owners.list()).is_empty()
+  })
+}
+
+test "a space or a tab before the phone number is enough, and there needn't be one" {
+  expect read_rows(each("Ada, 1/2592, 555-0101", "Ada\t1/2592\t555-0101")) is [row]
+    and row.share == fraction("1/2592")
+    and row.card.contact.phone == "555-0101"
+  expect read_rows("Ada,1/2") is [row] and row.share == fraction("1/2")
+}
+
 type Count = Int where 1 <= it <= 10_000_000
 
 test "a pasted share is read as it's written, or else refused" (above: Count, rest: Count) {
