@@ -108,6 +108,41 @@ test "a pasted share is read as it's written, or else refused" (above: Count, re
   }
 }
 
+test "no share is cut short at a comma, whatever follows it" (
+  above: Count,
+  rest: Count,
+  after: Text,
+) {
+  // A tab would make this a list whose columns aren't separated by commas.
+  ending = each("", "nd", ".", " 555-0101", after.replace("\t", " "))
+  (gap, below) = (each(",", ", "), (above + rest + 1000).with_commas())
+  expect read_rows("Ada{gap}{each("{above}", above.with_commas())}/{below}{ending}") fails e
+    and e.message.starts_with("Row 1: ")
+}
+
+// Commas and digits elsewhere in the list, or quotation marks, make no difference.
+test "only a digit straight after the share's comma is taken for more of the share" {
+  first_row = each("", "Name,Share,2nd phone\n", "Ben,1/4,,,\"Box 4\nKyle,57752\"\n")
+  name = each("Ada", `"Ada,2nd"`, `Ada "Jo" Elk`)
+  share = each("1/2", " 1/2 ", `"1/2"`, "50%")
+  phone = each("555-0101", "٥٥٥-0101", "(605) 555-0101", "+1 605 555 0101", "")
+  written = each(phone, " {phone}", "\"{phone}\"", " \"{phone}\"")
+  pasted = "{first_row}{name},{share},{written},,12 Main St"
+  if written.starts_with("5") or written.starts_with("٥") {
+    expect read_rows(pasted) fails e
+      and e.message == "Row {if first_row.is_empty() { 1 } else { 2 }}: {digit_after_share}"
+  } else {
+    expect read_rows(pasted).last() is some(row)
+      and row.share == fraction("1/2")
+      and row.card.contact == Contact { phone, address: "12 Main St" }
+  }
+}
+
+test "a space after the comma doesn't let in the rest of a share, or a name with a comma" {
+  expect read_rows(each("Ada, 1/2, 592", "Ada, 1, 000/2592", "Ada, 1, 5%", "Elk,Ada,1/2")) fails e
+    and e.message.ends_with("Put quotation marks around a name that has one.")
+}
+
 test "ditto marks don't swallow the owner between them" {
   expect read_rows("Ada\t1/4\t555-0101\nBen\t1/4\t\"\nCal\t1/4\t\"\nDee\t1/8") fails e
     and e.message == "Row 2: Check its quotation marks."
