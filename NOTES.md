@@ -42,6 +42,7 @@
 - Renaming an owner is for the same person, so their answers stand. Each report keeps the name that it was recorded under, and shows today's beside it if they differ. One that an earlier release saved keeps the name that it showed at the upgrade.
 - Each rename shows on the card, with both names, who made it and when. It's also in the history of every lease, open or closed, that has a report about that owner at the time. One from before a lease's first report about them stays on the card alone. Deleting a card deletes its renames, and its changes of representative.
 - A pasted list has up to 500 owners. If one is wrong, none is saved.
+- Where commas separate a pasted list's columns, a row is refused if a digit comes straight after the comma that follows its share, even if it begins a phone number. The refusal names the row.
 - Passing a share to heirs divides it equally. For unequal parts, correct the shares afterward.
 - Every heir's name that's typed, pasted or picked shows in the form, and can be corrected or removed by itself. While two mean the same person, dividing is refused, and the refusal says who is named twice.
 - A comma is part of an heir's name, typed or pasted. Enter, a line break, a tab, a semicolon or leaving the field ends the name, and quotation marks around the whole of it are dropped.

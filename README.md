@@ -88,6 +88,7 @@ Reducing a fraction also checks, on every call, that nothing was left over. At e
 
 ## Known limits
 - **Punctuation makes a different name,** apart from the style of an apostrophe. "Sam Elk Jr" gets a card of its own beside "Sam Elk, Jr.", and so does "Pat ONeil" beside "Pat O'Neil". The new card has no guardian, so check that the form says "already in the contact book" for someone who should be.
+- **In a list with commas between its columns, a phone number needs a space before it,** or quotation marks around it. `Ada,1/2,555-0101` is refused, since it can't be told from a share such as `1/2,592nd`. A space is taken to end the share, so `Ada, 1/2, 592nd` gives her 1/2. Rows that are copied from a spreadsheet have tabs, and need nothing.
 
 ## Reading the code
 Start at src/state.stet, which has the tables and their rules, and src/access.stet. The arithmetic is in share/fraction.stet and in src/ownership, history, poll and fewest.stet, none of which touches the store. src/signing.stet says who may sign, and src/records.stet makes a record of consent. src/consent.stet says what the claims mean by consent and by a signature. src/routes.stet lists the files that the page calls, and the page starts in site/src/app.stet.

@@ -70,12 +70,11 @@ fn with_row(owned: Ownership, owner_id: Str, row: Row) -> Ownership {
 
 fn read_rows(pasted: Str) -> List<Row> {
   separator: csv.Separator = if pasted.has('\t') { '\t' } else { ',' }
+  lines = read_cells(pasted, separator)
 
-  // A name may have a nickname in quotation marks.
-  leniency = csv.Leniency { quotes: :allow_stray, trim_around_quotes: true }
-  repaired = csv.repair(pasted, separator, leniency)
-  var reader = csv.reader_with_blank_lines(repaired, separator)
-  lines = reader.read_all() catch e { fail problem(e.line, "Check its quotation marks.") }
+  // A cell doesn't say whether it was quoted, as in `1/2, "555-0101"`. In this second reading, a
+  // cell gains a space in front just if its first digit came straight after a comma.
+  spaced = if separator == ',' { read_cells(with_digits_spaced(pasted), separator) } else { [] }
 
   var rows = List<Row>()
   for i, cells in lines {
@@ -84,6 +83,13 @@ fn read_rows(pasted: Str) -> List<Row> {
     if rows.size == max_rows { fail calls.invalid("Paste up to {max_rows} rows at a time.") }
     if cells.any(it => holds_a_row(it, separator)) {
       fail problem(i + 1, "Check its quotation marks.")
+    }
+
+    if separator == ',' and has_digit_after_share(cells, spaced[i]) {
+      fail problem(
+        i + 1,
+        "Write the share without commas, as in 1/2592, or put a space before the phone number.",
+      )
     }
 
     if separator == ',' and is_rest_of_number(cell(cells, 2)) {
@@ -97,6 +103,25 @@ fn read_rows(pasted: Str) -> List<Row> {
   }
 
   rows
+}
+
+fn read_cells(pasted: Str, separator: csv.Separator) -> List<List<Text>> {
+  // A name may have a nickname in quotation marks.
+  leniency = csv.Leniency { quotes: :allow_stray, trim_around_quotes: true }
+  repaired = csv.repair(pasted, separator, leniency)
+  var reader = csv.reader_with_blank_lines(repaired, separator)
+  reader.read_all() catch e { fail problem(e.line, "Check its quotation marks.") }
+}
+
+// Puts a space between each comma and a digit that follows it.
+fn with_digits_spaced(pasted: Str) -> Text {
+  var spaced = ""
+  for letter in pasted.chars {
+    if spaced.ends_with(",") and unicode.is_digit(letter) { spaced.push(' ') }
+    spaced.push_char(letter)
+  }
+
+  spaced
 }
 
 fn read_row(number: Int, cells: [Text]) -> Row {
@@ -117,8 +142,17 @@ fn read_row(number: Int, cells: [Text]) -> Row {
 
 fn read_share(text: Str) -> Share? { Share.of(try Fraction.read(text)) }
 
-// A comma in a share, as in 1/2,592 or 1,5%, leaves the rest of it where the phone number should
-// be.
+// The digit may be more of the share, as in 1/2,592nd, and no rule can tell that from a phone
+// number.
+fn has_digit_after_share(cells: [Text], spaced: [Text]) -> Bool {
+  Fraction.read(cell(cells, 1)) is not none
+    and cells.size > 2
+    and spaced[2].starts_with(" ")
+    and not cells[2].starts_with(" ")
+}
+
+// Even after a space, as in "1/2, 592", a short number isn't a phone number. Nor is a fraction,
+// which lands there after a name that has a comma.
 fn is_rest_of_number(text: Str) -> Bool {
   Fraction.read(text) is not none and (text.size <= 3 or text.has('/') or text.has('%'))
 }

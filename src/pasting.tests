@@ -99,7 +99,7 @@ test "a pasted share is read as it's written, or else refused" (above: Count, re
   )
   (gap, phone) = (each(",", ", ", "\t"), each("", "6055550101", "605 555 0101", "605/555-0101"))
   pasted = "Ada{gap}{written}{gap}{phone}"
-  if written.has(',') {
+  if written.has(',') or (gap == "," and not phone.is_empty()) {
     expect read_rows(pasted) fails _
   } else {
     expect read_rows(pasted) is [row]
@@ -117,8 +117,10 @@ test "no share is cut short at a comma, whatever follows it" (
   ending = each("", "nd", ".", " 555-0101", after.replace("\t", " "))
   (gap, below) = (each(",", ", "), (above + rest + 1000).with_commas())
   expect read_rows("Ada{gap}{each("{above}", above.with_commas())}/{below}{ending}") fails e
-    and e.message.starts_with("Row 1: ")
+    and (e.message.starts_with("Row 1: ") or ending.has('\n'))  // A later row may be wrong too.
 }
+
+expect read_rows("Ada,1/1,002\n\ra") fails e and e.message == "Row 2: Check its quotation marks."
 
 // Commas and digits elsewhere in the list, or quotation marks, make no difference.
 test "only a digit straight after the share's comma is taken for more of the share" {
