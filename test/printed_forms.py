@@ -16,7 +16,7 @@ from datetime import datetime, timezone
 
 URL = os.environ["URL"].rstrip("/")
 LOGIN = {"email": "officer@example.com", "password": "a-long-password"}
-LETTER = (8.5, 11)
+LETTER, A4 = (8.5, 11), (8.27, 11.69)
 
 
 class Browser:
@@ -151,6 +151,27 @@ def check_dees_form():
     check_signed_sheet(print_forms(lease_id), "Dee Elk", facts, 2, f"{today:%b} {today.day}, {today.year}")
 
 
+def check_every_place_for_a_break():
+    """The wording ends on each line of a sheet in turn, and then is as long as it may be. One of the
+    owners has the longest names and address, a guardian, and a yes that's awaiting signature."""
+    title, tract, ward, guardian = (f"{word} ".ljust(100, "W") for word in ["Hay", "Butte", "Cal", "Ruth"])
+    tract_id = browser.call("tracts/add", parcel={"name": tract, "location": "Sec. 14 " * 25})
+    browser.call("pasting/add_all", tract_id=tract_id, pasted=f"{ward}\t1/2\t\t\t{'Road ' * 40}\nBen Crow\t1/4")
+    ward_id = browser.call("tracts/one", id=tract_id)["holdings"][0]["owner_id"]
+    seen, named = {"owner_id": ward_id, "change_count": 0}, {"name": guardian, "capacity": "guardian"}
+    browser.call("representatives/appoint", seen=seen, representative=named, day="2026-11-01")
+    for line_count in [*range(1, 45), 3900]:
+        lease_id = propose(tract_id, terms_of(title, line_count))
+        asked = {"lease_id": lease_id, "version": 1, "owner_id": ward_id, "answer_count": 0}
+        report = {"outcome": "agrees", "method": "phone", "day": "2026-12-01"}
+        browser.call("outreach/record", asked=asked, report=report, paper="unsigned")
+        for paper in [LETTER, A4]:
+            sheets = print_forms(lease_id, paper)
+            check_signed_sheet(sheets, f"{guardian}, guardian", [title, tract, ward])
+            check_signed_sheet(sheets, "Ben Crow", [title, tract, "Ben Crow"])
+            assert not any(squeezed(ward) in sheet and "BenCrow" in sheet for sheet in sheets)
+
+
 chromium = next(filter(None, map(shutil.which, ["chromium", "chromium-browser", "google-chrome"])), None)
 if chromium is None:
     with open(os.environ["SKIP_FILE"], "w") as reason:
@@ -166,6 +187,7 @@ with tempfile.TemporaryDirectory(ignore_cleanup_errors=True) as folder:
         wait_for("the server", lambda: direct.open(f"{URL}/healthz"))
         browser.visit("/", "form")
         browser.call("account/sign_in", **LOGIN)
+        check_every_place_for_a_break()
         check_dees_form()
     finally:
         server.terminate()
