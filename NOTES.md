@@ -78,6 +78,7 @@
 - If an owner has ever said no to the current terms, the form has staff confirm that a consent came after that, or that the no was recorded by mistake. The server takes their word.
 - A follow-up ends when anything newer is recorded for that owner and lease, or the terms change, and isn't listed while the lease is closed. A contact with an earlier date doesn't end it, or become the last contact, unless it's an answer or a void, or plans a follow-up of its own.
 - Consent forms are printed for owners who are undecided or awaiting signature. Each is addressed to the signer, at the address on the owner's card.
+- However long the wording, a consent form's two boxes and signature line print on one page, with the lease's title, the tract's name, the owner's name, and the version with its date.
 - The spreadsheet has the signature that stands, and the history has them all. The spreadsheet writes 1/4 as "1 in 4", so that it isn't taken for a date.
 - Disabling or demoting an officer deletes their unaccepted invitations, for good. An invitation belongs to whoever sent it last. Accepted ones stay, and so do those that an earlier release sent, unless they've been sent again.
 - The first officer's name is "Land officer" until they change it.

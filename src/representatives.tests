@@ -149,6 +149,9 @@ test "a form is addressed to the signer, and the spreadsheet has who signed" wit
     expect tab.texts(css("address div"))
       == ["Ruth Elk", "as guardian for Cal Elk", "12 Creek Road, Kyle", "Ben"]
     expect tab.is_visible("Signature of Ruth Elk, guardian") and tab.is_visible("Signature of Ben")
+    expect tab.texts(css(".answer > p:first-child")) == ["Cal Elk", "Ben"].map(
+      name => "This is the answer for {name}, an owner of Creek, to the lease Grazing, terms version 1, issued Nov 1, 2026."
+    )
 
     on_paper(lease, "Cal Elk", "12-03")
     by_phone(lease, "Cal Elk", :agrees, "12-10")

@@ -86,8 +86,8 @@ def sheets_of(pdf):
     objects = dict(re.findall(rb"(\d+) 0 obj\n(.*?)\nendobj", pdf, re.S))
 
     def stream(holder, key):
-        body = objects[re.search(rb"/%s (\d+) 0 R" % key, holder)[1]]
-        return zlib.decompressobj().decompress(body.split(b"stream\n", 1)[1]).decode("latin-1")
+        header, data = objects[re.search(rb"/%s (\d+) 0 R" % key, holder)[1]].split(b"stream\n", 1)
+        return (zlib.decompressobj().decompress(data) if b"/FlateDecode" in header else data).decode("latin-1")
 
     def letters_of(font):
         table, letters = stream(font, b"ToUnicode").split("endcodespacerange")[1], {}
@@ -187,8 +187,8 @@ with tempfile.TemporaryDirectory(ignore_cleanup_errors=True) as folder:
         wait_for("the server", lambda: direct.open(f"{URL}/healthz"))
         browser.visit("/", "form")
         browser.call("account/sign_in", **LOGIN)
-        check_every_place_for_a_break()
         check_dees_form()
+        check_every_place_for_a_break()
     finally:
         server.terminate()
         server.wait()

@@ -55,18 +55,27 @@ view PaperForm(page: LeasePage, owner: Standing) {
       <dt>"Share"</dt><dd class="share">"{owner.holding.share}"</dd>
     </dl>
     <TermsText terms={page.terms}/>
-    <p><span class="box"></span>"I agree to version {@summary.version} of these terms."</p>
-    <p><span class="box"></span>"I decline."</p>
-    <p class="muted">
-      if owner.stance is :awaiting_signature {
-        "We have a yes on record, but it won't count toward approval until this is signed."
-      } else {
-        "If you don't answer, you won't be counted as agreeing."
-      }
-      " If the terms change, you'll be asked again. To withdraw your consent, tell the land office before the lease is approved."
-    </p>
-    <div class="signing">
-      <span>"Signature of {words.signer(@signer)}"</span><span>"Date"</span>
+    // This prints on one sheet, which may not be the first, so it says again what it's for.
+    <div class="answer stack">
+      <p>
+        "This is the answer for " <b>{owner.holding.name}</b>
+        ", an owner of " <b>{@summary.parcel.name}</b>
+        ", to the lease " <b>{@summary.title}</b>
+        ", terms version {@summary.version}, issued {locale.date(@summary.issued_on)}."
+      </p>
+      <p><span class="box"></span>"I agree to version {@summary.version} of these terms."</p>
+      <p><span class="box"></span>"I decline."</p>
+      <p class="muted">
+        if owner.stance is :awaiting_signature {
+          "We have a yes on record, but it won't count toward approval until this is signed."
+        } else {
+          "If you don't answer, you won't be counted as agreeing."
+        }
+        " If the terms change, you'll be asked again. To withdraw your consent, tell the land office before the lease is approved."
+      </p>
+      <div class="signing">
+        <span>"Signature of {words.signer(@signer)}"</span><span>"Date"</span>
+      </div>
     </div>
   </article>
 }
