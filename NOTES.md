@@ -1,7 +1,7 @@
 # Notes
 
 ## Open questions
-- **Should what someone recorded before changing their name show just the new one?** Today it keeps the old name and shows the new one beside it, as in "Land officer (now Mary Elk)", since a history is never edited (rule 7). So a misspelling stays on those entries.
+None.
 
 ## Who may do what
 - **A visitor** sees only the sign-in form. Nobody joins without an officer's invitation, and owners have no accounts.

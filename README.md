@@ -7,7 +7,9 @@ A tribal land office's contact book. It follows a tract's co-owners toward conse
 - **Anyone on the staff** can change their own name, on "Your account". It goes on whatever they record or approve from then on.
 - **Each lease** shows the shares consenting and signed, whether its threshold is still reachable, and the fewest owners who could meet it by agreeing or, once enough agree, by signing.
 
-NOTES.md has the rules, and the questions that the brief left open.
+**If a withdrawal arrives after a later yes,** it's refused under its true date. In "Record", void the owner's record. Then enter a decline under the withdrawal's date, and the yes under its own. A form that they signed before the withdrawal then no longer counts.
+
+NOTES.md has the rules.
 
 ## Starting it
 
@@ -84,11 +86,18 @@ Reducing a fraction also checks, on every call, that nothing was left over. At e
 
 **Checked by the compiler.** The server never calls the two functions that round a share, and reads contact details only through one that takes a signed-in user.
 
-**Tests.** Keeping records from outsiders is only tested. Visitors and former staff have to be refused by every route but those for signing in, and to get the same replies whatever an owner's contact details and answer are. src/model.tests compares the server with a plain model of a lease, and src/people.tests does the same for which invitations are deleted. Other tests cover stale screens, simultaneous saves, lost replies and crashes, data that the release before signatures wrote (test/before_signatures), and on the built server a tract of 1,000 owners, one of 500 leases, and 1,000 changes of an officer's name.
+**Tests.** Keeping records from outsiders is only tested. Visitors and former staff have to be refused by every route but those for signing in, and to get the same replies whatever an owner's contact details and answer are. src/model.tests compares the server with a plain model of a lease, and src/people.tests does the same for which invitations are deleted. Other tests cover stale screens, simultaneous saves, lost replies and crashes, data that two earlier releases wrote (test/before_signatures and test/before_spacing), and on the built server a tract of 1,000 owners, one of 500 leases, and 1,000 changes of an officer's name. Which names are the same, that "Record" keeps a date, and that the form sends every heir are only tested too. So is what's on the sheet that an owner signs, which test/printed_forms.py prints in Chromium, and in no other browser.
 
 ## Known limits
 - **Punctuation makes a different name,** apart from the style of an apostrophe. "Sam Elk Jr" gets a card of its own beside "Sam Elk, Jr.", and so does "Pat ONeil" beside "Pat O'Neil". The new card has no guardian, so check that the form says "already in the contact book" for someone who should be.
 - **In a list with commas between its columns, a phone number needs a space before it,** or quotation marks around it. `Ada,1/2,555-0101` is refused, since it can't be told from a share such as `1/2,592nd`. A space is taken to end the share, so `Ada, 1/2, 592nd` gives her 1/2. Rows that are copied from a spreadsheet have tabs, and need nothing.
+
+These five bugs are known, and REVIEWS.md has the details:
+- Ditto marks (") in two rows of a pasted list can drop the second row's owner, if that row has no valid share. Check the preview's count.
+- A member of staff can take a name that shows nothing, such as a zero-width space.
+- An heir who is pasted in CSV's quotation marks with a nickname, as in `"Robert ""Bud"" Elk"`, keeps the marks and becomes a new owner.
+- A mistaken "Tried, no reply" can't be voided while the owner hasn't been reached.
+- The first screen, left open overnight, labels yesterday's follow-ups "Today" until it's reloaded.
 
 ## Reading the code
 Start at src/state.stet, which has the tables and their rules, and src/access.stet. The arithmetic is in share/fraction.stet and in src/ownership, history, poll and fewest.stet, none of which touches the store. src/signing.stet says who may sign, and src/records.stet makes a record of consent. src/consent.stet says what the claims mean by consent and by a signature. src/routes.stet lists the files that the page calls, and the page starts in site/src/app.stet.

@@ -321,3 +321,25 @@ test "whatever is chosen in “Record” before and after a date is entered, tha
       and saved.follow_up == leases.day("04-01")
   })
 }
+
+// README.md tells staff to do this.
+test "a withdrawal that arrives after a later yes goes in by a void, a decline and that yes" {
+  play(() => {
+    lease = dee_and_ben()
+    on_paper(lease, "Dee", "12-01")
+    by_phone(lease, "Dee", :agrees, "12-10")
+    expect by_phone(lease, "Dee", :withdraws, "12-05") fails e
+      and e.message.contains("later answer")
+    standings.record(lease, "Dee", Report {
+      outcome: :mistake,
+      method: :mail,
+      day: leases.day("03-01"),
+      note: "Her withdrawal came late.",
+    })
+
+    by_phone(lease, "Dee", :declines, "12-05")
+    by_phone(lease, "Dee", :agrees, "12-10")
+    expect progress(lease) == "0 signed, 2/3 awaiting_signatures Dee"
+    expect on_paper(lease, "Dee", "12-01") fails e and e.message.contains("saying no on 2026-12-05")
+  })
+}
