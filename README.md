@@ -89,7 +89,7 @@ Reducing a fraction also checks, on every call, that nothing was left over. At e
 **Tests.** Keeping records from outsiders is only tested. Visitors and former staff have to be refused by every route but those for signing in, and to get the same replies whatever an owner's contact details and answer are. src/model.tests compares the server with a plain model of a lease, and src/people.tests does the same for which invitations are deleted. Other tests cover stale screens, simultaneous saves, lost replies and crashes, data that two earlier releases wrote (test/before_signatures and test/before_spacing), and on the built server a tract of 1,000 owners, one of 500 leases, and 1,000 changes of an officer's name. Which names are the same, that "Record" keeps a date, and that the form sends every heir are only tested too. So is what's on the sheet that an owner signs, which test/printed_forms.py prints in Chromium, and in no other browser.
 
 ## Known limits
-- **Punctuation makes a different name,** apart from the style of an apostrophe. "Sam Elk Jr" gets a card of its own beside "Sam Elk, Jr.", and so does "Pat ONeil" beside "Pat O'Neil". The new card has no guardian, so check that the form says "already in the contact book" for someone who should be.
+- **Punctuation makes a different name,** apart from the style of an apostrophe. "Sam Elk Jr" gets a card of its own beside "Sam Elk, Jr.", and so does "Pat ONeil" beside "Pat O'Neil". The new card has no guardian. "Add an owner" and "Paste a list" say when a name is already in the contact book, so look for that. The same limit goes for tracts' names.
 - **In a list with commas between its columns, a phone number needs a space before it,** or quotation marks around it. `Ada,1/2,555-0101` is refused, since it can't be told from a share such as `1/2,592nd`. A space is taken to end the share, so `Ada, 1/2, 592nd` gives her 1/2. Rows that are copied from a spreadsheet have tabs, and need nothing.
 
 These five bugs are known, and REVIEWS.md has the details:

@@ -173,6 +173,13 @@ test "an owner who is pasted with another apostrophe or spacing keeps their card
     form.click("Record for Pat O'Neil")
     form.click("Agrees")
     expect form.is_visible("Yes, signed by Ruth Elk, guardian")
+    tab.visit("/tracts/{butte}")
+    tab.click("Add an owner")
+    tab.type("Name", "Pat ONeil")
+    expect not tab.is_visible("This owner is already in the contact book.")
+    tab.type("Name", "PatOꞌNeil")
+    expect tab.is_visible("This owner is already in the contact book.")
+
     again: [Name] = ["Pat OꞌNeil", "Pat O′Neil"]
     for name in again {
       expect officer.send(Server.shares.add(butte, name, fraction("1/8"))) fails e

@@ -13,7 +13,8 @@ pub view NewShare(tract: TractPage, on.close) {
   live book = Server.owners.list()
   live names = (@book else []).map(owner => Text(owner.card.name))
   live matches = @names.filter(known => text_search.contains(known, @name))
-  live is_known = @names.any(known => look_of(known) == look_of(@name))
+  live looks = @names.map(known => look_of(known))
+  live is_known = @looks.has(look_of(@name))
 
   <FormDialog title="Add an owner of {tract.parcel.name}" on.close={on.close()}>
     // allow(unchecked-edit): The form only adds. It suggests saved names, but replaces nothing.
