@@ -83,7 +83,12 @@ view HeirsField(edit entered: List<Heir>, edit typed: Text, known: [Text]) {
   >
     for heir in @entered {
       <span class="badge">
-        <button type="button" class="plain" aria-label="Correct {heir.name}" on.click={correct(heir)}>
+        <button
+          type="button"
+          class="plain"
+          aria-label="Correct {heir.name}"
+          on.click={correct(heir)}
+        >
           {heir.name}
         </button>
         <button type="button" class="plain" aria-label="Remove {heir.name}" on.click={remove(heir)}>
