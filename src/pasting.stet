@@ -44,6 +44,13 @@ fn try_out(db: State, take owned: Ownership, pasted: Str) -> Preview {
 export mutation add_all(user: User, edit db: State, edit tx: Tx, tract_id: Text, pasted: Text) {
   var owned = access.ownership_to_change(db, user, tx, tract_id)
   for row in read_rows(pasted) {
+    // Pasting a name leaves its card as it was.
+    invariant every id: Text {
+      if (old db).owners.row(id) is some(card) {
+        db.owners.row(id) is some(kept) and identical(kept, card)
+      }
+    }
+
     owner_id = owner_of(db, row) else owners.add_card(edit db, edit tx, row.card)
     owned = with_row(owned, owner_id, row)
   }

@@ -110,13 +110,18 @@ fn with_share(owned: Ownership, owner_id: Str, share: Share) -> Ownership {
 }
 
 pub fn save(edit db: State, tract_id: Str, owned: Ownership) {
-  claim if succeeds and db.tracts.row(tract_id) is some(saved) { saved.ownership == owned }
+  claim if succeeds and db.tracts.row(tract_id) is some(saved) {
+    saved.ownership == owned
+      and ownership.sum_of(saved.ownership.parts) == ownership.sum_of(owned.parts)
+  }
 
   check_denominator(owned)
   _ = db.tracts.update(tract_id, tract => {
     if owned != tract.ownership {
       tract.ownership = owned
       tract.share_changes += 1
+    } else {
+      proof permutation_of_equal_maps(tract.ownership.parts, owned.parts)
     }
   })
 }
