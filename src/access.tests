@@ -64,7 +64,12 @@ test "nobody outside the office can tell how an owner answered, or whether they 
     (officer, outsiders) = (signed_in("admin"), [anonymous(), former_officer("lee")])
     proposal = propose_to(officer, "Ada")
     asked = Seen.of(standing(proposal, "Ada").question)
-    consent = Report { ..report(:agrees, "02-20"), note: "Form on file", follow_up: day("03-09") }
+    consent = Report {
+      ..report(:agrees, "2027-02-20"),
+      note: "Form on file",
+      follow_up: day("2027-03-09"),
+    }
+
     agreeing = Server.outreach.record(asked, consent, :signed(SignedForm {
       filed_in: "Drawer 4",
       signer_changes: 0,
@@ -124,7 +129,7 @@ fn former_officer(name: Str) -> TestClient {
 // This owner's answer alone decides whether the threshold is met.
 fn propose_to(officer: TestClient, name: Str) -> Proposal {
   tract_id = add_tract(officer, name, [(name, "2/3")])
-  id = officer.send(Server.leases.propose(tract_id, grazing(), day("02-01")))
+  id = officer.send(Server.leases.propose(tract_id, grazing(), day("2027-02-01")))
   Proposal { officer, tract_id, id }
 }
 
@@ -147,8 +152,10 @@ fn try_officers_calls(outsider: TestClient, proposal: Proposal, refused_with: In
   unanswered = Revision { lease_id: id, entry_count: 1, share_changes: 1 }
   replies = [
     outsider.post_call(Server.closing.close(Seen.of(unanswered), :approved)),
-    outsider.post_call(Server.leases.propose(tract_id, grazing(), day("02-01"))),
-    outsider.post_call(Server.leases.revise(id, day("03-01"), Edit.of(grazing(), grazing("$20")))),
+    outsider.post_call(Server.leases.propose(tract_id, grazing(), day("2027-02-01"))),
+    outsider.post_call(
+      Server.leases.revise(id, day("2027-03-01"), Edit.of(grazing(), grazing("$20")))
+    ),
     outsider.post_call(Server.pasting.add_all(tract_id, "Ben,1/4")),
     outsider.post_call(
       Server.shares.change(tract_id, ada.owner_id, Edit.of(ada.share, fraction("1/2")))

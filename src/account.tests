@@ -116,7 +116,7 @@ test "outreach staff correct their name, and keep their address, password and ro
     tab.click("Save")
     tab.click("History")
     expect authors(tab) == ["Ray Walker", "Land officer", "Land officer"]
-    proposing = Server.leases.propose(lease.tract_id, leases.grazing(), leases.day("02-01"))
+    proposing = Server.leases.propose(lease.tract_id, leases.grazing(), leases.day("2027-02-01"))
     expect signed_in("ray").send(proposing) fails e and e.kind is :forbidden
   })
 }

@@ -88,7 +88,7 @@ test "a lease isn't dropped from a screen that hasn't shown the latest answer" {
 fn carried_by_ada() -> Proposal {
   officer = signed_in("admin")
   tract_id = add_tract(officer, "Creek", [("Ada", "2/3")])
-  id = officer.send(Server.leases.propose(tract_id, grazing(), leases.day("02-01")))
+  id = officer.send(Server.leases.propose(tract_id, grazing(), leases.day("2027-02-01")))
   proposal = Proposal { officer, tract_id, id }
   sign(proposal, ["Ada"])
   proposal

@@ -9,13 +9,15 @@ import ./standings { answer, record, standing }
 with scenarios
 
 fn plan(lease: Proposal, name: Str, due: Str) {
-  record(lease, name, Report { ..report(:spoke, "02-10"), follow_up: leases.day(due) })
+  record(lease, name, Report { ..report(:spoke, "2027-02-10"), follow_up: leases.day(due) })
 }
 
 test "follow-ups are listed soonest first, until the owner is contacted again" with test_tabs {
   play(() => {
     lease = propose_grazing()
-    for (name, due) in [("Ada", "03-05"), ("Ben", "03-01"), ("Cal", "02-20"), ("Dee", "02-25")] {
+    for (name, due) in [
+      ("Ada", "2027-03-05"), ("Ben", "2027-03-01"), ("Cal", "2027-02-20"), ("Dee", "2027-02-25"),
+    ] {
       plan(lease, name, due)
     }
 
@@ -40,7 +42,7 @@ test "follow-ups are listed soonest first, until the owner is contacted again" w
 test "a follow-up ends when its lease is closed or its terms change" {
   play(() => {
     lease = propose_grazing()
-    plan(lease, "Ada", "03-05")
+    plan(lease, "Ada", "2027-03-05")
     if each(true, false) { close_as(lease, :dropped) } else { lease.revise(grazing("$20")) }
     expect lease.officer.send(Server.follow_ups.list()).is_empty()
   })
@@ -49,9 +51,10 @@ test "a follow-up ends when its lease is closed or its terms change" {
 test "writing up an older call doesn't cancel a follow-up" {
   play(() => {
     lease = propose_grazing()
-    plan(lease, "Ada", "03-05")
-    record(lease, "Ada", report(:no_reply, "02-03"))
-    expect lease.officer.send(Server.follow_ups.list()).map(it => it.day) == [leases.day("03-05")]
+    plan(lease, "Ada", "2027-03-05")
+    record(lease, "Ada", report(:no_reply, "2027-02-03"))
+    expect lease.officer.send(Server.follow_ups.list()).map(it => it.day)
+      == [leases.day("2027-03-05")]
   })
 }
 
@@ -62,15 +65,15 @@ test "the last contact and the follow-up go by the calls' dates, in any order" (
   set_time_limit(2m)
   play(() => {
     lease = propose_grazing()
-    plan(lease, "Ada", "03-05")
+    plan(lease, "Ada", "2027-03-05")
     var last_day = 10
     for call in made {
       outcome: history.Outcome = if call.is_reached { :spoke } else { :no_reply }
-      record(lease, "Ada", report(outcome, "02-{call.day.zero_pad(2)}"))
+      record(lease, "Ada", report(outcome, "2027-02-{call.day.zero_pad(2)}"))
       last_day = max(last_day, call.day)
     }
 
-    expect standing(lease, "Ada").latest?.day == leases.day("02-{last_day}")
+    expect standing(lease, "Ada").latest?.day == leases.day("2027-02-{last_day}")
     expect lease.officer.send(Server.follow_ups.list()).is_empty() == made.any(it => it.day >= 10)
   })
 }

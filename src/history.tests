@@ -1,7 +1,7 @@
 import ./leases { day }
 
-pub fn report(outcome: Outcome, month_and_day: Str = "03-01") -> Report {
-  Report { outcome, method: :phone, day: day(month_and_day) }
+pub fn report(outcome: Outcome, date: Str = "2027-03-01") -> Report {
+  Report { outcome, method: :phone, day: day(date) }
 }
 
 fn stance_after(outcomes: [Outcome]) -> Stance { stance(outcomes.map(outcome => report(outcome))) }

@@ -12,9 +12,7 @@ import ./tracts { add_tract }
 with scenarios
 
 // A scene starts on 2027-03-01.
-pub fn day(month_and_day: Str) -> Date {
-  Date.parse("2027-{month_and_day}") else panic("that's a date")
-}
+pub fn day(date: Str) -> Date { Date.parse(date) else panic("that's a date") }
 
 pub fn grazing(rent: Str = "$18 an acre") -> Terms {
   threshold = Threshold { comparison: :more_than, share: fraction("1/2") }
@@ -31,25 +29,20 @@ pub fn propose_grazing() -> Proposal {
     ("Eve", "1/12"), ("Ben", "1/6"), ("Ada", "1/3"), ("Cal", "1/12"), ("Dee", "1/4"),
   ]
   tract_id = add_tract(officer, "Creek", held)
-  id = officer.send(Server.leases.propose(tract_id, grazing(), day("02-01")))
+  id = officer.send(Server.leases.propose(tract_id, grazing(), day("2027-02-01")))
   Proposal { officer, tract_id, id }
-}
-
-// This is in the year before the scene's.
-pub fn last_year(month_and_day: Str) -> Date {
-  Date.parse("2026-{month_and_day}") else panic("that's a date")
 }
 
 // On a new tract, where this owner has 2/3 and Ben 1/3. They signed on 1 December.
 pub fn carried_by(name: Str, tract_name: Str = "Creek") -> Proposal {
   officer = signed_in("admin")
   proposal = propose_on(officer, add_tract(officer, tract_name, [(name, "2/3"), ("Ben", "1/3")]))
-  record_signed(proposal, name, Report { outcome: :agrees, method: :mail, day: last_year("12-01") })
+  record_signed(proposal, name, Report { outcome: :agrees, method: :mail, day: day("2026-12-01") })
   proposal
 }
 
 pub fn propose_on(officer: TestClient, tract_id: Str) -> Proposal {
-  id = officer.send(Server.leases.propose(tract_id, grazing(), last_year("11-01")))
+  id = officer.send(Server.leases.propose(tract_id, grazing(), day("2026-11-01")))
   Proposal { officer, tract_id, id }
 }
 
@@ -77,10 +70,11 @@ test "each change of terms is a new version, but saving them unchanged isn't" {
 test "only an officer proposes a lease or changes its terms" {
   play(() => {
     (proposal, (ray, _)) = (propose_grazing(), invited("ray"))
-    revising = Server.leases.revise(proposal.id, day("03-01"), Edit.of(grazing(), grazing("$1")))
+    revising =
+      Server.leases.revise(proposal.id, day("2027-03-01"), Edit.of(grazing(), grazing("$1")))
     expect ray.send(revising) fails e
       and e.message == "Only a land officer can change a lease's terms."
-    expect ray.send(Server.leases.propose(proposal.tract_id, grazing(), day("03-01"))) fails e
+    expect ray.send(Server.leases.propose(proposal.tract_id, grazing(), day("2027-03-01"))) fails e
       and e.kind is :forbidden
   })
 }
@@ -88,13 +82,15 @@ test "only an officer proposes a lease or changes its terms" {
 test "terms can't be dated ahead, and a change can't be backdated or overwrite another" {
   play(() => {
     Proposal { officer, tract_id, id } = propose_grazing()
-    expect officer.send(Server.leases.propose(tract_id, grazing(), day("03-02"))) fails e
+    expect officer.send(Server.leases.propose(tract_id, grazing(), day("2027-03-02"))) fails e
       and e.message == "That day hasn't come yet."
     raise = Edit.of(grazing(), grazing("$20"))
-    expect officer.send(Server.leases.revise(id, day("02-27"), raise)) fails e
+    expect officer.send(Server.leases.revise(id, day("2027-02-27"), raise)) fails e
       and e.message.contains("wrong date")
-    _ = officer.send(Server.leases.revise(id, day("03-01"), Edit.of(grazing(), grazing("$19"))))
-    expect officer.send(Server.leases.revise(id, day("03-01"), raise)) fails e
+    _ = officer.send(
+      Server.leases.revise(id, day("2027-03-01"), Edit.of(grazing(), grazing("$19")))
+    )
+    expect officer.send(Server.leases.revise(id, day("2027-03-01"), raise)) fails e
       and e.code == "changed_elsewhere"
   })
 }
@@ -103,7 +99,7 @@ test "a tract with a lease can't be deleted" {
   play(() => {
     officer = signed_in("admin")
     butte = add_tract(officer, "Butte", [])
-    _ = officer.send(Server.leases.propose(butte, grazing(), day("03-01")))
+    _ = officer.send(Server.leases.propose(butte, grazing(), day("2027-03-01")))
     expect officer.send(Server.tracts.remove(butte)) fails e and e.message.contains("has a lease")
   })
 }

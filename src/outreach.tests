@@ -3,7 +3,7 @@ import server/scenarios { anonymous, becomes_true, wait }
 import ../share/fraction { fraction }
 import ./closing { close_as }
 import ./history { Outcome, report }
-import ./leases { carried_by, grazing, last_year, Proposal, propose_grazing }
+import ./leases { carried_by, grazing, day, Proposal, propose_grazing }
 import ./main { play }
 import ./people { invited }
 import ./shares
@@ -27,8 +27,8 @@ fn attempt(proposal: Proposal, question: Seen<Question>, made: Report) -> Text {
   "saved"
 }
 
-fn voiding(month_and_day: Str) -> Report {
-  Report { ..report(:mistake, month_and_day), note: "That was someone else." }
+fn voiding(date: Str) -> Report {
+  Report { ..report(:mistake, date), note: "That was someone else." }
 }
 
 test "nothing is recorded against old wording, even once that wording is put back" {
@@ -42,7 +42,8 @@ test "nothing is recorded against old wording, even once that wording is put bac
     }
 
     current = asked(lease, "Ada", version: 3)
-    expect attempt(lease, current, report(:agrees, "02-28")).contains("was about other wording")
+    expect attempt(lease, current, report(:agrees, "2027-02-28"))
+      .contains("was about other wording")
     expect attempt(lease, current, report(:agrees)) == "saved"
   })
 }
@@ -62,9 +63,9 @@ test "only a consent can be withdrawn, and a void needs a reason" {
 test "a consent that arrives late, by mail or from a stale screen, doesn't undo a withdrawal" {
   play(() => {
     lease = propose_grazing()
-    expect attempt(lease, asked(lease, "Ada"), report(:agrees, "02-10")) == "saved"
-    expect attempt(lease, asked(lease, "Ada", 1), report(:withdraws, "02-20")) == "saved"
-    expect attempt(lease, asked(lease, "Ada", 2), report(:agrees, "02-19"))
+    expect attempt(lease, asked(lease, "Ada"), report(:agrees, "2027-02-10")) == "saved"
+    expect attempt(lease, asked(lease, "Ada", 1), report(:withdraws, "2027-02-20")) == "saved"
+    expect attempt(lease, asked(lease, "Ada", 2), report(:agrees, "2027-02-19"))
       == "They gave a later answer on 2027-02-20, which stands."
     expect attempt(lease, asked(lease, "Ada"), report(:agrees)).starts_with("A colleague has just")
   })
@@ -74,16 +75,16 @@ test "a consent that arrives late doesn't undo a withdrawal, even after a void" 
   play(() => {
     lease = propose_grazing()
     answer(lease, :agrees, ["Dee"])
-    (withdrawal, call) = (report(:withdraws, "02-10"), report(:spoke, "02-11"))
+    (withdrawal, call) = (report(:withdraws, "2027-02-10"), report(:spoke, "2027-02-11"))
     (first, second) = each((withdrawal, call), (call, withdrawal))
-    for made in [report(:agrees, "02-01"), first, second, voiding("02-11")] {
+    for made in [report(:agrees, "2027-02-01"), first, second, voiding("2027-02-11")] {
       standings.record(lease, "Ada", made)
     }
 
-    expect attempt(lease, asked(lease, "Ada", 3), report(:agrees, "02-02"))
+    expect attempt(lease, asked(lease, "Ada", 3), report(:agrees, "2027-02-02"))
       .starts_with("They're on record as saying no on 2027-02-10")
     expect outlook(lease) == "1/4 within_reach Ada"
-    expect attempt(lease, asked(lease, "Ada", 3), report(:agrees, "02-12")) == "saved"
+    expect attempt(lease, asked(lease, "Ada", 3), report(:agrees, "2027-02-12")) == "saved"
     expect outlook(lease) == "7/12 awaiting_signatures Ada Dee"
   })
 }
@@ -91,11 +92,15 @@ test "a consent that arrives late doesn't undo a withdrawal, even after a void" 
 test "the wrong answer can be voided, and the right one entered in its place" {
   play(() => {
     lease = propose_grazing()
-    for made in [report(:declines, "02-10"), voiding("02-20"), report(:agrees, "02-10")] {
+    for made in [
+      report(:declines, "2027-02-10"), voiding("2027-02-20"), report(:agrees, "2027-02-10"),
+    ] {
       standings.record(lease, "Ada", made)
     }
 
-    for made in [report(:agrees, "02-10"), voiding("02-20"), report(:declines, "02-05")] {
+    for made in [
+      report(:agrees, "2027-02-10"), voiding("2027-02-20"), report(:declines, "2027-02-05"),
+    ] {
       standings.record(lease, "Dee", made)
     }
 
@@ -106,8 +111,8 @@ test "the wrong answer can be voided, and the right one entered in its place" {
 test "a contact can't be in the future, or come after its follow-up" {
   play(() => {
     lease = propose_grazing()
-    backward = Report { ..report(:spoke), follow_up: leases.day("02-28") }
-    expect attempt(lease, asked(lease, "Ada"), report(:agrees, "03-02"))
+    backward = Report { ..report(:spoke), follow_up: leases.day("2027-02-28") }
+    expect attempt(lease, asked(lease, "Ada"), report(:agrees, "2027-03-02"))
       == "That day hasn't come yet."
     expect attempt(lease, asked(lease, "Ada"), backward).starts_with("A follow-up can't")
   })
@@ -127,8 +132,8 @@ test "nothing is recorded by a visitor, or for someone who is off the tract" {
 
 // ## Withdrawing when nothing else can be recorded
 
-fn last_years(outcome: Outcome, month_and_day: Str) -> Report {
-  Report { outcome, method: :phone, day: last_year(month_and_day), note: "A note" }
+fn last_years(outcome: Outcome, date: Str) -> Report {
+  Report { outcome, method: :phone, day: day(date), note: "A note" }
 }
 
 pub fn take_off(lease: Proposal, name: Str) {
@@ -147,11 +152,12 @@ test "a dropped lease takes a withdrawal and nothing else, and reopening doesn't
     lease = carried_by("Dee")
     close_as(lease, :dropped)
     (as_ray, dee) = (Proposal { ..lease, officer: invited("ray").0 }, asked(lease, "Dee", 1))
-    expect attempt(as_ray, asked(lease, "Ben"), last_years(:agrees, "12-10")).contains("closed")
-    expect attempt(as_ray, dee, last_years(:mistake, "12-10")).contains("closed")
-    expect attempt(as_ray, dee, last_years(:withdraws, "11-20"))
+    expect attempt(as_ray, asked(lease, "Ben"), last_years(:agrees, "2026-12-10"))
+      .contains("closed")
+    expect attempt(as_ray, dee, last_years(:mistake, "2026-12-10")).contains("closed")
+    expect attempt(as_ray, dee, last_years(:withdraws, "2026-11-20"))
       == "They gave a later answer on 2026-12-01, which stands."
-    expect attempt(as_ray, dee, last_years(:withdraws, "12-10")) == "saved"
+    expect attempt(as_ray, dee, last_years(:withdraws, "2026-12-10")) == "saved"
     expect page_of(lease).summary.ending == :dropped and figures(lease) == "0 1/3 2/3 0"
 
     lease.officer.send(Server.closing.reopen(Seen.of(page_of(lease).revision)))
@@ -165,14 +171,14 @@ test "someone who is off the tract can withdraw, and putting them back doesn't u
     lease = carried_by("Dee")
     (agreed, withdrew) = (asked(lease, "Dee", 1), asked(lease, "Dee", 2))
     take_off(lease, "Dee")
-    expect attempt(lease, agreed, last_years(:withdraws, "12-10")) == "saved"
+    expect attempt(lease, agreed, last_years(:withdraws, "2026-12-10")) == "saved"
     expect figures(lease) == "0 1/3 0 2/3"
-    expect attempt(lease, withdrew, last_years(:agrees, "12-12")).contains("has no share")
+    expect attempt(lease, withdrew, last_years(:agrees, "2026-12-12")).contains("has no share")
 
     lease.officer.send(Server.shares.add(lease.tract_id, "Dee", fraction("2/3")))
     expect standing(lease, "Dee").stance is :withdrew and outlook(lease) == "0 out_of_reach"
-    expect attempt(lease, withdrew, last_years(:agrees, "12-05")).contains("a later answer")
-    expect attempt(lease, withdrew, last_years(:agrees, "12-12")) == "saved"
+    expect attempt(lease, withdrew, last_years(:agrees, "2026-12-05")).contains("a later answer")
+    expect attempt(lease, withdrew, last_years(:agrees, "2026-12-12")) == "saved"
     expect outlook(lease) == "2/3 awaiting_signatures Dee"
   })
 }
@@ -271,8 +277,8 @@ test "a form that arrives after a withdrawal doesn't count just because today's 
     with test_tabs {
   play(() => {
     lease = propose_grazing()
-    standings.record(lease, "Ada", report(:agrees, "02-10"))
-    standings.record(lease, "Ada", report(:withdraws, "02-20"))
+    standings.record(lease, "Ada", report(:agrees, "2027-02-10"))
+    standings.record(lease, "Ada", report(:withdraws, "2027-02-20"))
     tab = open_lease(lease)
     tab.click("Record for Ada")
     choose_spoken_yes(tab)
@@ -291,7 +297,7 @@ test "whatever is on record, staff have to confirm a consent just when there's a
     each(Outcome.all),
     each(Outcome.spoke, Outcome.mistake),
   ]
-  (day, shown) = each(("02-20", "Feb 20, 2027"), ("03-01", "Mar 1, 2027"))
+  (day, shown) = each(("2027-02-20", "Feb 20, 2027"), ("2027-03-01", "Mar 1, 2027"))
   play(() => {
     lease = propose_grazing()
     var has_said_no = false

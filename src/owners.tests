@@ -50,7 +50,7 @@ test "an owner's card has their shares and their answers on every tract" with te
     officer = creek.officer
     tract_id = add_tract(officer, "Butte", [("Ada", "1/5"), ("Ben", "1/2")])
     id = officer.send(
-      Server.leases.propose(tract_id, Terms { ..grazing(), title: "Hay" }, day("02-01"))
+      Server.leases.propose(tract_id, Terms { ..grazing(), title: "Hay" }, day("2027-02-01"))
     )
     answer(Proposal { officer, tract_id, id }, :declines, ["Ada"])
     answer(creek, :agrees, ["Ada", "Ben"])
@@ -152,7 +152,7 @@ test "an owner who is pasted with another apostrophe or spacing keeps their card
     with test_tabs {
   play(() => {
     first = lease_among([("Pat O'Neil", "1/2"), ("J. R. Elk", "1/2")])
-    represent(first, "Pat O'Neil", ruth(), "11-01")
+    represent(first, "Pat O'Neil", ruth(), "2026-11-01")
     officer = first.officer
     butte = add_tract(officer, "Butte", [])
     tab = officer.open_tab("/tracts/{butte}")

@@ -35,7 +35,7 @@ test "a signature follows its owner's share, and the record says what they held 
   play(() => {
     lease = lease_among([("Ada", "2/3"), ("Eve", "1/4"), ("Ben", "1/12")])
     by_phone(lease, "Ada", :declines)
-    on_paper(lease, "Ben", "12-02", filed_in: "Drawer 2")
+    on_paper(lease, "Ben", "2026-12-02", filed_in: "Drawer 2")
     on_paper(lease, "Eve")
     expect progress(lease) == "1/3 signed, 1/3 out_of_reach"
     tab = invited("ray").0.open_tab("/leases/{lease.id}")
@@ -105,7 +105,7 @@ test "an approved record reads the same whatever else changes, until the lease i
     )
 
     edit_card(officer, ada, card => { card.name = "Ada Martin" })
-    represent(lease, "Ada Martin", ruth(:executor), "12-20")
+    represent(lease, "Ada Martin", ruth(:executor), "2026-12-20")
     edit_tract(officer, lease.tract_id, parcel => { parcel.location = "NW 1/4 Sec 14" })
     pass_on(lease, "Ada Martin", ["Cal"])
     edit_card(officer, holding_of(officer, lease.tract_id, "Ben").owner_id, card => {
@@ -129,9 +129,9 @@ test "an approved record reads the same whatever else changes, until the lease i
 test "the record names a guardian who has since stepped down, and a dropped lease's is a draft" {
   play(() => {
     lease = lease_among([("Cal Elk", "2/3"), ("Ben", "1/3")])
-    represent(lease, "Cal Elk", ruth(), "12-01")
-    on_paper(lease, "Cal Elk", "12-03")
-    represent(lease, "Cal Elk", none, "12-15")
+    represent(lease, "Cal Elk", ruth(), "2026-12-01")
+    on_paper(lease, "Cal Elk", "2026-12-03")
+    represent(lease, "Cal Elk", none, "2026-12-15")
     ending = each(Ending.approved, Ending.dropped)
     close_as(lease, ending)
     tab = open_record(lease)

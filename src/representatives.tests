@@ -2,7 +2,7 @@ import calls { Edit }
 import tasks
 import test_tabs { css }
 import server/scenarios { becomes_true, kill, start }
-import ./leases { day, last_year, Proposal, propose_on }
+import ./leases { day, Proposal, propose_on }
 import ./main { play }
 import ./outreach { SignedForm }
 import ./owners { Card }
@@ -28,8 +28,8 @@ pub fn ruth(capacity: Capacity = :guardian) -> Representative {
   Representative { name: "Ruth Elk", capacity }
 }
 
-pub fn represent(lease: Proposal, name: Str, by: Representative?, month_and_day: Str) {
-  (seen, from) = (representation_of(lease, name), last_year(month_and_day))
+pub fn represent(lease: Proposal, name: Str, by: Representative?, date: Str) {
+  (seen, from) = (representation_of(lease, name), day(date))
   lease.officer.send(match by {
     some(named) => Server.representatives.appoint(seen, named, from)
     none => Server.representatives.end(seen, from)
@@ -81,9 +81,9 @@ test "an officer names, replaces and ends a representative, and the card keeps e
 test "outreach staff can't name or end a representative" {
   play(() => {
     lease = cal_and_ben()
-    represent(lease, "Cal Elk", ruth(), "12-01")
+    represent(lease, "Cal Elk", ruth(), "2026-12-01")
     as_ray = Proposal { ..lease, officer: invited("ray").0 }
-    expect represent(as_ray, "Cal Elk", each(some(ruth(:executor)), none), "12-02") fails e
+    expect represent(as_ray, "Cal Elk", each(some(ruth(:executor)), none), "2026-12-02") fails e
       and e.message == "Only a land officer can change an owner's representative."
   })
 }
@@ -92,16 +92,16 @@ test "a change can't be dated ahead, end nothing, or come from an old screen" {
   play(() => {
     lease = cal_and_ben()
     (officer, seen) = (lease.officer, representation_of(lease, "Cal Elk"))
-    expect officer.send(Server.representatives.appoint(seen, ruth(), day("03-02"))) fails e
+    expect officer.send(Server.representatives.appoint(seen, ruth(), day("2027-03-02"))) fails e
       and e.message == "That day hasn't come yet."
-    expect represent(lease, "Cal Elk", none, "12-01") fails e
+    expect represent(lease, "Cal Elk", none, "2026-12-01") fails e
       and e.message == "This owner has no representative."
 
-    represent(lease, "Cal Elk", ruth(), "12-01")
-    expect officer.send(Server.representatives.end(seen, day("03-01"))) fails e
+    represent(lease, "Cal Elk", ruth(), "2026-12-01")
+    expect officer.send(Server.representatives.end(seen, day("2027-03-01"))) fails e
       and e.code == "changed_elsewhere"
-    represent(lease, "Cal Elk", none, "12-15")
-    expect represent(lease, "Cal Elk", none, "12-16") fails e
+    represent(lease, "Cal Elk", none, "2026-12-15")
+    expect represent(lease, "Cal Elk", none, "2026-12-16") fails e
       and e.message == "This owner has no representative."
   })
 }
@@ -111,7 +111,7 @@ test "only a guardian signs while there is one, and that signature outlasts the 
   play(() => {
     first = cal_and_ben()
     second = propose_on(first.officer, first.tract_id)
-    represent(first, "Cal Elk", ruth(), "12-01")
+    represent(first, "Cal Elk", ruth(), "2026-12-01")
     tab = invited("ray").0.open_tab("/leases/{first.id}")
     tab.click("Record for Cal Elk")
     expect tab.is_visible("Signer since Dec 1, 2026: Ruth Elk, guardian")
@@ -125,14 +125,15 @@ test "only a guardian signs while there is one, and that signature outlasts the 
     tab.click("Save")
     expect progress(first) == "2/3 signed, 2/3 met"
 
-    represent(first, "Cal Elk", none, "12-15")
+    represent(first, "Cal Elk", none, "2026-12-15")
     expect progress(first) == "2/3 signed, 2/3 met"
     tab.click("History")
     expect tab.texts(css(".signature"))
       == ["Signed on Dec 3, 2026 by Ruth Elk, guardian · Filed in Drawer 4"]
 
-    expect on_paper(second, "Cal Elk", "12-10") fails e and e.message.contains("since 2026-12-15")
-    on_paper(second, "Cal Elk", "12-15")
+    expect on_paper(second, "Cal Elk", "2026-12-10") fails e
+      and e.message.contains("since 2026-12-15")
+    on_paper(second, "Cal Elk", "2026-12-15")
     expect standing(second, "Cal Elk").signed?.signature?.signer == Signer { name: "Cal Elk" }
   })
 }
@@ -144,7 +145,7 @@ test "a form is addressed to the signer, and the spreadsheet has who signed" wit
     now = Card { ..was, contact: Contact { address: "12 Creek Road, Kyle" } }
     id = standing(lease, "Cal Elk").holding.owner_id
     _ = lease.officer.send(Server.owners.update(id, Edit.of(was, now)))
-    represent(lease, "Cal Elk", ruth(), "12-01")
+    represent(lease, "Cal Elk", ruth(), "2026-12-01")
     tab = lease.officer.open_tab("/leases/{lease.id}/forms")
     expect tab.texts(css("address div"))
       == ["Ruth Elk", "as guardian for Cal Elk", "12 Creek Road, Kyle", "Ben"]
@@ -153,9 +154,9 @@ test "a form is addressed to the signer, and the spreadsheet has who signed" wit
       name => "This is the answer for {name}, an owner of Creek, to the lease Grazing, terms version 1, issued Nov 1, 2026."
     )
 
-    on_paper(lease, "Cal Elk", "12-03")
-    by_phone(lease, "Cal Elk", :agrees, "12-10")
-    represent(lease, "Cal Elk", none, "12-15")
+    on_paper(lease, "Cal Elk", "2026-12-03")
+    by_phone(lease, "Cal Elk", :agrees, "2026-12-10")
+    represent(lease, "Cal Elk", none, "2026-12-15")
     tab.visit("/leases/{lease.id}")
     tab.click("Paperwork")
     tab.click("Download the answers")
@@ -173,8 +174,8 @@ test "a form that was opened before the signer changed takes anything but a sign
     lease = cal_and_ben()
     tab = open_lease(lease)
     tab.click("Record for Cal Elk")
-    represent(lease, "Cal Elk", ruth(), "12-01")
-    if is_changed_back { represent(lease, "Cal Elk", none, "12-02") }
+    represent(lease, "Cal Elk", ruth(), "2026-12-01")
+    if is_changed_back { represent(lease, "Cal Elk", none, "2026-12-02") }
     expect becomes_true(15s, () => tab.has_text(css("dialog"), "changed while this was open"))
     tab.click("Agrees")
     tab.click("Yes, signed by Cal Elk")
@@ -196,12 +197,9 @@ test "a signature that races with a new guardian is the owner's own, or is refus
     (lease, (ray, _)) = (cal_and_ben(), invited("ray"))
     form = SignedForm { filed_in: "Drawer 4", signer_changes: 0 }
     asked = Seen.of(standing(lease, "Cal Elk").question)
-    signing = Server.outreach.record(asked, mailed("12-03"), :signed(form))
-    naming = Server.representatives.appoint(
-      representation_of(lease, "Cal Elk"),
-      ruth(),
-      last_year("12-01"),
-    )
+    signing = Server.outreach.record(asked, mailed("2026-12-03"), :signed(form))
+    naming =
+      Server.representatives.appoint(representation_of(lease, "Cal Elk"), ruth(), day("2026-12-01"))
     replies = simulate(only: [], () => {
       tasks.map_index(2, i => if i == 0 {
         ray.post_call(signing)

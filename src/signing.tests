@@ -5,7 +5,7 @@ import ../share/fraction { fraction }
 import ./account { signed_in }
 import ./closing { close_as }
 import ./history { Outcome, Report }
-import ./leases { grazing, last_year, Proposal, propose_on }
+import ./leases { grazing, day, Proposal, propose_on }
 import ./main { play }
 import ./outreach { Paper, SignedForm }
 import ./people { invited }
@@ -21,23 +21,21 @@ pub fn lease_among(held: [(Str, Str)]) -> Proposal {
   propose_on(officer, add_tract(officer, "Creek", held))
 }
 
-pub fn by_phone(lease: Proposal, name: Str, outcome: Outcome, month_and_day: Str = "12-01") {
-  report = Report { outcome, method: :phone, day: last_year(month_and_day), note: "A note" }
+pub fn by_phone(lease: Proposal, name: Str, outcome: Outcome, date: Str = "2026-12-01") {
+  report = Report { outcome, method: :phone, day: day(date), note: "A note" }
   standings.record(lease, name, report)
 }
 
 pub fn on_paper(
   lease: Proposal,
   name: Str,
-  month_and_day: Str = "12-01",
+  date: Str = "2026-12-01",
   filed_in: Place = "Drawer 4",
 ) {
-  standings.record_signed(lease, name, mailed(month_and_day), filed_in: filed_in)
+  standings.record_signed(lease, name, mailed(date), filed_in: filed_in)
 }
 
-pub fn mailed(month_and_day: Str) -> Report {
-  Report { outcome: :agrees, method: :mail, day: last_year(month_and_day) }
-}
+pub fn mailed(date: Str) -> Report { Report { outcome: :agrees, method: :mail, day: day(date) } }
 
 // Gives the signed share, and then the outlook.
 pub fn progress(lease: Proposal) -> Text {
@@ -107,9 +105,9 @@ test "a yes says whether it's signed, nothing else can be, and a caller can't ma
       Seen.of(standing(lease, "Dee").question),
       SignedForm { filed_in: "Drawer 4", signer_changes: 0 },
     )
-    expect lease.officer.send(Server.outreach.record(asked, mailed("12-01"))) fails e
+    expect lease.officer.send(Server.outreach.record(asked, mailed("2026-12-01"))) fails e
       and e.message == "Say whether you hold a signed form."
-    declined = Report { ..mailed("12-01"), outcome: :declines }
+    declined = Report { ..mailed("2026-12-01"), outcome: :declines }
     expect lease.officer.send(Server.outreach.record(asked, declined, :signed(form))) fails e
       and e.message == "Only a consent is recorded with a signed form."
 
@@ -120,7 +118,7 @@ test "a yes says whether it's signed, nothing else can be, and a caller can't ma
     }
 
     lease.officer.send(
-      Server.outreach.record(asked, Report { ..mailed("12-01"), signature }, :unsigned)
+      Server.outreach.record(asked, Report { ..mailed("2026-12-01"), signature }, :unsigned)
     )
     expect standing(lease, "Dee").stance is :awaiting_signature
   })
@@ -129,22 +127,23 @@ test "a yes says whether it's signed, nothing else can be, and a caller can't ma
 test "a form may be older than a spoken yes, but not than a withdrawal" {
   play(() => {
     lease = dee_and_ben()
-    by_phone(lease, "Dee", :agrees, "12-10")
-    on_paper(lease, "Dee", "12-05")
+    by_phone(lease, "Dee", :agrees, "2026-12-10")
+    on_paper(lease, "Dee", "2026-12-05")
     expect progress(lease) == "2/3 signed, 2/3 met"
     for outcome in [Outcome.withdraws, :agrees] {
-      expect by_phone(lease, "Dee", outcome, "12-07") fails e
+      expect by_phone(lease, "Dee", outcome, "2026-12-07") fails e
         and e.message == "They gave a later answer on 2026-12-10, which stands."
     }
 
-    by_phone(lease, "Dee", :agrees, "12-12")
+    by_phone(lease, "Dee", :agrees, "2026-12-12")
     expect progress(lease) == "2/3 signed, 2/3 met"
-    by_phone(lease, "Dee", :withdraws, "12-15")
+    by_phone(lease, "Dee", :withdraws, "2026-12-15")
     expect progress(lease) == "0 signed, 0 out_of_reach"
-    by_phone(lease, "Dee", :agrees, "12-20")
+    by_phone(lease, "Dee", :agrees, "2026-12-20")
     expect progress(lease) == "0 signed, 2/3 awaiting_signatures Dee"
-    expect on_paper(lease, "Dee", "12-05") fails e and e.message.contains("saying no on 2026-12-15")
-    on_paper(lease, "Dee", "12-21")
+    expect on_paper(lease, "Dee", "2026-12-05") fails e
+      and e.message.contains("saying no on 2026-12-15")
+    on_paper(lease, "Dee", "2026-12-21")
     expect progress(lease) == "2/3 signed, 2/3 met"
   })
 }
@@ -152,12 +151,13 @@ test "a form may be older than a spoken yes, but not than a withdrawal" {
 test "of two signatures the last recorded stands, though the later date limits a withdrawal" {
   play(() => {
     lease = dee_and_ben()
-    on_paper(lease, "Dee", "12-10", filed_in: "Drawer 1")
-    on_paper(lease, "Dee", "12-05", filed_in: "Drawer 2")
+    on_paper(lease, "Dee", "2026-12-10", filed_in: "Drawer 1")
+    on_paper(lease, "Dee", "2026-12-05", filed_in: "Drawer 2")
     signed = standing(lease, "Dee").signed else panic("she has signed")
-    expect signed.day == last_year("12-05") and signed.signature?.filed_in == "Drawer 2"
-    expect by_phone(lease, "Dee", :withdraws, "12-09") fails e and e.message.contains("2026-12-10")
-    expect on_paper(lease, "Dee", "10-31") fails e and e.message.contains("other wording")
+    expect signed.day == day("2026-12-05") and signed.signature?.filed_in == "Drawer 2"
+    expect by_phone(lease, "Dee", :withdraws, "2026-12-09") fails e
+      and e.message.contains("2026-12-10")
+    expect on_paper(lease, "Dee", "2026-10-31") fails e and e.message.contains("other wording")
   })
 }
 
@@ -182,7 +182,7 @@ test "one signature for half is enough for at least half, on its own lease" {
     first = lease_among([("Ada", "1/2"), ("Ben", "1/2")])
     var easier = grazing()
     easier.threshold.comparison = :at_least
-    id = first.officer.send(Server.leases.propose(first.tract_id, easier, last_year("11-01")))
+    id = first.officer.send(Server.leases.propose(first.tract_id, easier, day("2026-11-01")))
     second = Proposal { ..first, id }
     on_paper(first, "Ada")
     expect progress(second) == "0 signed, 0 within_reach Ada"
@@ -205,8 +205,9 @@ test "a void, new terms or a withdrawal ends a signature, and nothing revives it
     answer(lease, :agrees, ["Dee"])
     expect progress(lease) == "0 signed, 2/3 awaiting_signatures Dee"
     paper = Paper.signed(SignedForm { filed_in: "Drawer 4", signer_changes: 0 })
-    expect lease.officer.send(Server.outreach.record(first_version, mailed("12-01"), paper)) fails e
-      and e.message.starts_with("The terms have changed")
+    expect lease.officer.send(
+      Server.outreach.record(first_version, mailed("2026-12-01"), paper)
+    ) fails e and e.message.starts_with("The terms have changed")
     expect on_paper(lease, "Dee") fails e and e.message.contains("other wording")
 
     sign(lease, ["Dee"])
@@ -233,8 +234,8 @@ test "a date stays when a signed yes is corrected to a spoken one" with test_tab
     expect tab.value("Signed on") == "2026-12-01"
     tab.click("No, not signed")
     tab.click("Save")
-    expect standing(lease, "Dee").latest?.day == last_year("12-01")
-    by_phone(lease, "Dee", :withdraws, "12-05")
+    expect standing(lease, "Dee").latest?.day == day("2026-12-01")
+    by_phone(lease, "Dee", :withdraws, "2026-12-05")
     expect standing(lease, "Dee").stance is :withdrew
   })
 }
@@ -252,9 +253,7 @@ test "the date on a form stays when the form turns out to say no" with test_tabs
     tab.click("Declines")
     tab.click("Save")
     saved = standing(lease, "Ben").latest else panic("it was saved")
-    expect saved.outcome is :declines
-      and saved.day == last_year("12-02")
-      and saved.signature is none
+    expect saved.outcome is :declines and saved.day == day("2026-12-02") and saved.signature is none
   })
 }
 
@@ -272,7 +271,7 @@ fn choices(has_agreed: Bool) -> List<List<Str>> {
 }
 
 fn open_record_for_dee(lease: Proposal, has_agreed: Bool) -> BrowserTab {
-  if has_agreed { by_phone(lease, "Dee", :agrees, "11-02") }
+  if has_agreed { by_phone(lease, "Dee", :agrees, "2026-11-02") }
   tab = open_lease(lease)
   tab.click("Record for Dee")
   tab
@@ -318,7 +317,7 @@ test "whatever is chosen in “Record” before and after a date is entered, tha
     tab.click("Save")
     expect lease.officer.send(Server.timeline.of_lease(lease.id))[0].event is :reported(_, saved)
       and "{saved.day}" == entered
-      and saved.follow_up == leases.day("04-01")
+      and saved.follow_up == leases.day("2027-04-01")
   })
 }
 
@@ -326,20 +325,21 @@ test "whatever is chosen in “Record” before and after a date is entered, tha
 test "a withdrawal that arrives after a later yes goes in by a void, a decline and that yes" {
   play(() => {
     lease = dee_and_ben()
-    on_paper(lease, "Dee", "12-01")
-    by_phone(lease, "Dee", :agrees, "12-10")
-    expect by_phone(lease, "Dee", :withdraws, "12-05") fails e
+    on_paper(lease, "Dee", "2026-12-01")
+    by_phone(lease, "Dee", :agrees, "2026-12-10")
+    expect by_phone(lease, "Dee", :withdraws, "2026-12-05") fails e
       and e.message.contains("later answer")
     standings.record(lease, "Dee", Report {
       outcome: :mistake,
       method: :mail,
-      day: leases.day("03-01"),
+      day: leases.day("2027-03-01"),
       note: "Her withdrawal came late.",
     })
 
-    by_phone(lease, "Dee", :declines, "12-05")
-    by_phone(lease, "Dee", :agrees, "12-10")
+    by_phone(lease, "Dee", :declines, "2026-12-05")
+    by_phone(lease, "Dee", :agrees, "2026-12-10")
     expect progress(lease) == "0 signed, 2/3 awaiting_signatures Dee"
-    expect on_paper(lease, "Dee", "12-01") fails e and e.message.contains("saying no on 2026-12-05")
+    expect on_paper(lease, "Dee", "2026-12-01") fails e
+      and e.message.contains("saying no on 2026-12-05")
   })
 }

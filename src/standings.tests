@@ -84,7 +84,9 @@ test "a change of terms sets every answer aside, and changing them back restores
 test "an answer to one lease says nothing about another on the same tract" {
   play(() => {
     first = propose_grazing()
-    id = first.officer.send(Server.leases.propose(first.tract_id, grazing(), leases.day("02-01")))
+    id = first.officer.send(
+      Server.leases.propose(first.tract_id, grazing(), leases.day("2027-02-01"))
+    )
     answer(first, :agrees, ["Ada", "Dee"])
     expect outlook(Proposal { ..first, id }) == "0 within_reach Ada Dee"
   })
@@ -126,7 +128,7 @@ test "the figures can be read when the tract's denominator is as long as it may 
   play(() => {
     officer = signed_in("admin")
     tract_id = add_tract(officer, "Creek", [("Ada", "1/{"9".repeat(100)}")])
-    id = officer.send(Server.leases.propose(tract_id, grazing(), leases.day("02-01")))
+    id = officer.send(Server.leases.propose(tract_id, grazing(), leases.day("2027-02-01")))
     lease = Proposal { officer, tract_id, id }
     answer(lease, :agrees, ["Ada"])
     expect "{page_of(lease).summary.tally.shortfall}" == "{"9".repeat(99)}7/1{"9".repeat(99)}8"

@@ -14,7 +14,7 @@ fn tract_of(shares: [(Str, Str)]) -> Tract {
 
 // A lease that has had a version for each of these rents.
 fn lease_at(rents: [Str]) -> Lease {
-  var earlier = rents.map(rent => Version { terms: grazing(rent), issued_on: day("02-01") })
+  var earlier = rents.map(rent => Version { terms: grazing(rent), issued_on: day("2027-02-01") })
   current = earlier.pop() else panic("there's a rent")
   Lease { tract_id: "creek", current, earlier }
 }
@@ -23,8 +23,8 @@ fn consent(owner_id: Str, version: Int, author_id: Str = "ann") -> Entry {
   Entry { version, author_id, at: Moment.epoch(), event: :reported(owner_id, report(:agrees)) }
 }
 
-fn from_ada(outcome: Outcome, month_and_day: Str) -> Entry {
-  Entry { ..consent("ada", 2), event: :reported("ada", report(outcome, month_and_day)) }
+fn from_ada(outcome: Outcome, date: Str) -> Entry {
+  Entry { ..consent("ada", 2), event: :reported("ada", report(outcome, date)) }
 }
 
 fn signed_by(name: Name, capacity: Capacity? = none, outcome: Outcome = :agrees) -> Entry {
@@ -97,8 +97,8 @@ fn sample_state() -> State {
   sample.leases.insert("grazing", lease_at(["$1", "$2"]))
   sample.leases.insert("hay", dropped_lease())
   sample.entries.insert(("grazing", "1"), consent("ada", 1))
-  sample.entries.insert(("grazing", "2"), from_ada(:declines, "02-10"))
-  sample.entries.insert(("grazing", "3"), from_ada(:mistake, "02-11"))
+  sample.entries.insert(("grazing", "2"), from_ada(:declines, "2027-02-10"))
+  sample.entries.insert(("grazing", "3"), from_ada(:mistake, "2027-02-11"))
   sample.entries.insert(("hay", "1"), consent("ivy", 1))
   sample
 }
@@ -281,9 +281,9 @@ test "a consent can't be withdrawn once its lease is approved, or its terms have
 }
 
 test "a consent that arrives late doesn't undo a no" {
-  expect breaks("arrives late", db => record(edit db, from_ada(:agrees, "02-09")))
-  expect is_allowed(:outreach, db => record(edit db, from_ada(:agrees, "02-10")))
-  expect is_allowed(:outreach, db => record(edit db, from_ada(:spoke, "02-09")))
+  expect breaks("arrives late", db => record(edit db, from_ada(:agrees, "2027-02-09")))
+  expect is_allowed(:outreach, db => record(edit db, from_ada(:agrees, "2027-02-10")))
+  expect is_allowed(:outreach, db => record(edit db, from_ada(:spoke, "2027-02-09")))
 }
 
 test "only the person entitled to sign a consent does" {
@@ -297,11 +297,11 @@ test "only the person entitled to sign a consent does" {
 
   (ada, ruth) = (Signer { name: "Ada" }, Signer { name: "Ruth", capacity: :guardian })
   var owner = Owner { ..Owner("Ada", Contact {}), appointments: [guardianship("2027-02-10")] }
-  expect may_sign(ruth, owner, day("02-10")) and not may_sign(ruth, owner, day("02-09"))
-  expect not may_sign(each(ada, Signer { ..ruth, capacity: :executor }), owner, day("02-10"))
+  expect may_sign(ruth, owner, day("2027-02-10")) and not may_sign(ruth, owner, day("2027-02-09"))
+  expect not may_sign(each(ada, Signer { ..ruth, capacity: :executor }), owner, day("2027-02-10"))
   owner.appointments.push(Appointment { ..guardianship("2027-02-20"), representative: none })
-  expect may_sign(ada, owner, day("02-20")) and not may_sign(ada, owner, day("02-19"))
-  expect not may_sign(ruth, owner, day("02-20"))
+  expect may_sign(ada, owner, day("2027-02-20")) and not may_sign(ada, owner, day("2027-02-19"))
+  expect not may_sign(ruth, owner, day("2027-02-20"))
 }
 
 test "a lease is approved only if signatures meet its threshold" {

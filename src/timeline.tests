@@ -19,7 +19,7 @@ test "a lease's history says who recorded what, and what has been set aside"
     with scenarios, test_tabs {
   play(() => {
     (lease, (ray, _)) = (propose_grazing(), invited("ray"))
-    consent = Report { ..report(:agrees, "02-20"), note: "Signed form is on file." }
+    consent = Report { ..report(:agrees, "2027-02-20"), note: "Signed form is on file." }
     ray.send(Server.outreach.record(Seen.of(standing(lease, "Ada").question), consent, :unsigned))
     lease.revise(grazing("$20"))
     answer(lease, :declines, ["Ben"])
@@ -231,7 +231,7 @@ test "what was recorded or approved keeps the name that its author had then"
     record = officer.send(Server.records.of_lease(lease.id))
     become(officer, "Mary Elk")
     edit_card(officer, dee, card => { card.name = "Dee Fox" })
-    represent(lease, "Dee Fox", ruth(), "12-20")
+    represent(lease, "Dee Fox", ruth(), "2026-12-20")
     become(officer, "Mary Martin")
     kill()
     start([])
