@@ -4,19 +4,20 @@ import server/access_test { Customer }
 import server/scenarios { anonymous, becomes_true, checkpoint, TestClient }
 import server/two_worlds
 import ../share/fraction { fraction, Share }
-import ./account { mailed_code, signed_in }
-import ./closing { close_as, Revision }
-import ./history { Outcome, Report, report }
-import ./leases { day, grazing, Proposal }
+import ./closing { Revision }
+import ./helpers {
+  add_tract, close_as, day, grazing, holding_of, invited, mailed_code, page_of, Proposal, report,
+  sign, signed_in, standing,
+}
+import ./history { Outcome, Report }
+import ./leases
 import ./main { play }
 import ./outreach { Paper, SignedForm }
 import ./owners { Card }
 import ./pasting
-import ./people { invited }
+import ./people
 import ./reset
 import ./shares
-import ./standings { page_of, sign, standing }
-import ./tracts { add_tract, holding_of }
 
 // This finds each export by itself. The whole office works on the same records, so it only keeps
 // apart officers, outreach staff and those who have signed out or left.

@@ -1,37 +1,18 @@
-// Scenes get their users from `signed_in`, and from people.tests.
 import tasks
 import test_tabs { BrowserTab, css, open_tab }
 import server/scenarios {
   Checkpoint, TestClient, anonymous, as_user, becomes_true, kill, last_as_reply, start,
 }
-import ./closing { close_as }
-import ./leases { carried_by }
+import ./helpers {
+  authors, become, carried_by, close_as, day, grazing, invited, mailed_code, own_name,
+  sign_in_by_form, signed_in,
+}
+import ./leases
 import ./main { play }
 import ./owners { Card }
-import ./people { invited }
+import ./people
 import ./timeline
 import ./reset
-
-// Returns the code in the newest mail to them, which starts with that or with a link that ends in
-// it.
-pub fn mailed_code(name: Str, since: Checkpoint) -> Text {
-  to_them: Text = "MAIL {name.lower_ascii()}@example.com"
-  expect becomes_true(20s, () => not since.outgoing_calls(to_them).is_empty())
-  line = copy last_as_reply(since.outgoing_calls(to_them)).body.lines()[0]
-  Text(line.cut('#').1 else line)
-}
-
-// The settings in `play` add an officer, who is `signed_in("admin")`.
-pub fn signed_in(name: Str) -> TestClient {
-  signing_in = Server.account.sign_in("{name}@example.com", "a-password")
-  as_user(name).with_login(anonymous().post_call(signing_in))
-}
-
-pub fn sign_in_by_form(tab: BrowserTab, name: Str, password: Str) {
-  tab.type("Email", "{name}@example.com")
-  tab.type("Password", password)
-  tab.click("Sign in")
-}
 
 test "signing in takes the right password, which its owner can change" with scenarios, test_tabs {
   play(() => {
@@ -49,23 +30,12 @@ test "signing in takes the right password, which its owner can change" with scen
 
 // ## Changing one's own name
 
-pub fn become(client: TestClient, name: Name) {
-  _ = client.send(Server.account.change_name(Edit.of(own_name(client), name)))
-}
-
-fn own_name(client: TestClient) -> Text { client.send(Server.account.me()).name }
-
 fn save_name(tab: BrowserTab, name: Str) {
   tab.type("Your name", name)
   tab.click("Change name")
 }
 
 fn name_at_top(tab: BrowserTab) -> Text { tab.texts(css("header [href='/account']"))[0] }
-
-// The names in the bylines on a screen, which go on to give a time.
-pub fn authors(tab: BrowserTab) -> List<Text> {
-  tab.texts(css(".byline")).map(byline => Text(byline.cut_text(" · ").0))
-}
 
 fn staff(officer: TestClient) -> List<Text> {
   officer.send(Server.people.list()).map(it => "{it.name} {it.email} {it.role.name}")
@@ -116,7 +86,7 @@ test "outreach staff correct their name, and keep their address, password and ro
     tab.click("Save")
     tab.click("History")
     expect authors(tab) == ["Ray Walker", "Land officer", "Land officer"]
-    proposing = Server.leases.propose(lease.tract_id, leases.grazing(), leases.day("2027-02-01"))
+    proposing = Server.leases.propose(lease.tract_id, grazing(), day("2027-02-01"))
     expect signed_in("ray").send(proposing) fails e and e.kind is :forbidden
   })
 }

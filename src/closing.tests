@@ -3,22 +3,17 @@ import tasks
 import test_tabs { css }
 import server/scenarios { becomes_true }
 import ../share/fraction { fraction }
-import ./account { signed_in }
-import ./history { report }
-import ./leases { grazing, Proposal, propose_grazing }
+import ./helpers {
+  add_tract, answer, close_as, day, grazing, holding_of, invited, open_lease, outlook, page_of,
+  Proposal, propose_grazing, propose_on, report, sign, signed_in,
+}
+import ./leases
 import ./main { play }
 import ./outreach
 import ./pasting
-import ./people { invited }
 import ./shares
-import ./standings { answer, open_lease, outlook, page_of, sign }
-import ./tracts { add_tract, holding_of }
 
 with scenarios
-
-pub fn close_as(proposal: Proposal, ending: Ending) {
-  proposal.officer.send(Server.closing.close(Seen.of(page_of(proposal).revision), ending))
-}
 
 test "a closed lease keeps its figures and takes no changes, until it's reopened" with test_tabs {
   play(() => {
@@ -88,7 +83,7 @@ test "a lease isn't dropped from a screen that hasn't shown the latest answer" {
 fn carried_by_ada() -> Proposal {
   officer = signed_in("admin")
   tract_id = add_tract(officer, "Creek", [("Ada", "2/3")])
-  id = officer.send(Server.leases.propose(tract_id, grazing(), leases.day("2027-02-01")))
+  id = officer.send(Server.leases.propose(tract_id, grazing(), day("2027-02-01")))
   proposal = Proposal { officer, tract_id, id }
   sign(proposal, ["Ada"])
   proposal
@@ -187,7 +182,7 @@ test "reopening warns that an approved record will be discarded, but only if the
     with test_tabs {
   play(() => {
     approved = carried_by_ada()
-    dropped = leases.propose_on(approved.officer, approved.tract_id)
+    dropped = propose_on(approved.officer, approved.tract_id)
     sign(dropped, ["Ada"])
     close_as(approved, :approved)
     close_as(dropped, :dropped)

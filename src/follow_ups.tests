@@ -1,15 +1,15 @@
 import test_tabs { css }
 import server/scenarios
-import ./closing { close_as }
-import ./history { Report, report }
-import ./leases { grazing, Proposal, propose_grazing }
+import ./helpers {
+  answer, close_as, day, grazing, Proposal, propose_grazing, record, report, standing,
+}
+import ./history { Report }
 import ./main { play }
-import ./standings { answer, record, standing }
 
 with scenarios
 
 fn plan(lease: Proposal, name: Str, due: Str) {
-  record(lease, name, Report { ..report(:spoke, "2027-02-10"), follow_up: leases.day(due) })
+  record(lease, name, Report { ..report(:spoke, "2027-02-10"), follow_up: day(due) })
 }
 
 test "follow-ups are listed soonest first, until the owner is contacted again" with test_tabs {
@@ -53,8 +53,7 @@ test "writing up an older call doesn't cancel a follow-up" {
     lease = propose_grazing()
     plan(lease, "Ada", "2027-03-05")
     record(lease, "Ada", report(:no_reply, "2027-02-03"))
-    expect lease.officer.send(Server.follow_ups.list()).map(it => it.day)
-      == [leases.day("2027-03-05")]
+    expect lease.officer.send(Server.follow_ups.list()).map(it => it.day) == [day("2027-03-05")]
   })
 }
 
@@ -73,7 +72,7 @@ test "the last contact and the follow-up go by the calls' dates, in any order" (
       last_day = max(last_day, call.day)
     }
 
-    expect standing(lease, "Ada").latest?.day == leases.day("2027-02-{last_day}")
+    expect standing(lease, "Ada").latest?.day == day("2027-02-{last_day}")
     expect lease.officer.send(Server.follow_ups.list()).is_empty() == made.any(it => it.day >= 10)
   })
 }

@@ -1,8 +1,4 @@
-import ./leases { day }
-
-pub fn report(outcome: Outcome, date: Str = "2027-03-01") -> Report {
-  Report { outcome, method: :phone, day: day(date) }
-}
+import ./helpers { report }
 
 fn stance_after(outcomes: [Outcome]) -> Stance { stance(outcomes.map(outcome => report(outcome))) }
 

@@ -1,12 +1,10 @@
 import test_tabs { BrowserTab, css }
 import server/scenarios { becomes_true }
-import ./closing { close_as }
-import ./leases { carried_by, grazing, Proposal }
+import ./helpers {
+  answer, carried_by, close_as, figures, grazing, holding_of, invited, open_lease, Proposal,
+  take_off,
+}
 import ./main { play }
-import ./outreach { figures, take_off }
-import ./people { invited }
-import ./standings { answer, open_lease }
-import ./tracts { holding_of }
 
 with scenarios, test_tabs
 

@@ -1,60 +1,17 @@
 import test_tabs { css }
 import server/scenarios { TestClient, wait }
-import ../share/fraction { fraction }
-import ./account { signed_in }
-import ./history { Report }
+import ./helpers {
+  add_tract, answer, day, grazing, invited, open_lease, outlook, Proposal, propose_grazing, sign,
+  signed_in,
+}
 import ./main { play }
-import ./people { invited }
-import ./poll { Threshold }
-import ./standings { answer, open_lease, outlook, record_signed, sign }
-import ./tracts { add_tract }
+import ./tracts
 
 with scenarios
 
-// A scene starts on 2027-03-01.
-pub fn day(date: Str) -> Date { Date.parse(date) else panic("that's a date") }
-
-pub fn grazing(rent: Str = "$18 an acre") -> Terms {
-  threshold = Threshold { comparison: :more_than, share: fraction("1/2") }
-  Terms { title: "Grazing", lessee: "Bar K Ranch", rent, wording: "Up to 40 head.", threshold }
-}
-
-pub data Proposal { officer: TestClient, tract_id: Text, id: Text }
-
-// In 24ths, Ada has 8, Dee 6, Ben 4, Cal and Eve 2 each, and 2 have no listed owner. The lease
-// needs more than 12.
-pub fn propose_grazing() -> Proposal {
-  officer = signed_in("admin")
-  held: [(Str, Str)] = [
-    ("Eve", "1/12"), ("Ben", "1/6"), ("Ada", "1/3"), ("Cal", "1/12"), ("Dee", "1/4"),
-  ]
-  tract_id = add_tract(officer, "Creek", held)
-  id = officer.send(Server.leases.propose(tract_id, grazing(), day("2027-02-01")))
-  Proposal { officer, tract_id, id }
-}
-
-// On a new tract, where this owner has 2/3 and Ben 1/3. They signed on 1 December.
-pub fn carried_by(name: Str, tract_name: Str = "Creek") -> Proposal {
-  officer = signed_in("admin")
-  proposal = propose_on(officer, add_tract(officer, tract_name, [(name, "2/3"), ("Ben", "1/3")]))
-  record_signed(proposal, name, Report { outcome: :agrees, method: :mail, day: day("2026-12-01") })
-  proposal
-}
-
-pub fn propose_on(officer: TestClient, tract_id: Str) -> Proposal {
-  id = officer.send(Server.leases.propose(tract_id, grazing(), day("2026-11-01")))
-  Proposal { officer, tract_id, id }
-}
-
-pub fn Proposal.revise(self, terms: Terms) {
-  current = @officer.send(Server.leases.versions(@id)).last() else panic("it has a version")
-  _ = @officer.send(
-    Server.leases.revise(@id, time.date(Clock.now()), Edit.of(current.terms, terms))
-  )
-}
-
-fn Proposal.rents(self) -> List<Text> {
-  @officer.send(Server.leases.versions(@id)).map(it => "{it.terms.rent} from {it.issued_on}")
+fn rents(lease: Proposal) -> List<Text> {
+  lease.officer.send(Server.leases.versions(lease.id))
+    .map(it => "{it.terms.rent} from {it.issued_on}")
 }
 
 test "each change of terms is a new version, but saving them unchanged isn't" {
@@ -63,7 +20,7 @@ test "each change of terms is a new version, but saving them unchanged isn't" {
     proposal.revise(grazing())
     wait(48h)
     proposal.revise(grazing("$20"))
-    expect proposal.rents() == ["$18 an acre from 2027-02-01", "$20 from 2027-03-03"]
+    expect rents(proposal) == ["$18 an acre from 2027-02-01", "$20 from 2027-03-03"]
   })
 }
 

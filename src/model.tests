@@ -5,19 +5,19 @@ import random
 import time
 import server/scenarios { kill, start, wait }
 import ../share/fraction { Fraction, fraction }
-import ./account { signed_in }
-import ./closing { close_as }
+import ./closing
+import ./helpers {
+  add_tract, close_as, grazing, holding_of, page_of, Proposal, ruth, signed_in, take_off,
+}
 import ./history { Outcome, Report }
 import ./lease { Ending }
-import ./leases { grazing, Proposal }
+import ./leases
 import ./main { play }
 import ./outreach { Paper, Question, SignedForm }
 import ./poll { Stance, Verdict }
-import ./representatives { Representation, ruth }
+import ./representatives { Representation }
 import ./shares
-import ./standings { page_of }
 import ./texts { Name }
-import ./tracts { add_tract, holding_of }
 
 const names: [Str] = ["Ada", "Ben", "Cal"]
 const max_steps = 24

@@ -1,14 +1,14 @@
 import test_tabs { BrowserTab, css }
 import server/scenarios { anonymous, becomes_true, wait }
 import ../share/fraction { fraction }
-import ./closing { close_as }
-import ./history { Outcome, report }
-import ./leases { carried_by, grazing, day, Proposal, propose_grazing }
+import ./closing
+import ./helpers {
+  answer, carried_by, close_as, day, figures, grazing, holding_of, invited, open_lease, outlook,
+  page_of, Proposal, propose_grazing, record, report, standing, take_off,
+}
+import ./history { Outcome }
 import ./main { play }
-import ./people { invited }
 import ./shares
-import ./standings { answer, open_lease, outlook, page_of, standing }
-import ./tracts { holding_of }
 
 with scenarios
 
@@ -78,7 +78,7 @@ test "a consent that arrives late doesn't undo a withdrawal, even after a void" 
     (withdrawal, call) = (report(:withdraws, "2027-02-10"), report(:spoke, "2027-02-11"))
     (first, second) = each((withdrawal, call), (call, withdrawal))
     for made in [report(:agrees, "2027-02-01"), first, second, voiding("2027-02-11")] {
-      standings.record(lease, "Ada", made)
+      record(lease, "Ada", made)
     }
 
     expect attempt(lease, asked(lease, "Ada", 3), report(:agrees, "2027-02-02"))
@@ -95,13 +95,13 @@ test "the wrong answer can be voided, and the right one entered in its place" {
     for made in [
       report(:declines, "2027-02-10"), voiding("2027-02-20"), report(:agrees, "2027-02-10"),
     ] {
-      standings.record(lease, "Ada", made)
+      record(lease, "Ada", made)
     }
 
     for made in [
       report(:agrees, "2027-02-10"), voiding("2027-02-20"), report(:declines, "2027-02-05"),
     ] {
-      standings.record(lease, "Dee", made)
+      record(lease, "Dee", made)
     }
 
     expect outlook(lease) == "1/3 within_reach Ben Cal"
@@ -111,7 +111,7 @@ test "the wrong answer can be voided, and the right one entered in its place" {
 test "a contact can't be in the future, or come after its follow-up" {
   play(() => {
     lease = propose_grazing()
-    backward = Report { ..report(:spoke), follow_up: leases.day("2027-02-28") }
+    backward = Report { ..report(:spoke), follow_up: day("2027-02-28") }
     expect attempt(lease, asked(lease, "Ada"), report(:agrees, "2027-03-02"))
       == "That day hasn't come yet."
     expect attempt(lease, asked(lease, "Ada"), backward).starts_with("A follow-up can't")
@@ -134,17 +134,6 @@ test "nothing is recorded by a visitor, or for someone who is off the tract" {
 
 fn last_years(outcome: Outcome, date: Str) -> Report {
   Report { outcome, method: :phone, day: day(date), note: "A note" }
-}
-
-pub fn take_off(lease: Proposal, name: Str) {
-  held = holding_of(lease.officer, lease.tract_id, name)
-  lease.officer.send(Server.shares.remove(lease.tract_id, Seen.of(held)))
-}
-
-// The shares that consent, are undecided, have said no, and have no listed owner.
-pub fn figures(lease: Proposal) -> Text {
-  tally = page_of(lease).summary.tally
-  "{tally.consenting} {tally.undecided} {tally.opposed} {tally.unlisted}"
 }
 
 test "a dropped lease takes a withdrawal and nothing else, and reopening doesn't undo it" {
@@ -277,8 +266,8 @@ test "a form that arrives after a withdrawal doesn't count just because today's 
     with test_tabs {
   play(() => {
     lease = propose_grazing()
-    standings.record(lease, "Ada", report(:agrees, "2027-02-10"))
-    standings.record(lease, "Ada", report(:withdraws, "2027-02-20"))
+    record(lease, "Ada", report(:agrees, "2027-02-10"))
+    record(lease, "Ada", report(:withdraws, "2027-02-20"))
     tab = open_lease(lease)
     tab.click("Record for Ada")
     choose_spoken_yes(tab)

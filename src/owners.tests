@@ -3,18 +3,16 @@ import test_tabs { css }
 import server/scenarios
 import ../share/fraction { fraction }
 import ../share/spelling { Strokes, written }
-import ./account { signed_in }
-import ./closing { close_as }
+import ./helpers {
+  add_tract, answer, close_as, day, grazing, holding_of, invited, lease_among, open_lease, Proposal,
+  propose_grazing, propose_on, represent, roster, ruth, signed_in,
+}
 import ./lease { Terms }
-import ./leases { day, grazing, Proposal, propose_grazing, propose_on }
+import ./leases
 import ./main { play }
 import ./pasting
-import ./people { invited }
-import ./representatives { represent, ruth }
 import ./shares
-import ./signing { lease_among }
-import ./standings { answer, open_lease }
-import ./tracts { add_tract, holding_of }
+import ./tracts
 
 with scenarios
 
@@ -143,7 +141,7 @@ test "names that look alike mean one owner or one tract, wherever they're entere
       expect officer.send(Server.pasting.add_all(other, "{again}, 1/4")) fails _
       expect officer.send(Server.tracts.add(state.Parcel { name: again })) fails _
       officer.send(Server.shares.pass_on(other, Seen.of(cousin), [again]))
-      expect tracts.roster(officer, other) == ["{first} 1/2"]
+      expect roster(officer, other) == ["{first} 1/2"]
     }
   })
 }
@@ -226,7 +224,7 @@ test "no other way of writing a name makes a second card or tract" (strokes: Str
     officer.send(Server.pasting.add_all(pasted, "{again}\t1/2"))
     ada = holding_of(officer, inherited, "Ada")
     officer.send(Server.shares.pass_on(inherited, Seen.of(ada), [again]))
-    for id in [added, pasted, inherited] { expect tracts.roster(officer, id) == ["{first} 1/2"] }
+    for id in [added, pasted, inherited] { expect roster(officer, id) == ["{first} 1/2"] }
 
     renaming = Edit.of(Card { name: "Ada" }, Card { name: again })
     expect officer.send(Server.owners.update(ada.owner_id, renaming)) fails _

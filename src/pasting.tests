@@ -1,9 +1,8 @@
 import test_tabs { css }
 import server/scenarios { wait }
 import ../share/fraction { fraction }
-import ./account { signed_in }
+import ./helpers { add_tract, roster, signed_in }
 import ./main { play }
-import ./tracts { add_tract, roster }
 
 with scenarios
 

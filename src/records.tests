@@ -1,19 +1,16 @@
 import calls { Edit, Seen }
 import test_tabs { BrowserTab, css }
 import server/scenarios { anonymous, kill, start, wait }
-import ./closing { close_as }
+import ./closing
+import ./helpers {
+  by_phone, close_as, edit_card, edit_tract, holding_of, invited, lease_among, on_paper, page_of,
+  progress, Proposal, represent, ruth,
+}
 import ./lease { Ending }
-import ./leases { Proposal }
 import ./main { play }
-import ./people { invited }
-import ./representatives { represent, ruth }
 import ./shares
-import ./signing { by_phone, lease_among, on_paper, progress }
-import ./standings { page_of }
 import ./state { Contact }
 import ./texts { Name }
-import ./timeline { edit_card, edit_tract }
-import ./tracts { holding_of }
 
 with scenarios, test_tabs
 

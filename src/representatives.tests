@@ -2,39 +2,19 @@ import calls { Edit }
 import tasks
 import test_tabs { css }
 import server/scenarios { becomes_true, kill, start }
-import ./leases { day, Proposal, propose_on }
+import ./helpers {
+  by_phone, day, holding_of, invited, lease_among, mailed, on_paper, open_lease, progress, Proposal,
+  propose_on, represent, representation_of, ruth, standing,
+}
 import ./main { play }
 import ./outreach { SignedForm }
 import ./owners { Card }
-import ./people { invited }
-import ./signing { by_phone, Capacity, lease_among, mailed, on_paper, progress, Signer }
-import ./standings { open_lease, standing }
+import ./signing { Capacity, Signer }
 import ./state { Contact }
-import ./timeline
-import ./tracts { holding_of }
 
 with scenarios
 
 fn cal_and_ben() -> Proposal { lease_among([("Cal Elk", "2/3"), ("Ben", "1/3")]) }
-
-// As a card that's drawn now has it.
-pub fn representation_of(lease: Proposal, name: Str) -> Seen<Representation> {
-  owner_id = holding_of(lease.officer, lease.tract_id, name).owner_id
-  change_count = lease.officer.send(Server.timeline.appointments_of(owner_id)).size
-  Seen.of(Representation { owner_id, change_count })
-}
-
-pub fn ruth(capacity: Capacity = :guardian) -> Representative {
-  Representative { name: "Ruth Elk", capacity }
-}
-
-pub fn represent(lease: Proposal, name: Str, by: Representative?, date: Str) {
-  (seen, from) = (representation_of(lease, name), day(date))
-  lease.officer.send(match by {
-    some(named) => Server.representatives.appoint(seen, named, from)
-    none => Server.representatives.end(seen, from)
-  })
-}
 
 test "an officer names, replaces and ends a representative, and the card keeps each change"
     with test_tabs {

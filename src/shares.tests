@@ -2,12 +2,12 @@ import tasks
 import test_tabs { BrowserTab, css, role }
 import server/scenarios
 import ../share/fraction { fraction }
-import ./account { signed_in }
-import ./leases { propose_grazing, propose_on }
+import ./helpers {
+  add_tract, answer, bar_pieces, holding_of, invited, outlook, propose_grazing, propose_on, roster,
+  signed_in,
+}
 import ./main { play }
-import ./people { invited }
-import ./standings { answer, bar_pieces, outlook }
-import ./tracts { add_tract, holding_of, roster }
+import ./tracts
 
 with scenarios
 

@@ -2,45 +2,18 @@ import calls { Seen }
 import test_tabs { BrowserTab, css }
 import server/scenarios
 import ../share/fraction { fraction }
-import ./account { signed_in }
-import ./closing { close_as }
+import ./closing
+import ./helpers {
+  answer, by_phone, close_as, day, grazing, invited, lease_among, mailed, on_paper, open_lease,
+  page_of, progress, Proposal, record, sign, standing,
+}
 import ./history { Outcome, Report }
-import ./leases { grazing, day, Proposal, propose_on }
+import ./leases
 import ./main { play }
 import ./outreach { Paper, SignedForm }
-import ./people { invited }
-import ./standings { answer, open_lease, outlook, page_of, sign, standing }
-import ./tracts { add_tract }
 import ./timeline
 
 with scenarios
-
-// It needs more than 1/2, and was issued on 1 November.
-pub fn lease_among(held: [(Str, Str)]) -> Proposal {
-  officer = signed_in("admin")
-  propose_on(officer, add_tract(officer, "Creek", held))
-}
-
-pub fn by_phone(lease: Proposal, name: Str, outcome: Outcome, date: Str = "2026-12-01") {
-  report = Report { outcome, method: :phone, day: day(date), note: "A note" }
-  standings.record(lease, name, report)
-}
-
-pub fn on_paper(
-  lease: Proposal,
-  name: Str,
-  date: Str = "2026-12-01",
-  filed_in: Place = "Drawer 4",
-) {
-  standings.record_signed(lease, name, mailed(date), filed_in: filed_in)
-}
-
-pub fn mailed(date: Str) -> Report { Report { outcome: :agrees, method: :mail, day: day(date) } }
-
-// Gives the signed share, and then the outlook.
-pub fn progress(lease: Proposal) -> Text {
-  "{page_of(lease).summary.tally.signed} signed, {outlook(lease)}"
-}
 
 fn addressees(lease: Proposal) -> List<Text> {
   lease.officer.open_tab("/leases/{lease.id}/forms").texts(css(".addressee"))
@@ -317,7 +290,7 @@ test "whatever is chosen in “Record” before and after a date is entered, tha
     tab.click("Save")
     expect lease.officer.send(Server.timeline.of_lease(lease.id))[0].event is :reported(_, saved)
       and "{saved.day}" == entered
-      and saved.follow_up == leases.day("2027-04-01")
+      and saved.follow_up == day("2027-04-01")
   })
 }
 
@@ -329,10 +302,10 @@ test "a withdrawal that arrives after a later yes goes in by a void, a decline a
     by_phone(lease, "Dee", :agrees, "2026-12-10")
     expect by_phone(lease, "Dee", :withdraws, "2026-12-05") fails e
       and e.message.contains("later answer")
-    standings.record(lease, "Dee", Report {
+    record(lease, "Dee", Report {
       outcome: :mistake,
       method: :mail,
-      day: leases.day("2027-03-01"),
+      day: day("2027-03-01"),
       note: "Her withdrawal came late.",
     })
 

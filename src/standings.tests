@@ -2,52 +2,17 @@ import calls { Seen }
 import tasks
 import test_tabs { BrowserTab, css }
 import server/scenarios { becomes_true, kill, start }
-import ./account { signed_in }
-import ./history { Outcome, report }
-import ./leases { grazing, Proposal, propose_grazing, propose_on }
+import ./helpers {
+  add_tract, answer, bar_pieces, day, grazing, invited, open_lease, outlook, page_of, Proposal,
+  propose_grazing, propose_on, report, sign, signed_in, standing,
+}
+import ./history { Outcome }
+import ./leases
 import ./main { play }
 import ./outreach { SignedForm }
 import ./pasting
-import ./people { invited }
-import ./texts { Place }
-import ./tracts { add_tract }
 
 with scenarios
-
-pub fn page_of(proposal: Proposal) -> LeasePage {
-  proposal.officer.send(Server.standings.one(proposal.id))
-}
-
-pub fn standing(proposal: Proposal, name: Str) -> Standing {
-  page_of(proposal).owners.first_where(it => it.holding.name == name) else panic("they're an owner")
-}
-
-pub fn record(proposal: Proposal, name: Str, made: Report) {
-  proposal.officer.send(
-    Server.outreach.record(Seen.of(standing(proposal, name).question), made, :unsigned)
-  )
-}
-
-pub fn answer(proposal: Proposal, outcome: Outcome, names: [Str]) {
-  for name in names { record(proposal, name, report(outcome)) }
-}
-
-pub fn record_signed(proposal: Proposal, name: Str, made: Report, filed_in: Place = "Drawer 4") {
-  owner = standing(proposal, name)
-  form = SignedForm { filed_in, signer_changes: owner.entitled.change_count }
-  proposal.officer.send(Server.outreach.record(Seen.of(owner.question), made, :signed(form)))
-}
-
-pub fn sign(proposal: Proposal, names: [Str]) {
-  for name in names { record_signed(proposal, name, report(:agrees)) }
-}
-
-// Gives the consenting share, the verdict and the fewest owners needed.
-pub fn outlook(proposal: Proposal) -> Text {
-  page = page_of(proposal)
-  needed = page.owners.filter(it => it.is_needed).map(it => it.holding.name)
-  "{page.summary.tally.consenting} {page.summary.tally.verdict.name} {needed.join(" ")}".trim()
-}
 
 test "the outlook follows each answer" {
   play(() => {
@@ -84,9 +49,7 @@ test "a change of terms sets every answer aside, and changing them back restores
 test "an answer to one lease says nothing about another on the same tract" {
   play(() => {
     first = propose_grazing()
-    id = first.officer.send(
-      Server.leases.propose(first.tract_id, grazing(), leases.day("2027-02-01"))
-    )
+    id = first.officer.send(Server.leases.propose(first.tract_id, grazing(), day("2027-02-01")))
     answer(first, :agrees, ["Ada", "Dee"])
     expect outlook(Proposal { ..first, id }) == "0 within_reach Ada Dee"
   })
@@ -128,7 +91,7 @@ test "the figures can be read when the tract's denominator is as long as it may 
   play(() => {
     officer = signed_in("admin")
     tract_id = add_tract(officer, "Creek", [("Ada", "1/{"9".repeat(100)}")])
-    id = officer.send(Server.leases.propose(tract_id, grazing(), leases.day("2027-02-01")))
+    id = officer.send(Server.leases.propose(tract_id, grazing(), day("2027-02-01")))
     lease = Proposal { officer, tract_id, id }
     answer(lease, :agrees, ["Ada"])
     expect "{page_of(lease).summary.tally.shortfall}" == "{"9".repeat(99)}7/1{"9".repeat(99)}8"
@@ -136,18 +99,6 @@ test "the figures can be read when the tract's denominator is as long as it may 
 }
 
 // ## Through the page
-
-pub fn open_lease(proposal: Proposal) -> BrowserTab {
-  proposal.officer.open_tab("/leases/{proposal.id}")
-}
-
-// What each piece of the screen's one bar stands for, from left to right.
-pub fn bar_pieces(tab: BrowserTab) -> List<Text> {
-  List.filled_by(
-    tab.count(css(".piece")),
-    i => tab.attribute(css(".piece:nth-child({i + 1})"), "data-tip") else "",
-  )
-}
 
 test "a lease's screen and its card show the shares on each side" with test_tabs {
   play(() => {

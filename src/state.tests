@@ -2,9 +2,9 @@
 // would notice if a rule were weakened or removed.
 import system
 import ../share/fraction { fraction }
-import ./history { Outcome, report }
+import ./helpers { day, grazing, report }
+import ./history { Outcome }
 import ./lease { Closing, Version }
-import ./leases { day, grazing }
 import ./ownership { owned_by }
 import ./signing { Capacity, Representative, Signature }
 

@@ -1,18 +1,15 @@
 import calls { Edit, Seen }
 import test_tabs { BrowserTab, css }
 import server/scenarios { kill, start, TestClient }
-import ./account { authors, become, signed_in }
-import ./closing { close_as }
-import ./history { Report, report }
-import ./leases { carried_by, grazing, Proposal, propose_grazing, propose_on }
+import ./closing
+import ./helpers {
+  add_tract, answer, authors, become, carried_by, close_as, edit_card, edit_tract, grazing,
+  holding_of, invited, open_lease, outlook, page_of, Proposal, propose_grazing, propose_on, report,
+  represent, ruth, sign, signed_in, standing,
+}
+import ./history { Report }
 import ./main { play }
 import ./outreach
-import ./owners { Card }
-import ./people { invited }
-import ./representatives { represent, ruth }
-import ./standings { answer, open_lease, outlook, page_of, sign, standing }
-import ./state { Parcel }
-import ./tracts { add_tract, holding_of }
 import ./records
 
 test "a lease's history says who recorded what, and what has been set aside"
@@ -42,13 +39,6 @@ const issued = "Version 1 of the terms was issued"
 
 fn open_history(lease: Proposal) -> BrowserTab {
   lease.officer.open_tab("/leases/{lease.id}?tab=history")
-}
-
-pub fn edit_card(client: TestClient, id: Str, make_edit: fn(edit Card)) {
-  was = client.send(Server.owners.one(id))
-  var now = copy was
-  make_edit(edit now)
-  _ = client.send(Server.owners.update(id, Edit.of(was, now)))
 }
 
 test "a consent keeps the name that it was given under, and the rename is shown"
@@ -158,13 +148,6 @@ fn check_names(steps: [Step]) {
 
 fn Told.line(self, names: [Text]) -> Text {
   if @is_report { "{@text}, now {names[@owner]}" } else { @text }
-}
-
-pub fn edit_tract(client: TestClient, id: Str, make_edit: fn(edit Parcel)) {
-  was = client.send(Server.tracts.one(id)).parcel
-  var now = copy was
-  make_edit(edit now)
-  _ = client.send(Server.tracts.update(id, Edit.of(was, now)))
 }
 
 test "a change to a tract's description shows in the history of each of its leases"

@@ -1,27 +1,9 @@
 import test_tabs { css }
 import server/scenarios { TestClient }
-import ../share/fraction { fraction }
-import ./account { signed_in }
+import ./helpers { add_tract, signed_in }
 import ./main { play }
-import ./shares
 
 with scenarios
-
-// Takes pairs of an owner's name and their share, and returns the tract's id.
-pub fn add_tract(officer: TestClient, name: Str, held: [(Str, Str)]) -> Text {
-  id = officer.send(Server.tracts.add(Parcel { name }))
-  for (owner, share) in held { officer.send(Server.shares.add(id, owner, fraction(share))) }
-  id
-}
-
-pub fn holding_of(client: TestClient, tract_id: Str, name: Str) -> Holding {
-  client.send(Server.tracts.one(tract_id)).holdings.first_where(it => it.name == name)
-    else panic("they have a share")
-}
-
-pub fn roster(client: TestClient, tract_id: Str) -> List<Text> {
-  client.send(Server.tracts.one(tract_id)).holdings.map(it => "{it.name} {it.share}")
-}
 
 test "two tracts can't have one name, and one with owners can't be deleted" {
   play(() => {

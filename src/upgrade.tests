@@ -3,18 +3,19 @@ import calls { Edit, Seen }
 import test_tabs { css }
 import server/scenarios { anonymous, checkpoint }
 import ../share/fraction { fraction }
-import ./account { authors, become, mailed_code, signed_in }
-import ./closing { close_as }
-import ./leases { Proposal }
+import ./closing
+import ./helpers {
+  add_tract, authors, become, close_as, holding_of, mailed_code, on_paper, open_lease, page_of,
+  progress, Proposal, roster, signed_in,
+}
 import ./main { play_on }
 import ./owners { Card }
 import ./pasting
 import ./shares
-import ./signing { on_paper, progress }
-import ./standings { open_lease, page_of }
+import ./standings
 import ./state { Contact, Parcel }
 import ./reset
-import ./tracts { add_tract, holding_of, roster }
+import ./tracts
 import ./texts { Name }
 
 // The last release without signatures wrote this. Dee holds 2/3 of its one tract and Ben 1/3. She
