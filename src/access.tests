@@ -6,7 +6,7 @@ import server/two_worlds
 import ../share/fraction { fraction, Share }
 import ./closing { Revision }
 import ./helpers {
-  add_tract, close_as, day, grazing, holding_of, invited, mailed_code, page_of, Proposal, report,
+  add_tract, close_as, day, grazing, holding_of, invited, mailed_code, Proposal, reopen, report,
   sign, signed_in, standing,
 }
 import ./history { Outcome, Report }
@@ -212,5 +212,5 @@ fn work_on_a_lease(officer: TestClient, caller: TestClient, name: Str) {
   }
 
   close_as(proposal, :dropped)
-  officer.send(Server.closing.reopen(Seen.of(page_of(proposal).revision)))
+  reopen(proposal)
 }

@@ -5,7 +5,7 @@ import server/scenarios { becomes_true }
 import ../share/fraction { fraction }
 import ./helpers {
   add_tract, answer, close_as, day, grazing, holding_of, invited, open_lease, outlook, page_of,
-  Proposal, propose_grazing, propose_on, report, sign, signed_in,
+  Proposal, propose_grazing, propose_on, reopen, report, sign, signed_in, take_off,
 }
 import ./leases
 import ./main { play }
@@ -27,8 +27,7 @@ test "a closed lease keeps its figures and takes no changes, until it's reopened
     expect answer(proposal, :withdraws, ["Ada"]) fails e and e.message.contains("has been closed")
     expect proposal.revise(grazing("$1")) fails e and e.message.contains("has been closed")
 
-    ada = holding_of(proposal.officer, proposal.tract_id, "Ada")
-    proposal.officer.send(Server.shares.remove(proposal.tract_id, Seen.of(ada)))
+    take_off(proposal, "Ada")
     expect outlook(proposal) == "7/12 met"
     tab.click("Reopen")
     tab.click("Reopen it")
@@ -170,11 +169,10 @@ test "a change that leaves a lease's figures alone doesn't stop a decision" {
 test "outreach staff can't close or reopen a lease" {
   play(() => {
     (proposal, (ray, _)) = (propose_grazing(), invited("ray"))
-    expect close_as(Proposal { ..proposal, officer: ray }, :dropped) fails e
-      and e.kind is :forbidden
+    as_ray = Proposal { ..proposal, officer: ray }
+    expect close_as(as_ray, :dropped) fails e and e.kind is :forbidden
     close_as(proposal, :dropped)
-    expect ray.send(Server.closing.reopen(Seen.of(page_of(proposal).revision))) fails e
-      and e.kind is :forbidden
+    expect reopen(as_ray) fails e and e.kind is :forbidden
   })
 }
 

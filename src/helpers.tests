@@ -90,14 +90,16 @@ pub fn edit_tract(client: TestClient, id: Str, make_edit: fn(edit Parcel)) {
   was = client.send(Server.tracts.one(id)).parcel
   var now = copy was
   make_edit(edit now)
-  _ = client.send(Server.tracts.update(id, Edit.of(was, now)))
+  saved = client.send(Server.tracts.update(id, Edit.of(was, now)))
+  expect saved == now
 }
 
 pub fn edit_card(client: TestClient, id: Str, make_edit: fn(edit Card)) {
   was = client.send(Server.owners.one(id))
   var now = copy was
   make_edit(edit now)
-  _ = client.send(Server.owners.update(id, Edit.of(was, now)))
+  saved = client.send(Server.owners.update(id, Edit.of(was, now)))
+  expect saved == now
 }
 
 // ## Proposing a lease
@@ -198,9 +200,18 @@ pub fn close_as(proposal: Proposal, ending: Ending) {
   proposal.officer.send(Server.closing.close(Seen.of(page_of(proposal).revision), ending))
 }
 
+pub fn reopen(lease: Proposal) {
+  lease.officer.send(Server.closing.reopen(Seen.of(page_of(lease).revision)))
+}
+
 pub fn take_off(lease: Proposal, name: Str) {
   held = holding_of(lease.officer, lease.tract_id, name)
   lease.officer.send(Server.shares.remove(lease.tract_id, Seen.of(held)))
+}
+
+pub fn pass_to_heirs(lease: Proposal, name: Str, heirs: List<Name>) {
+  held = holding_of(lease.officer, lease.tract_id, name)
+  lease.officer.send(Server.shares.pass_on(lease.tract_id, Seen.of(held), heirs))
 }
 
 pub fn ruth(capacity: Capacity = :guardian) -> Representative {

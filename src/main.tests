@@ -5,8 +5,10 @@ import ./helpers { signed_in }  // so that stet eval has it
 // Starts the server and runs a scene. Put any settings that the server needs here, as in "LIMIT=5".
 pub fn play(scene: fn()) { play_on([], scene) }
 
-// The disk starts with these files.
-pub fn play_on(files: [(Str, [u8])], scene: fn()) {
+// The data folder starts with these files.
+pub fn play_on(folder: [(Str, [u8])], scene: fn()) {
+  paths = folder.map(((name, _)) => "data/{name}")
+  files = List.filled_by(folder.size, i => (paths[i][..], folder[i].1[..]))
   settings: [Str] = [
     "ADMIN_EMAIL=admin@example.com",
     "ADMIN_PASSWORD=a-password",

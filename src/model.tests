@@ -5,9 +5,9 @@ import random
 import time
 import server/scenarios { kill, start, wait }
 import ../share/fraction { Fraction, fraction }
-import ./closing
 import ./helpers {
-  add_tract, close_as, grazing, holding_of, page_of, Proposal, ruth, signed_in, take_off,
+  add_tract, close_as, grazing, holding_of, page_of, pass_to_heirs, Proposal, reopen, ruth,
+  signed_in, take_off,
 }
 import ./history { Outcome, Report }
 import ./lease { Ending }
@@ -182,7 +182,6 @@ fn set_share(office: Office, edit model: Model, person: Person, parts: Int) {
 
 fn take_step(edit office: Office, edit model: Model, step: Step) {
   lease = office.lease
-  Proposal { officer, tract_id, .. } = lease
   is_open = model.closed is none
   match step {
     :record(person, conversation) => for said in conversation {
@@ -190,15 +189,12 @@ fn take_step(edit office: Office, edit model: Model, step: Step) {
     }
     :set_share(person, twelfths) => set_share(office, edit model, person, twelfths * twelfth)
     :take_off(person) => if model.held[person] > 0 {
-      officer.send(
-        Server.shares.remove(tract_id, Seen.of(holding_of(officer, tract_id, names[person])))
-      )
+      take_off(lease, names[person])
       model.held[person] = 0
     }
     :pass_to_the_others(person) => if model.held[person] > 0 {
       heirs = [(person + 1) % 3, (person + 2) % 3]
-      seen = Seen.of(holding_of(officer, tract_id, names[person]))
-      officer.send(Server.shares.pass_on(tract_id, seen, heirs.map(heir => Name(names[heir]))))
+      pass_to_heirs(lease, names[person], heirs.map(heir => Name(names[heir])))
       for heir in heirs { model.held[heir] += model.held[person] / 2 }
       model.held[person] = 0
     }
@@ -218,8 +214,7 @@ fn take_step(edit office: Office, edit model: Model, step: Step) {
       if may_close { model.closed = (ending, model.held) }
     }
     :reopen => {
-      seen = Seen.of(page_of(lease).revision)
-      expect is_accepted(() => officer.send(Server.closing.reopen(seen))) != is_open
+      expect is_accepted(() => reopen(lease)) != is_open
       model.closed = none
     }
     :crash => {

@@ -1,10 +1,9 @@
 import test_tabs { BrowserTab, css }
 import server/scenarios { anonymous, becomes_true, wait }
 import ../share/fraction { fraction }
-import ./closing
 import ./helpers {
   answer, carried_by, close_as, day, figures, grazing, holding_of, invited, open_lease, outlook,
-  page_of, Proposal, propose_grazing, record, report, standing, take_off,
+  page_of, Proposal, propose_grazing, record, reopen, report, standing, take_off,
 }
 import ./history { Outcome }
 import ./main { play }
@@ -124,8 +123,7 @@ test "nothing is recorded by a visitor, or for someone who is off the tract" {
     question = asked(lease, "Ada")
     expect anonymous().send(Server.outreach.record(question, report(:agrees))) fails e
       and e.kind is :signed_out
-    ada = holding_of(lease.officer, lease.tract_id, "Ada")
-    lease.officer.send(Server.shares.remove(lease.tract_id, Seen.of(ada)))
+    take_off(lease, "Ada")
     expect attempt(lease, question, report(:agrees)) == "That owner has no share of this tract now."
   })
 }
@@ -149,7 +147,7 @@ test "a dropped lease takes a withdrawal and nothing else, and reopening doesn't
     expect attempt(as_ray, dee, last_years(:withdraws, "2026-12-10")) == "saved"
     expect page_of(lease).summary.ending == :dropped and figures(lease) == "0 1/3 2/3 0"
 
-    lease.officer.send(Server.closing.reopen(Seen.of(page_of(lease).revision)))
+    reopen(lease)
     expect outlook(lease) == "0 out_of_reach"
     expect close_as(lease, :approved) fails e and e.message.contains("threshold isn't met")
   })

@@ -4,8 +4,8 @@ import server/scenarios
 import ../share/fraction { fraction }
 import ../share/spelling { Strokes, written }
 import ./helpers {
-  add_tract, answer, close_as, day, grazing, holding_of, invited, lease_among, open_lease, Proposal,
-  propose_grazing, propose_on, represent, roster, ruth, signed_in,
+  add_tract, answer, close_as, day, edit_card, grazing, holding_of, invited, lease_among,
+  open_lease, Proposal, propose_grazing, propose_on, represent, roster, ruth, signed_in, take_off,
 }
 import ./lease { Terms }
 import ./leases
@@ -66,9 +66,7 @@ test "outreach staff correct contact details, but not a name" with test_tabs {
   play(() => {
     (id, (ray, _)) =
       (signed_in("admin").send(Server.owners.add(Card { name: "Ada" })), invited("ray"))
-    expect ray.send(
-      Server.owners.update(id, Edit.of(Card { name: "Ada" }, Card { name: "Ray" }))
-    ) fails e and e.kind is :forbidden
+    expect edit_card(ray, id, card => { card.name = "Ray" }) fails e and e.kind is :forbidden
     tab = ray.open_tab("/owners/{id}")
     tab.click("Edit card")
     tab.type("Phone", "555-0199")
@@ -103,7 +101,7 @@ test "a card stays while a tract, a history or a closed lease has its owner" {
       if name == "Cal" { close_as(lease, :dropped) }
       expect officer.send(Server.owners.remove(holding.owner_id)) fails e
         and e.message.contains("has to stay")
-      officer.send(Server.shares.remove(lease.tract_id, Seen.of(holding)))
+      take_off(lease, name)
       expect (officer.send(Server.owners.remove(holding.owner_id)) fails _) == (name != "Ben")
     }
   })
@@ -135,9 +133,8 @@ test "names that look alike mean one owner or one tract, wherever they're entere
     for i, again in spellings {
       other = add_tract(officer, "Tract {i}", [(again, "1/4"), ("Ada ONeil", "1/4")])
       cousin = holding_of(officer, other, "Ada ONeil")
-      renaming = Edit.of(Card { name: "Ada ONeil" }, Card { name: again })
       expect officer.send(Server.owners.add(Card { name: again })) fails _
-      expect officer.send(Server.owners.update(cousin.owner_id, renaming)) fails _
+      expect edit_card(officer, cousin.owner_id, card => { card.name = again }) fails _
       expect officer.send(Server.pasting.add_all(other, "{again}, 1/4")) fails _
       expect officer.send(Server.tracts.add(state.Parcel { name: again })) fails _
       officer.send(Server.shares.pass_on(other, Seen.of(cousin), [again]))
@@ -226,8 +223,7 @@ test "no other way of writing a name makes a second card or tract" (strokes: Str
     officer.send(Server.shares.pass_on(inherited, Seen.of(ada), [again]))
     for id in [added, pasted, inherited] { expect roster(officer, id) == ["{first} 1/2"] }
 
-    renaming = Edit.of(Card { name: "Ada" }, Card { name: again })
-    expect officer.send(Server.owners.update(ada.owner_id, renaming)) fails _
+    expect edit_card(officer, ada.owner_id, card => { card.name = again }) fails _
     expect officer.send(Server.owners.list()).size == 2
   })
 }

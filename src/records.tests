@@ -1,16 +1,13 @@
 import calls { Edit, Seen }
 import test_tabs { BrowserTab, css }
 import server/scenarios { anonymous, kill, start, wait }
-import ./closing
 import ./helpers {
-  by_phone, close_as, edit_card, edit_tract, holding_of, invited, lease_among, on_paper, page_of,
-  progress, Proposal, represent, ruth,
+  by_phone, close_as, edit_card, edit_tract, holding_of, invited, lease_among, on_paper,
+  pass_to_heirs, progress, Proposal, reopen, represent, ruth,
 }
 import ./lease { Ending }
 import ./main { play }
-import ./shares
 import ./state { Contact }
-import ./texts { Name }
 
 with scenarios, test_tabs
 
@@ -21,11 +18,6 @@ fn open_record(lease: Proposal) -> BrowserTab {
 // Each line of one of the record's lists: a name, the notes under it, and a share.
 fn lines(tab: BrowserTab, list: Str) -> List<Text> {
   tab.texts(css(".{list} li")).map(line => line.words().list().join(" "))
-}
-
-fn pass_on(lease: Proposal, name: Str, heirs: List<Name>) {
-  held = holding_of(lease.officer, lease.tract_id, name)
-  lease.officer.send(Server.shares.pass_on(lease.tract_id, Seen.of(held), heirs))
 }
 
 test "a signature follows its owner's share, and the record says what they held before" {
@@ -45,8 +37,8 @@ test "a signature follows its owner's share, and the record says what they held 
     ]
     expect lines(tab, "other-owners") == ["Ada Declined 2/3"]
 
-    pass_on(lease, "Ada", ["Ben"])
-    pass_on(lease, "Eve", ["Fay", "Gus"])
+    pass_to_heirs(lease, "Ada", ["Ben"])
+    pass_to_heirs(lease, "Eve", ["Fay", "Gus"])
     expect progress(lease) == "3/4 signed, 3/4 met"
     tab.reload()
     expect lines(tab, "signed-owners") == [
@@ -104,7 +96,7 @@ test "an approved record reads the same whatever else changes, until the lease i
     edit_card(officer, ada, card => { card.name = "Ada Martin" })
     represent(lease, "Ada Martin", ruth(:executor), "2026-12-20")
     edit_tract(officer, lease.tract_id, parcel => { parcel.location = "NW 1/4 Sec 14" })
-    pass_on(lease, "Ada Martin", ["Cal"])
+    pass_to_heirs(lease, "Ada Martin", ["Cal"])
     edit_card(officer, holding_of(officer, lease.tract_id, "Ben").owner_id, card => {
       card.name = "Benny"
     })
@@ -114,7 +106,7 @@ test "an approved record reads the same whatever else changes, until the lease i
     expect open_record(lease).texts(css(".record")) == [approved]
     expect anonymous().send(Server.records.of_lease(lease.id)) fails e and e.kind is :signed_out
 
-    officer.send(Server.closing.reopen(Seen.of(page_of(lease).revision)))
+    reopen(lease)
     reopened = open_record(lease)
     expect reopened.is_visible("Draft") and reopened.is_visible("Creek · NW 1/4 Sec 14")
     expect lines(reopened, "signed-owners") == ["Total signed 0"]

@@ -3,14 +3,12 @@ import tasks
 import test_tabs { css }
 import server/scenarios { becomes_true, kill, start }
 import ./helpers {
-  by_phone, day, holding_of, invited, lease_among, mailed, on_paper, open_lease, progress, Proposal,
-  propose_on, represent, representation_of, ruth, standing,
+  by_phone, day, edit_card, holding_of, invited, lease_among, mailed, on_paper, open_lease,
+  progress, Proposal, propose_on, represent, representation_of, ruth, standing,
 }
 import ./main { play }
 import ./outreach { SignedForm }
-import ./owners { Card }
 import ./signing { Capacity, Signer }
-import ./state { Contact }
 
 with scenarios
 
@@ -41,9 +39,11 @@ test "an officer names, replaces and ends a representative, and the card keeps e
     tab.click("Save")
     expect tab.is_visible("They have none, so only Cal Elk can sign.")
 
-    was = Card { name: "Cal Elk" }
-    now = Card { name: "Cal Martin", contact: Contact { phone: "555-0199" } }
-    _ = pat.send(Server.owners.update(id, Edit.of(was, now)))
+    edit_card(pat, id, card => {
+      card.name = "Cal Martin"
+      card.contact.phone = "555-0199"
+    })
+
     kill()
     start([])
     card = invited("ray").0.open_tab("/owners/{id}")
@@ -121,10 +121,8 @@ test "only a guardian signs while there is one, and that signature outlasts the 
 test "a form is addressed to the signer, and the spreadsheet has who signed" with test_tabs {
   play(() => {
     lease = cal_and_ben()
-    was = Card { name: "Cal Elk" }
-    now = Card { ..was, contact: Contact { address: "12 Creek Road, Kyle" } }
     id = standing(lease, "Cal Elk").holding.owner_id
-    _ = lease.officer.send(Server.owners.update(id, Edit.of(was, now)))
+    edit_card(lease.officer, id, card => { card.contact.address = "12 Creek Road, Kyle" })
     represent(lease, "Cal Elk", ruth(), "2026-12-01")
     tab = lease.officer.open_tab("/leases/{lease.id}/forms")
     expect tab.texts(css("address div"))

@@ -2,10 +2,9 @@ import calls { Seen }
 import test_tabs { BrowserTab, css }
 import server/scenarios
 import ../share/fraction { fraction }
-import ./closing
 import ./helpers {
   answer, by_phone, close_as, day, grazing, invited, lease_among, mailed, on_paper, open_lease,
-  page_of, progress, Proposal, record, sign, standing,
+  progress, Proposal, record, reopen, sign, standing,
 }
 import ./history { Outcome, Report }
 import ./leases
@@ -191,7 +190,7 @@ test "a void, new terms or a withdrawal ends a signature, and nothing revives it
     tab.click("Record a withdrawal from Grazing on Creek")
     tab.click("Save the withdrawal")
     expect progress(lease) == "0 signed, 0 out_of_reach"
-    lease.officer.send(Server.closing.reopen(Seen.of(page_of(lease).revision)))
+    reopen(lease)
     expect progress(lease) == "0 signed, 0 out_of_reach"
   })
 }

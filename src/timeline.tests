@@ -4,8 +4,8 @@ import server/scenarios { kill, start, TestClient }
 import ./closing
 import ./helpers {
   add_tract, answer, authors, become, carried_by, close_as, edit_card, edit_tract, grazing,
-  holding_of, invited, open_lease, outlook, page_of, Proposal, propose_grazing, propose_on, report,
-  represent, ruth, sign, signed_in, standing,
+  holding_of, invited, open_lease, outlook, page_of, Proposal, propose_grazing, propose_on, reopen,
+  report, represent, ruth, sign, signed_in, standing,
 }
 import ./history { Report }
 import ./main { play }
@@ -225,7 +225,7 @@ test "what was recorded or approved keeps the name that its author had then"
     expect officer.send(Server.records.of_lease(lease.id)) == record
     expect record?.approver?.name == "Land officer"
 
-    officer.send(Server.closing.reopen(Seen.of(page_of(lease).revision)))
+    reopen(lease)
     close_as(lease, :approved)
     expect officer.send(Server.records.of_lease(lease.id))?.approver?.name == "Mary Martin"
   })

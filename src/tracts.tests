@@ -1,6 +1,6 @@
 import test_tabs { css }
 import server/scenarios { TestClient }
-import ./helpers { add_tract, signed_in }
+import ./helpers { add_tract, edit_tract, signed_in }
 import ./main { play }
 
 with scenarios
@@ -10,8 +10,7 @@ test "two tracts can't have one name, and one with owners can't be deleted" {
     officer = signed_in("admin")
     (creek, butte) =
       (add_tract(officer, "Creek", [("Ada", "1/2")]), add_tract(officer, "Butte", []))
-    renaming = Edit.of(Parcel { name: "Butte" }, Parcel { name: "creek" })
-    expect officer.send(Server.tracts.update(butte, renaming)) fails e
+    expect edit_tract(officer, butte, parcel => { parcel.name = "creek" }) fails e
       and e.message == "Another tract has that name."
     expect officer.send(Server.tracts.remove(creek)) fails e and e.message.contains("has owners")
     officer.send(Server.tracts.remove(butte))

@@ -3,35 +3,26 @@ import calls { Edit, Seen }
 import test_tabs { css }
 import server/scenarios { anonymous, checkpoint }
 import ../share/fraction { fraction }
-import ./closing
 import ./helpers {
-  add_tract, authors, become, close_as, holding_of, mailed_code, on_paper, open_lease, page_of,
-  progress, Proposal, roster, signed_in,
+  add_tract, authors, become, close_as, edit_card, edit_tract, holding_of, mailed_code, on_paper,
+  open_lease, progress, Proposal, reopen, roster, signed_in,
 }
 import ./main { play_on }
 import ./owners { Card }
 import ./pasting
 import ./shares
 import ./standings
-import ./state { Contact, Parcel }
 import ./reset
 import ./tracts
 import ./texts { Name }
 
 // The last release without signatures wrote this. Dee holds 2/3 of its one tract and Ben 1/3. She
 // agreed by mail to two leases, and the first was approved.
-const first_log: [u8] = embed "../test/before_signatures/state.0"
-const second_log: [u8] = embed "../test/before_signatures/state.1"
-const log_end: [u8] = embed "../test/before_signatures/state.end"
+const before_signatures = embed "../test/before_signatures/"
 
 test "earlier consents are unsigned, and an earlier approval stands but has no record"
     with scenarios, test_tabs {
-  files: [(Str, [u8])] = [
-    ("data/state.0", first_log),
-    ("data/state.1", second_log),
-    ("data/state.end", log_end),
-  ]
-  play_on(files, () => {
+  play_on(before_signatures, () => {
     officer = signed_in("admin")
     [second, first] = officer.send(Server.standings.list(none))
         .map(it => Proposal { officer, tract_id: it.tract_id, id: it.id })
@@ -48,7 +39,7 @@ test "earlier consents are unsigned, and an earlier approval stands but has no r
     expect progress(second) == "0 signed, 2/3 awaiting_signatures Dee"
     expect open_lease(second).texts(css(".verdict")) == ["Awaiting signatures"]
 
-    officer.send(Server.closing.reopen(Seen.of(page_of(first).revision)))
+    reopen(first)
     expect progress(first) == "0 signed, 2/3 awaiting_signatures Dee"
     expect close_as(first, :approved) fails e and e.message.contains("isn't met")
     on_paper(first, "Dee")
@@ -72,13 +63,8 @@ test "earlier consents are unsigned, and an earlier approval stands but has no r
 // cards for "Ann La  Pointe" and "Ann LaPointe", and tracts called "Ma'iingan" and "Maꞌiingan".
 const before_spacing = embed "../test/before_spacing/"
 
-fn play_among_namesakes(scene: fn()) {
-  paths = before_spacing.map(((name, _)) => "data/{name}")
-  play_on(List.filled_by(paths.size, i => (paths[i][..], before_spacing[i].1[..])), scene)
-}
-
 test "saved names that now match keep their shares and answers, and can be edited" with scenarios {
-  play_among_namesakes(() => {
+  play_on(before_spacing, () => {
     officer = signed_in("admin")
     [lease] = officer.send(Server.standings.list(none)) else panic("there's one lease")
     standings = officer.send(Server.standings.one(lease.id)).owners
@@ -86,32 +72,25 @@ test "saved names that now match keep their shares and answers, and can be edite
       == ["J. R. Elk 2/3 awaiting_signature", "J.R. Elk 1/3 declines"]
 
     for owner in officer.send(Server.owners.list()) {
-      now = Card { ..owner.card, contact: Contact { phone: "555-0101" } }
-      expect officer.send(Server.owners.update(owner.id, Edit.of(owner.card, now))) == now
+      edit_card(officer, owner.id, card => { card.contact.phone = "555-0101" })
     }
 
     for tract in officer.send(Server.tracts.list()) {
-      now = Parcel { ..tract.parcel, location: "Sec. 14" }
-      expect officer.send(Server.tracts.update(tract.id, Edit.of(tract.parcel, now))) == now
+      edit_tract(officer, tract.id, parcel => { parcel.location = "Sec. 14" })
     }
 
     // A third spelling isn't free for either of them to take, but a different name is.
     for owner in standings {
-      id = owner.holding.owner_id
-      was = officer.send(Server.owners.one(id))
-      expect officer.send(Server.owners.update(id, Edit.of(was, Card { name: "J.R.Elk" }))) fails e
+      expect edit_card(officer, owner.holding.owner_id, card => { card.name = "J.R.Elk" }) fails e
         and e.message.contains("already in the contact book")
     }
 
     for tract in officer.send(Server.tracts.list()) {
-      renaming = Edit.of(tract.parcel, Parcel { name: "Ma`iingan" })
-      expect officer.send(Server.tracts.update(tract.id, renaming)) fails e
+      expect edit_tract(officer, tract.id, parcel => { parcel.name = "Ma`iingan" }) fails e
         and e.message == "Another tract has that name."
     }
 
-    id = standings[1].holding.owner_id
-    renaming = Edit.of(officer.send(Server.owners.one(id)), Card { name: "J.R. Elk, Jr." })
-    _ = officer.send(Server.owners.update(id, renaming))
+    edit_card(officer, standings[1].holding.owner_id, card => { card.name = "J.R. Elk, Jr." })
     expect roster(officer, add_tract(officer, "Butte", [("J.R.Elk", "1/2")])) == ["J. R. Elk 1/2"]
   })
 }
@@ -133,7 +112,7 @@ fn give_half(officer: scenarios.TestClient, tract_name: Str, name: Name, way: En
 test "of two saved names that match, each means its own card, and a third spelling is refused"
     with scenarios {
   way = each(Entering.all)
-  play_among_namesakes(() => {
+  play_on(before_spacing, () => {
     officer = signed_in("admin")
     for i, owner in officer.send(Server.owners.list()) {
       name = owner.card.name
