@@ -6,8 +6,8 @@ import server/two_worlds
 import ../share/fraction { fraction, Share }
 import ./closing { Revision }
 import ./helpers {
-  add_tract, close_as, day, grazing, holding_of, invited, mailed_code, Proposal, reopen, report,
-  sign, signed_in, standing,
+  add_tract, close_as, day, grazing, holding_of, invited, lease_among, mailed_code, Proposal,
+  propose_on, reopen, report, sign, signed_in, standing,
 }
 import ./history { Outcome, Report }
 import ./leases
@@ -29,7 +29,7 @@ test "each route refuses those who may not use it" with scenarios {
 test "a screen that was open when its account was disabled shows no later answer"
     with scenarios, test_tabs {
   play(() => {
-    (proposal, (lee, lee_id)) = (propose_to(signed_in("admin"), "Ada"), invited("lee", :officer))
+    (proposal, (lee, lee_id)) = (lease_among(only_ada), invited("lee", :officer))
     tab = lee.open_tab("/leases/{proposal.id}")
     expect tab.is_visible("Within reach")
     proposal.officer.send(Server.people.set_disabled(lee_id, true))
@@ -50,7 +50,7 @@ test "nobody outside the office can tell what an owner's contact details are" wi
       () => officer.post_call(Server.owners.add(card_for_ada(1))),
       () => officer.post_call(Server.owners.add(card_for_ada(2))),
     )
-    proposal = propose_to(officer, "Ada")
+    proposal = lease_among(only_ada)
     for outsider in outsiders { try_officers_calls(outsider, proposal, refused_with: 401) }
     expect outsiders.all(outsider => try_recording(outsider, proposal) == 401)
     accept_an_invitation(officer)
@@ -63,7 +63,7 @@ test "nobody outside the office can tell how an owner answered, or whether they 
   is_silence_the_other = each(false, true)
   two_worlds.run(play, worlds => {
     (officer, outsiders) = (signed_in("admin"), [anonymous(), former_officer("lee")])
-    proposal = propose_to(officer, "Ada")
+    proposal = lease_among(only_ada)
     asked = Seen.of(standing(proposal, "Ada").question)
     consent = Report {
       ..report(:agrees, "2027-02-20"),
@@ -97,7 +97,7 @@ test "only officers can tell what a colleague's email address is" with scenarios
   set_time_limit(5m)
   two_worlds.run(play, worlds => {
     (officer, (bo, _)) = (signed_in("admin"), invited("bo"))
-    proposal = propose_to(officer, "Ada")
+    proposal = lease_among(only_ada)
     _ = worlds.secretly_either(
       owner: officer,
       outsiders: [bo, anonymous()],
@@ -127,12 +127,8 @@ fn former_officer(name: Str) -> TestClient {
   client
 }
 
-// This owner's answer alone decides whether the threshold is met.
-fn propose_to(officer: TestClient, name: Str) -> Proposal {
-  tract_id = add_tract(officer, name, [(name, "2/3")])
-  id = officer.send(Server.leases.propose(tract_id, grazing(), day("2027-02-01")))
-  Proposal { officer, tract_id, id }
-}
+// Her answer alone decides whether the threshold is met.
+const only_ada: [(Str, Str)] = [("Ada", "2/3")]
 
 // This and the next two send the calls whose arguments two_worlds can't make up.
 fn accept_an_invitation(officer: TestClient) {
@@ -199,7 +195,7 @@ fn set_up_users(name: Str) -> Customer {
 
 // These are the test's examples of the calls whose arguments it can't make up.
 fn work_on_a_lease(officer: TestClient, caller: TestClient, name: Str) {
-  proposal = propose_to(officer, name)
+  proposal = propose_on(officer, add_tract(officer, name, [(name, "2/3")]))
   var easier = grazing("$20")
   easier.threshold.comparison = :at_least
   for terms in [easier, grazing("$22")] { proposal.revise(terms) }

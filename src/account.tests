@@ -4,8 +4,8 @@ import server/scenarios {
   Checkpoint, TestClient, anonymous, as_user, becomes_true, kill, last_as_reply, start,
 }
 import ./helpers {
-  authors, become, carried_by, close_as, day, grazing, invited, mailed_code, own_name,
-  sign_in_by_form, signed_in,
+  authors, become, close_as, day, dee_and_ben, grazing, invited, lease_among, mailed_code, on_paper,
+  own_name, sign_in_by_form, signed_in,
 }
 import ./leases
 import ./main { play }
@@ -54,7 +54,8 @@ test "a new name shows at once, and is on what's then recorded and approved"
     tab.click("Staff")
     expect tab.has_text(css("main li"), "Mary Elk (admin@example.com)")
 
-    lease = carried_by("Dee")
+    lease = lease_among(dee_and_ben)
+    on_paper(lease, "Dee")
     close_as(lease, :approved)
     tab.visit("/leases/{lease.id}?tab=history")
     expect authors(tab) == ["Mary Elk", "Mary Elk", "Mary Elk"]
@@ -66,7 +67,9 @@ test "a new name shows at once, and is on what's then recorded and approved"
 test "outreach staff correct their name, and keep their address, password and role"
     with scenarios, test_tabs {
   play(() => {
-    (lease, since) = (carried_by("Dee"), scenarios.checkpoint())
+    lease = lease_among(dee_and_ben)
+    on_paper(lease, "Dee")
+    since = scenarios.checkpoint()
     lease.officer.send(Server.people.invite("Rya Walker", "ray@example.com", :outreach))
     anonymous().send(Server.reset.set_password(mailed_code("ray", since), "a-password"))
     (office, tab) = (lease.officer.open_tab("/staff"), open_tab("/account"))
@@ -119,7 +122,8 @@ test "a name that's blank or too long is refused, and any other is kept as typed
 test "the longest name stays on the record, and leaves room for Sign out"
     with scenarios, test_tabs {
   play(() => {
-    lease = carried_by("Dee")
+    lease = lease_among(dee_and_ben)
+    on_paper(lease, "Dee")
     become(lease.officer, "W".repeat(100))
     close_as(lease, :approved)
     tab = lease.officer.open_tab("/leases/{lease.id}/record")

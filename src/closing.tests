@@ -4,10 +4,9 @@ import test_tabs { css }
 import server/scenarios { becomes_true }
 import ../share/fraction { fraction }
 import ./helpers {
-  add_tract, answer, close_as, day, grazing, holding_of, invited, open_lease, outlook, page_of,
-  Proposal, propose_grazing, propose_on, reopen, report, sign, signed_in, take_off,
+  add_tract, answer, close_as, five_owners, grazing, holding_of, invited, lease_among, open_lease,
+  outlook, page_of, Proposal, propose_on, reopen, report, sign, take_off,
 }
-import ./leases
 import ./main { play }
 import ./outreach
 import ./pasting
@@ -17,7 +16,7 @@ with scenarios
 
 test "a closed lease keeps its figures and takes no changes, until it's reopened" with test_tabs {
   play(() => {
-    proposal = propose_grazing()
+    proposal = lease_among(five_owners)
     sign(proposal, ["Ada", "Dee"])
     tab = open_lease(proposal)
     tab.click("Close as approved")
@@ -37,7 +36,7 @@ test "a closed lease keeps its figures and takes no changes, until it's reopened
 
 test "a withdrawal that overtakes the officer's approval stops it" with test_tabs {
   play(() => {
-    proposal = propose_grazing()
+    proposal = lease_among(five_owners)
     sign(proposal, ["Ada", "Dee"])
     tab = open_lease(proposal)
     tab.click("Close as approved")
@@ -51,7 +50,8 @@ test "a withdrawal that overtakes the officer's approval stops it" with test_tab
 
 test "a withdrawal that races with a reopening is saved, whichever comes first" {
   play(() => {
-    (proposal, (ray, _)) = (carried_by_ada(), invited("ray"))
+    (proposal, (ray, _)) = (lease_among([("Ada", "2/3")]), invited("ray"))
+    sign(proposal, ["Ada"])
     close_as(proposal, :dropped)
     page = page_of(proposal)
     withdrawing = Server.outreach.record(Seen.of(page.owners[0].question), report(:withdraws))
@@ -71,21 +71,11 @@ test "a withdrawal that races with a reopening is saved, whichever comes first" 
 
 test "a lease isn't dropped from a screen that hasn't shown the latest answer" {
   play(() => {
-    proposal = propose_grazing()
+    proposal = lease_among(five_owners)
     dropping = Server.closing.close(Seen.of(page_of(proposal).revision), :dropped)
     answer(proposal, :agrees, ["Ada"])
     expect proposal.officer.send(dropping) fails e and e.code == "changed_elsewhere"
   })
-}
-
-// Ada holds 2/3, and has signed.
-fn carried_by_ada() -> Proposal {
-  officer = signed_in("admin")
-  tract_id = add_tract(officer, "Creek", [("Ada", "2/3")])
-  id = officer.send(Server.leases.propose(tract_id, grazing(), day("2027-02-01")))
-  proposal = Proposal { officer, tract_id, id }
-  sign(proposal, ["Ada"])
-  proposal
 }
 
 fn correct_share(proposal: Proposal, name: Str, share: Str) {
@@ -97,7 +87,8 @@ fn correct_share(proposal: Proposal, name: Str, share: Str) {
 
 test "a lease isn't closed from a screen that shows old shares" {
   play(() => {
-    proposal = carried_by_ada()
+    proposal = lease_among([("Ada", "2/3")])
+    sign(proposal, ["Ada"])
     Proposal { officer, tract_id, .. } = proposal
     (seen, ending) = (Seen.of(page_of(proposal).revision), each(Ending.approved, Ending.dropped))
     match each(0..3) {
@@ -115,7 +106,8 @@ test "a lease isn't closed from a screen that shows old shares" {
 
 test "an approval that races with a correction is saved only with the shares that it saw" {
   play(() => {
-    proposal = carried_by_ada()
+    proposal = lease_among([("Ada", "2/3")])
+    sign(proposal, ["Ada"])
     Proposal { officer, tract_id, .. } = proposal
     page = page_of(proposal)
     ada = page.owners[0].holding
@@ -138,7 +130,8 @@ test "an approval that races with a correction is saved only with the shares tha
 
 test "a share that's corrected while the officer confirms has to be seen first" with test_tabs {
   play(() => {
-    proposal = carried_by_ada()
+    proposal = lease_among([("Ada", "2/3")])
+    sign(proposal, ["Ada"])
     tab = open_lease(proposal)
     tab.click("Close as approved")
     correct_share(proposal, "Ada", "3/5")
@@ -153,7 +146,8 @@ test "a share that's corrected while the officer confirms has to be seen first" 
 
 test "a change that leaves a lease's figures alone doesn't stop a decision" {
   play(() => {
-    proposal = carried_by_ada()
+    proposal = lease_among([("Ada", "2/3")])
+    sign(proposal, ["Ada"])
     approving = Server.closing.close(Seen.of(page_of(proposal).revision), :approved)
     correct_share(proposal, "Ada", "4/6")
     _ = add_tract(proposal.officer, "Butte", [("Ada", "1/2")])
@@ -168,7 +162,7 @@ test "a change that leaves a lease's figures alone doesn't stop a decision" {
 
 test "outreach staff can't close or reopen a lease" {
   play(() => {
-    (proposal, (ray, _)) = (propose_grazing(), invited("ray"))
+    (proposal, (ray, _)) = (lease_among(five_owners), invited("ray"))
     as_ray = Proposal { ..proposal, officer: ray }
     expect close_as(as_ray, :dropped) fails e and e.kind is :forbidden
     close_as(proposal, :dropped)
@@ -179,7 +173,8 @@ test "outreach staff can't close or reopen a lease" {
 test "reopening warns that an approved record will be discarded, but only if there is one"
     with test_tabs {
   play(() => {
-    approved = carried_by_ada()
+    approved = lease_among([("Ada", "2/3")])
+    sign(approved, ["Ada"])
     dropped = propose_on(approved.officer, approved.tract_id)
     sign(dropped, ["Ada"])
     close_as(approved, :approved)

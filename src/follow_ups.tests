@@ -1,7 +1,7 @@
 import test_tabs { css }
 import server/scenarios
 import ./helpers {
-  answer, close_as, day, grazing, Proposal, propose_grazing, record, report, standing,
+  answer, close_as, day, five_owners, grazing, lease_among, Proposal, record, report, standing,
 }
 import ./history { Report }
 import ./main { play }
@@ -14,7 +14,7 @@ fn plan(lease: Proposal, name: Str, due: Str) {
 
 test "follow-ups are listed soonest first, until the owner is contacted again" with test_tabs {
   play(() => {
-    lease = propose_grazing()
+    lease = lease_among(five_owners)
     for (name, due) in [
       ("Ada", "2027-03-05"), ("Ben", "2027-03-01"), ("Cal", "2027-02-20"), ("Dee", "2027-02-25"),
     ] {
@@ -41,7 +41,7 @@ test "follow-ups are listed soonest first, until the owner is contacted again" w
 
 test "a follow-up ends when its lease is closed or its terms change" {
   play(() => {
-    lease = propose_grazing()
+    lease = lease_among(five_owners)
     plan(lease, "Ada", "2027-03-05")
     if each(true, false) { close_as(lease, :dropped) } else { lease.revise(grazing("$20")) }
     expect lease.officer.send(Server.follow_ups.list()).is_empty()
@@ -50,7 +50,7 @@ test "a follow-up ends when its lease is closed or its terms change" {
 
 test "writing up an older call doesn't cancel a follow-up" {
   play(() => {
-    lease = propose_grazing()
+    lease = lease_among(five_owners)
     plan(lease, "Ada", "2027-03-05")
     record(lease, "Ada", report(:no_reply, "2027-02-03"))
     expect lease.officer.send(Server.follow_ups.list()).map(it => it.day) == [day("2027-03-05")]
@@ -63,7 +63,7 @@ type Calls = List<Call> where it.size <= 4
 test "the last contact and the follow-up go by the calls' dates, in any order" (made: Calls) {
   set_time_limit(2m)
   play(() => {
-    lease = propose_grazing()
+    lease = lease_among(five_owners)
     plan(lease, "Ada", "2027-03-05")
     var last_day = 10
     for call in made {

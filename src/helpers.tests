@@ -114,35 +114,34 @@ pub fn grazing(rent: Str = "$18 an acre") -> Terms {
 
 pub data Proposal { officer: TestClient, tract_id: Text, id: Text }
 
-// In 24ths, Ada has 8, Dee 6, Ben 4, Cal and Eve 2 each, and 2 have no listed owner. The lease
-// needs more than 12.
-pub fn propose_grazing() -> Proposal {
+// In 24ths, Ada has 8, Dee 6, Ben 4, Cal and Eve 2 each, and 2 have no listed owner. Grazing needs
+// more than 12.
+pub const five_owners: [(Str, Str)] = [
+  ("Eve", "1/12"), ("Ben", "1/6"), ("Ada", "1/3"), ("Cal", "1/12"), ("Dee", "1/4"),
+]
+
+// Dee's answer alone decides a lease.
+pub const dee_and_ben: [(Str, Str)] = [("Dee", "2/3"), ("Ben", "1/3")]
+
+// Proposes a lease on a new tract that has these owners.
+pub fn lease_among(
+  held: [(Str, Str)],
+  tract: Str = "Creek",
+  terms: Terms = grazing(),
+  issued_on: Str = "2026-11-01",
+) -> Proposal {
   officer = signed_in("admin")
-  held: [(Str, Str)] = [
-    ("Eve", "1/12"), ("Ben", "1/6"), ("Ada", "1/3"), ("Cal", "1/12"), ("Dee", "1/4"),
-  ]
-  tract_id = add_tract(officer, "Creek", held)
-  id = officer.send(Server.leases.propose(tract_id, grazing(), day("2027-02-01")))
+  propose_on(officer, add_tract(officer, tract, held), terms: terms, issued_on: issued_on)
+}
+
+pub fn propose_on(
+  officer: TestClient,
+  tract_id: Str,
+  terms: Terms = grazing(),
+  issued_on: Str = "2026-11-01",
+) -> Proposal {
+  id = officer.send(Server.leases.propose(tract_id, terms, day(issued_on)))
   Proposal { officer, tract_id, id }
-}
-
-// On a new tract, where this owner has 2/3 and Ben 1/3. They signed on 1 December.
-pub fn carried_by(name: Str, tract_name: Str = "Creek") -> Proposal {
-  officer = signed_in("admin")
-  proposal = propose_on(officer, add_tract(officer, tract_name, [(name, "2/3"), ("Ben", "1/3")]))
-  record_signed(proposal, name, Report { outcome: :agrees, method: :mail, day: day("2026-12-01") })
-  proposal
-}
-
-pub fn propose_on(officer: TestClient, tract_id: Str) -> Proposal {
-  id = officer.send(Server.leases.propose(tract_id, grazing(), day("2026-11-01")))
-  Proposal { officer, tract_id, id }
-}
-
-// It needs more than 1/2, and was issued on 1 November.
-pub fn lease_among(held: [(Str, Str)]) -> Proposal {
-  officer = signed_in("admin")
-  propose_on(officer, add_tract(officer, "Creek", held))
 }
 
 // ## Recording answers

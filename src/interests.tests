@@ -1,8 +1,8 @@
 import test_tabs { BrowserTab, css }
 import server/scenarios { becomes_true }
 import ./helpers {
-  answer, carried_by, close_as, figures, grazing, holding_of, invited, open_lease, Proposal,
-  take_off,
+  answer, close_as, dee_and_ben, figures, grazing, holding_of, invited, lease_among, on_paper,
+  open_lease, Proposal, take_off,
 }
 import ./main { play }
 
@@ -18,7 +18,8 @@ test "a withdrawal is recorded from the card, even on a dropped lease or off the
   set_time_limit(2m)
   (is_dropped, is_off) = (each(false, true), each(false, true))
   play(() => {
-    lease = carried_by("Dee")
+    lease = lease_among(dee_and_ben)
+    on_paper(lease, "Dee")
     tab = open_card(lease, "Dee")
     var badges = List<Text>()
     if is_dropped {
@@ -51,12 +52,15 @@ test "a withdrawal is recorded from the card, even on a dropped lease or off the
 
 test "a card offers each consent that can be withdrawn once, and no other" {
   play(() => {
-    creek = carried_by("Dee")
+    tracts = ["Creek", "Approved", "Revised", "Withdrawn", "Butte"]
+    signed = tracts.map(tract => lease_among(dee_and_ben, tract: tract))
+    for lease in signed { on_paper(lease, "Dee") }
+    [creek, approved, revised, withdrawn, butte] = signed else panic("there are five")
     answer(creek, :spoke, ["Dee"])
-    close_as(carried_by("Dee", "Approved"), :approved)
-    carried_by("Dee", "Revised").revise(grazing("$20"))
-    answer(carried_by("Dee", "Withdrawn"), :withdraws, ["Dee"])
-    answer(carried_by("Dee", "Butte"), :agrees, ["Dee", "Ben"])
+    close_as(approved, :approved)
+    revised.revise(grazing("$20"))
+    answer(withdrawn, :withdraws, ["Dee"])
+    answer(butte, :agrees, ["Dee", "Ben"])
     expect open_card(creek, "Dee").texts(css(".consents small"))
       == ["Butte · Agreed on Mar 1, 2027", "Creek · Agreed on Dec 1, 2026"]
   })
@@ -64,7 +68,8 @@ test "a card offers each consent that can be withdrawn once, and no other" {
 
 test "staff are told if the lease was approved while they wrote up a withdrawal" {
   play(() => {
-    lease = carried_by("Dee")
+    lease = lease_among(dee_and_ben)
+    on_paper(lease, "Dee")
     tab = open_card(lease, "Dee")
     tab.click("Record a withdrawal from Grazing on Creek")
     close_as(lease, :approved)

@@ -1,8 +1,8 @@
 import test_tabs { css }
 import server/scenarios { TestClient, wait }
 import ./helpers {
-  add_tract, answer, day, grazing, invited, open_lease, outlook, Proposal, propose_grazing, sign,
-  signed_in,
+  add_tract, answer, day, five_owners, grazing, invited, lease_among, open_lease, outlook, Proposal,
+  sign, signed_in,
 }
 import ./main { play }
 import ./tracts
@@ -16,7 +16,7 @@ fn rents(lease: Proposal) -> List<Text> {
 
 test "each change of terms is a new version, but saving them unchanged isn't" {
   play(() => {
-    proposal = propose_grazing()
+    proposal = lease_among(five_owners, issued_on: "2027-02-01")
     proposal.revise(grazing())
     wait(48h)
     proposal.revise(grazing("$20"))
@@ -26,7 +26,7 @@ test "each change of terms is a new version, but saving them unchanged isn't" {
 
 test "only an officer proposes a lease or changes its terms" {
   play(() => {
-    (proposal, (ray, _)) = (propose_grazing(), invited("ray"))
+    (proposal, (ray, _)) = (lease_among(five_owners), invited("ray"))
     revising =
       Server.leases.revise(proposal.id, day("2027-03-01"), Edit.of(grazing(), grazing("$1")))
     expect ray.send(revising) fails e
@@ -38,7 +38,7 @@ test "only an officer proposes a lease or changes its terms" {
 
 test "terms can't be dated ahead, and a change can't be backdated or overwrite another" {
   play(() => {
-    Proposal { officer, tract_id, id } = propose_grazing()
+    Proposal { officer, tract_id, id } = lease_among(five_owners)
     expect officer.send(Server.leases.propose(tract_id, grazing(), day("2027-03-02"))) fails e
       and e.message == "That day hasn't come yet."
     raise = Edit.of(grazing(), grazing("$20"))
@@ -54,10 +54,9 @@ test "terms can't be dated ahead, and a change can't be backdated or overwrite a
 
 test "a tract with a lease can't be deleted" {
   play(() => {
-    officer = signed_in("admin")
-    butte = add_tract(officer, "Butte", [])
-    _ = officer.send(Server.leases.propose(butte, grazing(), day("2027-03-01")))
-    expect officer.send(Server.tracts.remove(butte)) fails e and e.message.contains("has a lease")
+    lease = lease_among([], issued_on: "2027-03-01")
+    expect lease.officer.send(Server.tracts.remove(lease.tract_id)) fails e
+      and e.message.contains("has a lease")
   })
 }
 
@@ -87,7 +86,7 @@ test "an officer proposes a lease, but not one that could never pass" with test_
 test "an officer is warned before changing the terms, and everyone sees what changed"
     with test_tabs {
   play(() => {
-    proposal = propose_grazing()
+    proposal = lease_among(five_owners)
     sign(proposal, ["Ada", "Dee"])
     answer(proposal, :spoke, ["Ben"])
     tab = open_lease(proposal)
@@ -112,7 +111,7 @@ test "an officer is warned before changing the terms, and everyone sees what cha
 
 test "outreach staff read the terms, but get no form for them" with test_tabs {
   play(() => {
-    proposal = propose_grazing()
+    proposal = lease_among(five_owners)
     tab = invited("ray").0.open_tab("/leases/{proposal.id}?tab=terms")
     expect tab.texts(css(".facts dd"))
       == ["Bar K Ranch", "$18 an acre", "more than 50% of the whole tract"]

@@ -6,12 +6,11 @@ import time
 import server/scenarios { kill, start, wait }
 import ../share/fraction { Fraction, fraction }
 import ./helpers {
-  add_tract, close_as, grazing, holding_of, page_of, pass_to_heirs, Proposal, reopen, ruth,
+  close_as, grazing, holding_of, lease_among, page_of, pass_to_heirs, Proposal, reopen, ruth,
   signed_in, take_off,
 }
 import ./history { Outcome, Report }
 import ./lease { Ending }
-import ./leases
 import ./main { play }
 import ./outreach { Paper, Question, SignedForm }
 import ./poll { Stance, Verdict }
@@ -289,13 +288,10 @@ fn compare(office: Office, model: Model) {
 fn play_both(steps: [Step]) {
   play(() => {
     var model = Model {}
-    officer = signed_in("admin")
-    tract_id = add_tract(officer, "Creek", [("Ada", "6/12"), ("Ben", "3/12"), ("Cal", "2/12")])
-    id = officer.send(Server.leases.propose(tract_id, grazing(), time.date(Clock.now() - 48h)))
-    var office = Office {
-      lease: Proposal { officer, tract_id, id },
-      ids: names.map(name => holding_of(officer, tract_id, name).owner_id),
-    }
+    held: [(Str, Str)] = [("Ada", "6/12"), ("Ben", "3/12"), ("Cal", "2/12")]
+    lease = lease_among(held, issued_on: "{date_of(0)}")
+    ids = names.map(name => holding_of(lease.officer, lease.tract_id, name).owner_id)
+    var office = Office { lease, ids }
 
     for step in steps {
       take_step(edit office, edit model, step)

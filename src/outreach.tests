@@ -2,8 +2,9 @@ import test_tabs { BrowserTab, css }
 import server/scenarios { anonymous, becomes_true, wait }
 import ../share/fraction { fraction }
 import ./helpers {
-  answer, carried_by, close_as, day, figures, grazing, holding_of, invited, open_lease, outlook,
-  page_of, Proposal, propose_grazing, record, reopen, report, standing, take_off,
+  answer, close_as, day, dee_and_ben, figures, five_owners, grazing, holding_of, invited,
+  lease_among, on_paper, open_lease, outlook, page_of, Proposal, record, reopen, report, standing,
+  take_off,
 }
 import ./history { Outcome }
 import ./main { play }
@@ -32,7 +33,7 @@ fn voiding(date: Str) -> Report {
 
 test "nothing is recorded against old wording, even once that wording is put back" {
   play(() => {
-    lease = propose_grazing()
+    lease = lease_among(five_owners)
     lease.revise(grazing("$20"))
     lease.revise(grazing())
     for outcome in Outcome.all {
@@ -49,7 +50,7 @@ test "nothing is recorded against old wording, even once that wording is put bac
 
 test "only a consent can be withdrawn, and a void needs a reason" {
   play(() => {
-    lease = propose_grazing()
+    lease = lease_among(five_owners)
     (first, second) = (asked(lease, "Ada"), asked(lease, "Ada", 1))
     expect attempt(lease, first, report(:withdraws)) == "They have no consent to withdraw."
     expect attempt(lease, first, report(:mistake)).contains("nothing recorded")
@@ -61,7 +62,7 @@ test "only a consent can be withdrawn, and a void needs a reason" {
 
 test "a consent that arrives late, by mail or from a stale screen, doesn't undo a withdrawal" {
   play(() => {
-    lease = propose_grazing()
+    lease = lease_among(five_owners)
     expect attempt(lease, asked(lease, "Ada"), report(:agrees, "2027-02-10")) == "saved"
     expect attempt(lease, asked(lease, "Ada", 1), report(:withdraws, "2027-02-20")) == "saved"
     expect attempt(lease, asked(lease, "Ada", 2), report(:agrees, "2027-02-19"))
@@ -72,7 +73,7 @@ test "a consent that arrives late, by mail or from a stale screen, doesn't undo 
 
 test "a consent that arrives late doesn't undo a withdrawal, even after a void" {
   play(() => {
-    lease = propose_grazing()
+    lease = lease_among(five_owners, issued_on: "2027-02-01")
     answer(lease, :agrees, ["Dee"])
     (withdrawal, call) = (report(:withdraws, "2027-02-10"), report(:spoke, "2027-02-11"))
     (first, second) = each((withdrawal, call), (call, withdrawal))
@@ -90,7 +91,7 @@ test "a consent that arrives late doesn't undo a withdrawal, even after a void" 
 
 test "the wrong answer can be voided, and the right one entered in its place" {
   play(() => {
-    lease = propose_grazing()
+    lease = lease_among(five_owners)
     for made in [
       report(:declines, "2027-02-10"), voiding("2027-02-20"), report(:agrees, "2027-02-10"),
     ] {
@@ -109,7 +110,7 @@ test "the wrong answer can be voided, and the right one entered in its place" {
 
 test "a contact can't be in the future, or come after its follow-up" {
   play(() => {
-    lease = propose_grazing()
+    lease = lease_among(five_owners)
     backward = Report { ..report(:spoke), follow_up: day("2027-02-28") }
     expect attempt(lease, asked(lease, "Ada"), report(:agrees, "2027-03-02"))
       == "That day hasn't come yet."
@@ -119,7 +120,7 @@ test "a contact can't be in the future, or come after its follow-up" {
 
 test "nothing is recorded by a visitor, or for someone who is off the tract" {
   play(() => {
-    lease = propose_grazing()
+    lease = lease_among(five_owners)
     question = asked(lease, "Ada")
     expect anonymous().send(Server.outreach.record(question, report(:agrees))) fails e
       and e.kind is :signed_out
@@ -136,7 +137,8 @@ fn last_years(outcome: Outcome, date: Str) -> Report {
 
 test "a dropped lease takes a withdrawal and nothing else, and reopening doesn't undo it" {
   play(() => {
-    lease = carried_by("Dee")
+    lease = lease_among(dee_and_ben)
+    on_paper(lease, "Dee")
     close_as(lease, :dropped)
     (as_ray, dee) = (Proposal { ..lease, officer: invited("ray").0 }, asked(lease, "Dee", 1))
     expect attempt(as_ray, asked(lease, "Ben"), last_years(:agrees, "2026-12-10"))
@@ -155,7 +157,8 @@ test "a dropped lease takes a withdrawal and nothing else, and reopening doesn't
 
 test "someone who is off the tract can withdraw, and putting them back doesn't undo it" {
   play(() => {
-    lease = carried_by("Dee")
+    lease = lease_among(dee_and_ben)
+    on_paper(lease, "Dee")
     (agreed, withdrew) = (asked(lease, "Dee", 1), asked(lease, "Dee", 2))
     take_off(lease, "Dee")
     expect attempt(lease, agreed, last_years(:withdraws, "2026-12-10")) == "saved"
@@ -172,12 +175,14 @@ test "someone who is off the tract can withdraw, and putting them back doesn't u
 
 test "there's no withdrawing from an approved lease, or of a consent that was set aside" {
   play(() => {
-    approved = carried_by("Dee")
+    approved = lease_among(dee_and_ben)
+    on_paper(approved, "Dee")
     close_as(approved, :approved)
     expect attempt(approved, asked(approved, "Dee", 1), report(:withdraws)).contains("closed")
     expect outlook(approved) == "2/3 met"
 
-    revised = carried_by("Dee", "Butte")
+    revised = lease_among(dee_and_ben, tract: "Butte")
+    on_paper(revised, "Dee")
     revised.revise(grazing("$20"))
     close_as(revised, :dropped)
     expect attempt(revised, asked(revised, "Dee", 1), report(:withdraws))
@@ -196,7 +201,7 @@ fn choose_spoken_yes(tab: BrowserTab) {
 
 test "outreach staff record contacts and answers, and see who to ask next" with test_tabs {
   play(() => {
-    lease = propose_grazing()
+    lease = lease_among(five_owners)
     tab = invited("ray").0.open_tab("/leases/{lease.id}")
     expect tab.texts(css(".ask-next .owner-name")) == ["Ada", "Dee"]
     calls_made = [
@@ -225,7 +230,7 @@ test "outreach staff record contacts and answers, and see who to ask next" with 
 
 test "no outcome is chosen for the person who records it" with test_tabs {
   play(() => {
-    lease = propose_grazing()
+    lease = lease_among(five_owners)
     tab = open_lease(lease)
     tab.click("Record what Ada said")
     tab.click("Save")
@@ -235,7 +240,7 @@ test "no outcome is chosen for the person who records it" with test_tabs {
 
 test "a form that was opened before the terms changed can't be saved" with test_tabs {
   play(() => {
-    lease = propose_grazing()
+    lease = lease_among(five_owners)
     tab = open_lease(lease)
     tab.click("Record for Ada")
     choose_spoken_yes(tab)
@@ -263,7 +268,7 @@ test "a form that was opened before the terms changed can't be saved" with test_
 test "a form that arrives after a withdrawal doesn't count just because today's date was filled in"
     with test_tabs {
   play(() => {
-    lease = propose_grazing()
+    lease = lease_among(five_owners)
     record(lease, "Ada", report(:agrees, "2027-02-10"))
     record(lease, "Ada", report(:withdraws, "2027-02-20"))
     tab = open_lease(lease)
@@ -286,7 +291,7 @@ test "whatever is on record, staff have to confirm a consent just when there's a
   ]
   (day, shown) = each(("2027-02-20", "Feb 20, 2027"), ("2027-03-01", "Mar 1, 2027"))
   play(() => {
-    lease = propose_grazing()
+    lease = lease_among(five_owners)
     var has_said_no = false
     for outcome in outcomes {
       question = Seen.of(standing(lease, "Ada").question)
@@ -314,7 +319,7 @@ test "whatever is on record, staff have to confirm a consent just when there's a
 
 test "a colleague's answer has to be seen before another is saved over it" with test_tabs {
   play(() => {
-    lease = propose_grazing()
+    lease = lease_among(five_owners)
     tab = open_lease(lease)
     tab.click("Record for Ada")
     choose_spoken_yes(tab)
@@ -332,7 +337,7 @@ test "a colleague's answer has to be seen before another is saved over it" with 
 
 test "an answer is recorded once, whatever the network does" with test_tabs {
   play(() => {
-    lease = propose_grazing()
+    lease = lease_among(five_owners)
     tab = open_lease(lease)
     tab.click("Record for Ada")
     choose_spoken_yes(tab)

@@ -4,11 +4,10 @@ import server/scenarios
 import ../share/fraction { fraction }
 import ../share/spelling { Strokes, written }
 import ./helpers {
-  add_tract, answer, close_as, day, edit_card, grazing, holding_of, invited, lease_among,
-  open_lease, Proposal, propose_grazing, propose_on, represent, roster, ruth, signed_in, take_off,
+  add_tract, answer, close_as, edit_card, five_owners, grazing, holding_of, invited, lease_among,
+  open_lease, propose_on, represent, roster, ruth, signed_in, take_off,
 }
 import ./lease { Terms }
-import ./leases
 import ./main { play }
 import ./pasting
 import ./shares
@@ -44,16 +43,13 @@ test "outreach staff can't add an owner" with test_tabs {
 
 test "an owner's card has their shares and their answers on every tract" with test_tabs {
   play(() => {
-    creek = propose_grazing()
-    officer = creek.officer
-    tract_id = add_tract(officer, "Butte", [("Ada", "1/5"), ("Ben", "1/2")])
-    id = officer.send(
-      Server.leases.propose(tract_id, Terms { ..grazing(), title: "Hay" }, day("2027-02-01"))
-    )
-    answer(Proposal { officer, tract_id, id }, :declines, ["Ada"])
+    creek = lease_among(five_owners)
+    hay = Terms { ..grazing(), title: "Hay" }
+    butte = lease_among([("Ada", "1/5"), ("Ben", "1/2")], tract: "Butte", terms: hay)
+    answer(butte, :declines, ["Ada"])
     answer(creek, :agrees, ["Ada", "Ben"])
 
-    tab = officer.open_tab("/owners")
+    tab = creek.officer.open_tab("/owners")
     tab.click("Ada")
     expect tab.texts(css(".interests a")) == ["Butte", "Hay", "Creek", "Grazing"]
     expect tab.texts(css(".interests .share b")) == ["1/5", "1/3"]
@@ -93,7 +89,7 @@ test "the form says what renaming is for, and a renamed card can still be delete
 
 test "a card stays while a tract, a history or a closed lease has its owner" {
   play(() => {
-    lease = propose_grazing()
+    lease = lease_among(five_owners)
     officer = lease.officer
     answer(lease, :spoke, ["Ada"])
     for name in ["Ada", "Ben", "Cal", "Dee"] {

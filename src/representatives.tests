@@ -12,12 +12,12 @@ import ./signing { Capacity, Signer }
 
 with scenarios
 
-fn cal_and_ben() -> Proposal { lease_among([("Cal Elk", "2/3"), ("Ben", "1/3")]) }
+const cal_and_ben: [(Str, Str)] = [("Cal Elk", "2/3"), ("Ben", "1/3")]
 
 test "an officer names, replaces and ends a representative, and the card keeps each change"
     with test_tabs {
   play(() => {
-    (lease, (pat, _)) = (cal_and_ben(), invited("pat", :officer))
+    (lease, (pat, _)) = (lease_among(cal_and_ben), invited("pat", :officer))
     id = holding_of(pat, lease.tract_id, "Cal Elk").owner_id
     tab = pat.open_tab("/owners/{id}")
     expect tab.is_visible("They have none, so only Cal Elk can sign.")
@@ -60,7 +60,7 @@ test "an officer names, replaces and ends a representative, and the card keeps e
 
 test "outreach staff can't name or end a representative" {
   play(() => {
-    lease = cal_and_ben()
+    lease = lease_among(cal_and_ben)
     represent(lease, "Cal Elk", ruth(), "2026-12-01")
     as_ray = Proposal { ..lease, officer: invited("ray").0 }
     expect represent(as_ray, "Cal Elk", each(some(ruth(:executor)), none), "2026-12-02") fails e
@@ -70,7 +70,7 @@ test "outreach staff can't name or end a representative" {
 
 test "a change can't be dated ahead, end nothing, or come from an old screen" {
   play(() => {
-    lease = cal_and_ben()
+    lease = lease_among(cal_and_ben)
     (officer, seen) = (lease.officer, representation_of(lease, "Cal Elk"))
     expect officer.send(Server.representatives.appoint(seen, ruth(), day("2027-03-02"))) fails e
       and e.message == "That day hasn't come yet."
@@ -89,7 +89,7 @@ test "a change can't be dated ahead, end nothing, or come from an old screen" {
 test "only a guardian signs while there is one, and that signature outlasts the guardianship"
     with test_tabs {
   play(() => {
-    first = cal_and_ben()
+    first = lease_among(cal_and_ben)
     second = propose_on(first.officer, first.tract_id)
     represent(first, "Cal Elk", ruth(), "2026-12-01")
     tab = invited("ray").0.open_tab("/leases/{first.id}")
@@ -120,7 +120,7 @@ test "only a guardian signs while there is one, and that signature outlasts the 
 
 test "a form is addressed to the signer, and the spreadsheet has who signed" with test_tabs {
   play(() => {
-    lease = cal_and_ben()
+    lease = lease_among(cal_and_ben)
     id = standing(lease, "Cal Elk").holding.owner_id
     edit_card(lease.officer, id, card => { card.contact.address = "12 Creek Road, Kyle" })
     represent(lease, "Cal Elk", ruth(), "2026-12-01")
@@ -149,7 +149,7 @@ test "a form that was opened before the signer changed takes anything but a sign
     with test_tabs {
   is_changed_back = each(false, true)
   play(() => {
-    lease = cal_and_ben()
+    lease = lease_among(cal_and_ben)
     tab = open_lease(lease)
     tab.click("Record for Cal Elk")
     represent(lease, "Cal Elk", ruth(), "2026-12-01")
@@ -172,7 +172,7 @@ test "a form that was opened before the signer changed takes anything but a sign
 
 test "a signature that races with a new guardian is the owner's own, or is refused" {
   play(() => {
-    (lease, (ray, _)) = (cal_and_ben(), invited("ray"))
+    (lease, (ray, _)) = (lease_among(cal_and_ben), invited("ray"))
     form = SignedForm { filed_in: "Drawer 4", signer_changes: 0 }
     asked = Seen.of(standing(lease, "Cal Elk").question)
     signing = Server.outreach.record(asked, mailed("2026-12-03"), :signed(form))

@@ -3,8 +3,8 @@ import test_tabs { BrowserTab, css, role }
 import server/scenarios
 import ../share/fraction { fraction }
 import ./helpers {
-  add_tract, answer, bar_pieces, holding_of, invited, outlook, propose_grazing, propose_on, roster,
-  signed_in,
+  add_tract, answer, bar_pieces, five_owners, holding_of, invited, lease_among, outlook, propose_on,
+  roster, signed_in,
 }
 import ./main { play }
 import ./tracts
@@ -118,7 +118,7 @@ test "outreach staff see the shares, but can't change them" with test_tabs {
 
 test "a share passes to heirs, but its owner's consent doesn't" with test_tabs {
   play(() => {
-    lease = propose_grazing()
+    lease = lease_among(five_owners)
     answer(lease, :agrees, ["Ada", "Dee"])
     tab = lease.officer.open_tab("/tracts/{lease.tract_id}")
     tab.click("Change Ada")

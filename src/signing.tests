@@ -3,11 +3,10 @@ import test_tabs { BrowserTab, css }
 import server/scenarios
 import ../share/fraction { fraction }
 import ./helpers {
-  answer, by_phone, close_as, day, grazing, invited, lease_among, mailed, on_paper, open_lease,
-  progress, Proposal, record, reopen, sign, standing,
+  answer, by_phone, close_as, day, dee_and_ben, grazing, invited, lease_among, mailed, on_paper,
+  open_lease, progress, Proposal, propose_on, record, reopen, sign, standing,
 }
 import ./history { Outcome, Report }
-import ./leases
 import ./main { play }
 import ./outreach { Paper, SignedForm }
 import ./timeline
@@ -17,8 +16,6 @@ with scenarios
 fn addressees(lease: Proposal) -> List<Text> {
   lease.officer.open_tab("/leases/{lease.id}/forms").texts(css(".addressee"))
 }
-
-fn dee_and_ben() -> Proposal { lease_among([("Dee", "2/3"), ("Ben", "1/3")]) }
 
 test "staff have to say whether a yes is signed, and where the form is filed" with test_tabs {
   play(() => {
@@ -58,7 +55,7 @@ test "staff have to say whether a yes is signed, and where the form is filed" wi
 
 test "a form that was filled in for a yes doesn't go with another outcome" with test_tabs {
   play(() => {
-    lease = dee_and_ben()
+    lease = lease_among(dee_and_ben)
     tab = open_lease(lease)
     tab.click("Record for Dee")
     tab.click("Agrees")
@@ -72,7 +69,7 @@ test "a form that was filled in for a yes doesn't go with another outcome" with 
 
 test "a yes says whether it's signed, nothing else can be, and a caller can't make up a signature" {
   play(() => {
-    lease = dee_and_ben()
+    lease = lease_among(dee_and_ben)
     (asked, form) = (
       Seen.of(standing(lease, "Dee").question),
       SignedForm { filed_in: "Drawer 4", signer_changes: 0 },
@@ -98,7 +95,7 @@ test "a yes says whether it's signed, nothing else can be, and a caller can't ma
 
 test "a form may be older than a spoken yes, but not than a withdrawal" {
   play(() => {
-    lease = dee_and_ben()
+    lease = lease_among(dee_and_ben)
     by_phone(lease, "Dee", :agrees, "2026-12-10")
     on_paper(lease, "Dee", "2026-12-05")
     expect progress(lease) == "2/3 signed, 2/3 met"
@@ -122,7 +119,7 @@ test "a form may be older than a spoken yes, but not than a withdrawal" {
 
 test "of two signatures the last recorded stands, though the later date limits a withdrawal" {
   play(() => {
-    lease = dee_and_ben()
+    lease = lease_among(dee_and_ben)
     on_paper(lease, "Dee", "2026-12-10", filed_in: "Drawer 1")
     on_paper(lease, "Dee", "2026-12-05", filed_in: "Drawer 2")
     signed = standing(lease, "Dee").signed else panic("she has signed")
@@ -154,8 +151,7 @@ test "one signature for half is enough for at least half, on its own lease" {
     first = lease_among([("Ada", "1/2"), ("Ben", "1/2")])
     var easier = grazing()
     easier.threshold.comparison = :at_least
-    id = first.officer.send(Server.leases.propose(first.tract_id, easier, day("2026-11-01")))
-    second = Proposal { ..first, id }
+    second = propose_on(first.officer, first.tract_id, terms: easier)
     on_paper(first, "Ada")
     expect progress(second) == "0 signed, 0 within_reach Ada"
     on_paper(second, "Ada")
@@ -165,7 +161,7 @@ test "one signature for half is enough for at least half, on its own lease" {
 
 test "a void, new terms or a withdrawal ends a signature, and nothing revives it" with test_tabs {
   play(() => {
-    lease = dee_and_ben()
+    lease = lease_among(dee_and_ben)
     on_paper(lease, "Dee")
     by_phone(lease, "Dee", :mistake)
     by_phone(lease, "Dee", :agrees)
@@ -197,7 +193,7 @@ test "a void, new terms or a withdrawal ends a signature, and nothing revives it
 
 test "a date stays when a signed yes is corrected to a spoken one" with test_tabs {
   play(() => {
-    lease = dee_and_ben()
+    lease = lease_among(dee_and_ben)
     tab = open_lease(lease)
     tab.click("Record for Dee")
     tab.click("Agrees")
@@ -214,7 +210,7 @@ test "a date stays when a signed yes is corrected to a spoken one" with test_tab
 
 test "the date on a form stays when the form turns out to say no" with test_tabs {
   play(() => {
-    lease = dee_and_ben()
+    lease = lease_among(dee_and_ben)
     tab = open_lease(lease)
     tab.click("Record for Ben")
     expect tab.value("When") == "2027-03-01"
@@ -252,7 +248,7 @@ fn open_record_for_dee(lease: Proposal, has_agreed: Bool) -> BrowserTab {
 test "until a date is entered, “When” is today and “Signed on” is blank" with test_tabs {
   has_agreed = each(false, true)
   play(() => {
-    tab = open_record_for_dee(dee_and_ben(), has_agreed)
+    tab = open_record_for_dee(lease_among(dee_and_ben), has_agreed)
     for button in choices(has_agreed).flat_map(way => way) {
       tab.click(button)
       if button == "Yes, signed by Dee" {
@@ -272,7 +268,7 @@ test "whatever is chosen in “Record” before and after a date is entered, tha
   first = each(0..ways.size)
   entered = each("2026-12-01", "2027-03-01")  // The second is today.
   play(() => {
-    lease = dee_and_ben()
+    lease = lease_among(dee_and_ben)
     (tab, day_field) = (open_record_for_dee(lease, has_agreed), css("input[name=day]"))
     for button in ways[first] { tab.click(button) }
     tab.type(day_field, entered)
@@ -296,7 +292,7 @@ test "whatever is chosen in “Record” before and after a date is entered, tha
 // README.md tells staff to do this.
 test "a withdrawal that arrives after a later yes goes in by a void, a decline and that yes" {
   play(() => {
-    lease = dee_and_ben()
+    lease = lease_among(dee_and_ben)
     on_paper(lease, "Dee", "2026-12-01")
     by_phone(lease, "Dee", :agrees, "2026-12-10")
     expect by_phone(lease, "Dee", :withdraws, "2026-12-05") fails e

@@ -3,11 +3,10 @@ import tasks
 import test_tabs { BrowserTab, css }
 import server/scenarios { becomes_true, kill, start }
 import ./helpers {
-  add_tract, answer, bar_pieces, day, grazing, invited, open_lease, outlook, page_of, Proposal,
-  propose_grazing, propose_on, report, sign, signed_in, standing,
+  answer, bar_pieces, five_owners, grazing, invited, lease_among, open_lease, outlook, page_of,
+  propose_on, report, sign, standing,
 }
 import ./history { Outcome }
-import ./leases
 import ./main { play }
 import ./outreach { SignedForm }
 import ./pasting
@@ -16,7 +15,7 @@ with scenarios
 
 test "the outlook follows each answer" {
   play(() => {
-    lease = propose_grazing()
+    lease = lease_among(five_owners)
     expect outlook(lease) == "0 within_reach Ada Dee"
     answer(lease, :declines, ["Dee"])
     expect outlook(lease) == "0 within_reach Ada Ben Cal"
@@ -33,7 +32,7 @@ test "the outlook follows each answer" {
 
 test "a change of terms sets every answer aside, and changing them back restores none" {
   play(() => {
-    lease = propose_grazing()
+    lease = lease_among(five_owners)
     answer(lease, :agrees, ["Ada", "Dee"])
     answer(lease, :declines, ["Ben"])
     var easier = grazing()
@@ -48,16 +47,16 @@ test "a change of terms sets every answer aside, and changing them back restores
 
 test "an answer to one lease says nothing about another on the same tract" {
   play(() => {
-    first = propose_grazing()
-    id = first.officer.send(Server.leases.propose(first.tract_id, grazing(), day("2027-02-01")))
+    first = lease_among(five_owners)
+    second = propose_on(first.officer, first.tract_id)
     answer(first, :agrees, ["Ada", "Dee"])
-    expect outlook(Proposal { ..first, id }) == "0 within_reach Ada Dee"
+    expect outlook(second) == "0 within_reach Ada Dee"
   })
 }
 
 test "of two answers that are recorded for one owner at once, only one is saved" {
   play(() => {
-    (lease, (ray, _)) = (propose_grazing(), invited("ray"))
+    (lease, (ray, _)) = (lease_among(five_owners), invited("ray"))
     asked = Seen.of(standing(lease, "Ada").question)
     senders = [(copy lease.officer, Outcome.agrees), (ray, Outcome.declines)]
     replies = simulate(only: [], () => {
@@ -74,7 +73,7 @@ test "of two answers that are recorded for one owner at once, only one is saved"
 
 test "an answer is saved once, even if the server crashes and it's sent again" {
   play(() => {
-    lease = propose_grazing()
+    lease = lease_among(five_owners)
     call =
       Server.outreach.record(Seen.of(standing(lease, "Ada").question), report(:agrees), :unsigned)
     sender = lease.officer.with_header("idempotency-key", "ada-agrees")
@@ -89,10 +88,7 @@ test "an answer is saved once, even if the server crashes and it's sent again" {
 
 test "the figures can be read when the tract's denominator is as long as it may be" {
   play(() => {
-    officer = signed_in("admin")
-    tract_id = add_tract(officer, "Creek", [("Ada", "1/{"9".repeat(100)}")])
-    id = officer.send(Server.leases.propose(tract_id, grazing(), day("2027-02-01")))
-    lease = Proposal { officer, tract_id, id }
+    lease = lease_among([("Ada", "1/{"9".repeat(100)}")])
     answer(lease, :agrees, ["Ada"])
     expect "{page_of(lease).summary.tally.shortfall}" == "{"9".repeat(99)}7/1{"9".repeat(99)}8"
   })
@@ -102,7 +98,7 @@ test "the figures can be read when the tract's denominator is as long as it may 
 
 test "a lease's screen and its card show the shares on each side" with test_tabs {
   play(() => {
-    lease = propose_grazing()
+    lease = lease_among(five_owners)
     sign(lease, ["Ben", "Dee"])
     answer(lease, :agrees, ["Eve"])
     answer(lease, :withdraws, ["Dee"])
@@ -133,7 +129,7 @@ test "a lease's screen and its card show the shares on each side" with test_tabs
 
 test "the screen explains each verdict, as colleagues record answers" with test_tabs {
   play(() => {
-    lease = propose_grazing()
+    lease = lease_among(five_owners)
     tab = open_lease(lease)
     sign(lease, ["Ada"])
     steps: [(Outcome, List<Str>, Str, Str)] = [
@@ -182,9 +178,8 @@ test "either list of the fewest says when it goes on, and none of it scrolls out
     with test_tabs {
   have_agreed = each(false, true)
   play(() => {
-    officer = signed_in("admin")
     names = List.filled_by(17, i => "Heir {i + 10}")
-    lease = propose_on(officer, add_tract(officer, "Creek", names.map(name => (name[..], "1/17"))))
+    lease = lease_among(names.map(name => (name[..], "1/17")))
     if have_agreed { answer(lease, :agrees, names.map(name => name[..])) }
     tab = open_lease(lease)
     tab.resize(390, 800)
@@ -204,7 +199,7 @@ test "either list of the fewest says when it goes on, and none of it scrolls out
 
 test "the bar draws each share to scale, and the threshold where it falls" with test_tabs {
   play(() => {
-    lease = propose_grazing()
+    lease = lease_among(five_owners)
     sign(lease, ["Ben"])
     answer(lease, :agrees, ["Eve"])
     answer(lease, :declines, ["Dee"])
@@ -231,7 +226,7 @@ test "the bar draws each share to scale, and the threshold where it falls" with 
 test "the spreadsheet has every owner, and the paper forms only those who may yet sign"
     with test_tabs {
   play(() => {
-    lease = propose_grazing()
+    lease = lease_among(five_owners)
     answer(lease, :agrees, ["Ben"])
     lease.revise(grazing("$20"))
     answer(lease, :agrees, ["Ada"])
@@ -262,7 +257,7 @@ test "the spreadsheet has every owner, and the paper forms only those who may ye
 
 test "the spreadsheet has the mark by which Excel reads accented names" with test_tabs {
   play(() => {
-    lease = propose_grazing()
+    lease = lease_among(five_owners)
     lease.officer.send(Server.pasting.add_all(lease.tract_id, "Tȟašúŋke, 1/24"))
     tab = open_lease(lease)
     tab.click("Paperwork")
@@ -274,7 +269,7 @@ test "the spreadsheet has the mark by which Excel reads accented names" with tes
 
 test "five figures share one row evenly, and leave no gap in a narrower window" with test_tabs {
   play(() => {
-    lease = propose_grazing()
+    lease = lease_among(five_owners)
     if each(false, true) { sign(lease, ["Ada", "Dee"]) }  // This removes the card beside them.
     tab = open_lease(lease)
     for width in [1280, 1100, 1000, 640, 390] {

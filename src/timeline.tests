@@ -3,9 +3,9 @@ import test_tabs { BrowserTab, css }
 import server/scenarios { kill, start, TestClient }
 import ./closing
 import ./helpers {
-  add_tract, answer, authors, become, carried_by, close_as, edit_card, edit_tract, grazing,
-  holding_of, invited, open_lease, outlook, page_of, Proposal, propose_grazing, propose_on, reopen,
-  report, represent, ruth, sign, signed_in, standing,
+  add_tract, answer, authors, become, close_as, dee_and_ben, edit_card, edit_tract, five_owners,
+  grazing, holding_of, invited, lease_among, on_paper, open_lease, outlook, page_of, Proposal,
+  propose_on, reopen, report, represent, ruth, sign, signed_in, standing,
 }
 import ./history { Report }
 import ./main { play }
@@ -15,7 +15,7 @@ import ./records
 test "a lease's history says who recorded what, and what has been set aside"
     with scenarios, test_tabs {
   play(() => {
-    (lease, (ray, _)) = (propose_grazing(), invited("ray"))
+    (lease, (ray, _)) = (lease_among(five_owners), invited("ray"))
     consent = Report { ..report(:agrees, "2027-02-20"), note: "Signed form is on file." }
     ray.send(Server.outreach.record(Seen.of(standing(lease, "Ada").question), consent, :unsigned))
     lease.revise(grazing("$20"))
@@ -44,7 +44,9 @@ fn open_history(lease: Proposal) -> BrowserTab {
 test "a consent keeps the name that it was given under, and the rename is shown"
     with scenarios, test_tabs {
   play(() => {
-    (first, (pat, _)) = (carried_by("Ada Elk"), invited("pat", :officer))
+    (first, (pat, _)) =
+      (lease_among([("Ada Elk", "2/3"), ("Ben", "1/3")]), invited("pat", :officer))
+    on_paper(first, "Ada Elk")
     close_as(first, :approved)
     second = propose_on(first.officer, first.tract_id)
     id = holding_of(pat, first.tract_id, "Ada Elk").owner_id
@@ -104,7 +106,7 @@ test "an owner is renamed and renamed back, with reports on two leases in betwee
 
 fn check_names(steps: [Step]) {
   play(() => {
-    first = propose_grazing()
+    first = lease_among(five_owners)
     (officer, spellings) = (first.officer, [["Ada", "Ada Elk"], ["Ben", "ben"]])
     both = [copy first, propose_on(officer, first.tract_id)]
     var names: List<Text> = ["Ada", "Ben"], told = List<Told>(), renames = List<(Which, Text)>()
@@ -159,7 +161,8 @@ test "a change to a tract's description shows in the history of each of its leas
     (approved, open) = (propose_on(officer, creek), propose_on(officer, creek))
     for lease in [copy approved, copy open] { sign(lease, ["Dee"]) }
     close_as(approved, :approved)
-    elsewhere = carried_by("Dee", "Butte")
+    elsewhere = lease_among(dee_and_ben, tract: "Butte")
+    on_paper(elsewhere, "Dee")
     approving = Server.closing.close(Seen.of(page_of(open).revision), :approved)
 
     for _ in 0..2 {
@@ -184,7 +187,8 @@ test "a change to a tract's description shows in the history of each of its leas
 test "the tract's form says when to ask again, and the history has each detail that changed"
     with scenarios, test_tabs {
   play(() => {
-    lease = carried_by("Dee")
+    lease = lease_among(dee_and_ben)
+    on_paper(lease, "Dee")
     tab = lease.officer.open_tab("/tracts/{lease.tract_id}")
     tab.click("Edit tract")
     expect tab.has_text(css("dialog"), "its owners must be asked again, by a change of terms")
@@ -208,7 +212,8 @@ test "the tract's form says when to ask again, and the history has each detail t
 test "what was recorded or approved keeps the name that its author had then"
     with scenarios, test_tabs {
   play(() => {
-    lease = carried_by("Dee")
+    lease = lease_among(dee_and_ben)
+    on_paper(lease, "Dee")
     (officer, dee) = (lease.officer, holding_of(lease.officer, lease.tract_id, "Dee").owner_id)
     close_as(lease, :approved)
     record = officer.send(Server.records.of_lease(lease.id))
@@ -237,7 +242,7 @@ type Turns = List<Turn> where it.size <= 12
 // Both choose from the same two names, so they take each other's, and go back to their own.
 fn check_authors(turns: [Turn]) {
   play(() => {
-    (lease, choices) = (propose_grazing(), ["Land officer", "ray"])
+    (lease, choices) = (lease_among(five_owners), ["Land officer", "ray"])
     clerks = [lease.officer, invited("ray").0]
     var names: List<Which> = [0, 1], written: List<(Which, Which)> = [(0, 0)]
     for turn in turns {
