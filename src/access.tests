@@ -33,7 +33,7 @@ test "a screen that was open when its account was disabled shows no later answer
     tab = lee.open_tab("/leases/{proposal.id}")
     expect tab.is_visible("Within reach")
     proposal.officer.send(Server.people.set_disabled(lee_id, true))
-    sign(proposal, ["Ada"])
+    sign(proposal, "Ada")
     expect not becomes_true(2m, () => tab.is_visible("Threshold met"))
   })
 }

@@ -4,8 +4,8 @@ import server/scenarios {
   Checkpoint, TestClient, anonymous, as_user, becomes_true, kill, last_as_reply, start,
 }
 import ./helpers {
-  authors, become, close_as, day, dee_and_ben, grazing, invited, lease_among, mailed_code, on_paper,
-  own_name, sign_in_by_form, signed_in,
+  authors, become, close_as, day, dee_and_ben, grazing, invited, lease_among, mailed_code, own_name,
+  sign, sign_in_by_form, signed_in,
 }
 import ./leases
 import ./main { play }
@@ -55,7 +55,7 @@ test "a new name shows at once, and is on what's then recorded and approved"
     expect tab.has_text(css("main li"), "Mary Elk (admin@example.com)")
 
     lease = lease_among(dee_and_ben)
-    on_paper(lease, "Dee")
+    sign(lease, "Dee", on: "2026-12-01")
     close_as(lease, :approved)
     tab.visit("/leases/{lease.id}?tab=history")
     expect authors(tab) == ["Mary Elk", "Mary Elk", "Mary Elk"]
@@ -68,7 +68,7 @@ test "outreach staff correct their name, and keep their address, password and ro
     with scenarios, test_tabs {
   play(() => {
     lease = lease_among(dee_and_ben)
-    on_paper(lease, "Dee")
+    sign(lease, "Dee", on: "2026-12-01")
     since = scenarios.checkpoint()
     lease.officer.send(Server.people.invite("Rya Walker", "ray@example.com", :outreach))
     anonymous().send(Server.reset.set_password(mailed_code("ray", since), "a-password"))
@@ -123,7 +123,7 @@ test "the longest name stays on the record, and leaves room for Sign out"
     with scenarios, test_tabs {
   play(() => {
     lease = lease_among(dee_and_ben)
-    on_paper(lease, "Dee")
+    sign(lease, "Dee", on: "2026-12-01")
     become(lease.officer, "W".repeat(100))
     close_as(lease, :approved)
     tab = lease.officer.open_tab("/leases/{lease.id}/record")

@@ -17,13 +17,13 @@ with scenarios
 test "a closed lease keeps its figures and takes no changes, until it's reopened" with test_tabs {
   play(() => {
     proposal = lease_among(five_owners)
-    sign(proposal, ["Ada", "Dee"])
+    for name in ["Ada", "Dee"] { sign(proposal, name) }
     tab = open_lease(proposal)
     tab.click("Close as approved")
     tab.click("Close it")
     expect tab.texts(css(".verdict")) == ["Closed as approved"]
       and not tab.is_visible("Record for Ada")
-    expect answer(proposal, :withdraws, ["Ada"]) fails e and e.message.contains("has been closed")
+    expect answer(proposal, "Ada", :withdraws) fails e and e.message.contains("has been closed")
     expect proposal.revise(grazing("$1")) fails e and e.message.contains("has been closed")
 
     take_off(proposal, "Ada")
@@ -37,12 +37,12 @@ test "a closed lease keeps its figures and takes no changes, until it's reopened
 test "a withdrawal that overtakes the officer's approval stops it" with test_tabs {
   play(() => {
     proposal = lease_among(five_owners)
-    sign(proposal, ["Ada", "Dee"])
+    for name in ["Ada", "Dee"] { sign(proposal, name) }
     tab = open_lease(proposal)
     tab.click("Close as approved")
     tab.set_network(:late_request(2s))
     tab.click("Close it")
-    answer(proposal, :withdraws, ["Dee"])
+    answer(proposal, "Dee", :withdraws)
     expect becomes_true(15s, () => tab.has_text(css("body"), "The threshold isn't met"))
     expect page_of(proposal).summary.ending is none
   })
@@ -51,7 +51,7 @@ test "a withdrawal that overtakes the officer's approval stops it" with test_tab
 test "a withdrawal that races with a reopening is saved, whichever comes first" {
   play(() => {
     (proposal, (ray, _)) = (lease_among([("Ada", "2/3")]), invited("ray"))
-    sign(proposal, ["Ada"])
+    sign(proposal, "Ada")
     close_as(proposal, :dropped)
     page = page_of(proposal)
     withdrawing = Server.outreach.record(Seen.of(page.owners[0].question), report(:withdraws))
@@ -73,7 +73,7 @@ test "a lease isn't dropped from a screen that hasn't shown the latest answer" {
   play(() => {
     proposal = lease_among(five_owners)
     dropping = Server.closing.close(Seen.of(page_of(proposal).revision), :dropped)
-    answer(proposal, :agrees, ["Ada"])
+    answer(proposal, "Ada", :agrees)
     expect proposal.officer.send(dropping) fails e and e.code == "changed_elsewhere"
   })
 }
@@ -88,7 +88,7 @@ fn correct_share(proposal: Proposal, name: Str, share: Str) {
 test "a lease isn't closed from a screen that shows old shares" {
   play(() => {
     proposal = lease_among([("Ada", "2/3")])
-    sign(proposal, ["Ada"])
+    sign(proposal, "Ada")
     Proposal { officer, tract_id, .. } = proposal
     (seen, ending) = (Seen.of(page_of(proposal).revision), each(Ending.approved, Ending.dropped))
     match each(0..3) {
@@ -107,7 +107,7 @@ test "a lease isn't closed from a screen that shows old shares" {
 test "an approval that races with a correction is saved only with the shares that it saw" {
   play(() => {
     proposal = lease_among([("Ada", "2/3")])
-    sign(proposal, ["Ada"])
+    sign(proposal, "Ada")
     Proposal { officer, tract_id, .. } = proposal
     page = page_of(proposal)
     ada = page.owners[0].holding
@@ -131,7 +131,7 @@ test "an approval that races with a correction is saved only with the shares tha
 test "a share that's corrected while the officer confirms has to be seen first" with test_tabs {
   play(() => {
     proposal = lease_among([("Ada", "2/3")])
-    sign(proposal, ["Ada"])
+    sign(proposal, "Ada")
     tab = open_lease(proposal)
     tab.click("Close as approved")
     correct_share(proposal, "Ada", "3/5")
@@ -147,7 +147,7 @@ test "a share that's corrected while the officer confirms has to be seen first" 
 test "a change that leaves a lease's figures alone doesn't stop a decision" {
   play(() => {
     proposal = lease_among([("Ada", "2/3")])
-    sign(proposal, ["Ada"])
+    sign(proposal, "Ada")
     approving = Server.closing.close(Seen.of(page_of(proposal).revision), :approved)
     correct_share(proposal, "Ada", "4/6")
     _ = add_tract(proposal.officer, "Butte", [("Ada", "1/2")])
@@ -174,9 +174,9 @@ test "reopening warns that an approved record will be discarded, but only if the
     with test_tabs {
   play(() => {
     approved = lease_among([("Ada", "2/3")])
-    sign(approved, ["Ada"])
+    sign(approved, "Ada")
     dropped = propose_on(approved.officer, approved.tract_id)
-    sign(dropped, ["Ada"])
+    sign(dropped, "Ada")
     close_as(approved, :approved)
     close_as(dropped, :dropped)
     record = approved.officer.send(Server.records.of_lease(approved.id))

@@ -1,16 +1,10 @@
 import test_tabs { css }
 import server/scenarios
-import ./helpers {
-  answer, close_as, day, five_owners, grazing, lease_among, Proposal, record, report, standing,
-}
+import ./helpers { answer, close_as, day, five_owners, grazing, lease_among, standing }
 import ./history { Report }
 import ./main { play }
 
 with scenarios
-
-fn plan(lease: Proposal, name: Str, due: Str) {
-  record(lease, name, Report { ..report(:spoke, "2027-02-10"), follow_up: day(due) })
-}
 
 test "follow-ups are listed soonest first, until the owner is contacted again" with test_tabs {
   play(() => {
@@ -18,10 +12,10 @@ test "follow-ups are listed soonest first, until the owner is contacted again" w
     for (name, due) in [
       ("Ada", "2027-03-05"), ("Ben", "2027-03-01"), ("Cal", "2027-02-20"), ("Dee", "2027-02-25"),
     ] {
-      plan(lease, name, due)
+      answer(lease, name, :spoke, on: "2027-02-10", follow_up: day(due))
     }
 
-    answer(lease, :agrees, ["Cal"])
+    answer(lease, "Cal", :agrees)
     tab = lease.officer.open_tab("/")
     expect tab.texts(css(".follow-ups .owner-name")) == ["Dee", "Ben", "Ada"]
     expect tab.texts(css(".follow-ups .badge"))
@@ -42,7 +36,7 @@ test "follow-ups are listed soonest first, until the owner is contacted again" w
 test "a follow-up ends when its lease is closed or its terms change" {
   play(() => {
     lease = lease_among(five_owners)
-    plan(lease, "Ada", "2027-03-05")
+    answer(lease, "Ada", :spoke, on: "2027-02-10", follow_up: day("2027-03-05"))
     if each(true, false) { close_as(lease, :dropped) } else { lease.revise(grazing("$20")) }
     expect lease.officer.send(Server.follow_ups.list()).is_empty()
   })
@@ -51,8 +45,8 @@ test "a follow-up ends when its lease is closed or its terms change" {
 test "writing up an older call doesn't cancel a follow-up" {
   play(() => {
     lease = lease_among(five_owners)
-    plan(lease, "Ada", "2027-03-05")
-    record(lease, "Ada", report(:no_reply, "2027-02-03"))
+    answer(lease, "Ada", :spoke, on: "2027-02-10", follow_up: day("2027-03-05"))
+    answer(lease, "Ada", :no_reply, on: "2027-02-03")
     expect lease.officer.send(Server.follow_ups.list()).map(it => it.day) == [day("2027-03-05")]
   })
 }
@@ -64,11 +58,11 @@ test "the last contact and the follow-up go by the calls' dates, in any order" (
   set_time_limit(2m)
   play(() => {
     lease = lease_among(five_owners)
-    plan(lease, "Ada", "2027-03-05")
+    answer(lease, "Ada", :spoke, on: "2027-02-10", follow_up: day("2027-03-05"))
     var last_day = 10
     for call in made {
       outcome: history.Outcome = if call.is_reached { :spoke } else { :no_reply }
-      record(lease, "Ada", report(outcome, "2027-02-{call.day.zero_pad(2)}"))
+      answer(lease, "Ada", outcome, on: "2027-02-{call.day.zero_pad(2)}")
       last_day = max(last_day, call.day)
     }
 

@@ -11,7 +11,7 @@ import ./closing
 import ./history { Outcome, Report }
 import ./lease { Ending, Terms }
 import ./leases
-import ./outreach { SignedForm }
+import ./outreach { Question, SignedForm }
 import ./owners { Card }
 import ./people
 import ./poll { Threshold }
@@ -22,7 +22,7 @@ import ./shares
 import ./signing { Capacity, Representative }
 import ./standings { LeasePage, Standing }
 import ./state { Parcel }
-import ./texts { Name, Place }
+import ./texts { Name, Note, Place }
 import ./timeline
 import ./tracts { Holding }
 
@@ -104,7 +104,9 @@ pub fn edit_card(client: TestClient, id: Str, make_edit: fn(edit Card)) {
 
 // ## Proposing a lease
 
-// A scene starts on 2027-03-01.
+// Every scene starts on this day.
+pub const today = "2027-03-01"
+
 pub fn day(date: Str) -> Date { Date.parse(date) else panic("that's a date") }
 
 pub fn grazing(rent: Str = "$18 an acre") -> Terms {
@@ -146,44 +148,31 @@ pub fn propose_on(
 
 // ## Recording answers
 
-pub fn report(outcome: Outcome, date: Str = "2027-03-01") -> Report {
-  Report { outcome, method: :phone, day: day(date) }
+pub fn report(outcome: Outcome, on: Str = today) -> Report {
+  Report { outcome, method: :phone, day: day(on) }
 }
 
-pub fn mailed(date: Str) -> Report { Report { outcome: :agrees, method: :mail, day: day(date) } }
-
-pub fn record(proposal: Proposal, name: Str, made: Report) {
-  proposal.officer.send(
-    Server.outreach.record(Seen.of(standing(proposal, name).question), made, :unsigned)
-  )
-}
-
-pub fn answer(proposal: Proposal, outcome: Outcome, names: [Str]) {
-  for name in names { record(proposal, name, report(outcome)) }
-}
-
-pub fn by_phone(lease: Proposal, name: Str, outcome: Outcome, date: Str = "2026-12-01") {
-  report = Report { outcome, method: :phone, day: day(date), note: "A note" }
-  record(lease, name, report)
-}
-
-pub fn record_signed(proposal: Proposal, name: Str, made: Report, filed_in: Place = "Drawer 4") {
-  owner = standing(proposal, name)
-  form = SignedForm { filed_in, signer_changes: owner.entitled.change_count }
-  proposal.officer.send(Server.outreach.record(Seen.of(owner.question), made, :signed(form)))
-}
-
-pub fn sign(proposal: Proposal, names: [Str]) {
-  for name in names { record_signed(proposal, name, report(:agrees)) }
-}
-
-pub fn on_paper(
+// Records what an owner said by phone. It's sent from an up-to-date screen, unless it's `asked`.
+pub fn answer(
   lease: Proposal,
   name: Str,
-  date: Str = "2026-12-01",
-  filed_in: Place = "Drawer 4",
+  outcome: Outcome,
+  on: Str = today,
+  note: Note = "",
+  follow_up: Date? = none,
+  asked: Question? = none,
 ) {
-  record_signed(lease, name, mailed(date), filed_in: filed_in)
+  question = asked else standing(lease, name).question
+  made = Report { ..report(outcome, on), note, follow_up }
+  lease.officer.send(Server.outreach.record(Seen.of(question), made, :unsigned))
+}
+
+// Records a signed form that came by mail.
+pub fn sign(lease: Proposal, name: Str, on: Str = today, filed_in: Place = "Drawer 4") {
+  owner = standing(lease, name)
+  made = Report { ..report(:agrees, on), method: :mail }
+  form = SignedForm { filed_in, signer_changes: owner.entitled.change_count }
+  lease.officer.send(Server.outreach.record(Seen.of(owner.question), made, :signed(form)))
 }
 
 // ## Changing a lease or its owners

@@ -1,8 +1,8 @@
 import test_tabs { BrowserTab, css }
 import server/scenarios { becomes_true }
 import ./helpers {
-  answer, close_as, dee_and_ben, figures, grazing, holding_of, invited, lease_among, on_paper,
-  open_lease, Proposal, take_off,
+  answer, close_as, dee_and_ben, figures, grazing, holding_of, invited, lease_among, open_lease,
+  Proposal, sign, take_off,
 }
 import ./main { play }
 
@@ -19,7 +19,7 @@ test "a withdrawal is recorded from the card, even on a dropped lease or off the
   (is_dropped, is_off) = (each(false, true), each(false, true))
   play(() => {
     lease = lease_among(dee_and_ben)
-    on_paper(lease, "Dee")
+    sign(lease, "Dee", on: "2026-12-01")
     tab = open_card(lease, "Dee")
     var badges = List<Text>()
     if is_dropped {
@@ -54,13 +54,13 @@ test "a card offers each consent that can be withdrawn once, and no other" {
   play(() => {
     tracts = ["Creek", "Approved", "Revised", "Withdrawn", "Butte"]
     signed = tracts.map(tract => lease_among(dee_and_ben, tract: tract))
-    for lease in signed { on_paper(lease, "Dee") }
+    for lease in signed { sign(lease, "Dee", on: "2026-12-01") }
     [creek, approved, revised, withdrawn, butte] = signed else panic("there are five")
-    answer(creek, :spoke, ["Dee"])
+    answer(creek, "Dee", :spoke)
     close_as(approved, :approved)
     revised.revise(grazing("$20"))
-    answer(withdrawn, :withdraws, ["Dee"])
-    answer(butte, :agrees, ["Dee", "Ben"])
+    answer(withdrawn, "Dee", :withdraws)
+    for name in ["Dee", "Ben"] { answer(butte, name, :agrees) }
     expect open_card(creek, "Dee").texts(css(".consents small"))
       == ["Butte · Agreed on Mar 1, 2027", "Creek · Agreed on Dec 1, 2026"]
   })
@@ -69,7 +69,7 @@ test "a card offers each consent that can be withdrawn once, and no other" {
 test "staff are told if the lease was approved while they wrote up a withdrawal" {
   play(() => {
     lease = lease_among(dee_and_ben)
-    on_paper(lease, "Dee")
+    sign(lease, "Dee", on: "2026-12-01")
     tab = open_card(lease, "Dee")
     tab.click("Record a withdrawal from Grazing on Creek")
     close_as(lease, :approved)

@@ -87,8 +87,8 @@ test "an officer is warned before changing the terms, and everyone sees what cha
     with test_tabs {
   play(() => {
     proposal = lease_among(five_owners)
-    sign(proposal, ["Ada", "Dee"])
-    answer(proposal, :spoke, ["Ben"])
+    for name in ["Ada", "Dee"] { sign(proposal, name) }
+    answer(proposal, "Ben", :spoke)
     tab = open_lease(proposal)
     tab.click("Change the terms")
     expect tab.has_text(css(".alert"), "So far 2 owners have answered.")

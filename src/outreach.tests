@@ -3,8 +3,8 @@ import server/scenarios { anonymous, becomes_true, wait }
 import ../share/fraction { fraction }
 import ./helpers {
   answer, close_as, day, dee_and_ben, figures, five_owners, grazing, holding_of, invited,
-  lease_among, on_paper, open_lease, outlook, page_of, Proposal, record, reopen, report, standing,
-  take_off,
+  lease_among, open_lease, outlook, page_of, Proposal, reopen, report, sign, standing, take_off,
+  today,
 }
 import ./history { Outcome }
 import ./main { play }
@@ -13,78 +13,69 @@ import ./shares
 with scenarios
 
 // The question as a screen would have it after this many answers to this version.
-fn asked(proposal: Proposal, name: Str, answer_count: Int = 0, version: Int = 1) -> Seen<Question> {
-  owner_id = holding_of(proposal.officer, proposal.tract_id, name).owner_id
-  Seen.of(Question { lease_id: proposal.id, version, owner_id, answer_count })
-}
-
-// Returns "saved", or else the refusal.
-fn attempt(proposal: Proposal, question: Seen<Question>, made: Report) -> Text {
-  proposal.officer.send(Server.outreach.record(question, made, :unsigned)) catch e {
-    return e.message
-  }
-
-  "saved"
-}
-
-fn voiding(date: Str) -> Report {
-  Report { ..report(:mistake, date), note: "That was someone else." }
+fn question(lease: Proposal, name: Str, answer_count: Int = 0, version: Int = 1) -> Question {
+  owner_id = holding_of(lease.officer, lease.tract_id, name).owner_id
+  Question { lease_id: lease.id, version, owner_id, answer_count }
 }
 
 test "nothing is recorded against old wording, even once that wording is put back" {
   play(() => {
     lease = lease_among(five_owners)
+    first = question(lease, "Ada")
     lease.revise(grazing("$20"))
     lease.revise(grazing())
     for outcome in Outcome.all {
-      expect attempt(lease, asked(lease, "Ada"), report(outcome))
-        .starts_with("The terms have changed")
+      expect answer(lease, "Ada", outcome, asked: first) fails e
+        and e.message.starts_with("The terms have changed")
     }
 
-    current = asked(lease, "Ada", version: 3)
-    expect attempt(lease, current, report(:agrees, "2027-02-28"))
-      .contains("was about other wording")
-    expect attempt(lease, current, report(:agrees)) == "saved"
+    expect answer(lease, "Ada", :agrees, on: "2027-02-28") fails e
+      and e.message.contains("was about other wording")
+    answer(lease, "Ada", :agrees, asked: question(lease, "Ada", version: 3))
   })
 }
 
 test "only a consent can be withdrawn, and a void needs a reason" {
   play(() => {
     lease = lease_among(five_owners)
-    (first, second) = (asked(lease, "Ada"), asked(lease, "Ada", 1))
-    expect attempt(lease, first, report(:withdraws)) == "They have no consent to withdraw."
-    expect attempt(lease, first, report(:mistake)).contains("nothing recorded")
-    expect attempt(lease, first, report(:agrees)) == "saved"
-    expect attempt(lease, second, report(:declines)).contains("record that they withdraw")
-    expect attempt(lease, second, report(:mistake)) == "Say what the mistake was."
+    expect answer(lease, "Ada", :withdraws) fails e
+      and e.message == "They have no consent to withdraw."
+    expect answer(lease, "Ada", :mistake) fails e and e.message.contains("nothing recorded")
+    answer(lease, "Ada", :agrees, asked: question(lease, "Ada"))
+    expect answer(lease, "Ada", :declines, asked: question(lease, "Ada", 1)) fails e
+      and e.message.contains("record that they withdraw")
+    expect answer(lease, "Ada", :mistake) fails e and e.message == "Say what the mistake was."
   })
 }
 
 test "a consent that arrives late, by mail or from a stale screen, doesn't undo a withdrawal" {
   play(() => {
     lease = lease_among(five_owners)
-    expect attempt(lease, asked(lease, "Ada"), report(:agrees, "2027-02-10")) == "saved"
-    expect attempt(lease, asked(lease, "Ada", 1), report(:withdraws, "2027-02-20")) == "saved"
-    expect attempt(lease, asked(lease, "Ada", 2), report(:agrees, "2027-02-19"))
-      == "They gave a later answer on 2027-02-20, which stands."
-    expect attempt(lease, asked(lease, "Ada"), report(:agrees)).starts_with("A colleague has just")
+    answer(lease, "Ada", :agrees, on: "2027-02-10")
+    answer(lease, "Ada", :withdraws, on: "2027-02-20")
+    expect answer(lease, "Ada", :agrees, on: "2027-02-19", asked: question(lease, "Ada", 2)) fails e
+      and e.message == "They gave a later answer on 2027-02-20, which stands."
+    expect answer(lease, "Ada", :agrees, asked: question(lease, "Ada")) fails e
+      and e.message.starts_with("A colleague has just")
   })
 }
 
 test "a consent that arrives late doesn't undo a withdrawal, even after a void" {
   play(() => {
     lease = lease_among(five_owners, issued_on: "2027-02-01")
-    answer(lease, :agrees, ["Dee"])
-    (withdrawal, call) = (report(:withdraws, "2027-02-10"), report(:spoke, "2027-02-11"))
-    (first, second) = each((withdrawal, call), (call, withdrawal))
-    for made in [report(:agrees, "2027-02-01"), first, second, voiding("2027-02-11")] {
-      record(lease, "Ada", made)
+    answer(lease, "Dee", :agrees)
+    answer(lease, "Ada", :agrees, on: "2027-02-01")
+    withdrawal = (Outcome.withdraws, "2027-02-10")
+    call = (Outcome.spoke, "2027-02-11")
+    for (outcome, on) in each([withdrawal, call], [call, withdrawal]) {
+      answer(lease, "Ada", outcome, on: on)
     }
 
-    expect attempt(lease, asked(lease, "Ada", 3), report(:agrees, "2027-02-02"))
-      .starts_with("They're on record as saying no on 2027-02-10")
+    answer(lease, "Ada", :mistake, on: "2027-02-11", note: "That was someone else.")
+    expect answer(lease, "Ada", :agrees, on: "2027-02-02") fails e
+      and e.message.starts_with("They're on record as saying no on 2027-02-10")
     expect outlook(lease) == "1/4 within_reach Ada"
-    expect attempt(lease, asked(lease, "Ada", 3), report(:agrees, "2027-02-12")) == "saved"
+    answer(lease, "Ada", :agrees, on: "2027-02-12", asked: question(lease, "Ada", 3))
     expect outlook(lease) == "7/12 awaiting_signatures Ada Dee"
   })
 }
@@ -92,18 +83,13 @@ test "a consent that arrives late doesn't undo a withdrawal, even after a void" 
 test "the wrong answer can be voided, and the right one entered in its place" {
   play(() => {
     lease = lease_among(five_owners)
-    for made in [
-      report(:declines, "2027-02-10"), voiding("2027-02-20"), report(:agrees, "2027-02-10"),
-    ] {
-      record(lease, "Ada", made)
-    }
+    answer(lease, "Ada", :declines, on: "2027-02-10")
+    answer(lease, "Ada", :mistake, on: "2027-02-20", note: "That was Dee.")
+    answer(lease, "Ada", :agrees, on: "2027-02-10")
 
-    for made in [
-      report(:agrees, "2027-02-10"), voiding("2027-02-20"), report(:declines, "2027-02-05"),
-    ] {
-      record(lease, "Dee", made)
-    }
-
+    answer(lease, "Dee", :agrees, on: "2027-02-10")
+    answer(lease, "Dee", :mistake, on: "2027-02-20", note: "That was Ada.")
+    answer(lease, "Dee", :declines, on: "2027-02-05")
     expect outlook(lease) == "1/3 within_reach Ben Cal"
   })
 }
@@ -111,42 +97,39 @@ test "the wrong answer can be voided, and the right one entered in its place" {
 test "a contact can't be in the future, or come after its follow-up" {
   play(() => {
     lease = lease_among(five_owners)
-    backward = Report { ..report(:spoke), follow_up: day("2027-02-28") }
-    expect attempt(lease, asked(lease, "Ada"), report(:agrees, "2027-03-02"))
-      == "That day hasn't come yet."
-    expect attempt(lease, asked(lease, "Ada"), backward).starts_with("A follow-up can't")
+    expect answer(lease, "Ada", :agrees, on: "2027-03-02") fails e
+      and e.message == "That day hasn't come yet."
+    expect answer(lease, "Ada", :spoke, follow_up: day("2027-02-28")) fails e
+      and e.message.starts_with("A follow-up can't")
   })
 }
 
 test "nothing is recorded by a visitor, or for someone who is off the tract" {
   play(() => {
     lease = lease_among(five_owners)
-    question = asked(lease, "Ada")
-    expect anonymous().send(Server.outreach.record(question, report(:agrees))) fails e
+    asked = question(lease, "Ada")
+    expect anonymous().send(Server.outreach.record(Seen.of(asked), report(:agrees))) fails e
       and e.kind is :signed_out
     take_off(lease, "Ada")
-    expect attempt(lease, question, report(:agrees)) == "That owner has no share of this tract now."
+    expect answer(lease, "Ada", :agrees, asked: asked) fails e
+      and e.message == "That owner has no share of this tract now."
   })
 }
 
 // ## Withdrawing when nothing else can be recorded
 
-fn last_years(outcome: Outcome, date: Str) -> Report {
-  Report { outcome, method: :phone, day: day(date), note: "A note" }
-}
-
 test "a dropped lease takes a withdrawal and nothing else, and reopening doesn't undo it" {
   play(() => {
     lease = lease_among(dee_and_ben)
-    on_paper(lease, "Dee")
+    sign(lease, "Dee", on: "2026-12-01")
     close_as(lease, :dropped)
-    (as_ray, dee) = (Proposal { ..lease, officer: invited("ray").0 }, asked(lease, "Dee", 1))
-    expect attempt(as_ray, asked(lease, "Ben"), last_years(:agrees, "2026-12-10"))
-      .contains("closed")
-    expect attempt(as_ray, dee, last_years(:mistake, "2026-12-10")).contains("closed")
-    expect attempt(as_ray, dee, last_years(:withdraws, "2026-11-20"))
-      == "They gave a later answer on 2026-12-01, which stands."
-    expect attempt(as_ray, dee, last_years(:withdraws, "2026-12-10")) == "saved"
+    as_ray = Proposal { ..lease, officer: invited("ray").0 }
+    expect answer(as_ray, "Ben", :agrees, on: "2026-12-10") fails e and e.message.contains("closed")
+    expect answer(as_ray, "Dee", :mistake, on: "2026-12-10", note: "That was Ben.") fails e
+      and e.message.contains("closed")
+    expect answer(as_ray, "Dee", :withdraws, on: "2026-11-20") fails e
+      and e.message == "They gave a later answer on 2026-12-01, which stands."
+    answer(as_ray, "Dee", :withdraws, on: "2026-12-10")
     expect page_of(lease).summary.ending == :dropped and figures(lease) == "0 1/3 2/3 0"
 
     reopen(lease)
@@ -158,17 +141,19 @@ test "a dropped lease takes a withdrawal and nothing else, and reopening doesn't
 test "someone who is off the tract can withdraw, and putting them back doesn't undo it" {
   play(() => {
     lease = lease_among(dee_and_ben)
-    on_paper(lease, "Dee")
-    (agreed, withdrew) = (asked(lease, "Dee", 1), asked(lease, "Dee", 2))
+    sign(lease, "Dee", on: "2026-12-01")
+    (agreed, withdrew) = (question(lease, "Dee", 1), question(lease, "Dee", 2))
     take_off(lease, "Dee")
-    expect attempt(lease, agreed, last_years(:withdraws, "2026-12-10")) == "saved"
+    answer(lease, "Dee", :withdraws, on: "2026-12-10", asked: agreed)
     expect figures(lease) == "0 1/3 0 2/3"
-    expect attempt(lease, withdrew, last_years(:agrees, "2026-12-12")).contains("has no share")
+    expect answer(lease, "Dee", :agrees, on: "2026-12-12", asked: withdrew) fails e
+      and e.message.contains("has no share")
 
     lease.officer.send(Server.shares.add(lease.tract_id, "Dee", fraction("2/3")))
     expect standing(lease, "Dee").stance is :withdrew and outlook(lease) == "0 out_of_reach"
-    expect attempt(lease, withdrew, last_years(:agrees, "2026-12-05")).contains("a later answer")
-    expect attempt(lease, withdrew, last_years(:agrees, "2026-12-12")) == "saved"
+    expect answer(lease, "Dee", :agrees, on: "2026-12-05") fails e
+      and e.message.contains("a later answer")
+    answer(lease, "Dee", :agrees, on: "2026-12-12", asked: withdrew)
     expect outlook(lease) == "2/3 awaiting_signatures Dee"
   })
 }
@@ -176,19 +161,19 @@ test "someone who is off the tract can withdraw, and putting them back doesn't u
 test "there's no withdrawing from an approved lease, or of a consent that was set aside" {
   play(() => {
     approved = lease_among(dee_and_ben)
-    on_paper(approved, "Dee")
+    sign(approved, "Dee", on: "2026-12-01")
     close_as(approved, :approved)
-    expect attempt(approved, asked(approved, "Dee", 1), report(:withdraws)).contains("closed")
+    expect answer(approved, "Dee", :withdraws) fails e and e.message.contains("closed")
     expect outlook(approved) == "2/3 met"
 
     revised = lease_among(dee_and_ben, tract: "Butte")
-    on_paper(revised, "Dee")
+    sign(revised, "Dee", on: "2026-12-01")
     revised.revise(grazing("$20"))
     close_as(revised, :dropped)
-    expect attempt(revised, asked(revised, "Dee", 1), report(:withdraws))
-      .starts_with("The terms have changed")
-    expect attempt(revised, asked(revised, "Dee", version: 2), report(:withdraws))
-      == "They have no consent to withdraw."
+    expect answer(revised, "Dee", :withdraws, asked: question(revised, "Dee", 1)) fails e
+      and e.message.starts_with("The terms have changed")
+    expect answer(revised, "Dee", :withdraws, asked: question(revised, "Dee", version: 2)) fails e
+      and e.message == "They have no consent to withdraw."
   })
 }
 
@@ -269,8 +254,8 @@ test "a form that arrives after a withdrawal doesn't count just because today's 
     with test_tabs {
   play(() => {
     lease = lease_among(five_owners)
-    record(lease, "Ada", report(:agrees, "2027-02-10"))
-    record(lease, "Ada", report(:withdraws, "2027-02-20"))
+    answer(lease, "Ada", :agrees, on: "2027-02-10")
+    answer(lease, "Ada", :withdraws, on: "2027-02-20")
     tab = open_lease(lease)
     tab.click("Record for Ada")
     choose_spoken_yes(tab)
@@ -289,14 +274,13 @@ test "whatever is on record, staff have to confirm a consent just when there's a
     each(Outcome.all),
     each(Outcome.spoke, Outcome.mistake),
   ]
-  (day, shown) = each(("2027-02-20", "Feb 20, 2027"), ("2027-03-01", "Mar 1, 2027"))
+  (date, shown) = each(("2027-02-20", "Feb 20, 2027"), ("2027-03-01", "Mar 1, 2027"))
   play(() => {
     lease = lease_among(five_owners)
     var has_said_no = false
     for outcome in outcomes {
-      question = Seen.of(standing(lease, "Ada").question)
-      is_saved = attempt(lease, question, Report { ..voiding(day), outcome }) == "saved"
-      if is_saved and outcome is :declines | :withdraws { has_said_no = true }
+      answer(lease, "Ada", outcome, on: date, note: "That was someone else.") catch _ { continue }
+      if outcome is :declines | :withdraws { has_said_no = true }
     }
 
     before = standing(lease, "Ada").question.answer_count
@@ -323,7 +307,7 @@ test "a colleague's answer has to be seen before another is saved over it" with 
     tab = open_lease(lease)
     tab.click("Record for Ada")
     choose_spoken_yes(tab)
-    answer(lease, :declines, ["Ada"])
+    answer(lease, "Ada", :declines)
     expect becomes_true(15s, () => tab.texts(css("dialog .stance")) == ["Declined"])
     tab.click(
       "They agreed after the no that's recorded for Mar 1, 2027, or that record was a mistake"

@@ -46,8 +46,8 @@ test "an owner's card has their shares and their answers on every tract" with te
     creek = lease_among(five_owners)
     hay = Terms { ..grazing(), title: "Hay" }
     butte = lease_among([("Ada", "1/5"), ("Ben", "1/2")], tract: "Butte", terms: hay)
-    answer(butte, :declines, ["Ada"])
-    answer(creek, :agrees, ["Ada", "Ben"])
+    answer(butte, "Ada", :declines)
+    for name in ["Ada", "Ben"] { answer(creek, name, :agrees) }
 
     tab = creek.officer.open_tab("/owners")
     tab.click("Ada")
@@ -91,7 +91,7 @@ test "a card stays while a tract, a history or a closed lease has its owner" {
   play(() => {
     lease = lease_among(five_owners)
     officer = lease.officer
-    answer(lease, :spoke, ["Ada"])
+    answer(lease, "Ada", :spoke)
     for name in ["Ada", "Ben", "Cal", "Dee"] {
       holding = holding_of(officer, lease.tract_id, name)
       if name == "Cal" { close_as(lease, :dropped) }

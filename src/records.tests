@@ -2,8 +2,8 @@ import calls { Edit, Seen }
 import test_tabs { BrowserTab, css }
 import server/scenarios { anonymous, kill, start, wait }
 import ./helpers {
-  by_phone, close_as, edit_card, edit_tract, holding_of, invited, lease_among, on_paper,
-  pass_to_heirs, progress, Proposal, reopen, represent, ruth,
+  answer, close_as, edit_card, edit_tract, holding_of, invited, lease_among, pass_to_heirs,
+  progress, Proposal, reopen, represent, ruth, sign,
 }
 import ./lease { Ending }
 import ./main { play }
@@ -23,9 +23,9 @@ fn lines(tab: BrowserTab, list: Str) -> List<Text> {
 test "a signature follows its owner's share, and the record says what they held before" {
   play(() => {
     lease = lease_among([("Ada", "2/3"), ("Eve", "1/4"), ("Ben", "1/12")])
-    by_phone(lease, "Ada", :declines)
-    on_paper(lease, "Ben", "2026-12-02", filed_in: "Drawer 2")
-    on_paper(lease, "Eve")
+    answer(lease, "Ada", :declines, on: "2026-12-01")
+    sign(lease, "Ben", on: "2026-12-02", filed_in: "Drawer 2")
+    sign(lease, "Eve", on: "2026-12-01")
     expect progress(lease) == "1/3 signed, 1/3 out_of_reach"
     tab = invited("ray").0.open_tab("/leases/{lease.id}")
     tab.click("Paperwork")
@@ -64,8 +64,8 @@ test "an approved record reads the same whatever else changes, until the lease i
 
     edit_card(officer, ada, card => { card.contact = contact })
     edit_tract(officer, lease.tract_id, parcel => { parcel.location = "NE 1/4 Sec 14" })
-    on_paper(lease, "Ada Elk")
-    by_phone(lease, "Ben", :agrees)
+    sign(lease, "Ada Elk", on: "2026-12-01")
+    answer(lease, "Ben", :agrees, on: "2026-12-01", note: "A note")
     tab = open_record(lease)
     expect tab.texts(css(".record dd")) == [
       "Creek · NE 1/4 Sec 14",
@@ -119,7 +119,7 @@ test "the record names a guardian who has since stepped down, and a dropped leas
   play(() => {
     lease = lease_among([("Cal Elk", "2/3"), ("Ben", "1/3")])
     represent(lease, "Cal Elk", ruth(), "2026-12-01")
-    on_paper(lease, "Cal Elk", "2026-12-03")
+    sign(lease, "Cal Elk", on: "2026-12-03")
     represent(lease, "Cal Elk", none, "2026-12-15")
     ending = each(Ending.approved, Ending.dropped)
     close_as(lease, ending)

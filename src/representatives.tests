@@ -3,8 +3,8 @@ import tasks
 import test_tabs { css }
 import server/scenarios { becomes_true, kill, start }
 import ./helpers {
-  by_phone, day, edit_card, holding_of, invited, lease_among, mailed, on_paper, open_lease,
-  progress, Proposal, propose_on, represent, representation_of, ruth, standing,
+  answer, day, edit_card, holding_of, invited, lease_among, open_lease, progress, Proposal,
+  propose_on, report, represent, representation_of, ruth, sign, standing,
 }
 import ./main { play }
 import ./outreach { SignedForm }
@@ -111,9 +111,9 @@ test "only a guardian signs while there is one, and that signature outlasts the 
     expect tab.texts(css(".signature"))
       == ["Signed on Dec 3, 2026 by Ruth Elk, guardian · Filed in Drawer 4"]
 
-    expect on_paper(second, "Cal Elk", "2026-12-10") fails e
+    expect sign(second, "Cal Elk", on: "2026-12-10") fails e
       and e.message.contains("since 2026-12-15")
-    on_paper(second, "Cal Elk", "2026-12-15")
+    sign(second, "Cal Elk", on: "2026-12-15")
     expect standing(second, "Cal Elk").signed?.signature?.signer == Signer { name: "Cal Elk" }
   })
 }
@@ -132,8 +132,8 @@ test "a form is addressed to the signer, and the spreadsheet has who signed" wit
       name => "This is the answer for {name}, an owner of Creek, to the lease Grazing, terms version 1, issued Nov 1, 2026."
     )
 
-    on_paper(lease, "Cal Elk", "2026-12-03")
-    by_phone(lease, "Cal Elk", :agrees, "2026-12-10")
+    sign(lease, "Cal Elk", on: "2026-12-03")
+    answer(lease, "Cal Elk", :agrees, on: "2026-12-10")
     represent(lease, "Cal Elk", none, "2026-12-15")
     tab.visit("/leases/{lease.id}")
     tab.click("Paperwork")
@@ -175,7 +175,7 @@ test "a signature that races with a new guardian is the owner's own, or is refus
     (lease, (ray, _)) = (lease_among(cal_and_ben), invited("ray"))
     form = SignedForm { filed_in: "Drawer 4", signer_changes: 0 }
     asked = Seen.of(standing(lease, "Cal Elk").question)
-    signing = Server.outreach.record(asked, mailed("2026-12-03"), :signed(form))
+    signing = Server.outreach.record(asked, report(:agrees, "2026-12-03"), :signed(form))
     naming =
       Server.representatives.appoint(representation_of(lease, "Cal Elk"), ruth(), day("2026-12-01"))
     replies = simulate(only: [], () => {

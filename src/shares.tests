@@ -119,7 +119,7 @@ test "outreach staff see the shares, but can't change them" with test_tabs {
 test "a share passes to heirs, but its owner's consent doesn't" with test_tabs {
   play(() => {
     lease = lease_among(five_owners)
-    answer(lease, :agrees, ["Ada", "Dee"])
+    for name in ["Ada", "Dee"] { answer(lease, name, :agrees) }
     tab = lease.officer.open_tab("/tracts/{lease.tract_id}")
     tab.click("Change Ada")
     tab.click("Pass to heirs")
@@ -202,7 +202,7 @@ test "a comma is part of an heir's name" with test_tabs {
     officer = signed_in("admin")
     creek = add_tract(officer, "Creek", [("Ada", "1/2"), ("Sam Elk", "1/4"), ("Ben", "1/4")])
     lease = propose_on(officer, creek)
-    answer(lease, :agrees, ["Sam Elk"])
+    answer(lease, "Sam Elk", :agrees)
     type_heirs(officer, creek, ["Sam Elk, Jr.", "Elk, Mary"])
     expect roster(officer, creek) == ["Ben 1/4", "Elk, Mary 1/4", "Sam Elk 1/4", "Sam Elk, Jr. 1/4"]
     expect outlook(lease).starts_with("1/4 ")

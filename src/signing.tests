@@ -3,8 +3,8 @@ import test_tabs { BrowserTab, css }
 import server/scenarios
 import ../share/fraction { fraction }
 import ./helpers {
-  answer, by_phone, close_as, day, dee_and_ben, grazing, invited, lease_among, mailed, on_paper,
-  open_lease, progress, Proposal, propose_on, record, reopen, sign, standing,
+  answer, close_as, day, dee_and_ben, grazing, invited, lease_among, open_lease, progress, Proposal,
+  propose_on, reopen, report, sign, standing, today,
 }
 import ./history { Outcome, Report }
 import ./main { play }
@@ -74,9 +74,9 @@ test "a yes says whether it's signed, nothing else can be, and a caller can't ma
       Seen.of(standing(lease, "Dee").question),
       SignedForm { filed_in: "Drawer 4", signer_changes: 0 },
     )
-    expect lease.officer.send(Server.outreach.record(asked, mailed("2026-12-01"))) fails e
+    expect lease.officer.send(Server.outreach.record(asked, report(:agrees, "2026-12-01"))) fails e
       and e.message == "Say whether you hold a signed form."
-    declined = Report { ..mailed("2026-12-01"), outcome: :declines }
+    declined = report(:declines, "2026-12-01")
     expect lease.officer.send(Server.outreach.record(asked, declined, :signed(form))) fails e
       and e.message == "Only a consent is recorded with a signed form."
 
@@ -87,7 +87,11 @@ test "a yes says whether it's signed, nothing else can be, and a caller can't ma
     }
 
     lease.officer.send(
-      Server.outreach.record(asked, Report { ..mailed("2026-12-01"), signature }, :unsigned)
+      Server.outreach.record(
+        asked,
+        Report { ..report(:agrees, "2026-12-01"), signature },
+        :unsigned,
+      )
     )
     expect standing(lease, "Dee").stance is :awaiting_signature
   })
@@ -96,23 +100,23 @@ test "a yes says whether it's signed, nothing else can be, and a caller can't ma
 test "a form may be older than a spoken yes, but not than a withdrawal" {
   play(() => {
     lease = lease_among(dee_and_ben)
-    by_phone(lease, "Dee", :agrees, "2026-12-10")
-    on_paper(lease, "Dee", "2026-12-05")
+    answer(lease, "Dee", :agrees, on: "2026-12-10")
+    sign(lease, "Dee", on: "2026-12-05")
     expect progress(lease) == "2/3 signed, 2/3 met"
     for outcome in [Outcome.withdraws, :agrees] {
-      expect by_phone(lease, "Dee", outcome, "2026-12-07") fails e
+      expect answer(lease, "Dee", outcome, on: "2026-12-07") fails e
         and e.message == "They gave a later answer on 2026-12-10, which stands."
     }
 
-    by_phone(lease, "Dee", :agrees, "2026-12-12")
+    answer(lease, "Dee", :agrees, on: "2026-12-12")
     expect progress(lease) == "2/3 signed, 2/3 met"
-    by_phone(lease, "Dee", :withdraws, "2026-12-15")
+    answer(lease, "Dee", :withdraws, on: "2026-12-15")
     expect progress(lease) == "0 signed, 0 out_of_reach"
-    by_phone(lease, "Dee", :agrees, "2026-12-20")
+    answer(lease, "Dee", :agrees, on: "2026-12-20")
     expect progress(lease) == "0 signed, 2/3 awaiting_signatures Dee"
-    expect on_paper(lease, "Dee", "2026-12-05") fails e
+    expect sign(lease, "Dee", on: "2026-12-05") fails e
       and e.message.contains("saying no on 2026-12-15")
-    on_paper(lease, "Dee", "2026-12-21")
+    sign(lease, "Dee", on: "2026-12-21")
     expect progress(lease) == "2/3 signed, 2/3 met"
   })
 }
@@ -120,27 +124,27 @@ test "a form may be older than a spoken yes, but not than a withdrawal" {
 test "of two signatures the last recorded stands, though the later date limits a withdrawal" {
   play(() => {
     lease = lease_among(dee_and_ben)
-    on_paper(lease, "Dee", "2026-12-10", filed_in: "Drawer 1")
-    on_paper(lease, "Dee", "2026-12-05", filed_in: "Drawer 2")
+    sign(lease, "Dee", on: "2026-12-10", filed_in: "Drawer 1")
+    sign(lease, "Dee", on: "2026-12-05", filed_in: "Drawer 2")
     signed = standing(lease, "Dee").signed else panic("she has signed")
     expect signed.day == day("2026-12-05") and signed.signature?.filed_in == "Drawer 2"
-    expect by_phone(lease, "Dee", :withdraws, "2026-12-09") fails e
+    expect answer(lease, "Dee", :withdraws, on: "2026-12-09") fails e
       and e.message.contains("2026-12-10")
-    expect on_paper(lease, "Dee", "2026-10-31") fails e and e.message.contains("other wording")
+    expect sign(lease, "Dee", on: "2026-10-31") fails e and e.message.contains("other wording")
   })
 }
 
 test "a lease can't be approved on spoken yeses, until enough of them are signed" with test_tabs {
   play(() => {
     lease = lease_among([("Ada", "1/3"), ("Cal", "1/4"), ("Ben", "1/4"), ("Dee", "1/6")])
-    for name in ["Ada", "Ben", "Cal"] { by_phone(lease, name, :agrees) }
+    for name in ["Ada", "Ben", "Cal"] { answer(lease, name, :agrees, on: "2026-12-01") }
     expect progress(lease) == "0 signed, 5/6 awaiting_signatures Ada Ben"
     expect not open_lease(lease).is_visible("Close as approved")
     expect addressees(lease) == ["Ada", "Ben", "Cal", "Dee"]
-    on_paper(lease, "Ada")
+    sign(lease, "Ada", on: "2026-12-01")
     expect progress(lease) == "1/3 signed, 5/6 awaiting_signatures Ben"
     expect close_as(lease, :approved) fails e and e.message.contains("isn't met by signed consents")
-    on_paper(lease, "Cal")
+    sign(lease, "Cal", on: "2026-12-01")
     expect progress(lease) == "7/12 signed, 5/6 met" and addressees(lease) == ["Ben", "Dee"]
     close_as(lease, :approved)
   })
@@ -152,9 +156,9 @@ test "one signature for half is enough for at least half, on its own lease" {
     var easier = grazing()
     easier.threshold.comparison = :at_least
     second = propose_on(first.officer, first.tract_id, terms: easier)
-    on_paper(first, "Ada")
+    sign(first, "Ada", on: "2026-12-01")
     expect progress(second) == "0 signed, 0 within_reach Ada"
-    on_paper(second, "Ada")
+    sign(second, "Ada", on: "2026-12-01")
     expect progress(second) == "1/2 signed, 1/2 met"
   })
 }
@@ -162,26 +166,26 @@ test "one signature for half is enough for at least half, on its own lease" {
 test "a void, new terms or a withdrawal ends a signature, and nothing revives it" with test_tabs {
   play(() => {
     lease = lease_among(dee_and_ben)
-    on_paper(lease, "Dee")
-    by_phone(lease, "Dee", :mistake)
-    by_phone(lease, "Dee", :agrees)
+    sign(lease, "Dee", on: "2026-12-01")
+    answer(lease, "Dee", :mistake, on: "2026-12-01", note: "That was Ben's form.")
+    answer(lease, "Dee", :agrees, on: "2026-12-01")
     expect progress(lease) == "0 signed, 2/3 awaiting_signatures Dee"
 
-    on_paper(lease, "Dee")
+    sign(lease, "Dee", on: "2026-12-01")
     first_version = Seen.of(standing(lease, "Dee").question)
     lease.revise(grazing("$20"))
-    answer(lease, :agrees, ["Dee"])
+    answer(lease, "Dee", :agrees)
     expect progress(lease) == "0 signed, 2/3 awaiting_signatures Dee"
     paper = Paper.signed(SignedForm { filed_in: "Drawer 4", signer_changes: 0 })
     expect lease.officer.send(
-      Server.outreach.record(first_version, mailed("2026-12-01"), paper)
+      Server.outreach.record(first_version, report(:agrees, "2026-12-01"), paper)
     ) fails e and e.message.starts_with("The terms have changed")
-    expect on_paper(lease, "Dee") fails e and e.message.contains("other wording")
+    expect sign(lease, "Dee", on: "2026-12-01") fails e and e.message.contains("other wording")
 
-    sign(lease, ["Dee"])
+    sign(lease, "Dee")
     close_as(lease, :dropped)
     expect progress(lease) == "2/3 signed, 2/3 met"
-    expect sign(lease, ["Ben"]) fails e and e.message.contains("has been closed")
+    expect sign(lease, "Ben") fails e and e.message.contains("has been closed")
     tab = lease.officer.open_tab("/owners/{standing(lease, "Dee").holding.owner_id}")
     tab.click("Record a withdrawal from Grazing on Creek")
     tab.click("Save the withdrawal")
@@ -203,7 +207,7 @@ test "a date stays when a signed yes is corrected to a spoken one" with test_tab
     tab.click("No, not signed")
     tab.click("Save")
     expect standing(lease, "Dee").latest?.day == day("2026-12-01")
-    by_phone(lease, "Dee", :withdraws, "2026-12-05")
+    answer(lease, "Dee", :withdraws, on: "2026-12-05")
     expect standing(lease, "Dee").stance is :withdrew
   })
 }
@@ -239,7 +243,7 @@ fn choices(has_agreed: Bool) -> List<List<Str>> {
 }
 
 fn open_record_for_dee(lease: Proposal, has_agreed: Bool) -> BrowserTab {
-  if has_agreed { by_phone(lease, "Dee", :agrees, "2026-11-02") }
+  if has_agreed { answer(lease, "Dee", :agrees, on: "2026-11-02") }
   tab = open_lease(lease)
   tab.click("Record for Dee")
   tab
@@ -293,21 +297,15 @@ test "whatever is chosen in “Record” before and after a date is entered, tha
 test "a withdrawal that arrives after a later yes goes in by a void, a decline and that yes" {
   play(() => {
     lease = lease_among(dee_and_ben)
-    on_paper(lease, "Dee", "2026-12-01")
-    by_phone(lease, "Dee", :agrees, "2026-12-10")
-    expect by_phone(lease, "Dee", :withdraws, "2026-12-05") fails e
+    sign(lease, "Dee", on: "2026-12-01")
+    answer(lease, "Dee", :agrees, on: "2026-12-10")
+    expect answer(lease, "Dee", :withdraws, on: "2026-12-05") fails e
       and e.message.contains("later answer")
-    record(lease, "Dee", Report {
-      outcome: :mistake,
-      method: :mail,
-      day: day("2027-03-01"),
-      note: "Her withdrawal came late.",
-    })
-
-    by_phone(lease, "Dee", :declines, "2026-12-05")
-    by_phone(lease, "Dee", :agrees, "2026-12-10")
+    answer(lease, "Dee", :mistake, note: "Her withdrawal came late.")
+    answer(lease, "Dee", :declines, on: "2026-12-05")
+    answer(lease, "Dee", :agrees, on: "2026-12-10")
     expect progress(lease) == "0 signed, 2/3 awaiting_signatures Dee"
-    expect on_paper(lease, "Dee", "2026-12-01") fails e
+    expect sign(lease, "Dee", on: "2026-12-01") fails e
       and e.message.contains("saying no on 2026-12-05")
   })
 }

@@ -17,15 +17,15 @@ test "the outlook follows each answer" {
   play(() => {
     lease = lease_among(five_owners)
     expect outlook(lease) == "0 within_reach Ada Dee"
-    answer(lease, :declines, ["Dee"])
+    answer(lease, "Dee", :declines)
     expect outlook(lease) == "0 within_reach Ada Ben Cal"
-    sign(lease, ["Ada", "Ben"])
+    for name in ["Ada", "Ben"] { sign(lease, name) }
     expect outlook(lease) == "1/2 within_reach Cal"
-    sign(lease, ["Eve"])
+    sign(lease, "Eve")
     expect outlook(lease) == "7/12 met"
-    answer(lease, :withdraws, ["Ben"])
+    answer(lease, "Ben", :withdraws)
     expect outlook(lease) == "5/12 needs_unlisted"
-    answer(lease, :declines, ["Cal"])
+    answer(lease, "Cal", :declines)
     expect outlook(lease) == "5/12 out_of_reach"
   })
 }
@@ -33,8 +33,8 @@ test "the outlook follows each answer" {
 test "a change of terms sets every answer aside, and changing them back restores none" {
   play(() => {
     lease = lease_among(five_owners)
-    answer(lease, :agrees, ["Ada", "Dee"])
-    answer(lease, :declines, ["Ben"])
+    for name in ["Ada", "Dee"] { answer(lease, name, :agrees) }
+    answer(lease, "Ben", :declines)
     var easier = grazing()
     easier.threshold.comparison = :at_least
     lease.revise(each(easier, grazing("$20")))
@@ -49,7 +49,7 @@ test "an answer to one lease says nothing about another on the same tract" {
   play(() => {
     first = lease_among(five_owners)
     second = propose_on(first.officer, first.tract_id)
-    answer(first, :agrees, ["Ada", "Dee"])
+    for name in ["Ada", "Dee"] { answer(first, name, :agrees) }
     expect outlook(second) == "0 within_reach Ada Dee"
   })
 }
@@ -89,7 +89,7 @@ test "an answer is saved once, even if the server crashes and it's sent again" {
 test "the figures can be read when the tract's denominator is as long as it may be" {
   play(() => {
     lease = lease_among([("Ada", "1/{"9".repeat(100)}")])
-    answer(lease, :agrees, ["Ada"])
+    answer(lease, "Ada", :agrees)
     expect "{page_of(lease).summary.tally.shortfall}" == "{"9".repeat(99)}7/1{"9".repeat(99)}8"
   })
 }
@@ -99,9 +99,9 @@ test "the figures can be read when the tract's denominator is as long as it may 
 test "a lease's screen and its card show the shares on each side" with test_tabs {
   play(() => {
     lease = lease_among(five_owners)
-    sign(lease, ["Ben", "Dee"])
-    answer(lease, :agrees, ["Eve"])
-    answer(lease, :withdraws, ["Dee"])
+    for name in ["Ben", "Dee"] { sign(lease, name) }
+    answer(lease, "Eve", :agrees)
+    answer(lease, "Dee", :withdraws)
     tab = open_lease(lease)
     expect tab.texts(css(".stats dt"))
       == ["Signed", "Consenting", "Undecided", "No owner listed", "Declined or withdrew"]
@@ -131,41 +131,36 @@ test "the screen explains each verdict, as colleagues record answers" with test_
   play(() => {
     lease = lease_among(five_owners)
     tab = open_lease(lease)
-    sign(lease, ["Ada"])
-    steps: [(Outcome, List<Str>, Str, Str)] = [
-      (
-        :agrees,
-        ["Dee"],
-        "Awaiting signatures",
-        "Owners holding 7/12 of the tract consent, but only",
-      ),
+    sign(lease, "Ada")
+    steps: [(Outcome, Str, Str, Str)] = [
+      (:agrees, "Dee", "Awaiting signatures", "Owners holding 7/12 of the tract consent, but only"),
       (
         :withdraws,
-        ["Ada"],
+        "Ada",
         "Within reach",
         "It needs over 1/4 more of the tract. As few as 3 undecided",
       ),
       (
         :declines,
-        ["Cal"],
+        "Cal",
         "Needs unlisted owners",
         "It depends on finding the owners of the other 1/12.",
       ),
       (
         :declines,
-        ["Eve"],
+        "Eve",
         "Out of reach",
         "Owners holding 1/2 of the tract have declined or withdrawn.",
       ),
     ]
-    for (outcome, names, verdict, sentence) in steps {
-      answer(lease, outcome, names)
+    for (outcome, name, verdict, sentence) in steps {
+      answer(lease, name, outcome)
       expect becomes_true(15s, () => tab.has_text(css(".outlook"), sentence))
       expect tab.texts(css(".verdict")) == [verdict]
     }
 
-    sign(lease, ["Ada", "Dee"])
-    answer(lease, :agrees, ["Ben"])
+    for name in ["Ada", "Dee"] { sign(lease, name) }
+    answer(lease, "Ben", :agrees)
     expect becomes_true(
       15s,
       () => tab.has_text(css(".outlook"), "Owners holding 7/12 of the tract have signed."),
@@ -180,7 +175,10 @@ test "either list of the fewest says when it goes on, and none of it scrolls out
   play(() => {
     names = List.filled_by(17, i => "Heir {i + 10}")
     lease = lease_among(names.map(name => (name[..], "1/17")))
-    if have_agreed { answer(lease, :agrees, names.map(name => name[..])) }
+    if have_agreed {
+      for name in names { answer(lease, name, :agrees) }
+    }
+
     tab = open_lease(lease)
     tab.resize(390, 800)
     expect tab.texts(css(".ask-next .owner-name")) == names[..5]
@@ -200,9 +198,9 @@ test "either list of the fewest says when it goes on, and none of it scrolls out
 test "the bar draws each share to scale, and the threshold where it falls" with test_tabs {
   play(() => {
     lease = lease_among(five_owners)
-    sign(lease, ["Ben"])
-    answer(lease, :agrees, ["Eve"])
-    answer(lease, :declines, ["Dee"])
+    sign(lease, "Ben")
+    answer(lease, "Eve", :agrees)
+    answer(lease, "Dee", :declines)
     tab = open_lease(lease)
     bar = tab.bounding_box(css(".pieces"))
 
@@ -227,12 +225,12 @@ test "the spreadsheet has every owner, and the paper forms only those who may ye
     with test_tabs {
   play(() => {
     lease = lease_among(five_owners)
-    answer(lease, :agrees, ["Ben"])
+    answer(lease, "Ben", :agrees)
     lease.revise(grazing("$20"))
-    answer(lease, :agrees, ["Ada"])
-    sign(lease, ["Eve"])
-    answer(lease, :declines, ["Cal"])
-    answer(lease, :spoke, ["Dee"])
+    answer(lease, "Ada", :agrees)
+    sign(lease, "Eve")
+    answer(lease, "Cal", :declines)
+    answer(lease, "Dee", :spoke)
     tab = open_lease(lease)
     tab.click("Paperwork")
     tab.click("Download the answers")
@@ -243,7 +241,7 @@ test "the spreadsheet has every owner, and the paper forms only those who may ye
       "Dee,1 in 4,Still deciding,,,,,,,,",
       "Ben,1 in 6,Not reached,,,,,,,,",
       "Cal,1 in 12,Declined,2027-03-01,By phone,,,,,,",
-      "Eve,1 in 12,Signed,2027-03-01,By phone,,,,2027-03-01,Eve,Drawer 4",
+      "Eve,1 in 12,Signed,2027-03-01,By mail,,,,2027-03-01,Eve,Drawer 4",
     ]
 
     tab.click("Paperwork")
@@ -270,7 +268,12 @@ test "the spreadsheet has the mark by which Excel reads accented names" with tes
 test "five figures share one row evenly, and leave no gap in a narrower window" with test_tabs {
   play(() => {
     lease = lease_among(five_owners)
-    if each(false, true) { sign(lease, ["Ada", "Dee"]) }  // This removes the card beside them.
+
+    // This removes the card beside them.
+    if each(false, true) {
+      for name in ["Ada", "Dee"] { sign(lease, name) }
+    }
+
     tab = open_lease(lease)
     for width in [1280, 1100, 1000, 640, 390] {
       tab.resize(width, 800)

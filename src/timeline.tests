@@ -4,22 +4,20 @@ import server/scenarios { kill, start, TestClient }
 import ./closing
 import ./helpers {
   add_tract, answer, authors, become, close_as, dee_and_ben, edit_card, edit_tract, five_owners,
-  grazing, holding_of, invited, lease_among, on_paper, open_lease, outlook, page_of, Proposal,
-  propose_on, reopen, report, represent, ruth, sign, signed_in, standing,
+  grazing, holding_of, invited, lease_among, open_lease, outlook, page_of, Proposal, propose_on,
+  reopen, represent, ruth, sign, signed_in,
 }
-import ./history { Report }
 import ./main { play }
-import ./outreach
 import ./records
 
 test "a lease's history says who recorded what, and what has been set aside"
     with scenarios, test_tabs {
   play(() => {
     (lease, (ray, _)) = (lease_among(five_owners), invited("ray"))
-    consent = Report { ..report(:agrees, "2027-02-20"), note: "Signed form is on file." }
-    ray.send(Server.outreach.record(Seen.of(standing(lease, "Ada").question), consent, :unsigned))
+    as_ray = Proposal { ..lease, officer: ray }
+    answer(as_ray, "Ada", :agrees, on: "2027-02-20", note: "Signed form is on file.")
     lease.revise(grazing("$20"))
-    answer(lease, :declines, ["Ben"])
+    answer(lease, "Ben", :declines)
 
     tab = open_lease(lease)
     tab.click("History")
@@ -46,7 +44,7 @@ test "a consent keeps the name that it was given under, and the rename is shown"
   play(() => {
     (first, (pat, _)) =
       (lease_among([("Ada Elk", "2/3"), ("Ben", "1/3")]), invited("pat", :officer))
-    on_paper(first, "Ada Elk")
+    sign(first, "Ada Elk", on: "2026-12-01")
     close_as(first, :approved)
     second = propose_on(first.officer, first.tract_id)
     id = holding_of(pat, first.tract_id, "Ada Elk").owner_id
@@ -114,7 +112,7 @@ fn check_names(steps: [Step]) {
     for i, step in steps {
       match step {
         :contact(owner, lease) => {
-          answer(both[lease], :spoke, [names[owner]])
+          answer(both[lease], names[owner], :spoke)
           told.push(Told { owner, lease, text: names[owner], is_report: true })
         }
         :rename(owner, spelling) => {
@@ -159,10 +157,10 @@ test "a change to a tract's description shows in the history of each of its leas
     creek = add_tract(officer, "Creek", [("Dee", "2/3"), ("Ben", "1/3")])
     edit_tract(officer, creek, parcel => { parcel.location = "NE 1/4 Sec 14" })
     (approved, open) = (propose_on(officer, creek), propose_on(officer, creek))
-    for lease in [copy approved, copy open] { sign(lease, ["Dee"]) }
+    for lease in [copy approved, copy open] { sign(lease, "Dee") }
     close_as(approved, :approved)
     elsewhere = lease_among(dee_and_ben, tract: "Butte")
-    on_paper(elsewhere, "Dee")
+    sign(elsewhere, "Dee", on: "2026-12-01")
     approving = Server.closing.close(Seen.of(page_of(open).revision), :approved)
 
     for _ in 0..2 {
@@ -188,7 +186,7 @@ test "the tract's form says when to ask again, and the history has each detail t
     with scenarios, test_tabs {
   play(() => {
     lease = lease_among(dee_and_ben)
-    on_paper(lease, "Dee")
+    sign(lease, "Dee", on: "2026-12-01")
     tab = lease.officer.open_tab("/tracts/{lease.tract_id}")
     tab.click("Edit tract")
     expect tab.has_text(css("dialog"), "its owners must be asked again, by a change of terms")
@@ -213,7 +211,7 @@ test "what was recorded or approved keeps the name that its author had then"
     with scenarios, test_tabs {
   play(() => {
     lease = lease_among(dee_and_ben)
-    on_paper(lease, "Dee")
+    sign(lease, "Dee", on: "2026-12-01")
     (officer, dee) = (lease.officer, holding_of(lease.officer, lease.tract_id, "Dee").owner_id)
     close_as(lease, :approved)
     record = officer.send(Server.records.of_lease(lease.id))
@@ -248,7 +246,7 @@ fn check_authors(turns: [Turn]) {
     for turn in turns {
       match turn {
         :call(clerk) => {
-          answer(Proposal { ..lease, officer: clerks[clerk] }, :spoke, ["Ada"])
+          answer(Proposal { ..lease, officer: clerks[clerk] }, "Ada", :spoke)
           written.push((clerk, names[clerk]))
         }
         :change_name(clerk, name) => {

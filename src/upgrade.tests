@@ -4,8 +4,8 @@ import test_tabs { css }
 import server/scenarios { anonymous, checkpoint }
 import ../share/fraction { fraction }
 import ./helpers {
-  add_tract, authors, become, close_as, edit_card, edit_tract, holding_of, mailed_code, on_paper,
-  open_lease, progress, Proposal, reopen, roster, signed_in,
+  add_tract, authors, become, close_as, edit_card, edit_tract, holding_of, mailed_code, open_lease,
+  progress, Proposal, reopen, roster, sign, signed_in,
 }
 import ./main { play_on }
 import ./owners { Card }
@@ -42,7 +42,7 @@ test "earlier consents are unsigned, and an earlier approval stands but has no r
     reopen(first)
     expect progress(first) == "0 signed, 2/3 awaiting_signatures Dee"
     expect close_as(first, :approved) fails e and e.message.contains("isn't met")
-    on_paper(first, "Dee")
+    sign(first, "Dee", on: "2026-12-01")
     close_as(first, :approved)
     tab.reload()
     expect tab.has_text(css(".record"), "Approved by Land officer")
