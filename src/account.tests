@@ -1,8 +1,6 @@
 import tasks
 import test_tabs { BrowserTab, css, open_tab }
-import server/scenarios {
-  Checkpoint, TestClient, anonymous, as_user, becomes_true, kill, last_as_reply, start,
-}
+import server/scenarios { TestClient, anonymous, becomes_true, kill, start }
 import ./helpers {
   authors, become, close_as, day, dee_and_ben, grazing, invited, lease_among, mailed_code, own_name,
   sign, sign_in_by_form, signed_in,

@@ -1,7 +1,7 @@
 import test_tabs { css }
 import server/scenarios
 import ./helpers { answer, close_as, day, five_owners, grazing, lease_among, standing }
-import ./history { Report }
+import ./history
 import ./main { play }
 
 with scenarios

@@ -1,5 +1,5 @@
 import test_tabs { css }
-import server/scenarios { TestClient, wait }
+import server/scenarios { wait }
 import ./helpers {
   add_tract, answer, day, five_owners, grazing, invited, lease_among, open_lease, outlook, Proposal,
   sign, signed_in,

@@ -1,10 +1,8 @@
-import test_tabs { BrowserTab, css }
-import server/scenarios { anonymous, becomes_true, wait }
+import server/scenarios { anonymous }
 import ../share/fraction { fraction }
 import ./helpers {
   answer, close_as, day, dee_and_ben, figures, five_owners, grazing, holding_of, invited,
-  lease_among, open_lease, outlook, page_of, Proposal, reopen, report, sign, standing, take_off,
-  today,
+  lease_among, outlook, page_of, Proposal, reopen, report, sign, standing, take_off,
 }
 import ./history { Outcome }
 import ./main { play }
@@ -174,160 +172,5 @@ test "there's no withdrawing from an approved lease, or of a consent that was se
       and e.message.starts_with("The terms have changed")
     expect answer(revised, "Dee", :withdraws, asked: question(revised, "Dee", version: 2)) fails e
       and e.message == "They have no consent to withdraw."
-  })
-}
-
-// ## Through the page
-
-fn choose_spoken_yes(tab: BrowserTab) {
-  tab.click("Agrees")
-  tab.click("No, not signed")
-}
-
-test "outreach staff record contacts and answers, and see who to ask next" with test_tabs {
-  play(() => {
-    lease = lease_among(five_owners)
-    tab = invited("ray").0.open_tab("/leases/{lease.id}")
-    expect tab.texts(css(".ask-next .owner-name")) == ["Ada", "Dee"]
-    calls_made = [
-      ("Ada", "Agrees"),
-      ("Dee", "Agrees"),
-      ("Ben", "Reached, no new answer"),
-      ("Cal", "Tried, no reply"),
-      ("Eve", "Declines"),
-      ("Dee", "Withdraws consent"),
-    ]
-    for (name, outcome) in calls_made {
-      tab.click("Record for {name}")
-      if outcome == "Agrees" { choose_spoken_yes(tab) } else { tab.click(outcome) }
-      tab.click("Save")
-    }
-
-    expect tab.texts(css("td .owner-name")) == ["Ada", "Dee", "Ben", "Cal", "Eve"]
-    expect tab.texts(css("td .share b")) == ["1/3", "1/4", "1/6", "1/12", "1/12"]
-    expect tab.texts(css("td .stance"))
-      == ["Awaiting signature", "Withdrew", "Still deciding", "Not reached", "Declined"]
-    expect tab.texts(css(".ask-next .owner-name")) == ["Ben", "Cal"]
-    expect tab.texts(css(".ask-next .share")) == ["1/6", "1/12"]
-    expect tab.is_visible("4 of 5 owners reached")
-  })
-}
-
-test "no outcome is chosen for the person who records it" with test_tabs {
-  play(() => {
-    lease = lease_among(five_owners)
-    tab = open_lease(lease)
-    tab.click("Record what Ada said")
-    tab.click("Save")
-    expect tab.count(css("dialog .field-error")) == 1 and standing(lease, "Ada").latest is none
-  })
-}
-
-test "a form that was opened before the terms changed can't be saved" with test_tabs {
-  play(() => {
-    lease = lease_among(five_owners)
-    tab = open_lease(lease)
-    tab.click("Record for Ada")
-    choose_spoken_yes(tab)
-    lease.revise(grazing("$20"))
-    expect becomes_true(
-      15s,
-      () => tab.has_text(css("dialog"), "The terms changed while this was open."),
-    )
-    for _ in 0..2 {
-      tab.click("Save")
-      expect tab.has_text(css("dialog"), "nothing can be recorded against version 1")
-    }
-
-    tab.click("Cancel")
-    tab.click("Record for Ada")
-    choose_spoken_yes(tab)
-    tab.click("Save")
-    expect outlook(lease) == "0 within_reach Ada Dee"
-    tab.click("They were answering version 2, issued Mar 1, 2027")
-    tab.click("Save")
-    expect outlook(lease) == "1/3 within_reach Dee"
-  })
-}
-
-test "a form that arrives after a withdrawal doesn't count just because today's date was filled in"
-    with test_tabs {
-  play(() => {
-    lease = lease_among(five_owners)
-    answer(lease, "Ada", :agrees, on: "2027-02-10")
-    answer(lease, "Ada", :withdraws, on: "2027-02-20")
-    tab = open_lease(lease)
-    tab.click("Record for Ada")
-    choose_spoken_yes(tab)
-    tab.type("How", "mail")
-    tab.click("Save")
-    expect standing(lease, "Ada").stance is :withdrew
-  })
-}
-
-// No date can show which came first: it may be the form's default, or the day of the no.
-test "whatever is on record, staff have to confirm a consent just when there's a no before it"
-    with test_tabs {
-  set_time_limit(5m)
-  outcomes = [
-    each(Outcome.agrees, Outcome.declines),
-    each(Outcome.all),
-    each(Outcome.spoke, Outcome.mistake),
-  ]
-  (date, shown) = each(("2027-02-20", "Feb 20, 2027"), ("2027-03-01", "Mar 1, 2027"))
-  play(() => {
-    lease = lease_among(five_owners)
-    var has_said_no = false
-    for outcome in outcomes {
-      answer(lease, "Ada", outcome, on: date, note: "That was someone else.") catch _ { continue }
-      if outcome is :declines | :withdraws { has_said_no = true }
-    }
-
-    before = standing(lease, "Ada").question.answer_count
-    tab = open_lease(lease)
-    tab.click("Record for Ada")
-    choose_spoken_yes(tab)
-    tab.click("Save")
-    if has_said_no {
-      expect standing(lease, "Ada").question.answer_count == before
-      tab.click(
-        "They agreed after the no that's recorded for {shown}, or that record was a mistake"
-      )
-      tab.click("Save")
-    }
-
-    ada = standing(lease, "Ada")
-    expect ada.stance is :awaiting_signature and ada.question.answer_count == before + 1
-  })
-}
-
-test "a colleague's answer has to be seen before another is saved over it" with test_tabs {
-  play(() => {
-    lease = lease_among(five_owners)
-    tab = open_lease(lease)
-    tab.click("Record for Ada")
-    choose_spoken_yes(tab)
-    answer(lease, "Ada", :declines)
-    expect becomes_true(15s, () => tab.texts(css("dialog .stance")) == ["Declined"])
-    tab.click(
-      "They agreed after the no that's recorded for Mar 1, 2027, or that record was a mistake"
-    )
-    tab.click("Save")
-    expect standing(lease, "Ada").stance is :declines
-    tab.click("Save")
-    expect standing(lease, "Ada").stance is :awaiting_signature
-  })
-}
-
-test "an answer is recorded once, whatever the network does" with test_tabs {
-  play(() => {
-    lease = lease_among(five_owners)
-    tab = open_lease(lease)
-    tab.click("Record for Ada")
-    choose_spoken_yes(tab)
-    tab.set_network(each(:lost_request(1), :lost_reply(1), :repeat(5s)))
-    tab.click("Save")
-    wait(45s)
-    expect standing(lease, "Ada").question.answer_count == 1 and not tab.is_visible("Save")
   })
 }

@@ -1,6 +1,6 @@
 import random
 import tasks
-import test_tabs { css, open_tab }
+import test_tabs { css }
 import server/scenarios { TestClient, anonymous, checkpoint, kill, start, wait }
 import ./account
 import ./helpers { id_of, invited, mailed_code, signed_in }

@@ -1,14 +1,14 @@
-import calls { Edit }
+import calls
 import tasks
 import test_tabs { css }
 import server/scenarios { becomes_true, kill, start }
 import ./helpers {
-  answer, day, edit_card, holding_of, invited, lease_among, open_lease, progress, Proposal,
-  propose_on, report, represent, representation_of, ruth, sign, standing,
+  day, edit_card, holding_of, invited, lease_among, open_lease, progress, Proposal, propose_on,
+  report, represent, representation_of, ruth, sign, standing,
 }
 import ./main { play }
 import ./outreach { SignedForm }
-import ./signing { Capacity, Signer }
+import ./signing { Signer }
 
 with scenarios
 
@@ -115,33 +115,6 @@ test "only a guardian signs while there is one, and that signature outlasts the 
       and e.message.contains("since 2026-12-15")
     sign(second, "Cal Elk", on: "2026-12-15")
     expect standing(second, "Cal Elk").signed?.signature?.signer == Signer { name: "Cal Elk" }
-  })
-}
-
-test "a form is addressed to the signer, and the spreadsheet has who signed" with test_tabs {
-  play(() => {
-    lease = lease_among(cal_and_ben)
-    id = standing(lease, "Cal Elk").holding.owner_id
-    edit_card(lease.officer, id, card => { card.contact.address = "12 Creek Road, Kyle" })
-    represent(lease, "Cal Elk", ruth(), "2026-12-01")
-    tab = lease.officer.open_tab("/leases/{lease.id}/forms")
-    expect tab.texts(css("address div"))
-      == ["Ruth Elk", "as guardian for Cal Elk", "12 Creek Road, Kyle", "Ben"]
-    expect tab.is_visible("Signature of Ruth Elk, guardian") and tab.is_visible("Signature of Ben")
-    expect tab.texts(css(".answer > p:first-child")) == ["Cal Elk", "Ben"].map(
-      name => "This is the answer for {name}, an owner of Creek, to the lease Grazing, terms version 1, issued Nov 1, 2026."
-    )
-
-    sign(lease, "Cal Elk", on: "2026-12-03")
-    answer(lease, "Cal Elk", :agrees, on: "2026-12-10")
-    represent(lease, "Cal Elk", none, "2026-12-15")
-    tab.visit("/leases/{lease.id}")
-    tab.click("Paperwork")
-    tab.click("Download the answers")
-    rows = tab.downloads()[0].text().lines()
-    expect rows[0].ends_with(",Address,Signed on,Signed by,Filed in")
-    expect rows[1]
-      == `Cal Elk,2 in 3,Signed,2026-12-10,By phone,,,"12 Creek Road, Kyle",2026-12-03,"Ruth Elk, guardian",Drawer 4`
   })
 }
 

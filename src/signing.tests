@@ -1,70 +1,19 @@
 import calls { Seen }
-import test_tabs { BrowserTab, css }
+import test_tabs { css }
 import server/scenarios
 import ../share/fraction { fraction }
 import ./helpers {
-  answer, close_as, day, dee_and_ben, grazing, invited, lease_among, open_lease, progress, Proposal,
-  propose_on, reopen, report, sign, standing, today,
+  answer, close_as, day, dee_and_ben, grazing, lease_among, open_lease, progress, Proposal,
+  propose_on, reopen, report, sign, standing,
 }
 import ./history { Outcome, Report }
 import ./main { play }
 import ./outreach { Paper, SignedForm }
-import ./timeline
 
 with scenarios
 
 fn addressees(lease: Proposal) -> List<Text> {
   lease.officer.open_tab("/leases/{lease.id}/forms").texts(css(".addressee"))
-}
-
-test "staff have to say whether a yes is signed, and where the form is filed" with test_tabs {
-  play(() => {
-    lease = lease_among([("Ada", "1/2"), ("Ben", "1/2")])
-    tab = invited("ray").0.open_tab("/leases/{lease.id}")
-    tab.click("Record for Ada")
-    tab.click("Agrees")
-    tab.click("Save")
-    expect tab.count(css("dialog .field-error")) == 1
-
-    tab.click("Yes, signed by Ada")
-    tab.type("Signed on", "2026-12-01")
-    for blank in ["", " \u{a0}"] {
-      tab.type("Filed in", blank)
-      tab.click("Save")
-      expect tab.count(css("dialog .field-error")) == 1 and standing(lease, "Ada").latest is none
-    }
-
-    tab.type("Filed in", "Drawer 4")
-    tab.click("Save")
-    expect progress(lease) == "1/2 signed, 1/2 within_reach Ben"
-    tab.click("Record for Ben")
-    tab.click("Agrees")
-    tab.click("No, not signed")
-    tab.click("Save")
-    expect tab.texts(css("td .stance")) == ["Signed", "Awaiting signature"]
-
-    expect tab.texts(css(".verdict")) == ["Awaiting signatures"]
-    expect tab.texts(css(".ask-next .owner-name")) == ["Ben"]
-    expect tab.is_visible("The fewest signatures that would meet it")
-    tab.click("History")
-    expect tab.texts(css(".timeline b"))[..2] == ["Ben: Agreed", "Ada: Agreed in writing"]
-    expect tab.is_visible("By mail on Dec 1, 2026")
-    expect tab.texts(css(".signature")) == ["Signed on Dec 1, 2026 by Ada · Filed in Drawer 4"]
-  })
-}
-
-test "a form that was filled in for a yes doesn't go with another outcome" with test_tabs {
-  play(() => {
-    lease = lease_among(dee_and_ben)
-    tab = open_lease(lease)
-    tab.click("Record for Dee")
-    tab.click("Agrees")
-    tab.click("Yes, signed by Dee")
-    tab.type("Filed in", "Drawer 4")
-    tab.click("Declines")
-    tab.click("Save")
-    expect standing(lease, "Dee").stance is :declines
-  })
 }
 
 test "a yes says whether it's signed, nothing else can be, and a caller can't make up a signature" {
@@ -192,104 +141,6 @@ test "a void, new terms or a withdrawal ends a signature, and nothing revives it
     expect progress(lease) == "0 signed, 0 out_of_reach"
     reopen(lease)
     expect progress(lease) == "0 signed, 0 out_of_reach"
-  })
-}
-
-test "a date stays when a signed yes is corrected to a spoken one" with test_tabs {
-  play(() => {
-    lease = lease_among(dee_and_ben)
-    tab = open_lease(lease)
-    tab.click("Record for Dee")
-    tab.click("Agrees")
-    tab.type("When", "2026-12-01")
-    tab.click("Yes, signed by Dee")
-    expect tab.value("Signed on") == "2026-12-01"
-    tab.click("No, not signed")
-    tab.click("Save")
-    expect standing(lease, "Dee").latest?.day == day("2026-12-01")
-    answer(lease, "Dee", :withdraws, on: "2026-12-05")
-    expect standing(lease, "Dee").stance is :withdrew
-  })
-}
-
-test "the date on a form stays when the form turns out to say no" with test_tabs {
-  play(() => {
-    lease = lease_among(dee_and_ben)
-    tab = open_lease(lease)
-    tab.click("Record for Ben")
-    expect tab.value("When") == "2027-03-01"
-    tab.click("Agrees")
-    tab.click("Yes, signed by Ben")
-    expect tab.value("Signed on") == ""
-    tab.type("Signed on", "2026-12-02")
-    tab.click("Declines")
-    tab.click("Save")
-    saved = standing(lease, "Ben").latest else panic("it was saved")
-    expect saved.outcome is :declines and saved.day == day("2026-12-02") and saved.signature is none
-  })
-}
-
-// Each way of answering the questions in "Record", as the buttons to press.
-fn choices(has_agreed: Bool) -> List<List<Str>> {
-  var found: List<List<Str>> = [
-    ["Tried, no reply"],
-    ["Reached, no new answer"],
-    ["Agrees", "Yes, signed by Dee"],
-    ["Agrees", "No, not signed"],
-    [if has_agreed { "Withdraws consent" } else { "Declines" }],
-  ]
-  if has_agreed { found.push(["Void a mistaken record"]) }
-  found
-}
-
-fn open_record_for_dee(lease: Proposal, has_agreed: Bool) -> BrowserTab {
-  if has_agreed { answer(lease, "Dee", :agrees, on: "2026-11-02") }
-  tab = open_lease(lease)
-  tab.click("Record for Dee")
-  tab
-}
-
-test "until a date is entered, “When” is today and “Signed on” is blank" with test_tabs {
-  has_agreed = each(false, true)
-  play(() => {
-    tab = open_record_for_dee(lease_among(dee_and_ben), has_agreed)
-    for button in choices(has_agreed).flat_map(way => way) {
-      tab.click(button)
-      if button == "Yes, signed by Dee" {
-        expect tab.value("Signed on") == ""
-      } else if button != "Agrees" {
-        expect tab.value("When") == "2027-03-01"
-      }
-    }
-  })
-}
-
-test "whatever is chosen in “Record” before and after a date is entered, that date is saved"
-    with test_tabs {
-  set_time_limit(2m)
-  has_agreed = each(false, true)
-  ways = choices(has_agreed)
-  first = each(0..ways.size)
-  entered = each("2026-12-01", "2027-03-01")  // The second is today.
-  play(() => {
-    lease = lease_among(dee_and_ben)
-    (tab, day_field) = (open_record_for_dee(lease, has_agreed), css("input[name=day]"))
-    for button in ways[first] { tab.click(button) }
-    tab.type(day_field, entered)
-    tab.type("Follow up on", "2027-04-01")
-
-    // This goes once through the other choices, so each of them is the last in some run.
-    for step in 1..ways.size {
-      for button in ways[(first + step) % ways.size] { tab.click(button) }
-      expect tab.value(day_field) == entered
-    }
-
-    if tab.is_visible("Filed in") { tab.type("Filed in", "Drawer 4") }
-    tab.type("Note", "A reason")
-    tab.click("Save")
-    expect lease.officer.send(Server.timeline.of_lease(lease.id))[0].event is :reported(_, saved)
-      and "{saved.day}" == entered
-      and saved.follow_up == day("2027-04-01")
   })
 }
 

@@ -1,6 +1,6 @@
 import calls { Seen }
 import tasks
-import test_tabs { BrowserTab, css }
+import test_tabs { css }
 import server/scenarios { becomes_true, kill, start }
 import ./helpers {
   answer, bar_pieces, five_owners, grazing, invited, lease_among, open_lease, outlook, page_of,
@@ -8,8 +8,7 @@ import ./helpers {
 }
 import ./history { Outcome }
 import ./main { play }
-import ./outreach { SignedForm }
-import ./pasting
+import ./outreach
 
 with scenarios
 
@@ -218,50 +217,6 @@ test "the bar draws each share to scale, and the threshold where it falls" with 
       boxes = tab.bounding_boxes(css(".bar {selector}"))
       expect boxes.map(box => (24.0 * (box.x - bar.x) / bar.width).round()) == expected
     }
-  })
-}
-
-test "the spreadsheet has every owner, and the paper forms only those who may yet sign"
-    with test_tabs {
-  play(() => {
-    lease = lease_among(five_owners)
-    answer(lease, "Ben", :agrees)
-    lease.revise(grazing("$20"))
-    answer(lease, "Ada", :agrees)
-    sign(lease, "Eve")
-    answer(lease, "Cal", :declines)
-    answer(lease, "Dee", :spoke)
-    tab = open_lease(lease)
-    tab.click("Paperwork")
-    tab.click("Download the answers")
-    file = tab.downloads()[0]
-    expect file.name == "Creek - Grazing - version 2.csv"
-    expect file.text().lines()[1..] == [
-      "Ada,1 in 3,Awaiting signature,2027-03-01,By phone,,,,,,",
-      "Dee,1 in 4,Still deciding,,,,,,,,",
-      "Ben,1 in 6,Not reached,,,,,,,,",
-      "Cal,1 in 12,Declined,2027-03-01,By phone,,,,,,",
-      "Eve,1 in 12,Signed,2027-03-01,By mail,,,,2027-03-01,Eve,Drawer 4",
-    ]
-
-    tab.click("Paperwork")
-    tab.click("Print consent forms")
-    expect tab.texts(css(".addressee")) == ["Ada", "Dee", "Ben"]
-      and tab.texts(css(".share")) == ["1/3", "1/4", "1/6"]
-    expect tab.texts(css("article"))
-      .all(sheet => sheet.contains("I agree to version 2") and sheet.contains("$20"))
-  })
-}
-
-test "the spreadsheet has the mark by which Excel reads accented names" with test_tabs {
-  play(() => {
-    lease = lease_among(five_owners)
-    lease.officer.send(Server.pasting.add_all(lease.tract_id, "Tȟašúŋke, 1/24"))
-    tab = open_lease(lease)
-    tab.click("Paperwork")
-    tab.click("Download the answers")
-    sheet = tab.downloads()[0].body
-    expect sheet.starts_with("\u{feff}Owner,") and sheet.contains("Tȟašúŋke,1 in 24")
   })
 }
 

@@ -1,6 +1,6 @@
 import calls { Edit, Seen }
 import test_tabs { BrowserTab, css }
-import server/scenarios { kill, start, TestClient }
+import server/scenarios { kill, start }
 import ./closing
 import ./helpers {
   add_tract, answer, authors, become, close_as, dee_and_ben, edit_card, edit_tract, five_owners,

@@ -1,5 +1,5 @@
 import test_tabs { css }
-import server/scenarios { TestClient }
+import server/scenarios
 import ./helpers { add_tract, edit_tract, signed_in }
 import ./main { play }
 

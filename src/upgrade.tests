@@ -1,5 +1,5 @@
 // These tests start on data folders that earlier releases wrote.
-import calls { Edit, Seen }
+import calls { Seen }
 import test_tabs { css }
 import server/scenarios { anonymous, checkpoint }
 import ../share/fraction { fraction }
