@@ -10,12 +10,11 @@ import subprocess
 import tempfile
 import time
 import unicodedata
-import urllib.request
 import zlib
 from datetime import datetime, timezone
 
-URL = os.environ["URL"].rstrip("/")
-LOGIN = {"email": "officer@example.com", "password": "a-long-password"}
+from server import LOGIN, URL, running
+
 LETTER, A4 = (8.5, 11), (8.27, 11.69)
 
 
@@ -178,18 +177,12 @@ if chromium is None:
         reason.write("Chromium isn't on the PATH.")
     raise SystemExit
 
-with tempfile.TemporaryDirectory(ignore_cleanup_errors=True) as folder:
-    settings = {"DATA": f"{folder}/data", "ADMIN_EMAIL": LOGIN["email"], "ADMIN_PASSWORD": LOGIN["password"]}
-    browser = Browser(chromium, f"{folder}/profile")
-    server = subprocess.Popen([os.environ["PROGRAM"]], env=os.environ | settings)
+with tempfile.TemporaryDirectory(ignore_cleanup_errors=True) as profile, running():
+    browser = Browser(chromium, profile)
     try:
-        direct = urllib.request.build_opener(urllib.request.ProxyHandler({}))
-        wait_for("the server", lambda: direct.open(f"{URL}/healthz"))
         browser.visit("/", "form")
         browser.call("account/sign_in", **LOGIN)
         check_dees_form()
         check_every_place_for_a_break()
     finally:
-        server.terminate()
-        server.wait()
         browser.close()
