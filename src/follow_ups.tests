@@ -1,10 +1,19 @@
 import test_tabs { css }
 import server/scenarios
-import ./helpers { answer, close_as, day, five_owners, grazing, lease_among, standing }
+import ../share/fraction { fraction }
+import ./helpers {
+  answer, close_as, day, dee_and_ben, five_owners, grazing, lease_among, Proposal, reopen, standing,
+  take_off,
+}
 import ./history
 import ./main { play }
+import ./shares
 
 with scenarios
+
+fn listed(lease: Proposal) -> List<Text> {
+  lease.officer.send(Server.follow_ups.list()).map(it => "{it.name} on {it.day}")
+}
 
 test "follow-ups are listed soonest first, until the owner is contacted again" with test_tabs {
   play(() => {
@@ -38,7 +47,24 @@ test "a follow-up ends when its lease is closed or its terms change" {
     lease = lease_among(five_owners)
     answer(lease, "Ada", :spoke, on: "2027-02-10", follow_up: day("2027-03-05"))
     if each(true, false) { close_as(lease, :dropped) } else { lease.revise(grazing("$20")) }
-    expect lease.officer.send(Server.follow_ups.list()).is_empty()
+    expect listed(lease).is_empty()
+  })
+}
+
+test "a follow-up is listed again once its lease is reopened, or its owner is put back" {
+  play(() => {
+    lease = lease_among(dee_and_ben)
+    answer(lease, "Dee", :spoke, on: "2026-12-01", follow_up: day("2026-12-09"))
+    close_as(lease, :dropped)
+    expect listed(lease).is_empty()
+    reopen(lease)
+    expect listed(lease) == ["Dee on 2026-12-09"]
+    expect reopen(lease) fails e and e.message == "This lease is already open."
+
+    take_off(lease, "Dee")
+    expect listed(lease).is_empty()
+    lease.officer.send(Server.shares.add(lease.tract_id, "Dee", fraction("2/3")))
+    expect listed(lease) == ["Dee on 2026-12-09"]
   })
 }
 
@@ -47,7 +73,7 @@ test "writing up an older call doesn't cancel a follow-up" {
     lease = lease_among(five_owners)
     answer(lease, "Ada", :spoke, on: "2027-02-10", follow_up: day("2027-03-05"))
     answer(lease, "Ada", :no_reply, on: "2027-02-03")
-    expect lease.officer.send(Server.follow_ups.list()).map(it => it.day) == [day("2027-03-05")]
+    expect listed(lease) == ["Ada on 2027-03-05"]
   })
 }
 
@@ -67,6 +93,6 @@ test "the last contact and the follow-up go by the calls' dates, in any order" (
     }
 
     expect standing(lease, "Ada").latest?.day == day("2027-02-{last_day}")
-    expect lease.officer.send(Server.follow_ups.list()).is_empty() == made.any(it => it.day >= 10)
+    expect listed(lease).is_empty() == made.any(it => it.day >= 10)
   })
 }

@@ -3,7 +3,8 @@
 import test_tabs { css }
 import server/scenarios
 import ./helpers {
-  answer, edit_card, five_owners, grazing, lease_among, open_lease, represent, ruth, sign, standing,
+  answer, close_as, dee_and_ben, edit_card, five_owners, grazing, lease_among, open_lease,
+  represent, ruth, sign, standing,
 }
 import ./main { play }
 import ./pasting
@@ -77,5 +78,23 @@ test "a form is addressed to the signer, and the spreadsheet has who signed" {
     expect rows[0].ends_with(",Address,Signed on,Signed by,Filed in")
     expect rows[1]
       == `Cal Elk,2 in 3,Signed,2026-12-10,By phone,,,"12 Creek Road, Kyle",2026-12-03,"Ruth Elk, guardian",Drawer 4`
+  })
+}
+
+test "a form says what its owner's yes or silence counts for, and a dropped lease has none" {
+  play(() => {
+    lease = lease_among(dee_and_ben)
+    answer(lease, "Dee", :agrees)
+    tab = lease.officer.open_tab("/leases/{lease.id}/forms")
+    expect tab.texts(css(".addressee")) == ["Dee", "Ben"] and not tab.is_disabled("Print")
+    expect tab.texts(css(".answer .muted")) is [dees, bens]
+      and dees.starts_with(
+        "We have a yes on record, but it won't count toward approval until this is signed."
+      )
+      and bens.starts_with("If you don't answer, you won't be counted as agreeing.")
+
+    close_as(lease, :dropped)
+    tab.reload()
+    expect tab.count(css("article")) == 0 and tab.is_disabled("Print")
   })
 }

@@ -54,6 +54,27 @@ test "one bad row is named, and stops the whole list" {
   })
 }
 
+test "a column or a common denominator that's too long is refused, and nothing is saved" {
+  (pasted, reason) = each(
+    ("Fay, 1/2, , , {"x".repeat(201)}", "Row 1: Keep each column to 200 characters."),
+    (
+      "Fay, 1/1{"0".repeat(60)}\nGus, 1/{"9".repeat(60)}",
+      "These shares need a common denominator of over 100 digits. Check them for a typing mistake.",
+    ),
+  )
+  play(() => {
+    officer = signed_in("admin")
+    creek = add_tract(officer, "Creek", [])
+    expect officer.send(Server.pasting.add_all(creek, pasted)) fails e and e.message == reason
+    expect officer.send(Server.pasting.preview(creek, pasted)) == :refused(reason)
+    expect roster(officer, creek).is_empty() and officer.send(Server.owners.list()).is_empty()
+
+    address = "x".repeat(200)
+    officer.send(Server.pasting.add_all(creek, "Fay, 1/2, , , {address}"))
+    expect officer.send(Server.owners.list()) is [fay] and fay.card.contact.address == address
+  })
+}
+
 test "a share that's written with a comma isn't cut short at it" {
   play(() => {
     officer = signed_in("admin")

@@ -3,7 +3,7 @@ import test_tabs { BrowserTab, css }
 import server/scenarios { anonymous, kill, start, wait }
 import ./helpers {
   answer, close_as, edit_card, edit_tract, holding_of, invited, lease_among, pass_to_heirs,
-  progress, Proposal, reopen, represent, ruth, sign,
+  progress, Proposal, reopen, represent, ruth, sign, standing,
 }
 import ./lease { Ending }
 import ./main { play }
@@ -129,5 +129,17 @@ test "the record names a guardian who has since stepped down, and a dropped leas
     tab.set_printing(true)
     expect tab.is_visible("Draft") == (ending is :dropped)
     expect tab.is_visible("Total signed") and not tab.is_visible("Print")
+  })
+}
+
+test "the record has an owner's name at the approval, and their signer's at the signing" {
+  play(() => {
+    lease = lease_among([("Ada Elk", "2/3")])
+    sign(lease, "Ada Elk", on: "2026-12-01")
+    ada = standing(lease, "Ada Elk").holding.owner_id
+    edit_card(lease.officer, ada, card => { card.name = "Ada Martin" })
+    close_as(lease, :approved)
+    expect lines(open_record(lease), "signed-owners")
+      == ["Ada Martin Signed on Dec 1, 2026 by Ada Elk · Filed in Drawer 4 2/3", "Total signed 2/3"]
   })
 }

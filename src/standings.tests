@@ -8,6 +8,7 @@ import ./helpers {
 }
 import ./history { Outcome }
 import ./main { play }
+import ./pasting
 import ./outreach
 
 with scenarios
@@ -165,6 +166,55 @@ test "the screen explains each verdict, as colleagues record answers" with test_
       () => tab.has_text(css(".outlook"), "Owners holding 7/12 of the tract have signed."),
     )
     expect tab.texts(css(".verdict")) == ["Threshold met"]
+  })
+}
+
+test "exactly half isn't more than half, and the lease's card says what comes next" with test_tabs {
+  play(() => {
+    lease = lease_among([("Ada", "1/2"), ("Ben", "1/3"), ("Cal", "1/6")])
+    sign(lease, "Ada")
+    tab = open_lease(lease)
+    expect tab.is_visible(
+      "Consent is exactly on the line, and has to pass it. As few as 1 undecided owner could meet it."
+    )
+    expect tab.texts(css(".ask-next .owner-name")) == ["Ben"]
+
+    for name in ["Ben", "Cal"] { answer(lease, name, :declines) }
+    tab.visit("/")
+    expect tab.has_text(css(".lease-card"), "Those who declined or withdrew hold too much.")
+    sign(lease, "Cal")
+    tab.reload()
+    expect tab.has_text(css(".lease-card"), "It's ready for a land officer to close.")
+  })
+}
+
+test "a lease on a tract with no owners needs unlisted ones, and has no forms" with test_tabs {
+  play(() => {
+    lease = lease_among([])
+    tab = open_lease(lease)
+    expect tab.texts(css(".verdict")) == ["Needs unlisted owners"]
+    expect tab.is_visible("This tract has no listed owners yet.")
+    tab.visit("/")
+    expect tab.has_text(css(".lease-card"), "The listed owners can't meet it alone.")
+    tab.visit("/leases/{lease.id}/forms")
+    expect tab.is_visible("Grazing is waiting on 0 owners.") and tab.is_disabled("Print")
+  })
+}
+
+test "a lease shows the quickest way to reach each owner" with test_tabs {
+  play(() => {
+    lease = lease_among([])
+    rows = """
+      Ada, 1/4, 555-0101, ada@example.com, Box 1
+      Ben, 1/4, , ben@example.com, Box 2
+      Cal, 1/4, , , Box 3
+      Dee, 1/4
+      """
+    lease.officer.send(Server.pasting.add_all(lease.tract_id, rows))
+    tab = open_lease(lease)
+    expect tab.texts(css("td .owner-name")) == ["Ada", "Ben", "Cal", "Dee"]
+    expect tab.texts(css("td .owner-name + small"))
+      == ["555-0101", "ben@example.com", "Mailing address only", "No contact details"]
   })
 }
 

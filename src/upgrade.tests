@@ -132,3 +132,24 @@ test "of two saved names that match, each means its own card, and a third spelli
     expect officer.send(Server.owners.list()) == book
   })
 }
+
+test "two saved names that match can be in one pasted list, or be heirs of one share"
+    with scenarios {
+  play_on(before_spacing, () => {
+    officer = signed_in("admin")
+    butte = add_tract(officer, "Butte", [])
+    ridge = add_tract(officer, "Ridge", [("Ada", "1/2")])
+    book = officer.send(Server.owners.list())
+
+    rows = "J. R. Elk, 1/2\nJ.R. Elk, 1/4"
+    expect officer.send(Server.pasting.preview(butte, rows)) is :ready(shown, _)
+      and shown.map(it => it.is_known) == [true, true]
+    officer.send(Server.pasting.add_all(butte, rows))
+    expect roster(officer, butte) == ["J. R. Elk 1/2", "J.R. Elk 1/4"]
+
+    ada = holding_of(officer, ridge, "Ada")
+    officer.send(Server.shares.pass_on(ridge, Seen.of(ada), ["J. R. Elk", "J.R. Elk"]))
+    expect roster(officer, ridge) == ["J. R. Elk 1/4", "J.R. Elk 1/4"]
+    expect officer.send(Server.owners.list()) == book
+  })
+}
