@@ -1,6 +1,5 @@
 // What the server saves, and the rules that it follows. Rows are held in memory, and each change is
 // synced to a log on disk before the reply is sent.
-import time { Date }
 import unicode
 import server/members
 import server/private_rows { Private }
@@ -13,7 +12,13 @@ import ./lease { Lease }
 import ./ownership { Ownership }
 import ./poll { Poll, Stake }
 import ./roles { Role }
-import ./signing { Appointment, Signer }
+import ./rules/history_rules
+import ./rules/lease_rules
+import ./rules/owner_rules
+import ./rules/report_rules
+import ./rules/staff_rules
+import ./rules/tract_rules
+import ./signing { Appointment }
 import ./texts { Line, Name, Note }
 
 pub data Contact { phone: Line = "", email: Line = "", address: Line = "", notes: Note = "" }
@@ -122,249 +127,23 @@ pub State is saved_state.Stored {
   keeps_jobs = true
   staff_role = Role.officer.rank()  // An export that takes `Staff` is only for officers.
 
-  // This runs after every change, and nothing is saved if a rule is broken. Each `keeps_rule` is
-  // also proved for every mutation.
+  // This runs after every change, and nothing is saved if a rule is broken. Each `keeps_rule` in
+  // these files is also proved for every mutation.
   fn rules(before: State, after: State, edit tx: saved_state.Tx) {
-    State { names, owners, tracts, leases, entries, inviters, former_names } = after
-    is_officer = tx.role >= Role.officer.rank()
-    author_renames = before.rename_count(tx.user_id)
+    // A new table won't compile until it's listed here, so that it isn't left without rules.
+    State { names: _, owners: _, tracts: _, leases: _, entries: _, inviters: _, former_names: _ } =
+      after
 
-    only_own_name = names.all_changes(before.names, (member_id, _, _) => member_id == tx.user_id)
-    tx.guard_rule("only an officer can set someone else's name", only_own_name or is_officer)
+    staff_rules.check(before, after, edit tx)
+    owner_rules.check(before, after, edit tx)
+    tract_rules.check(before, after, edit tx)
+    lease_rules.check(before, after, edit tx)
+    report_rules.check(before, after, edit tx)
+    history_rules.check(before, after, edit tx)
 
-    is_own_or_invitees = names.all_changes(before.names, (member_id, _, _) => {
-      member_id == tx.user_id or not has_joined(tx.members.get(member_id))
-    })
-
-    tx.guard_rule("once someone has joined, only they change their name", is_own_or_invitees)
-
-    var own_names = before.former_names_of(tx.user_id)
-    if before.names.get(tx.user_id) is some(name) and names.get(tx.user_id) != name {
-      own_names.push(name)
-    }
-
-    are_names_kept = after.former_names_of(tx.user_id) == own_names
-      and former_names.all_changes(before.former_names, (id, _, _) => id == tx.user_id)
-    tx.guard_rule("each former name is kept, and no others", are_names_kept)
-
-    is_own_invitation = inviters.all_new_values(
-      before.inviters,
-      officer_id => officer_id,
-      officer_id => is_officer and officer_id == tx.user_id,
-    )
-    tx.guard_rule("an invitation belongs to the officer who sent it", is_own_invitation)
-
-    // An invitee's first change is the one in which they accept.
-    is_vouched_for = match before.inviters.get(tx.user_id) {
-      some(officer_id) => is_active_officer(tx.members.get(officer_id))
-      none => true
-    }
-
-    tx.guard_rule("nobody joins on a former officer's invitation", is_vouched_for)
-
-    same_owners = owners.all_changes(before.owners, (_, was, now) => was?.name == now?.name)
-    kept_owners =
-      tx.keeps_rule("only an officer adds, renames or removes an owner", is_officer or same_owners)
-    proved require kept_owners
-
-    same_tracts = tracts.all_changes(before.tracts, (_, _, _) => false)
-    kept_tracts =
-      tx.keeps_rule("only an officer changes a tract or its shares", is_officer or same_tracts)
-    proved require kept_tracts
-
-    is_counted = tracts.all_changes(before.tracts, (_, was, now) => {
-      (some(earlier), some(later)) = (was, now) else return true
-      later.share_changes > earlier.share_changes
-        or (later.share_changes == earlier.share_changes and later.ownership == earlier.ownership)
-    })
-
-    kept_count = tx.keeps_rule("each change of a tract's shares is counted", is_counted)
-    proved require kept_count
-
-    same_leases = leases.all_changes(before.leases, (_, _, _) => false)
-    kept_leases = tx.keeps_rule("only an officer changes a lease", is_officer or same_leases)
-    proved require kept_leases
-
-    is_versioned = leases.all_changes(before.leases, (_, was, now) => {
-      earlier = was else return true
-      now is some(later) and earlier.may_become(later)
-    })
-
-    kept_versions = tx.keeps_rule("new terms get a new number, and the old are kept", is_versioned)
-    proved require kept_versions
-
-    stays_closed = leases.all_changes(before.leases, (_, was, now) => {
-      earlier = was else return true
-      earlier.closing is none or now == Lease { ..earlier, closing: none }
-    })
-
-    kept_closed = tx.keeps_rule("a closed lease can only be reopened", stays_closed)
-    proved require kept_closed
-
-    has_real_shares = leases.all_changes(before.leases, (_, _, now) => {
-      saved = now else return true
-      closing = saved.closing else return true
-      tracts.get(saved.tract_id)?.ownership == closing.ownership
-    })
-
-    kept_shares = tx.keeps_rule("a lease closes with its tract's shares", has_real_shares)
-    proved require kept_shares
-
-    only_added = entries.all_old_rows(before.entries, _ => false)
-    kept_history = tx.keeps_rule("the history is never edited or erased", only_added)
-    proved require kept_history
-
-    is_signed = entries.all_new_values(before.entries, it => it.author_id, id => id == tx.user_id)
-      and entries.all_new_values(
-        before.entries,
-        it => it.author_renames,
-        count => count == author_renames,
-      )
-    kept_authors = tx.keeps_rule("an entry names who recorded it", is_signed)
-    proved require kept_authors
-
-    is_current = entries.all_changes(before.entries, (key, _, now) => {
-      entry = now else return true
-      :reported(owner_id, report) = entry.event else return true
-      after.is_asking(key.0, entry.version, owner_id)
-        or (report.outcome is :withdraws and before.may_withdraw(key.0, entry.version, owner_id))
-    })
-
-    kept_current = tx.keeps_rule(
-      "only an owner answers, and only to an open lease's current terms, unless it's to withdraw",
-      is_current,
-    )
-    proved require kept_current
-
-    is_timely = entries.all_changes(before.entries, (key, _, now) => {
-      entry = now else return true
-      :reported(owner_id, report) = entry.event else return true
-      report.outcome is not :agrees
-        or not before.has_refusal_after(key.0, entry.version, owner_id, report.day)
-    })
-
-    kept_refusals = tx.keeps_rule("a consent that arrives late doesn't undo a no", is_timely)
-    proved require kept_refusals
-
-    is_entitled = entries.all_changes(before.entries, (_, _, now) => {
-      entry = now else return true
-      :reported(owner_id, report) = entry.event else return true
-      signature = report.signature else return true
-      report.outcome is :agrees
-        and owners.get(owner_id) is some(owner)
-        and may_sign(signature.signer, owner, report.day)
-    })
-
-    kept_signers = tx.keeps_rule("only the person entitled to sign a consent does", is_entitled)
-    proved require kept_signers
-
-    is_earned = leases.all_changes(before.leases, (id, _, now) => {
-      saved = now else return true
-      saved.closing?.ending != :approved or after.has_consent(id, saved)
-    })
-
-    kept_earned =
-      tx.keeps_rule("a lease is approved only if signatures meet its threshold", is_earned)
-    proved require kept_earned
-
-    is_recorded = leases.all_changes(before.leases, (_, _, now) => {
-      closing = now?.closing else return true
-      (closing.approval is not none) == (closing.ending is :approved)
-    })
-
-    kept_record = tx.keeps_rule("a lease is approved with a record of consent", is_recorded)
-    proved require kept_record
-
-    is_told = leases.all_changes(before.leases, (id, was, now) => {
-      saved = now else return true
-      entries.count_under(id) > before.entries.count_under(id)
-        and history.events_between(was, saved).all(event => after.has_added(before, id, event))
-    })
-
-    kept_told = tx.keeps_rule("each change to a lease is added to its history", is_told)
-    proved require kept_told
-
-    is_rename_told = owners.all_changes(before.owners, (id, was, now) => {
-      (some(earlier), some(later)) = (was, now) else return true
-      event = Event.renamed(id, earlier.name, later.name)
-      later.name == earlier.name
-        or before.leases_about(id).all(lease_id => after.has_added(before, lease_id, event))
-    })
-
-    kept_names =
-      tx.keeps_rule("each lease with a report about an owner tells of their rename", is_rename_told)
-    proved require kept_names
-
-    is_on_card = owners.all_changes(before.owners, (_, was, now) => {
-      later = now else return true
-      earlier = was else return later.renames.is_empty()
-      if later.name == earlier.name { return later.renames == earlier.renames }
-      made = Rename {
-        was: earlier.name,
-        now: later.name,
-        author_id: tx.user_id,
-        author_renames,
-        at: tx.now,
-      }
-
-      later.renames == earlier.renames + [made]
-    })
-
-    kept_renames = tx.keeps_rule("a card keeps each of its renames, and no others", is_on_card)
-    proved require kept_renames
-
-    is_appointed = owners.all_changes(before.owners, (_, was, now) => {
-      later = now else return true
-      earlier = was else return later.appointments.is_empty()
-      if later.appointments == earlier.appointments { return true }
-      made = later.appointments.last() else return false
-      is_officer
-        and later.appointments == earlier.appointments + [made]
-        and made.author_id == tx.user_id
-        and made.author_renames == author_renames
-        and made.at == tx.now
-        and made.day <= time.date(tx.now + 14h)
-    })
-
-    kept_appointments = tx.keeps_rule(
-      "only an officer changes a representative, and the card keeps each change",
-      is_appointed,
-    )
-    proved require kept_appointments
-
-    is_parcel_told = tracts.all_changes(before.tracts, (id, was, now) => {
-      (some(earlier), some(later)) = (was, now) else return true
-      if later.parcel == earlier.parcel { return true }
-      event = Event.tract_changed(earlier.parcel, later.parcel)
-      before.leases_on(id).all(lease_id => after.has_added(before, lease_id, event))
-    })
-
-    kept_parcels =
-      tx.keeps_rule("each lease on a tract tells of a change to its details", is_parcel_told)
-    proved require kept_parcels
-
-    has_happened = entries.all_changes(before.entries, (key, _, now) => {
-      entry = now else return true
-      if entry.event is :reported(_, _) { return true }
-      leases.get(key.0) is some(saved)
-        and entry.version == saved.version()
-        and after.has_changed(before, key.0, saved, entry.event)
-    })
-
-    kept_truth = tx.keeps_rule("the history tells of no change that wasn't made", has_happened)
-    proved require kept_truth
-
-    owners_stay = owners.all_changes(
-      before.owners,
-      (id, _, now) => now is not none or not after.is_on_record(id),
-    )
-    tracts_stay = tracts.all_changes(
-      before.tracts,
-      (id, _, now) => now is not none or leases.count_by(it => it.tract, id) == 0,
-    )
-    tx.guard_rule("nothing that a record refers to is deleted", owners_stay and tracts_stay)
-
-    // A change of terms sets aside every earlier answer. This follows from the invariants.
+    // A change of terms sets aside every earlier answer, which follows from the invariants. This
+    // line has to stay here. Only a function with a `proved require` of its own leaves those in
+    // the files above to each mutation, and otherwise they'd have to hold of any change at all.
     if not tx.skips_proof {
       proved require if consent.has_only_issued_versions(before) {
         consent.new_terms_start_afresh(before, after)
@@ -401,68 +180,11 @@ pub State is saved_state.Stored {
   }
 }
 
-fn has_joined(member: members.Member?) -> Bool { member is some(found) and not found.invited }
-
-fn is_active_officer(member: members.Member?) -> Bool {
-  member is some(found) and not found.disabled and found.role >= Role.officer.rank()
-}
-
-// This judges what `Entitlement` works out, so it mustn't use that.
-fn may_sign(signer: Signer, owner: Owner, day: Date) -> Bool {
-  last = owner.appointments.last()
-  if last is some(change) and day < change.day { return false }
-  named = last?.representative else return signer.name == owner.name and signer.capacity is none
-  signer.name == named.name and signer.capacity == named.capacity
-}
-
-fn State.is_asking(self, lease_id: Str, version: Int, owner_id: Str) -> Bool {
-  saved = @leases.get(lease_id) else return false
-  saved.closing is none and saved.version() == version and @has_share(saved.tract_id, owner_id)
-}
-
 pub fn State.may_withdraw(self, lease_id: Str, version: Int, owner_id: Str) -> Bool {
   saved = @leases.get(lease_id) else return false
   saved.closing?.ending != :approved
     and saved.version() == version
     and history.stance(@current_reports(lease_id, saved, owner_id)).is_consenting()
-}
-
-fn State.has_refusal_after(self, lease_id: Str, version: Int, owner_id: Str, day: Date) -> Bool {
-  claim result == consent.is_refused_after(self, lease_id, version, owner_id, day)
-
-  reports = history.reports_under(@entries_about(lease_id, owner_id), owner_id, version)
-  reports.any(report => report.outcome is :declines | :withdraws and report.day > day)
-}
-
-// Whether this lease has an entry for the event that's new since `before`.
-fn State.has_added(self, before: State, lease_id: Str, event: Event) -> Bool {
-  claim result == any key: EntryKey {
-    key.0 == lease_id and before.entries.row(key) is none and @entries.row(key)?.event == event
-  }
-
-  @entries.keys_in(:under(lease_id))
-    .any(key => not before.entries.has(key) and @entries.get(key)?.event == event)
-}
-
-// Whether what this event tells of a lease has happened since `before`.
-fn State.has_changed(self, before: State, lease_id: Str, saved: Lease, event: Event) -> Bool {
-  match event {
-    :renamed(id, was, now) =>
-      was != now and before.owners.get(id)?.name == was and @owners.get(id)?.name == now
-    :tract_changed(was, now) => was != now
-      and before.tracts.get(saved.tract_id)?.parcel == was
-      and @tracts.get(saved.tract_id)?.parcel == now
-    else => history.events_between(before.leases.get(lease_id), saved).has(event)
-  }
-}
-
-fn State.has_consent(self, lease_id: Str, saved: Lease) -> Bool {
-  claim result
-    == (@tracts.row(saved.tract_id)?.ownership == consent.shares_under(self, saved)
-      and consent.meets_threshold(self, lease_id, saved))
-
-  @tracts.get(saved.tract_id)?.ownership == @ownership_under(saved)
-    and @poll_of(lease_id, saved).verdict() is :met
 }
 
 pub fn State.is_on_record(self, owner_id: Str) -> Bool {
