@@ -29,8 +29,7 @@ pub type Event =
   | renamed(owner_id: Text, was: Name, now: Name)
   | tract_changed(was: Parcel, now: Parcel)
 
-// `version` is the number of the terms that were current. `author_renames` is how often the author
-// had changed their own name by then, which tells what they were called.
+// `version` is the number of the terms that were current. The author and the time are a Stamp's.
 pub data Entry { version: Int, author_id: Text, author_renames: Int = 0, at: Moment, event: Event }
 
 // What the history has to say of a change to a lease. A new lease has no `was`.

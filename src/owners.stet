@@ -3,7 +3,8 @@ import calls { Edit }
 import server/backend { Tx, User }
 import ../share/spelling { is_spelled_as, look_of }
 import ./access
-import ./state { Contact, Owner, Rename, State }
+import ./stamp { Stamp }
+import ./state { Contact, Owner, State }
 import ./texts { Name }
 
 pub data Card { name: Name, contact: Contact = Contact {} }
@@ -35,18 +36,11 @@ export mutation update(
 ) -> Card {
   saved = access.owner(db, user, id)
   card = change.over(card_of(user, saved))
-  if card.name != saved.name { access.check_officer(tx, "change an owner's name") }
   var renames = copy saved.renames
   if card.name != saved.name {
+    access.check_officer(tx, "change an owner's name")
     check_name_is_free(db, id, card.name)
-    renames.push(Rename {
-      was: saved.name,
-      now: card.name,
-      author_id: tx.user_id,
-      author_renames: db.rename_count(tx.user_id),
-      at: tx.now,
-    })
-
+    renames.push(Stamp(db, tx).rename(saved.name, card.name))
     db.add_to_histories(edit tx, db.leases_about(id), :renamed(id, saved.name, card.name))
   }
 

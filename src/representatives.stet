@@ -4,7 +4,8 @@ import time { Date }
 import server/backend { Tx, User }
 import ./access
 import ./dates
-import ./signing { Appointment, Representative }
+import ./signing { Representative }
+import ./stamp { Stamp }
 import ./state { State }
 
 // `change_count` shows whether a colleague has changed the representative since a card was drawn.
@@ -52,13 +53,6 @@ fn change(
   }
 
   dates.check_has_come(day, tx.now, "day")
-  owner.appointments.push(Appointment {
-    representative,
-    day,
-    author_id: tx.user_id,
-    author_renames: db.rename_count(tx.user_id),
-    at: tx.now,
-  })
-
+  owner.appointments.push(Stamp(db, tx).appointment(representative, day))
   db.owners.put(owner_id, owner)
 }

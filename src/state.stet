@@ -20,6 +20,7 @@ import ./rules/report_rules
 import ./rules/staff_rules
 import ./rules/tract_rules
 import ./signing { Appointment }
+import ./stamp { Stamp }
 import ./texts { Line, Name, Note }
 
 part state/rows, state/indexes, state/lookups, state/answers, state/adding

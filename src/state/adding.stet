@@ -8,13 +8,8 @@ pub fn State.add_entry(
   version: Int,
   event: Event,
 ) {
-  @entries.insert((lease_id, tx.new_id()), Entry {
-    version,
-    author_id: tx.user_id,
-    author_renames: @rename_count(tx.user_id),
-    at: tx.now,
-    event,
-  })
+  entry = Stamp(self, tx).entry(version, event)
+  @entries.insert((lease_id, tx.new_id()), entry)
 }
 
 // For a change that's made elsewhere, but alters what these leases show, whether open or closed.
