@@ -1,20 +1,19 @@
 // The history of a lease or of an owner, as it's shown. The newest entry comes first.
 import time { Date }
 import server/backend { User }
+import ../share/recorded_name { RecordedName }
 import ./access
 import ./account
 import ./history { Entry, Event }
 import ./signing { Representative }
 import ./state { EntryKey, State }
 
-// A report was recorded under `owner_name`, and `name_today` is what that owner's card says now.
-// Both are empty for any other event.
+// Only a report has an `owner`.
 pub data Item {
   key id: Text,
   lease_id: Text,
   lease_title: Text,
-  owner_name: Text,
-  name_today: Text,
+  owner: RecordedName?,
   author: Text,
   at: Moment,
   version: Int,
@@ -53,43 +52,40 @@ export query appointments_of(user: User, db: State, id: Text) -> List<ShownAppoi
   })
 }
 
-// The name that they had at the time, with today's beside it if that differs.
 fn author_of(db: State, id: Str, renames: Int) -> Text {
   (then, today) = (account.name_after(db, id, renames), account.name_of(db, id))
-  if then == today { then } else { "{then} (now {today})" }
+  RecordedName { then, today }.worded()
 }
 
 // Every rename since a report is in that report's lease, so undoing them on the way back through
 // the history gives the name that it was recorded under.
 fn items_of(db: State, newest_first: [(EntryKey, Entry)]) -> List<Item> {
-  var items = List<Item>(), former_names = Map<Text, Text>()
+  var items = List<Item>(), owner_names_then = Map<Text, Text>()
   for (key, entry) in newest_first {
-    if entry.event is :renamed(owner_id, was, _) { former_names[owner_id] = was }
-    items.push(item_of(db, key, entry, former_names))
+    if entry.event is :renamed(owner_id, was, _) { owner_names_then[owner_id] = was }
+    items.push(item_of(db, key, entry, owner_names_then))
   }
 
   items
 }
 
-fn item_of(db: State, key: EntryKey, entry: Entry, former_names: Map<Text, Text>) -> Item {
+fn item_of(db: State, key: EntryKey, entry: Entry, owner_names_then: Map<Text, Text>) -> Item {
   (lease_id, id) = key
   (lease_title, version) = db.leases.read(
     lease_id,
     it => (Text(it.current.terms.title), it.version()),
   ) else panic("a lease is never deleted")
-  (owner_name, name_today) = if entry.event is :reported(owner_id, _) {
+  var owner: RecordedName? = none
+  if entry.event is :reported(owner_id, _) {
     today = db.owner_name(owner_id)
-    (Text(former_names.get(owner_id) else today), today)
-  } else {
-    ("", "")
+    owner = RecordedName { then: owner_names_then.get(owner_id) else today, today }
   }
 
   Item {
     id,
     lease_id,
     lease_title,
-    owner_name,
-    name_today,
+    owner,
     author: author_of(db, entry.author_id, entry.author_renames),
     at: entry.at,
     version: entry.version,

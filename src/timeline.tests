@@ -80,9 +80,8 @@ type Steps = List<Step> where it.size <= 12
 // Gives the reports and the renames, oldest first.
 fn names_in(items: [Item]) -> List<Text> {
   items.reversed().filter_map(item => match item.event {
-    :reported(_, _) => some("{item.owner_name}, now {item.name_today}")
     :renamed(_, was, now) => some("{was} to {now}")
-    else => none
+    else => item.owner.map(name => "{name.then}, now {name.today}")
   })
 }
 

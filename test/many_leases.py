@@ -20,5 +20,5 @@ with running():
     call("tracts/update", id=tract_id, change={"was": parcel, "now": parcel | {"location": "b" * 200}})
     consents = call("interests/consents_of", id=dee["owner_id"])
     reports = call("timeline/of_owner", id=dee["owner_id"])
-    assert len(consents) == COUNT and [report["owner_name"] for report in reports] == ["Dee"] * COUNT
+    assert len(consents) == COUNT and [report["owner"]["then"] for report in reports] == ["Dee"] * COUNT
     assert all(len(call("timeline/of_lease", id=consent["lease_id"])) == 4 for consent in consents)

@@ -9,7 +9,9 @@ pub view LeaseHistory(lease_id: Str) {
   live items = Server.timeline.of_lease(lease_id)
 
   <Timeline items={@items else []}>
-    view subject(item) { {names_of(item)} }
+    view subject(item) {
+      if item.owner is some(name) { {name.worded()} }
+    }
   </Timeline>
 }
 
@@ -17,7 +19,9 @@ pub view OwnerHistory(items: [Item]) {
   <Timeline items={items}>
     view subject(item) { <a href="/leases/{item.lease_id}">{item.lease_title}</a> }
     view aside(item) {
-      if item.owner_name != item.name_today { <small>"Recorded for {names_of(item)}"</small> }
+      if item.owner is some(name) and name.has_changed() {
+        <small>"Recorded for {name.worded()}"</small>
+      }
     }
   </Timeline>
 }
@@ -31,11 +35,6 @@ pub view Renames(renames: [ShownRename]) {
       </li>
     }
   </ol>
-}
-
-fn names_of(item: Item) -> Text {
-  if item.owner_name == item.name_today { return item.owner_name }
-  "{item.owner_name} (now {item.name_today})"
 }
 
 // `subject` draws who or what a report was about, and `aside` anything that goes under it.
