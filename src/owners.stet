@@ -78,13 +78,12 @@ fn ids_like(db: State, name: Str) -> List<Text> {
   db.owners.all_with_key(it => it.look, look_of(name)).keys()
 }
 
-// An owner who is already in the book keeps the card that they have.
-pub fn find_or_add(edit db: State, edit tx: Tx, card: Card) -> Text {
-  if id_of(db, card.name) is some(known_id) { return known_id }
-  add_card(edit db, edit tx, card)
+// An owner who is already in the book under this spelling keeps the card that they have.
+pub fn find_or_add(edit db: State, edit tx: Tx, spelling: Str, new_card: Card) -> Text {
+  id_of(db, spelling) else add_card(edit db, edit tx, new_card)
 }
 
-pub fn add_card(edit db: State, edit tx: Tx, card: Card) -> Text {
+fn add_card(edit db: State, edit tx: Tx, card: Card) -> Text {
   id = tx.new_id()
   check_name_is_free(db, id, card.name)
   db.owners.insert(id, Owner(card.name, card.contact))

@@ -19,7 +19,7 @@ export mutation add(
   share: Share,
 ) {
   owned = access.ownership_to_change(db, user, tx, tract_id)
-  owner_id = owners.find_or_add(edit db, edit tx, Card { name })
+  owner_id = owners.find_or_add(edit db, edit tx, name, Card { name })
   if owned.share_of(owner_id) is some(held) {
     fail calls.invalid("{name} already holds {held} of this tract.", field: "name")
   }
@@ -81,7 +81,7 @@ export mutation pass_on(
 
   var heir_ids = List<Text>(), named = Set<Text>()
   for name in heirs {
-    id = owners.find_or_add(edit db, edit tx, Card { name })
+    id = owners.find_or_add(edit db, edit tx, name, Card { name })
     if id == seen.value.owner_id { fail calls.invalid("{name} can't be their own heir.") }
     if not named.add(id) { fail calls.invalid("{name} is named twice.") }
     heir_ids.push(id)
