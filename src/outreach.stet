@@ -1,14 +1,13 @@
 // Recording contacts with owners, and their answers.
 import calls { Seen }
-import time
 import server/backend { Tx, User }
 import ./access
-import ./consent
 import ./dates
 import ./history { Report }
 import ./lease { Lease }
+import ./outreach_spec { Call }
 import ./signing { Entitlement, Signature }
-import ./state { EntryKey, State }
+import ./state { State }
 import ./texts { Place }
 
 // Who is being asked about which wording. `answer_count` shows whether a colleague has recorded an
@@ -39,113 +38,27 @@ export mutation record(
   report: Report,
   paper: Paper? = none,
 ) {
-  spec question = asked.value
-  spec asked_about = (old db).leases.row(question.lease_id)
+  spec call = Call { before: old db, now: (old tx).now, asked: asked.value, report, paper }
 
-  // An answer to any wording but the current one is refused.
-  claim if succeeds {
-    asked_about is some(open) and open.version() == question.version
-  }
-
-  // It saves just what was sent, once, for the lease, the version and the owner that were asked.
-  claim if succeeds {
-    any key: EntryKey {
-      key.0 == question.lease_id
-        and (old db).entries.row(key) is none
-        and consent.report_at(db, key, question.version, question.owner_id) is some(kept)
-        and kept == Report { ..report, signature: kept.signature }
-        and match paper {
-          some(:signed(form)) => kept.signature?.filed_in == form.filed_in
-          else => kept.signature is none
-        }
-        and db.entries.differs_only_at((old db).entries, key)
-    }
-  }
+  // It saves just what was sent, and never against old wording or for an earlier signer.
+  claim if succeeds { call.is_saved_once(db) }
+  claim if succeeds { call.is_about_current_terms() }
+  claim if succeeds and paper is some(:signed(_)) { call.has_form_from_current_signer() }
 
   // Only a consent can turn anything else into a yes, and not one that's older than a no.
-  spec had_agreed = consent.is_given(old db, question.lease_id, question.version, question.owner_id)
-  claim if not had_agreed
-      and consent.is_given(db, question.lease_id, question.version, question.owner_id) {
-    report.outcome is :agrees
-      and not consent.is_refused_after(
-        db, question.lease_id, question.version, question.owner_id, report.day,
-      )
+  claim if call.has_consent_in(db) and not call.has_consent_in(old db) {
+    report.outcome is :agrees and not call.has_later_no_in(db)
   }
 
   // Only a signed form brings a signature, so a spoken yes never revives one that was withdrawn.
-  claim if not consent.is_signed(old db, question.lease_id, question.version, question.owner_id)
-      and consent.is_signed(db, question.lease_id, question.version, question.owner_id) {
+  claim if call.has_signature_in(db) and not call.has_signature_in(old db) {
     paper is some(:signed(_))
   }
 
-  // It's refused if the signer has changed since staff were shown who that was.
-  claim if succeeds and paper is some(:signed(form)) {
-    (old db).owners.row(question.owner_id)?.appointments.size == form.signer_changes
-  }
-
-  // An owner's first answer is accepted, on any day from the terms' own up to today.
-  claim if asked_about is some(open)
-      and open.closing is none
-      and open.version() == question.version
-      and consent.shares_under(old db, open)?.parts.has(question.owner_id) == true
-      and question.answer_count == 0
-      and (every key: EntryKey {
-        key.0 != question.lease_id
-          or consent.report_at(old db, key, question.version, question.owner_id) is none
-      })
-      and report.outcome is :agrees | :declines
-      and open.current.issued_on <= report.day <= time.date((old tx).now + 14h)
-      and report.follow_up is none
-      and (paper is some(:unsigned) or (paper is none and report.outcome is :declines)) {
-    succeeds
-  }
-
-  // So is the right person's signed form, whatever yeses came before it, unless a no came after it.
-  claim if asked_about is some(open)
-      and open.closing is none
-      and open.version() == question.version
-      and consent.shares_under(old db, open)?.parts.has(question.owner_id) == true
-      and question.answer_count
-        == (old db).current_reports(question.lease_id, open, question.owner_id)
-          .count(it => it.outcome.is_decisive())
-      and report.outcome is :agrees
-      and paper is some(:signed(form))
-      and (old db).owners.row(question.owner_id) is some(owner)
-      and form.signer_changes == owner.appointments.size
-      and (owner.appointments.last()?.day else report.day) <= report.day
-      and open.current.issued_on <= report.day <= time.date((old tx).now + 14h)
-      and not consent.is_refused_after(
-        old db,
-        question.lease_id,
-        question.version,
-        question.owner_id,
-        report.day,
-      )
-      and report.follow_up is none {
-    succeeds
-  }
-
-  // Nobody is held to a consent. Short of an approval, it can be withdrawn from the day that it was
-  // given, whatever has become of the lease or of their share.
-  claim if had_agreed
-      and asked_about is some(agreed_to)
-      and agreed_to.closing?.ending != :approved
-      and agreed_to.version() == question.version
-      and question.answer_count
-        == (old db).current_reports(question.lease_id, agreed_to, question.owner_id)
-          .count(it => it.outcome.is_decisive())
-      and report.outcome is :withdraws
-      and agreed_to.current.issued_on <= report.day <= time.date((old tx).now + 14h)
-      and (every key: EntryKey {
-        if key.0 == question.lease_id
-            and consent.report_at(old db, key, question.version, question.owner_id) is some(given) {
-          given.outcome is not :agrees or given.day <= report.day
-        }
-      })
-      and report.follow_up is none
-      and paper is not some(:signed(_)) {
-    succeeds
-  }
+  // These three kinds of report are always accepted.
+  claim if call.is_ordinary() and call.is_first_answer() { succeeds }
+  claim if call.is_ordinary() and call.is_signed_form() { succeeds }
+  claim if call.is_ordinary() and call.is_withdrawal() { succeeds }
 
   Question { lease_id, version, owner_id, .. } = asked.value
   is_withdrawal = report.outcome is :withdraws

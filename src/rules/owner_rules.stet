@@ -4,6 +4,9 @@ import server/saved_state { Tx }
 import ../roles { Role }
 import ../state { Rename, State }
 
+// No time zone is further ahead of UTC. This judges dates.stet, so it doesn't share its constant.
+const furthest_zone_ahead = 14h
+
 pub fn check(before: State, after: State, edit tx: Tx) {
   State { owners, .. } = after
   is_officer = tx.role >= Role.officer.rank()
@@ -42,7 +45,7 @@ pub fn check(before: State, after: State, edit tx: Tx) {
       and made.author_id == tx.user_id
       and made.author_renames == author_renames
       and made.at == tx.now
-      and made.day <= time.date(tx.now + 14h)
+      and made.day <= time.date(tx.now + furthest_zone_ahead)
   })
 
   kept_appointments = tx.keeps_rule(
