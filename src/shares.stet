@@ -89,6 +89,9 @@ export mutation pass_on(
 
   divided = owned.passed_on(seen.value.owner_id, heir_ids)
   save(edit db, tract_id, divided)
+
+  // What's saved is the division that `passed_on` is proved to make. A claim at the top can't say
+  // so, since the heirs' ids are only found in the body.
   prove db.tracts.row(tract_id) is some(now) and now.ownership == divided
 }
 
@@ -110,6 +113,8 @@ fn with_share(owned: Ownership, owner_id: Str, share: Share) -> Ownership {
 }
 
 pub fn save(edit db: State, tract_id: Str, owned: Ownership) {
+  // Equal maps may be in different orders, so the prover doesn't take their sums to be equal too.
+  // `pass_on` needs that, to show that the total is kept.
   claim if succeeds and db.tracts.row(tract_id) is some(saved) {
     saved.ownership == owned
       and ownership.sum_of(saved.ownership.parts) == ownership.sum_of(owned.parts)
@@ -121,6 +126,8 @@ pub fn save(edit db: State, tract_id: Str, owned: Ownership) {
       tract.ownership = owned
       tract.share_changes += 1
     } else {
+      // The saved map stays, so that no screen is put out of date. This shows that it has the
+      // same sum as `owned`, whatever their orders.
       proof permutation_of_equal_maps(tract.ownership.parts, owned.parts)
     }
   })
