@@ -37,7 +37,7 @@ fn main() {
     people.add_first_officer()
 
     // Up to four cores serve requests. They share what's provided above, and each has its own
-    // copy of anything that's created inside this call (stet doc SERVICE.cores).
+    // copy of anything that's created inside this call.
     cores.each(config.core_count(port), _ => {
       http.serve(
         host,

@@ -1,5 +1,4 @@
-// The page. Each screen is a view with an address. To add one, write it in a file of its own and
-// import that file here.
+// The page. Each screen is a view with an address, in one of the files that are imported here.
 import calls { CallError }
 import site
 import ./layout { Layout }
@@ -17,7 +16,6 @@ import ./terms_screens
 import ./tract_screen
 import ./tracts_screen
 
-// The page's settings, which an ordinary app leaves as they are.
 const config = site.Config {}
 
 // This takes a screen's place if there's no such address, or if a query that the screen awaits is
