@@ -14,9 +14,14 @@ const max_rows = 500
 pub data Row { number: Int, spelling: Text, card: Card, share: Share }
 
 pub fn read_rows(pasted: Str) -> List<Row> {
+  separator: csv.Separator = if pasted.has('\t') { '\t' } else { ',' }
+  lines = read_cells(pasted, separator)
+  digits = if separator == ',' { digits_after_shares(pasted, lines) } else { [] }
   var rows = List<Row>()
-  for raw in split_rows(pasted) {
-    if raw.is_heading() or raw.cells.all(it => it.is_blank()) { continue }
+  for i, cells in lines {
+    has_digit_after_share = separator == ',' and digits[i]
+    raw = RawRow { number: i + 1, separator, cells, has_digit_after_share }
+    if raw.is_heading() or cells.all(it => it.is_blank()) { continue }
     if rows.size == max_rows { fail calls.invalid("Paste up to {max_rows} rows at a time.") }
     rows.push(read_row(raw))
   }
@@ -95,7 +100,7 @@ fn read_contact(raw: RawRow) -> Contact? {
 data RawRow {
   number: Int,
   separator: csv.Separator,
-  cells: List<Text>,
+  cells: [Text],
   has_digit_after_share: Bool,  // straight after its comma, with no space or quotation mark
 }
 
@@ -106,24 +111,6 @@ fn RawRow.cell(self, column: Size) -> Text {
   unicode.words(unicode.trim(@cells.get(column) else "")).join(" ")
 }
 
-fn split_rows(pasted: Str) -> List<RawRow> {
-  separator: csv.Separator = if pasted.has('\t') { '\t' } else { ',' }
-
-  // A cell loses its quotation marks, so it can't show how it began. It never loses a comma, so
-  // counting those finds its place in the pasted text.
-  after_comma = pasted.split(',').list()
-  var rows = List<RawRow>(), commas_before = 0
-  for i, cells in take read_cells(pasted, separator) {
-    has_digit = separator == ','
-      and cells.size > 2
-      and starts_with_digit(after_comma[commas_before + commas_among(cells[..2]) + 1])
-    commas_before += commas_among(cells)
-    rows.push(RawRow { number: i + 1, separator, cells, has_digit_after_share: has_digit })
-  }
-
-  rows
-}
-
 fn read_cells(pasted: Str, separator: csv.Separator) -> List<List<Text>> {
   // A name may have a nickname in quotation marks.
   leniency = csv.Leniency { quotes: :allow_stray, trim_around_quotes: true }
@@ -132,8 +119,26 @@ fn read_cells(pasted: Str, separator: csv.Separator) -> List<List<Text>> {
   reader.read_all() catch e { fail problem(e.line, "Check its quotation marks.") }
 }
 
+// Whether each line has a digit straight after the comma that ends its second cell. A cell loses
+// its quotation marks, so it can't show that. It never loses a comma, so counting those finds the
+// place in the pasted text.
+fn digits_after_shares(pasted: Str, lines: [List<Text>]) -> List<Bool> {
+  pieces = pasted.split(',').list()
+  var found = List<Bool>(), commas_before = 0
+  for cells in lines {
+    found.push(
+      cells.size > 2 and starts_with_digit(pieces[commas_before + commas_among(cells[..2]) + 1])
+    )
+    commas_before += commas_among(cells)
+  }
+
+  found
+}
+
 // Those inside these cells, and those between them.
-fn commas_among(cells: [Text]) -> Int { cells.join(",").bytes.count(it => it == ',') }
+fn commas_among(cells: [Text]) -> Int {
+  cells.sum(text => text.bytes.count(it => it == ',')) + cells.size - 1
+}
 
 fn starts_with_digit(text: Str) -> Bool {
   text.chars.first() is some(first) and unicode.is_digit(first)
