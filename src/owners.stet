@@ -83,6 +83,15 @@ pub fn find_or_add(edit db: State, edit tx: Tx, spelling: Str, new_card: Card) -
   id_of(db, spelling) else add_card(edit db, edit tx, new_card)
 }
 
+// A loop that calls `find_or_add` says this, so that the rules about a changed card can be proved.
+pub spec fn keeps_every_card(before: State, after: State) -> Bool {
+  every id: Text {
+    if before.owners.row(id) is some(card) {
+      after.owners.row(id) is some(kept) and identical(kept, card)
+    }
+  }
+}
+
 fn add_card(edit db: State, edit tx: Tx, card: Card) -> Text {
   id = tx.new_id()
   check_name_is_free(db, id, card.name)

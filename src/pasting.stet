@@ -35,12 +35,7 @@ fn try_out(db: State, take owned: Ownership, pasted: Str) -> Preview {
 export mutation add_all(user: User, edit db: State, edit tx: Tx, tract_id: Text, pasted: Text) {
   var owned = access.ownership_to_change(db, user, tx, tract_id)
   for row in read_rows(pasted) {
-    // Pasting a name leaves its card as it was.
-    invariant every id: Text {
-      if (old db).owners.row(id) is some(card) {
-        db.owners.row(id) is some(kept) and identical(kept, card)
-      }
-    }
+    invariant owners.keeps_every_card(old db, db)
 
     owner_id = owners.find_or_add(edit db, edit tx, row.spelling, row.card) catch e {
       fail problem(row.number, e.message)

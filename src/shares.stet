@@ -81,6 +81,8 @@ export mutation pass_on(
 
   var heir_ids = List<Text>(), named = Set<Text>()
   for name in heirs {
+    invariant owners.keeps_every_card(old db, db)
+
     id = owners.find_or_add(edit db, edit tx, name, Card { name })
     if id == seen.value.owner_id { fail calls.invalid("{name} can't be their own heir.") }
     if not named.add(id) { fail calls.invalid("{name} is named twice.") }
